@@ -1,0 +1,65 @@
+// pickup --listen HOST:PORT
+//
+// A UDP server that finds a permitted curb where a passenger and a driver can meet.
+
+import cli
+import io
+import net
+import serving
+import tasks
+import ./protocol
+
+data Options is cli.Cli {
+  listen: net.Address,  // where requests arrive
+}
+
+data Datagram { sender: net.Peer, bytes: List<u8> }
+
+fn next_datagram(socket: net.Socket) -> tasks.Next<Datagram> {
+  var bytes = List<u8>()
+  match Udp.receive(socket, edit bytes, protocol.max_datagram_size) {
+    :ok(_, sender) => :ok(Datagram { sender, bytes })
+    :refused | :timed_out => :not_yet
+    :closed | :canceled | :malformed => :done
+  }
+}
+
+fn handle_datagram(socket: net.Socket, datagram: Datagram) {
+  // Someone who forges a sender's address gains little by it.
+  claim before Udp.reply(_, to, bytes) {
+    to == datagram.sender and bytes.size <= 3 * datagram.bytes.size
+  }
+
+  claim Udp.reply.calls.size <= 1
+
+  reply = match protocol.read(datagram.bytes) {
+    :request(request) => protocol.refusal_reply(request.id, :no_spot)
+    :refused(reply) => reply
+    :ignored => return
+  }
+
+  // If the reply is lost, the app asks again.
+  if protocol.may_send(reply.size, datagram.bytes.size) {
+    _ = Udp.reply(socket, datagram.sender, reply)
+  }
+}
+
+// Gives each datagram a task of its own, so that a panic ends only that one. Returns true if it was
+// canceled, and false if the socket failed.
+fn serve(socket: net.Socket) -> Bool {
+  tasks.workers<Datagram>(
+    limits: tasks.request_limits,
+    () => next_datagram(socket),
+    datagram => handle_datagram(socket, datagram),
+  )
+  tasks.is_canceled()
+}
+
+fn main() -> u8 {
+  options = cli.read<Options>("pickup") catch e { return cli.report(e) }
+  _serving = serving.begin()
+  socket = net.listen_udp(options.listen.host, options.listen.port)
+  Console.line("listening on {options.listen}")
+  was_told_to_stop = tasks.cancel_when(() => serve(socket), () => { _ = Signal.wait_for_term() })
+  if was_told_to_stop { 0 } else { io.report(1, "pickup: the socket failed") }
+}
