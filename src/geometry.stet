@@ -1,0 +1,78 @@
+// Points and segments on a flat map, in whole centimeters east (x) and north (y) of its origin.
+// Whole numbers make it exact whether a path touches a road.
+
+// 200 km, which holds any city and keeps the earth's curve from mattering much.
+pub const max_coordinate = 20_000_000
+
+pub type Coordinate = Int where -max_coordinate <= it <= max_coordinate
+pub type Centimeters = Int where 0 <= it <= 3 * max_coordinate
+
+pub data Point { x: Coordinate, y: Coordinate }
+pub data Segment { from: Point, to: Point }
+
+pub fn round(value: F64) -> Int {
+  value.round().to_int() else panic("the map's numbers are finite")
+}
+
+pub fn Point.distance(self, other: Point) -> Centimeters {
+  dx = other.x - @x
+  dy = other.y - @y
+  round(F64(dx * dx + dy * dy).sqrt())
+}
+
+pub fn Segment.length(self) -> Centimeters { @from.distance(@to) }
+
+pub fn Segment.reversed(self) -> Segment { Segment { from: @to, to: @from } }
+
+// In degrees clockwise from north, from -180 to 180.
+pub fn Segment.bearing(self) -> F64 {
+  F64(@to.x - @from.x).atan2(F64(@to.y - @from.y)).to_degrees()
+}
+
+// The angle from one bearing to another, from -180 to 180. It's positive for a turn to the right.
+pub fn turn_angle(from: F64, to: F64) -> F64 {
+  angle = to - from
+  angle - 360.0 * (angle / 360.0).round()
+}
+
+// The point that's this fraction of the way along, where the fraction is from 0 to 1.
+pub fn Segment.point_at(self, fraction: F64) -> Point {
+  Point {
+    x: @from.x + round(F64(@to.x - @from.x) * fraction),
+    y: @from.y + round(F64(@to.y - @from.y) * fraction),
+  }
+}
+
+pub fn Segment.nearest_point(self, point: Point) -> Point {
+  dx = @to.x - @from.x
+  dy = @to.y - @from.y
+  along = (point.x - @from.x) * dx + (point.y - @from.y) * dy
+  whole = dx * dx + dy * dy
+  if along <= 0 { @from } else if along >= whole { @to } else { @point_at(F64(along) / F64(whole)) }
+}
+
+pub fn Segment.distance(self, point: Point) -> Centimeters { @nearest_point(point).distance(point) }
+
+// The segment's length times how far the point is to the left of its line, so it's negative for a
+// point on the right.
+pub fn Segment.side_of(self, point: Point) -> Int {
+  (@to.x - @from.x) * (point.y - @from.y) - (@to.y - @from.y) * (point.x - @from.x)
+}
+
+fn Segment.has_on_one_side(self, other: Segment) -> Bool {
+  a = @side_of(other.from)
+  b = @side_of(other.to)
+  (a > 0 and b > 0) or (a < 0 and b < 0)
+}
+
+fn ranges_overlap(a: Int, b: Int, c: Int, d: Int) -> Bool {
+  min(a, b) <= max(c, d) and min(c, d) <= max(a, b)
+}
+
+// Whether the two have any point in common, even an end.
+pub fn Segment.touches(self, other: Segment) -> Bool {
+  ranges_overlap(@from.x, @to.x, other.from.x, other.to.x)
+    and ranges_overlap(@from.y, @to.y, other.from.y, other.to.y)
+    and not @has_on_one_side(other)
+    and not other.has_on_one_side(self)
+}
