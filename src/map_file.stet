@@ -1,0 +1,83 @@
+// The map as its JSON file gives it, and the step from nodes' ids to numbers and points.
+import json { Json }
+import ./geometry { Point, Segment }
+import ./position { Position, Projection }
+
+// Names go in replies, which have to fit in a datagram.
+pub type Name = Text where is_name(it), "must be 1 to 80 bytes, with no control characters"
+
+fn is_name(text: Str) -> Bool {
+  not text.is_blank() and text.size <= 80 and text.bytes.all(byte => byte >= ' ')
+}
+
+pub type NodeIds = List<Text> where it.size >= 2, "must have at least two nodes"
+pub type Speed = Int where 1 <= it <= 200
+
+// A one-way street runs in the order of its nodes. Level 0 is the ground.
+pub data Street is Json {
+  name: Name,
+  nodes: NodeIds,
+  one_way: Bool,
+  speed_kmh: Speed = 30,
+  level: Int = 0,
+}
+
+pub type MapError =
+  | no_nodes
+  | too_far(node: Text)
+  | unknown_node(user: Text, node: Text)
+  | no_length(way: Text, node: Text)
+
+MapError is Shown {
+  fn text(self) -> LogLine {
+    match self {
+      :no_nodes => "there are no nodes"
+      :too_far(node) => "the node {node} is over 200 km from the first one"
+      :unknown_node(user, node) => "there's no node {node}, which {user} uses"
+      :no_length(way, node) => "in {way}, the node {node} is at the same place as the one before"
+    }
+  }
+}
+
+// A straight part of a street or a path, from one node's number to the next's.
+pub data Link { from: Size, to: Size, line: Segment }
+
+pub fn Link.reversed(self) -> Link { Link { from: @to, to: @from, line: @line.reversed() } }
+
+pub data Node { number: Size, point: Point }
+
+pub type Nodes { pub readonly projection: Projection, by_id: Map<Text, Node> }
+
+pub fn Nodes.new(positions: Map<Text, Position>) -> Nodes fails MapError {
+  projection = Projection { origin: positions.values().first() else fail :no_nodes }
+  var by_id = Map<Text, Node>()
+  for id, position in positions {
+    point = projection.point(position) else fail :too_far(id)
+    by_id[id] = Node { number: by_id.size, point }
+  }
+
+  Nodes { projection, by_id }
+}
+
+pub fn Nodes.count(self) -> Size { @by_id.size }
+
+// `user` is the name of the street, path or curb that asks.
+pub fn Nodes.find(self, id: Str, user: Str) -> Node fails MapError {
+  @by_id.get(id) else fail :unknown_node(user, id)
+}
+
+pub fn Nodes.links(self, ids: [Text], way: Str) -> List<Link> fails MapError {
+  var links = List<Link>()
+  for i in 1..ids.size {
+    from = @find(ids[i - 1], way)
+    to = @find(ids[i], way)
+    if from.point == to.point { fail :no_length(way, ids[i]) }
+    links.push(Link {
+      from: from.number,
+      to: to.number,
+      line: Segment { from: from.point, to: to.point },
+    })
+  }
+
+  links
+}

@@ -1,0 +1,30 @@
+// Helpers for drawing small maps in tests, in meters east and north of 0°, 0°.
+import ./geometry { Point }
+import ./map_file { Street }
+import ./position { Position }
+
+pub fn at(x: Int, y: Int) -> Position {
+  Position { lat: F64(y) / 111_195.0, lon: F64(x) / 111_195.0 }
+}
+
+pub fn point(x: Int, y: Int) -> Point { Point { x: 100 * x, y: 100 * y } }
+
+fn ids(nodes: Str) -> List<Text> { nodes.words().map(id => Text(id)) }
+
+// Each node's id is its place, as in "100,-20". This makes one for each id in the lists.
+pub fn positions(id_lists: [List<Text>]) -> Map<Text, Position> {
+  var found = Map.of_pairs<Text, Position>([("0,0", at(0, 0))])
+  for id in id_lists.flat_map(list => copy list) {
+    [x, y] = id.split(',').filter_map(part => part.to_int())[..] else panic("{id} isn't a place")
+    found[id] = at(x, y)
+  }
+
+  found
+}
+
+// At 36 km/h, a car goes 10 m a second.
+pub fn two_way(name: Str, nodes: Str) -> Street {
+  Street { name, nodes: ids(nodes), one_way: false, speed_kmh: 36 }
+}
+
+pub fn one_way(name: Str, nodes: Str) -> Street { Street { ..two_way(name, nodes), one_way: true } }
