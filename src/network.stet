@@ -1,0 +1,48 @@
+// Directed edges that can be found by place and followed from node to node. Streets and footpaths
+// are each a network.
+import graph
+import ./geometry { Centimeters, Point, Segment }
+import ./grid { Grid }
+import ./map_file { Link }
+
+// One direction of a link. `way` is the number of its street or path, and `ms` its travel time.
+pub data Edge { way: Size, link: Link, ms: u32 }
+
+// A point on the edge with this number.
+pub data Place { edge: Size, point: Point }
+
+pub type Network { pub readonly edges: List<Edge>, connections: graph.Network, grid: Grid }
+
+pub fn Network.new(node_count: Size, take edges: List<Edge>) -> Network {
+  claim result.edges == old edges
+
+  ends = edges.map(edge => (Int(edge.link.from), Int(edge.link.to)))
+  connections = graph.Network.from_edges(node_count, ends) else panic("links join the map's nodes")
+  grid = Grid(edges.map(edge => edge.link.line))
+  Network { edges, connections, grid }
+}
+
+pub fn Network.node_count(self) -> graph.Count { @connections.graph.node_count }
+
+pub fn Network.edges_from(self, node: Size) -> [u32] { @connections.out_edges(node) }
+
+pub fn Network.edges_touching(self, line: Segment) -> List<Edge> {
+  @grid.near(line, 0).map(number => @edges[number]).filter(edge => edge.link.line.touches(line))
+}
+
+// Returns the nearest place on each edge that's within the radius, nearest first.
+pub fn Network.places_near(self, point: Point, radius: Centimeters) -> List<Place> {
+  @grid.near(Segment { from: point, to: point }, radius)
+    .map(edge => Place { edge, point: @edges[edge].link.line.nearest_point(point) })
+    .filter(place => place.point.distance(point) <= radius)
+    .sorted_by(place => place.point.distance(point))
+}
+
+// The travel time from the start of the place's edge.
+pub fn Network.ms_before(self, place: Place) -> u32 {
+  edge = @edges[place.edge]
+  u32(Int(edge.ms) * edge.link.line.from.distance(place.point) / edge.link.line.length())
+}
+
+// The travel time to the end of the place's edge.
+pub fn Network.ms_after(self, place: Place) -> u32 { @edges[place.edge].ms - @ms_before(place) }
