@@ -46,3 +46,28 @@ pub fn Network.ms_before(self, place: Place) -> u32 {
 
 // The travel time to the end of the place's edge.
 pub fn Network.ms_after(self, place: Place) -> u32 { @edges[place.edge].ms - @ms_before(place) }
+
+// A way from a point on the first edge to a point on the last.
+pub data Route { edges: List<Edge>, from: Point, to: Point }
+  where edges.size > 0 and every i in 1..edges.size { edges[i - 1].link.to == edges[i].link.from }
+
+// The part of one of the edges that's traveled.
+pub fn Route.line(self, index: Size) -> Segment {
+  whole = @edges[index].link.line
+  Segment {
+    from: if index == 0 { @from } else { whole.from },
+    to: if index == @edges.size - 1 { @to } else { whole.to },
+  }
+}
+
+pub fn Route.length(self) -> Int {
+  var length = 0
+  for index in 0..@edges.size { length += @line(index).length() }
+  length
+}
+
+pub fn Network.route(self, numbers: [u32], from: Point, to: Point) -> Route {
+  claim every edge in result.edges { @edges.has(edge) }
+
+  Route { edges: numbers.map(number => @edges[number]), from, to }
+}

@@ -1,7 +1,8 @@
 // Helpers for drawing small maps in tests, in meters east and north of 0°, 0°.
 import ./geometry { Point }
-import ./map_file { Street }
+import ./map_file { Nodes, Street }
 import ./position { Position }
+import ./streets { Streets }
 
 pub fn at(x: Int, y: Int) -> Position {
   Position { lat: F64(y) / 111_195.0, lon: F64(x) / 111_195.0 }
@@ -28,3 +29,7 @@ pub fn two_way(name: Str, nodes: Str) -> Street {
 }
 
 pub fn one_way(name: Str, nodes: Str) -> Street { Street { ..two_way(name, nodes), one_way: true } }
+
+pub fn streets_of(streets: [Street]) -> Streets {
+  Streets(Nodes(positions(streets.map(street => street.nodes))), streets)
+}

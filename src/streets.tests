@@ -1,8 +1,4 @@
-import ./sketch { one_way, point, positions, two_way }
-
-pub fn streets_of(streets: [Street]) -> Streets {
-  Streets(Nodes(positions(streets.map(street => street.nodes))), streets)
-}
+import ./sketch { one_way, point, streets_of, two_way }
 
 fn located(streets: Streets, x: Int, y: Int, heading: Heading) -> (Text, Point)? {
   place = try streets.locate(point(x, y), heading)
