@@ -22,11 +22,25 @@ pub data Street is Json {
   level: Int = 0,
 }
 
+pub type WaitSeconds = Int where 0 <= it <= 3600
+
+// It can be walked both ways. Only a crossing may touch a street at its own level, so a footbridge
+// or an underpass is a path at another level.
+pub data Footpath is Json {
+  name: Name,
+  nodes: NodeIds,
+  crossing: Bool = false,
+  steps: Bool = false,
+  wait_seconds: WaitSeconds = 0,  // the usual wait, as at a crossing's lights or for a lift
+  level: Int = 0,
+}
+
 pub type MapError =
   | no_nodes
   | too_far(node: Text)
   | unknown_node(user: Text, node: Text)
   | no_length(way: Text, node: Text)
+  | unmarked_crossing(path: Text, street: Text)
 
 MapError is Shown {
   fn text(self) -> LogLine {
@@ -35,6 +49,7 @@ MapError is Shown {
       :too_far(node) => "the node {node} is over 200 km from the first one"
       :unknown_node(user, node) => "there's no node {node}, which {user} uses"
       :no_length(way, node) => "in {way}, the node {node} is at the same place as the one before"
+      :unmarked_crossing(path, street) => "the path {path} touches {street}, but isn't a crossing"
     }
   }
 }

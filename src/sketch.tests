@@ -1,6 +1,7 @@
 // Helpers for drawing small maps in tests, in meters east and north of 0°, 0°.
+import ./footpaths { Footpaths }
 import ./geometry { Point }
-import ./map_file { Nodes, Street }
+import ./map_file { Footpath, Nodes, Street }
 import ./position { Position }
 import ./streets { Streets }
 
@@ -29,6 +30,21 @@ pub fn two_way(name: Str, nodes: Str) -> Street {
 }
 
 pub fn one_way(name: Str, nodes: Str) -> Street { Street { ..two_way(name, nodes), one_way: true } }
+
+pub fn path(name: Str, nodes: Str) -> Footpath { Footpath { name, nodes: ids(nodes) } }
+
+pub fn crossing(name: Str, nodes: Str) -> Footpath {
+  Footpath { ..path(name, nodes), crossing: true }
+}
+
+pub fn steps(name: Str, nodes: Str) -> Footpath { Footpath { ..path(name, nodes), steps: true } }
+
+pub fn networks_of(map_streets: [Street], paths: [Footpath]) -> (Streets, Footpaths) {
+  nodes = Nodes(positions(map_streets.map(street => street.nodes) + paths.map(each => each.nodes)))
+  streets = Streets(nodes, map_streets)
+  footpaths = Footpaths(nodes, paths, streets)
+  (streets, footpaths)
+}
 
 pub fn streets_of(streets: [Street]) -> Streets {
   Streets(Nodes(positions(streets.map(street => street.nodes))), streets)

@@ -1,0 +1,71 @@
+// Where people may walk, and where a walk from a rough pin begins.
+import ./geometry { Point, Segment }
+import ./map_file { Footpath, MapError, Nodes }
+import ./network { Edge, Network, Place }
+import ./streets { Streets }
+
+// People walk at 1.25 m a second, and at half of that on steps.
+pub const ms_per_centimeter = 8
+
+// How far a pin may be from a footpath, in centimeters.
+const max_pin_distance = 10_000
+
+pub spec fn has_no_steps(edge: Edge, paths: [Footpath]) -> Bool {
+  edge.way < paths.size and not paths[edge.way].steps
+}
+
+pub type Footpaths {
+  pub readonly paths: List<Footpath>,
+  pub readonly all: Network,
+  pub readonly step_free: Network,
+}
+  claim every edge in @step_free.edges { has_no_steps(edge, @paths) }
+
+// A link's two directions are next to each other, and the first has an even number.
+pub fn opposite(edge: Size) -> Size { edge ^ 1 }
+
+// Checking the map here means that no search has to look out for roads.
+fn edges_of(nodes: Nodes, paths: [Footpath], streets: Streets) -> List<Edge> fails MapError {
+  var edges = List<Edge>()
+  for way, path in paths {
+    links = nodes.links(path.nodes, path.name)
+    for link in links {
+      if not path.crossing {
+        for street in streets.touching(link.line) {
+          if street.level == path.level { fail :unmarked_crossing(path.name, street.name) }
+        }
+      }
+
+      pace = if path.steps { 2 * ms_per_centimeter } else { ms_per_centimeter }
+      ms = u32(link.line.length() * pace + (path.wait_seconds * 1000).ceil_div(links.size))
+      edges.push(Edge { way, link, ms })
+      edges.push(Edge { way, link: link.reversed(), ms })
+    }
+  }
+
+  edges
+}
+
+pub fn Footpaths.new(nodes: Nodes, paths: [Footpath], streets: Streets) -> Footpaths
+    fails MapError {
+  edges = edges_of(nodes, paths, streets)
+  step_free = Network(nodes.count(), edges.filter(edge => not paths[edge.way].steps))
+  Footpaths { paths: copy paths, all: Network(nodes.count(), edges), step_free }
+}
+
+pub fn Footpaths.network(self, avoid_steps: Bool) -> read Network {
+  if avoid_steps { @step_free } else { @all }
+}
+
+// Returns the nearest place in the network that's on the ground, on the pin's side of every road,
+// and not partway over a crossing. A pin on a road's very center, or between the two halves of a
+// divided road, may have none.
+pub fn Footpaths.locate(self, streets: Streets, pin: Point, avoid_steps: Bool) -> Place? {
+  network = @network(avoid_steps)
+  network.places_near(pin, max_pin_distance).first_where(place => {
+    path = @paths[network.edges[place.edge].way]
+    path.level == 0
+      and not path.crossing
+      and streets.touching(Segment { from: pin, to: place.point }).is_empty()
+  })
+}

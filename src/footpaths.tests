@@ -1,0 +1,65 @@
+import ./map_file { Street }
+import ./sketch { crossing, networks_of, one_way, path, point, steps, two_way }
+
+fn elm() -> List<Street> { [two_way("Elm", "-200,0 0,0 200,0")] }
+
+test "a path that touches a street has to be a crossing, or at another level" {
+  // It goes over a link, through a node, up to the center, or along it.
+  nodes = each("50,-8 50,8", "0,-8 0,8", "50,-8 50,0", "10,0 20,0")
+  expect networks_of(elm(), [path("Dash", nodes)]) fails :unmarked_crossing("Dash", "Elm")
+  expect networks_of(elm(), [steps("Dash", nodes)]) fails :unmarked_crossing("Dash", "Elm")
+  _ = networks_of(elm(), [crossing("Zebra", nodes)])
+  _ = networks_of(elm(), [Footpath { ..path("Bridge", nodes), level: each(-1, 1) }])
+}
+
+test "steps and waits take time" {
+  (_, footpaths) = networks_of(
+    [],
+    [
+      path("Flat", "0,0 10,0"),
+      steps("Stairs", "10,0 20,0"),
+      Footpath { ..crossing("Lights", "20,0 25,0 30,0"), wait_seconds: 20 },
+    ],
+  )
+  expect footpaths.all.edges.map(edge => Int(edge.ms) / 1000) == [8, 8, 16, 16, 14, 14, 14, 14]
+  expect footpaths.step_free.edges.map(edge => Int(edge.way)) == [0, 0, 2, 2, 2, 2]
+}
+
+fn start(map: [Street], paths: [Footpath], pin: Point, avoid_steps: Bool = false) -> Point? {
+  (streets, footpaths) = networks_of(map, paths)
+  footpaths.locate(streets, pin, avoid_steps)?.point
+}
+
+test "a pin in a building goes to the nearest footpath, if that's within 100 m" {
+  paths = [path("Far", "0,8 100,8"), path("Near", "60,8 60,100")]
+  expect start(elm(), paths, point(40, 50)) == point(60, 50)
+  expect start(elm(), paths, point(160, 100)) == point(60, 100)
+  expect start(elm(), paths, point(161, 100)) is none
+}
+
+test "a pin never jumps a road to a nearer footpath" {
+  paths = [
+    path("South", "0,-8 100,-8"),
+    path("Park", "0,60 100,60"),
+    crossing("Zebra", "52,-8 52,8"),
+  ]
+  map = [Street { ..elm()[0], level: each(-1, 0) }]
+  expect start(map, paths, point(50, 2)) == point(50, 60)
+  expect start(map, paths, point(50, -2)) == point(50, -8)
+  expect start(map, paths, point(50, 0)) is none
+}
+
+test "a pin in the middle of a divided road has no start" {
+  divided = [one_way("East", "0,0 200,0"), one_way("West", "200,14 0,14")]
+  expect start(divided, [path("S", "0,-8 200,-8"), path("N", "0,22 200,22")], point(50, 7)) is none
+}
+
+test "a walk doesn't start on a bridge, or on steps that are to be avoided" {
+  paths = [
+    Footpath { ..path("Bridge", "51,-8 51,60"), level: 1 },
+    steps("Stairs", "45,8 45,60"),
+    path("North", "0,8 100,8"),
+  ]
+  expect start(elm(), paths, point(50, 30)) == point(45, 30)
+  expect start(elm(), paths, point(50, 30), avoid_steps: true) == point(50, 8)
+}
