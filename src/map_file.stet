@@ -2,6 +2,7 @@
 import json { Json }
 import ./geometry { Point, Segment }
 import ./position { Position, Projection }
+import ./restrictions { Restriction }
 
 // Names go in replies, which have to fit in a datagram.
 pub type Name = Text where is_name(it), "must be 1 to 80 bytes, with no control characters"
@@ -35,21 +36,50 @@ pub data Footpath is Json {
   level: Int = 0,
 }
 
+// A stopping place. The passenger waits at the node, and the car stops beside it on the street.
+pub data Curb is Json {
+  name: Name,
+  node: Text,
+  street: Name,
+  level: Int = 0,
+  no_stopping: List<Restriction> = [],
+}
+
+pub type Side = right | left
+
+pub data MapFile is Json {
+  time_zone: Text,
+  drives_on: Side,
+  nodes: Map<Text, Position>,
+  streets: List<Street>,
+  paths: List<Footpath>,
+  curbs: List<Curb>,
+}
+
 pub type MapError =
+  | unknown_time_zone(Text)
   | no_nodes
   | too_far(node: Text)
   | unknown_node(user: Text, node: Text)
   | no_length(way: Text, node: Text)
   | unmarked_crossing(path: Text, street: Text)
+  | curb_off_path(curb: Text)
+  | curb_off_street(curb: Text)
+  | curb_by_other_street(curb: Text, street: Text)
 
 MapError is Shown {
   fn text(self) -> LogLine {
     match self {
+      :unknown_time_zone(name) => "there's no time zone {name}"
       :no_nodes => "there are no nodes"
       :too_far(node) => "the node {node} is over 200 km from the first one"
       :unknown_node(user, node) => "there's no node {node}, which {user} uses"
       :no_length(way, node) => "in {way}, the node {node} is at the same place as the one before"
       :unmarked_crossing(path, street) => "the path {path} touches {street}, but isn't a crossing"
+      :curb_off_path(curb) => "the curb {curb} isn't on a path at its level, apart from a crossing"
+      :curb_off_street(curb) => "the curb {curb} is over 30 m from any street at its level"
+      :curb_by_other_street(curb, street) =>
+        "the curb {curb} is nearer to {street} than to its own street"
     }
   }
 }

@@ -1,7 +1,7 @@
 // Helpers for drawing small maps in tests, in meters east and north of 0°, 0°.
 import ./footpaths { Footpaths }
 import ./geometry { Point }
-import ./map_file { Footpath, Nodes, Street }
+import ./map_file { Curb, Footpath, MapFile, Nodes, Street }
 import ./position { Position }
 import ./streets { Streets }
 
@@ -40,7 +40,7 @@ pub fn crossing(name: Str, nodes: Str) -> Footpath {
 pub fn steps(name: Str, nodes: Str) -> Footpath { Footpath { ..path(name, nodes), steps: true } }
 
 pub fn networks_of(map_streets: [Street], paths: [Footpath]) -> (Streets, Footpaths) {
-  nodes = Nodes(positions(map_streets.map(street => street.nodes) + paths.map(each => each.nodes)))
+  nodes = Nodes(map_of(map_streets, paths, []).nodes)
   streets = Streets(nodes, map_streets)
   footpaths = Footpaths(nodes, paths, streets)
   (streets, footpaths)
@@ -48,4 +48,17 @@ pub fn networks_of(map_streets: [Street], paths: [Footpath]) -> (Streets, Footpa
 
 pub fn streets_of(streets: [Street]) -> Streets {
   Streets(Nodes(positions(streets.map(street => street.nodes))), streets)
+}
+
+pub fn curb(name: Str, node: Str, street: Str) -> Curb { Curb { name, node, street } }
+
+pub fn map_of(streets: [Street], paths: [Footpath], curbs: [Curb]) -> MapFile {
+  MapFile {
+    time_zone: "UTC",
+    drives_on: :right,
+    nodes: positions(streets.map(street => street.nodes) + paths.map(each => each.nodes)),
+    streets: copy streets,
+    paths: copy paths,
+    curbs: copy curbs,
+  }
 }

@@ -1,0 +1,97 @@
+// A map that has been checked and made ready to search. Its curbs join the footpaths to the lanes.
+import tzdata
+import zone { Zone }
+import ./footpaths { Footpaths }
+import ./geometry { Point, Segment }
+import ./map_file { Curb, MapError, MapFile, Nodes, Side }
+import ./network { Place }
+import ./position { Projection }
+import ./streets { Streets }
+
+// How far a curb's node may be from the center of its street, in centimeters.
+const max_curb_distance = 3_000
+
+// The passenger walks to the node, and the car stops at the place on a lane.
+pub data Spot { curb: Curb, node: Size, stop: Place }
+
+pub type City {
+  pub readonly projection: Projection,
+  pub readonly clocks: Zone,
+  pub readonly streets: Streets,
+  pub readonly footpaths: Footpaths,
+  pub readonly spots: List<Spot>,
+  spots_by_node: Map<Size, List<Size>>,
+}
+
+// The curb's street has to be the nearest, so that no other lies between the passenger and the car.
+fn nearest_lane(streets: Streets, curb: Curb, point: Point) -> Place fails MapError {
+  lanes = streets.lanes
+  nearest = lanes.places_near(point, max_curb_distance)
+      .filter(place => streets.street_of(lanes.edges[place.edge]).level == curb.level)
+      .min_by(place => {
+        lane = lanes.edges[place.edge]
+
+        // Outside a sharp bend two links are equally near, and only the one whose line is further
+        // from the curb says which side of the street it's on.
+        distance_from_line = lane.link.line.side_of(point).abs() / lane.link.line.length()
+        (
+          place.point.distance(point),
+          streets.street_of(lane).name != curb.street,
+          -distance_from_line,
+        )
+      })
+    else fail :curb_off_street(curb.name)
+
+  street = streets.street_of(lanes.edges[nearest.edge])
+  if street.name != curb.street { fail :curb_by_other_street(curb.name, street.name) }
+  nearest
+}
+
+// On a two-way street, only the lane beside the curb serves it, or the passenger would have to step
+// across the other. A one-way street may have curbs on both sides.
+fn stop_for(streets: Streets, curb: Curb, point: Point, drives_on: Side) -> Place fails MapError {
+  nearest = nearest_lane(streets, curb, point)
+  lane = streets.lanes.edges[nearest.edge]
+  if streets.street_of(lane).one_way or side_of(lane.link.line, point) == drives_on {
+    return nearest
+  }
+
+  oncoming = streets.lanes.edges_from(lane.link.to).first_where(number => {
+    other = streets.lanes.edges[number]
+    other.way == lane.way and other.link.to == lane.link.from
+  }) else panic("a two-way street has a lane each way")
+
+  Place { edge: oncoming, point: nearest.point }
+}
+
+pub fn side_of(line: Segment, point: Point) -> Side {
+  if line.side_of(point) > 0 { :left } else { :right }
+}
+
+fn is_on_footpath(footpaths: Footpaths, node: Size, level: Int) -> Bool {
+  footpaths.all.edges_from(node).any(number => {
+    path = footpaths.paths[footpaths.all.edges[number].way]
+    path.level == level and not path.crossing
+  })
+}
+
+pub fn City.new(map: MapFile) -> City fails MapError {
+  clocks = tzdata.load(map.time_zone) else fail :unknown_time_zone(map.time_zone)
+  nodes = Nodes(map.nodes)
+  streets = Streets(nodes, map.streets)
+  footpaths = Footpaths(nodes, map.paths, streets)
+
+  var spots = List<Spot>(), spots_by_node = Map<Size, List<Size>>()
+  for number, curb in map.curbs {
+    node = nodes.find(curb.node, curb.name)
+    if not is_on_footpath(footpaths, node.number, curb.level) { fail :curb_off_path(curb.name) }
+    stop = stop_for(streets, curb, node.point, map.drives_on)
+    spots.push(Spot { curb, node: node.number, stop })
+    spots_by_node.get_or_insert(node.number, []).push(number)
+  }
+
+  City { projection: nodes.projection, clocks, streets, footpaths, spots, spots_by_node }
+}
+
+// Returns the numbers of the spots whose passengers wait at this node.
+pub fn City.spots_at(self, node: Size) -> [Size] { @spots_by_node.get(node) else [] }
