@@ -1,8 +1,10 @@
 // Helpers for drawing small maps in tests, in meters east and north of 0°, 0°.
+import time
 import ./footpaths { Footpaths }
 import ./geometry { Point }
 import ./map_file { Curb, Footpath, MapFile, Nodes, Street }
 import ./position { Position }
+import ./restrictions { Restriction }
 import ./streets { Streets }
 
 pub fn at(x: Int, y: Int) -> Position {
@@ -61,4 +63,36 @@ pub fn map_of(streets: [Street], paths: [Footpath], curbs: [Curb]) -> MapFile {
     paths: copy paths,
     curbs: copy curbs,
   }
+}
+
+// Noon on a Monday, in UTC.
+pub const noon: Moment = Moment.from_seconds(1_799_064_000)
+
+// Forbids stopping from one number of seconds after that noon to another.
+pub fn no_stopping(from: Int, to: Int) -> Restriction {
+  Restriction {
+    days: [:mon],
+    from: time.time_of_day(noon + Duration.from_seconds(from)),
+    to: time.time_of_day(noon + Duration.from_seconds(to)),
+  }
+}
+
+// A divided road, whose halves are joined at both ends. It has a footbridge with steps at x = 0 and
+// a crossing at x = 150, and each half has a curb by the bridge.
+pub fn divided_road() -> MapFile {
+  map_of(
+    [
+      one_way("Eastbound", "-1000,-5 1500,-5"),
+      one_way("Westbound", "1500,5 -1000,5"),
+      one_way("East Gap", "1500,-5 1500,5"),
+      one_way("West Gap", "-1000,5 -1000,-5"),
+    ],
+    [
+      path("South sidewalk", "0,-10 150,-10"),
+      path("North sidewalk", "0,10 150,10"),
+      Footpath { ..steps("the footbridge", "0,10 0,-10"), level: 1 },
+      crossing("the lights", "150,10 150,-10"),
+    ],
+    [curb("Library", "0,10", "Westbound"), curb("Bakery", "0,-10", "Eastbound")],
+  )
 }

@@ -1,0 +1,111 @@
+// Chooses the spot where a passenger and a driver can meet soonest.
+import ./city { City }
+import ./driving { Drives }
+import ./footpaths { has_no_steps }
+import ./network { Route }
+import ./position { Heading, Position }
+import ./restrictions { is_forbidden, permits_stopping }
+import ./streets { is_legal }
+import ./walking { Walks }
+
+pub data Query {
+  passenger: Position,
+  driver: Position,
+  heading: Heading,
+  avoid_steps: Bool,
+  max_walk: Duration,
+  now: Moment,
+}
+
+// A spot that both can reach, by its number, and when each is expected there.
+pub data Candidate { spot: Size, passenger_at: Moment, driver_at: Moment }
+
+pub fn Candidate.meet_at(self) -> Moment { max(@passenger_at, @driver_at) }
+
+pub data Pickup { choice: Candidate, walk: Route, drive: Route }
+
+pub type NoPickup = no_footpath | no_street | no_spot
+
+// Stopping isn't forbidden when either of them arrives, or at any time between.
+pub spec fn is_permitted(city: City, candidate: Candidate) -> Bool {
+  candidate.spot < city.spots.size and every moment: Moment {
+    if candidate.passenger_at <= moment <= candidate.driver_at
+        or candidate.driver_at <= moment <= candidate.passenger_at {
+      not is_forbidden(city.spots[candidate.spot].curb.no_stopping, city.clocks, moment)
+    }
+  }
+}
+
+fn is_open(city: City, candidate: Candidate) -> Bool {
+  claim result == is_permitted(city, candidate)
+
+  first = min(candidate.passenger_at, candidate.driver_at)
+  signs = city.spots[candidate.spot].curb.no_stopping
+  permits_stopping(signs, city.clocks, first, candidate.meet_at())
+}
+
+// A tie goes to the shorter walk, then to the shorter drive, and then to the map's first curb.
+fn Candidate.rank(self) -> (Moment, Moment, Moment, Size) {
+  (@meet_at(), @passenger_at, @driver_at, @spot)
+}
+
+fn soonest(city: City, candidates: [Candidate]) -> Candidate? {
+  claim if result is some(best) { candidates.has(best) and is_permitted(city, best) }
+  claim every other in candidates {
+    if is_permitted(city, other) {
+      result is some(best)
+        and max(best.passenger_at, best.driver_at) <= max(other.passenger_at, other.driver_at)
+    }
+  }
+
+  var best: Candidate? = none
+  for candidate in candidates {
+    if best is some(so_far) and so_far.rank() < candidate.rank() { continue }
+    if is_open(city, candidate) { best = candidate }
+  }
+
+  best
+}
+
+// Times are rounded before the signs are read, so that the ones we report are the ones we checked.
+fn arrival(now: Moment, travel_ms: Int) -> Moment {
+  now + Duration.from_seconds(travel_ms.ceil_div(1000))
+}
+
+pub fn find(city: City, query: Query) -> Pickup fails NoPickup {
+  claim if succeeds { is_permitted(city, result.choice) }
+  claim if succeeds {
+    every lane in result.drive.edges { is_legal(lane, city.streets.roads) }
+  }
+
+  claim if succeeds and query.avoid_steps {
+    every edge in result.walk.edges { has_no_steps(edge, city.footpaths.paths) }
+  }
+
+  streets = city.streets
+  pin = city.projection.point(query.passenger) else fail :no_footpath
+  walks = Walks.find(city.footpaths, streets, pin, query.avoid_steps, query.max_walk)
+    else fail :no_footpath
+  car = city.projection.point(query.driver) else fail :no_street
+  driver = streets.locate(car, query.heading) else fail :no_street
+
+  nearby =
+    walks.reached.flat_map(reached => city.spots_at(reached.node).map(spot => (spot, reached.ms)))
+  drives = Drives(streets, driver, nearby.map(((spot, _)) => city.spots[spot].stop))
+  candidates = nearby.filter_map(((spot, walk_ms)) => {
+    drive_ms = try drives.ms_to(streets, city.spots[spot].stop)
+    Candidate {
+      spot,
+      passenger_at: arrival(query.now, walk_ms),
+      driver_at: arrival(query.now, drive_ms),
+    }
+  })
+
+  choice = soonest(city, candidates) else fail :no_spot
+  spot = city.spots[choice.spot]
+  Pickup {
+    choice,
+    walk: walks.route_to(city.footpaths, spot.node),
+    drive: drives.route_to(streets, spot.stop),
+  }
+}
