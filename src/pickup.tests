@@ -1,5 +1,7 @@
+import random
 import ./map_file { MapFile }
-import ./sketch { at, curb, divided_road, no_stopping, noon }
+import ./model { Answer, Arc, Trip }
+import ./sketch { at, curb, divided_road, no_stopping, noon, point }
 
 // The passenger is in a building on the north side, and the driver is coming east on the south
 // side.
@@ -72,4 +74,67 @@ test "each way of having no pickup is told apart" {
   expect choice(map, Query { ..query(), max_walk: 15s }) fails :no_spot
   for edit each in map.curbs { each.no_stopping = [no_stopping(0, 0)] }
   expect choice(map) fails :no_spot
+}
+
+fn follows(route: Route, arcs: [Arc]) -> Bool {
+  route.edges.all(edge => {
+    line = edge.link.line
+    arcs.any(
+      arc => point(arc.from.x, arc.from.y) == line.from and point(arc.to.x, arc.to.y) == line.to
+    )
+  })
+}
+
+fn query_for(trip: Trip) -> Query {
+  (east, north) =
+    ((trip.arc.to.x - trip.arc.from.x).sign(), (trip.arc.to.y - trip.arc.from.y).sign())
+  Query {
+    passenger: at(trip.passenger.x, trip.passenger.y),
+    driver: at(trip.arc.from.x + east * trip.meters, trip.arc.from.y + north * trip.meters),
+    heading: if east != 0 { F64(180 - 90 * east) } else { F64(90 - 90 * north) },
+    avoid_steps: trip.avoid_steps,
+    max_walk: Duration.from_ms(trip.max_walk_ms),
+    now: noon,
+  }
+}
+
+test "the choice and its routes agree with a slow model, in random towns" {
+  set_time_limit(120s)
+  var found = 0, refused = 0
+  for seed in 0..150 {
+    var rng = random.new(seed)
+    map = model.random_town(edit rng)
+    town = City(map)
+    lanes = model.driving_arcs(map)
+    for _ in 0..6 {
+      sidewalk =
+        rng.choice(map.paths.filter(each => each.name == "Sidewalk")) else panic("there are 48")
+      trip = Trip {
+        passenger: model.place(sidewalk.nodes[rng.below(3)]),
+        arc: lanes[rng.below(lanes.size)],
+        meters: 10 + 10 * rng.below(9),
+        avoid_steps: rng.below(2) == 0,
+        max_walk_ms: [40_000, 120_000, 600_000][rng.below(3)],
+      }
+
+      asked = query_for(trip)
+      Answer { curb: name, walk_seconds, drive_seconds } = model.best_answer(map, trip) else {
+        expect find(town, asked) fails :no_spot
+        refused += 1
+        continue
+      }
+
+      found += 1
+      expect choice(map, asked) == (name, walk_seconds, drive_seconds)
+      Pickup { choice: chosen, walk, drive } = find(town, asked)
+      waiting_at = model.place(map.curbs[chosen.spot].node)
+      expect follows(walk, model.walking_arcs(map, trip.avoid_steps)) and follows(drive, lanes)
+      expect walk.from == point(trip.passenger.x, trip.passenger.y)
+      expect walk.to == point(waiting_at.x, waiting_at.y) and drive.to.distance(walk.to) == 1000
+      expect town.projection.point(asked.driver) == drive.from
+      expect drive.edges.last()?.link.line.distance(drive.to) == 0
+    }
+  }
+
+  expect found > 500 and refused > 50
 }
