@@ -2,6 +2,7 @@
 import ./city { City }
 import ./driving { Drives }
 import ./footpaths { has_no_steps }
+import ./geometry { Point }
 import ./network { Route }
 import ./position { Heading, Position }
 import ./restrictions { is_forbidden, permits_stopping }
@@ -22,7 +23,7 @@ pub data Candidate { spot: Size, passenger_at: Moment, driver_at: Moment }
 
 pub fn Candidate.meet_at(self) -> Moment { max(@passenger_at, @driver_at) }
 
-pub data Pickup { choice: Candidate, walk: Route, drive: Route }
+pub data Pickup { choice: Candidate, pin: Point, walk: Route, drive: Route }
 
 pub type NoPickup = no_footpath | no_street | no_spot
 
@@ -105,6 +106,7 @@ pub fn find(city: City, query: Query) -> Pickup fails NoPickup {
   spot = city.spots[choice.spot]
   Pickup {
     choice,
+    pin,
     walk: walks.route_to(city.footpaths, spot.node),
     drive: drives.route_to(streets, spot.stop),
   }

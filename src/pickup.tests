@@ -126,7 +126,7 @@ test "the choice and its routes agree with a slow model, in random towns" {
 
       found += 1
       expect choice(map, asked) == (name, walk_seconds, drive_seconds)
-      Pickup { choice: chosen, walk, drive } = find(town, asked)
+      Pickup { choice: chosen, walk, drive, .. } = find(town, asked)
       waiting_at = model.place(map.curbs[chosen.spot].node)
       expect follows(walk, model.walking_arcs(map, trip.avoid_steps)) and follows(drive, lanes)
       expect walk.from == point(trip.passenger.x, trip.passenger.y)

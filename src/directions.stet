@@ -1,0 +1,160 @@
+// Puts a pickup into a few words for the passenger and for the driver.
+import ./city { City, side_of }
+import ./footpaths { Footpaths }
+import ./geometry { Segment, round, turn_angle }
+import ./network { Edge, Route }
+import ./pickup { Pickup }
+
+// A change of bearing by fewer degrees isn't a turn.
+const min_turn = 35.0
+const min_u_turn = 160.0
+
+// The essential ones are the last to be left out of a description that's too long.
+data Instruction { text: Text, is_essential: Bool }
+
+pub type Directions {
+  pub readonly seconds: Int,
+  pub readonly meters: Int,
+  summary: Text,
+  instructions: List<Instruction>,
+}
+
+// The edges that one instruction covers. `turn` is the angle from the leg before.
+data Leg { first: Edge, turn: F64, length: Int }
+
+// A leg goes on round its own way's bends, and straight on into a way that's described the same.
+fn legs(route: Route, are_alike: fn(Size, Size) -> Bool) -> List<Leg> {
+  var found: List<Leg> = [Leg { first: route.edges[0], turn: 0.0, length: route.line(0).length() }]
+  for i in 1..route.edges.size {
+    before = route.edges[i - 1]
+    edge = route.edges[i]
+    turn = turn_angle(before.link.line.bearing(), edge.link.line.bearing())
+    is_bend = edge.way == before.way and edge.link.to != before.link.from
+    if not is_bend and not (turn.abs() < min_turn and are_alike(before.way, edge.way)) {
+      found.push(Leg { first: edge, turn, length: 0 })
+    }
+
+    found[found.size - 1].length += route.line(i).length()
+  }
+
+  found
+}
+
+const compass_points: [Str; 8] = [
+  "north", "northeast", "east", "southeast", "south", "southwest", "west", "northwest",
+]
+
+fn compass(line: Segment) -> Str { compass_points[round(line.bearing() / 45.0).floor_mod(8)] }
+
+fn meters(centimeters: Int) -> Int { (centimeters + 50) / 100 }
+
+fn distance_and_time(length: Int, seconds: Int) -> Text {
+  distance = if meters(length) < 1000 {
+    "{meters(length)} m"
+  } else {
+    "{(F64(length) / 1e5).to_fixed(1)} km"
+  }
+
+  "{distance} ({seconds.ceil_div(60)} min)"
+}
+
+fn walking_instruction(footpaths: Footpaths, leg: Leg) -> Instruction {
+  path = footpaths.paths[leg.first.way]
+  toward = compass(leg.first.link.line)
+  text = match (path.crossing, path.steps) {
+    (true, true) => "cross {toward} by the steps at {path.name}"
+    (true, false) => "cross {toward} at {path.name}"
+    (false, true) => "take the steps {toward} at {path.name}"
+    (false, false) => "go {meters(leg.length)} m {toward} on {path.name}"
+  }
+
+  // A path that's off the ground may be a bridge or an underpass, and so a way over a road.
+  Instruction { text, is_essential: path.crossing or path.steps or path.level != 0 }
+}
+
+pub fn for_passenger(city: City, found: Pickup, now: Moment) -> Directions {
+  paths = city.footpaths.paths
+  to_start = Segment { from: found.pin, to: found.walk.from }
+  start = paths[found.walk.edges[0].way].name
+  gap = meters(to_start.length())
+  var instructions: List<Instruction> = [
+    Instruction {
+      text: if gap == 0 {
+        "Start on {start}"
+      } else {
+        "Start on {start}, {gap} m {compass(to_start)} of your pin"
+      },
+      is_essential: true,
+    },
+  ]
+
+  parts = legs(found.walk, (a, b) => {
+    (paths[a].name, paths[a].steps, paths[a].level)
+        == (paths[b].name, paths[b].steps, paths[b].level)
+      and not paths[a].crossing
+      and not paths[b].crossing
+  })
+
+  for leg in parts {
+    if meters(leg.length) > 0 { instructions.push(walking_instruction(city.footpaths, leg)) }
+  }
+
+  seconds = (found.choice.passenger_at - now).seconds()
+  length = to_start.length() + found.walk.length()
+  summary =
+    "Walk {distance_and_time(length, seconds)} to {city.spots[found.choice.spot].curb.name}."
+  Directions { seconds, meters: meters(length), summary, instructions }
+}
+
+fn turn_words(turn: F64) -> Str {
+  if turn.abs() >= min_u_turn {
+    "turn back on"
+  } else if turn.abs() < min_turn {
+    "continue onto"
+  } else if turn > 0.0 {
+    "turn right onto"
+  } else {
+    "turn left onto"
+  }
+}
+
+pub fn for_driver(city: City, found: Pickup, now: Moment) -> Directions {
+  roads = city.streets.roads
+  parts = legs(found.drive, (a, b) => roads[a].street.name == roads[b].street.name)
+  instructions = List.filled_by(parts.size, i => {
+    leg = parts[i]
+    verb = if i == 0 {
+      "Head {compass(leg.first.link.line)} on"
+    } else {
+      Text(turn_words(leg.turn))
+    }
+
+    // The last turns matter most, since they decide which side the curb is on.
+    Instruction {
+      text: "{verb} {roads[leg.first.way].street.name}",
+      is_essential: i == 0 or i >= parts.size - 2,
+    }
+  })
+
+  curb = city.spots[found.choice.spot].curb
+  side = side_of(found.drive.edges[found.drive.edges.size - 1].link.line, found.walk.to)
+  seconds = (found.choice.driver_at - now).seconds()
+  length = found.drive.length()
+  summary = "Drive {distance_and_time(length, seconds)} to {curb.name}, on the {side.name} of {curb.street}."
+  Directions { seconds, meters: meters(length), summary, instructions }
+}
+
+// Gives the summary and at most this many instructions, with "..." wherever some are left out.
+pub fn Directions.description(self, max_instructions: Size) -> Text {
+  if max_instructions == 0 { return @summary }
+  by_importance =
+    List.filled_by(@instructions.size, i => i).sorted_by(i => not @instructions[i].is_essential)
+  kept = by_importance.first_items(max_instructions)
+
+  var parts = List<Str>()
+  for i, instruction in @instructions {
+    if kept.has(i) { parts.push(instruction.text) } else if kept.has(i - 1) { parts.push("...") }
+  }
+
+  "{@summary} {parts.join("; ")}{if kept.has(@instructions.size - 1) { "." } else { "" }}"
+}
