@@ -1,16 +1,21 @@
-// pickup --listen HOST:PORT
+// pickup --listen HOST:PORT --map FILE [--max-walk 10m]
 //
 // A UDP server that finds a permitted curb where a passenger and a driver can meet.
 
 import cli
 import io
+import json
 import net
 import serving
 import tasks
+import ./city { City }
+import ./map_file { MapFile }
 import ./protocol
 
 data Options is cli.Cli {
-  listen: net.Address,  // where requests arrive
+  listen: net.Address,       // where requests arrive
+  map: cli.File,             // the streets, footpaths and curbs, as JSON
+  max_walk: Duration = 10m,  // the longest walk to a curb
 }
 
 data Datagram { sender: net.Peer, bytes: List<u8> }
@@ -24,7 +29,7 @@ fn next_datagram(socket: net.Socket) -> tasks.Next<Datagram> {
   }
 }
 
-fn handle_datagram(socket: net.Socket, datagram: Datagram) {
+fn handle_datagram(socket: net.Socket, city: City, options: Options, datagram: Datagram) {
   // Someone who forges a sender's address gains little by it.
   claim before Udp.reply(_, to, bytes) {
     to == datagram.sender and bytes.size <= 3 * datagram.bytes.size
@@ -33,7 +38,7 @@ fn handle_datagram(socket: net.Socket, datagram: Datagram) {
   claim Udp.reply.calls.size <= 1
 
   reply = match protocol.read(datagram.bytes) {
-    :request(request) => protocol.refusal_reply(request.id, :no_spot)
+    :request(request) => protocol.answer(city, request, options.max_walk, Clock.now())
     :refused(reply) => reply
     :ignored => return
   }
@@ -46,20 +51,28 @@ fn handle_datagram(socket: net.Socket, datagram: Datagram) {
 
 // Gives each datagram a task of its own, so that a panic ends only that one. Returns true if it was
 // canceled, and false if the socket failed.
-fn serve(socket: net.Socket) -> Bool {
+fn serve(socket: net.Socket, city: City, options: Options) -> Bool {
   tasks.workers<Datagram>(
     limits: tasks.request_limits,
     () => next_datagram(socket),
-    datagram => handle_datagram(socket, datagram),
+    datagram => handle_datagram(socket, city, options, datagram),
   )
   tasks.is_canceled()
 }
 
+// An unknown name is always an error, since a misspelled "steps" or "no_stopping" would do harm.
+fn load_city(file: cli.File) -> City { City(json.decode_strict<MapFile>(io.read(file.path()))) }
+
 fn main() -> u8 {
   options = cli.read<Options>("pickup") catch e { return cli.report(e) }
+  city = load_city(options.map) catch e {
+    return io.report(2, "pickup: the map can't be used: {e}")
+  }
+
   _serving = serving.begin()
   socket = net.listen_udp(options.listen.host, options.listen.port)
   Console.line("listening on {options.listen}")
-  was_told_to_stop = tasks.cancel_when(() => serve(socket), () => { _ = Signal.wait_for_term() })
+  was_told_to_stop =
+    tasks.cancel_when(() => serve(socket, city, options), () => { _ = Signal.wait_for_term() })
   if was_told_to_stop { 0 } else { io.report(1, "pickup: the socket failed") }
 }

@@ -1,10 +1,15 @@
 // These tests run the real main on a simulated network and clock.
-import server/scenarios { checkpoint, send_sigterm, udp_connect_to, write_bytes }
+import json
+import time
+import server/scenarios { checkpoint, move_clock, send_sigterm, udp_connect_to, write_bytes }
 
 with scenarios
 
-fn with_server(scenario: fn()) {
-  scenarios.run(main, settings: ["--listen", "127.0.0.1:8090"], scenario)
+const town: [u8] = embed "../example/town.json"
+
+fn with_server(flags: [Str] = [], scenario: fn()) {
+  settings = ["--listen", "127.0.0.1:8090", "--map", "town.json"] + flags
+  scenarios.run(main, settings: settings, files: [("town.json", town)], scenario)
 }
 
 // Returns the reply, which is empty if there's none.
@@ -13,18 +18,75 @@ fn send(datagram: Str, client: Str = "app") -> Text {
   write_bytes(client, datagram, 1s).bytes().utf8_lossy()
 }
 
-const request = `{"id":7,"passenger":{"lat":1,"lon":2},"driver":{"lat":3,"lon":4,"heading":90},"avoid_steps":true}`
+fn set_clock(text: Str) {
+  move_clock((time.parse(text) else panic("{text} isn't a time")) - Clock.now())
+}
 
-test "a request gets one reply" {
+// The passenger is in the library, and the driver is on the far side of Harbor Avenue.
+fn request(id: Int = 7, avoid_steps: Bool = false) -> Text {
+  "\{\"id\":{id},\"avoid_steps\":{avoid_steps},"
+    + `"passenger":{"lat":40.00027,"lon":-74.99988},`
+    + `"driver":{"lat":39.99995,"lon":-75.00646,"heading":90}}`
+}
+
+fn spot_of(reply: Str) -> Text { json.parse(reply).at("spot").at("name").text() }
+
+test "a request gets one reply, whose spot depends on whether steps will do" {
   with_server(() => {
-    expect send(request.pad_end(400)) == `{"id":7,"status":"no_spot"}`
+    expect spot_of(send(request().pad_end(400))) == "the bakery"
     expect send("") == ""
+    expect spot_of(send(request(avoid_steps: true).pad_end(400))) == "the library"
+  })
+}
+
+test "the operator can shorten the walk" {
+  with_server(["--max-walk", "30s"], () => {
+    expect spot_of(send(request().pad_end(400))) == "the library"
+  })
+}
+
+test "a curb's restriction goes by the server's clock, in the map's time zone" {
+  at_clinic =
+    request().replace("40.00027", "40.00063").replace("-74.99988", "-74.99840").pad_end(400)
+  with_server(["--max-walk", "10s"], () => {
+    set_clock("2027-01-04T06:55:00-05:00")
+    expect spot_of(send(at_clinic)) == "the clinic"
+
+    // It's still open, but it won't be when the driver gets there.
+    set_clock("2027-01-04T06:59:00-05:00")
+    expect send(at_clinic) == `{"id":7,"status":"no_spot"}`
+  })
+}
+
+test "apps that ask at once each get their own answer" {
+  with_server(() => {
+    replies = simulate(
+      only: [],
+      () => tasks.map_index(4, i => send(request(i, i % 2 == 1).pad_end(400), "app-{i}")),
+    )
+    for i, reply in replies {
+      expect json.parse(reply).at("id").int() == i
+      expect spot_of(reply) == if i % 2 == 1 { "the library" } else { "the bakery" }
+    }
+  })
+}
+
+test "a map that's wrong stops the server from starting, and the log says why" {
+  (from, to, reason) = each(
+    (`"crossing": true, `, "", "isn't a crossing"),
+    (`"steps"`, `"stairs"`, "line 30"),
+    (`"07:00"`, `"7am"`, "no_stopping"),
+  )
+  broken = town.replace(from, to)
+  scenarios.run(main, autostart: false, files: [("town.json", broken)], () => {
+    ended = scenarios.run_command("--listen 127.0.0.1:8090 --map town.json")
+    expect ended.exit_code == 2 and ended.stdout == "" and ended.stderr.contains(reason)
   })
 }
 
 test "a short request gets a short reply, or none" {
   with_server(() => {
-    expect send(request) == `{"id":7,"status":"too_short"}`
+    expect send(request()) == `{"id":7,"status":"too_short"}`
     expect send(`{"id":7}`) == ""
   })
 }
@@ -32,8 +94,8 @@ test "a short request gets a short reply, or none" {
 test "the server carries on after junk and after a datagram that's too long" {
   with_server(() => {
     expect send("hello") == ""
-    expect send(request.pad_end(1201)) == ""
-    expect send(request.pad_end(1200)) != ""
+    expect send(request().pad_end(1201)) == ""
+    expect send(request().pad_end(1200)) != ""
   })
 }
 

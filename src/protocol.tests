@@ -1,3 +1,5 @@
+import ./sketch { at, divided_road, noon }
+
 const good = `{"id":7,"passenger":{"lat":1,"lon":2},"driver":{"lat":3,"lon":4,"heading":90},"avoid_steps":true}`
 
 fn refusal_of(request: Str) -> Text {
@@ -40,3 +42,56 @@ test "a refusal fits in a datagram, whatever it quotes" {
 }
 
 test "no datagram causes a panic" (datagram: List<u8>) { _ = read(datagram) }
+
+fn request_from(passenger: Position, heading: Heading = 90.0) -> Request {
+  car = at(-600, -5)
+  Request {
+    id: Int.min_value(),
+    passenger,
+    driver: Approach { lat: car.lat, lon: car.lon, heading },
+    avoid_steps: true,
+  }
+}
+
+test "a reply has the spot, the time and both trips" {
+  reply = json.decode_strict<PickupReply>(
+    answer(City(divided_road()), request_from(at(10, 20)), 10m, noon - 300ms)
+  )
+  expect reply.id == Int.min_value() and reply.status == "ok" and reply.meet_at == noon + 256s
+  expect reply.spot == SpotReply { name: "Bakery", lat: -0.0000899, lon: 0.0 }
+  expect (reply.passenger.seconds, reply.passenger.meters) == (256, 320)
+  expect (reply.driver.seconds, reply.driver.meters) == (60, 600)
+  expect reply.passenger.description.contains("cross south at the lights")
+  expect reply.driver.description.starts_with("Drive 600 m")
+}
+
+test "a reply says why there's no pickup" {
+  (request, max_walk, status) = each(
+    (request_from(at(0, 500)), 10m, "no_footpath"),
+    (request_from(at(10, 20), heading: 0.0), 10m, "no_street"),
+    (request_from(at(10, 20)), 1s, "no_spot"),
+  )
+  expect json.decode<RefusalReply>(answer(City(divided_road()), request, max_walk, noon)).status
+    == status
+}
+
+test "a reply fits in a datagram, even with the longest names that need the most escaping" {
+  name = each(`"`.repeat(80), "\u{7f}".repeat(80), "<".repeat(80), "\u{2028}".repeat(26) + "x")
+  var map = divided_road()
+  for edit street in map.streets { street.name = name }
+  for edit path in map.paths { path.name = name }
+  for edit curb in map.curbs {
+    curb.name = name
+    curb.street = name
+  }
+
+  reply = answer(City(map), request_from(at(10, 20)), 10m, noon)
+  expect may_send(reply.size, 400) and json.decode<PickupReply>(reply).spot.name == name
+}
+
+test "any request is answered" (request: Request, x: i8, y: i8, heading: Heading) {
+  town = City(divided_road())
+  for asked in [request, request_from(at(x, y), heading)] {
+    expect may_send(answer(town, asked, 10m, noon).size, 400)
+  }
+}
