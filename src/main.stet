@@ -1,21 +1,29 @@
-// pickup --listen HOST:PORT --map FILE [--max-walk 10m]
+// pickup --listen HOST:PORT --map FILE [--max-walk 10m] [--rate 100]
 //
 // A UDP server that finds a permitted curb where a passenger and a driver can meet.
 
 import cli
+import cores
 import io
 import json
 import net
 import serving
 import tasks
+import server/rate
 import ./city { City }
 import ./map_file { MapFile }
 import ./protocol
+
+// A search that hasn't ended by then is given up, so that no answer is for a time that has passed.
+const search_time_limit = 1s
+
+type RequestRate = Int where 1 <= it <= 1_000_000
 
 data Options is cli.Cli {
   listen: net.Address,       // where requests arrive
   map: cli.File,             // the streets, footpaths and curbs, as JSON
   max_walk: Duration = 10m,  // the longest walk to a curb
+  rate: RequestRate = 100,   // how many datagrams one address may send in a second
 }
 
 data Datagram { sender: net.Peer, bytes: List<u8> }
@@ -29,6 +37,22 @@ fn next_datagram(socket: net.Socket) -> tasks.Next<Datagram> {
   }
 }
 
+// One IPv6 customer has a whole /64, so that counts as one address.
+fn rate_key(sender: net.Peer) -> Text {
+  match (sender.endpoint() else panic("a UDP sender has an address")).address.unmapped() {
+    :v4(address) => "v4 {address}"
+    :v6(prefix, _) => "v6 {prefix}"
+  }
+}
+
+// Searches on another core, so that this one can go on receiving.
+fn answer(city: City, request: protocol.Request, max_walk: Duration) -> Text {
+  now = Clock.now()
+  tasks.limit_waits(search_time_limit, () => {
+    cores.compute(() => protocol.answer(city, request, max_walk, now))
+  }) else protocol.refusal_reply(request.id, :busy)
+}
+
 fn handle_datagram(socket: net.Socket, city: City, options: Options, datagram: Datagram) {
   // Someone who forges a sender's address gains little by it.
   claim before Udp.reply(_, to, bytes) {
@@ -37,8 +61,12 @@ fn handle_datagram(socket: net.Socket, city: City, options: Options, datagram: D
 
   claim Udp.reply.calls.size <= 1
 
+  // Past the limit there's no reply at all, since the address may be a victim's.
+  limit = rate.Rate { name: "requests", n: options.rate }
+  if not rate.spend(limit, rate_key(datagram.sender), 1) { return }
+
   reply = match protocol.read(datagram.bytes) {
-    :request(request) => protocol.answer(city, request, options.max_walk, Clock.now())
+    :request(request) => answer(city, request, options.max_walk)
     :refused(reply) => reply
     :ignored => return
   }

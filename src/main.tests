@@ -1,7 +1,7 @@
 // These tests run the real main on a simulated network and clock.
 import json
 import time
-import server/scenarios { checkpoint, move_clock, send_sigterm, udp_connect_to, write_bytes }
+import server/scenarios { checkpoint, move_clock, send_sigterm, udp_connect_to, wait, write_bytes }
 
 with scenarios
 
@@ -96,6 +96,15 @@ test "the server carries on after junk and after a datagram that's too long" {
     expect send("hello") == ""
     expect send(request().pad_end(1201)) == ""
     expect send(request().pad_end(1200)) != ""
+  })
+}
+
+test "an address that sends too fast gets no reply until it slows down, whatever its port" {
+  with_server(["--rate", "2"], () => {
+    replies = tasks.map_index(5, i => send(request().pad_end(400), "app-{i}"))
+    expect replies.count(reply => reply != "") == 2
+    wait(1s)
+    expect spot_of(send(request().pad_end(400))) == "the bakery"
   })
 }
 

@@ -27,7 +27,7 @@ pub data Request is Json {
   avoid_steps: Bool,
 }
 
-pub type Refusal = too_short | bad_request | no_footpath | no_street | no_spot
+pub type Refusal = too_short | bad_request | no_footpath | no_street | no_spot | busy
 
 pub type Incoming = request(Request) | refused(reply: Text) | ignored
 
