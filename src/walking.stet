@@ -11,7 +11,18 @@ pub type Walks {
   pub readonly avoid_steps: Bool,
   pub readonly reached: List<Reached>,
   start: Place,
+  numbering: Numbering,
   paths: graph.ShortestPaths,
+}
+
+// A search takes memory for every number up to the highest that it meets. A walk covers little of a
+// city, so it gives the nodes numbers of its own, in the order that it meets them.
+type Numbering { nodes: List<Size> = [], numbers: Map<Size, Size> = Map() }
+
+fn Numbering.number(edit self, node: Size) -> Size {
+  number = @numbers.get_or_insert(node, @nodes.size)
+  if number == @nodes.size { @nodes.push(node) }
+  number
 }
 
 // Returns none if there's no footpath to start on. The times include getting there from the pin.
@@ -30,21 +41,27 @@ pub fn Walks.find(
   ms_to_start = u32(pin.distance(start.point) * ms_per_centimeter)
 
   var search = graph.Search.new(network.node_count()), reached = List<Reached>()
+  var numbering = Numbering {}
 
   // allow(slow-guard): there are two steps.
   search.start([
-    graph.Step { to: link.from, cost: ms_to_start + network.ms_before(start) },
-    graph.Step { to: link.to, cost: ms_to_start + network.ms_after(start) },
+    graph.Step { to: numbering.number(link.from), cost: ms_to_start + network.ms_before(start) },
+    graph.Step { to: numbering.number(link.to), cost: ms_to_start + network.ms_after(start) },
   ])
-  while search.next() is some((node, ms)) and ms <= max_walk.ms() {
+  while search.next() is some((current, ms)) and ms <= max_walk.ms() {
+    node = numbering.nodes[current]
     reached.push(Reached { node, ms })
     for number in network.edges_from(node) {
       edge = network.edges[number]
-      _ = search.relax(graph.Step { to: edge.link.to, cost: edge.ms, edge: number })
+      _ = search.relax(graph.Step {
+        to: numbering.number(edge.link.to),
+        cost: edge.ms,
+        edge: number,
+      })
     }
   }
 
-  Walks { avoid_steps, reached, start, paths: search.paths }
+  Walks { avoid_steps, reached, start, numbering, paths: search.paths }
 }
 
 // The route to a node that was reached. It begins on the footpath, and not at the pin.
@@ -54,8 +71,9 @@ pub fn Walks.route_to(self, footpaths: Footpaths, node: Size) -> Route {
   }
 
   network = footpaths.network(@avoid_steps)
-  path = @paths.path(node) else panic("only a node that was reached is chosen")
-  is_forward = Int(path.nodes[0]) == network.edges[@start.edge].link.to
+  goal = @numbering.numbers.get(node) else panic("only a node that was reached is chosen")
+  path = @paths.path(goal) else panic("a node that was reached has a path")
+  is_forward = @numbering.nodes[path.nodes[0]] == network.edges[@start.edge].link.to
   var numbers: List<u32> = [u32(if is_forward { @start.edge } else { opposite(@start.edge) })]
   numbers.extend(path.edges)
   network.route(numbers, @start.point, network.edges[numbers[numbers.size - 1]].link.line.to)
