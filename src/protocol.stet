@@ -15,7 +15,8 @@ const max_amplification = 3
 // A request is padded to this size, which earns it a reply of any size.
 const min_request_size = max_datagram_size / max_amplification
 
-const max_instructions = 8
+// The passenger gets this many if they fit. The driver, who has street signs to go by, gets half.
+const max_instructions = 12
 
 pub data Approach is Json { lat: Latitude, lon: Longitude, heading: Heading }
 
@@ -105,7 +106,7 @@ pub fn answer(city: City, request: Request, max_walk: Duration, received_at: Mom
       spot: SpotReply { name: city.spots[found.choice.spot].curb.name, lat, lon },
       meet_at: found.choice.meet_at(),
       passenger: trip_reply(walk, instruction_count),
-      driver: trip_reply(drive, instruction_count),
+      driver: trip_reply(drive, instruction_count / 2),
     })
 
     if reply.size <= max_datagram_size { return reply }
