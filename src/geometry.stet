@@ -76,3 +76,35 @@ pub fn Segment.touches(self, other: Segment) -> Bool {
     and not @has_on_one_side(other)
     and not other.has_on_one_side(self)
 }
+
+// If going i/n of the way along `a` and j/n of the way along `b` ends at the same point, then they
+// touch. So no path gets over a road unnoticed, at any angle.
+pub proof fn crossings_are_noticed(a: Segment, b: Segment, n: Int, i: Int, j: Int) {
+  require n > 0, 0 <= i <= n, 0 <= j <= n
+  require a.from.x * (n - i) + a.to.x * i == b.from.x * (n - j) + b.to.x * j
+  require a.from.y * (n - i) + a.to.y * i == b.from.y * (n - j) + b.to.y * j
+  claim a.touches(b)
+
+  // The common point is on both lines, and it's a weighted mean of either segment's ends.
+  prove a.side_of(b.from) * (n - j) + a.side_of(b.to) * j == 0
+  prove b.side_of(a.from) * (n - i) + b.side_of(a.to) * i == 0
+
+  mean_is_between(a.side_of(b.from), a.side_of(b.to), n, j)
+  mean_is_between(b.side_of(a.from), b.side_of(a.to), n, i)
+  equal_means_overlap(a.from.x, a.to.x, b.from.x, b.to.x, n, i, j)
+  equal_means_overlap(a.from.y, a.to.y, b.from.y, b.to.y, n, i, j)
+}
+
+proof fn mean_is_between(a: Int, b: Int, n: Int, i: Int) {
+  require n > 0, 0 <= i <= n
+  claim min(a, b) * n <= a * (n - i) + b * i <= max(a, b) * n
+  claim if a * (n - i) + b * i == 0 { min(a, b) <= 0 <= max(a, b) }
+}
+
+proof fn equal_means_overlap(a: Int, b: Int, c: Int, d: Int, n: Int, i: Int, j: Int) {
+  require n > 0, 0 <= i <= n, 0 <= j <= n, a * (n - i) + b * i == c * (n - j) + d * j
+  claim min(a, b) <= max(c, d) and min(c, d) <= max(a, b)
+
+  mean_is_between(a, b, n, i)
+  mean_is_between(c, d, n, j)
+}
