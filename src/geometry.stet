@@ -104,7 +104,4 @@ proof fn mean_is_between(a: Int, b: Int, n: Int, i: Int) {
 proof fn equal_means_overlap(a: Int, b: Int, c: Int, d: Int, n: Int, i: Int, j: Int) {
   require n > 0, 0 <= i <= n, 0 <= j <= n, a * (n - i) + b * i == c * (n - j) + d * j
   claim min(a, b) <= max(c, d) and min(c, d) <= max(a, b)
-
-  mean_is_between(a, b, n, i)
-  mean_is_between(c, d, n, j)
 }

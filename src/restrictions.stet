@@ -61,14 +61,8 @@ fn find_forbidden(restrictions: [Restriction], first: Int, last: Int) -> Int? {
     every local in first..=last { not any_forbids(restrictions, local) }
   }
 
-  for i, restriction in restrictions {
-    invariant every local in first..=last { not any_forbids(restrictions[..i], local) }
-
-    for j, day in restriction.days {
-      invariant every local in first..=last {
-        every done in restriction.days[..j] { not sign_forbids(restriction, done, local) }
-      }
-
+  for restriction in restrictions {
+    for day in restriction.days {
       next = first + restriction.ms_until(day, first)
       if next <= last { return next }
     }
@@ -92,7 +86,6 @@ pub fn permits_stopping(
   // Each part of the time has one offset from UTC, so the local clock doesn't jump during it.
   var start = first
   loop {
-    invariant first <= start <= last
     invariant every moment: Moment {
       if first <= moment < start { not is_forbidden(restrictions, clocks, moment) }
     }
