@@ -9,8 +9,11 @@ pub data Xy { x: Int, y: Int }
 // One direction of one straight part of a street or a path.
 pub data Arc { from: Xy, to: Xy, ms: Int, is_one_way: Bool = false }
 
-// The driver is this far along an arc, and the passenger is on a node.
+// The driver is this far along an arc.
 pub data Trip { passenger: Xy, arc: Arc, meters: Int, avoid_steps: Bool, max_walk_ms: Int }
+
+// A walk begins at this place on this arc.
+pub data Start { arc: Arc, at: Xy }
 
 pub data Answer { curb: Text, walk_seconds: Int, drive_seconds: Int }
 
@@ -72,6 +75,33 @@ pub fn random_town(edit rng: random.Rng) -> MapFile {
   }
 }
 
+// Takes away some sidewalks that have no curb, and gives some crossings steps. Then it scatters
+// paths and steps inside the blocks, which meet a sidewalk or each other only by chance.
+pub fn make_untidy(edit rng: random.Rng, edit map: MapFile) {
+  var paths = List<Footpath>()
+  for way in map.paths {
+    has_curb = map.curbs.any(each => way.nodes.has(each.node))
+    if not has_curb and rng.below(4) == 0 { continue }
+    paths.push(Footpath { ..way, steps: way.steps or (way.crossing and rng.below(6) == 0) })
+  }
+
+  for n in 0..36 {
+    (x, y) = (100 * (n % 3) + 10, 100 * (n / 3 % 3) + 10)
+    (across, from, is_north) = (20 * rng.below(5), 20 * rng.below(3), rng.below(2) == 0)
+    ends = [from, from + 20 + 20 * rng.below(2)].map(along => {
+      if is_north { "{x + across},{y + along}" } else { "{x + along},{y + across}" }
+    })
+
+    paths.push(Footpath {
+      ..path("Scrap", ends.join(" ")),
+      steps: rng.below(2) == 0,
+      level: [0, 0, 0, 0, 1, -1][rng.below(6)],
+    })
+  }
+
+  map = MapFile { ..map_of(map.streets, paths, map.curbs), drives_on: map.drives_on }
+}
+
 pub fn driving_arcs(map: MapFile) -> List<Arc> {
   var arcs = List<Arc>()
   for street in map.streets {
@@ -85,9 +115,13 @@ pub fn driving_arcs(map: MapFile) -> List<Arc> {
 }
 
 pub fn walking_arcs(map: MapFile, avoid_steps: Bool) -> List<Arc> {
+  arcs_of(map, way => not (avoid_steps and way.steps))
+}
+
+fn arcs_of(map: MapFile, is_wanted: fn(Footpath) -> Bool) -> List<Arc> {
   var arcs = List<Arc>()
   for way in map.paths {
-    if avoid_steps and way.steps { continue }
+    if not is_wanted(way) { continue }
     for i in 1..way.nodes.size {
       (from, to) = (place(way.nodes[i - 1]), place(way.nodes[i]))
       ms = meters_between(from, to) * (if way.steps { 1600 } else { 800 }) + 1000 * way.wait_seconds
@@ -97,6 +131,48 @@ pub fn walking_arcs(map: MapFile, avoid_steps: Bool) -> List<Arc> {
   }
 
   arcs
+}
+
+fn centimeters_between(a: Xy, b: Xy) -> Int {
+  ((40_000 * ((a.x - b.x).pow(2) + (a.y - b.y).pow(2))).isqrt() + 1) / 2
+}
+
+fn Arc.nearest(self, to: Xy) -> Xy {
+  Xy {
+    x: to.x.clamp(min(@from.x, @to.x), max(@from.x, @to.x)),
+    y: to.y.clamp(min(@from.y, @to.y), max(@from.y, @to.y)),
+  }
+}
+
+// Whether the straight line from a to b meets the arc.
+fn Arc.is_between(self, a: Xy, b: Xy) -> Bool {
+  sides = [@from, @to].map(end => (b.x - a.x) * (end.y - a.y) - (b.y - a.y) * (end.x - a.x))
+  box = Arc { from: a, to: b, ms: 0 }
+  box.nearest(@nearest(a)) == @nearest(a) and sides[0] * sides[1] <= 0
+}
+
+// Returns none if the answer is no_footpath.
+pub fn start_of(map: MapFile, trip: Trip) -> Start? {
+  pin = trip.passenger
+  streets = driving_arcs(map)
+  usable = arcs_of(
+    map,
+    way => way.level == 0 and not way.crossing and not (trip.avoid_steps and way.steps),
+  )
+  start = try usable
+    .map(arc => Start { arc, at: arc.nearest(pin) })
+    .filter(each => centimeters_between(pin, each.at) <= 10_000)
+    .filter(each => not streets.any(street => street.is_between(pin, each.at)))
+    .min_by(each => centimeters_between(pin, each.at))
+
+  for flight in arcs_of(map, way => trip.avoid_steps and way.steps and way.level == 0) {
+    nearest = flight.nearest(pin)
+    if centimeters_between(pin, nearest) >= centimeters_between(pin, start.at) { continue }
+    if flight.is_between(pin, start.at) { return none }
+    if not streets.any(street => street.is_between(pin, nearest)) { return none }
+  }
+
+  start
 }
 
 // Returns when each arc can first be entered, by improving the times until none changes.
@@ -141,12 +217,15 @@ fn is_closed(at: Curb, seconds_after_noon: Int) -> Bool {
   at.no_stopping.any(sign => sign.from.ms_since_midnight() <= ms < sign.to.ms_since_midnight())
 }
 
-pub fn best_answer(map: MapFile, trip: Trip) -> Answer? {
+pub fn best_answer(map: MapFile, trip: Trip, start: Start) -> Answer? {
   ways = walking_arcs(map, trip.avoid_steps)
   lanes = driving_arcs(map)
   var first_ways = Map<Int, Int>(), first_lanes = Map<Int, Int>()
   for i, way in ways {
-    if way.from == trip.passenger { first_ways[i] = 0 }
+    if way.from != start.arc.from and way.from != start.arc.to { continue }
+    first_ways[i] = 8 * centimeters_between(trip.passenger, start.at)
+      + start.arc.ms * meters_between(start.at, way.from)
+        / meters_between(start.arc.from, start.arc.to)
   }
 
   for i, lane in lanes {

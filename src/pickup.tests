@@ -1,6 +1,6 @@
 import random
 import ./map_file { MapFile }
-import ./model { Answer, Arc, Trip }
+import ./model { Answer, Arc, Trip, Xy }
 import ./sketch { at, curb, divided_road, no_stopping, noon, point }
 
 // The passenger is in a building on the north side, and the driver is coming east on the south
@@ -98,9 +98,44 @@ fn query_for(trip: Trip) -> Query {
   }
 }
 
+fn random_trip(edit rng: random.Rng, passenger: Xy, lanes: [Arc]) -> Trip {
+  Trip {
+    passenger,
+    arc: lanes[rng.below(lanes.size)],
+    meters: 10 + 10 * rng.below(9),
+    avoid_steps: rng.below(2) == 0,
+    max_walk_ms: [40_000, 120_000, 600_000][rng.below(3)],
+  }
+}
+
+// Expects the model's answer, and returns the refusal if it's one.
+fn compare_with_model(map: MapFile, town: City, trip: Trip) -> NoPickup? {
+  asked = query_for(trip)
+  start = model.start_of(map, trip) else {
+    expect find(town, asked) fails :no_footpath
+    return :no_footpath
+  }
+
+  Answer { curb: name, walk_seconds, drive_seconds } = model.best_answer(map, trip, start) else {
+    expect find(town, asked) fails :no_spot
+    return :no_spot
+  }
+
+  expect choice(map, asked) == (name, walk_seconds, drive_seconds)
+  Pickup { choice: chosen, walk, drive, .. } = find(town, asked)
+  waiting_at = model.place(map.curbs[chosen.spot].node)
+  expect follows(walk, model.walking_arcs(map, trip.avoid_steps))
+  expect follows(drive, model.driving_arcs(map))
+  expect walk.from == point(start.at.x, start.at.y)
+  expect walk.to == point(waiting_at.x, waiting_at.y) and drive.to.distance(walk.to) == 1000
+  expect town.projection.point(asked.driver) == drive.from
+  expect drive.edges.last()?.link.line.distance(drive.to) == 0
+  none
+}
+
 test "the choice and its routes agree with a slow model, in random towns" {
   set_time_limit(120s)
-  var found = 0, refused = 0
+  var refusals = List<NoPickup?>()
   for seed in 0..150 {
     var rng = random.new(seed)
     map = model.random_town(edit rng)
@@ -109,32 +144,31 @@ test "the choice and its routes agree with a slow model, in random towns" {
     for _ in 0..6 {
       sidewalk =
         rng.choice(map.paths.filter(each => each.name == "Sidewalk")) else panic("there are 48")
-      trip = Trip {
-        passenger: model.place(sidewalk.nodes[rng.below(3)]),
-        arc: lanes[rng.below(lanes.size)],
-        meters: 10 + 10 * rng.below(9),
-        avoid_steps: rng.below(2) == 0,
-        max_walk_ms: [40_000, 120_000, 600_000][rng.below(3)],
-      }
-
-      asked = query_for(trip)
-      Answer { curb: name, walk_seconds, drive_seconds } = model.best_answer(map, trip) else {
-        expect find(town, asked) fails :no_spot
-        refused += 1
-        continue
-      }
-
-      found += 1
-      expect choice(map, asked) == (name, walk_seconds, drive_seconds)
-      Pickup { choice: chosen, walk, drive, .. } = find(town, asked)
-      waiting_at = model.place(map.curbs[chosen.spot].node)
-      expect follows(walk, model.walking_arcs(map, trip.avoid_steps)) and follows(drive, lanes)
-      expect walk.from == point(trip.passenger.x, trip.passenger.y)
-      expect walk.to == point(waiting_at.x, waiting_at.y) and drive.to.distance(walk.to) == 1000
-      expect town.projection.point(asked.driver) == drive.from
-      expect drive.edges.last()?.link.line.distance(drive.to) == 0
+      passenger = model.place(sidewalk.nodes[rng.below(3)])
+      refusals.push(compare_with_model(map, town, random_trip(edit rng, passenger, lanes)))
     }
   }
 
-  expect found > 500 and refused > 50
+  expect refusals.count(each => each is none) > 500
+  expect refusals.count(each => each == :no_spot) > 50
+}
+
+test "they agree for a pin that's anywhere, among scraps of paths and steps" {
+  set_time_limit(120s)
+  var refusals = List<NoPickup?>()
+  for seed in 0..100 {
+    var rng = random.new(seed)
+    var map = model.random_town(edit rng)
+    model.make_untidy(edit rng, edit map)
+    town = City(map)
+    lanes = model.driving_arcs(map)
+    for _ in 0..15 {
+      passenger = Xy { x: 5 * rng.below(73) - 30, y: 5 * rng.below(73) - 30 }
+      refusals.push(compare_with_model(map, town, random_trip(edit rng, passenger, lanes)))
+    }
+  }
+
+  for kind in [none, NoPickup.no_footpath, NoPickup.no_spot] {
+    expect refusals.count(each => each == kind) > 150
+  }
 }

@@ -1,16 +1,20 @@
 // Where a walk begins, as the passenger sees it in the reply.
 import json
+import random
 import ./city { City }
+import ./geometry { Segment }
 import ./map_file { Footpath, Street }
+import ./pickup { Query }
 import ./position { Position }
 import ./protocol { Approach, Request }
 import ./sketch { at, curb, map_of, noon, path, steps, two_way }
 
 // The only curb is the cafe, on Main Street's south sidewalk.
-fn town(paths: [Footpath]) -> City {
+fn town(paths: [Footpath], streets: [Street] = []) -> City {
   main_street = Street { ..two_way("Main Street", "-500,0 500,0"), speed_kmh: 30 }
   sidewalk = path("the sidewalk", "-200,-8 0,-8 40,-8 200,-8")
-  City(map_of([main_street], [sidewalk] + paths, [curb("the cafe", "0,-8", "Main Street")]))
+  cafe = curb("the cafe", "0,-8", "Main Street")
+  City(map_of([main_street] + streets, [sidewalk] + paths, [cafe]))
 }
 
 fn reply(city: City, pin: Position, avoid_steps: Bool) -> Text {
@@ -45,4 +49,63 @@ test "a passenger who avoids steps isn't sent down them from the pin" {
 test "steps that are no nearer than the walk's start don't count" {
   expect outcomes(town([flight()]), at(20, -15)) == ("27 m", "27 m")
   expect outcomes(town([flight(), ramp()]), at(0, -61)) == ("133 m", "53 m by steps")
+}
+
+// The ids of this many places south of the sidewalk, each further south than the last.
+fn random_nodes(edit rng: random.Rng, count: Size) -> Text {
+  var y = -8
+  List
+    .filled_by(count, _ => {
+      y -= 1 + rng.below(60 / count)
+      "{rng.below(61) - 30},{y}"
+    })
+    .join(" ")
+}
+
+// A tunnel, and a ramp and two flights that may pass over it, all at any angle.
+fn random_ways(edit rng: random.Rng) -> (List<Footpath>, Street) {
+  var paths: List<Footpath> = [path("the ramp", "40,-8 {random_nodes(edit rng, 1)}")]
+  for _ in 0..2 {
+    joint = if rng.below(2) == 0 { "0,-8 " } else { "" }
+    nodes = joint + random_nodes(edit rng, 2 + rng.below(2))
+    paths.push(Footpath { ..steps("a flight", nodes), crossing: rng.below(4) == 0 })
+  }
+
+  (paths, Street { ..two_way("the tunnel", random_nodes(edit rng, 2)), level: -1 })
+}
+
+fn random_pin(edit rng: random.Rng) -> Position { at(rng.below(81) - 40, 10 - rng.below(81)) }
+
+test "the way from the pin never passes over a street, or over steps that are to be avoided" {
+  var walks = 0
+  for seed in 0..300 {
+    var rng = random.new(seed)
+    (paths, tunnel) = random_ways(edit rng)
+    city = town(paths, [tunnel])
+    for _ in 0..40 {
+      query = Query {
+        passenger: random_pin(edit rng),
+        driver: at(-300, 0),
+        heading: 90.0,
+        avoid_steps: rng.below(4) != 0,
+        max_walk: 10m,
+        now: noon,
+      }
+
+      found = pickup.find(city, query) catch _ { continue }
+      stretch = Segment { from: found.pin, to: found.walk.from }
+      expect not city.streets.lanes.edges.any(lane => lane.link.line.touches(stretch))
+      if not query.avoid_steps or stretch.length() <= 2 { continue }
+
+      // A walk may begin at the very end of a flight, and places are rounded to a centimeter.
+      before_start = Segment { ..stretch, to: stretch.point_at(1.0 - 2.0 / F64(stretch.length())) }
+      for edge in city.footpaths.all.edges {
+        if city.footpaths.paths[edge.way].steps { expect not edge.link.line.touches(before_start) }
+      }
+
+      walks += 1
+    }
+  }
+
+  expect walks > 2000
 }
