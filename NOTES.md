@@ -1,34 +1,35 @@
 # Notes
 
 ## Open questions
-- **When does the curb have to be open?** "When both are expected to arrive" could mean at each
-  one's arrival, or only once both are there. We take the safer reading: stopping has to be
-  permitted from the first arrival to the second. No time is added for boarding, and nobody is
-  told to wait for a restriction to end.
-- **Which side of the road is the passenger really on?** We trust the pin. If it's across a divided
-  road from the driver, then either the passenger crosses or the driver comes round, whichever is
-  sooner. The description says where the walk begins, so that a passenger can see a wrong pin.
-- **How near is "nearby"?** We take a walk of ten minutes at most, and the operator can change that.
-- **Is a small gain worth a long walk?** The spec says soonest, so a passenger whose driver is far
-  off may be sent on a walk of ten minutes to save one.
+- **Do steps count if their nearest point is across a street, but the walk would skip over them?**
+  That can happen over a tunnel or round a dead end. The rule for nearer steps leaves them out, and
+  rule 4 below forbids the walk. We keep rule 4, so the answer is `no_footpath`.
 
 ## Rules that must always hold
 1. I'm never sent to a curb where stopping is forbidden when either of us gets there, or in between.
 2. My walk never crosses a road except at a mapped crossing, even on the way from my pin.
 3. If I ask to avoid steps, my walk has none.
-4. My driver is never sent against a one-way street.
-5. No other permitted curb nearby would let us meet sooner, and if there's one, I'm given one.
-6. No datagram stops the server, and nobody can use it to flood someone else.
+4. If I ask to avoid steps, I'm never given a walk that skips over mapped steps on the ground
+   between my pin and its start.
+5. My driver is never sent against a one-way street.
+6. No other permitted curb nearby would let us meet sooner, and if there's one, I'm given one.
+7. No datagram stops the server, and nobody can use it to flood someone else.
 
 ## Other rules
+- No time is added for boarding, and nobody is told to wait for a restriction to end.
+- "Nearby" is the operator's longest walk. The soonest meeting wins, however small the gain.
+- The pin's side of the road is trusted. If it's across a divided road from the driver, then either
+  the passenger crosses or the driver comes round, whichever is sooner.
 - Both are taken to set off at the next whole second, and travel times are rounded up to a second.
 - A tie goes to the shorter walk, then to the shorter drive, and then to the map's first curb.
 - People walk at 4.5 km/h, and at half of that on steps. A path's wait is shared among its links.
-- A walk starts at the nearest point of a path that's on the ground and isn't a crossing, or steps
-  that are to be avoided. The way there from the pin isn't mapped: it's timed as a straight line,
-  and all that's known of it is that it touches no street, at any level.
+- The way from the pin to the walk's start is timed as a straight line, which touches no street at
+  any level.
 - So a pin between the halves of a divided road, or exactly on a center line, is usually refused.
   We don't guess its side.
+- Whether steps are nearer than a walk's start is judged to the centimeter, and for each straight
+  part of a flight by itself. A crossing with steps counts as steps, and they can be across a street
+  at any level.
 - Cars lose no time at junctions, and may take any turn, except that they turn back only where
   there's no other way on. The map has no turn restrictions.
 - On a two-way street, a car stops only at a curb on its own side. On a one-way street it may stop

@@ -38,7 +38,7 @@ reply has just the `id` and one of these as its `status`:
 
 | Status | Meaning |
 |-|-|
-| `no_footpath` | No usable footpath is within 100 m of the pin without crossing a road. Move the pin. |
+| `no_footpath` | No usable footpath is within 100 m of the pin without crossing a road, or steps that are to be avoided may be in the way. Move the pin. |
 | `no_street` | No street within 50 m of the driver may be driven within 60° of the heading. |
 | `no_spot` | There's no curb nearby that both can reach while stopping is permitted. |
 | `too_short` | The request wasn't padded. |
@@ -47,6 +47,20 @@ reply has just the `id` and one of these as its `status`:
 
 Datagrams get lost, so ask again if there's no reply in two seconds. There's none to a datagram
 that's too long, over the rate, or not a JSON object with an `id`, or that has a `status`.
+
+## Where a walk begins
+
+A walk begins at the nearest point of a path that's on the ground, within 100 m of the pin and not
+across a street from it. It doesn't begin on a crossing, or on steps that are to be avoided.
+
+With `avoid_steps`, the answer is `no_footpath` if steps on the ground are nearer to the pin than
+that point, since a pin can't say whether someone is above or below a flight. Steps that are exactly
+as near don't count, so a ramp that begins at the top of a flight is still used. Nor do steps whose
+nearest point is across a street from the pin, unless the straight line to the start meets them.
+
+**The way from the pin to the first path is unmapped, and the pin is taken to be on the ground.** So
+that stretch may have a wall or steps that the map doesn't show, and steps at another level don't
+count, even for a passenger who is really on a bridge.
 
 ## The map
 
@@ -76,8 +90,9 @@ answers about 1,000 requests a second for a driver 3 km away, and 50 for one 60 
   by the local clock, even if the clocks change.
 - Of the curbs that the searches found for both, no permitted one has a sooner meeting, and one is
   chosen if any is permitted. Finding them, and their travel times, is only tested.
-- No part of a drive uses a one-way street's links backward, and no part of a walk is on steps if
-  they're to be avoided. Making the links from the map's nodes is only tested.
+- No part of a drive uses a one-way street's links backward. From its start on a path, no part of a
+  walk is on steps if they're to be avoided. **That doesn't include the first stretch, from the pin
+  to the path,** which is only tested. So is making the links from the map's nodes.
 - The test of whether a path touches a street never misses a point that they share. Finding the
   streets to test it against is only tested.
 - A datagram gets one reply at most, which goes to its sender and is at most three times its size.
@@ -87,5 +102,8 @@ answers about 1,000 requests a second for a driver 3 km away, and 50 for one 60 
 **Only tested**
 - Walks cross roads only at crossings: a map that breaks this is refused, and the line from a pin to
   its footpath touches no street.
-- The whole choice, and both routes, agree with a slow model on 900 trips in random towns.
+- The line from a pin to its footpath skips over no mapped steps on the ground, if they're to be
+  avoided.
+- Where a walk begins, the whole choice and both routes agree with a slow model on 2,400 trips in
+  random towns.
 - Placing the driver and the curbs, the directions, the JSON, and behavior under overload.

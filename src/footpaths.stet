@@ -57,15 +57,36 @@ pub fn Footpaths.network(self, avoid_steps: Bool) -> read Network {
   if avoid_steps { @step_free } else { @all }
 }
 
+fn is_across_street(streets: Streets, pin: Point, point: Point) -> Bool {
+  not streets.touching(Segment { from: pin, to: point }).is_empty()
+}
+
+// A pin can't say whether someone is above or below a flight, so any steps on the ground that are
+// nearer than the start may be in the way. Those across a street aren't, unless they run on and
+// meet the line from the pin to the start, as they can over a tunnel or round a dead end.
+fn Footpaths.has_steps_in_the_way(self, streets: Streets, pin: Point, start: Place) -> Bool {
+  distance = @step_free.edges[start.edge].link.line.distance(pin)
+  @all.places_near(pin, distance).any(place => {
+    edge = @all.edges[place.edge]
+    path = @paths[edge.way]
+    path.steps
+      and path.level == 0
+      and edge.link.line.distance(pin) < distance
+      and (not is_across_street(streets, pin, place.point)
+        or edge.link.line.touches(Segment { from: pin, to: start.point }))
+  })
+}
+
 // Returns the nearest place in the network that's on the ground, on the pin's side of every road,
 // and not partway over a crossing. A pin on a road's very center, or between the two halves of a
-// divided road, may have none.
+// divided road, may have none. Nor has one that may be cut off by steps that are to be avoided.
 pub fn Footpaths.locate(self, streets: Streets, pin: Point, avoid_steps: Bool) -> Place? {
   network = @network(avoid_steps)
-  network.places_near(pin, max_pin_distance).first_where(place => {
+  start = try network.places_near(pin, max_pin_distance).first_where(place => {
     path = @paths[network.edges[place.edge].way]
-    path.level == 0
-      and not path.crossing
-      and streets.touching(Segment { from: pin, to: place.point }).is_empty()
+    path.level == 0 and not path.crossing and not is_across_street(streets, pin, place.point)
   })
+
+  if avoid_steps and @has_steps_in_the_way(streets, pin, start) { return none }
+  start
 }

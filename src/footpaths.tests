@@ -61,5 +61,37 @@ test "a walk doesn't start on a bridge, or on steps that are to be avoided" {
     path("North", "0,8 100,8"),
   ]
   expect start(elm(), paths, point(50, 30)) == point(45, 30)
-  expect start(elm(), paths, point(50, 30), avoid_steps: true) == point(50, 8)
+  expect start(elm(), paths, point(50, 30), avoid_steps: true) is none
+  expect start(elm(), paths, point(70, 30), avoid_steps: true) == point(70, 8)
+}
+
+test "nearer steps count only if they're on the ground, and on the pin's side of the street" {
+  (flight, expected) = each<(Footpath, Point?)>(
+    (steps("Behind", "50,-9 50,-20"), none),
+    (Footpath { ..steps("Over", "55,-8 55,8"), crossing: true }, none),
+    (Footpath { ..steps("Bridge", "50,-9 50,-20"), level: 1 }, point(80, -4)),
+    (Footpath { ..steps("Subway", "50,-9 50,-20"), level: -1 }, point(80, -4)),
+    (steps("Opposite", "50,4 50,20"), point(80, -4)),
+    (steps("As near", "20,-2 20,-20"), point(80, -4)),
+  )
+  paths = [path("Alley", "80,-2 80,-60"), flight]
+  expect start(elm(), paths, point(50, -4), avoid_steps: true) == expected
+}
+
+test "steps whose nearest point is across a street still count if the walk would skip over them" {
+  dead_end = [two_way("Close", "-50,5 2,5")]
+  alley = path("Alley", "40,-20 40,20")
+  short = steps("Stairs", "0,10 20,4")
+  long = steps("Stairs", "0,10 37,-1")
+  expect start(dead_end, [alley, short], point(-2, 0), avoid_steps: true) == point(40, 0)
+  expect start(dead_end, [alley, long], point(-2, 0), avoid_steps: true) is none
+}
+
+test "rounding never puts a flight nearer than a slanting ramp that begins at its top" {
+  (streets, footpaths) = networks_of([], [path("Ramp", "0,0 30,20"), steps("Stairs", "0,0 20,-30")])
+  for x in -700..-600 {
+    for y in 950..1000 {
+      expect footpaths.locate(streets, Point { x, y }, true) is not none
+    }
+  }
 }

@@ -43,15 +43,24 @@ pub fn Segment.point_at(self, fraction: F64) -> Point {
   }
 }
 
+// The segment's length times how far along its line the point is.
+fn Segment.along(self, point: Point) -> Int {
+  (point.x - @from.x) * (@to.x - @from.x) + (point.y - @from.y) * (@to.y - @from.y)
+}
+
 pub fn Segment.nearest_point(self, point: Point) -> Point {
-  dx = @to.x - @from.x
-  dy = @to.y - @from.y
-  along = (point.x - @from.x) * dx + (point.y - @from.y) * dy
-  whole = dx * dx + dy * dy
+  (along, whole) = (@along(point), @along(@to))
   if along <= 0 { @from } else if along >= whole { @to } else { @point_at(F64(along) / F64(whole)) }
 }
 
-pub fn Segment.distance(self, point: Point) -> Centimeters { @nearest_point(point).distance(point) }
+// This isn't measured to the nearest point, whose rounding could make the further of two segments
+// seem the nearer.
+pub fn Segment.distance(self, point: Point) -> Centimeters {
+  (along, whole) = (@along(point), @along(@to))
+  if along <= 0 { return @from.distance(point) }
+  if along >= whole { return @to.distance(point) }
+  round(F64(@side_of(point).abs()) / F64(whole).sqrt())
+}
 
 // The segment's length times how far the point is to the left of its line, so it's negative for a
 // point on the right.

@@ -14,8 +14,10 @@ test "the nearest point is beside the segment, or at an end" {
 }
 
 test "no end is nearer than the nearest point, anywhere on the map" (line: Segment, point: Point) {
+  expect line.distance(point) <= min(line.from.distance(point), line.to.distance(point))
+
   // The nearest point is rounded to a centimeter.
-  expect line.distance(point) <= min(line.from.distance(point), line.to.distance(point)) + 1
+  expect (line.nearest_point(point).distance(point) - line.distance(point)).abs() <= 1
 }
 
 // Looks for a common point by trying each fraction of the way along that could be one.
