@@ -51,6 +51,31 @@ test "steps that are no nearer than the walk's start don't count" {
   expect outcomes(town([flight(), ramp()]), at(0, -61)) == ("133 m", "53 m by steps")
 }
 
+fn courtyard() -> Footpath { path("the courtyard", "-5,-30 0,-30 5,-30") }
+
+test "a path that leads to no curb doesn't hide the curb" {
+  expect outcomes(town([courtyard()]), at(0, -20)) == ("12 m", "12 m")
+}
+
+test "a path that leads to a curb isn't passed over, even if that's by steps or too far" {
+  expect outcomes(town([courtyard(), steps("the flight", "0,-30 0,-8")]), at(0, -31))
+    == ("no_spot", "23 m by steps")
+
+  long_way = path("the long way", "5,-30 5,-500 200,-500 200,-8")
+  expect outcomes(town([courtyard(), long_way]), at(0, -20)) == ("no_spot", "no_spot")
+}
+
+test "there's no footpath if the only one on the pin's side leads to no curb" {
+  expect outcomes(town([path("the verge", "-5,30 5,30")]), at(0, 20))
+    == ("no_footpath", "no_footpath")
+}
+
+test "stray steps aren't started on, but they're still in the way" {
+  city = town([steps("the flight", "0,-60 0,-10")])
+  expect outcomes(city, at(0, -61)) == ("no_footpath", "53 m")
+  expect reply(city, at(0, -61), false).contains("Start on the sidewalk, 53 m north of your pin.")
+}
+
 // The ids of this many places south of the sidewalk, each further south than the last.
 fn random_nodes(edit rng: random.Rng, count: Size) -> Text {
   var y = -8
