@@ -151,6 +151,17 @@ fn Arc.is_between(self, a: Xy, b: Xy) -> Bool {
   box.nearest(@nearest(a)) == @nearest(a) and sides[0] * sides[1] <= 0
 }
 
+// Spreads out from the curbs along every path, until no more places are added.
+fn places_with_a_curb_in_reach(map: MapFile) -> Set<Xy> {
+  arcs = walking_arcs(map, false)
+  var places = Set.of(map.curbs.map(each => place(each.node)))
+  while arcs.first_where(arc => places.has(arc.to) and not places.has(arc.from)) is some(arc) {
+    places.add(arc.from)
+  }
+
+  places
+}
+
 // Returns none if the answer is no_footpath.
 pub fn start_of(map: MapFile, trip: Trip) -> Start? {
   pin = trip.passenger
@@ -159,7 +170,9 @@ pub fn start_of(map: MapFile, trip: Trip) -> Start? {
     map,
     way => way.level == 0 and not way.crossing and not (trip.avoid_steps and way.steps),
   )
+  joined = places_with_a_curb_in_reach(map)
   start = try usable
+    .filter(arc => joined.has(arc.from))
     .map(arc => Start { arc, at: arc.nearest(pin) })
     .filter(each => centimeters_between(pin, each.at) <= 10_000)
     .filter(each => not streets.any(street => street.is_between(pin, each.at)))

@@ -134,3 +134,34 @@ test "the way from the pin never passes over a street, or over steps that are to
 
   expect walks > 2000
 }
+
+// Two paths that are joined to each other, on either side of Main Street. Their ids are their own,
+// so they're joined to nothing else, even where they lie on another path.
+fn random_strays(edit rng: random.Rng) -> List<Footpath> {
+  side = if rng.below(4) == 0 { 1 } else { -1 }
+  ids = List.filled_by(3, i => "{20 * (i - rng.below(3))},{side * (8 + 20 * i)},stray")
+  List.filled_by(2, i => Footpath {
+    ..path("a stray", ids[i..i + 2].join(" ")),
+    crossing: rng.below(6) == 0,
+    level: if rng.below(6) == 0 { 1 } else { 0 },
+  })
+}
+
+test "paths without steps that lead to no curb never change a reply" {
+  var walks = 0
+  for seed in 0..150 {
+    var rng = random.new(seed)
+    (paths, tunnel) = random_ways(edit rng)
+    tidy = town(paths, [tunnel])
+    strays = random_strays(edit rng)
+    untidy = town(if rng.below(2) == 0 { strays + paths } else { paths + strays }, [tunnel])
+    for _ in 0..20 {
+      (pin, avoid_steps) = (random_pin(edit rng), rng.below(2) == 0)
+      expected = reply(tidy, pin, avoid_steps)
+      expect reply(untidy, pin, avoid_steps) == expected
+      if expected.contains(`"status":"ok"`) { walks += 1 }
+    }
+  }
+
+  expect walks > 1000
+}
