@@ -11,9 +11,10 @@
 3. If I ask to avoid steps, my walk has none.
 4. If I ask to avoid steps, I'm never given a walk that skips over mapped steps on the ground
    between my pin and its start.
-5. My driver is never sent against a one-way street.
-6. No other permitted curb nearby would let us meet sooner, and if there's one, I'm given one.
-7. No datagram stops the server, and nobody can use it to flood someone else.
+5. A path without steps that leads to no curb never changes my answer.
+6. My driver is never sent against a one-way street.
+7. No other permitted curb nearby would let us meet sooner, and if there's one, I'm given one.
+8. No datagram stops the server, and nobody can use it to flood someone else.
 
 ## Other rules
 - No time is added for boarding, and nobody is told to wait for a restriction to end.

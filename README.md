@@ -38,7 +38,7 @@ reply has just the `id` and one of these as its `status`:
 
 | Status | Meaning |
 |-|-|
-| `no_footpath` | No usable footpath is within 100 m of the pin without crossing a road, or steps that are to be avoided may be in the way. Move the pin. |
+| `no_footpath` | No usable footpath that leads to a curb is within 100 m of the pin without crossing a road, or steps that are to be avoided may be in the way. Move the pin. |
 | `no_street` | No street within 50 m of the driver may be driven within 60° of the heading. |
 | `no_spot` | There's no curb nearby that both can reach while stopping is permitted. |
 | `too_short` | The request wasn't padded. |
@@ -53,10 +53,16 @@ that's too long, over the rate, or not a JSON object with an `id`, or that has a
 A walk begins at the nearest point of a path that's on the ground, within 100 m of the pin and not
 across a street from it. It doesn't begin on a crossing, or on steps that are to be avoided.
 
+It never begins on a stray path, from which no curb can be reached by mapped paths at all, whatever
+the distance, the hour or the steps. The nearest other path is used, and if there's none the answer
+is `no_footpath`. A map with stray paths still loads. A path that leads to a curb only by steps, or
+by too long a walk, isn't passed over, so the answer there may be `no_spot`.
+
 With `avoid_steps`, the answer is `no_footpath` if steps on the ground are nearer to the pin than
-that point, since a pin can't say whether someone is above or below a flight. Steps that are exactly
-as near don't count, so a ramp that begins at the top of a flight is still used. Nor do steps whose
-nearest point is across a street from the pin, unless the straight line to the start meets them.
+the walk's start, since a pin can't say whether someone is above or below a flight. Stray steps
+count too. Steps that are exactly as near don't, so a ramp that begins at the top of a flight is
+still used. Nor do steps whose nearest point is across a street from the pin, unless the straight
+line to the start meets them.
 
 **The way from the pin to the first path is unmapped, and the pin is taken to be on the ground.** So
 that stretch may have a wall or steps that the map doesn't show, and steps at another level don't
@@ -104,6 +110,7 @@ answers about 1,000 requests a second for a driver 3 km away, and 50 for one 60 
   its footpath touches no street.
 - The line from a pin to its footpath skips over no mapped steps on the ground, if they're to be
   avoided.
+- A path without steps that leads to no curb doesn't change a reply.
 - Where a walk begins, the whole choice and both routes agree with a slow model on 2,400 trips in
   random towns.
 - Placing the driver and the curbs, the directions, the JSON, and behavior under overload.

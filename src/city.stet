@@ -79,7 +79,7 @@ pub fn City.new(map: MapFile) -> City fails MapError {
   clocks = tzdata.load(map.time_zone) else fail :unknown_time_zone(map.time_zone)
   nodes = Nodes(map.nodes)
   streets = Streets(nodes, map.streets)
-  footpaths = Footpaths(nodes, map.paths, streets)
+  footpaths = Footpaths(nodes, map.paths, streets, map.curbs)
 
   var spots = List<Spot>(), spots_by_node = Map<Size, List<Size>>()
   for number, curb in map.curbs {

@@ -1,6 +1,6 @@
 // Where people may walk, and where a walk from a rough pin begins.
 import ./geometry { Point, Segment }
-import ./map_file { Footpath, MapError, Nodes }
+import ./map_file { Curb, Footpath, MapError, Nodes }
 import ./network { Edge, Network, Place }
 import ./streets { Streets }
 
@@ -18,6 +18,7 @@ pub type Footpaths {
   pub readonly paths: List<Footpath>,
   pub readonly all: Network,
   pub readonly step_free: Network,
+  leads_to_curb: List<Bool>,  // for each node, by any paths and at any distance
 }
   claim every edge in @step_free.edges { has_no_steps(edge, @paths) }
 
@@ -46,11 +47,15 @@ fn edges_of(nodes: Nodes, paths: [Footpath], streets: Streets) -> List<Edge> fai
   edges
 }
 
-pub fn Footpaths.new(nodes: Nodes, paths: [Footpath], streets: Streets) -> Footpaths
+pub fn Footpaths.new(nodes: Nodes, paths: [Footpath], streets: Streets, curbs: [Curb]) -> Footpaths
     fails MapError {
   edges = edges_of(nodes, paths, streets)
   step_free = Network(nodes.count(), edges.filter(edge => not paths[edge.way].steps))
-  Footpaths { paths: copy paths, all: Network(nodes.count(), edges), step_free }
+  all = Network(nodes.count(), edges)
+
+  // Every path goes both ways, so the nodes that a curb leads to are the ones that lead to it.
+  leads_to_curb = all.reached_from(curbs.map(curb => Int(nodes.find(curb.node, curb.name).number)))
+  Footpaths { paths: copy paths, all, step_free, leads_to_curb }
 }
 
 pub fn Footpaths.network(self, avoid_steps: Bool) -> read Network {
@@ -77,14 +82,19 @@ fn Footpaths.has_steps_in_the_way(self, streets: Streets, pin: Point, start: Pla
   })
 }
 
-// Returns the nearest place in the network that's on the ground, on the pin's side of every road,
-// and not partway over a crossing. A pin on a road's very center, or between the two halves of a
-// divided road, may have none. Nor has one that may be cut off by steps that are to be avoided.
+// Returns the nearest place in the network that leads to a curb, and is on the ground, on the pin's
+// side of every road, and not partway over a crossing. A pin on a road's very center, or between
+// the two halves of a divided road, may have none. Nor has one that may be cut off by steps that
+// are to be avoided.
 pub fn Footpaths.locate(self, streets: Streets, pin: Point, avoid_steps: Bool) -> Place? {
   network = @network(avoid_steps)
   start = try network.places_near(pin, max_pin_distance).first_where(place => {
-    path = @paths[network.edges[place.edge].way]
-    path.level == 0 and not path.crossing and not is_across_street(streets, pin, place.point)
+    edge = network.edges[place.edge]
+    path = @paths[edge.way]
+    @leads_to_curb[edge.link.from]
+      and path.level == 0
+      and not path.crossing
+      and not is_across_street(streets, pin, place.point)
   })
 
   if avoid_steps and @has_steps_in_the_way(streets, pin, start) { return none }

@@ -26,6 +26,11 @@ pub fn Network.node_count(self) -> graph.Count { @connections.graph.node_count }
 
 pub fn Network.edges_from(self, node: Size) -> [u32] { @connections.out_edges(node) }
 
+// For each node, whether it's one of the starts or can be reached from one.
+pub fn Network.reached_from(self, starts: [Int]) -> List<Bool> {
+  @connections.graph.reached(starts)
+}
+
 pub fn Network.edges_touching(self, line: Segment) -> List<Edge> {
   @grid.near(line, 0).map(number => @edges[number]).filter(edge => edge.link.line.touches(line))
 }

@@ -41,10 +41,12 @@ pub fn crossing(name: Str, nodes: Str) -> Footpath {
 
 pub fn steps(name: Str, nodes: Str) -> Footpath { Footpath { ..path(name, nodes), steps: true } }
 
+// Each path begins at a curb, so that none is passed over as a stray.
 pub fn networks_of(map_streets: [Street], paths: [Footpath]) -> (Streets, Footpaths) {
   nodes = Nodes(map_of(map_streets, paths, []).nodes)
   streets = Streets(nodes, map_streets)
-  footpaths = Footpaths(nodes, paths, streets)
+  curbs = paths.map(each => curb("Curb", each.nodes[0], "Street"))
+  footpaths = Footpaths(nodes, paths, streets, curbs)
   (streets, footpaths)
 }
 
