@@ -4,6 +4,9 @@
 - **Do steps count if their nearest point is across a street, but the walk would skip over them?**
   That can happen over a tunnel or round a dead end. The rule for nearer steps leaves them out, and
   rule 4 below forbids the walk. We keep rule 4, so the answer is `no_footpath`.
+- **May the map's first node be on a stray path?** The globe is flattened around that node, whatever
+  it's on. So listing a stray's node first, like any other change of the first node, shifts lengths
+  slightly and could tip a close choice. We don't count that against rule 5.
 
 ## Rules that must always hold
 1. I'm never sent to a curb where stopping is forbidden when either of us gets there, or in between.

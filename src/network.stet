@@ -28,6 +28,7 @@ pub fn Network.edges_from(self, node: Size) -> [u32] { @connections.out_edges(no
 
 // For each node, whether it's one of the starts or can be reached from one.
 pub fn Network.reached_from(self, starts: [Int]) -> List<Bool> {
+  // allow(slow-guard): this runs once, as the map loads.
   @connections.graph.reached(starts)
 }
 
