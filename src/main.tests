@@ -108,6 +108,14 @@ test "an address that sends too fast gets no reply until it slows down, whatever
   })
 }
 
+// Work takes no time here, so test/run.stet has the searches that really run out of it.
+test "a search that has no time left is answered with busy" {
+  city = City(json.decode<MapFile>(town))
+  asked = json.decode<protocol.Request>(request())
+  expect tasks.limit_waits(0s, () => answer(city, asked, 10m)) == `{"id":7,"status":"busy"}`
+  expect spot_of(answer(city, asked, 10m)) == "the bakery"
+}
+
 test "a shutdown is prompt" {
   with_server(() => {
     since = checkpoint()

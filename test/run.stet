@@ -63,6 +63,11 @@ fn send_request(socket: net.Socket, passenger: (Int, Int), driver: (Int, Int)) {
   if Udp.write(socket, request.pad_end(1200)) is not :sent { panic("the request wasn't sent") }
 }
 
+// A drive from corner to corner is the longest search.
+fn send_slow_request(socket: net.Socket) {
+  send_request(socket, (100 * blocks - 50, 100 * blocks - 50), (20, 0))
+}
+
 fn receive(socket: net.Socket, limit: Duration) -> Text? {
   var bytes = List<u8>()
   :ok(_, _) = tasks.limit_waits(limit, () => Udp.receive(socket, edit bytes, 1200)) else return none
@@ -72,6 +77,44 @@ fn receive(socket: net.Socket, limit: Duration) -> Text? {
 fn expect_reply(socket: net.Socket, part: Str) {
   reply = receive(socket, 10s) else panic("there was no reply")
   if not reply.contains(part) { panic("{reply} doesn't have {part}") }
+}
+
+fn is_busy(reply: Str) -> Bool {
+  if reply.contains(`"status":"ok"`) { return false }
+  if reply != `{"id":1,"status":"busy"}` { panic("under load it said {reply}") }
+  true
+}
+
+// Freezing the server makes a search outlast its second, however fast the machine is. It takes
+// another try if the freeze came just before or just after the search.
+fn expect_busy_after_a_pause(server: exec.Child, socket: net.Socket) {
+  for attempt in 1..=15 {
+    send_slow_request(socket)
+    _ = tasks.sleep(1ms * attempt)
+    if Exec.signal(server, :stop, false) is not :done { panic("the server wasn't paused") }
+    _ = tasks.sleep(1.2s)
+    if Exec.signal(server, :cont, false) is not :done { panic("the server wasn't resumed") }
+    if is_busy(receive(socket, 10s) else panic("there was no reply after a pause")) { return }
+  }
+
+  panic("a search that took over a second was still answered")
+}
+
+// Some of a flood may be lost, but the server says that it's busy, and soon catches up.
+fn expect_busy_in_a_flood(socket: net.Socket) {
+  began = Clock.monotonic()
+  var was_busy = false
+  while not was_busy {
+    if Clock.monotonic() - began > 20s { panic("it never said that it was busy") }
+    for _ in 0..2000 { send_slow_request(socket) }
+    while receive(socket, 1ms) is some(reply) { was_busy = is_busy(reply) or was_busy }
+  }
+
+  ended = Clock.monotonic()
+  while receive(socket, 2s) is some(reply) {
+    _ = is_busy(reply)
+    if Clock.monotonic() - ended > 10s { panic("it's still answering stale requests") }
+  }
 }
 
 fn main() {
@@ -95,21 +138,11 @@ fn main() {
   send_request(socket, (15_050, 15_020), (14_920, 15_000))
   expect_reply(socket, "Drive 130 m (1 min) to Curb 30150, on the left of Street 150.")
 
-  // A drive from corner to corner is the longest search.
-  far_corner = (100 * blocks - 50, 100 * blocks - 50)
-  send_request(socket, far_corner, (20, 0))
+  send_slow_request(socket)
   expect_reply(socket, `"status":"ok"`)
 
-  // Some of a flood may be lost, but the server says when it's busy, and soon catches up.
-  for _ in 0..2000 { send_request(socket, far_corner, (20, 0)) }
-  began = Clock.monotonic()
-  while receive(socket, 2s) is some(reply) {
-    if not reply.contains(`"status":"ok"`) and reply != `{"id":1,"status":"busy"}` {
-      panic("under load it said {reply}")
-    }
-
-    if Clock.monotonic() - began > 10s { panic("it's still answering stale requests") }
-  }
+  expect_busy_after_a_pause(server, socket)
+  expect_busy_in_a_flood(socket)
 
   send_request(socket, (15_050, 15_020), (14_920, 15_000))
   expect_reply(socket, "Curb 30150")
