@@ -1,154 +1,107 @@
-// A slow version of the whole search, and the random towns to compare it on. It calls none of the
-// real code. It reads each node's place from its id, in meters, and every way runs along an axis.
-import random
-import ./map_file { Curb, Footpath, MapFile, Street }
-import ./sketch { crossing, curb, map_of, no_stopping, one_way, path, steps, two_way }
+// A slow version of the whole search. It calls none of the real code, and reads each node's place
+// from its id. Places are in centimeters, and a tie goes to whatever comes first in the map.
+import ./map_file { Curb, Footpath, MapFile, Side, Street }
 
 pub data Xy { x: Int, y: Int }
 
-// One direction of one straight part of a street or a path.
-pub data Arc { from: Xy, to: Xy, ms: Int, is_one_way: Bool = false }
+// One direction of one straight part of the street or path with this number.
+pub data Arc { way: Int, from: Xy, to: Xy, ms: Int }
 
-// The driver is this far along an arc.
-pub data Trip { passenger: Xy, arc: Arc, meters: Int, avoid_steps: Bool, max_walk_ms: Int }
+pub data Trip { passenger: Xy, driver: Xy, heading: F64, avoid_steps: Bool, max_walk_ms: Int }
 
-// A walk begins at this place on this arc.
-pub data Start { arc: Arc, at: Xy }
+// Where a walk or a drive begins, or where a car stops.
+pub data OnArc { arc: Arc, at: Xy }
 
-pub data Answer { curb: Text, walk_seconds: Int, drive_seconds: Int }
+pub data Answer { curb: Text, stop: OnArc, walk_seconds: Int, drive_seconds: Int }
 
 pub fn place(id: Str) -> Xy {
   [x, y] = id.split(',').filter_map(part => part.to_int())[..] else panic("{id} isn't a place")
-  Xy { x, y }
+  Xy { x: 100 * x, y: 100 * y }
 }
 
-fn meters_between(a: Xy, b: Xy) -> Int { (a.x - b.x).abs() + (a.y - b.y).abs() }
+fn Xy.minus(self, other: Xy) -> Xy { Xy { x: @x - other.x, y: @y - other.y } }
 
-// Three blocks by three, each 100 m square with a sidewalk around it. Any street, crossing or curb
-// may be missing.
-pub fn random_town(edit rng: random.Rng) -> MapFile {
-  var streets = List<Street>(), paths = List<Footpath>(), curbs = List<Curb>()
-  for n in 0..24 {
-    // The two ends of the nth street, and three places on each of its sidewalks.
-    ids = [(0, 0), (100, 0), (10, -10), (50, -10), (90, -10), (10, 10), (50, 10), (90, 10)].map(
-      ((along, across)) => {
-        (u, v) = (100 * (n % 3) + along, 100 * (n / 3 % 4) + across)
-        if n < 12 { "{u},{v}" } else { "{v},{u}" }
-      }
+fn dot(a: Xy, b: Xy) -> Int { a.x * b.x + a.y * b.y }
+
+// It's positive if b points to the left of a.
+fn cross(a: Xy, b: Xy) -> Int { a.x * b.y - a.y * b.x }
+
+fn distance(a: Xy, b: Xy) -> Int { ((4 * dot(a.minus(b), a.minus(b))).isqrt() + 1) / 2 }
+
+fn Arc.span(self) -> Xy { @to.minus(@from) }
+
+fn divide_and_round(a: Int, b: Int) -> Int { a.sign() * ((2 * a.abs() + b) / (2 * b)) }
+
+pub fn Arc.nearest(self, to: Xy) -> Xy {
+  whole = dot(@span(), @span())
+  along = dot(@span(), to.minus(@from)).clamp(0, whole)
+  Xy {
+    x: @from.x + divide_and_round(@span().x * along, whole),
+    y: @from.y + divide_and_round(@span().y * along, whole),
+  }
+}
+
+fn Arc.distance_to(self, point: Xy) -> Int {
+  if not (0 < dot(@span(), point.minus(@from)) < dot(@span(), @span())) {
+    return min(distance(@from, point), distance(@to, point))
+  }
+
+  area = cross(@span(), point.minus(@from))
+  ((4 * area * area / dot(@span(), @span())).isqrt() + 1) / 2
+}
+
+// Whether the straight line from a to b meets the arc, by solving for how far along each that is.
+pub fn Arc.is_between(self, a: Xy, b: Xy) -> Bool {
+  (line, offset) = (b.minus(a), a.minus(@from))
+  whole = cross(@span(), line)
+  if whole != 0 {
+    return [cross(offset, line), cross(offset, @span())].all(
+      part => 0 <= part * whole.sign() <= whole.abs()
     )
-    name = "Street {n}"
-    street: Street? = match rng.below(8) {
-      0 => none
-      1 | 2 => one_way(name, "{ids[0]} {ids[1]}")
-      3 | 4 => one_way(name, "{ids[1]} {ids[0]}")
-      else => two_way(name, "{ids[0]} {ids[1]}")
-    }
-
-    if street is some(built) {
-      streets.push(Street { ..built, speed_kmh: [9, 18, 36][rng.below(3)] })
-    }
-
-    for first in [2, 5] {
-      paths.push(path("Sidewalk", ids[first..first + 3].join(" ")))
-      if street is none or rng.below(3) == 0 { continue }
-      from = rng.below(400) - 100
-      signs = List.filled_by(
-        rng.below(3),
-        i => no_stopping(from + 150 * i, from + 150 * i + 1 + rng.below(100)),
-      )
-      curbs.push(Curb { ..curb("Curb {curbs.size}", ids[first + 1], name), no_stopping: signs })
-    }
-
-    for end in [2, 4] {
-      ends = "{ids[end]} {ids[end + 3]}"
-      match rng.below(4) {
-        0 => {}
-        1 => paths.push(Footpath { ..steps("Bridge", ends), level: 1 })
-        else => paths.push(Footpath { ..crossing("Zebra", ends), wait_seconds: rng.below(40) })
-      }
-    }
   }
 
-  MapFile {
-    ..map_of(streets, paths, curbs),
-    drives_on: if rng.below(2) == 0 { :left } else { :right },
-  }
+  (first, second) = (dot(@span(), offset), dot(@span(), b.minus(@from)))
+  cross(@span(), offset) == 0
+    and max(first, second) >= 0
+    and min(first, second) <= dot(@span(), @span())
 }
 
-// Takes away some sidewalks that have no curb, and gives some crossings steps. Then it scatters
-// paths and steps inside the blocks, which meet a sidewalk or each other only by chance.
-pub fn make_untidy(edit rng: random.Rng, edit map: MapFile) {
-  var paths = List<Footpath>()
-  for way in map.paths {
-    has_curb = map.curbs.any(each => way.nodes.has(each.node))
-    if not has_curb and rng.below(4) == 0 { continue }
-    paths.push(Footpath { ..way, steps: way.steps or (way.crossing and rng.below(6) == 0) })
-  }
-
-  for n in 0..36 {
-    (x, y) = (100 * (n % 3) + 10, 100 * (n / 3 % 3) + 10)
-    (across, from, is_north) = (20 * rng.below(5), 20 * rng.below(3), rng.below(2) == 0)
-    ends = [from, from + 20 + 20 * rng.below(2)].map(along => {
-      if is_north { "{x + across},{y + along}" } else { "{x + along},{y + across}" }
-    })
-
-    paths.push(Footpath {
-      ..path("Scrap", ends.join(" ")),
-      steps: rng.below(2) == 0,
-      level: [0, 0, 0, 0, 1, -1][rng.below(6)],
-    })
-  }
-
-  map = MapFile { ..map_of(map.streets, paths, map.curbs), drives_on: map.drives_on }
+fn OnArc.ms_along(self) -> Int {
+  @arc.ms * distance(@arc.from, @at) / distance(@arc.from, @arc.to)
 }
 
-pub fn driving_arcs(map: MapFile) -> List<Arc> {
+pub fn driving_arcs(streets: [Street]) -> List<Arc> {
   var arcs = List<Arc>()
-  for street in map.streets {
-    (from, to) = (place(street.nodes[0]), place(street.nodes[1]))
-    ms = meters_between(from, to) * 3600 / street.speed_kmh
-    arcs.push(Arc { from, to, ms, is_one_way: street.one_way })
-    if not street.one_way { arcs.push(Arc { from: to, to: from, ms }) }
+  for way, street in streets {
+    for i in 1..street.nodes.size {
+      (from, to) = (place(street.nodes[i - 1]), place(street.nodes[i]))
+      ms = (distance(from, to) * 3600).ceil_div(100 * street.speed_kmh)
+      arcs.push(Arc { way, from, to, ms })
+      if not street.one_way { arcs.push(Arc { way, from: to, to: from, ms }) }
+    }
   }
 
   arcs
 }
 
 pub fn walking_arcs(map: MapFile, avoid_steps: Bool) -> List<Arc> {
-  arcs_of(map, way => not (avoid_steps and way.steps))
+  arcs_of(map, path => not (avoid_steps and path.steps))
 }
 
 fn arcs_of(map: MapFile, is_wanted: fn(Footpath) -> Bool) -> List<Arc> {
   var arcs = List<Arc>()
-  for way in map.paths {
-    if not is_wanted(way) { continue }
-    for i in 1..way.nodes.size {
-      (from, to) = (place(way.nodes[i - 1]), place(way.nodes[i]))
-      ms = meters_between(from, to) * (if way.steps { 1600 } else { 800 }) + 1000 * way.wait_seconds
-      arcs.push(Arc { from, to, ms })
-      arcs.push(Arc { from: to, to: from, ms })
+  for way, path in map.paths {
+    if not is_wanted(path) { continue }
+    for i in 1..path.nodes.size {
+      (from, to) = (place(path.nodes[i - 1]), place(path.nodes[i]))
+      ms = distance(from, to) * (if path.steps { 16 } else { 8 })
+        + (1000 * path.wait_seconds).ceil_div(path.nodes.size - 1)
+      arcs.push(Arc { way, from, to, ms })
+      arcs.push(Arc { way, from: to, to: from, ms })
     }
   }
 
   arcs
-}
-
-fn centimeters_between(a: Xy, b: Xy) -> Int {
-  ((40_000 * ((a.x - b.x).pow(2) + (a.y - b.y).pow(2))).isqrt() + 1) / 2
-}
-
-fn Arc.nearest(self, to: Xy) -> Xy {
-  Xy {
-    x: to.x.clamp(min(@from.x, @to.x), max(@from.x, @to.x)),
-    y: to.y.clamp(min(@from.y, @to.y), max(@from.y, @to.y)),
-  }
-}
-
-// Whether the straight line from a to b meets the arc.
-fn Arc.is_between(self, a: Xy, b: Xy) -> Bool {
-  sides = [@from, @to].map(end => (b.x - a.x) * (end.y - a.y) - (b.y - a.y) * (end.x - a.x))
-  box = Arc { from: a, to: b, ms: 0 }
-  box.nearest(@nearest(a)) == @nearest(a) and sides[0] * sides[1] <= 0
 }
 
 // Spreads out from the curbs along every path, until no more places are added.
@@ -163,9 +116,9 @@ fn places_with_a_curb_in_reach(map: MapFile) -> Set<Xy> {
 }
 
 // Returns none if the answer is no_footpath.
-pub fn start_of(map: MapFile, trip: Trip) -> Start? {
+pub fn start_of(map: MapFile, trip: Trip) -> OnArc? {
   pin = trip.passenger
-  streets = driving_arcs(map)
+  streets = driving_arcs(map.streets)
   usable = arcs_of(
     map,
     way => way.level == 0 and not way.crossing and not (trip.avoid_steps and way.steps),
@@ -173,19 +126,75 @@ pub fn start_of(map: MapFile, trip: Trip) -> Start? {
   joined = places_with_a_curb_in_reach(map)
   start = try usable
     .filter(arc => joined.has(arc.from))
-    .map(arc => Start { arc, at: arc.nearest(pin) })
-    .filter(each => centimeters_between(pin, each.at) <= 10_000)
+    .map(arc => OnArc { arc, at: arc.nearest(pin) })
+    .filter(each => distance(pin, each.at) <= 10_000)
     .filter(each => not streets.any(street => street.is_between(pin, each.at)))
-    .min_by(each => centimeters_between(pin, each.at))
+    .min_by(each => distance(pin, each.at))
 
   for flight in arcs_of(map, way => trip.avoid_steps and way.steps and way.level == 0) {
-    nearest = flight.nearest(pin)
-    if centimeters_between(pin, nearest) >= centimeters_between(pin, start.at) { continue }
+    if flight.distance_to(pin) >= start.arc.distance_to(pin) { continue }
     if flight.is_between(pin, start.at) { return none }
-    if not streets.any(street => street.is_between(pin, nearest)) { return none }
+    if not streets.any(street => street.is_between(pin, flight.nearest(pin))) { return none }
   }
 
   start
+}
+
+// Returns none if the answer is no_street.
+pub fn driver_of(map: MapFile, trip: Trip) -> OnArc? {
+  (east, north) = (trip.heading.to_radians().sin(), trip.heading.to_radians().cos())
+  driving_arcs(map.streets)
+    .filter(arc => {
+      span = arc.span()
+      (F64(span.x) * east + F64(span.y) * north) / F64(dot(span, span)).sqrt() >= 0.5  // cos 60°
+    })
+    .map(arc => OnArc { arc, at: arc.nearest(trip.driver) })
+    .filter(each => distance(trip.driver, each.at) <= 5_000)
+    .min_by(each => distance(trip.driver, each.at))
+}
+
+// The places on the ground's streets that are nearest to a curb. Every lane that has one is listed.
+pub fn nearest_lanes(streets: [Street], curb: Xy) -> List<OnArc> {
+  places = driving_arcs(streets)
+    .filter(arc => streets[arc.way].level == 0)
+    .map(arc => OnArc { arc, at: arc.nearest(curb) })
+  least = places.map(each => distance(curb, each.at)).min() else return []
+  places.filter(each => least <= 3_000 and distance(curb, each.at) == least)
+}
+
+// A curb that's nearest to a bend is outside it, so it's on the right of a car that's turning left.
+fn side_at(place: OnArc, lanes: [Arc], curb: Xy) -> Side {
+  arc = place.arc
+  for other in lanes {
+    if other.way != arc.way { continue }
+    turn = if place.at == arc.to and other.from == arc.to {
+      cross(arc.span(), other.span())
+    } else if place.at == arc.from and other.to == arc.from {
+      cross(other.span(), arc.span())
+    } else {
+      0
+    }
+
+    if turn != 0 {
+      return if turn > 0 { :right } else { :left }
+    }
+  }
+
+  if cross(arc.span(), curb.minus(arc.from)) > 0 { :left } else { :right }
+}
+
+// At a bend, the car stops on the part of the street that passes the curb more squarely.
+fn stop_for(map: MapFile, lanes: [Arc], curb: Curb) -> OnArc {
+  at = place(curb.node)
+  nearest_lanes(map.streets, at)
+      .filter(each => {
+        street = map.streets[each.arc.way]
+        street.name == curb.street and (street.one_way or side_at(each, lanes, at) == map.drives_on)
+      })
+      .max_by(each => {
+        cross(each.arc.span(), at.minus(each.arc.from)).abs() / distance(each.arc.from, each.arc.to)
+      })
+    else panic("a curb has a lane")
 }
 
 // Returns when each arc can first be entered, by improving the times until none changes.
@@ -211,18 +220,7 @@ fn entry_times(
 }
 
 fn may_turn(arcs: [Arc], before: Arc, after: Arc) -> Bool {
-  after.to != before.from or arcs.count(arc => arc.from == before.to) == 1
-}
-
-fn serves(arc: Arc, at: Xy, map: MapFile) -> Bool {
-  middle = Xy { x: (arc.from.x + arc.to.x) / 2, y: (arc.from.y + arc.to.y) / 2 }
-  on_right = Xy {
-    x: middle.x + (arc.to.y - arc.from.y) / 10,
-    y: middle.y - (arc.to.x - arc.from.x) / 10,
-  }
-
-  meters_between(middle, at) == 10
-    and (arc.is_one_way or (at == on_right) == (map.drives_on == :right))
+  after.to != before.from or not arcs.any(arc => arc.from == before.to and arc.to != before.from)
 }
 
 fn is_closed(at: Curb, seconds_after_noon: Int) -> Bool {
@@ -230,20 +228,21 @@ fn is_closed(at: Curb, seconds_after_noon: Int) -> Bool {
   at.no_stopping.any(sign => sign.from.ms_since_midnight() <= ms < sign.to.ms_since_midnight())
 }
 
-pub fn best_answer(map: MapFile, trip: Trip, start: Start) -> Answer? {
+pub fn best_answer(map: MapFile, trip: Trip, start: OnArc, driver: OnArc) -> Answer? {
   ways = walking_arcs(map, trip.avoid_steps)
-  lanes = driving_arcs(map)
+  lanes = driving_arcs(map.streets)
   var first_ways = Map<Int, Int>(), first_lanes = Map<Int, Int>()
+  ms_to_start = 8 * distance(trip.passenger, start.at)
   for i, way in ways {
-    if way.from != start.arc.from and way.from != start.arc.to { continue }
-    first_ways[i] = 8 * centimeters_between(trip.passenger, start.at)
-      + start.arc.ms * meters_between(start.at, way.from)
-        / meters_between(start.arc.from, start.arc.to)
+    if way.from == start.arc.from { first_ways[i] = ms_to_start + start.ms_along() }
+    if way.from == start.arc.to {
+      first_ways[i] = ms_to_start + start.arc.ms - start.ms_along()
+    }
   }
 
   for i, lane in lanes {
-    if lane.from == trip.arc.to and may_turn(lanes, trip.arc, lane) {
-      first_lanes[i] = trip.arc.ms * (100 - trip.meters) / 100
+    if lane.from == driver.arc.to and may_turn(lanes, driver.arc, lane) {
+      first_lanes[i] = driver.arc.ms - driver.ms_along()
     }
   }
 
@@ -253,20 +252,24 @@ pub fn best_answer(map: MapFile, trip: Trip, start: Start) -> Answer? {
   answers = map.curbs.filter_map(each => {
     at = place(each.node)
     walk_ms = try walk_times.get(try ways.find_where(way => way.from == at))
-    i = lanes.find_where(lane => serves(lane, at, map)) else panic("a curb has a lane")
-    drive_ms = if lanes[i] == trip.arc and trip.meters <= 50 {
-      lanes[i].ms * (50 - trip.meters) / 100
+    if walk_ms > trip.max_walk_ms { return none }
+
+    stop = stop_for(map, lanes, each)
+    is_ahead = stop.arc == driver.arc
+      and distance(stop.arc.from, driver.at) <= distance(stop.arc.from, stop.at)
+    entered = if is_ahead {
+      -driver.ms_along()
     } else {
-      (try drive_times.get(i)) + lanes[i].ms / 2
+      try drive_times.get(try lanes.find(stop.arc))
     }
 
-    if walk_ms > trip.max_walk_ms { return none }
-    (walk_seconds, drive_seconds) = (walk_ms.ceil_div(1000), drive_ms.ceil_div(1000))
+    (walk_seconds, drive_seconds) =
+      (walk_ms.ceil_div(1000), (entered + stop.ms_along()).ceil_div(1000))
     for second in min(walk_seconds, drive_seconds)..=max(walk_seconds, drive_seconds) {
       if is_closed(each, second) { return none }
     }
 
-    Answer { curb: each.name, walk_seconds, drive_seconds }
+    Answer { curb: each.name, stop, walk_seconds, drive_seconds }
   })
 
   answers

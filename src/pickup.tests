@@ -1,7 +1,9 @@
 import random
 import ./map_file { MapFile }
-import ./model { Answer, Arc, Trip, Xy }
-import ./sketch { at, curb, divided_road, no_stopping, noon, point }
+import ./network { Edge }
+import ./model { Arc, Trip, Xy }
+import ./towns
+import ./sketch { at, curb, divided_road, no_stopping, noon }
 
 // The passenger is in a building on the north side, and the driver is coming east on the south
 // side.
@@ -76,33 +78,37 @@ test "each way of having no pickup is told apart" {
   expect choice(map) fails :no_spot
 }
 
+fn point_of(place: Xy) -> Point { Point { x: place.x, y: place.y } }
+
+fn is_same(edge: Edge, arc: Arc) -> Bool {
+  (edge.way, edge.link.line.from, edge.link.line.to)
+    == (arc.way, point_of(arc.from), point_of(arc.to))
+}
+
 fn follows(route: Route, arcs: [Arc]) -> Bool {
-  route.edges.all(edge => {
-    line = edge.link.line
-    arcs.any(
-      arc => point(arc.from.x, arc.from.y) == line.from and point(arc.to.x, arc.to.y) == line.to
-    )
-  })
+  route.edges.all(edge => arcs.any(arc => is_same(edge, arc)))
 }
 
 fn query_for(trip: Trip) -> Query {
-  (east, north) =
-    ((trip.arc.to.x - trip.arc.from.x).sign(), (trip.arc.to.y - trip.arc.from.y).sign())
   Query {
-    passenger: at(trip.passenger.x, trip.passenger.y),
-    driver: at(trip.arc.from.x + east * trip.meters, trip.arc.from.y + north * trip.meters),
-    heading: if east != 0 { F64(180 - 90 * east) } else { F64(90 - 90 * north) },
+    passenger: at(trip.passenger.x / 100, trip.passenger.y / 100),
+    driver: at(trip.driver.x / 100, trip.driver.y / 100),
+    heading: trip.heading,
     avoid_steps: trip.avoid_steps,
     max_walk: Duration.from_ms(trip.max_walk_ms),
     now: noon,
   }
 }
 
+// The driver is on one of the lanes, which run along the axes.
 fn random_trip(edit rng: random.Rng, passenger: Xy, lanes: [Arc]) -> Trip {
+  Arc { from, to, .. } = lanes[rng.below(lanes.size)]
+  (east, north) = ((to.x - from.x).sign(), (to.y - from.y).sign())
+  along = 1000 + 1000 * rng.below(9)
   Trip {
     passenger,
-    arc: lanes[rng.below(lanes.size)],
-    meters: 10 + 10 * rng.below(9),
+    driver: Xy { x: from.x + east * along, y: from.y + north * along },
+    heading: if east != 0 { F64(180 - 90 * east) } else { F64(90 - 90 * north) },
     avoid_steps: rng.below(2) == 0,
     max_walk_ms: [40_000, 120_000, 600_000][rng.below(3)],
   }
@@ -116,20 +122,25 @@ fn compare_with_model(map: MapFile, town: City, trip: Trip) -> NoPickup? {
     return :no_footpath
   }
 
-  Answer { curb: name, walk_seconds, drive_seconds } = model.best_answer(map, trip, start) else {
+  driver = model.driver_of(map, trip) else {
+    expect find(town, asked) fails :no_street
+    return :no_street
+  }
+
+  answer = model.best_answer(map, trip, start, driver) else {
     expect find(town, asked) fails :no_spot
     return :no_spot
   }
 
-  expect choice(map, asked) == (name, walk_seconds, drive_seconds)
+  expect choice(map, asked) == (answer.curb, answer.walk_seconds, answer.drive_seconds)
   Pickup { choice: chosen, walk, drive, .. } = find(town, asked)
-  waiting_at = model.place(map.curbs[chosen.spot].node)
   expect follows(walk, model.walking_arcs(map, trip.avoid_steps))
-  expect follows(drive, model.driving_arcs(map))
-  expect walk.from == point(start.at.x, start.at.y)
-  expect walk.to == point(waiting_at.x, waiting_at.y) and drive.to.distance(walk.to) == 1000
-  expect town.projection.point(asked.driver) == drive.from
-  expect drive.edges.last()?.link.line.distance(drive.to) == 0
+  expect follows(drive, model.driving_arcs(map.streets))
+  expect walk.from == point_of(start.at)
+  expect walk.to == point_of(model.place(map.curbs[chosen.spot].node))
+  expect drive.from == point_of(driver.at) and is_same(drive.edges[0], driver.arc)
+  expect drive.to == point_of(answer.stop.at)
+  expect is_same(drive.edges[drive.edges.size - 1], answer.stop.arc)
   none
 }
 
@@ -138,9 +149,9 @@ test "the choice and its routes agree with a slow model, in random towns" {
   var refusals = List<NoPickup?>()
   for seed in 0..150 {
     var rng = random.new(seed)
-    map = model.random_town(edit rng)
+    map = towns.random_town(edit rng)
     town = City(map)
-    lanes = model.driving_arcs(map)
+    lanes = model.driving_arcs(map.streets)
     for _ in 0..6 {
       sidewalk =
         rng.choice(map.paths.filter(each => each.name == "Sidewalk")) else panic("there are 48")
@@ -158,12 +169,12 @@ test "they agree for a pin that's anywhere, among scraps of paths and steps" {
   var refusals = List<NoPickup?>()
   for seed in 0..100 {
     var rng = random.new(seed)
-    var map = model.random_town(edit rng)
-    model.make_untidy(edit rng, edit map)
+    var map = towns.random_town(edit rng)
+    towns.make_untidy(edit rng, edit map)
     town = City(map)
-    lanes = model.driving_arcs(map)
+    lanes = model.driving_arcs(map.streets)
     for _ in 0..15 {
-      passenger = Xy { x: 5 * rng.below(73) - 30, y: 5 * rng.below(73) - 30 }
+      passenger = Xy { x: 500 * rng.below(73) - 3000, y: 500 * rng.below(73) - 3000 }
       refusals.push(compare_with_model(map, town, random_trip(edit rng, passenger, lanes)))
     }
   }
