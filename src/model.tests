@@ -5,7 +5,7 @@ import ./map_file { Curb, Footpath, MapFile, Side, Street }
 pub data Xy { x: Int, y: Int }
 
 // One direction of one straight part of the street or path with this number.
-pub data Arc { way: Int, from: Xy, to: Xy, ms: Int }
+pub data Arc { way: Int, from: Xy, to: Xy, ms: Int, is_backward: Bool = false }
 
 pub data Trip { passenger: Xy, driver: Xy, heading: F64, avoid_steps: Bool, max_walk_ms: Int }
 
@@ -77,7 +77,9 @@ pub fn driving_arcs(streets: [Street]) -> List<Arc> {
       (from, to) = (place(street.nodes[i - 1]), place(street.nodes[i]))
       ms = (distance(from, to) * 3600).ceil_div(100 * street.speed_kmh)
       arcs.push(Arc { way, from, to, ms })
-      if not street.one_way { arcs.push(Arc { way, from: to, to: from, ms }) }
+      if not street.one_way {
+        arcs.push(Arc { way, from: to, to: from, ms, is_backward: true })
+      }
     }
   }
 
@@ -97,7 +99,7 @@ fn arcs_of(map: MapFile, is_wanted: fn(Footpath) -> Bool) -> List<Arc> {
       ms = distance(from, to) * (if path.steps { 16 } else { 8 })
         + (1000 * path.wait_seconds).ceil_div(path.nodes.size - 1)
       arcs.push(Arc { way, from, to, ms })
-      arcs.push(Arc { way, from: to, to: from, ms })
+      arcs.push(Arc { way, from: to, to: from, ms, is_backward: true })
     }
   }
 
@@ -162,25 +164,23 @@ pub fn nearest_lanes(streets: [Street], curb: Xy) -> List<OnArc> {
   places.filter(each => least <= 3_000 and distance(curb, each.at) == least)
 }
 
-// A curb that's nearest to a bend is outside it, so it's on the right of a car that's turning left.
+// A curb that's past the end of one part of a street and short of the next is outside their bend,
+// so it's on the right of a car that's turning left.
 fn side_at(place: OnArc, lanes: [Arc], curb: Xy) -> Side {
-  arc = place.arc
+  (arc, away) = (place.arc, curb.minus(place.at))
   for other in lanes {
-    if other.way != arc.way { continue }
-    turn = if place.at == arc.to and other.from == arc.to {
-      cross(arc.span(), other.span())
-    } else if place.at == arc.from and other.to == arc.from {
-      cross(other.span(), arc.span())
-    } else {
-      0
-    }
-
-    if turn != 0 {
+    (before, after) = if place.at == arc.to { (arc, other) } else { (other, arc) }
+    turn = cross(before.span(), after.span())
+    is_bend =
+      other.way == arc.way and before.to == place.at and after.from == place.at and turn != 0
+    if is_bend and dot(before.span(), away) >= 0 and dot(after.span(), away) <= 0 {
       return if turn > 0 { :right } else { :left }
     }
   }
 
-  if cross(arc.span(), curb.minus(arc.from)) > 0 { :left } else { :right }
+  // A curb that's dead in line with a street counts as on its right, as the map draws it.
+  offset = cross(arc.span(), curb.minus(arc.from))
+  if offset > 0 or (offset == 0 and arc.is_backward) { :left } else { :right }
 }
 
 // At a bend, the car stops on the part of the street that passes the curb more squarely.

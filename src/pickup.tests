@@ -183,3 +183,53 @@ test "they agree for a pin that's anywhere, among scraps of paths and steps" {
     expect refusals.count(each => each == kind) > 150
   }
 }
+
+fn anywhere(edit rng: random.Rng) -> Xy {
+  Xy { x: 100 * rng.below(361) - 3000, y: 100 * rng.below(361) - 3000 }
+}
+
+test "they agree among slanting streets and bends, with curbs at corners" {
+  set_time_limit(120s)
+  var refusals = List<NoPickup?>(), at_corners = 0
+  for seed in 0..100 {
+    var rng = random.new(seed)
+    map = towns.winding_town(edit rng)
+    town = City(map)
+    for _ in 0..15 {
+      trip = Trip {
+        passenger: anywhere(edit rng),
+        driver: anywhere(edit rng),
+        heading: F64(rng.below(360)) + 0.5,
+        avoid_steps: rng.below(2) == 0,
+        max_walk_ms: [40_000, 120_000, 600_000][rng.below(3)],
+      }
+
+      refusal = compare_with_model(map, town, trip)
+      refusals.push(refusal)
+      if refusal is not none { continue }
+      drive = find(town, query_for(trip)).drive
+      last = drive.edges[drive.edges.size - 1].link.line
+      if drive.to == last.from or drive.to == last.to { at_corners += 1 }
+    }
+  }
+
+  for kind in [none, NoPickup.no_footpath, NoPickup.no_street, NoPickup.no_spot] {
+    expect refusals.count(each => each == kind) > 120
+  }
+
+  expect at_corners > 100
+}
+
+test "a winding town is refused if any one crossing isn't marked" {
+  for seed in 0..10 {
+    var rng = random.new(seed)
+    map = towns.winding_town(edit rng)
+    expect map.paths.count(way => way.crossing) > 10
+    for i, way in map.paths {
+      if not way.crossing { continue }
+      var unmarked = copy map
+      unmarked.paths[i].crossing = false
+      expect City(unmarked) fails :unmarked_crossing(_, _)
+    }
+  }
+}
