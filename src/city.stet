@@ -21,7 +21,12 @@ pub type City {
   pub readonly footpaths: Footpaths,
   pub readonly spots: List<Spot>,
   spots_by_node: Map<Size, List<Size>>,
+  pub readonly map: ProofOnly<MapFile>,
+  pub readonly nodes: ProofOnly<Nodes>,
 }
+  claim @nodes.are_at(@map.nodes) and identical(@projection, @nodes.projection)
+  // No lane goes against a one-way street, so no search can.
+  claim @streets.are_from(@map.streets, @nodes)
 
 // The curb's street has to be the nearest, so that no other lies between the passenger and the car.
 fn nearest_lane(streets: Streets, curb: Curb, point: Point) -> Place fails MapError {
@@ -76,6 +81,8 @@ fn is_on_footpath(footpaths: Footpaths, node: Size, level: Int) -> Bool {
 }
 
 pub fn City.new(map: MapFile) -> City fails MapError {
+  claim if succeeds { identical(result.map, map) }
+
   clocks = tzdata.load(map.time_zone) else fail :unknown_time_zone(map.time_zone)
   nodes = Nodes(map.nodes)
   streets = Streets(nodes, map.streets)
@@ -90,7 +97,16 @@ pub fn City.new(map: MapFile) -> City fails MapError {
     spots_by_node.get_or_insert(node.number, []).push(number)
   }
 
-  City { projection: nodes.projection, clocks, streets, footpaths, spots, spots_by_node }
+  City {
+    projection: nodes.projection,
+    clocks,
+    streets,
+    footpaths,
+    spots,
+    spots_by_node,
+    map: proof_only(map),
+    nodes: proof_only(nodes),
+  }
 }
 
 // Returns the numbers of the spots whose passengers wait at this node.

@@ -1,7 +1,7 @@
 // The quickest drives from a driver to some stops.
 import graph
 import ./network { Network, Place, Route }
-import ./streets { Streets, is_legal }
+import ./streets { Streets }
 
 // The search is over lanes and not junctions, so that it knows which way a car is facing. A lane's
 // cost is the time at which the car enters it, so the driver's own lane only has one if the car
@@ -53,7 +53,7 @@ pub fn Drives.ms_to(self, streets: Streets, stop: Place) -> Int? {
 }
 
 pub fn Drives.route_to(self, streets: Streets, stop: Place) -> Route {
-  claim every lane in result.edges { is_legal(lane, streets.roads) }
+  claim every lane in result.edges { streets.lanes.edges.has(lane) }
 
   var numbers: List<u32> = [u32(@driver.edge)]
   if not is_straight_ahead(streets.lanes, @driver, stop) {

@@ -91,12 +91,45 @@ pub fn Link.reversed(self) -> Link { Link { from: @to, to: @from, line: @line.re
 
 pub data Node { number: Size, point: Point }
 
-pub type Nodes { pub readonly projection: Projection, by_id: Map<Text, Node> }
+pub type Nodes { pub readonly projection: Projection, pub readonly by_id: Map<Text, Node> }
+  // No two ids have one number, so ways join only where they share a node.
+  claim every id, node in @by_id { @by_id.position(id) == node.number }
+
+// Whether these are the file's nodes, each at its own position.
+pub spec fn Nodes.are_at(self, positions: Map<Text, Position>) -> Bool {
+  (every id, _ in @by_id { positions.has(id) }) and every id, position in positions {
+    @by_id.get(id) is some(node) and @projection.point(position) == node.point
+  }
+}
+
+// Whether the link runs from the node with one id to the node with the other.
+pub spec fn Nodes.joins(self, link: Link, from: Text, to: Text) -> Bool {
+  @by_id.get(from) == Node { number: link.from, point: link.line.from }
+    and @by_id.get(to) == Node { number: link.to, point: link.line.to }
+}
+
+// Whether there's a link from each id to the next, and no other.
+pub spec fn Nodes.are_links(self, links: [Link], ids: [Text]) -> Bool {
+  links.size == ids.size - 1 and every i, link in links { @joins(link, ids[i], ids[i + 1]) }
+}
+
+// Whether the link is a part of the way with these ids, in their order or, if it's allowed, back.
+pub spec fn Nodes.is_along(self, link: Link, ids: [Text], may_go_back: Bool) -> Bool {
+  any i in 0..ids.size - 1 {
+    @joins(link, ids[i], ids[i + 1]) or (may_go_back and @joins(link, ids[i + 1], ids[i]))
+  }
+}
 
 pub fn Nodes.new(positions: Map<Text, Position>) -> Nodes fails MapError {
+  claim if succeeds { result.are_at(positions) }
+
   projection = Projection { origin: positions.values().first() else fail :no_nodes }
   var by_id = Map<Text, Node>()
   for id, position in positions {
+    invariant every done, node in by_id {
+      by_id.position(done) == node.number and positions.has(done) and not _rest.has(done)
+    }
+
     point = projection.point(position) else fail :too_far(id)
     by_id[id] = Node { number: by_id.size, point }
   }
@@ -112,6 +145,8 @@ pub fn Nodes.find(self, id: Str, user: Str) -> Node fails MapError {
 }
 
 pub fn Nodes.links(self, ids: [Text], way: Str) -> List<Link> fails MapError {
+  claim if succeeds and ids.size > 0 { @are_links(result, ids) }
+
   var links = List<Link>()
   for i in 1..ids.size {
     from = @find(ids[i - 1], way)

@@ -8,6 +8,10 @@ import ./map_file { Link }
 // One direction of a link. `way` is the number of its street or path, and `ms` its travel time.
 pub data Edge { way: Size, link: Link, ms: u32 }
 
+pub spec fn has_edge(edges: [Edge], way: Int, link: Link) -> Bool {
+  any edge in edges { edge.way == way and edge.link == link }
+}
+
 // A point on the edge with this number.
 pub data Place { edge: Size, point: Point }
 

@@ -76,7 +76,7 @@ fn arrival(now: Moment, travel_ms: Int) -> Moment {
 pub fn find(city: City, query: Query) -> Pickup fails NoPickup {
   claim if succeeds { is_permitted(city, result.choice) }
   claim if succeeds {
-    every lane in result.drive.edges { is_legal(lane, city.streets.roads) }
+    every lane in result.drive.edges { is_legal(lane, city.map.streets, city.nodes) }
   }
 
   claim if succeeds and query.avoid_steps {

@@ -1,7 +1,7 @@
 // Where cars may go. A lane is an edge: one direction of one link of a street.
 import ./geometry { Point, Segment, turn_angle }
 import ./map_file { Link, MapError, Nodes, Street }
-import ./network { Edge, Network, Place }
+import ./network { Edge, Network, Place, has_edge }
 import ./position { Heading }
 
 // How far a driver's position and heading may be from a lane's, in centimeters and degrees.
@@ -11,20 +11,52 @@ const max_heading_error = 60.0
 // A street with the links that its nodes make, in the map's order.
 pub data Road { street: Street, links: List<Link> }
 
-// Whether the lane follows its street's links, or goes back along them where that's allowed.
-pub spec fn is_legal(lane: Edge, roads: [Road]) -> Bool {
-  lane.way < roads.size and {
-    road = roads[lane.way]
-    road.links.has(lane.link) or (not road.street.one_way and road.links.has(lane.link.reversed()))
-  }
+// Whether the lane goes from one of its street's nodes to the next, or back if that's allowed.
+pub spec fn is_legal(lane: Edge, streets: [Street], nodes: Nodes) -> Bool {
+  streets.get(lane.way) is some(street)
+    and nodes.is_along(lane.link, street.nodes, may_go_back: not street.one_way)
+}
+
+// 1 km/h is 36 ms a centimeter.
+spec fn is_timed(lane: Edge, streets: [Street]) -> Bool {
+  streets.get(lane.way) is some(street)
+    and lane.ms == (lane.link.line.length() * 36).ceil_div(street.speed_kmh)
 }
 
 pub type Streets { pub readonly roads: List<Road>, pub readonly lanes: Network }
-  // No lane goes against a one-way street, so no search can.
-  claim every lane in @lanes.edges { is_legal(lane, @roads) }
+
+// Whether the lanes are just the ones that the map's streets allow.
+pub spec fn Streets.are_from(self, streets: [Street], nodes: Nodes) -> Bool {
+  @roads.size == streets.size
+    and (every way, road in @roads { road.street == streets[way] })
+    and are_lanes_of(@lanes.edges, streets, nodes)
+}
+
+spec fn are_lanes_of(lanes: [Edge], streets: [Street], nodes: Nodes) -> Bool {
+  (every lane in lanes { is_legal(lane, streets, nodes) and is_timed(lane, streets) })
+    and every way, street in streets {
+      every link: Link {
+        if nodes.is_along(link, street.nodes, may_go_back: not street.one_way) {
+          has_edge(lanes, way, link)
+        }
+      }
+    }
+}
 
 fn lanes_of(roads: [Road]) -> List<Edge> {
-  claim every lane in result { is_legal(lane, roads) }
+  claim every lane in result {
+    roads.get(lane.way) is some(road)
+      and (road.links.has(lane.link)
+        or (not road.street.one_way and road.links.has(lane.link.reversed())))
+      and lane.ms == (lane.link.line.length() * 36).ceil_div(road.street.speed_kmh)
+  }
+
+  claim every way, road in roads {
+    every link in road.links {
+      has_edge(result, way, link)
+        and (road.street.one_way or has_edge(result, way, link.reversed()))
+    }
+  }
 
   var lanes = List<Edge>()
   for way, road in roads {
@@ -39,6 +71,8 @@ fn lanes_of(roads: [Road]) -> List<Edge> {
 }
 
 pub fn Streets.new(nodes: Nodes, streets: [Street]) -> Streets fails MapError {
+  claim if succeeds { result.are_from(streets, nodes) }
+
   roads = streets.map(street => Road { street, links: nodes.links(street.nodes, street.name) })
   lanes = Network(nodes.count(), lanes_of(roads))
   Streets { roads, lanes }
