@@ -86,12 +86,38 @@ pub fn Segment.touches(self, other: Segment) -> Bool {
     and not other.has_on_one_side(self)
 }
 
-// If going i/n of the way along `a` and j/n of the way along `b` ends at the same point, then they
-// touch. So no path gets over a road unnoticed, at any angle.
-pub proof fn crossings_are_noticed(a: Segment, b: Segment, n: Int, i: Int, j: Int) {
-  require n > 0, 0 <= i <= n, 0 <= j <= n
-  require a.from.x * (n - i) + a.to.x * i == b.from.x * (n - j) + b.to.x * j
-  require a.from.y * (n - i) + a.to.y * i == b.from.y * (n - j) + b.to.y * j
+// Going i/n of the way along one segment, and j/n of the way along another.
+pub spec data Meeting { n: Int, i: Int, j: Int }
+
+pub spec fn Segment.meets_at(self, other: Segment, at: Meeting) -> Bool {
+  Meeting { n, i, j } = at
+  n > 0
+    and 0 <= i <= n
+    and 0 <= j <= n
+    and @from.x * (n - i) + @to.x * i == other.from.x * (n - j) + other.to.x * j
+    and @from.y * (n - i) + @to.y * i == other.from.y * (n - j) + other.to.y * j
+}
+
+// Whether the two share a point, which needn't be at a whole centimeter. The rules about roads and
+// steps are stated with this, so they don't rely on `touches` being right.
+pub spec fn Segment.meets(self, other: Segment) -> Bool {
+  opaque
+  any at: Meeting { @meets_at(other, at) }
+}
+
+// No path gets over a road unnoticed, at any angle.
+pub proof fn crossings_are_noticed(a: Segment, b: Segment) {
+  claim if a.meets(b) { a.touches(b) }
+
+  prove every at: Meeting {
+    if a.meets_at(b, at) { a.touches(b) }
+  } by {
+    meeting_is_noticed(a, b, at.n, at.i, at.j)
+  }
+}
+
+proof fn meeting_is_noticed(a: Segment, b: Segment, n: Int, i: Int, j: Int) {
+  require a.meets_at(b, Meeting { n, i, j })
   claim a.touches(b)
 
   // The common point is on both lines, and it's a weighted mean of either segment's ends.
@@ -104,7 +130,7 @@ pub proof fn crossings_are_noticed(a: Segment, b: Segment, n: Int, i: Int, j: In
   equal_means_overlap(a.from.y, a.to.y, b.from.y, b.to.y, n, i, j)
 }
 
-proof fn mean_is_between(a: Int, b: Int, n: Int, i: Int) {
+pub proof fn mean_is_between(a: Int, b: Int, n: Int, i: Int) {
   require n > 0, 0 <= i <= n
   claim min(a, b) * n <= a * (n - i) + b * i <= max(a, b) * n
   claim if a * (n - i) + b * i == 0 { min(a, b) <= 0 <= max(a, b) }

@@ -1,7 +1,7 @@
 // Directed edges that can be found by place and followed from node to node. Streets and footpaths
 // are each a network.
 import graph
-import ./geometry { Centimeters, Point, Segment }
+import ./geometry { Centimeters, Point, Segment, crossings_are_noticed }
 import ./grid { Grid }
 import ./map_file { Link }
 
@@ -16,6 +16,7 @@ pub spec fn has_edge(edges: [Edge], way: Int, link: Link) -> Bool {
 pub data Place { edge: Size, point: Point }
 
 pub type Network { pub readonly edges: List<Edge>, connections: graph.Network, grid: Grid }
+  claim @grid.lines == @edges.map(edge => edge.link.line)
 
 pub fn Network.new(node_count: Size, take edges: List<Edge>) -> Network {
   claim result.edges == old edges
@@ -37,6 +38,12 @@ pub fn Network.reached_from(self, starts: [Int]) -> List<Bool> {
 }
 
 pub fn Network.edges_touching(self, line: Segment) -> List<Edge> {
+  claim every edge in @edges {
+    if edge.link.line.meets(line) { result.has(edge) }
+  } by {
+    crossings_are_noticed(edge.link.line, line)
+  }
+
   @grid.near(line, 0).map(number => @edges[number]).filter(edge => edge.link.line.touches(line))
 }
 
