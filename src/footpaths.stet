@@ -66,6 +66,13 @@ fn is_across_street(streets: Streets, pin: Point, point: Point) -> Bool {
   not streets.touching(Segment { from: pin, to: point }).is_empty()
 }
 
+// A place is rounded to a centimeter, which can put it over a street that its link just misses.
+fn is_cut_off(streets: Streets, point: Point, line: Segment) -> Bool {
+  [line.from, line.to].any(to => {
+    streets.touching(Segment { from: point, to }).any(street => street.level == 0)
+  })
+}
+
 // A pin can't say whether someone is above or below a flight, so any steps on the ground that are
 // nearer than the start may be in the way. Those across a street aren't, unless they run on and
 // meet the line from the pin to the start, as they can over a tunnel or round a dead end.
@@ -95,6 +102,7 @@ pub fn Footpaths.locate(self, streets: Streets, pin: Point, avoid_steps: Bool) -
       and path.level == 0
       and not path.crossing
       and not is_across_street(streets, pin, place.point)
+      and not is_cut_off(streets, place.point, edge.link.line)
   })
 
   if avoid_steps and @has_steps_in_the_way(streets, pin, start) { return none }

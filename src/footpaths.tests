@@ -95,3 +95,11 @@ test "rounding never puts a flight nearer than a slanting ramp that begins at it
     }
   }
 }
+
+test "rounding never brings a start over a street from the rest of its path" {
+  // The path is a millimeter south of the center line.
+  (map, verge) = ([two_way("Elm", "0,0 1000,1")], [path("Verge", "1,0 1001,1")])
+  for x in 500..520 { expect start(map, verge, point(x, 20)) is none }
+
+  expect start(map, verge, point(503, -20)) == Point { x: 50_298, y: 50 }
+}
