@@ -27,6 +27,8 @@ pub type City {
   claim @nodes.are_at(@map.nodes) and identical(@projection, @nodes.projection)
   // No lane goes against a one-way street, so no search can.
   claim @streets.are_from(@map.streets, @nodes)
+  // No path meets a street at its own level, unless it's a crossing.
+  claim @footpaths.are_from(@map.paths, @nodes, @streets)
 
 // The curb's street has to be the nearest, so that no other lies between the passenger and the car.
 fn nearest_lane(streets: Streets, curb: Curb, point: Point) -> Place fails MapError {

@@ -55,11 +55,12 @@ pub fn Drives.ms_to(self, streets: Streets, stop: Place) -> Int? {
 pub fn Drives.route_to(self, streets: Streets, stop: Place) -> Route {
   claim every lane in result.edges { streets.lanes.edges.has(lane) }
 
-  var numbers: List<u32> = [u32(@driver.edge)]
-  if not is_straight_ahead(streets.lanes, @driver, stop) {
-    path = @paths.path(stop.edge) else panic("only a stop that can be reached is chosen")
-    numbers.extend(path.nodes)
+  lanes = streets.lanes
+  numbers: List<u32> = if is_straight_ahead(lanes, @driver, stop) {
+    []
+  } else {
+    (@paths.path(stop.edge) else panic("only a stop that can be reached is chosen")).nodes
   }
 
-  streets.lanes.route(numbers, @driver.point, stop.point)
+  lanes.route(lanes.edges[@driver.edge], numbers, @driver.point, stop.point)
 }

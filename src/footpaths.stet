@@ -20,23 +20,40 @@ pub type Footpaths {
   pub readonly step_free: Network,
   leads_to_curb: List<Bool>,  // for each node, by any paths and at any distance
 }
-  claim every edge in @step_free.edges { has_no_steps(edge, @paths) }
+  claim every edge in @step_free.edges { has_no_steps(edge, @paths) and @all.edges.has(edge) }
 
-// A link's two directions are next to each other, and the first has an even number.
-pub fn opposite(edge: Size) -> Size { edge ^ 1 }
+pub spec fn is_on_path(edge: Edge, paths: [Footpath], nodes: Nodes) -> Bool {
+  paths.get(edge.way) is some(path) and nodes.is_along(edge.link, path.nodes, may_go_back: true)
+}
+
+spec fn keeps_off_roads(edge: Edge, paths: [Footpath], streets: Streets) -> Bool {
+  paths.get(edge.way) is some(path)
+    and (path.crossing or not streets.meets(edge.link.line, path.level))
+}
+
+pub spec fn Footpaths.are_from(self, paths: [Footpath], nodes: Nodes, streets: Streets) -> Bool {
+  @paths == paths and every edge in @all.edges {
+    is_on_path(edge, paths, nodes) and keeps_off_roads(edge, paths, streets)
+  }
+}
 
 // Checking the map here means that no search has to look out for roads.
 fn edges_of(nodes: Nodes, paths: [Footpath], streets: Streets) -> List<Edge> fails MapError {
+  claim if succeeds {
+    every edge in result {
+      is_on_path(edge, paths, nodes) and keeps_off_roads(edge, paths, streets)
+    }
+  }
+
   var edges = List<Edge>()
   for way, path in paths {
     links = nodes.links(path.nodes, path.name)
     for link in links {
-      if not path.crossing {
-        for street in streets.touching(link.line) {
-          if street.level == path.level { fail :unmarked_crossing(path.name, street.name) }
-        }
+      if not path.crossing and streets.touching(link.line, path.level) is some(street) {
+        fail :unmarked_crossing(path.name, street.name)
       }
 
+      proof streets.meet_either_way(link.line, path.level)
       pace = if path.steps { 2 * ms_per_centimeter } else { ms_per_centimeter }
       ms = u32(link.line.length() * pace + (path.wait_seconds * 1000).ceil_div(links.size))
       edges.push(Edge { way, link, ms })
@@ -49,6 +66,8 @@ fn edges_of(nodes: Nodes, paths: [Footpath], streets: Streets) -> List<Edge> fai
 
 pub fn Footpaths.new(nodes: Nodes, paths: [Footpath], streets: Streets, curbs: [Curb]) -> Footpaths
     fails MapError {
+  claim if succeeds { result.are_from(paths, nodes, streets) }
+
   edges = edges_of(nodes, paths, streets)
   step_free = Network(nodes.count(), edges.filter(edge => not paths[edge.way].steps))
   all = Network(nodes.count(), edges)
@@ -63,14 +82,28 @@ pub fn Footpaths.network(self, avoid_steps: Bool) -> read Network {
 }
 
 fn is_across_street(streets: Streets, pin: Point, point: Point) -> Bool {
-  not streets.touching(Segment { from: pin, to: point }).is_empty()
+  streets.touching(Segment { from: pin, to: point }, level: none) is not none
 }
 
 // A place is rounded to a centimeter, which can put it over a street that its link just misses.
 fn is_cut_off(streets: Streets, point: Point, line: Segment) -> Bool {
-  [line.from, line.to].any(to => {
-    streets.touching(Segment { from: point, to }).any(street => street.level == 0)
-  })
+  streets.touching(Segment { from: point, to: line.from }, level: 0) is not none
+    or streets.touching(Segment { from: point, to: line.to }, level: 0) is not none
+}
+
+// Whether the start is on the ground, and no street is between it and the pin or its link's ends.
+pub spec fn Footpaths.is_safe_start(
+  self,
+  streets: Streets,
+  pin: Point,
+  edge: Edge,
+  start: Point,
+) -> Bool {
+  @paths.get(edge.way) is some(path)
+    and path.level == 0
+    and not streets.meets(Segment { from: pin, to: start }, none)
+    and not streets.meets(Segment { from: start, to: edge.link.line.from }, 0)
+    and not streets.meets(Segment { from: start, to: edge.link.line.to }, 0)
 }
 
 // A pin can't say whether someone is above or below a flight, so any steps on the ground that are
@@ -94,6 +127,11 @@ fn Footpaths.has_steps_in_the_way(self, streets: Streets, pin: Point, start: Pla
 // the two halves of a divided road, may have none. Nor has one that may be cut off by steps that
 // are to be avoided.
 pub fn Footpaths.locate(self, streets: Streets, pin: Point, avoid_steps: Bool) -> Place? {
+  claim if result is some(start) {
+    @network(avoid_steps).edges.get(start.edge) is some(edge)
+      and @is_safe_start(streets, pin, edge, start.point)
+  }
+
   network = @network(avoid_steps)
   start = try network.places_near(pin, max_pin_distance).first_where(place => {
     edge = network.edges[place.edge]

@@ -116,6 +116,18 @@ pub proof fn crossings_are_noticed(a: Segment, b: Segment) {
   }
 }
 
+pub proof fn direction_is_ignored(a: Segment, b: Segment) {
+  claim a.meets(b) == a.meets(b.reversed())
+
+  prove every at: Meeting {
+    a.meets_at(b, at) == a.meets_at(b.reversed(), Meeting { ..at, j: at.n - at.j })
+  }
+
+  prove every at: Meeting {
+    a.meets_at(b.reversed(), at) == a.meets_at(b, Meeting { ..at, j: at.n - at.j })
+  }
+}
+
 proof fn meeting_is_noticed(a: Segment, b: Segment, n: Int, i: Int, j: Int) {
   require a.meets_at(b, Meeting { n, i, j })
   claim a.touches(b)

@@ -8,6 +8,8 @@ import ./map_file { Link }
 // One direction of a link. `way` is the number of its street or path, and `ms` its travel time.
 pub data Edge { way: Size, link: Link, ms: u32 }
 
+pub fn Edge.reversed(self) -> Edge { Edge { ..self, link: @link.reversed() } }
+
 pub spec fn has_edge(edges: [Edge], way: Int, link: Link) -> Bool {
   any edge in edges { edge.way == way and edge.link == link }
 }
@@ -83,8 +85,11 @@ pub fn Route.length(self) -> Int {
   length
 }
 
-pub fn Network.route(self, numbers: [u32], from: Point, to: Point) -> Route {
-  claim every edge in result.edges { @edges.has(edge) }
+// The route that sets off along `first`, and then takes the edges with these numbers.
+pub fn Network.route(self, first: Edge, numbers: [u32], from: Point, to: Point) -> Route {
+  claim result.from == from and result.to == to
+  claim result.edges.size == numbers.size + 1 and result.edges[0] == first
+  claim every i in 1..result.edges.size { @edges.get(numbers[i - 1]) == result.edges[i] }
 
-  Route { edges: numbers.map(number => @edges[number]), from, to }
+  Route { edges: [first] + numbers.map(number => @edges[number]), from, to }
 }

@@ -5,6 +5,7 @@ import ./footpaths { has_no_steps }
 import ./geometry { Point }
 import ./network { Route }
 import ./position { Heading, Position }
+import ./promises { crosses_only_at_crossings, walk_is_safe }
 import ./restrictions { is_forbidden, permits_stopping }
 import ./streets { is_legal }
 import ./walking { Walks }
@@ -79,6 +80,7 @@ pub fn find(city: City, query: Query) -> Pickup fails NoPickup {
     every lane in result.drive.edges { is_legal(lane, city.map.streets, city.nodes) }
   }
 
+  claim if succeeds { crosses_only_at_crossings(city, result.pin, result.walk) }
   claim if succeeds and query.avoid_steps {
     every edge in result.walk.edges { has_no_steps(edge, city.footpaths.paths) }
   }
@@ -104,10 +106,7 @@ pub fn find(city: City, query: Query) -> Pickup fails NoPickup {
 
   choice = soonest(city, candidates) else fail :no_spot
   spot = city.spots[choice.spot]
-  Pickup {
-    choice,
-    pin,
-    walk: walks.route_to(city.footpaths, spot.node),
-    drive: drives.route_to(streets, spot.stop),
-  }
+  walk = walks.route_to(city.footpaths, spot.node)
+  proof walk_is_safe(city, query.avoid_steps, pin, walks.start, walk)
+  Pickup { choice, pin, walk, drive: drives.route_to(streets, spot.stop) }
 }

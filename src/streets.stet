@@ -1,5 +1,5 @@
 // Where cars may go. A lane is an edge: one direction of one link of a street.
-import ./geometry { Point, Segment, turn_angle }
+import ./geometry { Point, Segment, direction_is_ignored, turn_angle }
 import ./map_file { Link, MapError, Nodes, Street }
 import ./network { Edge, Network, Place, has_edge }
 import ./position { Heading }
@@ -43,6 +43,48 @@ spec fn are_lanes_of(lanes: [Edge], streets: [Street], nodes: Nodes) -> Bool {
     }
 }
 
+// Whether the line meets any of the map's streets that's at this level, or at any level if it's
+// none.
+pub spec fn meets_a_street(line: Segment, level: Int?, streets: [Street], nodes: Nodes) -> Bool {
+  opaque
+  any street in streets {
+    (level is none or level == street.level) and any link: Link {
+      nodes.is_along(link, street.nodes, may_go_back: false) and link.line.meets(line)
+    }
+  }
+}
+
+// The same question, asked of the lanes.
+pub spec fn Streets.meets(self, line: Segment, level: Int?) -> Bool {
+  opaque
+  any lane in @lanes.edges {
+    lane.link.line.meets(line)
+      and @roads.get(lane.way) is some(road)
+      and (level is none or level == road.street.level)
+  }
+}
+
+pub proof fn Streets.have_every_link(
+  self,
+  streets: [Street],
+  nodes: Nodes,
+  line: Segment,
+  level: Int?,
+) {
+  require @are_from(streets, nodes)
+  claim if meets_a_street(line, level, streets, nodes) { @meets(line, level) }
+}
+
+pub proof fn Streets.meet_either_way(self, line: Segment, level: Int?) {
+  claim @meets(line, level) == @meets(line.reversed(), level)
+
+  prove every lane in @lanes.edges {
+    lane.link.line.meets(line) == lane.link.line.meets(line.reversed())
+  } by {
+    direction_is_ignored(lane.link.line, line)
+  }
+}
+
 fn lanes_of(roads: [Road]) -> List<Edge> {
   claim every lane in result {
     roads.get(lane.way) is some(road)
@@ -80,9 +122,13 @@ pub fn Streets.new(nodes: Nodes, streets: [Street]) -> Streets fails MapError {
 
 pub fn Streets.street_of(self, lane: Edge) -> read Street { @roads[lane.way].street }
 
-// Returns the streets that the line touches, at any level. Some may be repeated.
-pub fn Streets.touching(self, line: Segment) -> List<read Street> {
-  @lanes.edges_touching(line).map(lane => @street_of(lane))
+// Returns a street that the line touches at this level, or at any level if it's none.
+pub fn Streets.touching(self, line: Segment, level: Int?) -> read Street? {
+  claim if @meets(line, level) { result is not none }
+
+  lane = try @lanes.edges_touching(line)
+    .first_where(lane => level is none or level == @street_of(lane).level)
+  @roads[lane.way].street
 }
 
 // Finds the nearest lane that goes the driver's way. The heading is what tells the two sides of a

@@ -1,8 +1,8 @@
 // The quickest walks from a pin to every node that's near enough.
 import graph
-import ./footpaths { Footpaths, has_no_steps, ms_per_centimeter, opposite }
+import ./footpaths { Footpaths, ms_per_centimeter }
 import ./geometry { Point }
-import ./network { Place, Route }
+import ./network { Network, Place, Route }
 import ./streets { Streets }
 
 pub data Reached { node: Size, ms: Int }
@@ -10,7 +10,7 @@ pub data Reached { node: Size, ms: Int }
 pub type Walks {
   pub readonly avoid_steps: Bool,
   pub readonly reached: List<Reached>,
-  start: Place,
+  pub readonly start: Place,
   numbering: Numbering,
   paths: graph.ShortestPaths,
 }
@@ -33,7 +33,11 @@ pub fn Walks.find(
   avoid_steps: Bool,
   max_walk: Duration,
 ) -> Walks? {
-  claim if result is some(walks) { walks.avoid_steps == avoid_steps }
+  claim if result is some(walks) {
+    walks.avoid_steps == avoid_steps
+      and footpaths.network(avoid_steps).edges.get(walks.start.edge) is some(edge)
+      and footpaths.is_safe_start(streets, pin, edge, walks.start.point)
+  }
 
   network = footpaths.network(avoid_steps)
   start = try footpaths.locate(streets, pin, avoid_steps)
@@ -64,17 +68,24 @@ pub fn Walks.find(
   Walks { avoid_steps, reached, start, numbering, paths: search.paths }
 }
 
+// Whether the route goes from the start to either end of its edge, and then along whole edges.
+pub spec fn follows(route: Route, network: Network, start: Place) -> Bool {
+  network.edges.get(start.edge) is some(first)
+    and route.from == start.point
+    and (route.edges[0] == first or route.edges[0] == first.reversed())
+    and (every i in 1..route.edges.size { network.edges.has(route.edges[i]) })
+    and route.to == route.edges[route.edges.size - 1].link.line.to
+}
+
 // The route to a node that was reached. It begins on the footpath, and not at the pin.
 pub fn Walks.route_to(self, footpaths: Footpaths, node: Size) -> Route {
-  claim if @avoid_steps {
-    every edge in result.edges { has_no_steps(edge, footpaths.paths) }
-  }
+  claim follows(result, footpaths.network(@avoid_steps), @start)
 
   network = footpaths.network(@avoid_steps)
   goal = @numbering.numbers.get(node) else panic("only a node that was reached is chosen")
   path = @paths.path(goal) else panic("a node that was reached has a path")
-  is_forward = @numbering.nodes[path.nodes[0]] == network.edges[@start.edge].link.to
-  var numbers: List<u32> = [u32(if is_forward { @start.edge } else { opposite(@start.edge) })]
-  numbers.extend(path.edges)
-  network.route(numbers, @start.point, network.edges[numbers[numbers.size - 1]].link.line.to)
+  edge = network.edges[@start.edge]
+  first = if @numbering.nodes[path.nodes[0]] == edge.link.to { edge } else { edge.reversed() }
+  last = if path.edges.last() is some(number) { network.edges[number] } else { first }
+  network.route(first, path.edges, @start.point, last.link.line.to)
 }
