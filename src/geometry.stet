@@ -1,6 +1,8 @@
 // Points and segments on a flat map, in whole centimeters east (x) and north (y) of its origin.
 // Whole numbers make it exact whether a path touches a road.
 
+part proofs/geometry
+
 // 200 km, which holds any city and keeps the earth's curve from mattering much.
 pub const max_coordinate = 20_000_000
 
@@ -14,10 +16,20 @@ pub fn round(value: F64) -> Int {
   value.round().to_int() else panic("the map's numbers are finite")
 }
 
+// To the nearest whole number.
+fn root_of_quarter(number: Int) -> Int {
+  require number >= 0
+  claim rounds_to(number, 4, result)
+
+  (number.isqrt() + 1) / 2
+}
+
 pub fn Point.distance(self, other: Point) -> Centimeters {
+  claim rounds_to(squared(other.x - @x, other.y - @y), 1, result)
+
   dx = other.x - @x
   dy = other.y - @y
-  round(F64(dx * dx + dy * dy).sqrt())
+  root_of_quarter(4 * (dx * dx + dy * dy))
 }
 
 pub fn Segment.length(self) -> Centimeters { @from.distance(@to) }
@@ -35,12 +47,21 @@ pub fn turn_angle(from: F64, to: F64) -> F64 {
   angle - 360.0 * (angle / 360.0).round()
 }
 
-// The point that's this fraction of the way along, where the fraction is from 0 to 1.
-pub fn Segment.point_at(self, fraction: F64) -> Point {
+// The point that's `part / whole` of the way along, to the nearest centimeter.
+pub fn Segment.point_at(self, part: Int, whole: Int) -> Point {
+  require 0 <= part <= whole, whole > 0
+
   Point {
-    x: @from.x + round(F64(@to.x - @from.x) * fraction),
-    y: @from.y + round(F64(@to.y - @from.y) * fraction),
+    x: @from.x + share(@to.x - @from.x, part, whole),
+    y: @from.y + share(@to.y - @from.y, part, whole),
   }
+}
+
+fn share(amount: Int, part: Int, whole: Int) -> Int {
+  require 0 <= part <= whole, whole > 0
+  claim -whole <= 2 * (result * whole - amount * part) <= whole
+
+  amount.mul_div(part, whole, :half_up) else panic("a share is no more than the whole")
 }
 
 // The segment's length times how far along its line the point is.
@@ -50,16 +71,32 @@ fn Segment.along(self, point: Point) -> Int {
 
 pub fn Segment.nearest_point(self, point: Point) -> Point {
   (along, whole) = (@along(point), @along(@to))
-  if along <= 0 { @from } else if along >= whole { @to } else { @point_at(F64(along) / F64(whole)) }
+  if along <= 0 { @from } else if along >= whole { @to } else { @point_at(along, whole) }
 }
 
 // This isn't measured to the nearest point, whose rounding could make the further of two segments
 // seem the nearer.
 pub fn Segment.distance(self, point: Point) -> Centimeters {
+  claim @is_at_distance(point, result)
+
   (along, whole) = (@along(point), @along(@to))
   if along <= 0 { return @from.distance(point) }
   if along >= whole { return @to.distance(point) }
-  round(F64(@side_of(point).abs()) / F64(whole).sqrt())
+  side = i128(@side_of(point))
+  root_of_quarter(Int(4 * side * side / whole))
+}
+
+// If it isn't nearer, then it isn't in the way of a straight line from the point to the other.
+pub fn Segment.is_nearer_than(self, other: Segment, point: Point) -> Bool {
+  claim result
+    or Segment { from: point, to: other.nearest_point(point) }.meets_only_at_its_end(self)
+
+  (own, others) = (@distance(point), other.distance(point))
+  proof if own >= others {
+    only_nearer_lines_are_passed(point, other, others, self, own)
+  }
+
+  own < others
 }
 
 // The segment's length times how far the point is to the left of its line, so it's negative for a
@@ -105,50 +142,16 @@ pub spec fn Segment.meets(self, other: Segment) -> Bool {
   any at: Meeting { @meets_at(other, at) }
 }
 
-// No path gets over a road unnoticed, at any angle.
-pub proof fn crossings_are_noticed(a: Segment, b: Segment) {
-  claim if a.meets(b) { a.touches(b) }
+pub spec fn Segment.squared_length(self) -> Int {
+  (@to.x - @from.x) * (@to.x - @from.x) + (@to.y - @from.y) * (@to.y - @from.y)
+}
 
-  prove every at: Meeting {
-    if a.meets_at(b, at) { a.touches(b) }
-  } by {
-    meeting_is_noticed(a, b, at.n, at.i, at.j)
+// Whether the two meet nowhere but in the last 2 cm of this one, if at all.
+pub spec fn Segment.meets_only_at_its_end(self, other: Segment) -> Bool {
+  opaque
+  every at: Meeting {
+    if @meets_at(other, at) {
+      (at.n - at.i) * (at.n - at.i) * @squared_length() <= 4 * at.n * at.n
+    }
   }
-}
-
-pub proof fn direction_is_ignored(a: Segment, b: Segment) {
-  claim a.meets(b) == a.meets(b.reversed())
-
-  prove every at: Meeting {
-    a.meets_at(b, at) == a.meets_at(b.reversed(), Meeting { ..at, j: at.n - at.j })
-  }
-
-  prove every at: Meeting {
-    a.meets_at(b.reversed(), at) == a.meets_at(b, Meeting { ..at, j: at.n - at.j })
-  }
-}
-
-proof fn meeting_is_noticed(a: Segment, b: Segment, n: Int, i: Int, j: Int) {
-  require a.meets_at(b, Meeting { n, i, j })
-  claim a.touches(b)
-
-  // The common point is on both lines, and it's a weighted mean of either segment's ends.
-  prove a.side_of(b.from) * (n - j) + a.side_of(b.to) * j == 0
-  prove b.side_of(a.from) * (n - i) + b.side_of(a.to) * i == 0
-
-  mean_is_between(a.side_of(b.from), a.side_of(b.to), n, j)
-  mean_is_between(b.side_of(a.from), b.side_of(a.to), n, i)
-  equal_means_overlap(a.from.x, a.to.x, b.from.x, b.to.x, n, i, j)
-  equal_means_overlap(a.from.y, a.to.y, b.from.y, b.to.y, n, i, j)
-}
-
-pub proof fn mean_is_between(a: Int, b: Int, n: Int, i: Int) {
-  require n > 0, 0 <= i <= n
-  claim min(a, b) * n <= a * (n - i) + b * i <= max(a, b) * n
-  claim if a * (n - i) + b * i == 0 { min(a, b) <= 0 <= max(a, b) }
-}
-
-proof fn equal_means_overlap(a: Int, b: Int, c: Int, d: Int, n: Int, i: Int, j: Int) {
-  require n > 0, 0 <= i <= n, 0 <= j <= n, a * (n - i) + b * i == c * (n - j) + d * j
-  claim min(a, b) <= max(c, d) and min(c, d) <= max(a, b)
 }

@@ -123,7 +123,11 @@ test "the way from the pin never passes over a street, or over steps that are to
       if not query.avoid_steps or stretch.length() <= 2 { continue }
 
       // A walk may begin at the very end of a flight, and places are rounded to a centimeter.
-      before_start = Segment { ..stretch, to: stretch.point_at(1.0 - 2.0 / F64(stretch.length())) }
+      before_start = Segment {
+        ..stretch,
+        to: stretch.point_at(stretch.length() - 2, stretch.length()),
+      }
+
       for edge in city.footpaths.all.edges {
         if city.footpaths.paths[edge.way].steps { expect not edge.link.line.touches(before_start) }
       }
