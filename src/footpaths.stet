@@ -1,7 +1,7 @@
 // Where people may walk, and where a walk from a rough pin begins.
-import ./geometry { Point, Segment }
-import ./map_file { Curb, Footpath, MapError, Nodes }
-import ./network { Edge, Network, Place }
+import ./geometry { Point, Segment, lines_apart_are_not_passed }
+import ./map_file { Curb, Footpath, Link, MapError, Nodes }
+import ./network { Edge, Network, Place, has_edge }
 import ./streets { Streets }
 
 // People walk at 1.25 m a second, and at half of that on steps.
@@ -21,6 +21,9 @@ pub type Footpaths {
   leads_to_curb: List<Bool>,  // for each node, by any paths and at any distance
 }
   claim every edge in @step_free.edges { has_no_steps(edge, @paths) and @all.edges.has(edge) }
+  claim every edge in @all.edges {
+    if has_no_steps(edge, @paths) { @step_free.edges.has(edge) }
+  }
 
 pub spec fn is_on_path(edge: Edge, paths: [Footpath], nodes: Nodes) -> Bool {
   paths.get(edge.way) is some(path) and nodes.is_along(edge.link, path.nodes, may_go_back: true)
@@ -31,34 +34,79 @@ spec fn keeps_off_roads(edge: Edge, paths: [Footpath], streets: Streets) -> Bool
     and (path.crossing or not streets.meets(edge.link.line, path.level))
 }
 
+// A path's wait is shared among its links.
+spec fn is_timed(edge: Edge, paths: [Footpath]) -> Bool {
+  paths.get(edge.way) is some(path)
+    and edge.ms
+      == edge.link.line.length() * (if path.steps { 16 } else { 8 })
+        + (path.wait_seconds * 1000).ceil_div(path.nodes.size - 1)
+}
+
+// Whether the edges are just the ones that the map's paths make, and are all safe to walk.
 pub spec fn Footpaths.are_from(self, paths: [Footpath], nodes: Nodes, streets: Streets) -> Bool {
-  @paths == paths and every edge in @all.edges {
-    is_on_path(edge, paths, nodes) and keeps_off_roads(edge, paths, streets)
+  @paths == paths and are_edges_of(@all.edges, paths, nodes, streets)
+}
+
+spec fn are_edges_of(edges: [Edge], paths: [Footpath], nodes: Nodes, streets: Streets) -> Bool {
+  (every edge in edges { is_sound(edge, paths, nodes, streets) })
+    and every way, path in paths { covers(edges, way, path, nodes) }
+}
+
+spec fn is_sound(edge: Edge, paths: [Footpath], nodes: Nodes, streets: Streets) -> Bool {
+  opaque
+  is_on_path(edge, paths, nodes) and is_timed(edge, paths) and keeps_off_roads(edge, paths, streets)
+}
+
+spec fn covers(edges: [Edge], way: Int, path: Footpath, nodes: Nodes) -> Bool {
+  every link: Link {
+    if nodes.is_along(link, path.nodes, may_go_back: true) { has_edge(edges, way, link) }
   }
 }
 
 // Checking the map here means that no search has to look out for roads.
-fn edges_of(nodes: Nodes, paths: [Footpath], streets: Streets) -> List<Edge> fails MapError {
+fn edges_of_path(nodes: Nodes, paths: [Footpath], way: Size, streets: Streets) -> List<Edge>
+    fails MapError {
+  require way < paths.size
   claim if succeeds {
-    every edge in result {
-      is_on_path(edge, paths, nodes) and keeps_off_roads(edge, paths, streets)
-    }
+    every edge in result { is_sound(edge, paths, nodes, streets) }
+      and covers(result, way, paths[way], nodes)
   }
 
+  path = paths[way]
+  links = nodes.links(path.nodes, path.name)
   var edges = List<Edge>()
-  for way, path in paths {
-    links = nodes.links(path.nodes, path.name)
-    for link in links {
-      if not path.crossing and streets.touching(link.line, path.level) is some(street) {
-        fail :unmarked_crossing(path.name, street.name)
-      }
-
-      proof streets.meet_either_way(link.line, path.level)
-      pace = if path.steps { 2 * ms_per_centimeter } else { ms_per_centimeter }
-      ms = u32(link.line.length() * pace + (path.wait_seconds * 1000).ceil_div(links.size))
-      edges.push(Edge { way, link, ms })
-      edges.push(Edge { way, link: link.reversed(), ms })
+  for at, link in links {
+    invariant every edge in edges { is_sound(edge, paths, nodes, streets) }
+    invariant every done in links[..at] {
+      has_edge(edges, way, done) and has_edge(edges, way, done.reversed())
     }
+
+    if not path.crossing and streets.touching(link.line, path.level) is some(street) {
+      fail :unmarked_crossing(path.name, street.name)
+    }
+
+    proof streets.meet_either_way(link.line, path.level)
+    pace = if path.steps { 2 * ms_per_centimeter } else { ms_per_centimeter }
+    ms = u32(link.line.length() * pace + (path.wait_seconds * 1000).ceil_div(links.size))
+    edge = Edge { way, link, ms }
+    proof link.line.is_as_long_reversed()
+    prove is_sound(edge, paths, nodes, streets) and is_sound(edge.reversed(), paths, nodes, streets)
+    edges.push(edge)
+    edges.push(edge.reversed())
+  }
+
+  edges
+}
+
+fn edges_of(nodes: Nodes, paths: [Footpath], streets: Streets) -> List<Edge> fails MapError {
+  claim if succeeds { are_edges_of(result, paths, nodes, streets) }
+
+  var edges = List<Edge>()
+  for way in 0..paths.size {
+    invariant every edge in edges { is_sound(edge, paths, nodes, streets) }
+    invariant every done in 0..way { covers(edges, done, paths[done], nodes) }
+
+    edges.append(edges_of_path(nodes, paths, way, streets))
   }
 
   edges
@@ -92,34 +140,70 @@ fn is_cut_off(streets: Streets, point: Point, line: Segment) -> Bool {
 }
 
 // Whether the start is on the ground, and no street is between it and the pin or its link's ends.
+// Nor are steps between it and the pin, if they're to be avoided.
 pub spec fn Footpaths.is_safe_start(
   self,
   streets: Streets,
   pin: Point,
-  edge: Edge,
-  start: Point,
+  avoid_steps: Bool,
+  start: Place,
 ) -> Bool {
-  @paths.get(edge.way) is some(path)
+  @network(avoid_steps).edges.get(start.edge) is some(edge)
+    and @paths.get(edge.way) is some(path)
     and path.level == 0
-    and not streets.meets(Segment { from: pin, to: start }, none)
-    and not streets.meets(Segment { from: start, to: edge.link.line.from }, 0)
-    and not streets.meets(Segment { from: start, to: edge.link.line.to }, 0)
+    and start.point == edge.link.line.nearest_point(pin)
+    and not streets.meets(Segment { from: pin, to: start.point }, none)
+    and not streets.meets(Segment { from: start.point, to: edge.link.line.from }, 0)
+    and not streets.meets(Segment { from: start.point, to: edge.link.line.to }, 0)
+    and (not avoid_steps or @skips_no_steps(Segment { from: pin, to: start.point }))
 }
 
 // A pin can't say whether someone is above or below a flight, so any steps on the ground that are
 // nearer than the start may be in the way. Those across a street aren't, unless they run on and
 // meet the line from the pin to the start, as they can over a tunnel or round a dead end.
-fn Footpaths.has_steps_in_the_way(self, streets: Streets, pin: Point, start: Place) -> Bool {
-  distance = @step_free.edges[start.edge].link.line.distance(pin)
-  @all.places_near(pin, distance).any(place => {
+fn Footpaths.has_steps_in_the_way(self, streets: Streets, pin: Point, start: Segment) -> Bool {
+  @would_skip_steps(pin, start) or @all.places_near(pin, start.distance(pin)).any(place => {
     edge = @all.edges[place.edge]
-    path = @paths[edge.way]
-    path.steps
-      and path.level == 0
-      and edge.link.line.distance(pin) < distance
-      and (not is_across_street(streets, pin, place.point)
-        or edge.link.line.touches(Segment { from: pin, to: start.point }))
+    @is_flight_on_ground(edge)
+      and edge.link.line.is_nearer_than(start, pin)
+      and not is_across_street(streets, pin, place.point)
   })
+}
+
+fn Footpaths.would_skip_steps(self, pin: Point, start: Segment) -> Bool {
+  claim result or @skips_no_steps(Segment { from: pin, to: start.nearest_point(pin) })
+
+  stretch = Segment { from: pin, to: start.nearest_point(pin) }
+  touched = @all.edges_touching(stretch)
+  for at, edge in touched {
+    invariant every done in touched[..at] {
+      if @paths.get(done.way) is some(path) and path.steps and path.level == 0 {
+        stretch.meets_only_at_its_end(done.link.line)
+      }
+    }
+
+    if @is_flight_on_ground(edge) and edge.link.line.is_nearer_than(start, pin) { return true }
+  }
+
+  prove every edge in @all.edges {
+    touched.has(edge) or stretch.meets_only_at_its_end(edge.link.line)
+  } by {
+    lines_apart_are_not_passed(stretch, edge.link.line)
+  }
+
+  false
+}
+
+fn Footpaths.is_flight_on_ground(self, edge: Edge) -> Bool {
+  @paths[edge.way].steps and @paths[edge.way].level == 0
+}
+
+pub spec fn Footpaths.skips_no_steps(self, line: Segment) -> Bool {
+  every edge in @all.edges {
+    if @paths.get(edge.way) is some(path) and path.steps and path.level == 0 {
+      line.meets_only_at_its_end(edge.link.line)
+    }
+  }
 }
 
 // Returns the nearest place in the network that leads to a curb, and is on the ground, on the pin's
@@ -127,10 +211,7 @@ fn Footpaths.has_steps_in_the_way(self, streets: Streets, pin: Point, start: Pla
 // the two halves of a divided road, may have none. Nor has one that may be cut off by steps that
 // are to be avoided.
 pub fn Footpaths.locate(self, streets: Streets, pin: Point, avoid_steps: Bool) -> Place? {
-  claim if result is some(start) {
-    @network(avoid_steps).edges.get(start.edge) is some(edge)
-      and @is_safe_start(streets, pin, edge, start.point)
-  }
+  claim if result is some(start) { @is_safe_start(streets, pin, avoid_steps, start) }
 
   network = @network(avoid_steps)
   start = try network.places_near(pin, max_pin_distance).first_where(place => {
@@ -143,6 +224,9 @@ pub fn Footpaths.locate(self, streets: Streets, pin: Point, avoid_steps: Bool) -
       and not is_cut_off(streets, place.point, edge.link.line)
   })
 
-  if avoid_steps and @has_steps_in_the_way(streets, pin, start) { return none }
+  if avoid_steps and @has_steps_in_the_way(streets, pin, network.edges[start.edge].link.line) {
+    return none
+  }
+
   start
 }

@@ -51,6 +51,10 @@ pub fn Network.edges_touching(self, line: Segment) -> List<Edge> {
 
 // Returns the nearest place on each edge that's within the radius, nearest first.
 pub fn Network.places_near(self, point: Point, radius: Centimeters) -> List<Place> {
+  claim every place in result {
+    @edges.get(place.edge) is some(edge) and place.point == edge.link.line.nearest_point(point)
+  }
+
   @grid.near(Segment { from: point, to: point }, radius)
     .map(edge => Place { edge, point: @edges[edge].link.line.nearest_point(point) })
     .filter(place => place.point.distance(point) <= radius)

@@ -1,11 +1,10 @@
 // Chooses the spot where a passenger and a driver can meet soonest.
 import ./city { City }
 import ./driving { Drives }
-import ./footpaths { has_no_steps }
 import ./geometry { Point }
 import ./network { Route }
 import ./position { Heading, Position }
-import ./promises { crosses_only_at_crossings, walk_is_safe }
+import ./promises { avoids_steps, crosses_only_at_crossings, walk_is_safe }
 import ./restrictions { is_forbidden, permits_stopping }
 import ./streets { is_legal }
 import ./walking { Walks }
@@ -81,9 +80,7 @@ pub fn find(city: City, query: Query) -> Pickup fails NoPickup {
   }
 
   claim if succeeds { crosses_only_at_crossings(city, result.pin, result.walk) }
-  claim if succeeds and query.avoid_steps {
-    every edge in result.walk.edges { has_no_steps(edge, city.footpaths.paths) }
-  }
+  claim if succeeds and query.avoid_steps { avoids_steps(city, result.pin, result.walk) }
 
   streets = city.streets
   pin = city.projection.point(query.passenger) else fail :no_footpath

@@ -35,8 +35,7 @@ pub fn Walks.find(
 ) -> Walks? {
   claim if result is some(walks) {
     walks.avoid_steps == avoid_steps
-      and footpaths.network(avoid_steps).edges.get(walks.start.edge) is some(edge)
-      and footpaths.is_safe_start(streets, pin, edge, walks.start.point)
+      and footpaths.is_safe_start(streets, pin, avoid_steps, walks.start)
   }
 
   network = footpaths.network(avoid_steps)

@@ -12,6 +12,8 @@ pub proof fn crossings_are_noticed(a: Segment, b: Segment) {
   }
 }
 
+pub proof fn Segment.is_as_long_reversed(self) { claim @reversed().length() == @length() }
+
 pub proof fn direction_is_ignored(a: Segment, b: Segment) {
   claim a.meets(b) == a.meets(b.reversed())
 
@@ -21,6 +23,14 @@ pub proof fn direction_is_ignored(a: Segment, b: Segment) {
 
   prove every at: Meeting {
     a.meets_at(b.reversed(), at) == a.meets_at(b, Meeting { ..at, j: at.n - at.j })
+  }
+}
+
+pub proof fn lines_apart_are_not_passed(line: Segment, other: Segment) {
+  claim other.meets(line) or line.meets_only_at_its_end(other)
+
+  prove every at: Meeting {
+    line.meets_at(other, at) == other.meets_at(line, Meeting { n: at.n, i: at.j, j: at.i })
   }
 }
 
