@@ -29,6 +29,12 @@ pub type City {
   claim @streets.are_from(@map.streets, @nodes)
   // No path meets a street at its own level, unless it's a crossing.
   claim @footpaths.are_from(@map.paths, @nodes, @streets)
+  claim every node, numbers in @spots_by_node {
+    every number in numbers { @spots.get(number) is some(spot) and spot.node == node }
+  }
+  claim every number, spot in @spots {
+    @spots_by_node.get(spot.node) is some(numbers) and numbers.has(number)
+  }
 
 // The curb's street has to be the nearest, so that no other lies between the passenger and the car.
 fn nearest_lane(streets: Streets, curb: Curb, point: Point) -> Place fails MapError {
@@ -112,4 +118,10 @@ pub fn City.new(map: MapFile) -> City fails MapError {
 }
 
 // Returns the numbers of the spots whose passengers wait at this node.
-pub fn City.spots_at(self, node: Size) -> [Size] { @spots_by_node.get(node) else [] }
+pub fn City.spots_at(self, node: Size) -> [Size] {
+  claim every number: Size {
+    result.has(number) == (@spots.get(number) is some(spot) and spot.node == node)
+  }
+
+  @spots_by_node.get(node) else []
+}

@@ -1,6 +1,7 @@
 // The quickest drives from a driver to some stops.
 import graph
 import ./network { Network, Place, Route }
+import ./search { Step }
 import ./streets { Streets }
 
 // The search is over lanes and not junctions, so that it knows which way a car is facing. A lane's
@@ -56,11 +57,13 @@ pub fn Drives.route_to(self, streets: Streets, stop: Place) -> Route {
   claim every lane in result.edges { streets.lanes.edges.has(lane) }
 
   lanes = streets.lanes
-  numbers: List<u32> = if is_straight_ahead(lanes, @driver, stop) {
+  steps: List<Step> = if is_straight_ahead(lanes, @driver, stop) {
     []
   } else {
-    (@paths.path(stop.edge) else panic("only a stop that can be reached is chosen")).nodes
+    (@paths.path(stop.edge) else panic("only a stop that can be reached is chosen")).nodes.map(
+      lane => Step { from: none, to: lane, ms: 0, edge: lane }
+    )
   }
 
-  lanes.route(lanes.edges[@driver.edge], numbers, @driver.point, stop.point)
+  lanes.route(lanes.edges[@driver.edge], steps, @driver.point, stop.point)
 }

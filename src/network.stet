@@ -4,6 +4,7 @@ import graph
 import ./geometry { Centimeters, Point, Segment, crossings_are_noticed }
 import ./grid { Grid }
 import ./map_file { Link }
+import ./search { Step }
 
 // One direction of a link. `way` is the number of its street or path, and `ms` its travel time.
 pub data Edge { way: Size, link: Link, ms: u32 }
@@ -19,6 +20,16 @@ pub data Place { edge: Size, point: Point }
 
 pub type Network { pub readonly edges: List<Edge>, connections: graph.Network, grid: Grid }
   claim @grid.lines == @edges.map(edge => edge.link.line)
+  claim @edges.size == @connections.edge_count <= 1 << 30
+  claim every number, edge in @edges {
+    edge.link.from < @connections.graph.node_count
+      and @connections.out_edges(edge.link.from).has(u32(number))
+  }
+  claim every node in 0..@connections.graph.node_count {
+    every number in @connections.out_edges(node) {
+      @edges.get(number) is some(edge) and edge.link.from == node
+    }
+  }
 
 pub fn Network.new(node_count: Size, take edges: List<Edge>) -> Network {
   claim result.edges == old edges
@@ -29,9 +40,14 @@ pub fn Network.new(node_count: Size, take edges: List<Edge>) -> Network {
   Network { edges, connections, grid }
 }
 
-pub fn Network.node_count(self) -> graph.Count { @connections.graph.node_count }
+pub fn Network.edges_from(self, node: Size) -> [u32] {
+  claim every number in result { @edges.get(number) is some(edge) and edge.link.from == node }
+  claim every number, edge in @edges {
+    if edge.link.from == node { result.has(u32(number)) }
+  }
 
-pub fn Network.edges_from(self, node: Size) -> [u32] { @connections.out_edges(node) }
+  @connections.out_edges(node)
+}
 
 // For each node, whether it's one of the starts or can be reached from one.
 pub fn Network.reached_from(self, starts: [Int]) -> List<Bool> {
@@ -89,11 +105,11 @@ pub fn Route.length(self) -> Int {
   length
 }
 
-// The route that sets off along `first`, and then takes the edges with these numbers.
-pub fn Network.route(self, first: Edge, numbers: [u32], from: Point, to: Point) -> Route {
+// The route that sets off along `first`, and then takes each step's edge.
+pub fn Network.route(self, first: Edge, steps: [Step], from: Point, to: Point) -> Route {
   claim result.from == from and result.to == to
-  claim result.edges.size == numbers.size + 1 and result.edges[0] == first
-  claim every i in 1..result.edges.size { @edges.get(numbers[i - 1]) == result.edges[i] }
+  claim result.edges.size == steps.size + 1 and result.edges[0] == first
+  claim every i in 1..result.edges.size { @edges.get(steps[i - 1].edge) == result.edges[i] }
 
-  Route { edges: [first] + numbers.map(number => @edges[number]), from, to }
+  Route { edges: [first] + steps.map(step => @edges[step.edge]), from, to }
 }

@@ -7,7 +7,7 @@ import ./position { Heading, Position }
 import ./promises { avoids_steps, crosses_only_at_crossings, walk_is_safe }
 import ./restrictions { is_forbidden, permits_stopping }
 import ./streets { is_legal }
-import ./walking { Walks }
+import ./walking { Reached, Walks }
 
 pub data Query {
   passenger: Position,
@@ -73,6 +73,24 @@ fn arrival(now: Moment, travel_ms: Int) -> Moment {
   now + Duration.from_seconds(travel_ms.ceil_div(1000))
 }
 
+// A spot that the passenger can walk to, and how long that takes.
+data Nearby { spot: Size, walk_ms: Int }
+
+fn nearby_spots(city: City, reached: [Reached]) -> List<Nearby> {
+  claim every near in result {
+    city.spots.get(near.spot) is some(spot)
+      and reached.has(Reached { node: spot.node, ms: near.walk_ms })
+  }
+
+  claim every number, spot in city.spots {
+    every each in reached {
+      if each.node == spot.node { result.has(Nearby { spot: number, walk_ms: each.ms }) }
+    }
+  }
+
+  reached.flat_map(each => city.spots_at(each.node).map(spot => Nearby { spot, walk_ms: each.ms }))
+}
+
 pub fn find(city: City, query: Query) -> Pickup fails NoPickup {
   claim if succeeds { is_permitted(city, result.choice) }
   claim if succeeds {
@@ -89,20 +107,20 @@ pub fn find(city: City, query: Query) -> Pickup fails NoPickup {
   car = city.projection.point(query.driver) else fail :no_street
   driver = streets.locate(car, query.heading) else fail :no_street
 
-  nearby =
-    walks.reached.flat_map(reached => city.spots_at(reached.node).map(spot => (spot, reached.ms)))
-  drives = Drives(streets, driver, nearby.map(((spot, _)) => city.spots[spot].stop))
-  candidates = nearby.filter_map(((spot, walk_ms)) => {
-    drive_ms = try drives.ms_to(streets, city.spots[spot].stop)
+  nearby = nearby_spots(city, walks.reached)
+  drives = Drives(streets, driver, nearby.map(near => city.spots[near.spot].stop))
+  candidates = nearby.filter_map(near => {
+    drive_ms = try drives.ms_to(streets, city.spots[near.spot].stop)
     Candidate {
-      spot,
-      passenger_at: arrival(query.now, walk_ms),
+      spot: near.spot,
+      passenger_at: arrival(query.now, near.walk_ms),
       driver_at: arrival(query.now, drive_ms),
     }
   })
 
   choice = soonest(city, candidates) else fail :no_spot
   spot = city.spots[choice.spot]
+  prove any each in walks.reached { each.node == spot.node }
   walk = walks.route_to(city.footpaths, spot.node)
   proof walk_is_safe(city, query.avoid_steps, pin, walks.start, walk)
   Pickup { choice, pin, walk, drive: drives.route_to(streets, spot.stop) }

@@ -1,28 +1,85 @@
 // The quickest walks from a pin to every node that's near enough.
-import graph
 import ./footpaths { Footpaths, ms_per_centimeter }
 import ./geometry { Point }
-import ./network { Network, Place, Route }
+import ./network { Edge, Network, Place, Route }
+import ./search { Search, Step, is_quickest, near_node_is_visited, time_of }
 import ./streets { Streets }
 
 pub data Reached { node: Size, ms: Int }
 
 pub type Walks {
   pub readonly avoid_steps: Bool,
-  pub readonly reached: List<Reached>,
+  pub readonly pin: Point,
   pub readonly start: Place,
-  numbering: Numbering,
-  paths: graph.ShortestPaths,
+  pub readonly reached: List<Reached>,
+  search: Search,
+}
+  claim every each in @reached { @search.visited().has(each.node) }
+
+// From the pin to the start, and on to either end of its edge: first backward, and then forward.
+fn first_steps(network: Network, pin: Point, start: Place) -> [Step; 2] {
+  link = network.edges[start.edge].link
+  ms_to_start = u32(pin.distance(start.point) * ms_per_centimeter)
+  [
+    Step { from: none, to: link.from, ms: ms_to_start + network.ms_before(start) },
+    Step { from: none, to: link.to, ms: ms_to_start + network.ms_after(start) },
+  ]
 }
 
-// A search takes memory for every number up to the highest that it meets. A walk covers little of a
-// city, so it gives the nodes numbers of its own, in the order that it meets them.
-type Numbering { nodes: List<Size> = [], numbers: Map<Size, Size> = Map() }
+spec fn step_along(edge: Edge, number: Size) -> Step {
+  Step { from: edge.link.from, to: edge.link.to, ms: edge.ms, edge: number }
+}
 
-fn Numbering.number(edit self, node: Size) -> Size {
-  number = @numbers.get_or_insert(node, @nodes.size)
-  if number == @nodes.size { @nodes.push(node) }
-  number
+// A walk goes either way from its start, and then along any of the network's edges.
+pub spec fn walking_graph(network: Network, pin: Point, start: Place) -> [Step] {
+  graph_from(first_steps(network, pin, start), network)
+}
+
+spec fn graph_from(first: [Step; 2], network: Network) -> [Step] {
+  opaque
+
+  claim result.has(first[0]) and result.has(first[1])
+  claim every number, edge in network.edges { result.has(step_along(edge, number)) } by {
+    prove result[2 + number] == step_along(edge, number)
+  }
+
+  claim every step in result {
+    step == first[0]
+      or step == first[1]
+      or (network.edges.get(step.edge) is some(edge) and step == step_along(edge, step.edge))
+  }
+
+  [first[0], first[1]]
+    + range_list(0, network.edges.size).map(number => step_along(network.edges[number], number))
+}
+
+// Whether these are all the nodes that can be walked to in the time, each by its quickest walk.
+pub spec fn Walks.are_quickest(self, network: Network, max_walk: Duration) -> Bool {
+  graph = walking_graph(network, @pin, @start)
+  @search.graph == graph
+    and (every each in @reached {
+      is_quickest(graph, each.node, each.ms) and each.ms <= max_walk.ms()
+    })
+    and every each: Reached {
+      if is_quickest(graph, each.node, each.ms) and each.ms <= max_walk.ms() { @reached.has(each) }
+    }
+}
+
+fn steps_from(network: Network, node: Size) -> List<Step> {
+  claim every step in result {
+    step.from == node
+      and network.edges.get(step.edge) is some(edge)
+      and step == step_along(edge, step.edge)
+  }
+
+  claim every number, edge in network.edges {
+    if edge.link.from == node { result.has(step_along(edge, number)) }
+  }
+
+  network.edges_from(node).map(number => {
+    edge = network.edges[number]
+    Step { from: node, to: edge.link.to, ms: edge.ms, edge: number }
+  })
 }
 
 // Returns none if there's no footpath to start on. The times include getting there from the pin.
@@ -35,36 +92,43 @@ pub fn Walks.find(
 ) -> Walks? {
   claim if result is some(walks) {
     walks.avoid_steps == avoid_steps
+      and walks.pin == pin
       and footpaths.is_safe_start(streets, pin, avoid_steps, walks.start)
+      and walks.are_quickest(footpaths.network(avoid_steps), max_walk)
   }
 
   network = footpaths.network(avoid_steps)
   start = try footpaths.locate(streets, pin, avoid_steps)
-  link = network.edges[start.edge].link
-  ms_to_start = u32(pin.distance(start.point) * ms_per_centimeter)
-
-  var search = graph.Search.new(network.node_count()), reached = List<Reached>()
-  var numbering = Numbering {}
-
-  // allow(slow-guard): there are two steps.
-  search.start([
-    graph.Step { to: numbering.number(link.from), cost: ms_to_start + network.ms_before(start) },
-    graph.Step { to: numbering.number(link.to), cost: ms_to_start + network.ms_after(start) },
-  ])
-  while search.next() is some((current, ms)) and ms <= max_walk.ms() {
-    node = numbering.nodes[current]
-    reached.push(Reached { node, ms })
-    for number in network.edges_from(node) {
-      edge = network.edges[number]
-      _ = search.relax(graph.Step {
-        to: numbering.number(edge.link.to),
-        cost: edge.ms,
-        edge: number,
-      })
+  first = first_steps(network, pin, start)
+  spec graph = walking_graph(network, pin, start)
+  var search = Search.new(proof_only(graph), first, :local), reached = List<Reached>()
+  loop {
+    invariant search.graph == graph and search.current is none
+    invariant every each in reached {
+      search.visited().has(each.node)
+        and is_quickest(graph, each.node, each.ms)
+        and each.ms <= max_walk.ms()
     }
-  }
 
-  Walks { avoid_steps, reached, start, numbering, paths: search.paths }
+    invariant every node in search.visited() {
+      any each in reached { each.node == node }
+    }
+
+    next = search.next()
+    if next is some((node, ms)) and ms <= max_walk.ms() {
+      reached.push(Reached { node, ms })
+      search.follow(steps_from(network, node))
+      continue
+    }
+
+    prove every each: Reached {
+      if is_quickest(graph, each.node, each.ms) and each.ms <= max_walk.ms() { reached.has(each) }
+    } by {
+      near_node_is_visited(search, next?.1, each.node, each.ms)
+    }
+
+    return Walks { avoid_steps, pin, start, reached, search }
+  }
 }
 
 // Whether the route goes from the start to either end of its edge, and then along whole edges.
@@ -76,15 +140,40 @@ pub spec fn follows(route: Route, network: Network, start: Place) -> Bool {
     and route.to == route.edges[route.edges.size - 1].link.line.to
 }
 
+// How long such a route takes, from the pin.
+pub spec fn walking_time(route: Route, network: Network, pin: Point, start: Place) -> Int {
+  is_forward = network.edges.get(start.edge) == route.edges[0]
+  first_steps(network, pin, start)[if is_forward { 1 } else { 0 }].ms
+    + route.edges[1..].sum(edge => edge.ms)
+}
+
 // The route to a node that was reached. It begins on the footpath, and not at the pin.
 pub fn Walks.route_to(self, footpaths: Footpaths, node: Size) -> Route {
+  spec graph = walking_graph(footpaths.network(@avoid_steps), @pin, @start)
+  proved require @search.graph == graph and any each in @reached { each.node == node }
   claim follows(result, footpaths.network(@avoid_steps), @start)
+    and result.edges[result.edges.size - 1].link.to == node
+  claim is_quickest(
+    graph,
+    node,
+    walking_time(result, footpaths.network(@avoid_steps), @pin, @start),
+  )
 
   network = footpaths.network(@avoid_steps)
-  goal = @numbering.numbers.get(node) else panic("only a node that was reached is chosen")
-  path = @paths.path(goal) else panic("a node that was reached has a path")
+  steps = @search.path_to(node)
   edge = network.edges[@start.edge]
-  first = if @numbering.nodes[path.nodes[0]] == edge.link.to { edge } else { edge.reversed() }
-  last = if path.edges.last() is some(number) { network.edges[number] } else { first }
-  network.route(first, path.edges, @start.point, last.link.line.to)
+  first = if steps[0] == first_steps(network, @pin, @start)[1] { edge } else { edge.reversed() }
+  last = if steps.size > 1 { network.edges[steps[steps.size - 1].edge] } else { first }
+  route = network.route(first, steps[1..], @start.point, last.link.line.to)
+  prove every i in 1..steps.size {
+    network.edges.get(steps[i].edge) is some(each) and steps[i] == step_along(each, steps[i].edge)
+  }
+
+  prove every i in 1..steps.size {
+    route.edges[i].ms == steps[i].ms and route.edges[i].link.to == steps[i].to
+  }
+
+  prove route.edges[1..].sum(each => each.ms) == time_of(steps[1..])
+  prove walking_time(route, network, @pin, @start) == time_of(steps)
+  route
 }

@@ -136,3 +136,14 @@ proof fn near_nodes_are_visited(search: Search, before_ms: Int?) {
     no_short_path_is_missed(search, trail.steps, node)
   }
 }
+
+pub proof fn near_node_is_visited(search: Search, before_ms: Int?, node: Size, ms: Int) {
+  require search.has_visited_all(before_ms), is_quickest(search.graph, node, ms)
+  require before_ms is none or (before_ms is some(limit) and ms < limit)
+  claim search.visited().has(node)
+}
+
+pub proof fn quickest_is_unique(graph: [Step], goal: Int, a: Int, b: Int) {
+  about is_quickest(graph, goal, a), is_quickest(graph, goal, b)
+  claim if is_quickest(graph, goal, a) and is_quickest(graph, goal, b) { a == b }
+}
