@@ -1,69 +1,211 @@
 // The quickest drives from a driver to some stops.
-import graph
 import ./network { Network, Place, Route }
-import ./search { Step }
+import ./search { Search, Step, is_quickest, time_of }
 import ./streets { Streets }
 
 // The search is over lanes and not junctions, so that it knows which way a car is facing. A lane's
 // cost is the time at which the car enters it, so the driver's own lane only has one if the car
 // can come round to it again.
-pub type Drives { driver: Place, paths: graph.ShortestPaths }
+pub type Drives { pub readonly driver: Place, search: Search }
 
-// A car only turns back where there's no other way on.
-fn next_lanes(lanes: Network, lane: Size) -> List<u32> {
+// A car may take any lane from the end of its own, but only turns back where there's no other.
+pub spec fn may_follow(lanes: Network, lane: Int, next: Int) -> Bool {
+  opaque
+  lanes.edges.get(lane) is some(before)
+    and lanes.edges.get(next) is some(after)
+    and after.link.from == before.link.to
+    and (after.link.to != before.link.from or every other in lanes.edges {
+      if other.link.from == before.link.to { other.link.to == before.link.from }
+    })
+}
+
+// The ways on from a lane, whose end is `ms` away.
+spec fn turns(lanes: Network, lane: Size, from: Size?, ms: u32) -> [Step] {
+  opaque
+
+  claim every step: Step {
+    result.has(step)
+      == (may_follow(lanes, lane, step.to)
+        and step == Step { from, to: step.to, ms, edge: step.to })
+  }
+
+  all = range_list(0, lanes.edges.size).map(next => Step { from, to: next, ms, edge: next })
+  prove every next in 0..lanes.edges.size {
+    all[next] == Step { from, to: next, ms, edge: next }
+      and all.has(Step { from, to: next, ms, edge: next })
+  }
+
+  all.filter(step => may_follow(lanes, lane, step.to))
+}
+
+// The list is reused, since a long search does this for most of the city's lanes.
+fn list_turns(edit steps: List<Step>, lanes: Network, lane: Size, from: Size?, ms: u32) {
+  claim every step: Step { steps.has(step) == turns(lanes, lane, from, ms).has(step) }
+
   link = lanes.edges[lane].link
   leaving = lanes.edges_from(link.to)
-  onward = leaving.filter(next => lanes.edges[next].link.to != link.from)
-  if onward.is_empty() { copy leaving } else { onward }
+  must_turn_back = leaving.all(next => lanes.edges[next].link.to == link.from)
+  prove every next in 0..lanes.edges.size {
+    may_follow(lanes, lane, next)
+      == (leaving.has(u32(next)) and (must_turn_back or lanes.edges[next].link.to != link.from))
+  }
+
+  steps.clear()
+  for at, next in leaving {
+    invariant every step in steps { turns(lanes, lane, from, ms).has(step) }
+    invariant every done in leaving[..at] {
+      if may_follow(lanes, lane, done) { steps.has(Step { from, to: done, ms, edge: done }) }
+    }
+
+    if must_turn_back or lanes.edges[next].link.to != link.from {
+      steps.push(Step { from, to: next, ms, edge: next })
+    }
+  }
+}
+
+// A drive goes to the end of the driver's lane, and then from each lane to any that may follow.
+spec fn graph_from(lanes: Network, first_lane: Size, first_ms: u32) -> [Step] {
+  opaque
+
+  claim every step: Step {
+    result.has(step)
+      == if step.from is some(lane) {
+        lane < lanes.edges.size and turns(lanes, lane, lane, lanes.edges[lane].ms).has(step)
+      } else {
+        turns(lanes, first_lane, none, first_ms).has(step)
+      }
+  }
+
+  turns(lanes, first_lane, none, first_ms) + range_list(0, lanes.edges.size)
+    .flat_map(lane => turns(lanes, lane, lane, lanes.edges[lane].ms))
+}
+
+spec fn driving_graph(lanes: Network, driver: Place) -> [Step] {
+  if u32.of(lanes.time_after(driver)) is some(ms) { graph_from(lanes, driver.edge, ms) } else { [] }
+}
+
+spec fn is_ahead(lanes: Network, driver: Place, stop: Place) -> Bool {
+  opaque
+  stop.edge == driver.edge
+    and lanes.edges.get(driver.edge) is some(lane)
+    and lane.link.line.from.distance(driver.point) <= lane.link.line.from.distance(stop.point)
 }
 
 fn is_straight_ahead(lanes: Network, driver: Place, stop: Place) -> Bool {
+  claim result == is_ahead(lanes, driver, stop)
+
   start = lanes.edges[driver.edge].link.line.from
   stop.edge == driver.edge and start.distance(driver.point) <= start.distance(stop.point)
 }
 
+// Whether some drive to the stop takes this long, and none takes less.
+pub spec fn is_quickest_drive(lanes: Network, driver: Place, stop: Place, ms: Int) -> Bool {
+  opaque
+  if is_ahead(lanes, driver, stop) {
+    ms == lanes.time_before(stop) - lanes.time_before(driver)
+  } else {
+    is_quickest(driving_graph(lanes, driver), stop.edge, ms - lanes.time_before(stop))
+  }
+}
+
+// Whether the search has found the stop, or has shown that there's no way to it.
+pub spec fn Drives.have_settled(self, lanes: Network, stop: Place) -> Bool {
+  @search.graph == driving_graph(lanes, @driver)
+    and (is_ahead(lanes, @driver, stop)
+      or @search.visited().has(stop.edge)
+      or @search.has_visited_all(none))
+}
+
 // Searches until it has found all of the stops, or can go no further.
 pub fn Drives.new(streets: Streets, driver: Place, stops: [Place]) -> Drives {
+  claim result.driver == driver and every stop in stops { result.have_settled(streets.lanes, stop) }
+
   lanes = streets.lanes
-  var wanted = Set<Size>(), search = graph.Search.new(lanes.edges.size)
-  for stop in stops {
+  var wanted = Set<Size>()
+  for at, stop in stops {
+    invariant every done in stops[..at] { is_ahead(lanes, driver, done) or wanted.has(done.edge) }
+
     if not is_straight_ahead(lanes, driver, stop) { wanted.add(stop.edge) }
   }
 
-  // allow(slow-guard): it runs once, over the few lanes at one junction.
-  search.start(next_lanes(lanes, driver.edge)
-    .map(to => graph.Step { to, cost: lanes.ms_after(driver) }))
-  while not wanted.is_empty() and search.next() is some((lane, _)) {
-    wanted.swap_remove(lane)
-    for to in next_lanes(lanes, lane) {
-      _ = search.relax(graph.Step { to, cost: lanes.edges[lane].ms })
+  var steps = List<Step>()
+  list_turns(edit steps, lanes, driver.edge, none, lanes.ms_after(driver))
+  spec graph = driving_graph(lanes, driver)
+  var search = Search.new(proof_only(graph), steps, :wide)
+  while not wanted.is_empty() {
+    invariant search.graph == graph and search.current is none
+    invariant every stop in stops {
+      is_ahead(lanes, driver, stop) or wanted.has(stop.edge) or search.visited().has(stop.edge)
     }
+
+    (lane, _) = search.next() else return Drives { driver, search }
+    wanted.swap_remove(lane)
+    list_turns(edit steps, lanes, lane, lane, lanes.edges[lane].ms)
+    search.follow(steps)
   }
 
-  Drives { driver, paths: search.paths }
+  Drives { driver, search }
 }
 
 // The time to one of the stops that were searched for, or none if it can't be reached.
 pub fn Drives.ms_to(self, streets: Streets, stop: Place) -> Int? {
-  lanes = streets.lanes
-  if is_straight_ahead(lanes, @driver, stop) {
-    return lanes.ms_before(stop) - lanes.ms_before(@driver)
+  claim if @have_settled(streets.lanes, stop) and result is some(ms) {
+    is_quickest_drive(streets.lanes, @driver, stop, ms)
   }
 
-  (try @paths.cost(stop.edge)) + lanes.ms_before(stop)
+  claim if @have_settled(streets.lanes, stop) {
+    every ms: Int {
+      (result == ms) == is_quickest_drive(streets.lanes, @driver, stop, ms)
+    }
+  }
+
+  lanes = streets.lanes
+  ms_along = lanes.ms_before(stop)
+  if is_straight_ahead(lanes, @driver, stop) { return ms_along - lanes.ms_before(@driver) }
+  (try @search.ms_to(stop.edge)) + ms_along
+}
+
+// Whether the route goes from the driver to the stop by lanes, and never backs along one.
+pub spec fn drives_to(route: Route, lanes: Network, driver: Place, stop: Place) -> Bool {
+  route.from == driver.point
+    and route.to == stop.point
+    and lanes.edges.get(driver.edge) == route.edges[0]
+    and lanes.edges.get(stop.edge) == route.edges[route.edges.size - 1]
+    and (every lane in route.edges { lanes.edges.has(lane) })
+    and (route.edges.size > 1 or is_ahead(lanes, driver, stop))
+}
+
+// How long such a route takes.
+pub spec fn driving_time(route: Route, lanes: Network, driver: Place, stop: Place) -> Int {
+  route.edges[..route.edges.size - 1].sum(lane => lane.ms)
+    - lanes.time_before(driver)
+    + lanes.time_before(stop)
 }
 
 pub fn Drives.route_to(self, streets: Streets, stop: Place) -> Route {
-  claim every lane in result.edges { streets.lanes.edges.has(lane) }
+  proved require @have_settled(streets.lanes, stop)
+    and any ms: Int { is_quickest_drive(streets.lanes, @driver, stop, ms) }
+  claim drives_to(result, streets.lanes, @driver, stop)
+  claim is_quickest_drive(
+    streets.lanes,
+    @driver,
+    stop,
+    driving_time(result, streets.lanes, @driver, stop),
+  )
 
   lanes = streets.lanes
   steps: List<Step> = if is_straight_ahead(lanes, @driver, stop) {
     []
   } else {
-    (@paths.path(stop.edge) else panic("only a stop that can be reached is chosen")).nodes.map(
-      lane => Step { from: none, to: lane, ms: 0, edge: lane }
-    )
+    @search.path_to(stop.edge)
   }
 
-  lanes.route(lanes.edges[@driver.edge], steps, @driver.point, stop.point)
+  route = lanes.route(lanes.edges[@driver.edge], steps, @driver.point, stop.point)
+  prove every step in steps { step.edge == step.to }
+  prove every i in 1..steps.size { steps[i].ms == route.edges[i].ms }
+  prove steps.size == 0 or steps[0].ms == route.edges[0].ms - lanes.time_before(@driver)
+  prove steps.size == 0 or route.edges[1..steps.size].sum(lane => lane.ms) == time_of(steps[1..])
+  prove steps.size == 0
+    or route.edges[..steps.size].sum(lane => lane.ms) - lanes.time_before(@driver) == time_of(steps)
+  route
 }

@@ -77,14 +77,33 @@ pub fn Network.places_near(self, point: Point, radius: Centimeters) -> List<Plac
     .sorted_by(place => place.point.distance(point))
 }
 
+// An edge's time is spread evenly along it.
+pub spec fn Network.time_before(self, place: Place) -> Int {
+  opaque
+  edge = @edges.get(place.edge) else return 0
+  length = edge.link.line.length()
+  if length == 0 { 0 } else { edge.ms * edge.link.line.from.distance(place.point) / length }
+}
+
+pub spec fn Network.time_after(self, place: Place) -> Int {
+  edge = @edges.get(place.edge) else return 0
+  edge.ms - @time_before(place)
+}
+
 // The travel time from the start of the place's edge.
 pub fn Network.ms_before(self, place: Place) -> u32 {
+  claim result == @time_before(place)
+
   edge = @edges[place.edge]
   u32(Int(edge.ms) * edge.link.line.from.distance(place.point) / edge.link.line.length())
 }
 
 // The travel time to the end of the place's edge.
-pub fn Network.ms_after(self, place: Place) -> u32 { @edges[place.edge].ms - @ms_before(place) }
+pub fn Network.ms_after(self, place: Place) -> u32 {
+  claim result == @time_after(place)
+
+  @edges[place.edge].ms - @ms_before(place)
+}
 
 // A way from a point on the first edge to a point on the last.
 pub data Route { edges: List<Edge>, from: Point, to: Point }

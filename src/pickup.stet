@@ -1,6 +1,6 @@
 // Chooses the spot where a passenger and a driver can meet soonest.
 import ./city { City }
-import ./driving { Drives }
+import ./driving { Drives, is_quickest_drive }
 import ./geometry { Point }
 import ./network { Route }
 import ./position { Heading, Position }
@@ -91,6 +91,33 @@ fn nearby_spots(city: City, reached: [Reached]) -> List<Nearby> {
   reached.flat_map(each => city.spots_at(each.node).map(spot => Nearby { spot, walk_ms: each.ms }))
 }
 
+// Returns none if the driver can't get there.
+fn candidate_for(city: City, drives: Drives, near: Nearby, now: Moment) -> Candidate? {
+  require near.spot < city.spots.size
+  spec stop = city.spots[near.spot].stop
+  claim if drives.have_settled(city.streets.lanes, stop) {
+    (every ms: Int {
+      if is_quickest_drive(city.streets.lanes, drives.driver, stop, ms) {
+        result == arrivals(near.spot, now, near.walk_ms, ms)
+      }
+    })
+      and (result is none or any ms: Int {
+        is_quickest_drive(city.streets.lanes, drives.driver, stop, ms)
+      })
+  }
+
+  drive_ms = try drives.ms_to(city.streets, city.spots[near.spot].stop)
+  prove if drives.have_settled(city.streets.lanes, stop) {
+    is_quickest_drive(city.streets.lanes, drives.driver, stop, drive_ms)
+  }
+
+  arrivals(near.spot, now, near.walk_ms, drive_ms)
+}
+
+pub fn arrivals(spot: Size, now: Moment, walk_ms: Int, drive_ms: Int) -> Candidate {
+  Candidate { spot, passenger_at: arrival(now, walk_ms), driver_at: arrival(now, drive_ms) }
+}
+
 pub fn find(city: City, query: Query) -> Pickup fails NoPickup {
   claim if succeeds { is_permitted(city, result.choice) }
   claim if succeeds {
@@ -109,15 +136,7 @@ pub fn find(city: City, query: Query) -> Pickup fails NoPickup {
 
   nearby = nearby_spots(city, walks.reached)
   drives = Drives(streets, driver, nearby.map(near => city.spots[near.spot].stop))
-  candidates = nearby.filter_map(near => {
-    drive_ms = try drives.ms_to(streets, city.spots[near.spot].stop)
-    Candidate {
-      spot: near.spot,
-      passenger_at: arrival(query.now, near.walk_ms),
-      driver_at: arrival(query.now, drive_ms),
-    }
-  })
-
+  candidates = nearby.filter_map(near => candidate_for(city, drives, near, query.now))
   choice = soonest(city, candidates) else fail :no_spot
   spot = city.spots[choice.spot]
   prove any each in walks.reached { each.node == spot.node }

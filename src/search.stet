@@ -35,29 +35,35 @@ pub spec fn are_steps_from(graph: [Step], from: Size?, steps: [Step]) -> Bool {
   }
 }
 
-// The best path to a node so far: its time, and its last step.
-data Label { ms: Int, from: u32?, edge: u32, trail: ProofOnly<List<Step>> }
+// The best path to a node so far: its time, and its last step. It has no optional parts, since a
+// search spends much of its time clearing a list of these.
+data Label { ms: Int, from_plus_one: u32, edge: u32, trail: ProofOnly<List<Step>> }
+
+fn Label.from(self) -> Size? {
+  if @from_plus_one == 0 { none } else { @from_plus_one - 1 }
+}
 
 // A list takes memory for every node up to the highest that's met, so a search that covers little
 // of a city is quicker with a map.
-type Labels = dense(List<Label?>) | sparse(Map<Size, Label>)
+type Labels = dense(List<Label>) | sparse(Map<Size, Label>)
 
 fn Labels.get(self, node: Size) -> Label? {
   match self {
-    :dense(list) => if node < list.size { list[node] } else { none }
+    :dense(list) => if node < list.size and list[node].ms >= 0 { list[node] } else { none }
     :sparse(map) => map.get(node)
   }
 }
 
 // Returns where the label is kept.
 fn Labels.put(edit self, node: Size, label: Label) -> Size {
+  require label.ms >= 0
   claim every other: Size {
     @get(other) == if other == node { label } else { (old self).get(other) }
   }
 
   match edit self {
     :dense(list) => {
-      list.grow_to(node + 1, none)
+      list.grow_to(node + 1, Label { ms: -1, from_plus_one: 0, edge: 0, trail: proof_only([]) })
       list[node] = label
       node
     }
@@ -95,7 +101,7 @@ fn Frontier.try_step(
   if @labels.get(step.to) is some(known) and known.ms <= ms { return }
   label = Label {
     ms,
-    from: step.from.map(node => u32(node)),
+    from_plus_one: if step.from is some(node) { u32(node + 1) } else { 0 },
     edge: u32(step.edge),
     trail: proof_only(before + [step]),
   }
@@ -239,7 +245,7 @@ pub fn Search.path_to(self, goal: Size) -> List<Step> {
     invariant @frontier.trail_to(next) + steps.reversed() == @frontier.trail_to(goal)
 
     label = labels.get(to) else panic("a path's nodes have labels")
-    from: Size? = label.from.map(node => Size(node))
+    from = label.from()
     ms_before = if from is some(node) {
       (labels.get(node) else panic("a path's nodes have labels")).ms
     } else {

@@ -18,6 +18,9 @@ pub type Walks {
 
 // From the pin to the start, and on to either end of its edge: first backward, and then forward.
 fn first_steps(network: Network, pin: Point, start: Place) -> [Step; 2] {
+  claim result[0] == first_step(network, pin, start, is_forward: false)
+  claim result[1] == first_step(network, pin, start, is_forward: true)
+
   link = network.edges[start.edge].link
   ms_to_start = u32(pin.distance(start.point) * ms_per_centimeter)
   [
@@ -26,13 +29,27 @@ fn first_steps(network: Network, pin: Point, start: Place) -> [Step; 2] {
   ]
 }
 
+// People walk a centimeter in 8 ms. The defaults are for starts that the code would refuse.
+spec fn first_step(network: Network, pin: Point, start: Place, is_forward: Bool) -> Step {
+  edge = network.edges.get(start.edge) else return Step { from: none, to: 0, ms: 0 }
+  ms_along = if is_forward { network.time_after(start) } else { network.time_before(start) }
+  Step {
+    from: none,
+    to: if is_forward { edge.link.to } else { edge.link.from },
+    ms: u32.of(8 * pin.distance(start.point) + ms_along) else 0,
+  }
+}
+
 spec fn step_along(edge: Edge, number: Size) -> Step {
   Step { from: edge.link.from, to: edge.link.to, ms: edge.ms, edge: number }
 }
 
 // A walk goes either way from its start, and then along any of the network's edges.
 pub spec fn walking_graph(network: Network, pin: Point, start: Place) -> [Step] {
-  graph_from(first_steps(network, pin, start), network)
+  graph_from(
+    [first_step(network, pin, start, false), first_step(network, pin, start, true)],
+    network,
+  )
 }
 
 spec fn graph_from(first: [Step; 2], network: Network) -> [Step] {
@@ -143,8 +160,7 @@ pub spec fn follows(route: Route, network: Network, start: Place) -> Bool {
 // How long such a route takes, from the pin.
 pub spec fn walking_time(route: Route, network: Network, pin: Point, start: Place) -> Int {
   is_forward = network.edges.get(start.edge) == route.edges[0]
-  first_steps(network, pin, start)[if is_forward { 1 } else { 0 }].ms
-    + route.edges[1..].sum(edge => edge.ms)
+  first_step(network, pin, start, is_forward).ms + route.edges[1..].sum(edge => edge.ms)
 }
 
 // The route to a node that was reached. It begins on the footpath, and not at the pin.

@@ -16,8 +16,8 @@ spec fn is_label_of(
   is_path(graph, label.trail, node) and time_of(label.trail) == label.ms and {
     last = label.trail[label.trail.size - 1]
     last.edge == label.edge
-      and if label.from is some(from) {
-        last.from == Size(from)
+      and if label.from() is some(from) {
+        last.from == from
           and visited.has(from)
           and labels.get(from) is some(before)
           and label.trail == before.trail + [last]
