@@ -29,6 +29,10 @@ pub type City {
   claim @streets.are_from(@map.streets, @nodes)
   // No path meets a street at its own level, unless it's a crossing.
   claim @footpaths.are_from(@map.paths, @nodes, @streets)
+  claim tzdata.load(@map.time_zone) is some(clocks) and identical(clocks, @clocks)
+  claim @spots.size == @map.curbs.size and every number, spot in @spots {
+    spot.curb == @map.curbs[number] and @nodes.by_id.get(spot.curb.node)?.number == spot.node
+  }
   claim every node, numbers in @spots_by_node {
     every number in numbers { @spots.get(number) is some(spot) and spot.node == node }
   }

@@ -1,12 +1,13 @@
 // Chooses the spot where a passenger and a driver can meet soonest.
 import ./city { City }
-import ./driving { Drives, is_quickest_drive }
+import ./driving { Drives }
 import ./geometry { Point }
-import ./network { Route }
+import ./network { Place, Route }
 import ./position { Heading, Position }
-import ./promises { avoids_steps, crosses_only_at_crossings, walk_is_safe }
-import ./restrictions { is_forbidden, permits_stopping }
-import ./streets { is_legal }
+import ./promises {
+  are_quickest_times, has_no_option, is_option, is_permitted, keeps_promises, promises_are_kept,
+}
+import ./restrictions { permits_stopping }
 import ./walking { Reached, Walks }
 
 pub data Query {
@@ -23,19 +24,12 @@ pub data Candidate { spot: Size, passenger_at: Moment, driver_at: Moment }
 
 pub fn Candidate.meet_at(self) -> Moment { max(@passenger_at, @driver_at) }
 
+// Where the pin is, where the walk begins, and where the car is.
+pub data Origins { pin: Point, start: Place, driver: Place }
+
 pub data Pickup { choice: Candidate, pin: Point, walk: Route, drive: Route }
 
 pub type NoPickup = no_footpath | no_street | no_spot
-
-// Stopping isn't forbidden when either of them arrives, or at any time between.
-pub spec fn is_permitted(city: City, candidate: Candidate) -> Bool {
-  candidate.spot < city.spots.size and every moment: Moment {
-    if candidate.passenger_at <= moment <= candidate.driver_at
-        or candidate.driver_at <= moment <= candidate.passenger_at {
-      not is_forbidden(city.spots[candidate.spot].curb.no_stopping, city.clocks, moment)
-    }
-  }
-}
 
 fn is_open(city: City, candidate: Candidate) -> Bool {
   claim result == is_permitted(city, candidate)
@@ -70,77 +64,134 @@ fn soonest(city: City, candidates: [Candidate]) -> Candidate? {
 
 // Times are rounded before the signs are read, so that the ones we report are the ones we checked.
 fn arrival(now: Moment, travel_ms: Int) -> Moment {
+  claim if now.ms().abs() < 1 << 47 and 0 <= travel_ms < 1 << 47 {
+    travel_ms <= (result - now).ms() < travel_ms + 1000 and (result - now).micros() % 1_000_000 == 0
+  }
+
   now + Duration.from_seconds(travel_ms.ceil_div(1000))
 }
 
 // A spot that the passenger can walk to, and how long that takes.
 data Nearby { spot: Size, walk_ms: Int }
 
-fn nearby_spots(city: City, reached: [Reached]) -> List<Nearby> {
-  claim every near in result {
+spec fn are_nearby(city: City, reached: [Reached], nearby: [Nearby]) -> Bool {
+  (every near in nearby {
     city.spots.get(near.spot) is some(spot)
       and reached.has(Reached { node: spot.node, ms: near.walk_ms })
-  }
-
-  claim every number, spot in city.spots {
-    every each in reached {
-      if each.node == spot.node { result.has(Nearby { spot: number, walk_ms: each.ms }) }
+  })
+    and every number, spot in city.spots {
+      every each in reached {
+        if each.node == spot.node { nearby.has(Nearby { spot: number, walk_ms: each.ms }) }
+      }
     }
-  }
-
-  reached.flat_map(each => city.spots_at(each.node).map(spot => Nearby { spot, walk_ms: each.ms }))
 }
 
-// Returns none if the driver can't get there.
-fn candidate_for(city: City, drives: Drives, near: Nearby, now: Moment) -> Candidate? {
-  require near.spot < city.spots.size
-  spec stop = city.spots[near.spot].stop
-  claim if drives.have_settled(city.streets.lanes, stop) {
-    (every ms: Int {
-      if is_quickest_drive(city.streets.lanes, drives.driver, stop, ms) {
-        result == arrivals(near.spot, now, near.walk_ms, ms)
-      }
-    })
-      and (result is none or any ms: Int {
-        is_quickest_drive(city.streets.lanes, drives.driver, stop, ms)
-      })
-  }
+fn nearby_spots(city: City, reached: [Reached]) -> List<Nearby> {
+  claim are_nearby(city, reached, result)
 
-  drive_ms = try drives.ms_to(city.streets, city.spots[near.spot].stop)
-  prove if drives.have_settled(city.streets.lanes, stop) {
-    is_quickest_drive(city.streets.lanes, drives.driver, stop, drive_ms)
-  }
-
-  arrivals(near.spot, now, near.walk_ms, drive_ms)
+  reached.flat_map(each => city.spots_at(each.node).map(spot => Nearby { spot, walk_ms: each.ms }))
 }
 
 pub fn arrivals(spot: Size, now: Moment, walk_ms: Int, drive_ms: Int) -> Candidate {
   Candidate { spot, passenger_at: arrival(now, walk_ms), driver_at: arrival(now, drive_ms) }
 }
 
-pub fn find(city: City, query: Query) -> Pickup fails NoPickup {
-  claim if succeeds { is_permitted(city, result.choice) }
-  claim if succeeds {
-    every lane in result.drive.edges { is_legal(lane, city.map.streets, city.nodes) }
+// Returns each spot that both can reach, with the times of their quickest ways there.
+fn candidates(
+  city: City,
+  query: Query,
+  origins: Origins,
+  walks: Walks,
+  nearby: [Nearby],
+  drives: Drives,
+) -> List<Candidate> {
+  proved require walks.pin == origins.pin
+    and walks.start == origins.start
+    and drives.driver == origins.driver
+  proved require walks.are_quickest(city.footpaths.network(query.avoid_steps), query.max_walk)
+  proved require are_nearby(city, walks.reached, nearby)
+  proved require every near in nearby {
+    drives.have_settled(city.streets.lanes, city.spots[near.spot].stop)
   }
 
-  claim if succeeds { crosses_only_at_crossings(city, result.pin, result.walk) }
-  claim if succeeds and query.avoid_steps { avoids_steps(city, result.pin, result.walk) }
+  claim every candidate: Candidate {
+    result.has(candidate) == is_option(city, query, origins, candidate)
+  }
 
-  streets = city.streets
+  var found = List<Candidate>()
+  for at, near in nearby {
+    invariant every candidate in found { is_option(city, query, origins, candidate) }
+    invariant every done in nearby[..at] {
+      every drive_ms: Int {
+        if are_quickest_times(city, query, origins, done.spot, done.walk_ms, drive_ms) {
+          found.has(arrivals(done.spot, query.now, done.walk_ms, drive_ms))
+        }
+      }
+    }
+
+    drive_ms = drives.ms_to(city.streets, city.spots[near.spot].stop) else continue
+    prove are_quickest_times(city, query, origins, near.spot, near.walk_ms, drive_ms)
+    found.push(arrivals(near.spot, query.now, near.walk_ms, drive_ms))
+  }
+
+  found
+}
+
+pub fn locate(city: City, query: Query) -> Origins fails NoPickup {
+  claim if succeeds {
+    city.projection.point(query.passenger) == result.pin
+      and city.footpaths.is_safe_start(city.streets, result.pin, query.avoid_steps, result.start)
+  }
+
+  claim never fails :no_spot
+
   pin = city.projection.point(query.passenger) else fail :no_footpath
-  walks = Walks.find(city.footpaths, streets, pin, query.avoid_steps, query.max_walk)
-    else fail :no_footpath
+  start = city.footpaths.locate(city.streets, pin, query.avoid_steps) else fail :no_footpath
   car = city.projection.point(query.driver) else fail :no_street
-  driver = streets.locate(car, query.heading) else fail :no_street
+  driver = city.streets.locate(car, query.heading) else fail :no_street
+  Origins { pin, start, driver }
+}
 
+// Returns none if there's no permitted spot that both can reach.
+fn choose(city: City, query: Query, origins: Origins) -> Pickup? {
+  proved require city.footpaths.is_safe_start(
+    city.streets, origins.pin, query.avoid_steps, origins.start,
+  )
+  claim if result is some(found) {
+    keeps_promises(city, query, origins, found)
+  } else {
+    has_no_option(city, query, origins)
+  }
+
+  network = city.footpaths.network(query.avoid_steps)
+  walks = Walks(network, origins.pin, origins.start, query.max_walk)
   nearby = nearby_spots(city, walks.reached)
-  drives = Drives(streets, driver, nearby.map(near => city.spots[near.spot].stop))
-  candidates = nearby.filter_map(near => candidate_for(city, drives, near, query.now))
-  choice = soonest(city, candidates) else fail :no_spot
+  drives = Drives(city.streets, origins.driver, nearby.map(near => city.spots[near.spot].stop))
+  choice = try soonest(city, candidates(city, query, origins, walks, nearby, drives))
   spot = city.spots[choice.spot]
-  prove any each in walks.reached { each.node == spot.node }
-  walk = walks.route_to(city.footpaths, spot.node)
-  proof walk_is_safe(city, query.avoid_steps, pin, walks.start, walk)
-  Pickup { choice, pin, walk, drive: drives.route_to(streets, spot.stop) }
+  prove is_option(city, query, origins, choice)
+  prove any near in nearby { near.spot == choice.spot }
+  found = Pickup {
+    choice,
+    pin: origins.pin,
+    walk: walks.route_to(network, spot.node),
+    drive: drives.route_to(city.streets, spot.stop),
+  }
+
+  proof promises_are_kept(city, query, origins, found)
+  found
+}
+
+pub fn find(city: City, query: Query) -> Pickup fails NoPickup {
+  claim if locate(city, query) returns origins {
+    if succeeds {
+      keeps_promises(city, query, origins, result)
+    } else {
+      fails :no_spot and has_no_option(city, query, origins)
+    }
+  }
+
+  claim if succeeds { locate(city, query) succeeds }
+
+  choose(city, query, locate(city, query)) else fail :no_spot
 }

@@ -1,18 +1,45 @@
 // The rules in NOTES.md, as proofs state them. They're in terms of the map's file, and a node's
 // point is where its position falls on the flat map.
 import ./city { City }
+import ./driving { drives_to, driving_time, is_quickest_drive }
 import ./footpaths { is_on_path }
 import ./geometry { Point, Segment }
-import ./map_file { Link }
+import ./map_file { Link, Node, Nodes }
 import ./network { Place, Route }
-import ./streets { meets_a_street }
-import ./walking { follows }
+import ./pickup { Candidate, Origins, Pickup, Query, arrivals }
+import ./restrictions { is_forbidden }
+import ./search { is_quickest }
+import ./streets { is_legal, meets_a_street }
+import ./walking { follows, walking_graph, walking_time }
 
 part proofs/promises
 
+pub spec fn keeps_promises(city: City, query: Query, origins: Origins, found: Pickup) -> Bool {
+  opaque
+  found.pin == origins.pin
+    and is_permitted(city, found.choice)
+    and crosses_only_at_crossings(city, found.pin, found.walk)
+    and (not query.avoid_steps or avoids_steps(city, found.pin, found.walk))
+    and keeps_to_one_way_streets(city, found.drive)
+    and routes_lead_to_the_curb(city, origins, found)
+    and routes_take_the_times(city, query, origins, found)
+    and is_soonest(city, query, origins, found.choice)
+}
+
+// Stopping isn't forbidden when either of them arrives, or at any time between.
+pub spec fn is_permitted(city: City, candidate: Candidate) -> Bool {
+  city.map.curbs.get(candidate.spot) is some(curb) and every moment: Moment {
+    if candidate.passenger_at <= moment <= candidate.driver_at
+        or candidate.driver_at <= moment <= candidate.passenger_at {
+      not is_forbidden(curb.no_stopping, city.clocks, moment)
+    }
+  }
+}
+
 // The way from the pin meets no street. From there the walk keeps to mapped paths, and only a
 // crossing meets a street at its own level.
-pub spec fn crosses_only_at_crossings(city: City, pin: Point, walk: Route) -> Bool {
+spec fn crosses_only_at_crossings(city: City, pin: Point, walk: Route) -> Bool {
+  opaque
   not meets_a_street(Segment { from: pin, to: walk.from }, none, city.map.streets, city.nodes)
     and every i, edge in walk.edges {
       is_on_path(edge, city.map.paths, city.nodes) and {
@@ -24,7 +51,8 @@ pub spec fn crosses_only_at_crossings(city: City, pin: Point, walk: Route) -> Bo
 
 // No path of the walk has steps. Nor does the way from the pin meet any that are on the ground,
 // except in its last 2 cm, since a ramp may begin at the top of a flight.
-pub spec fn avoids_steps(city: City, pin: Point, walk: Route) -> Bool {
+spec fn avoids_steps(city: City, pin: Point, walk: Route) -> Bool {
+  opaque
   (every edge in walk.edges {
     city.map.paths.get(edge.way) is some(path) and not path.steps
   })
@@ -37,4 +65,97 @@ pub spec fn avoids_steps(city: City, pin: Point, walk: Route) -> Bool {
         }
       }
     }
+}
+
+// Each lane goes a way that its street allows. Nor does a drive that stays on one lane back up it.
+spec fn keeps_to_one_way_streets(city: City, drive: Route) -> Bool {
+  opaque
+  start = drive.edges[0].link.line.from
+  (every lane in drive.edges { is_legal(lane, city.map.streets, city.nodes) })
+    and (drive.edges.size > 1 or start.distance(drive.from) <= start.distance(drive.to))
+}
+
+// Neither route has a gap. The walk ends at the curb's node, and the drive at the curb's stop.
+spec fn routes_lead_to_the_curb(city: City, origins: Origins, found: Pickup) -> Bool {
+  opaque
+  is_unbroken(found.walk)
+    and is_unbroken(found.drive)
+    and city.map.curbs.get(found.choice.spot) is some(curb)
+    and city.nodes.by_id.get(curb.node)?.point == found.walk.to
+    and found.walk.from == origins.start.point
+    and drives_to(
+      found.drive,
+      city.streets.lanes,
+      origins.driver,
+      city.spots[found.choice.spot].stop,
+    )
+}
+
+spec fn is_unbroken(route: Route) -> Bool {
+  every i in 1..route.edges.size {
+    route.edges[i - 1].link.line.to == route.edges[i].link.line.from
+  }
+}
+
+// Each arrives when the route that they're given would get them there, and no route is quicker.
+spec fn routes_take_the_times(city: City, query: Query, origins: Origins, found: Pickup) -> Bool {
+  opaque
+  Pickup { choice, walk, drive, .. } = found
+  any walk_ms: Int {
+    any drive_ms: Int {
+      are_quickest_times(city, query, origins, choice.spot, walk_ms, drive_ms)
+        and choice == arrivals(choice.spot, query.now, walk_ms, drive_ms)
+        and walk_ms == walking_time(
+          walk,
+          city.footpaths.network(query.avoid_steps),
+          origins.pin,
+          origins.start,
+        )
+        and drive_ms
+          == driving_time(drive, city.streets.lanes, origins.driver, city.spots[choice.spot].stop)
+    }
+  }
+}
+
+// Whether these are the times of the quickest walk and drive to a curb, and the walk isn't too
+// long.
+pub spec fn are_quickest_times(
+  city: City,
+  query: Query,
+  origins: Origins,
+  number: Size,
+  walk_ms: Int,
+  drive_ms: Int,
+) -> Bool {
+  walks = walking_graph(city.footpaths.network(query.avoid_steps), origins.pin, origins.start)
+  city.spots.get(number) is some(spot)
+    and is_quickest(walks, spot.node, walk_ms)
+    and walk_ms <= query.max_walk.ms()
+    and is_quickest_drive(city.streets.lanes, origins.driver, spot.stop, drive_ms)
+}
+
+// Whether it's any curb on the map, with the times at which they'd get there by their quickest
+// ways.
+pub spec fn is_option(city: City, query: Query, origins: Origins, candidate: Candidate) -> Bool {
+  opaque
+  any walk_ms: Int {
+    any drive_ms: Int {
+      are_quickest_times(city, query, origins, candidate.spot, walk_ms, drive_ms)
+        and candidate == arrivals(candidate.spot, query.now, walk_ms, drive_ms)
+    }
+  }
+}
+
+pub spec fn is_soonest(city: City, query: Query, origins: Origins, choice: Candidate) -> Bool {
+  every other: Candidate {
+    if is_option(city, query, origins, other) and is_permitted(city, other) {
+      max(choice.passenger_at, choice.driver_at) <= max(other.passenger_at, other.driver_at)
+    }
+  }
+}
+
+pub spec fn has_no_option(city: City, query: Query, origins: Origins) -> Bool {
+  every other: Candidate {
+    not (is_option(city, query, origins, other) and is_permitted(city, other))
+  }
 }

@@ -1,14 +1,12 @@
 // The quickest walks from a pin to every node that's near enough.
-import ./footpaths { Footpaths, ms_per_centimeter }
+import ./footpaths { ms_per_centimeter }
 import ./geometry { Point }
 import ./network { Edge, Network, Place, Route }
 import ./search { Search, Step, is_quickest, near_node_is_visited, time_of }
-import ./streets { Streets }
 
 pub data Reached { node: Size, ms: Int }
 
 pub type Walks {
-  pub readonly avoid_steps: Bool,
   pub readonly pin: Point,
   pub readonly start: Place,
   pub readonly reached: List<Reached>,
@@ -99,23 +97,10 @@ fn steps_from(network: Network, node: Size) -> List<Step> {
   })
 }
 
-// Returns none if there's no footpath to start on. The times include getting there from the pin.
-pub fn Walks.find(
-  footpaths: Footpaths,
-  streets: Streets,
-  pin: Point,
-  avoid_steps: Bool,
-  max_walk: Duration,
-) -> Walks? {
-  claim if result is some(walks) {
-    walks.avoid_steps == avoid_steps
-      and walks.pin == pin
-      and footpaths.is_safe_start(streets, pin, avoid_steps, walks.start)
-      and walks.are_quickest(footpaths.network(avoid_steps), max_walk)
-  }
+// The times include getting to the start from the pin.
+pub fn Walks.new(network: Network, pin: Point, start: Place, max_walk: Duration) -> Walks {
+  claim result.pin == pin and result.start == start and result.are_quickest(network, max_walk)
 
-  network = footpaths.network(avoid_steps)
-  start = try footpaths.locate(streets, pin, avoid_steps)
   first = first_steps(network, pin, start)
   spec graph = walking_graph(network, pin, start)
   var search = Search.new(proof_only(graph), first, :local), reached = List<Reached>()
@@ -144,7 +129,7 @@ pub fn Walks.find(
       near_node_is_visited(search, next?.1, each.node, each.ms)
     }
 
-    return Walks { avoid_steps, pin, start, reached, search }
+    return Walks { pin, start, reached, search }
   }
 }
 
@@ -164,18 +149,12 @@ pub spec fn walking_time(route: Route, network: Network, pin: Point, start: Plac
 }
 
 // The route to a node that was reached. It begins on the footpath, and not at the pin.
-pub fn Walks.route_to(self, footpaths: Footpaths, node: Size) -> Route {
-  spec graph = walking_graph(footpaths.network(@avoid_steps), @pin, @start)
+pub fn Walks.route_to(self, network: Network, node: Size) -> Route {
+  spec graph = walking_graph(network, @pin, @start)
   proved require @search.graph == graph and any each in @reached { each.node == node }
-  claim follows(result, footpaths.network(@avoid_steps), @start)
-    and result.edges[result.edges.size - 1].link.to == node
-  claim is_quickest(
-    graph,
-    node,
-    walking_time(result, footpaths.network(@avoid_steps), @pin, @start),
-  )
+  claim follows(result, network, @start) and result.edges[result.edges.size - 1].link.to == node
+  claim is_quickest(graph, node, walking_time(result, network, @pin, @start))
 
-  network = footpaths.network(@avoid_steps)
   steps = @search.path_to(node)
   edge = network.edges[@start.edge]
   first = if steps[0] == first_steps(network, @pin, @start)[1] { edge } else { edge.reversed() }

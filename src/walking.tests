@@ -21,9 +21,10 @@ fn walk(
 ) -> (Int, Int, Text)? {
   (streets, footpaths) = networks_of([two_way("Elm", "-200,0 200,0")], map)
   node = (try footpaths.all.edges.first_where(edge => edge.link.line.to == goal)).link.to
-  walks = try Walks.find(footpaths, streets, pin, avoid_steps, max_walk)
+  network = footpaths.network(avoid_steps)
+  walks = Walks(network, pin, try footpaths.locate(streets, pin, avoid_steps), max_walk)
   ms = (try walks.reached.first_where(each => each.node == node)).ms
-  route = walks.route_to(footpaths, node)
+  route = walks.route_to(network, node)
   expect route.to == goal
   (ms / 1000, route.length() / 100, route.edges.map(edge => map[edge.way].name).join(" "))
 }

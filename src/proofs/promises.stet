@@ -1,7 +1,109 @@
 // From what each module claims of its own edges to the promises about the map.
 part of promises
 
-pub proof fn walk_is_safe(city: City, avoid_steps: Bool, pin: Point, start: Place, walk: Route) {
+pub proof fn promises_are_kept(city: City, query: Query, origins: Origins, found: Pickup) {
+  spec (choice, walk, drive) = (found.choice, found.walk, found.drive)
+  spec (network, lanes) = (city.footpaths.network(query.avoid_steps), city.streets.lanes)
+
+  require found.pin == origins.pin and choice.spot < city.spots.size
+
+  spec spot = city.spots[choice.spot]
+
+  require city.footpaths.is_safe_start(city.streets, origins.pin, query.avoid_steps, origins.start)
+  require is_option(city, query, origins, choice),
+    is_permitted(city, choice),
+    is_soonest(city, query, origins, choice)
+  require follows(walk, network, origins.start),
+    walk.edges[walk.edges.size - 1].link.to == spot.node
+  require is_quickest(
+    walking_graph(network, origins.pin, origins.start),
+    spot.node,
+    walking_time(walk, network, origins.pin, origins.start),
+  )
+  require drives_to(drive, lanes, origins.driver, spot.stop)
+  require is_quickest_drive(
+    lanes,
+    origins.driver,
+    spot.stop,
+    driving_time(drive, lanes, origins.driver, spot.stop),
+  )
+
+  claim keeps_promises(city, query, origins, found)
+
+  walk_is_safe(city, query.avoid_steps, origins.pin, origins.start, walk)
+  prove keeps_to_one_way_streets(city, drive)
+  prove every edge in walk.edges { is_on_path(edge, city.map.paths, city.nodes) }
+  prove every edge in walk.edges { has_ends(city.nodes, edge.link) } by {
+    link_has_ends(city.nodes, edge.link, city.map.paths[edge.way].nodes, true)
+  }
+
+  prove every lane in drive.edges { is_legal(lane, city.map.streets, city.nodes) }
+  prove every lane in drive.edges { has_ends(city.nodes, lane.link) } by {
+    street = city.map.streets[lane.way]
+    link_has_ends(city.nodes, lane.link, street.nodes, not street.one_way)
+  }
+
+  route_is_unbroken(city.nodes, walk)
+  route_is_unbroken(city.nodes, drive)
+  prove city.nodes.by_id.get(spot.curb.node)?.point == walk.to by {
+    if city.nodes.by_id.get(spot.curb.node) is some(node) {
+      number_has_one_point(city.nodes, node, Node { number: spot.node, point: walk.to })
+    }
+  }
+
+  prove routes_lead_to_the_curb(city, origins, found)
+  prove every walk_ms: Int {
+    every drive_ms: Int {
+      if are_quickest_times(city, query, origins, choice.spot, walk_ms, drive_ms) {
+        walk_ms == walking_time(walk, network, origins.pin, origins.start)
+          and drive_ms == driving_time(drive, lanes, origins.driver, spot.stop)
+      }
+    }
+  }
+
+  prove routes_take_the_times(city, query, origins, found) by {
+    unfold is_option(city, query, origins, choice)
+  }
+}
+
+spec fn has_node(nodes: Nodes, node: Node) -> Bool {
+  opaque
+  any id: Text { nodes.by_id.get(id) == node }
+}
+
+spec fn has_ends(nodes: Nodes, link: Link) -> Bool {
+  has_node(nodes, Node { number: link.from, point: link.line.from })
+    and has_node(nodes, Node { number: link.to, point: link.line.to })
+}
+
+proof fn link_has_ends(nodes: Nodes, link: Link, ids: [Text], may_go_back: Bool) {
+  require nodes.is_along(link, ids, may_go_back)
+  claim has_ends(nodes, link)
+}
+
+proof fn number_has_one_point(nodes: Nodes, a: Node, b: Node) {
+  require has_node(nodes, a), has_node(nodes, b), a.number == b.number
+  claim a.point == b.point
+}
+
+// A route's edges join by their nodes' numbers.
+proof fn route_is_unbroken(nodes: Nodes, route: Route) {
+  require every edge in route.edges { has_ends(nodes, edge.link) }
+  claim is_unbroken(route)
+
+  prove every i in 1..route.edges.size {
+    route.edges[i - 1].link.line.to == route.edges[i].link.line.from
+  } by {
+    (before, after) = (route.edges[i - 1].link, route.edges[i].link)
+    number_has_one_point(
+      nodes,
+      Node { number: before.to, point: before.line.to },
+      Node { number: after.from, point: after.line.from },
+    )
+  }
+}
+
+proof fn walk_is_safe(city: City, avoid_steps: Bool, pin: Point, start: Place, walk: Route) {
   spec network = city.footpaths.network(avoid_steps)
 
   require follows(walk, network, start)
