@@ -73,6 +73,8 @@ fn walking_instruction(footpaths: Footpaths, leg: Leg) -> Instruction {
 }
 
 pub fn for_passenger(city: City, found: Pickup, now: Moment) -> Directions {
+  claim result.seconds == (found.choice.passenger_at - now).seconds()
+
   paths = city.footpaths.paths
   to_start = Segment { from: found.pin, to: found.walk.from }
   start = paths[found.walk.edges[0].way].name
@@ -119,6 +121,8 @@ fn turn_words(turn: F64) -> Str {
 }
 
 pub fn for_driver(city: City, found: Pickup, now: Moment) -> Directions {
+  claim result.seconds == (found.choice.driver_at - now).seconds()
+
   roads = city.streets.roads
   parts = legs(found.drive, (a, b) => roads[a].street.name == roads[b].street.name)
   instructions = List.filled_by(parts.size, i => {

@@ -17,6 +17,9 @@ import ./protocol
 // A search that hasn't ended by then is given up, so that no answer is for a time that has passed.
 const search_time_limit = 1s
 
+// Nothing is sent but the replies that handle_datagram's claims cover.
+claim never uses Udp.reply except [handle_datagram]
+
 type RequestRate = Int where 1 <= it <= 1_000_000
 
 data Options is cli.Cli {
@@ -45,7 +48,8 @@ fn rate_key(sender: net.Peer) -> Text {
   }
 }
 
-// Searches on another core, so that this one can go on receiving.
+// Searches on another core, so that this one can go on receiving. The prover can't follow a result
+// back from there, so it's only tested that this returns the search's reply.
 fn answer(city: City, request: protocol.Request, max_walk: Duration) -> Text {
   now = Clock.now()
   tasks.limit_waits(search_time_limit, () => {
@@ -57,6 +61,21 @@ fn handle_datagram(socket: net.Socket, city: City, options: Options, datagram: D
   // Someone who forges a sender's address gains little by it.
   claim before Udp.reply(_, to, bytes) {
     to == datagram.sender and bytes.size <= 3 * datagram.bytes.size
+  }
+
+  // The search is for just what the datagram asks, by the server's map, limit and clock.
+  claim before protocol.answer(searched, request, max_walk, received_at) {
+    protocol.asks(datagram.bytes, request)
+      and identical(searched, city)
+      and max_walk == options.max_walk
+      and Clock.now() returned received_at
+  }
+
+  // What's sent is a refusal of the datagram, or its answer.
+  claim before Udp.reply(_, _, bytes) {
+    protocol.is_refusal(bytes, :too_short)
+      or protocol.is_refusal(bytes, :bad_request)
+      or any answer(_, _, _) returned text { text.bytes == bytes }
   }
 
   claim Udp.reply.calls.size <= 1

@@ -2,8 +2,9 @@
 import json { Json }
 import ./city { City }
 import ./directions { Directions }
-import ./pickup { Query }
+import ./pickup { Pickup, Query }
 import ./position { Heading, Latitude, Longitude, Position }
+import ./promises { has_no_option, keeps_promises }
 
 // This fits in one packet on any path.
 pub const max_datagram_size = 1200
@@ -34,7 +35,14 @@ pub type Incoming = request(Request) | refused(reply: Text) | ignored
 
 data RefusalReply is Json { id: Int, status: Text, detail: Text? }
 
+pub spec fn is_refusal(bytes: [u8], refusal: Refusal) -> Bool {
+  opaque
+  any reply: RefusalReply { json.spells(bytes, reply) and reply.status == refusal.name }
+}
+
 pub fn refusal_reply(id: Int, refusal: Refusal, detail: Text? = none) -> Text {
+  claim is_refusal(result, refusal)
+
   json.encode(RefusalReply { id, status: refusal.name, detail })
 }
 
@@ -46,7 +54,17 @@ fn request_id(datagram: [u8]) -> Int? {
   document.at("id").as_int()
 }
 
+// A byte order mark is ignored.
+pub spec fn asks(datagram: [u8], request: Request) -> Bool {
+  json.means_strictly(json.unmarked(datagram), request)
+}
+
 pub fn read(datagram: [u8]) -> Incoming {
+  claim if result is :request(request) { asks(datagram, request) }
+  claim if result is :refused(reply) {
+    is_refusal(reply, :too_short) or is_refusal(reply, :bad_request)
+  }
+
   id = request_id(datagram) else return :ignored
   if datagram.size < min_request_size { return :refused(refusal_reply(id, :too_short)) }
   request = json.decode_strict<Request>(datagram) catch e {
@@ -76,8 +94,57 @@ fn trip_reply(trip: Directions, instruction_count: Size) -> TripReply {
   }
 }
 
+// Whether the reply gives the pickup's curb, the place where its walk ends, and its times.
+spec fn reports(bytes: [u8], id: Int, city: City, found: Pickup, now: Moment) -> Bool {
+  opaque
+  any reply: PickupReply {
+    json.spells(bytes, reply)
+      and reply.id == id
+      and reply.status == "ok"
+      and city.map.curbs.get(found.choice.spot)?.name == reply.spot.name
+      and identical(
+        Position { lat: reply.spot.lat, lon: reply.spot.lon },
+        city.projection.position(found.walk.to),
+      )
+      and reply.meet_at == max(found.choice.passenger_at, found.choice.driver_at)
+      and reply.passenger.seconds == (found.choice.passenger_at - now).seconds()
+      and reply.driver.seconds == (found.choice.driver_at - now).seconds()
+  }
+}
+
+// Once both are placed on the map, the reply is a pickup that keeps every promise for what was
+// asked, unless there's no permitted curb.
+pub spec fn is_answer(
+  bytes: [u8],
+  city: City,
+  request: Request,
+  max_walk: Duration,
+  received_at: Moment,
+) -> Bool {
+  opaque
+  query = Query {
+    passenger: request.passenger,
+    driver: Position { lat: request.driver.lat, lon: request.driver.lon },
+    heading: request.driver.heading,
+    avoid_steps: request.avoid_steps,
+    max_walk,
+    now: received_at.round_up(1s),
+  }
+
+  origins = pickup.locate(city, query) catch _ {
+    return is_refusal(bytes, :no_footpath) or is_refusal(bytes, :no_street)
+  }
+
+  (is_refusal(bytes, :no_spot) and has_no_option(city, query, origins)) or any found: Pickup {
+    keeps_promises(city, query, origins, found)
+      and reports(bytes, request.id, city, found, query.now)
+  }
+}
+
 // Both are taken to set off at the next whole second.
 pub fn answer(city: City, request: Request, max_walk: Duration, received_at: Moment) -> Text {
+  claim is_answer(result, city, request, max_walk, received_at)
+
   now = received_at.round_up(1s)
   query = Query {
     passenger: request.passenger,
@@ -96,12 +163,18 @@ pub fn answer(city: City, request: Request, max_walk: Duration, received_at: Mom
     })
   }
 
+  pickup_reply(request.id, city, found, now)
+}
+
+fn pickup_reply(id: Int, city: City, found: Pickup, now: Moment) -> Text {
+  claim reports(result, id, city, found, now) and result.size <= 1200
+
   Position { lat, lon } = city.projection.position(found.walk.to)
   walk = directions.for_passenger(city, found, now)
   drive = directions.for_driver(city, found, now)
   for instruction_count in reverse 0..=max_instructions {
     reply = json.encode(PickupReply {
-      id: request.id,
+      id,
       status: "ok",
       spot: SpotReply { name: city.spots[found.choice.spot].curb.name, lat, lon },
       meet_at: found.choice.meet_at(),
