@@ -204,7 +204,6 @@ pub fn Drives.route_to(self, streets: Streets, stop: Place) -> Route {
   prove every step in steps { step.edge == step.to }
   prove every i in 1..steps.size { steps[i].ms == route.edges[i].ms }
   prove steps.size == 0 or steps[0].ms == route.edges[0].ms - lanes.time_before(@driver)
-  prove steps.size == 0 or route.edges[1..steps.size].sum(lane => lane.ms) == time_of(steps[1..])
   prove steps.size == 0
     or route.edges[..steps.size].sum(lane => lane.ms) - lanes.time_before(@driver) == time_of(steps)
   route

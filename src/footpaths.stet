@@ -76,7 +76,6 @@ fn edges_of_path(nodes: Nodes, paths: [Footpath], way: Size, streets: Streets) -
   links = nodes.links(path.nodes, path.name)
   var edges = List<Edge>()
   for at, link in links {
-    invariant every edge in edges { is_sound(edge, paths, nodes, streets) }
     invariant every done in links[..at] {
       has_edge(edges, way, done) and has_edge(edges, way, done.reversed())
     }
@@ -102,12 +101,7 @@ fn edges_of(nodes: Nodes, paths: [Footpath], streets: Streets) -> List<Edge> fai
   claim if succeeds { are_edges_of(result, paths, nodes, streets) }
 
   var edges = List<Edge>()
-  for way in 0..paths.size {
-    invariant every edge in edges { is_sound(edge, paths, nodes, streets) }
-    invariant every done in 0..way { covers(edges, done, paths[done], nodes) }
-
-    edges.append(edges_of_path(nodes, paths, way, streets))
-  }
+  for way in 0..paths.size { edges.append(edges_of_path(nodes, paths, way, streets)) }
 
   edges
 }

@@ -77,23 +77,8 @@ fn add_cells(edit cells: List<Cell>, columns: (Int, Int), rows: (Int, Int)) {
     if is_within(cell, columns, rows) { cells.has(cell) }
   }
 
-  for column in columns.0..columns.1 + 1 {
-    invariant every cell in old cells { cells.has(cell) }
-    invariant every cell: Cell {
-      if is_within(cell, columns, rows) and cell.column < column { cells.has(cell) }
-    }
-
-    for row in rows.0..rows.1 + 1 {
-      invariant every cell in old cells { cells.has(cell) }
-      invariant every cell: Cell {
-        if is_within(cell, columns, rows)
-            and (cell.column < column or (cell.column == column and cell.row < row)) {
-          cells.has(cell)
-        }
-      }
-
-      cells.push(Cell { column, row })
-    }
+  for column in columns.0..=columns.1 {
+    for row in rows.0..=rows.1 { cells.push(Cell { column, row }) }
   }
 }
 
@@ -125,11 +110,7 @@ pub fn Grid.new(lines: [Segment]) -> Grid {
   claim result.lines == lines
 
   var cells = Map<Cell, List<u32>>()
-  for number, line in lines {
-    invariant number <= 1 << 32 and every done in 0..number { is_listed(cells, lines[done], done) }
-
-    list_line(edit cells, line, u32(number))
-  }
+  for number, line in lines { list_line(edit cells, line, u32(number)) }
 
   Grid { cells, lines: proof_only(lines) }
 }

@@ -128,9 +128,8 @@ fn Frontier.try_steps(
     and @improves_on(old self)
     and every step in steps { @has_tried(step, @radius) }
 
-  for at, step in steps {
+  for step in steps {
     invariant @is_sound(graph) and @improves_on(old self)
-    invariant every done in steps[..at] { @has_tried(done, @radius) }
 
     @try_step(graph, before, step)
   }
@@ -212,7 +211,6 @@ pub fn Search.next(edit self) -> (Size, Int)? {
 
   @current = proof_only(node)
   proof visited_label_is_quickest(self, node)
-  proof near_nodes_are_visited(self, @frontier.radius)
   (node, @frontier.radius)
 }
 

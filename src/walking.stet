@@ -105,7 +105,6 @@ pub fn Walks.new(network: Network, pin: Point, start: Place, max_walk: Duration)
   spec graph = walking_graph(network, pin, start)
   var search = Search.new(proof_only(graph), first, :local), reached = List<Reached>()
   loop {
-    invariant search.graph == graph and search.current is none
     invariant every each in reached {
       search.visited().has(each.node)
         and is_quickest(graph, each.node, each.ms)
@@ -160,9 +159,6 @@ pub fn Walks.route_to(self, network: Network, node: Size) -> Route {
   first = if steps[0] == first_steps(network, @pin, @start)[1] { edge } else { edge.reversed() }
   last = if steps.size > 1 { network.edges[steps[steps.size - 1].edge] } else { first }
   route = network.route(first, steps[1..], @start.point, last.link.line.to)
-  prove every i in 1..steps.size {
-    network.edges.get(steps[i].edge) is some(each) and steps[i] == step_along(each, steps[i].edge)
-  }
 
   prove every i in 1..steps.size {
     route.edges[i].ms == steps[i].ms and route.edges[i].link.to == steps[i].to

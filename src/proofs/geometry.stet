@@ -20,10 +20,6 @@ pub proof fn direction_is_ignored(a: Segment, b: Segment) {
   prove every at: Meeting {
     a.meets_at(b, at) == a.meets_at(b.reversed(), Meeting { ..at, j: at.n - at.j })
   }
-
-  prove every at: Meeting {
-    a.meets_at(b.reversed(), at) == a.meets_at(b, Meeting { ..at, j: at.n - at.j })
-  }
 }
 
 pub proof fn lines_apart_are_not_passed(line: Segment, other: Segment) {
@@ -130,16 +126,14 @@ proof fn foot_is_near(dx: Int, dy: Int, px: Int, py: Int, x: Int, y: Int, d: Int
 
   claim 4 * squared(x - px, y - py) <= (2 * d + 3) * (2 * d + 3)
 
+  // Scaled by twice `whole`, u goes from the point to the foot, and e is the rounding.
   (ux, uy) = (2 * side * dy, -2 * side * dx)
   (ex, ey) = (2 * (x * whole - dx * along), 2 * (y * whole - dy * along))
   prove squared(ux, uy) == 4 * side * side * whole
-  scale_both(4 * side * side, (2 * d + 1) * (2 * d + 1) * whole, whole)
   square_is_bounded(ex, whole)
   square_is_bounded(ey, whole)
   triangle_inequality(ux, uy, ex, ey, (2 * d + 1) * whole, 2 * whole)
-  prove ux + ex == 2 * whole * (x - px) and uy + ey == 2 * whole * (y - py)
   prove squared(ux + ex, uy + ey) == 4 * squared(x - px, y - py) * (whole * whole)
-  scale_both(4 * squared(x - px, y - py), (2 * d + 3) * (2 * d + 3), whole * whole)
 }
 
 // No point of a segment is over half a centimeter nearer than its distance says.
@@ -156,9 +150,6 @@ proof fn meeting_is_no_nearer(stretch: Segment, other: Segment, at: Meeting, d: 
     pin.y - other.from.y,
   )
   (along, whole, side) = (other.along(pin), other.along(other.to), other.side_of(pin))
-  (vx, vy) = (at.j * dx - at.n * px, at.j * dy - at.n * py)
-  prove vx == at.i * (stretch.to.x - pin.x) and vy == at.i * (stretch.to.y - pin.y)
-  prove squared(vx, vy) == at.i * at.i * stretch.squared_length()
   if d > 0 {
     least = (2 * d - 1) * (2 * d - 1)
     if along <= 0 {
@@ -177,9 +168,6 @@ proof fn end_is_nearest(dx: Int, dy: Int, px: Int, py: Int, j: Int, n: Int, leas
 
   prove squared(j * dx - n * px, j * dy - n * py)
     == squared(j * dx, j * dy) - 2 * (j * n) * (px * dx + py * dy) + n * n * squared(px, py)
-
-  scale_both(px * dx + py * dy, 0, j * n)
-  scale_both(least, 4 * squared(px, py), n * n)
 }
 
 proof fn foot_is_nearest(dx: Int, dy: Int, px: Int, py: Int, j: Int, n: Int, least: Int) {
@@ -191,12 +179,8 @@ proof fn foot_is_nearest(dx: Int, dy: Int, px: Int, py: Int, j: Int, n: Int, lea
 
   (vx, vy) = (j * dx - n * px, j * dy - n * py)
   lagrange_identity(dx, dy, vx, vy)
-  prove dx * vy - dy * vx == -n * side
-  prove (dx * vy - dy * vx) * (dx * vy - dy * vx) == n * n * side * side
   square_is_bounded(dx * vx + dy * vy, 0)
-  prove n * n * side * side <= whole * squared(vx, vy)
   scale_both(least * whole, 4 * side * side, n * n)
-  scale_both(least * n * n, 4 * squared(vx, vy), whole)
 }
 
 // A line is at most d + 1.5 long, and i/n of it is at least d - 0.5, so the rest is at most 2.
@@ -206,13 +190,8 @@ proof fn little_is_left(squared_length: Int, d: Int, further: Int, i: Int, n: In
     or (2 * further - 1) * (2 * further - 1) * n * n <= 4 * i * i * squared_length
   claim (n - i) * (n - i) * squared_length <= 4 * n * n
 
-  if d > 0 {
-    scale_both(4 * squared_length, (2 * d + 3) * (2 * d + 3), i * i)
-    square_is_bounded((2 * further - 1) * n, (2 * d + 3) * i)
-    scale_both(2 * d - 1, 2 * further - 1, n)
-  }
+  if d > 0 { square_is_bounded((2 * further - 1) * n, (2 * d + 3) * i) }
 
-  prove 0 <= (n - i) * (2 * d + 3) <= 4 * n
   square_is_bounded((n - i) * (2 * d + 3), 4 * n)
   scale_both(4 * squared_length, (2 * d + 3) * (2 * d + 3), (n - i) * (n - i))
 }
@@ -222,13 +201,8 @@ proof fn triangle_inequality(ux: Int, uy: Int, vx: Int, vy: Int, a: Int, b: Int)
   claim squared(ux + vx, uy + vy) <= (a + b) * (a + b)
 
   lagrange_identity(ux, uy, vx, vy)
-  scale_both(squared(ux, uy), a * a, squared(vx, vy))
-  scale_both(squared(vx, vy), b * b, a * a)
-  prove squared(ux, uy) * squared(vx, vy) <= (a * b) * (a * b)
   square_is_bounded(ux * vy - uy * vx, 0)
-  prove (ux * vx + uy * vy) * (ux * vx + uy * vy) <= (a * b) * (a * b)
   square_is_bounded(ux * vx + uy * vy, a * b)
-  prove ux * vx + uy * vy <= a * b
 }
 
 proof fn lagrange_identity(ux: Int, uy: Int, vx: Int, vy: Int) {

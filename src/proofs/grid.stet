@@ -51,10 +51,8 @@ proof fn some_piece_is_near(
   claim any piece in 0..piece_count { is_near_piece(line, piece, piece_count, margin, cell) }
 
   piece = min(at.i * piece_count / at.n, piece_count - 1)
-  prove piece * at.n <= at.i * piece_count <= (piece + 1) * at.n
   span_is_near(line.from.x, line.to.x, piece, piece_count, margin, at, cell.column)
   span_is_near(line.from.y, line.to.y, piece, piece_count, margin, at, cell.row)
-  prove is_near_piece(line, piece, piece_count, margin, cell)
 }
 
 proof fn span_is_near(
@@ -83,10 +81,6 @@ proof fn span_is_near(
     min(start, end) - 1,
     max(start, end) + 1,
   )
-  prove (span + 1) * cell_size * at.n > (from + min(start, end) - 1) * at.n
-  prove span * cell_size * at.n <= (from + max(start, end) + 1) * at.n
-  prove (span + 1) * cell_size > from + min(start, end) - 1
-  prove span * cell_size <= from + max(start, end) + 1
 }
 
 // If i/n is from k/m to (k + 1)/m, then its share of d is between theirs.
@@ -94,10 +88,6 @@ proof fn share_is_between(d: Int, k: Int, m: Int, i: Int, n: Int, low: Int, high
   require m > 0, n > 0, k * n <= i * m <= (k + 1) * n
   require low * m <= d * k <= high * m, low * m <= d * (k + 1) <= high * m
   claim low * n <= d * i <= high * n
-
-  mean_is_between(d * k, d * (k + 1), n, i * m - k * n)
-  prove min(d * k, d * (k + 1)) * n <= d * i * m <= max(d * k, d * (k + 1)) * n
-  prove low * n * m <= d * i * m <= high * n * m
 }
 
 proof fn meeting_is_in_a_cell(a: Segment, b: Segment, at: Meeting) {
@@ -105,15 +95,11 @@ proof fn meeting_is_in_a_cell(a: Segment, b: Segment, at: Meeting) {
   claim any cell: Cell { passes_through(a, cell) and passes_through(b, cell) }
 
   mean_is_between(a.from.x, a.to.x, at.n, at.i)
-  mean_is_between(a.from.y, a.to.y, at.n, at.i)
   x = (a.from.x * (at.n - at.i) + a.to.x * at.i).floor_div(at.n)
   y = (a.from.y * (at.n - at.i) + a.to.y * at.i).floor_div(at.n)
-  prove min(a.from.x, a.to.x) <= x <= max(a.from.x, a.to.x)
-  prove min(a.from.y, a.to.y) <= y <= max(a.from.y, a.to.y)
   cell = Cell { column: cell_of(x), row: cell_of(y) }
   prove is_in_cell(a, Along { i: at.i, n: at.n }, cell)
   prove is_in_cell(b, Along { i: at.j, n: at.n }, cell)
-  prove passes_through(a, cell) and passes_through(b, cell)
 }
 
 proof fn lines_that_meet_share_a_cell(a: Segment, b: Segment) {

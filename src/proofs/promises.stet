@@ -33,15 +33,8 @@ pub proof fn promises_are_kept(city: City, query: Query, origins: Origins, found
   walk_is_safe(city, query.avoid_steps, origins.pin, origins.start, walk)
   prove keeps_to_one_way_streets(city, drive)
   prove every edge in walk.edges { is_on_path(edge, city.map.paths, city.nodes) }
-  prove every edge in walk.edges { has_ends(city.nodes, edge.link) } by {
-    link_has_ends(city.nodes, edge.link, city.map.paths[edge.way].nodes, true)
-  }
 
   prove every lane in drive.edges { is_legal(lane, city.map.streets, city.nodes) }
-  prove every lane in drive.edges { has_ends(city.nodes, lane.link) } by {
-    street = city.map.streets[lane.way]
-    link_has_ends(city.nodes, lane.link, street.nodes, not street.one_way)
-  }
 
   route_is_unbroken(city.nodes, walk)
   route_is_unbroken(city.nodes, drive)
@@ -51,7 +44,6 @@ pub proof fn promises_are_kept(city: City, query: Query, origins: Origins, found
     }
   }
 
-  prove routes_lead_to_the_curb(city, origins, found)
   prove every walk_ms: Int {
     every drive_ms: Int {
       if are_quickest_times(city, query, origins, choice.spot, walk_ms, drive_ms) {
@@ -59,10 +51,6 @@ pub proof fn promises_are_kept(city: City, query: Query, origins: Origins, found
           and drive_ms == driving_time(drive, lanes, origins.driver, spot.stop)
       }
     }
-  }
-
-  prove routes_take_the_times(city, query, origins, found) by {
-    unfold is_option(city, query, origins, choice)
   }
 }
 
@@ -76,11 +64,6 @@ spec fn has_ends(nodes: Nodes, link: Link) -> Bool {
     and has_node(nodes, Node { number: link.to, point: link.line.to })
 }
 
-proof fn link_has_ends(nodes: Nodes, link: Link, ids: [Text], may_go_back: Bool) {
-  require nodes.is_along(link, ids, may_go_back)
-  claim has_ends(nodes, link)
-}
-
 proof fn number_has_one_point(nodes: Nodes, a: Node, b: Node) {
   require has_node(nodes, a), has_node(nodes, b), a.number == b.number
   claim a.point == b.point
@@ -90,17 +73,6 @@ proof fn number_has_one_point(nodes: Nodes, a: Node, b: Node) {
 proof fn route_is_unbroken(nodes: Nodes, route: Route) {
   require every edge in route.edges { has_ends(nodes, edge.link) }
   claim is_unbroken(route)
-
-  prove every i in 1..route.edges.size {
-    route.edges[i - 1].link.line.to == route.edges[i].link.line.from
-  } by {
-    (before, after) = (route.edges[i - 1].link, route.edges[i].link)
-    number_has_one_point(
-      nodes,
-      Node { number: before.to, point: before.line.to },
-      Node { number: after.from, point: after.line.from },
-    )
-  }
 }
 
 proof fn walk_is_safe(city: City, avoid_steps: Bool, pin: Point, start: Place, walk: Route) {

@@ -95,12 +95,11 @@ proof fn no_short_path_is_missed(search: Search, steps: [Step], goal: Size) {
     and label.ms <= time_of(steps)
 
   (before, last) = (steps[..steps.size - 1], steps[steps.size - 1])
-  prove time_of(steps) == time_of(before) + last.ms
-  prove search.graph.has(last)
   if steps.size > 1 {
     no_short_path_is_missed(search, before, steps[steps.size - 2].to)
   }
 
+  // The node before is inside the radius, so it's been visited and its steps have been followed.
   prove frontier.has_tried(last, time_of(before))
 }
 
@@ -110,8 +109,6 @@ proof fn visited_label_is_quickest(search: Search, node: Size) {
     and is_quickest(search.graph, node, label.ms)
 
   if search.frontier.labels.get(node) is some(label) {
-    own = Trail { steps: label.trail }
-    prove is_path(search.graph, own.steps, node) and time_of(own.steps) == label.ms
     prove every trail: Trail {
       if is_path(search.graph, trail.steps, node) { label.ms <= time_of(trail.steps) }
     } by {
