@@ -9,7 +9,7 @@ import ./streets { Streets }
 pub type Drives { pub readonly driver: Place, search: Search }
 
 // A car may take any lane from the end of its own, but only turns back where there's no other.
-pub spec fn may_follow(lanes: Network, lane: Int, next: Int) -> Bool {
+spec fn may_follow(lanes: Network, lane: Int, next: Int) -> Bool {
   opaque
   lanes.edges.get(lane) is some(before)
     and lanes.edges.get(next) is some(after)

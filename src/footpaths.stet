@@ -120,6 +120,11 @@ pub fn Footpaths.new(nodes: Nodes, paths: [Footpath], streets: Streets, curbs: [
 }
 
 pub fn Footpaths.network(self, avoid_steps: Bool) -> read Network {
+  claim every edge: Edge {
+    result.edges.has(edge)
+      == (@all.edges.has(edge) and (not avoid_steps or has_no_steps(edge, @paths)))
+  }
+
   if avoid_steps { @step_free } else { @all }
 }
 

@@ -111,6 +111,10 @@ pub data Route { edges: List<Edge>, from: Point, to: Point }
 
 // The part of one of the edges that's traveled.
 pub fn Route.line(self, index: Size) -> Segment {
+  // The parts run from the route's start to its end, and meet at the edges' own ends.
+  claim result.from == if index == 0 { @from } else { @edges[index].link.line.from }
+  claim result.to == if index + 1 < @edges.size { @edges[index].link.line.to } else { @to }
+
   whole = @edges[index].link.line
   Segment {
     from: if index == 0 { @from } else { whole.from },

@@ -62,13 +62,25 @@ fn soonest(city: City, candidates: [Candidate]) -> Candidate? {
   best
 }
 
+// Whether it's the first whole second by which the travel is done. Dates that are thousands of
+// years away are left out.
+spec fn is_arrival(at: Moment, now: Moment, travel_ms: Int) -> Bool {
+  now.ms().abs() >= 1 << 47
+    or not (0 <= travel_ms < 1 << 47)
+    or (travel_ms <= (at - now).ms() < travel_ms + 1000 and (at - now).micros() % 1_000_000 == 0)
+}
+
 // Times are rounded before the signs are read, so that the ones we report are the ones we checked.
 fn arrival(now: Moment, travel_ms: Int) -> Moment {
-  claim if now.ms().abs() < 1 << 47 and 0 <= travel_ms < 1 << 47 {
-    travel_ms <= (result - now).ms() < travel_ms + 1000 and (result - now).micros() % 1_000_000 == 0
-  }
-
   now + Duration.from_seconds(travel_ms.ceil_div(1000))
+}
+
+pub fn arrivals(spot: Size, now: Moment, walk_ms: Int, drive_ms: Int) -> Candidate {
+  claim result.spot == spot
+    and is_arrival(result.passenger_at, now, walk_ms)
+    and is_arrival(result.driver_at, now, drive_ms)
+
+  Candidate { spot, passenger_at: arrival(now, walk_ms), driver_at: arrival(now, drive_ms) }
 }
 
 // A spot that the passenger can walk to, and how long that takes.
@@ -90,10 +102,6 @@ fn nearby_spots(city: City, reached: [Reached]) -> List<Nearby> {
   claim are_nearby(city, reached, result)
 
   reached.flat_map(each => city.spots_at(each.node).map(spot => Nearby { spot, walk_ms: each.ms }))
-}
-
-pub fn arrivals(spot: Size, now: Moment, walk_ms: Int, drive_ms: Int) -> Candidate {
-  Candidate { spot, passenger_at: arrival(now, walk_ms), driver_at: arrival(now, drive_ms) }
 }
 
 // Returns each spot that both can reach, with the times of their quickest ways there.
