@@ -31,6 +31,8 @@
   any level.
 - So a pin between the halves of a divided road, or exactly on a center line, is usually refused.
   We don't guess its side.
+- A walk's start is rounded to a centimeter. A path is passed over if that would put the start on or
+  over a street from it, which takes a path within a centimeter of the center line.
 - Whether steps are nearer than a walk's start is judged to the centimeter, and for each straight
   part of a flight by itself. A crossing with steps counts as steps, and they can be across a street
   at any level.

@@ -91,26 +91,44 @@ answers about 1,000 requests a second for a driver 3 km away, and 50 for one 60 
 
 ## How sure it is
 
-**Proved**
-- The chosen curb's restrictions permit stopping at both expected arrivals and all the time between,
-  by the local clock, even if the clocks change.
-- Of the curbs that the searches found for both, no permitted one has a sooner meeting, and one is
-  chosen if any is permitted. Finding them, and their travel times, is only tested.
-- No part of a drive uses a one-way street's links backward. From its start on a path, no part of a
-  walk is on steps if they're to be avoided. **That doesn't include the first stretch, from the pin
-  to the path,** which is only tested. So is making the links from the map's nodes.
-- The test of whether a path touches a street never misses a point that they share. Finding the
-  streets to test it against is only tested.
+[src/promises.stet](src/promises.stet) states the rules, in terms of the map's file. The proofs are
+about the flat map, in whole centimeters, and about requests that finish: none rules out a panic,
+which would lose that one reply.
+
+**Proved,** of every `ok` reply that a search writes
+- The curb's restrictions permit stopping at both expected arrivals and all the time between, by the
+  map's local clock, even if the clocks change.
+- The line from the pin to the walk's start meets no street. From there the walk keeps to mapped
+  paths, and only a crossing meets a street at its own level.
+- With `avoid_steps`, no path of the walk has steps. The line from the pin meets no mapped steps on
+  the ground, except in its last 2 cm, where a ramp may begin at the top of a flight.
+- The drive follows each one-way street in the order of its nodes. If it stays on one straight part,
+  it doesn't back up it, as measured to the centimeter.
+- The walk ends at the curb's node, and the drive at the stop that was worked out for that curb.
+  Each takes the time that's reported, rounded up to a second, and no other route there is quicker.
+- No other curb on the map gives a sooner meeting, if it's within the longest walk and is permitted
+  when their quickest routes would get them there.
+- The reply's `id`, `spot`, `meet_at` and both `seconds` are those of that pickup.
+
+**Also proved**
+- Once the passenger and the driver are placed, the search's reply is `ok` if there's any such curb,
+  and `no_spot` if there's none.
+- The search is for just what the datagram asks, by the server's map, longest walk and clock.
 - A datagram gets one reply at most, which goes to its sender and is at most three times its size.
 
-**Checked on every request:** each part of a route begins where the one before ends.
+**Checked on every request:** each part of a route begins at the node where the one before ends. The
+proof that routes have no gaps relies on that. A reply's size is checked too, before it's sent.
 
-**Only tested**
-- Walks cross roads only at crossings: a map that breaks this is refused, and the line from a pin to
-  its footpath touches no street.
-- The line from a pin to its footpath skips over no mapped steps on the ground, if they're to be
-  avoided.
+**Only tested,** which is where the proofs stop
+- Placing the passenger, the driver and each curb's stop. The walk's start is proved to be safe, but
+  not to be the nearest, and `no_footpath` and `no_street` aren't proved to be deserved. Nor is the
+  car proved to stop on the curb's own street and side. "Soonest" takes all three places as given.
+- Turning latitudes and longitudes into points and back, reading the map's JSON, and that a good map
+  or request is accepted.
+- That the search's reply comes back unchanged from the core that made it, and is sent.
 - A path without steps that leads to no curb doesn't change a reply.
-- Where a walk begins, the whole choice and both routes agree with a slow model on 2,400 trips in
-  random towns.
-- Placing the driver and the curbs, the directions, the JSON, and behavior under overload.
+- Ties, the descriptions and `meters`.
+- The rate limit, junk datagrams, and `busy`, which is forced by pausing and by flooding the server.
+
+All three places, the choice and both routes agree with a slow model on 3,900 trips in random towns.
+Of those, 1,500 are among slanting streets and bends, with curbs at corners.
