@@ -1,5 +1,5 @@
-// The rules in NOTES.md, as proofs state them. They're in terms of the map's file, and a node's
-// point is where its position falls on the flat map.
+// What's proved of every pickup. It's in terms of the map's file, and a node's point is where its
+// position falls on the flat map. City's claims tie the edges that are searched to that file.
 import ./city { City }
 import ./driving { drives_to, driving_time, is_quickest_drive }
 import ./footpaths { is_on_path }
