@@ -39,6 +39,14 @@ test "a curb outside a hairpin is served by the outer lane" {
   expect stop(map) == (point(100, 0), -79)
 }
 
+test "a curb outside a corner is served by the outer lane, even if the street's name changes" {
+  // Oak turns off sharply to the left, or squarely to the right with the curb dead ahead.
+  (oak, node, bearing) = each(("100,0 0,173", "108,3", 90), ("100,0 100,-100", "108,0", -90))
+  streets = [two_way("Elm", each("0,0 100,0", "100,0 0,0")), two_way("Oak", oak)]
+  map = map_of(streets, [path("Outer", "{node} 120,3")], [curb("Bend", node, "Elm")])
+  expect stop(map) == (point(100, 0), bearing)
+}
+
 test "a curb in line with a dead end counts as on the right of the street, as the map draws it" {
   map = map_of(
     [two_way("Elm", "0,0 100,0")],
