@@ -164,17 +164,28 @@ pub fn nearest_lanes(streets: [Street], curb: Xy) -> List<OnArc> {
   places.filter(each => least <= 3_000 and distance(curb, each.at) == least)
 }
 
-// A curb that's past the end of one part of a street and short of the next is outside their bend,
-// so it's on the right of a car that's turning left.
+// How far to turn to the left, in degrees, to go from facing one way to facing the other.
+fn sweep(from: Xy, to: Xy) -> F64 {
+  F64(cross(from, to)).atan2(F64(dot(from, to))).to_degrees().floor_mod(360.0)
+}
+
+// Someone at a node who faces along the arc's street, and turns round, sees the other streets and
+// the curb in some order. If the curb is the first, it's to their left, and if last, to their
+// right.
 fn side_at(place: OnArc, lanes: [Arc], curb: Xy) -> Side {
-  (arc, away) = (place.arc, curb.minus(place.at))
-  for other in lanes {
-    (before, after) = if place.at == arc.to { (arc, other) } else { (other, arc) }
-    turn = cross(before.span(), after.span())
-    is_bend =
-      other.way == arc.way and before.to == place.at and after.from == place.at and turn != 0
-    if is_bend and dot(before.span(), away) >= 0 and dot(after.span(), away) <= 0 {
-      return if turn > 0 { :right } else { :left }
+  arc = place.arc
+  is_leaving = place.at == arc.from
+  if is_leaving or place.at == arc.to {
+    facing = (if is_leaving { arc.to } else { arc.from }).minus(place.at)
+    to_curb = sweep(facing, curb.minus(place.at))
+    others = lanes
+      .filter(other => other.from == place.at or other.to == place.at)
+      .map(other => (if other.from == place.at { other.to } else { other.from }).minus(place.at))
+      .map(other => sweep(facing, other))
+      .filter(angle => angle > 0.0)
+    (is_first, is_last) = (others.all(each => to_curb <= each), others.all(each => each <= to_curb))
+    if is_first != is_last {
+      return if is_first == is_leaving { :left } else { :right }
     }
   }
 
