@@ -39,8 +39,8 @@
 - Cars lose no time at junctions, and may take any turn, except that they turn back only where
   there's no other way on. The map has no turn restrictions.
 - On a two-way street, a car stops only at a curb on its own side. On a one-way street it may stop
-  on either side. A curb that's dead in line with the street's end counts as on its right, as the
-  map draws it.
+  on either side. A curb that's outside a corner is on the outer side of both streets. One that's
+  dead in line with a dead end counts as on its right, as the map draws it.
 - A curb that's nearest to a bend or a junction belongs to one straight part of its street: the one
   that passes it more squarely, or else the map's first. The car has to get there along that part.
 - Restrictions repeat every week. There are none for single dates, and holidays aren't special.

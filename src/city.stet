@@ -2,17 +2,18 @@
 import tzdata
 import zone { Zone }
 import ./footpaths { Footpaths }
-import ./geometry { Point, Segment }
+import ./geometry { Point }
 import ./map_file { Curb, MapError, MapFile, Nodes, Side }
-import ./network { Place }
+import ./network { Network, Place }
 import ./position { Projection }
 import ./streets { Streets }
 
 // How far a curb's node may be from the center of its street, in centimeters.
 const max_curb_distance = 3_000
 
-// The passenger walks to the node, and the car stops at the place on a lane.
-pub data Spot { curb: Curb, node: Size, stop: Place }
+// The passenger walks to the node, and the car stops at the place on a lane, with the curb on this
+// side of it.
+pub data Spot { curb: Curb, node: Size, stop: Place, side: Side }
 
 pub type City {
   pub readonly projection: Projection,
@@ -48,8 +49,8 @@ fn nearest_lane(streets: Streets, curb: Curb, point: Point) -> Place fails MapEr
       .min_by(place => {
         lane = lanes.edges[place.edge]
 
-        // Outside a sharp bend two links are equally near, and only the one whose line is further
-        // from the curb says which side of the street it's on.
+        // Outside a bend two links are equally near, and the one whose line is further from the
+        // curb passes it more squarely.
         distance_from_line = lane.link.line.side_of(point).abs() / lane.link.line.length()
         (
           place.point.distance(point),
@@ -64,25 +65,44 @@ fn nearest_lane(streets: Streets, curb: Curb, point: Point) -> Place fails MapEr
   nearest
 }
 
+// The sides of a lane from which the way round its node to the point is barred by another street.
+// There are none if the place isn't at a node.
+fn barred_sides(lanes: Network, place: Place, point: Point) -> List<Side> {
+  link = lanes.edges[place.edge].link
+  is_leaving = place.point == link.line.from
+  if not is_leaving and place.point != link.line.to { return [] }
+  own = if is_leaving { link } else { link.reversed() }
+  lanes.links_at(own).filter_map(other => {
+    spin = own.line.from.spin(own.line.to, other.line.to, point)
+    if spin == 0 { none } else if (spin > 0) == is_leaving { Side.left } else { Side.right }
+  })
+}
+
+// Outside a sharp corner, a curb can be on the left of a lane's line and yet on the car's right.
+fn side_of(streets: Streets, place: Place, point: Point) -> Side {
+  barred = barred_sides(streets.lanes, place, point)
+  if barred.has(:left) != barred.has(:right) {
+    return if barred.has(:left) { :right } else { :left }
+  }
+
+  if streets.lanes.edges[place.edge].link.line.side_of(point) > 0 { :left } else { :right }
+}
+
 // On a two-way street, only the lane beside the curb serves it, or the passenger would have to step
 // across the other. A one-way street may have curbs on both sides.
-fn stop_for(streets: Streets, curb: Curb, point: Point, drives_on: Side) -> Place fails MapError {
+fn stop_for(streets: Streets, curb: Curb, point: Point, drives_on: Side) -> (Place, Side)
+    fails MapError {
   nearest = nearest_lane(streets, curb, point)
   lane = streets.lanes.edges[nearest.edge]
-  if streets.street_of(lane).one_way or side_of(lane.link.line, point) == drives_on {
-    return nearest
-  }
+  side = side_of(streets, nearest, point)
+  if streets.street_of(lane).one_way or side == drives_on { return (nearest, side) }
 
   oncoming = streets.lanes.edges_from(lane.link.to).first_where(number => {
     other = streets.lanes.edges[number]
     other.way == lane.way and other.link.to == lane.link.from
   }) else panic("a two-way street has a lane each way")
 
-  Place { edge: oncoming, point: nearest.point }
-}
-
-pub fn side_of(line: Segment, point: Point) -> Side {
-  if line.side_of(point) > 0 { :left } else { :right }
+  (Place { edge: oncoming, point: nearest.point }, drives_on)
 }
 
 fn is_on_footpath(footpaths: Footpaths, node: Size, level: Int) -> Bool {
@@ -104,8 +124,8 @@ pub fn City.new(map: MapFile) -> City fails MapError {
   for number, curb in map.curbs {
     node = nodes.find(curb.node, curb.name)
     if not is_on_footpath(footpaths, node.number, curb.level) { fail :curb_off_path(curb.name) }
-    stop = stop_for(streets, curb, node.point, map.drives_on)
-    spots.push(Spot { curb, node: node.number, stop })
+    (stop, side) = stop_for(streets, curb, node.point, map.drives_on)
+    spots.push(Spot { curb, node: node.number, stop, side })
     spots_by_node.get_or_insert(node.number, []).push(number)
   }
 

@@ -4,8 +4,9 @@ import ./city { City }
 import ./directions
 import ./geometry { Point, Segment }
 import ./map_file { MapFile, Side, Street }
-import ./pickup { Query }
-import ./sketch { at, curb, map_of, noon, path, point, two_way }
+import ./network { Route }
+import ./pickup { Candidate, Pickup }
+import ./sketch { curb, map_of, noon, path, point, two_way }
 
 // A street between 0,0 and its end, which may be drawn in either direction and may be one-way.
 fn arm(edit rng: random.Rng, name: Str, end: Point) -> Street {
@@ -44,17 +45,15 @@ test "the side of the car where the curb is said to be is never across a center 
 
     // The curb may be on a street, or nearer to Oak.
     town = City(map) catch _ { continue }
-    lane = town.streets.lanes.edges[town.spots[0].stop.edge]
-    query = Query {
-      passenger: at(x, y),
-      driver: town.projection.position(lane.link.line.point_at(1, 100)),
-      heading: lane.link.line.bearing().floor_mod(360.0),
-      avoid_steps: false,
-      max_walk: 10m,
-      now: noon,
+    stop = town.spots[0].stop
+    lane = town.streets.lanes.edges[stop.edge]
+    found = Pickup {
+      choice: Candidate { spot: 0, passenger_at: noon, driver_at: noon },
+      pin: waiting,
+      walk: Route { edges: [town.footpaths.all.edges[0]], from: waiting, to: waiting },
+      drive: Route { edges: [lane], from: lane.link.line.from, to: stop.point },
     }
 
-    found = pickup.find(town, query)
     is_said_left = directions.for_driver(town, found, noon).description(0).contains("on the left")
     if not map.streets[lane.way].one_way { expect is_said_left == (map.drives_on == :left) }
 
@@ -62,7 +61,7 @@ test "the side of the car where the curb is said to be is never across a center 
     has_inside_on_left = lane.link.line.to == a or lane.link.line.from == b
     is_inside = is_left_of(a, waiting) and is_left_of(waiting, b)
     expect (is_said_left == has_inside_on_left) == is_inside
-    if found.drive.to == point(0, 0) { at_corners += 1 }
+    if stop.point == point(0, 0) { at_corners += 1 }
   }
 
   expect at_corners > 200

@@ -1,5 +1,5 @@
 // Puts a pickup into a few words for the passenger and for the driver.
-import ./city { City, side_of }
+import ./city { City, Spot }
 import ./footpaths { Footpaths }
 import ./geometry { Segment, round, turn_angle }
 import ./network { Edge, Route }
@@ -140,8 +140,7 @@ pub fn for_driver(city: City, found: Pickup, now: Moment) -> Directions {
     }
   })
 
-  curb = city.spots[found.choice.spot].curb
-  side = side_of(found.drive.edges[found.drive.edges.size - 1].link.line, found.walk.to)
+  Spot { curb, side, .. } = city.spots[found.choice.spot]
   seconds = (found.choice.driver_at - now).seconds()
   length = found.drive.length()
   summary = "Drive {distance_and_time(length, seconds)} to {curb.name}, on the {side.name} of {curb.street}."

@@ -105,6 +105,12 @@ pub fn Segment.side_of(self, point: Point) -> Int {
   (@to.x - @from.x) * (point.y - @from.y) - (@to.y - @from.y) * (point.x - @from.x)
 }
 
+// Seen from here, it's positive if the three come in this order when turning to the left, negative
+// if they do when turning to the right, and 0 if two are in the same direction.
+pub fn Point.spin(self, a: Point, b: Point, c: Point) -> Int {
+  [(a, b), (b, c), (c, a)].sum(((to, next)) => Segment { from: self, to }.side_of(next).sign())
+}
+
 fn Segment.has_on_one_side(self, other: Segment) -> Bool {
   a = @side_of(other.from)
   b = @side_of(other.to)

@@ -65,6 +65,13 @@ pub fn Network.edges_touching(self, line: Segment) -> List<Edge> {
   @grid.near(line, 0).map(number => @edges[number]).filter(edge => edge.link.line.touches(line))
 }
 
+// The link of each edge that comes to this link's first node or leaves it, turned to point away.
+pub fn Network.links_at(self, link: Link) -> List<Link> {
+  @edges_touching(Segment { from: link.line.from, to: link.line.from })
+    .map(edge => if edge.link.to == link.from { edge.link.reversed() } else { edge.link })
+    .filter(other => other.from == link.from)
+}
+
 // Returns the nearest place on each edge that's within the radius, nearest first.
 pub fn Network.places_near(self, point: Point, radius: Centimeters) -> List<Place> {
   claim every place in result {
