@@ -5,8 +5,9 @@ import ./directions
 import ./geometry { Point, Segment }
 import ./map_file { MapFile, Side, Street }
 import ./network { Route }
-import ./pickup { Candidate, Pickup }
-import ./sketch { curb, map_of, noon, path, point, two_way }
+import ./pickup { Candidate, Pickup, Query }
+import ./position { Heading }
+import ./sketch { at, curb, map_of, noon, path, point, two_way }
 
 // A street between 0,0 and its end, which may be drawn in either direction and may be one-way.
 fn arm(edit rng: random.Rng, name: Str, end: Point) -> Street {
@@ -65,4 +66,39 @@ test "the side of the car where the curb is said to be is never across a center 
   }
 
   expect at_corners > 200
+}
+
+// The length of the drive to a curb on Elm, whose passenger is already there.
+fn drive_meters(streets: [Street], cafe: (Int, Int), driver: (Int, Int, Heading)) -> Int {
+  (x, y) = cafe
+  paths = [path("Gate", "{x},{y} {x},{y - 10}")]
+  query = Query {
+    passenger: at(x, y),
+    driver: at(driver.0, driver.1),
+    heading: driver.2,
+    avoid_steps: false,
+    max_walk: 10m,
+    now: noon,
+  }
+
+  town = City(map_of(streets, paths, [curb("Cafe", "{x},{y}", "Elm")]))
+  pickup.find(town, query).drive.length() / 100
+}
+
+test "a car from a side street stops at the curb that faces it" {
+  elm = two_way("Elm", each("-500,0 0,0 500,0", "500,0 0,0 -500,0"))
+  expect drive_meters([elm, two_way("Oak", "0,0 0,300")], (0, -8), (0, 50, 180.0)) == 50
+}
+
+test "a car that's at a bend stops at the curb there" {
+  elm = two_way("Elm", each("-300,0 0,0 300,200", "300,200 0,0 -300,0"))
+  expect drive_meters([elm], (1, -8), (1, -3, 75.0)) == 0
+}
+
+test "a car that's at a junction may still turn there" {
+  streets = [
+    two_way("Oak", each("0,-300 0,0 0,300", "0,300 0,0 0,-300")),
+    two_way("Elm", "0,0 500,0"),
+  ]
+  expect drive_meters(streets, (50, -8), (0, 0, 0.0)) == 50
 }
