@@ -4,10 +4,12 @@ import ./city { City }
 import ./directions
 import ./geometry { Point, Segment }
 import ./map_file { MapFile, Side, Street }
+import ./model
 import ./network { Route }
 import ./pickup { Candidate, Pickup, Query }
 import ./position { Heading }
 import ./sketch { at, curb, map_of, noon, path, point, two_way }
+import ./towns
 
 // A street between 0,0 and its end, which may be drawn in either direction and may be one-way.
 fn arm(edit rng: random.Rng, name: Str, end: Point) -> Street {
@@ -101,4 +103,46 @@ test "a car that's at a junction may still turn there" {
     two_way("Elm", "0,0 500,0"),
   ]
   expect drive_meters(streets, (50, -8), (0, 0, 0.0)) == 50
+}
+
+// The same streets in the opposite order, with each two-way one drawn from its other end.
+fn redrawn(map: MapFile) -> MapFile {
+  streets = map.streets.reversed().map(street => {
+    if street.one_way { street } else { Street { ..street, nodes: street.nodes.reversed() } }
+  })
+
+  MapFile { ..map, streets }
+}
+
+fn choice_in(town: City, query: Query) -> Candidate? {
+  found = pickup.find(town, query) catch _ { return none }
+  found.choice
+}
+
+test "the order in which a map lists its streets and their nodes doesn't change a meeting" {
+  set_time_limit(120s)
+  var meetings = 0
+  for seed in 0..60 {
+    var rng = random.new(seed)
+    map = towns.winding_town(edit rng)
+    (town, other) = (City(map), City(redrawn(map)))
+    nodes = map.streets.flat_map(street => street.nodes)
+    for each in map.curbs {
+      (pin, car) = (model.place(each.node), model.place(nodes[rng.below(nodes.size)]))
+      query = Query {
+        passenger: at(pin.x / 100, pin.y / 100),
+        driver: at(car.x / 100, car.y / 100),
+        heading: F64(rng.below(360)) + 0.5,
+        avoid_steps: false,
+        max_walk: 0s,
+        now: noon,
+      }
+
+      choice = choice_in(town, query)
+      expect choice_in(other, query) == choice
+      if choice is not none { meetings += 1 }
+    }
+  }
+
+  expect meetings > 500
 }
