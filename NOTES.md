@@ -40,9 +40,11 @@
   there's no other way on. The map has no turn restrictions.
 - On a two-way street, a car stops only at a curb on its own side. On a one-way street it may stop
   on either side. A curb that's outside a corner is on the outer side of both streets. One that's
-  dead in line with a dead end counts as on its right, as the map draws it.
-- A curb that's nearest to a bend or a junction belongs to one straight part of its street: the one
-  that passes it more squarely, or else the map's first. The car has to get there along that part.
+  dead in line with the end of a two-way street is served by the lane that leaves that end.
+- A curb that's nearest to a bend or a junction is served by a lane of its own street that leaves
+  the node, if there's one on the curb's side, so a car from a side street can stop there too. If
+  there's none, the car has to come along the curb's street.
+- A driver who's level with a junction is taken to be arriving at it, and may still turn.
 - Restrictions repeat every week. There are none for single dates, and holidays aren't special.
 - A description has at most 12 instructions for the passenger and 6 for the driver, or fewer if the
   reply wouldn't fit. "..." marks a gap. A walk's start, crossings and steps are the last to be left

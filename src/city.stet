@@ -42,27 +42,21 @@ pub type City {
   }
 
 // The curb's street has to be the nearest, so that no other lies between the passenger and the car.
-fn nearest_lane(streets: Streets, curb: Curb, point: Point) -> Place fails MapError {
+fn nearest_places(streets: Streets, curb: Curb, point: Point) -> List<Place> fails MapError {
   lanes = streets.lanes
-  nearest = lanes.places_near(point, max_curb_distance)
-      .filter(place => streets.street_of(lanes.edges[place.edge]).level == curb.level)
-      .min_by(place => {
-        lane = lanes.edges[place.edge]
+  near = lanes.places_near(point, max_curb_distance)
+    .filter(place => streets.street_of(lanes.edges[place.edge]).level == curb.level)
+  nearest = near.first() else fail :curb_off_street(curb.name)
+  own = near.filter(place => {
+    place.point.distance(point) == nearest.point.distance(point)
+      and streets.street_of(lanes.edges[place.edge]).name == curb.street
+  })
 
-        // Outside a bend two links are equally near, and the one whose line is further from the
-        // curb passes it more squarely.
-        distance_from_line = lane.link.line.side_of(point).abs() / lane.link.line.length()
-        (
-          place.point.distance(point),
-          streets.street_of(lane).name != curb.street,
-          -distance_from_line,
-        )
-      })
-    else fail :curb_off_street(curb.name)
+  if own.is_empty() {
+    fail :curb_by_other_street(curb.name, streets.street_of(lanes.edges[nearest.edge]).name)
+  }
 
-  street = streets.street_of(lanes.edges[nearest.edge])
-  if street.name != curb.street { fail :curb_by_other_street(curb.name, street.name) }
-  nearest
+  own
 }
 
 // The sides of a lane from which the way round its node to the point is barred by another street.
@@ -90,19 +84,36 @@ fn side_of(streets: Streets, place: Place, point: Point) -> Side {
 
 // On a two-way street, only the lane beside the curb serves it, or the passenger would have to step
 // across the other. A one-way street may have curbs on both sides.
-fn stop_for(streets: Streets, curb: Curb, point: Point, drives_on: Side) -> (Place, Side)
-    fails MapError {
-  nearest = nearest_lane(streets, curb, point)
-  lane = streets.lanes.edges[nearest.edge]
-  side = side_of(streets, nearest, point)
-  if streets.street_of(lane).one_way or side == drives_on { return (nearest, side) }
+fn stop_at(streets: Streets, place: Place, point: Point, drives_on: Side) -> (Place, Side) {
+  lane = streets.lanes.edges[place.edge]
+  side = side_of(streets, place, point)
+  if streets.street_of(lane).one_way or side == drives_on { return (place, side) }
 
   oncoming = streets.lanes.edges_from(lane.link.to).first_where(number => {
     other = streets.lanes.edges[number]
     other.way == lane.way and other.link.to == lane.link.from
   }) else panic("a two-way street has a lane each way")
 
-  (Place { edge: oncoming, point: nearest.point }, drives_on)
+  (Place { edge: oncoming, point: place.point }, drives_on)
+}
+
+// At a node, several lanes are equally near. One that has other streets on both sides comes last.
+// Of the rest, one that leaves the node is best, since a car from any street can turn into it. Then
+// it's the one that passes the curb most squarely.
+fn stop_for(streets: Streets, curb: Curb, point: Point, drives_on: Side) -> (Place, Side)
+    fails MapError {
+  stops =
+    nearest_places(streets, curb, point).map(place => stop_at(streets, place, point, drives_on))
+  stops.min_by(((stop, _)) => {
+    line = streets.lanes.edges[stop.edge].link.line
+    barred = barred_sides(streets.lanes, stop, point)
+    (
+      barred.has(:left) and barred.has(:right),
+      stop.point != line.from,
+      stop.point == line.to,
+      -line.side_of(point).abs() / line.length(),
+    )
+  }) else panic("a curb has a nearest place")
 }
 
 fn is_on_footpath(footpaths: Footpaths, node: Size, level: Int) -> Bool {

@@ -47,20 +47,19 @@ test "a curb outside a corner is served by the outer lane, even if the street's 
   expect stop(map) == (point(100, 0), bearing)
 }
 
-test "a curb in line with a dead end counts as on the right of the street, as the map draws it" {
+test "a curb in line with a dead end is served once the car has turned back" {
   map = map_of(
-    [two_way("Elm", "0,0 100,0")],
+    [two_way("Elm", each("0,0 100,0", "100,0 0,0"))],
     [path("Gate", "108,0 120,0")],
     [curb("End", "108,0", "Elm")],
   )
-  expect stop(map) == (point(100, 0), 90)
-  expect stop(MapFile { ..map, drives_on: :left }) == (point(100, 0), -90)
+  expect stop(MapFile { ..map, drives_on: each(Side.all) }) == (point(100, 0), -90)
 }
 
 test "a curb that's just inside a slight bend is served by the inner lane" {
   elm = two_way("Elm", "217,-9 218,36 220,109")
   map = map_of([elm], [path("Inner", "234,36 244,36")], [curb("Bend", "234,36", "Elm")])
-  expect stop(map) == (point(218, 36), 1)
+  expect stop(map) == (Point { x: 21_801, y: 3_644 }, 2)
 }
 
 test "a curb at a corner is served by the street that it names, at its own level" {

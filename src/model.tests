@@ -1,11 +1,11 @@
 // A slow version of the whole search. It calls none of the real code, and reads each node's place
-// from its id. Places are in centimeters, and a tie goes to whatever comes first in the map.
+// from its id. Places are in centimeters, and a last tie goes to whatever comes first in the map.
 import ./map_file { Curb, Footpath, MapFile, Side, Street }
 
 pub data Xy { x: Int, y: Int }
 
 // One direction of one straight part of the street or path with this number.
-pub data Arc { way: Int, from: Xy, to: Xy, ms: Int, is_backward: Bool = false }
+pub data Arc { way: Int, from: Xy, to: Xy, ms: Int }
 
 pub data Trip { passenger: Xy, driver: Xy, heading: F64, avoid_steps: Bool, max_walk_ms: Int }
 
@@ -66,6 +66,9 @@ pub fn Arc.is_between(self, a: Xy, b: Xy) -> Bool {
     and min(first, second) <= dot(@span(), @span())
 }
 
+// It's 0 at the arc's start, 2 at its end, and 1 in between.
+fn OnArc.progress(self) -> Int { Int(@at != @arc.from) + Int(@at == @arc.to) }
+
 fn OnArc.ms_along(self) -> Int {
   @arc.ms * distance(@arc.from, @at) / distance(@arc.from, @arc.to)
 }
@@ -77,9 +80,7 @@ pub fn driving_arcs(streets: [Street]) -> List<Arc> {
       (from, to) = (place(street.nodes[i - 1]), place(street.nodes[i]))
       ms = (distance(from, to) * 3600).ceil_div(100 * street.speed_kmh)
       arcs.push(Arc { way, from, to, ms })
-      if not street.one_way {
-        arcs.push(Arc { way, from: to, to: from, ms, is_backward: true })
-      }
+      if not street.one_way { arcs.push(Arc { way, from: to, to: from, ms }) }
     }
   }
 
@@ -99,7 +100,7 @@ fn arcs_of(map: MapFile, is_wanted: fn(Footpath) -> Bool) -> List<Arc> {
       ms = distance(from, to) * (if path.steps { 16 } else { 8 })
         + (1000 * path.wait_seconds).ceil_div(path.nodes.size - 1)
       arcs.push(Arc { way, from, to, ms })
-      arcs.push(Arc { way, from: to, to: from, ms, is_backward: true })
+      arcs.push(Arc { way, from: to, to: from, ms })
     }
   }
 
@@ -142,17 +143,21 @@ pub fn start_of(map: MapFile, trip: Trip) -> OnArc? {
   start
 }
 
+// The cosine of the angle between the arc and a heading.
+fn Arc.alignment(self, heading: F64) -> F64 {
+  (east, north) = (heading.to_radians().sin(), heading.to_radians().cos())
+  (F64(@span().x) * east + F64(@span().y) * north) / F64(dot(@span(), @span())).sqrt()
+}
+
 // Returns none if the answer is no_street.
 pub fn driver_of(map: MapFile, trip: Trip) -> OnArc? {
-  (east, north) = (trip.heading.to_radians().sin(), trip.heading.to_radians().cos())
   driving_arcs(map.streets)
-    .filter(arc => {
-      span = arc.span()
-      (F64(span.x) * east + F64(span.y) * north) / F64(dot(span, span)).sqrt() >= 0.5  // cos 60°
-    })
+    .filter(arc => arc.alignment(trip.heading) >= 0.5)  // cos 60°
     .map(arc => OnArc { arc, at: arc.nearest(trip.driver) })
     .filter(each => distance(trip.driver, each.at) <= 5_000)
-    .min_by(each => distance(trip.driver, each.at))
+    .min_by(
+      each => (distance(trip.driver, each.at), -each.progress(), -each.arc.alignment(trip.heading))
+    )
 }
 
 // The places on the ground's streets that are nearest to a curb. Every lane that has one is listed.
@@ -169,41 +174,49 @@ fn sweep(from: Xy, to: Xy) -> F64 {
   F64(cross(from, to)).atan2(F64(dot(from, to))).to_degrees().floor_mod(360.0)
 }
 
-// Someone at a node who faces along the arc's street, and turns round, sees the other streets and
-// the curb in some order. If the curb is the first, it's to their left, and if last, to their
-// right.
-fn side_at(place: OnArc, lanes: [Arc], curb: Xy) -> Side {
-  arc = place.arc
-  is_leaving = place.at == arc.from
-  if is_leaving or place.at == arc.to {
-    facing = (if is_leaving { arc.to } else { arc.from }).minus(place.at)
-    to_curb = sweep(facing, curb.minus(place.at))
-    others = lanes
-      .filter(other => other.from == place.at or other.to == place.at)
-      .map(other => (if other.from == place.at { other.to } else { other.from }).minus(place.at))
-      .map(other => sweep(facing, other))
-      .filter(angle => angle > 0.0)
-    (is_first, is_last) = (others.all(each => to_curb <= each), others.all(each => each <= to_curb))
-    if is_first != is_last {
-      return if is_first == is_leaving { :left } else { :right }
-    }
-  }
-
-  // A curb that's dead in line with a street counts as on its right, as the map draws it.
-  offset = cross(arc.span(), curb.minus(arc.from))
-  if offset > 0 or (offset == 0 and arc.is_backward) { :left } else { :right }
+// Someone at a node who faces along the arc's street, and turns to their left, sees the other
+// streets and the curb in some order. Returns whether the curb is the first, and whether it's the
+// last.
+fn curb_in_order(place: OnArc, lanes: [Arc], curb: Xy) -> (Bool, Bool) {
+  if place.progress() == 1 { return (true, true) }
+  facing = (if place.progress() == 0 { place.arc.to } else { place.arc.from }).minus(place.at)
+  to_curb = sweep(facing, curb.minus(place.at))
+  others = lanes
+    .filter(other => other.from == place.at or other.to == place.at)
+    .map(other => (if other.from == place.at { other.to } else { other.from }).minus(place.at))
+    .map(other => sweep(facing, other))
+    .filter(angle => angle > 0.0)
+  (others.all(each => to_curb <= each), others.all(each => each <= to_curb))
 }
 
-// At a bend, the car stops on the part of the street that passes the curb more squarely.
+// A curb that's dead in line with a street, and no nearer by one way round, is on either side.
+fn is_on_side(place: OnArc, lanes: [Arc], curb: Xy, side: Side) -> Bool {
+  (is_first, is_last) = curb_in_order(place, lanes, curb)
+  if is_first != is_last {
+    return (is_first == (place.progress() == 0)) == (side == :left)
+  }
+
+  offset = cross(place.arc.span(), curb.minus(place.arc.from))
+  if side == :left { offset >= 0 } else { offset <= 0 }
+}
+
+// At a node, the car stops on an outer part of the street, as early on it as it can, and then on
+// the one that passes the curb more squarely.
 fn stop_for(map: MapFile, lanes: [Arc], curb: Curb) -> OnArc {
   at = place(curb.node)
   nearest_lanes(map.streets, at)
       .filter(each => {
         street = map.streets[each.arc.way]
-        street.name == curb.street and (street.one_way or side_at(each, lanes, at) == map.drives_on)
+        street.name == curb.street
+          and (street.one_way or is_on_side(each, lanes, at, map.drives_on))
       })
       .max_by(each => {
-        cross(each.arc.span(), at.minus(each.arc.from)).abs() / distance(each.arc.from, each.arc.to)
+        (
+          curb_in_order(each, lanes, at) != (false, false),
+          -each.progress(),
+          cross(each.arc.span(), at.minus(each.arc.from)).abs()
+            / distance(each.arc.from, each.arc.to),
+        )
       })
     else panic("a curb has a lane")
 }

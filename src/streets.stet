@@ -132,9 +132,21 @@ pub fn Streets.touching(self, line: Segment, level: Int?) -> read Street? {
 }
 
 // Finds the nearest lane that goes the driver's way. The heading is what tells the two sides of a
-// divided road apart.
+// divided road apart. At a node it's a lane that arrives, so that the car may still take any turn.
 pub fn Streets.locate(self, driver: Point, heading: Heading) -> Place? {
-  @lanes.places_near(driver, max_driver_distance).first_where(place => {
-    turn_angle(heading, @lanes.edges[place.edge].link.line.bearing()).abs() <= max_heading_error
-  })
+  @lanes.places_near(driver, max_driver_distance)
+    .filter(place => @heading_error(place, heading) <= max_heading_error)
+    .min_by(place => {
+      line = @lanes.edges[place.edge].link.line
+      (
+        place.point.distance(driver),
+        place.point != line.to,
+        place.point == line.from,
+        @heading_error(place, heading),
+      )
+    })
+}
+
+fn Streets.heading_error(self, place: Place, heading: Heading) -> F64 {
+  turn_angle(heading, @lanes.edges[place.edge].link.line.bearing()).abs()
 }
