@@ -68,3 +68,17 @@ test "bends and straight joins aren't turns, but turning back is" {
   expect driver.description(3)
     == "{summary} Head east on Elm; ...; turn right onto Ash; turn back on Ash."
 }
+
+test "a walk isn't said to go one way when it goes another" {
+  (pin, words) = each(
+    (at(-5, -105), "go 92 m north on the sidewalk."),
+    (at(50, -105), "follow the sidewalk for 142 m, starting west."),
+  )
+  map = map_of(
+    [two_way("Main", "-1000,0 500,0")],
+    [path("the sidewalk", "100,-100 0,-100 0,-8")],
+    [curb("Cafe", "0,-8", "Main")],
+  )
+  (passenger, _) = both(map, Query { ..query(), passenger: pin })
+  expect passenger.description(9).cut_text("; ").1 == words
+}
