@@ -1,4 +1,5 @@
-import ./map_file { MapFile }
+import random
+import ./map_file { Footpath, MapFile }
 import ./pickup { Query }
 import ./sketch { at, curb, divided_road, map_of, noon, path, two_way }
 
@@ -81,4 +82,52 @@ test "a walk isn't said to go one way when it goes another" {
   )
   (passenger, _) = both(map, Query { ..query(), passenger: pin })
   expect passenger.description(9).cut_text("; ").1 == words
+}
+
+// Paths that wind away south from a curb at 0,-8, and the way to go back along them from each
+// meter.
+fn random_zigzag(edit rng: random.Rng) -> (List<Footpath>, Map<(Int, Int), Text>) {
+  var paths = List<Footpath>(), ways_back = Map<(Int, Int), Text>(), x = 0, y = -8
+  for part in 0..8 {
+    from = "{x},{y}"
+    east = if part % 2 == 0 { 0 } else { rng.below(3) - 1 }
+    for _ in 0..1 + rng.below(20) {
+      if east == 0 { y -= 1 } else { x += east }
+      ways_back[(x, y)] = ["east", "north", "west"][east + 1]
+    }
+
+    if part == 0 or rng.below(4) == 0 {
+      paths.push(path(["Ash", "Elm"][rng.below(2)], "{from} {x},{y}"))
+    } else {
+      paths[paths.size - 1].nodes.push("{x},{y}")
+    }
+  }
+
+  (if rng.below(2) == 0 { paths } else { paths.reversed() }, ways_back)
+}
+
+test "a passenger who does just as they're told keeps to the path, and ends at the curb" {
+  for seed in 0..500 {
+    var rng = random.new(seed)
+    (paths, ways_back) = random_zigzag(edit rng)
+    town = City(map_of([two_way("Main", "-1000,0 500,0")], paths, [curb("Cafe", "0,-8", "Main")]))
+    found =
+      pickup.find(town, Query { ..query(), passenger: at(rng.below(61) - 30, -1 - rng.below(90)) })
+    var x = found.walk.from.x / 100, y = found.walk.from.y / 100
+    for instruction in for_passenger(town, found, noon).instructions[1..] {
+      (count, toward, is_straight) = match instruction.text.words().list()[..] {
+        ["go", count, "m", toward, "on", _] => (count, toward, true)
+        ["follow", _, "for", count, "m,", "starting", toward] => (count, toward, false)
+        else => panic("{instruction.text} isn't understood")
+      }
+
+      for meter in 0..(count.to_int() else panic("{count} isn't a length")) {
+        way_back = ways_back.get((x, y)) else panic("they've gone past the curb")
+        if is_straight or meter == 0 { expect toward == way_back }
+        if way_back == "north" { y += 1 } else if way_back == "east" { x += 1 } else { x -= 1 }
+      }
+    }
+
+    expect (x, y) == (0, -8)
+  }
 }
