@@ -46,6 +46,8 @@
   there's none, the car has to come along the curb's street.
 - A driver who's level with a junction is taken to be arriving at it, and may still turn.
 - Restrictions repeat every week. There are none for single dates, and holidays aren't special.
+- A passenger is told to "go" a distance in one direction only if the path keeps within 35° of how
+  it sets off. Otherwise they're told to "follow" it, and which way to start.
 - A description has at most 12 instructions for the passenger and 6 for the driver, or fewer if the
   reply wouldn't fit. "..." marks a gap. A walk's start, crossings and steps are the last to be left
   out, and so are a drive's start and its last two turns.

@@ -19,8 +19,20 @@ pub type Directions {
   instructions: List<Instruction>,
 }
 
-// The edges that one instruction covers. `turn` is the angle from the leg before.
-data Leg { first: Edge, turn: F64, length: Int }
+// The edges that one instruction covers. `turn` is the angle from the leg before, and `first` is
+// the edge that it sets off along.
+data Leg { first: Edge, turn: F64, length: Int = 0, is_straight: Bool = true }
+
+fn turn_between(before: Edge, after: Edge) -> F64 {
+  turn_angle(before.link.line.bearing(), after.link.line.bearing())
+}
+
+fn Leg.add(edit self, edge: Edge, length: Int) {
+  // A route that begins at a corner has next to nothing of the edge before it.
+  if meters(@length) == 0 { @first = edge }
+  if turn_between(@first, edge).abs() >= min_turn { @is_straight = false }
+  @length += length
+}
 
 // A leg goes on round its own way's bends, and straight on into a way that's described the same.
 fn legs(route: Route, are_alike: fn(Size, Size) -> Bool) -> List<Leg> {
@@ -28,13 +40,13 @@ fn legs(route: Route, are_alike: fn(Size, Size) -> Bool) -> List<Leg> {
   for i in 1..route.edges.size {
     before = route.edges[i - 1]
     edge = route.edges[i]
-    turn = turn_angle(before.link.line.bearing(), edge.link.line.bearing())
+    turn = turn_between(before, edge)
     is_bend = edge.way == before.way and edge.link.to != before.link.from
     if not is_bend and not (turn.abs() < min_turn and are_alike(before.way, edge.way)) {
-      found.push(Leg { first: edge, turn, length: 0 })
+      found.push(Leg { first: edge, turn })
     }
 
-    found[found.size - 1].length += route.line(i).length()
+    found[found.size - 1].add(edge, route.line(i).length())
   }
 
   found
@@ -65,7 +77,8 @@ fn walking_instruction(footpaths: Footpaths, leg: Leg) -> Instruction {
     (true, true) => "cross {toward} by the steps at {path.name}"
     (true, false) => "cross {toward} at {path.name}"
     (false, true) => "take the steps {toward} at {path.name}"
-    (false, false) => "go {meters(leg.length)} m {toward} on {path.name}"
+    (false, false) if leg.is_straight => "go {meters(leg.length)} m {toward} on {path.name}"
+    (false, false) => "follow {path.name} for {meters(leg.length)} m, starting {toward}"
   }
 
   // A path that's off the ground may be a bridge or an underpass, and so a way over a road.
