@@ -131,3 +131,14 @@ test "a passenger who does just as they're told keeps to the path, and ends at t
     expect (x, y) == (0, -8)
   }
 }
+
+test "a driver is told to turn where a street meets itself" {
+  map = map_of(
+    [two_way("Elm", "0,0 100,0 200,0 200,100 100,100 100,0")],
+    [path("Verge", "108,50 108,60")],
+    [curb("Gate", "108,50", "Elm")],
+  )
+  (_, driver) = both(map, Query { ..query(), passenger: at(108, 50), driver: at(20, 0) })
+  expect driver.description(9)
+    == "Drive 130 m (1 min) to Gate, on the right of Elm. Head east on Elm; turn left onto Elm."
+}
