@@ -1,7 +1,9 @@
 import random
 import ./map_file { Footpath, MapFile }
+import ./model
 import ./pickup { Query }
 import ./sketch { at, curb, divided_road, map_of, noon, path, two_way }
+import ./towns
 
 fn query() -> Query {
   Query {
@@ -141,4 +143,43 @@ test "a driver is told to turn where a street meets itself" {
   (_, driver) = both(map, Query { ..query(), passenger: at(108, 50), driver: at(20, 0) })
   expect driver.description(9)
     == "Drive 130 m (1 min) to Gate, on the right of Elm. Head east on Elm; turn left onto Elm."
+}
+
+// How many times the route turns by over 35° where it could have gone some other way.
+fn turns_by_choice(route: Route, arcs: [model.Arc]) -> Int {
+  List.filled_by(route.edges.size - 1, i => i + 1).count(i => {
+    Segment { from: a, to: b } = route.edges[i - 1].link.line
+    c = route.edges[i].link.line.to
+    dot = (b.x - a.x) * (c.x - b.x) + (b.y - a.y) * (c.y - b.y)
+    F64(dot) < 0.819 * F64(a.distance(b) * b.distance(c)) and arcs.any(arc => {
+      (arc.from.x, arc.from.y) == (b.x, b.y)
+        and [a, c].all(end => (arc.to.x, arc.to.y) != (end.x, end.y))
+    })
+  })
+}
+
+test "a driver is told of every turn that's a choice, in winding towns" {
+  set_time_limit(120s)
+  var turns = 0
+  for seed in 0..60 {
+    var rng = random.new(seed)
+    map = towns.winding_town(edit rng)
+    town = City(map)
+    for _ in 0..30 {
+      asked = Query {
+        ..query(),
+        passenger: at(rng.below(300), rng.below(300)),
+        driver: at(rng.below(300), rng.below(300)),
+        heading: F64(rng.below(360)),
+      }
+
+      found = pickup.find(town, asked) catch _ { continue }
+      needed = turns_by_choice(found.drive, model.driving_arcs(map.streets))
+      told = for_driver(town, found, noon).instructions.count(each => each.text.starts_with("turn"))
+      expect told >= needed
+      turns += needed
+    }
+  }
+
+  expect turns > 500
 }
