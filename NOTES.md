@@ -46,6 +46,8 @@
   there's none, the car has to come along the curb's street.
 - A driver who's level with a junction is taken to be arriving at it, and may still turn.
 - Restrictions repeat every week. There are none for single dates, and holidays aren't special.
+- A turn of 35° or more gets an instruction, unless it's a bend in one street or path with no other
+  way on.
 - A passenger is told to "go" a distance in one direction only if the path keeps within 35° of how
   it sets off. Otherwise they're told to "follow" it, and which way to start.
 - A description has at most 12 instructions for the passenger and 6 for the driver, or fewer if the

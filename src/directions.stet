@@ -2,7 +2,7 @@
 import ./city { City, Spot }
 import ./footpaths { Footpaths }
 import ./geometry { Segment, round, turn_angle }
-import ./network { Edge, Route }
+import ./network { Edge, Network, Route }
 import ./pickup { Pickup }
 
 // A change of bearing by fewer degrees isn't a turn.
@@ -34,14 +34,24 @@ fn Leg.add(edit self, edge: Edge, length: Int) {
   @length += length
 }
 
-// A leg goes on round its own way's bends, and straight on into a way that's described the same.
-fn legs(route: Route, are_alike: fn(Size, Size) -> Bool) -> List<Leg> {
+fn has_another_way_on(network: Network, before: Edge, after: Edge) -> Bool {
+  network.edges_from(after.link.from).any(number => {
+    end = network.edges[number].link.to
+    end != before.link.from and end != after.link.to
+  })
+}
+
+// A leg goes on round its own way's bends, and straight on into a way that's described the same. A
+// turn isn't a bend if there's another way on.
+fn legs(route: Route, network: Network, are_alike: fn(Size, Size) -> Bool) -> List<Leg> {
   var found: List<Leg> = [Leg { first: route.edges[0], turn: 0.0, length: route.line(0).length() }]
   for i in 1..route.edges.size {
     before = route.edges[i - 1]
     edge = route.edges[i]
     turn = turn_between(before, edge)
-    is_bend = edge.way == before.way and edge.link.to != before.link.from
+    is_bend = edge.way == before.way
+      and edge.link.to != before.link.from
+      and (turn.abs() < min_turn or not has_another_way_on(network, before, edge))
     if not is_bend and not (turn.abs() < min_turn and are_alike(before.way, edge.way)) {
       found.push(Leg { first: edge, turn })
     }
@@ -103,7 +113,7 @@ pub fn for_passenger(city: City, found: Pickup, now: Moment) -> Directions {
     },
   ]
 
-  parts = legs(found.walk, (a, b) => {
+  parts = legs(found.walk, city.footpaths.all, (a, b) => {
     (paths[a].name, paths[a].steps, paths[a].level)
         == (paths[b].name, paths[b].steps, paths[b].level)
       and not paths[a].crossing
@@ -137,7 +147,8 @@ pub fn for_driver(city: City, found: Pickup, now: Moment) -> Directions {
   claim result.seconds == (found.choice.driver_at - now).seconds()
 
   roads = city.streets.roads
-  parts = legs(found.drive, (a, b) => roads[a].street.name == roads[b].street.name)
+  parts =
+    legs(found.drive, city.streets.lanes, (a, b) => roads[a].street.name == roads[b].street.name)
   instructions = List.filled_by(parts.size, i => {
     leg = parts[i]
     verb = if i == 0 {
