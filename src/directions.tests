@@ -2,7 +2,7 @@ import random
 import ./map_file { Footpath, MapFile }
 import ./model
 import ./pickup { Query }
-import ./sketch { at, curb, divided_road, map_of, noon, path, two_way }
+import ./sketch { at, curb, divided_road, map_of, noon, path, steps, two_way }
 import ./towns
 
 fn query() -> Query {
@@ -182,4 +182,15 @@ test "a driver is told of every turn that's a choice, in winding towns" {
   }
 
   expect turns > 500
+}
+
+test "a single step is mentioned" {
+  var map = map_of(
+    [two_way("Main", "-1000,0 500,0")],
+    [path("Lane", "0,-8 0,-20"), steps("the gate", "0,-20 0,-21"), path("Yard", "0,-21 0,-50")],
+    [curb("Cafe", "0,-8", "Main")],
+  )
+  map.nodes["0,-21"].lat = -20.3 / 111_195.0
+  (passenger, _) = both(map, Query { ..query(), passenger: at(0, -50) })
+  expect passenger.description(9).contains("; take the steps north at the gate; ")
 }
