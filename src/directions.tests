@@ -194,3 +194,28 @@ test "a single step is mentioned" {
   (passenger, _) = both(map, Query { ..query(), passenger: at(0, -50) })
   expect passenger.description(9).contains("; take the steps north at the gate; ")
 }
+
+test "all the steps and crossings of a walk are named, however short they are" {
+  for seed in 0..200 {
+    var rng = random.new(seed)
+    paths = [path("Lane", "0,-8 0,-10")]
+      + List.filled_by(6, i => Footpath {
+        ..path("Part {i}", "0,{-10 - i} 0,{-11 - i}"),
+        steps: rng.below(3) == 0,
+        crossing: rng.below(3) == 0,
+      })
+      + [path("Yard", "0,-16 0,-50")]
+
+    var map = map_of([two_way("Main", "-1000,0 500,0")], paths, [curb("Cafe", "0,-8", "Main")])
+    var centimeters = 1000
+    for y in 11..=16 {
+      centimeters += 1 + rng.below(100)
+      map.nodes["0,{-y}"].lat = F64(-centimeters) / 11_119_500.0
+    }
+
+    words = both(map, Query { ..query(), passenger: at(0, -50) }).0.description(12)
+    for each in paths {
+      expect words.contains("at {each.name}") == (each.steps or each.crossing)
+    }
+  }
+}
