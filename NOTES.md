@@ -50,6 +50,7 @@
   way on.
 - A passenger is told to "go" a distance in one direction only if the path keeps within 35° of how
   it sets off. Otherwise they're told to "follow" it, and which way to start.
+- A part of a walk that's under half a meter isn't mentioned, unless it's steps or a crossing.
 - A description has at most 12 instructions for the passenger and 6 for the driver, or fewer if the
   reply wouldn't fit. "..." marks a gap. A walk's start, crossings and steps are the last to be left
   out, and so are a drive's start and its last two turns.

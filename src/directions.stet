@@ -121,7 +121,11 @@ pub fn for_passenger(city: City, found: Pickup, now: Moment) -> Directions {
   })
 
   for leg in parts {
-    if meters(leg.length) > 0 { instructions.push(walking_instruction(city.footpaths, leg)) }
+    // Even a single step matters, though it may be too short to count as a meter.
+    path = paths[leg.first.way]
+    if meters(leg.length) > 0 or (leg.length > 0 and (path.steps or path.crossing)) {
+      instructions.push(walking_instruction(city.footpaths, leg))
+    }
   }
 
   seconds = (found.choice.passenger_at - now).seconds()
