@@ -7,6 +7,25 @@
 - **May the map's first node be on a stray path?** The globe is flattened around that node, whatever
   it's on. So listing a stray's node first, like any other change of the first node, shifts lengths
   slightly and could tip a close choice. We don't count that against rule 5.
+- **May steps lie between a curb's node and the car?** The walk ends at the node, which may be 30 m
+  from the center line. If that's at the top of a mapped flight down to the street, a passenger who
+  avoids steps is still sent there. We trust the map's curb. We could pass it over for them.
+- **Should a footbridge's flight count as steps on the ground?** A flight at level 1 doesn't, so a
+  pin at its top is told to start on the sidewalk below, even with `avoid_steps`. Counting it would
+  refuse some pins that are beside or under it. Until then, draw such flights at level 0.
+- **Should a driver be placed on a street from which no curb can be reached?** The nearest lane is
+  used, even if it's a car park's aisle that's joined to nothing, or a flyover above the car. The
+  answer is then `no_spot`, or a wrong drive. We could pass over stray streets as we do stray paths.
+  Telling a flyover from the street below would take a new field in the request.
+- **May one address keep the server busy?** The rate limit counts datagrams and not work. In a city
+  of 90,000 blocks, 95 requests a second for a 60 km drive made over half of another caller's
+  replies `busy`. A lower `--rate`, a longest drive or a share of the cores for each address would
+  help, but each would also refuse some honest callers.
+- **Should a tunnel keep a pin from a path?** It does, like any street, so a pin in a park with a
+  tunnel between it and the only sidewalk gets `no_footpath`. We could ignore levels below 0.
+- **May a car turn back in the street?** It doesn't, so a curb just across a two-way street can mean
+  a long way round, or `no_spot`. It does take any turn at a junction, even one that signs forbid,
+  since the map can't say so.
 
 ## Rules that must always hold
 1. I'm never sent to a curb where stopping is forbidden when either of us gets there, or in between.
@@ -45,6 +64,7 @@
   the node, if there's one on the curb's side, so a car from a side street can stop there too. If
   there's none, the car has to come along the curb's street.
 - A driver who's level with a junction is taken to be arriving at it, and may still turn.
+- If two lanes are equally good for a driver or a stop in every other way, the map's first is used.
 - Restrictions repeat every week. There are none for single dates, and holidays aren't special.
 - A turn of 35° or more gets an instruction, unless it's a bend in one street or path with no other
   way on.

@@ -46,7 +46,8 @@ reply has just the `id` and one of these as its `status`:
 | `busy` | The search wasn't done within a second. Ask again later. |
 
 Datagrams get lost, so ask again if there's no reply in two seconds. There's none to a datagram
-that's too long, over the rate, or not a JSON object with an `id`, or that has a `status`.
+that's too long, over the rate, or not a JSON object with an integer `id`. Nor is there to one that
+repeats a name, or that has a string for a `status`, as a reply does.
 
 ## Where a walk begins
 
@@ -105,10 +106,14 @@ which would lose that one reply.
 - The drive follows each one-way street in the order of its nodes. If it stays on one straight part,
   it doesn't back up it, as measured to the centimeter.
 - The walk ends at the curb's node, and the drive at the stop that was worked out for that curb.
-  Each takes the time that's reported, rounded up to a second, and no other route there is quicker.
+  Each takes the time that's reported, rounded up to a second, and no other route there is quicker,
+  given that a car turns back only where there's no other way on.
 - No other curb on the map gives a sooner meeting, if it's within the longest walk and is permitted
   when their quickest routes would get them there.
 - The reply's `id`, `spot`, `meet_at` and both `seconds` are those of that pickup.
+
+These rules end at the curb's node. Nothing is known of the way from there to the car, which the map
+has to keep free of steps.
 
 **Also proved**
 - Once the passenger and the driver are placed, the search's reply is `ok` if there's any such curb,
@@ -123,11 +128,14 @@ proof that routes have no gaps relies on that. A reply's size is checked too, be
 - Placing the passenger, the driver and each curb's stop. The walk's start is proved to be safe, but
   not to be the nearest, and `no_footpath` and `no_street` aren't proved to be deserved. Nor is the
   car proved to stop on the curb's own street and side. "Soonest" takes all three places as given.
+  Random corners check the side, and redrawn towns check that a tie at a node doesn't go by the
+  map's order.
 - Turning latitudes and longitudes into points and back, reading the map's JSON, and that a good map
   or request is accepted.
 - That the search's reply comes back unchanged from the core that made it, and is sent.
 - A path without steps that leads to no curb doesn't change a reply.
-- Ties, the descriptions and `meters`.
+- Ties, `meters` and the descriptions, which are checked against random routes for their compass
+  directions, turns, steps and crossings.
 - The rate limit, junk datagrams, and `busy`, which is forced by pausing and by flooding the server.
 
 All three places, the choice and both routes agree with a slow model on 3,900 trips in random towns.

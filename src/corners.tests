@@ -119,6 +119,8 @@ fn choice_in(town: City, query: Query) -> Candidate? {
   found.choice
 }
 
+// Two places that aren't at a node may be just as good, and then the map's first is used. None of
+// these towns has such a tie where it matters.
 test "the order in which a map lists its streets and their nodes doesn't change a meeting" {
   set_time_limit(120s)
   var meetings = 0
