@@ -1,9 +1,12 @@
 // Helpers for drawing small maps in tests, in meters east and north of 0°, 0°.
+import json
 import time
+import ./city { City }
 import ./footpaths { Footpaths }
 import ./geometry { Point }
 import ./map_file { Curb, Footpath, MapFile, Nodes, Street }
 import ./position { Position }
+import ./protocol { Approach, Request }
 import ./restrictions { Restriction }
 import ./streets { Streets }
 
@@ -97,4 +100,26 @@ pub fn divided_road() -> MapFile {
     ],
     [curb("Library", "0,10", "Westbound"), curb("Bakery", "0,-10", "Eastbound")],
   )
+}
+
+// Main Street, with a cafe on its south sidewalk as the only curb, and these paths and streets.
+pub fn cafe_town(paths: [Footpath], streets: [Street] = []) -> MapFile {
+  main_street = Street { ..two_way("Main Street", "-500,0 0,0 500,0"), speed_kmh: 30 }
+  sidewalk = path("the sidewalk", "-200,-8 0,-8 5,-8 40,-8 200,-8")
+  map_of([main_street] + streets, [sidewalk] + paths, [curb("the cafe", "0,-8", "Main Street")])
+}
+
+// Returns the reply's refusal, or else its curb and the lengths of both routes. The car heads east.
+pub fn meeting(
+  map: MapFile,
+  pin: Position,
+  avoid_steps: Bool = false,
+  car: Position = at(-300, 0),
+) -> Text {
+  driver = Approach { lat: car.lat, lon: car.lon, heading: 90.0 }
+  request = Request { id: 1, passenger: pin, driver, avoid_steps }
+  reply = json.parse(protocol.answer(City(map), request, 10m, noon))
+  name = reply.at("spot").at("name").as_text() else return reply.at("status").text()
+  (walk, drive) = (reply.at("passenger").at("meters").int(), reply.at("driver").at("meters").int())
+  "{name}: walk {walk} m, drive {drive} m"
 }
