@@ -1,6 +1,8 @@
 // Steps between a curb's node and the car.
-import ./map_file { Footpath, MapFile }
-import ./sketch { at, cafe_town, curb, meeting, path, steps }
+import random
+import ./map_file { Curb, Footpath, MapFile, Street }
+import ./model
+import ./sketch { at, cafe_town, curb, map_of, meeting, path, steps, two_way }
 
 // A ramp leads from the terrace, which is 25 m from Main Street, to the gate on the sidewalk.
 fn terrace_town(flight: Footpath) -> MapFile {
@@ -25,4 +27,43 @@ test "a passenger who avoids steps isn't sent to a curb with steps down to the c
 test "steps that lead from a curb away from the street don't count" {
   map = cafe_town([steps("the flight", "0,-8 0,-60")])
   expect meeting(map, at(20, -15), avoid_steps: true) == "the cafe: walk 27 m, drive 300 m"
+}
+
+// Its places are 5 m apart around 0,-20, so it often begins at that node, runs through it, or is at
+// just 45°. It may have ids of its own, which join it to nothing.
+fn random_flight(edit rng: random.Rng) -> Footpath {
+  suffix = if rng.below(3) == 0 { ",stray" } else { "" }
+  var nodes = List.filled_by(2 + rng.below(2), _ => {
+    (x, y) = if rng.below(4) == 0 { (0, -20) } else { (5 * rng.below(7) - 15, -5 * rng.below(8)) }
+    "{x},{y}{suffix}"
+  })
+
+  nodes.dedup()
+  if nodes.size == 1 { nodes.push("20,-20") }
+
+  // Only a crossing may reach the street.
+  is_crossing = nodes.any(id => model.place(id).y == 0)
+  Footpath { ..steps("a flight", nodes.join(" ")), crossing: is_crossing, level: rng.below(3) - 1 }
+}
+
+test "a curb at any level is passed over just when steps are to be avoided and are in the way" {
+  var passed_over = 0
+  for seed in 0..1500 {
+    var rng = random.new(seed)
+    level = rng.below(3) - 1
+    paths = [path("the lane", "0,-90 0,-80"), Footpath { ..path("the ramp", "0,-80 0,-20"), level }]
+    map = map_of(
+      [Street { ..two_way("Main Street", "-500,0 500,0"), level }],
+      paths + List.filled_by(2, _ => random_flight(edit rng)),
+      [Curb { ..curb("the terrace", "0,-20", "Main Street"), level }],
+    )
+
+    met = "the terrace: walk 70 m, drive 300 m"
+    has_steps = model.has_steps_to_the_car(map, map.curbs[0], model.place("0,0"))
+    expect meeting(map, at(0, -90), avoid_steps: true) == if has_steps { "no_spot" } else { met }
+    expect meeting(map, at(0, -90)) == met
+    if has_steps { passed_over += 1 }
+  }
+
+  expect 300 < passed_over < 1200
 }

@@ -221,6 +221,17 @@ fn stop_for(map: MapFile, lanes: [Arc], curb: Curb) -> OnArc {
     else panic("a curb has a lane")
 }
 
+// Steps that touch the curb's node count by the way that they go from there, and any others count
+// if they meet the line to the car.
+pub fn has_steps_to_the_car(map: MapFile, curb: Curb, car: Xy) -> Bool {
+  node = place(curb.node)
+  arcs_of(map, way => way.steps and way.level == curb.level).any(flight => {
+    if not flight.is_between(node, node) { return flight.is_between(node, car) }
+    angle = sweep(car.minus(node), flight.to.minus(node))
+    flight.to != node and min(angle, 360.0 - angle) < 45.0 + 1e-9
+  })
+}
+
 // Returns when each arc can first be entered, by improving the times until none changes.
 fn entry_times(
   arcs: [Arc],
@@ -279,6 +290,7 @@ pub fn best_answer(map: MapFile, trip: Trip, start: OnArc, driver: OnArc) -> Ans
     if walk_ms > trip.max_walk_ms { return none }
 
     stop = stop_for(map, lanes, each)
+    if trip.avoid_steps and has_steps_to_the_car(map, each, stop.at) { return none }
     is_ahead = stop.arc == driver.arc
       and distance(stop.arc.from, driver.at) <= distance(stop.arc.from, stop.at)
     entered = if is_ahead {
