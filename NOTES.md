@@ -7,9 +7,6 @@
 - **May the map's first node be on a stray path?** The globe is flattened around that node, whatever
   it's on. So listing a stray's node first, like any other change of the first node, shifts lengths
   slightly and could tip a close choice. We don't count that against rule 5.
-- **May steps lie between a curb's node and the car?** The walk ends at the node, which may be 30 m
-  from the center line. If that's at the top of a mapped flight down to the street, a passenger who
-  avoids steps is still sent there. We trust the map's curb. We could pass it over for them.
 - **Should a footbridge's flight count as steps on the ground?** A flight at level 1 doesn't, so a
   pin at its top is told to start on the sidewalk below, even with `avoid_steps`. Counting it would
   refuse some pins that are beside or under it. Until then, draw such flights at level 0.
@@ -35,8 +32,11 @@
    between my pin and its start.
 5. A path without steps that leads to no curb never changes my answer.
 6. My driver is never sent against a one-way street.
-7. No other permitted curb nearby would let us meet sooner, and if there's one, I'm given one.
+7. No other permitted curb nearby would let us meet sooner, and if there's one, I'm given one. That
+   leaves out the curbs that rule 9 keeps me from.
 8. No datagram stops the server, and nobody can use it to flood someone else.
+9. If I avoid steps, I'm never sent to a curb that has mapped steps between it and my car, as
+   README.md defines them.
 
 ## Other rules
 - No time is added for boarding, and nobody is told to wait for a restriction to end.
@@ -55,6 +55,9 @@
 - Whether steps are nearer than a walk's start is judged to the centimeter, and for each straight
   part of a flight by itself. A crossing with steps counts as steps, and they can be across a street
   at any level.
+- Steps at exactly 45° to the line from a curb to the car count. A flight that runs through the
+  curb's node leaves it both ways, even if the two share no id. A curb that's passed over for steps
+  still keeps its paths from being stray.
 - Cars lose no time at junctions, and may take any turn, except that they turn back only where
   there's no other way on. The map has no turn restrictions.
 - On a two-way street, a car stops only at a curb on its own side. On a one-way street it may stop

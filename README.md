@@ -69,6 +69,13 @@ line to the start meets them.
 that stretch may have a wall or steps that the map doesn't show, and steps at another level don't
 count, even for a passenger who is really on a bridge.
 
+## From the curb to the car
+
+With `avoid_steps`, a curb is passed over if steps at its own level meet the straight line from its
+node to where the car stops, or leave its node within 45° of that line. Steps that only touch the
+node, and lead elsewhere, don't count. Stray steps do. The soonest of the other curbs is chosen, or
+else the answer is `no_spot`. **Other steps near the curb go unnoticed.**
+
 ## The map
 
 [example/town.json](example/town.json) is a small one. An unknown field is an error.

@@ -2,7 +2,7 @@
 import tzdata
 import zone { Zone }
 import ./footpaths { Footpaths }
-import ./geometry { Point }
+import ./geometry { Point, Segment }
 import ./map_file { Curb, MapError, MapFile, Nodes, Side }
 import ./network { Network, Place }
 import ./position { Projection }
@@ -13,7 +13,7 @@ const max_curb_distance = 3_000
 
 // The passenger walks to the node, and the car stops at the place on a lane, with the curb on this
 // side of it.
-pub data Spot { curb: Curb, node: Size, stop: Place, side: Side }
+pub data Spot { curb: Curb, node: Size, stop: Place, side: Side, has_steps_to_car: Bool }
 
 pub type City {
   pub readonly projection: Projection,
@@ -136,7 +136,9 @@ pub fn City.new(map: MapFile) -> City fails MapError {
     node = nodes.find(curb.node, curb.name)
     if not is_on_footpath(footpaths, node.number, curb.level) { fail :curb_off_path(curb.name) }
     (stop, side) = stop_for(streets, curb, node.point, map.drives_on)
-    spots.push(Spot { curb, node: node.number, stop, side })
+    to_car = Segment { from: node.point, to: stop.point }
+    has_steps_to_car = footpaths.has_steps_to_car(to_car, curb.level)
+    spots.push(Spot { curb, node: node.number, stop, side, has_steps_to_car })
     spots_by_node.get_or_insert(node.number, []).push(number)
   }
 

@@ -128,6 +128,14 @@ pub fn Footpaths.network(self, avoid_steps: Bool) -> read Network {
   if avoid_steps { @step_free } else { @all }
 }
 
+// Whether steps at this level are in the way of a line from a curb's node to the car.
+pub fn Footpaths.has_steps_to_car(self, line: Segment, level: Int) -> Bool {
+  @all.edges_touching(line).any(edge => {
+    path = @paths[edge.way]
+    path.steps and path.level == level and not edge.link.line.leads_away_from(line)
+  })
+}
+
 fn is_across_street(streets: Streets, pin: Point, point: Point) -> Bool {
   streets.touching(Segment { from: pin, to: point }, level: none) is not none
 }

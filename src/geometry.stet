@@ -129,6 +129,18 @@ pub fn Segment.touches(self, other: Segment) -> Bool {
     and not other.has_on_one_side(self)
 }
 
+// Whether the point is within 45° of the way that it goes, as seen from its start.
+fn Segment.heads_toward(self, point: Point) -> Bool {
+  @along(point) > 0 and @along(point) >= @side_of(point).abs()
+}
+
+// Whether it touches the line's start, and goes no way from there that's within 45° of the line.
+pub fn Segment.leads_away_from(self, line: Segment) -> Bool {
+  @touches(Segment { from: line.from, to: line.from })
+    and not line.heads_toward(@from)
+    and not line.heads_toward(@to)
+}
+
 // Going i/n of the way along one segment, and j/n of the way along another.
 pub spec data Meeting { n: Int, i: Int, j: Int }
 

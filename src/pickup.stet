@@ -83,7 +83,7 @@ pub fn arrivals(spot: Size, now: Moment, walk_ms: Int, drive_ms: Int) -> Candida
   Candidate { spot, passenger_at: arrival(now, walk_ms), driver_at: arrival(now, drive_ms) }
 }
 
-// A spot that the passenger can walk to, and how long that takes.
+// A spot that the passenger can walk to and get into the car from, and how long that takes.
 data Nearby { spot: Size, walk_ms: Int }
 
 spec fn are_nearby(city: City, reached: [Reached], nearby: [Nearby]) -> Bool {
@@ -98,10 +98,12 @@ spec fn are_nearby(city: City, reached: [Reached], nearby: [Nearby]) -> Bool {
     }
 }
 
-fn nearby_spots(city: City, reached: [Reached]) -> List<Nearby> {
+fn nearby_spots(city: City, reached: [Reached], avoid_steps: Bool) -> List<Nearby> {
   claim are_nearby(city, reached, result)
 
-  reached.flat_map(each => city.spots_at(each.node).map(spot => Nearby { spot, walk_ms: each.ms }))
+  reached
+    .flat_map(each => city.spots_at(each.node).map(spot => Nearby { spot, walk_ms: each.ms }))
+    .filter(near => not (avoid_steps and city.spots[near.spot].has_steps_to_car))
 }
 
 // Returns each spot that both can reach, with the times of their quickest ways there.
@@ -173,7 +175,7 @@ fn choose(city: City, query: Query, origins: Origins) -> Pickup? {
 
   network = city.footpaths.network(query.avoid_steps)
   walks = Walks(network, origins.pin, origins.start, query.max_walk)
-  nearby = nearby_spots(city, walks.reached)
+  nearby = nearby_spots(city, walks.reached, query.avoid_steps)
   drives = Drives(city.streets, origins.driver, nearby.map(near => city.spots[near.spot].stop))
   choice = try soonest(city, candidates(city, query, origins, walks, nearby, drives))
   spot = city.spots[choice.spot]
