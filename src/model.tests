@@ -149,9 +149,25 @@ fn Arc.alignment(self, heading: F64) -> F64 {
   (F64(@span().x) * east + F64(@span().y) * north) / F64(dot(@span(), @span())).sqrt()
 }
 
+// Spreads out from the streets where cars stop to those that share a node with them, and so on.
+fn joined_streets(map: MapFile) -> Set<Int> {
+  lanes = driving_arcs(map.streets)
+  var joined = Set.of(map.curbs.map(each => stop_for(map, lanes, each).arc.way))
+  for _ in map.streets {
+    ids = Set.of(joined.keys().flat_map(way => map.streets[way].nodes))
+    for way, street in map.streets {
+      if street.nodes.any(id => ids.has(id)) { joined.add(way) }
+    }
+  }
+
+  joined
+}
+
 // Returns none if the answer is no_street.
 pub fn driver_of(map: MapFile, trip: Trip) -> OnArc? {
+  joined = joined_streets(map)
   driving_arcs(map.streets)
+    .filter(arc => joined.has(arc.way))
     .filter(arc => arc.alignment(trip.heading) >= 0.5)  // cos 60°
     .map(arc => OnArc { arc, at: arc.nearest(trip.driver) })
     .filter(each => distance(trip.driver, each.at) <= 5_000)
