@@ -10,10 +10,6 @@
 - **Should a footbridge's flight count as steps on the ground?** A flight at level 1 doesn't, so a
   pin at its top is told to start on the sidewalk below, even with `avoid_steps`. Counting it would
   refuse some pins that are beside or under it. Until then, draw such flights at level 0.
-- **Should a driver be placed on a street from which no curb can be reached?** The nearest lane is
-  used, even if it's a car park's aisle that's joined to nothing, or a flyover above the car. The
-  answer is then `no_spot`, or a wrong drive. We could pass over stray streets as we do stray paths.
-  Telling a flyover from the street below would take a new field in the request.
 - **May one address keep the server busy?** The rate limit counts datagrams and not work. In a city
   of 90,000 blocks, 95 requests a second for a 60 km drive made over half of another caller's
   replies `busy`. A lower `--rate`, a longest drive or a share of the cores for each address would
@@ -37,6 +33,7 @@
 8. No datagram stops the server, and nobody can use it to flood someone else.
 9. If I avoid steps, I'm never sent to a curb that has mapped steps between it and my car, as
    README.md defines them.
+10. My driver is never placed on a stray street.
 
 ## Other rules
 - No time is added for boarding, and nobody is told to wait for a restriction to end.
@@ -57,7 +54,7 @@
   at any level.
 - Steps at exactly 45° to the line from a curb to the car count. A flight that runs through the
   curb's node leaves it both ways, even if the two share no id. A curb that's passed over for steps
-  still keeps its paths from being stray.
+  or restrictions still keeps its paths and streets from being stray.
 - Cars lose no time at junctions, and may take any turn, except that they turn back only where
   there's no other way on. The map has no turn restrictions.
 - On a two-way street, a car stops only at a curb on its own side. On a one-way street it may stop

@@ -39,7 +39,7 @@ reply has just the `id` and one of these as its `status`:
 | Status | Meaning |
 |-|-|
 | `no_footpath` | No usable footpath that leads to a curb is within 100 m of the pin without crossing a road, or steps that are to be avoided may be in the way. Move the pin. |
-| `no_street` | No street within 50 m of the driver may be driven within 60° of the heading. |
+| `no_street` | No street within 50 m of the driver may be driven within 60° of the heading, apart from stray ones. |
 | `no_spot` | There's no curb nearby that both can reach while stopping is permitted. |
 | `too_short` | The request wasn't padded. |
 | `bad_request` | A field is wrong, and `detail` says which. |
@@ -68,6 +68,16 @@ line to the start meets them.
 **The way from the pin to the first path is unmapped, and the pin is taken to be on the ground.** So
 that stretch may have a wall or steps that the map doesn't show, and steps at another level don't
 count, even for a passenger who is really on a bridge.
+
+## Where a drive begins
+
+A driver is placed on the nearest lane that's within 50 m of them and 60° of their heading, but
+never on a stray street. That's one which no chain of streets, whichever way they run, joins to the
+place where a car stops for any curb. It's still a road to people on foot, and the map still loads.
+A street that's joined is never passed over, even if it's one-way and leads only off the map, so the
+answer there may be `no_spot`.
+
+**The lane may be at any level,** so a joined flyover or tunnel can be mistaken for the street.
 
 ## From the curb to the car
 

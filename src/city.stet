@@ -5,7 +5,7 @@ import ./footpaths { Footpaths }
 import ./geometry { Point, Segment }
 import ./map_file { Curb, MapError, MapFile, Nodes, Side }
 import ./network { Network, Place }
-import ./position { Projection }
+import ./position { Heading, Projection }
 import ./streets { Streets }
 
 // How far a curb's node may be from the center of its street, in centimeters.
@@ -22,6 +22,7 @@ pub type City {
   pub readonly footpaths: Footpaths,
   pub readonly spots: List<Spot>,
   spots_by_node: Map<Size, List<Size>>,
+  is_joined_to_a_stop: List<Bool>,  // for each node, by any streets and whichever way they run
   pub readonly map: ProofOnly<MapFile>,
   pub readonly nodes: ProofOnly<Nodes>,
 }
@@ -142,6 +143,8 @@ pub fn City.new(map: MapFile) -> City fails MapError {
     spots_by_node.get_or_insert(node.number, []).push(number)
   }
 
+  stop_nodes = spots.map(spot => streets.lanes.edges[spot.stop.edge].link.from)
+  is_joined_to_a_stop = streets.lanes.joined_to(stop_nodes)
   City {
     projection: nodes.projection,
     clocks,
@@ -149,9 +152,15 @@ pub fn City.new(map: MapFile) -> City fails MapError {
     footpaths,
     spots,
     spots_by_node,
+    is_joined_to_a_stop,
     map: proof_only(map),
     nodes: proof_only(nodes),
   }
+}
+
+// A driver is never placed on a stray street, such as a car park's aisle that's joined to nothing.
+pub fn City.locate_driver(self, car: Point, heading: Heading) -> Place? {
+  @streets.locate(car, heading, lane => @is_joined_to_a_stop[lane.link.from])
 }
 
 // Returns the numbers of the spots whose passengers wait at this node.

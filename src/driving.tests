@@ -5,8 +5,9 @@ import ./sketch { one_way, point, streets_of, two_way }
 // Each end is a place and a heading. Returns the seconds and the streets, one for each lane.
 fn drive(map: [Street], from: (Int, Int, Heading), to: (Int, Int, Heading)) -> (Int, Text)? {
   streets = streets_of(map)
-  driver = streets.locate(point(from.0, from.1), from.2) else panic("the driver is on a street")
-  stop = streets.locate(point(to.0, to.1), to.2) else panic("the stop is on a street")
+  driver =
+    streets.locate(point(from.0, from.1), from.2, _ => true) else panic("the driver is on a street")
+  stop = streets.locate(point(to.0, to.1), to.2, _ => true) else panic("the stop is on a street")
   drives = Drives(streets, driver, [stop])
   ms = try drives.ms_to(streets, stop)
   route = drives.route_to(streets, stop)

@@ -143,10 +143,13 @@ pub fn start_of(map: MapFile, trip: Trip) -> OnArc? {
   start
 }
 
-// The cosine of the angle between the arc and a heading.
+// The cosine of the angle between the arc and a heading. The span is put in its lowest terms, so
+// that rounding can't break a tie between parallel arcs.
 fn Arc.alignment(self, heading: F64) -> F64 {
   (east, north) = (heading.to_radians().sin(), heading.to_radians().cos())
-  (F64(@span().x) * east + F64(@span().y) * north) / F64(dot(@span(), @span())).sqrt()
+  factor = @span().x.gcd(@span().y)
+  way = Xy { x: @span().x / factor, y: @span().y / factor }
+  (F64(way.x) * east + F64(way.y) * north) / F64(dot(way, way)).sqrt()
 }
 
 // Spreads out from the streets where cars stop to those that share a node with them, and so on.

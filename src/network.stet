@@ -55,6 +55,13 @@ pub fn Network.reached_from(self, starts: [Int]) -> List<Bool> {
   @connections.graph.reached(starts)
 }
 
+// For each node, whether a chain of edges joins it to one of these, whichever way they run.
+pub fn Network.joined_to(self, nodes: [Size]) -> List<Bool> {
+  components = @connections.graph.connected_components().labels
+  wanted = Set.of(nodes.map(node => components[node]))
+  components.map(component => wanted.has(component))
+}
+
 pub fn Network.edges_touching(self, line: Segment) -> List<Edge> {
   claim every edge in @edges {
     if edge.link.line.meets(line) { result.has(edge) }

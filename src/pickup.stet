@@ -158,7 +158,7 @@ pub fn locate(city: City, query: Query) -> Origins fails NoPickup {
   pin = city.projection.point(query.passenger) else fail :no_footpath
   start = city.footpaths.locate(city.streets, pin, query.avoid_steps) else fail :no_footpath
   car = city.projection.point(query.driver) else fail :no_street
-  driver = city.streets.locate(car, query.heading) else fail :no_street
+  driver = city.locate_driver(car, query.heading) else fail :no_street
   Origins { pin, start, driver }
 }
 

@@ -131,10 +131,17 @@ pub fn Streets.touching(self, line: Segment, level: Int?) -> read Street? {
   @roads[lane.way].street
 }
 
-// Finds the nearest lane that goes the driver's way. The heading is what tells the two sides of a
-// divided road apart. At a node it's a lane that arrives, so that the car may still take any turn.
-pub fn Streets.locate(self, driver: Point, heading: Heading) -> Place? {
+// Finds the nearest usable lane that goes the driver's way. The heading is what tells the two sides
+// of a divided road apart. At a node it's a lane that arrives, so that the car may still take any
+// turn.
+pub fn Streets.locate(
+  self,
+  driver: Point,
+  heading: Heading,
+  is_usable: fn(Edge) -> Bool,
+) -> Place? {
   @lanes.places_near(driver, max_driver_distance)
+    .filter(place => is_usable(@lanes.edges[place.edge]))
     .filter(place => @heading_error(place, heading) <= max_heading_error)
     .min_by(place => {
       line = @lanes.edges[place.edge].link.line

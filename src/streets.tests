@@ -1,7 +1,7 @@
 import ./sketch { one_way, point, streets_of, two_way }
 
 fn located(streets: Streets, x: Int, y: Int, heading: Heading) -> (Text, Point)? {
-  place = try streets.locate(point(x, y), heading)
+  place = try streets.locate(point(x, y), heading, _ => true)
   (streets.street_of(streets.lanes.edges[place.edge]).name, place.point)
 }
 
@@ -20,8 +20,8 @@ test "a driver isn't placed against a one-way street, across it or far from it" 
 
 test "a two-way street has a lane each way, timed by its speed" {
   streets = streets_of([two_way("Elm", "0,0 200,0")])
-  expect streets.locate(point(50, 0), 90.0) is some(place)
+  expect streets.locate(point(50, 0), 90.0, _ => true) is some(place)
     and streets.lanes.ms_after(place) == 15_000
-  expect streets.locate(point(50, 0), 270.0) is some(place)
+  expect streets.locate(point(50, 0), 270.0, _ => true) is some(place)
     and streets.lanes.ms_after(place) == 5_000
 }
