@@ -7,7 +7,7 @@ import ./map_file { Footpath, Street }
 import ./pickup { Query }
 import ./position { Position }
 import ./protocol { Approach, Request }
-import ./sketch { at, curb, map_of, noon, path, steps, two_way }
+import ./sketch { at, cafe_town, curb, map_of, meeting, noon, path, steps, two_way }
 
 // The only curb is the cafe, on Main Street's south sidewalk.
 fn town(paths: [Footpath], streets: [Street] = []) -> City {
@@ -68,6 +68,22 @@ test "a path that leads to a curb isn't passed over, even if that's by steps or 
 test "there's no footpath if the only one on the pin's side leads to no curb" {
   expect outcomes(town([path("the verge", "-5,30 5,30")]), at(0, 20))
     == ("no_footpath", "no_footpath")
+}
+
+fn street_in_the_park(level: Int) -> Street {
+  Street { ..two_way("Park Road", "-500,-18 500,-18"), level }
+}
+
+test "a street keeps a pin from a path, unless it's underground" {
+  expect meeting(cafe_town([], [street_in_the_park(each(-1, -2))]), at(0, -25))
+    == "the cafe: walk 17 m, drive 300 m"
+  expect meeting(cafe_town([], [street_in_the_park(each(0, 1))]), at(0, -25)) == "no_footpath"
+}
+
+test "nearer steps aren't across a street if it's underground" {
+  flight = steps("the flight", "0,-19 0,-40")
+  expect outcomes(town([flight], [street_in_the_park(-1)]), at(0, -15)) == ("no_footpath", "7 m")
+  expect outcomes(town([flight], [street_in_the_park(each(0, 1))]), at(0, -15)) == ("7 m", "7 m")
 }
 
 test "stray steps aren't started on, but they're still in the way" {
