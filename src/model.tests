@@ -121,7 +121,7 @@ fn places_with_a_curb_in_reach(map: MapFile) -> Set<Xy> {
 // Returns none if the answer is no_footpath.
 pub fn start_of(map: MapFile, trip: Trip) -> OnArc? {
   pin = trip.passenger
-  streets = driving_arcs(map.streets)
+  streets = driving_arcs(map.streets.filter(street => street.level >= 0))
   usable = arcs_of(
     map,
     way => way.level == 0 and not way.crossing and not (trip.avoid_steps and way.steps),

@@ -104,7 +104,7 @@ fn winding_streets(edit rng: random.Rng) -> List<Street> {
           nodes,
           one_way: rng.below(3) == 0,
           speed_kmh: 7 + rng.below(40),
-          level: if rng.below(12) == 0 { 1 } else { 0 },
+          level: [1, -1].get(rng.below(12)) else 0,
         }
 
         if rng.below(8) != 0 { streets.push(street) }

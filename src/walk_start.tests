@@ -103,8 +103,9 @@ fn random_nodes(edit rng: random.Rng, count: Size) -> Text {
     .join(" ")
 }
 
-// A tunnel, and a ramp and two flights that may pass over it, all at any angle.
-fn random_ways(edit rng: random.Rng) -> (List<Footpath>, Street) {
+// A street off the ground, and a ramp and two flights that may pass over or under it, all at any
+// angle.
+fn random_ways(edit rng: random.Rng, level: Int) -> (List<Footpath>, Street) {
   var paths: List<Footpath> = [path("the ramp", "40,-8 {random_nodes(edit rng, 1)}")]
   for _ in 0..2 {
     joint = if rng.below(2) == 0 { "0,-8 " } else { "" }
@@ -112,17 +113,18 @@ fn random_ways(edit rng: random.Rng) -> (List<Footpath>, Street) {
     paths.push(Footpath { ..steps("a flight", nodes), crossing: rng.below(4) == 0 })
   }
 
-  (paths, Street { ..two_way("the tunnel", random_nodes(edit rng, 2)), level: -1 })
+  (paths, Street { ..two_way("the bypass", random_nodes(edit rng, 2)), level })
 }
 
 fn random_pin(edit rng: random.Rng) -> Position { at(rng.below(81) - 40, 10 - rng.below(81)) }
 
-test "the way from the pin never passes over a street, or over steps that are to be avoided" {
+test "the way from the pin meets no street but a tunnel, and no steps that are to be avoided" {
+  level = each(-1, 1)
   var walks = 0
   for seed in 0..300 {
     var rng = random.new(seed)
-    (paths, tunnel) = random_ways(edit rng)
-    city = town(paths, [tunnel])
+    (paths, bypass) = random_ways(edit rng, level)
+    city = town(paths, [bypass])
     for _ in 0..40 {
       query = Query {
         passenger: random_pin(edit rng),
@@ -135,7 +137,10 @@ test "the way from the pin never passes over a street, or over steps that are to
 
       found = pickup.find(city, query) catch _ { continue }
       stretch = Segment { from: found.pin, to: found.walk.from }
-      expect not city.streets.lanes.edges.any(lane => lane.link.line.touches(stretch))
+      for lane in city.streets.lanes.edges {
+        if city.streets.street_of(lane).level >= 0 { expect not lane.link.line.touches(stretch) }
+      }
+
       if not query.avoid_steps or stretch.length() <= 2 { continue }
 
       // A walk may begin at the very end of a flight, and places are rounded to a centimeter.
@@ -155,6 +160,23 @@ test "the way from the pin never passes over a street, or over steps that are to
   expect walks > 2000
 }
 
+test "a tunnel that no car uses never changes a reply" {
+  var walks = 0
+  for seed in 0..150 {
+    var rng = random.new(seed)
+    (paths, tunnel) = random_ways(edit rng, -1 - seed % 3)
+    (solid, hollow) = (town(paths), town(paths, [tunnel]))
+    for _ in 0..20 {
+      (pin, avoid_steps) = (random_pin(edit rng), rng.below(2) == 0)
+      expected = reply(solid, pin, avoid_steps)
+      expect reply(hollow, pin, avoid_steps) == expected
+      if expected.contains(`"status":"ok"`) { walks += 1 }
+    }
+  }
+
+  expect walks > 1000
+}
+
 // Two paths that are joined to each other, on either side of Main Street. Their ids are their own,
 // so they're joined to nothing else, even where they lie on another path.
 fn random_strays(edit rng: random.Rng) -> List<Footpath> {
@@ -168,13 +190,14 @@ fn random_strays(edit rng: random.Rng) -> List<Footpath> {
 }
 
 test "paths without steps that lead to no curb never change a reply" {
+  level = each(-1, 2)  // A stray may be at level 1, where it mustn't touch a street.
   var walks = 0
   for seed in 0..150 {
     var rng = random.new(seed)
-    (paths, tunnel) = random_ways(edit rng)
-    tidy = town(paths, [tunnel])
+    (paths, bypass) = random_ways(edit rng, level)
+    tidy = town(paths, [bypass])
     strays = random_strays(edit rng)
-    untidy = town(if rng.below(2) == 0 { strays + paths } else { paths + strays }, [tunnel])
+    untidy = town(if rng.below(2) == 0 { strays + paths } else { paths + strays }, [bypass])
     for _ in 0..20 {
       (pin, avoid_steps) = (random_pin(edit rng), rng.below(2) == 0)
       expected = reply(tidy, pin, avoid_steps)
