@@ -2,7 +2,7 @@
 
 ## Open questions
 - **Do steps count if their nearest point is across a street, but the walk would skip over them?**
-  That can happen over a tunnel or round a dead end. The rule for nearer steps leaves them out, and
+  That can happen under a flyover or round a dead end. The rule for nearer steps leaves them out, and
   rule 4 below forbids the walk. We keep rule 4, so the answer is `no_footpath`.
 - **May the map's first node be on a stray path?** The globe is flattened around that node, whatever
   it's on. So listing a stray's node first, like any other change of the first node, shifts lengths
@@ -14,15 +14,14 @@
   of 90,000 blocks, 95 requests a second for a 60 km drive made over half of another caller's
   replies `busy`. A lower `--rate`, a longest drive or a share of the cores for each address would
   help, but each would also refuse some honest callers.
-- **Should a tunnel keep a pin from a path?** It does, like any street, so a pin in a park with a
-  tunnel between it and the only sidewalk gets `no_footpath`. We could ignore levels below 0.
 - **May a car turn back in the street?** It doesn't, so a curb just across a two-way street can mean
   a long way round, or `no_spot`. It does take any turn at a junction, even one that signs forbid,
   since the map can't say so.
 
 ## Rules that must always hold
 1. I'm never sent to a curb where stopping is forbidden when either of us gets there, or in between.
-2. My walk never crosses a road except at a mapped crossing, even on the way from my pin.
+2. My walk never crosses a road except at a mapped crossing, even on the way from my pin, which
+   may pass over a tunnel.
 3. If I ask to avoid steps, my walk has none.
 4. If I ask to avoid steps, I'm never given a walk that skips over mapped steps on the ground
    between my pin and its start.
@@ -44,14 +43,14 @@
 - A tie goes to the shorter walk, then to the shorter drive, and then to the map's first curb.
 - People walk at 4.5 km/h, and at half of that on steps. A path's wait is shared among its links.
 - The way from the pin to the walk's start is timed as a straight line, which touches no street at
-  any level.
+  level 0 or above.
 - So a pin between the halves of a divided road, or exactly on a center line, is usually refused.
   We don't guess its side.
 - A walk's start is rounded to a centimeter. A path is passed over if that would put the start on or
   over a street from it, which takes a path within a centimeter of the center line.
 - Whether steps are nearer than a walk's start is judged to the centimeter, and for each straight
-  part of a flight by itself. A crossing with steps counts as steps, and they can be across a street
-  at any level.
+  part of a flight by itself. A crossing with steps counts as steps, and a flyover can put steps
+  across a street.
 - Steps at exactly 45° to the line from a curb to the car count. A flight that runs through the
   curb's node leaves it both ways, even if the two share no id. A curb that's passed over for steps
   or restrictions still keeps its paths and streets from being stray.

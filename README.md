@@ -52,7 +52,8 @@ repeats a name, or that has a string for a `status`, as a reply does.
 ## Where a walk begins
 
 A walk begins at the nearest point of a path that's on the ground, within 100 m of the pin and not
-across a street from it. It doesn't begin on a crossing, or on steps that are to be avoided.
+across a street from it. It doesn't begin on a crossing, or on steps that are to be avoided. Here,
+"across a street" counts streets at level 0 and above, and not tunnels.
 
 It never begins on a stray path, from which no curb can be reached by mapped paths at all, whatever
 the distance, the hour or the steps. The nearest other path is used, and if there's none the answer
@@ -103,6 +104,8 @@ else the answer is `no_spot`. **Other steps near the curb go unnoticed.**
   06:00 is overnight, and 00:00 to 00:00 is all day.
 - A street, path or curb may have a `level`, which is 0 on the ground, 1 on a bridge or -1 in a
   tunnel. A name has at most 80 bytes.
+- **Put open cuttings and a tunnel's open ramps at level 0.** A street below that is taken to be
+  covered, so a passenger may be sent straight over it from their pin.
 
 A city of 90,000 blocks and 180,000 curbs (80 MB) loads in 3 s and takes 650 MB. On four cores, it
 answers about 1,000 requests a second for a driver 3 km away, and 50 for one 60 km away.
@@ -116,8 +119,8 @@ which would lose that one reply.
 **Proved,** of every `ok` reply that a search writes
 - The curb's restrictions permit stopping at both expected arrivals and all the time between, by the
   map's local clock, even if the clocks change.
-- The line from the pin to the walk's start meets no street. From there the walk keeps to mapped
-  paths, and only a crossing meets a street at its own level.
+- The line from the pin to the walk's start meets no street at level 0 or above. From there the walk
+  keeps to mapped paths, and only a crossing meets a street at its own level.
 - With `avoid_steps`, no path of the walk has steps. The line from the pin meets no mapped steps on
   the ground, except in its last 2 cm, where a ramp may begin at the top of a flight.
 - The drive follows each one-way street in the order of its nodes. If it stays on one straight part,

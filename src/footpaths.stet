@@ -31,7 +31,7 @@ pub spec fn is_on_path(edge: Edge, paths: [Footpath], nodes: Nodes) -> Bool {
 
 spec fn keeps_off_roads(edge: Edge, paths: [Footpath], streets: Streets) -> Bool {
   paths.get(edge.way) is some(path)
-    and (path.crossing or not streets.meets(edge.link.line, path.level))
+    and (path.crossing or not streets.meets(edge.link.line, :only(path.level)))
 }
 
 // A path's wait is shared among its links.
@@ -80,11 +80,11 @@ fn edges_of_path(nodes: Nodes, paths: [Footpath], way: Size, streets: Streets) -
       has_edge(edges, way, done) and has_edge(edges, way, done.reversed())
     }
 
-    if not path.crossing and streets.touching(link.line, path.level) is some(street) {
+    if not path.crossing and streets.touching(link.line, :only(path.level)) is some(street) {
       fail :unmarked_crossing(path.name, street.name)
     }
 
-    proof streets.meet_either_way(link.line, path.level)
+    proof streets.meet_either_way(link.line, :only(path.level))
     pace = if path.steps { 2 * ms_per_centimeter } else { ms_per_centimeter }
     ms = u32(link.line.length() * pace + (path.wait_seconds * 1000).ceil_div(links.size))
     edge = Edge { way, link, ms }
@@ -136,17 +136,18 @@ pub fn Footpaths.has_steps_to_car(self, line: Segment, level: Int) -> Bool {
   })
 }
 
+// A tunnel is in nobody's way.
 fn is_across_street(streets: Streets, pin: Point, point: Point) -> Bool {
-  streets.touching(Segment { from: pin, to: point }, level: none) is not none
+  streets.touching(Segment { from: pin, to: point }, :ground_and_above) is not none
 }
 
 // A place is rounded to a centimeter, which can put it over a street that its link just misses.
 fn is_cut_off(streets: Streets, point: Point, line: Segment) -> Bool {
-  streets.touching(Segment { from: point, to: line.from }, level: 0) is not none
-    or streets.touching(Segment { from: point, to: line.to }, level: 0) is not none
+  streets.touching(Segment { from: point, to: line.from }, :only(0)) is not none
+    or streets.touching(Segment { from: point, to: line.to }, :only(0)) is not none
 }
 
-// Whether the start is on the ground, and no street is between it and the pin or its link's ends.
+// Whether the start is on the ground, and no street is in its way to the pin or its link's ends.
 // Nor are steps between it and the pin, if they're to be avoided.
 pub spec fn Footpaths.is_safe_start(
   self,
@@ -159,15 +160,15 @@ pub spec fn Footpaths.is_safe_start(
     and @paths.get(edge.way) is some(path)
     and path.level == 0
     and start.point == edge.link.line.nearest_point(pin)
-    and not streets.meets(Segment { from: pin, to: start.point }, none)
-    and not streets.meets(Segment { from: start.point, to: edge.link.line.from }, 0)
-    and not streets.meets(Segment { from: start.point, to: edge.link.line.to }, 0)
+    and not streets.meets(Segment { from: pin, to: start.point }, :ground_and_above)
+    and not streets.meets(Segment { from: start.point, to: edge.link.line.from }, :only(0))
+    and not streets.meets(Segment { from: start.point, to: edge.link.line.to }, :only(0))
     and (not avoid_steps or @skips_no_steps(Segment { from: pin, to: start.point }))
 }
 
 // A pin can't say whether someone is above or below a flight, so any steps on the ground that are
 // nearer than the start may be in the way. Those across a street aren't, unless they run on and
-// meet the line from the pin to the start, as they can over a tunnel or round a dead end.
+// meet the line from the pin to the start, as they can under a flyover or round a dead end.
 fn Footpaths.has_steps_in_the_way(self, streets: Streets, pin: Point, start: Segment) -> Bool {
   @would_skip_steps(pin, start) or @all.places_near(pin, start.distance(pin)).any(place => {
     edge = @all.edges[place.edge]

@@ -43,7 +43,7 @@ test "a pin never jumps a road to a nearer footpath" {
     path("Park", "0,60 100,60"),
     crossing("Zebra", "52,-8 52,8"),
   ]
-  map = [Street { ..elm()[0], level: each(-1, 0) }]
+  map = [Street { ..elm()[0], level: each(0, 1) }]
   expect start(map, paths, point(50, 2)) == point(50, 60)
   expect start(map, paths, point(50, -2)) == point(50, -8)
   expect start(map, paths, point(50, 0)) is none

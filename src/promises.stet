@@ -36,15 +36,21 @@ pub spec fn is_permitted(city: City, candidate: Candidate) -> Bool {
   }
 }
 
-// The way from the pin meets no street. From there the walk keeps to mapped paths, and only a
-// crossing meets a street at its own level.
+// The way from the pin meets no street but a tunnel. From there the walk keeps to mapped paths, and
+// only a crossing meets a street at its own level.
 spec fn crosses_only_at_crossings(city: City, pin: Point, walk: Route) -> Bool {
   opaque
-  not meets_a_street(Segment { from: pin, to: walk.from }, none, city.map.streets, city.nodes)
+  not meets_a_street(
+    Segment { from: pin, to: walk.from },
+    :ground_and_above,
+    city.map.streets,
+    city.nodes,
+  )
     and every i, edge in walk.edges {
       is_on_path(edge, city.map.paths, city.nodes) and {
         path = city.map.paths[edge.way]
-        path.crossing or not meets_a_street(walk.line(i), path.level, city.map.streets, city.nodes)
+        path.crossing
+          or not meets_a_street(walk.line(i), :only(path.level), city.map.streets, city.nodes)
       }
     }
 }

@@ -43,24 +43,29 @@ spec fn are_lanes_of(lanes: [Edge], streets: [Street], nodes: Nodes) -> Bool {
     }
 }
 
-// Whether the line meets any of the map's streets that's at this level, or at any level if it's
-// none.
-pub spec fn meets_a_street(line: Segment, level: Int?, streets: [Street], nodes: Nodes) -> Bool {
+pub type Levels = only(Int) | ground_and_above
+
+spec fn Levels.has(self, level: Int) -> Bool {
+  self == :only(level) or (self is :ground_and_above and level >= 0)
+}
+
+// Whether the line meets any of the map's streets at these levels.
+pub spec fn meets_a_street(line: Segment, levels: Levels, streets: [Street], nodes: Nodes) -> Bool {
   opaque
   any street in streets {
-    (level is none or level == street.level) and any link: Link {
+    levels.has(street.level) and any link: Link {
       nodes.is_along(link, street.nodes, may_go_back: false) and link.line.meets(line)
     }
   }
 }
 
 // The same question, asked of the lanes.
-pub spec fn Streets.meets(self, line: Segment, level: Int?) -> Bool {
+pub spec fn Streets.meets(self, line: Segment, levels: Levels) -> Bool {
   opaque
   any lane in @lanes.edges {
     lane.link.line.meets(line)
       and @roads.get(lane.way) is some(road)
-      and (level is none or level == road.street.level)
+      and levels.has(road.street.level)
   }
 }
 
@@ -69,14 +74,14 @@ pub proof fn Streets.have_every_link(
   streets: [Street],
   nodes: Nodes,
   line: Segment,
-  level: Int?,
+  levels: Levels,
 ) {
   require @are_from(streets, nodes)
-  claim if meets_a_street(line, level, streets, nodes) { @meets(line, level) }
+  claim if meets_a_street(line, levels, streets, nodes) { @meets(line, levels) }
 }
 
-pub proof fn Streets.meet_either_way(self, line: Segment, level: Int?) {
-  claim @meets(line, level) == @meets(line.reversed(), level)
+pub proof fn Streets.meet_either_way(self, line: Segment, levels: Levels) {
+  claim @meets(line, levels) == @meets(line.reversed(), levels)
 
   prove every lane in @lanes.edges {
     lane.link.line.meets(line) == lane.link.line.meets(line.reversed())
@@ -122,12 +127,15 @@ pub fn Streets.new(nodes: Nodes, streets: [Street]) -> Streets fails MapError {
 
 pub fn Streets.street_of(self, lane: Edge) -> read Street { @roads[lane.way].street }
 
-// Returns a street that the line touches at this level, or at any level if it's none.
-pub fn Streets.touching(self, line: Segment, level: Int?) -> read Street? {
-  claim if @meets(line, level) { result is not none }
+// Returns a street that the line touches at these levels.
+pub fn Streets.touching(self, line: Segment, levels: Levels) -> read Street? {
+  claim if @meets(line, levels) { result is not none }
 
-  lane = try @lanes.edges_touching(line)
-    .first_where(lane => level is none or level == @street_of(lane).level)
+  lane = try @lanes.edges_touching(line).first_where(lane => match levels {
+    :only(level) => @street_of(lane).level == level
+    :ground_and_above => @street_of(lane).level >= 0
+  })
+
   @roads[lane.way].street
 }
 

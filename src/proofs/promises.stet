@@ -88,19 +88,20 @@ proof fn walk_is_safe(city: City, avoid_steps: Bool, pin: Point, start: Place, w
     city.map.streets,
     city.nodes,
     Segment { from: pin, to: walk.from },
-    none,
+    :ground_and_above,
   )
   prove every i, edge in walk.edges {
     is_on_path(edge, city.map.paths, city.nodes) and {
       path = city.map.paths[edge.way]
-      path.crossing or not meets_a_street(walk.line(i), path.level, city.map.streets, city.nodes)
+      path.crossing
+        or not meets_a_street(walk.line(i), :only(path.level), city.map.streets, city.nodes)
     }
   } by {
     prove is_on_path(edge, city.map.paths, city.nodes)
     prove i == 0 or walk.line(i) == edge.link.line
     prove walk.line(i).to == edge.link.line.to
     prove city.map.paths[edge.way].crossing
-        or not city.streets.meets(walk.line(i), city.map.paths[edge.way].level) by {
+        or not city.streets.meets(walk.line(i), :only(city.map.paths[edge.way].level)) by {
       cases i == 0
     }
 
@@ -108,7 +109,7 @@ proof fn walk_is_safe(city: City, avoid_steps: Bool, pin: Point, start: Place, w
       city.map.streets,
       city.nodes,
       walk.line(i),
-      city.map.paths[edge.way].level,
+      :only(city.map.paths[edge.way].level),
     )
   }
 }
