@@ -5,8 +5,10 @@ import exec
 import io
 import json
 import net
+import random
 import settings
 import tasks
+import unix
 
 const blocks = 300
 
@@ -39,11 +41,11 @@ fn server_port() -> net.Port { settings.port("PORT") else panic("PORT isn't set"
 
 // The rate is raised because a stall of 50 ms, on a busy machine, would bunch 95 requests a second
 // into more than the default allows, and those get no reply.
-fn with_server<E>(body: fn() fails E) {
+fn with_server<E>(cpus: List<Int>? = none, body: fn() fails E) {
   program = Env.get("PROGRAM") else panic("PROGRAM isn't set")
   address = "127.0.0.1:{server_port()}"
   command = exec.any_program(program, ["--listen", address, "--map", "grid.json", "--rate", "1000"])
-  :started(server) = exec.start(command, exec.Start { output: :pipe, error: :inherit })
+  :started(server) = exec.start(command, exec.Start { output: :pipe, error: :inherit, cpus })
     else panic("the server didn't start")
   if Exec.stream(server, :output)?.next() is none { panic("the server didn't start") }
   body()
@@ -53,15 +55,21 @@ fn with_server<E>(body: fn() fails E) {
 const far = (29_950, 30_000)
 const near = (1550, 1500)
 
-// One socket's requests, which all have the same driver, heading west.
-data Caller { is_neighbor: Bool = false, driver: (Int, Int), per_second: Int, seconds: Int }
+// One socket's requests, which all have the same driver, heading west. They're sent in batches.
+data Caller {
+  is_neighbor: Bool = false,
+  driver: (Int, Int),
+  per_second: Int,
+  seconds: Int,
+  batch: Int = 1,
+}
 
 fn send_requests(socket: net.Socket, caller: Caller) {
   request = "\{\"id\":1,\"avoid_steps\":false,\"passenger\":\{{lat_lon(50, 12)}},"
     + "\"driver\":\{{lat_lon(caller.driver.0, caller.driver.1)},\"heading\":270}}"
   began = Clock.monotonic()
   for n in 0..caller.per_second * caller.seconds {
-    _ = tasks.sleep(began + 1s * n / caller.per_second - Clock.monotonic())
+    _ = tasks.sleep(began + 1s * (n - n % caller.batch) / caller.per_second - Clock.monotonic())
     if Udp.send(socket, "127.0.0.1", server_port(), request.pad_end(400)) is not :sent {
       panic("a request wasn't sent")
     }
@@ -113,10 +121,36 @@ fn expect_short_drives_to_be_answered() {
   if ok[0] != 950 { panic("{950 - ok[0]} of 950 short drives were busy") }
 }
 
+// One address asks for far too much, from several ports, for drives of any length and in bursts.
+// The server has from one to four CPUs.
+fn expect_any_load_to_spare_a_neighbor(seed: Size) {
+  var rng = random.new(seed)
+  ports = List.filled_by(2 + rng.below(6), _ => Caller {
+    driver: (50 + 100 * (100 + rng.below(200)), 100 * (100 + rng.below(201))),
+    per_second: 40 + rng.below(20),
+    seconds: 2,
+    batch: 1 + rng.below(8),
+  })
+
+  neighbor = Caller { is_neighbor: true, driver: near, per_second: 10, seconds: 2 }
+  with_server(copy Process.cpus().first_items(1 + seed % 4), () => {
+    ok = run([neighbor] + ports)
+    if ok[0] != 20 {
+      panic("with seed {seed}, {20 - ok[0]} of the neighbor's 20 replies were busy")
+    }
+
+    if ok[1..].sum() == 0 {
+      panic("with seed {seed}, none of the long drives was answered")
+    }
+  })
+}
+
 fn main() {
   io.save("grid.json", grid_json())
   with_server(() => {
     expect_long_drives_to_spare_a_neighbor()
     expect_short_drives_to_be_answered()
   })
+
+  for seed in 0..4 { expect_any_load_to_spare_a_neighbor(seed) }
 }
