@@ -10,10 +10,6 @@
 - **Should a footbridge's flight count as steps on the ground?** A flight at level 1 doesn't, so a
   pin at its top is told to start on the sidewalk below, even with `avoid_steps`. Counting it would
   refuse some pins that are beside or under it. Until then, draw such flights at level 0.
-- **May one address keep the server busy?** The rate limit counts datagrams and not work. In a city
-  of 90,000 blocks, 95 requests a second for a 60 km drive made over half of another caller's
-  replies `busy`. A lower `--rate`, a longest drive or a share of the cores for each address would
-  help, but each would also refuse some honest callers.
 - **May a car turn back in the street?** It doesn't, so a curb just across a two-way street can mean
   a long way round, or `no_spot`. It does take any turn at a junction, even one that signs forbid,
   since the map can't say so.
@@ -33,6 +29,7 @@
 9. If I avoid steps, I'm never sent to a curb that has mapped steps between it and my car, as
    README.md defines them.
 10. My driver is never placed on a stray street.
+11. One address, within its rate, can't turn my short request's answer into `busy`.
 
 ## Other rules
 - No time is added for boarding, and nobody is told to wait for a restriction to end.
@@ -73,4 +70,5 @@
 - A description has at most 12 instructions for the passenger and 6 for the driver, or fewer if the
   reply wouldn't fit. "..." marks a gap. A walk's start, crossings and steps are the last to be left
   out, and so are a drive's start and its last two turns.
-- The rate limit counts a whole IPv6 /64 as one address.
+- The server holds 8,192 requests at once, and reads no more until one ends. An address that already
+  has half of those is told `busy` at once, which takes a `--rate` far above the default.

@@ -43,11 +43,22 @@ reply has just the `id` and one of these as its `status`:
 | `no_spot` | There's no curb nearby that both can reach while stopping is permitted. |
 | `too_short` | The request wasn't padded. |
 | `bad_request` | A field is wrong, and `detail` says which. |
-| `busy` | The search wasn't done within a second. Ask again later. |
+| `busy` | The search wasn't done within a second, or your address has too many waiting. Ask again later. |
 
 Datagrams get lost, so ask again if there's no reply in two seconds. There's none to a datagram
 that's too long, over the rate, or not a JSON object with an integer `id`. Nor is there to one that
 repeats a name, or that has a string for a `status`, as a reply does.
+
+## How the server is shared
+
+One address may have as many searches running as the server has cores, so it can use all of an idle
+server. The rest of its requests wait behind its own, and are `busy` if their second runs out.
+Another address's search begins without joining that line, and the cores take turns among all that
+have begun. So an address that asks for too much gets the `busy` replies itself, and others are
+still answered. There's no longest drive.
+
+An address is what the rate limit counts as one: all the ports of an IPv4 address or an IPv6 /64.
+**Many addresses together can still overload the server,** and so can one sender who forges them.
 
 ## Where a walk begins
 

@@ -10,12 +10,17 @@ import net
 import serving
 import tasks
 import server/rate
+import server/slots
 import ./city { City }
 import ./map_file { MapFile }
 import ./protocol
 
 // A search that hasn't ended by then is given up, so that no answer is for a time that has passed.
 const search_time_limit = 1s
+
+// No datagram is read while this many are in hand, so one address may have only half of them.
+const max_requests = 8192
+const address_requests = slots.Limit { name: "requests", max_per_key: max_requests / 2 }
 
 // Nothing is sent but the replies that handle_datagram's claims cover.
 claim never uses Udp.reply except [handle_datagram]
@@ -41,19 +46,28 @@ fn next_datagram(socket: net.Socket) -> tasks.Next<Datagram> {
 }
 
 // One IPv6 customer has a whole /64, so that counts as one address.
-fn rate_key(sender: net.Peer) -> Text {
+fn address_of(sender: net.Peer) -> Text {
   match (sender.endpoint() else panic("a UDP sender has an address")).address.unmapped() {
     :v4(address) => "v4 {address}"
     :v6(prefix, _) => "v6 {prefix}"
   }
 }
 
+// The cores take turns among the searches that have begun. So an address may begin one for each
+// core, which lets it use an idle server, and the rest wait behind its own. Returns none if its
+// time runs out first, or it has too many waiting.
+fn in_turn<R>(address: Str, search: fn() -> R?) -> R? {
+  try try slots.try_run(address_requests, address, () => {
+    slots.run_when_free(address, () => cores.count(), search_time_limit, search)
+  })
+}
+
 // Searches on another core, so that this one can go on receiving. The prover can't follow a result
 // back from there, so it's only tested that this returns the search's reply.
-fn answer(city: City, request: protocol.Request, max_walk: Duration) -> Text {
+fn answer(city: City, request: protocol.Request, max_walk: Duration, address: Str) -> Text {
   now = Clock.now()
   tasks.limit_waits(search_time_limit, () => {
-    cores.compute(() => protocol.answer(city, request, max_walk, now))
+    in_turn(address, () => cores.compute(() => protocol.answer(city, request, max_walk, now)))
   }) else protocol.refusal_reply(request.id, :busy)
 }
 
@@ -75,17 +89,18 @@ fn handle_datagram(socket: net.Socket, city: City, options: Options, datagram: D
   claim before Udp.reply(_, _, bytes) {
     protocol.is_refusal(bytes, :too_short)
       or protocol.is_refusal(bytes, :bad_request)
-      or any answer(_, _, _) returned text { text.bytes == bytes }
+      or any answer(_, _, _, _) returned text { text.bytes == bytes }
   }
 
   claim Udp.reply.calls.size <= 1
 
   // Past the limit there's no reply at all, since the address may be a victim's.
   limit = rate.Rate { name: "requests", n: options.rate }
-  if not rate.spend(limit, rate_key(datagram.sender), 1) { return }
+  address = address_of(datagram.sender)
+  if not rate.spend(limit, address, 1) { return }
 
   reply = match protocol.read(datagram.bytes) {
-    :request(request) => answer(city, request, options.max_walk)
+    :request(request) => answer(city, request, options.max_walk, address)
     :refused(reply) => reply
     :ignored => return
   }
@@ -100,6 +115,7 @@ fn handle_datagram(socket: net.Socket, city: City, options: Options, datagram: D
 // canceled, and false if the socket failed.
 fn serve(socket: net.Socket, city: City, options: Options) -> Bool {
   tasks.workers<Datagram>(
+    max_tasks: max_requests,
     limits: tasks.request_limits,
     () => next_datagram(socket),
     datagram => handle_datagram(socket, city, options, datagram),

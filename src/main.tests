@@ -1,5 +1,6 @@
 // These tests run the real main on a simulated network and clock.
 import json
+import sim
 import time
 import server/scenarios { checkpoint, move_clock, send_sigterm, udp_connect_to, wait, write_bytes }
 
@@ -112,8 +113,37 @@ test "an address that sends too fast gets no reply until it slows down, whatever
 test "a search that has no time left is answered with busy" {
   city = City(json.decode<MapFile>(town))
   asked = json.decode<protocol.Request>(request())
-  expect tasks.limit_waits(0s, () => answer(city, asked, 10m)) == `{"id":7,"status":"busy"}`
-  expect spot_of(answer(city, asked, 10m)) == "the bakery"
+  expect tasks.limit_waits(0s, () => answer(city, asked, 10m, "app")) == `{"id":7,"status":"busy"}`
+  expect spot_of(answer(city, asked, 10m, "app")) == "the bakery"
+}
+
+// Returns how long it waited to begin a search that takes 300 ms.
+fn wait_for_turn(address: Str) -> Duration? {
+  asked_at = Clock.monotonic()
+  in_turn(address, () => {
+    waited = Clock.monotonic() - asked_at
+    _ = tasks.sleep(300ms)
+    waited
+  })
+}
+
+test "an address can use every core, but it waits only for its own searches" {
+  sim.set_max_delay(0ms)
+  addresses = List.filled(cores.count() + 1, "greedy") + ["modest"]
+  waits = tasks.map(addresses, address => wait_for_turn(address))
+  expect waits == List<Duration?>.filled(cores.count(), 0s) + [300ms, 0s]
+}
+
+test "a flood from one address leaves the server room to read other datagrams" {
+  sim.set_max_delay(0ms)
+  began = Clock.monotonic()
+  were_held = tasks.map_index(max_requests, _ => {
+    _ = wait_for_turn("greedy")
+    Clock.monotonic() - began >= 300ms
+  })
+
+  expect were_held.count(was_held => was_held) == max_requests / 2
+  expect wait_for_turn("greedy") == 0s
 }
 
 test "a shutdown is prompt" {
