@@ -134,17 +134,17 @@ which would lose that one reply.
   keeps to mapped paths, and only a crossing meets a street at its own level.
 - With `avoid_steps`, no path of the walk has steps. The line from the pin meets no mapped steps on
   the ground, except in its last 2 cm, where a ramp may begin at the top of a flight.
+- With `avoid_steps`, no mapped steps at the curb's level meet the line from its node to the car,
+  except at the node itself.
 - The drive follows each one-way street in the order of its nodes. If it stays on one straight part,
   it doesn't back up it, as measured to the centimeter.
 - The walk ends at the curb's node, and the drive at the stop that was worked out for that curb.
   Each takes the time that's reported, rounded up to a second, and no other route there is quicker,
   given that a car turns back only where there's no other way on.
 - No other curb on the map gives a sooner meeting, if it's within the longest walk and is permitted
-  when their quickest routes would get them there.
+  when their quickest routes would get them there. With `avoid_steps` that leaves out curbs with
+  steps in the way, but never one whose line to the car meets no steps at its level.
 - The reply's `id`, `spot`, `meet_at` and both `seconds` are those of that pickup.
-
-These rules end at the curb's node. Nothing is known of the way from there to the car, which the map
-has to keep free of steps.
 
 **Also proved**
 - Once the passenger and the driver are placed, the search's reply is `ok` if there's any such curb,
@@ -160,14 +160,16 @@ proof that routes have no gaps relies on that. A reply's size is checked too, be
   not to be the nearest, and `no_footpath` and `no_street` aren't proved to be deserved. Nor is the
   car proved to stop on the curb's own street and side. "Soonest" takes all three places as given.
   Random corners check the side, and redrawn towns check that a tie at a node doesn't go by the
-  map's order.
+  map's order. That a driver is never on a stray street is among these.
+- Which steps at a curb's node are within 45° of the line to the car. The proofs take that as given.
 - Turning latitudes and longitudes into points and back, reading the map's JSON, and that a good map
   or request is accepted.
 - That the search's reply comes back unchanged from the core that made it, and is sent.
-- A path without steps that leads to no curb doesn't change a reply.
+- A path without steps that leads to no curb doesn't change a reply, and nor does an unused tunnel.
 - Ties, `meters` and the descriptions, which are checked against random routes for their compass
   directions, turns, steps and crossings.
 - The rate limit, junk datagrams, and `busy`, which is forced by pausing and by flooding the server.
+- How the server is shared: a second address is answered while one overloads the built program.
 
 All three places, the choice and both routes agree with a slow model on 3,900 trips in random towns.
 Of those, 1,500 are among slanting streets and bends, with curbs at corners.

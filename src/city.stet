@@ -1,7 +1,7 @@
 // A map that has been checked and made ready to search. Its curbs join the footpaths to the lanes.
 import tzdata
 import zone { Zone }
-import ./footpaths { Footpaths }
+import ./footpaths { Footpaths, is_barred_by_steps }
 import ./geometry { Point, Segment }
 import ./map_file { Curb, MapError, MapFile, Nodes, Side }
 import ./network { Network, Place }
@@ -14,6 +14,17 @@ const max_curb_distance = 3_000
 // The passenger walks to the node, and the car stops at the place on a lane, with the curb on this
 // side of it.
 pub data Spot { curb: Curb, node: Size, stop: Place, side: Side, has_steps_to_car: Bool }
+
+// Whether the map has steps in the way of the straight line from the curb's node to the car.
+pub spec fn Spot.is_cut_off_by_steps(self, map: MapFile, nodes: Nodes) -> Bool {
+  nodes.by_id.get(@curb.node) is some(node)
+    and is_barred_by_steps(
+      Segment { from: node.point, to: @stop.point },
+      @curb.level,
+      map.paths,
+      nodes,
+    )
+}
 
 pub type City {
   pub readonly projection: Projection,
@@ -34,6 +45,9 @@ pub type City {
   claim tzdata.load(@map.time_zone) is some(clocks) and identical(clocks, @clocks)
   claim @spots.size == @map.curbs.size and every number, spot in @spots {
     spot.curb == @map.curbs[number] and @nodes.by_id.get(spot.curb.node)?.number == spot.node
+  }
+  claim every spot in @spots {
+    spot.has_steps_to_car == spot.is_cut_off_by_steps(@map, @nodes)
   }
   claim every node, numbers in @spots_by_node {
     every number in numbers { @spots.get(number) is some(spot) and spot.node == node }

@@ -128,8 +128,29 @@ pub fn Footpaths.network(self, avoid_steps: Bool) -> read Network {
   if avoid_steps { @step_free } else { @all }
 }
 
+// Whether any of the map's steps at this level meet the line, other than to lead away from its
+// start.
+pub spec fn is_barred_by_steps(line: Segment, level: Int, paths: [Footpath], nodes: Nodes) -> Bool {
+  opaque
+  any path in paths {
+    path.steps and path.level == level and any link: Link {
+      nodes.is_along(link, path.nodes, may_go_back: true)
+        and link.line.meets(line)
+        and not link.line.leads_away_from(line)
+    }
+  }
+}
+
 // Whether steps at this level are in the way of a line from a curb's node to the car.
 pub fn Footpaths.has_steps_to_car(self, line: Segment, level: Int) -> Bool {
+  claim every nodes: Nodes {
+    every streets: Streets {
+      if @are_from(@paths, nodes, streets) {
+        result == is_barred_by_steps(line, level, @paths, nodes)
+      }
+    }
+  }
+
   @all.edges_touching(line).any(edge => {
     path = @paths[edge.way]
     path.steps and path.level == level and not edge.link.line.leads_away_from(line)

@@ -136,6 +136,15 @@ fn Segment.heads_toward(self, point: Point) -> Bool {
 
 // Whether it touches the line's start, and goes no way from there that's within 45° of the line.
 pub fn Segment.leads_away_from(self, line: Segment) -> Bool {
+  // So it meets the line nowhere else.
+  claim every at: Meeting {
+    if result and line.meets_at(self, at) { at.i == 0 or line.from == line.to }
+  } by {
+    if result and line.meets_at(self, at) and at.i > 0 and line.from != line.to {
+      second_meeting_is_head_on(self, line, at)
+    }
+  }
+
   @touches(Segment { from: line.from, to: line.from })
     and not line.heads_toward(@from)
     and not line.heads_toward(@to)

@@ -1,7 +1,7 @@
 // Directed edges that can be found by place and followed from node to node. Streets and footpaths
 // are each a network.
 import graph
-import ./geometry { Centimeters, Point, Segment, crossings_are_noticed }
+import ./geometry { Centimeters, Point, Segment, crossings_are_noticed, touching_lines_meet }
 import ./grid { Grid }
 import ./map_file { Link }
 import ./search { Step }
@@ -63,6 +63,10 @@ pub fn Network.joined_to(self, nodes: [Size]) -> List<Bool> {
 }
 
 pub fn Network.edges_touching(self, line: Segment) -> List<Edge> {
+  claim every edge in result { @edges.has(edge) and edge.link.line.meets(line) } by {
+    touching_lines_meet(edge.link.line, line)
+  }
+
   claim every edge in @edges {
     if edge.link.line.meets(line) { result.has(edge) }
   } by {

@@ -5,7 +5,8 @@ import ./geometry { Point }
 import ./network { Place, Route }
 import ./position { Heading, Position }
 import ./promises {
-  are_quickest_times, has_no_option, is_option, is_permitted, keeps_promises, promises_are_kept,
+  are_quickest_times, can_board, has_no_option, is_option, is_permitted, keeps_promises,
+  promises_are_kept,
 }
 import ./restrictions { permits_stopping }
 import ./walking { Reached, Walks }
@@ -86,20 +87,23 @@ pub fn arrivals(spot: Size, now: Moment, walk_ms: Int, drive_ms: Int) -> Candida
 // A spot that the passenger can walk to and get into the car from, and how long that takes.
 data Nearby { spot: Size, walk_ms: Int }
 
-spec fn are_nearby(city: City, reached: [Reached], nearby: [Nearby]) -> Bool {
+spec fn are_nearby(city: City, reached: [Reached], avoid_steps: Bool, nearby: [Nearby]) -> Bool {
   (every near in nearby {
     city.spots.get(near.spot) is some(spot)
+      and can_board(city, avoid_steps, near.spot)
       and reached.has(Reached { node: spot.node, ms: near.walk_ms })
   })
     and every number, spot in city.spots {
       every each in reached {
-        if each.node == spot.node { nearby.has(Nearby { spot: number, walk_ms: each.ms }) }
+        if each.node == spot.node and can_board(city, avoid_steps, number) {
+          nearby.has(Nearby { spot: number, walk_ms: each.ms })
+        }
       }
     }
 }
 
 fn nearby_spots(city: City, reached: [Reached], avoid_steps: Bool) -> List<Nearby> {
-  claim are_nearby(city, reached, result)
+  claim are_nearby(city, reached, avoid_steps, result)
 
   reached
     .flat_map(each => city.spots_at(each.node).map(spot => Nearby { spot, walk_ms: each.ms }))
@@ -119,7 +123,7 @@ fn candidates(
     and walks.start == origins.start
     and drives.driver == origins.driver
   proved require walks.are_quickest(city.footpaths.network(query.avoid_steps), query.max_walk)
-  proved require are_nearby(city, walks.reached, nearby)
+  proved require are_nearby(city, walks.reached, query.avoid_steps, nearby)
   proved require every near in nearby {
     drives.have_settled(city.streets.lanes, city.spots[near.spot].stop)
   }

@@ -20,6 +20,7 @@ pub spec fn keeps_promises(city: City, query: Query, origins: Origins, found: Pi
     and is_permitted(city, found.choice)
     and crosses_only_at_crossings(city, found.pin, found.walk)
     and (not query.avoid_steps or avoids_steps(city, found.pin, found.walk))
+    and can_board(city, query.avoid_steps, found.choice.spot)
     and keeps_to_one_way_streets(city, found.drive)
     and routes_lead_to_the_curb(city, origins, found)
     and routes_take_the_times(city, query, origins, found)
@@ -73,6 +74,12 @@ spec fn avoids_steps(city: City, pin: Point, walk: Route) -> Bool {
     }
 }
 
+// Someone who avoids steps has none between the curb's node and the car.
+pub spec fn can_board(city: City, avoid_steps: Bool, number: Size) -> Bool {
+  city.spots.get(number) is some(spot)
+    and not (avoid_steps and spot.is_cut_off_by_steps(city.map, city.nodes))
+}
+
 // Each lane goes a way that its street allows. Nor does a drive that stays on one lane back up it.
 spec fn keeps_to_one_way_streets(city: City, drive: Route) -> Bool {
   opaque
@@ -123,8 +130,8 @@ spec fn routes_take_the_times(city: City, query: Query, origins: Origins, found:
   }
 }
 
-// Whether these are the times of the quickest walk and drive to a curb, and the walk isn't too
-// long.
+// Whether these are the times of the quickest walk and drive to a curb where the passenger can
+// board, and the walk isn't too long.
 pub spec fn are_quickest_times(
   city: City,
   query: Query,
@@ -135,6 +142,7 @@ pub spec fn are_quickest_times(
 ) -> Bool {
   walks = walking_graph(city.footpaths.network(query.avoid_steps), origins.pin, origins.start)
   city.spots.get(number) is some(spot)
+    and can_board(city, query.avoid_steps, number)
     and is_quickest(walks, spot.node, walk_ms)
     and walk_ms <= query.max_walk.ms()
     and is_quickest_drive(city.streets.lanes, origins.driver, spot.stop, drive_ms)

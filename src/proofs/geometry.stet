@@ -12,6 +12,82 @@ pub proof fn crossings_are_noticed(a: Segment, b: Segment) {
   }
 }
 
+// Nor is a crossing ever seen where there's none.
+pub proof fn touching_lines_meet(a: Segment, b: Segment) {
+  claim if a.touches(b) { a.meets(b) }
+
+  if not a.touches(b) { return }
+  spec (s, t) = (a.side_of(b.from), b.side_of(a.from))
+  spec n = t - b.side_of(a.to)
+  prove n == a.side_of(b.to) - s
+  if n != 0 {
+    // They cross at an angle, where each one's distance from the other's line falls to 0.
+    prove a.from.x * (n - t) + a.to.x * t == b.from.x * (n + s) - b.to.x * s
+    prove a.from.y * (n - t) + a.to.y * t == b.from.y * (n + s) - b.to.y * s
+    prove a.meets_at(b, Meeting { n: n.abs(), i: t.abs(), j: s.abs() })
+  } else {
+    // They're on one line, so an end of one is on the other.
+    end_in_line_meets(a, b, 0)
+    end_in_line_meets(a, b, 1)
+    end_in_line_meets(b, a, 0)
+    end_in_line_meets(b, a, 1)
+    meeting_is_mutual(a, b)
+    prove if a.from == b.from { a.meets_at(b, Meeting { n: 1, i: 0, j: 0 }) }
+  }
+}
+
+spec fn spans(from: Int, to: Int, value: Int) -> Bool {
+  from != to and min(from, to) <= value <= max(from, to)
+}
+
+// `which` is 0 for the start of b, and 1 for its end.
+proof fn end_in_line_meets(a: Segment, b: Segment, which: Int) {
+  spec end = if which == 0 { b.from } else { b.to }
+
+  require 0 <= which <= 1, a.side_of(end) == 0
+
+  claim if spans(a.from.x, a.to.x, end.x) or spans(a.from.y, a.to.y, end.y) { a.meets(b) }
+
+  if spans(a.from.x, a.to.x, end.x) {
+    spec n = (a.to.x - a.from.x).abs()
+    prove a.meets_at(b, Meeting { n, i: (end.x - a.from.x).abs(), j: n * which })
+  } else if spans(a.from.y, a.to.y, end.y) {
+    spec n = (a.to.y - a.from.y).abs()
+    prove a.meets_at(b, Meeting { n, i: (end.y - a.from.y).abs(), j: n * which })
+  }
+}
+
+proof fn meeting_is_mutual(a: Segment, b: Segment) {
+  claim a.meets(b) == b.meets(a)
+
+  prove every at: Meeting {
+    a.meets_at(b, at) == b.meets_at(a, Meeting { n: at.n, i: at.j, j: at.i })
+  }
+
+  prove every at: Meeting {
+    b.meets_at(a, at) == a.meets_at(b, Meeting { n: at.n, i: at.j, j: at.i })
+  }
+}
+
+// If a flight touches a line's start and meets it again, one of its ends is straight down the line.
+proof fn second_meeting_is_head_on(flight: Segment, line: Segment, at: Meeting) {
+  require flight.side_of(line.from) == 0, line.meets_at(flight, at)
+  require at.i > 0, line.from != line.to
+  claim line.heads_toward(flight.from) or line.heads_toward(flight.to)
+
+  Meeting { n, i, j } = at
+  spec (ax, ay) = (flight.from.x - line.from.x, flight.from.y - line.from.y)
+  spec (bx, by_) = (flight.to.x - line.from.x, flight.to.y - line.from.y)
+  spec (dx, dy) = (line.to.x - line.from.x, line.to.y - line.from.y)
+  prove ax * by_ == ay * bx
+  prove dx * i == ax * (n - j) + bx * j and dy * i == ay * (n - j) + by_ * j
+  prove (dx * ay - dy * ax) * i == 0 and (dx * by_ - dy * bx) * i == 0
+  prove line.side_of(flight.from) == 0 and line.side_of(flight.to) == 0
+  prove line.along(flight.from) * (n - j) + line.along(flight.to) * j == squared(dx, dy) * i
+  prove squared(dx, dy) * i > 0
+  mean_is_between(line.along(flight.from), line.along(flight.to), n, j)
+}
+
 pub proof fn Segment.is_as_long_reversed(self) { claim @reversed().length() == @length() }
 
 pub proof fn direction_is_ignored(a: Segment, b: Segment) {
