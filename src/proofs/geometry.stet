@@ -19,10 +19,11 @@ pub proof fn touching_lines_meet(a: Segment, b: Segment) {
   if not a.touches(b) { return }
   spec (s, t) = (a.side_of(b.from), b.side_of(a.from))
   spec n = t - b.side_of(a.to)
-  prove n == a.side_of(b.to) - s
   if n != 0 {
     // They cross at an angle, where each one's distance from the other's line falls to 0.
     prove a.from.x * (n - t) + a.to.x * t == b.from.x * (n + s) - b.to.x * s
+
+    // The same goes for y.
     prove a.from.y * (n - t) + a.to.y * t == b.from.y * (n + s) - b.to.y * s
     prove a.meets_at(b, Meeting { n: n.abs(), i: t.abs(), j: s.abs() })
   } else {
@@ -30,7 +31,6 @@ pub proof fn touching_lines_meet(a: Segment, b: Segment) {
     end_in_line_meets(a, b, 0)
     end_in_line_meets(a, b, 1)
     end_in_line_meets(b, a, 0)
-    end_in_line_meets(b, a, 1)
     meeting_is_mutual(a, b)
     prove if a.from == b.from { a.meets_at(b, Meeting { n: 1, i: 0, j: 0 }) }
   }
@@ -63,10 +63,6 @@ proof fn meeting_is_mutual(a: Segment, b: Segment) {
   prove every at: Meeting {
     a.meets_at(b, at) == b.meets_at(a, Meeting { n: at.n, i: at.j, j: at.i })
   }
-
-  prove every at: Meeting {
-    b.meets_at(a, at) == a.meets_at(b, Meeting { n: at.n, i: at.j, j: at.i })
-  }
 }
 
 // If a flight touches a line's start and meets it again, one of its ends is straight down the line.
@@ -75,17 +71,11 @@ proof fn second_meeting_is_head_on(flight: Segment, line: Segment, at: Meeting) 
   require at.i > 0, line.from != line.to
   claim line.heads_toward(flight.from) or line.heads_toward(flight.to)
 
-  Meeting { n, i, j } = at
-  spec (ax, ay) = (flight.from.x - line.from.x, flight.from.y - line.from.y)
-  spec (bx, by_) = (flight.to.x - line.from.x, flight.to.y - line.from.y)
-  spec (dx, dy) = (line.to.x - line.from.x, line.to.y - line.from.y)
-  prove ax * by_ == ay * bx
-  prove dx * i == ax * (n - j) + bx * j and dy * i == ay * (n - j) + by_ * j
-  prove (dx * ay - dy * ax) * i == 0 and (dx * by_ - dy * bx) * i == 0
-  prove line.side_of(flight.from) == 0 and line.side_of(flight.to) == 0
-  prove line.along(flight.from) * (n - j) + line.along(flight.to) * j == squared(dx, dy) * i
-  prove squared(dx, dy) * i > 0
-  mean_is_between(line.along(flight.from), line.along(flight.to), n, j)
+  // Both ends are in line with it, and the meeting is a mean of them that's past its start.
+  prove line.side_of(flight.from) * at.i == 0 and line.side_of(flight.to) * at.i == 0
+  prove line.squared_length() * at.i > 0
+
+  mean_is_between(line.along(flight.from), line.along(flight.to), at.n, at.j)
 }
 
 pub proof fn Segment.is_as_long_reversed(self) { claim @reversed().length() == @length() }
