@@ -1,18 +1,7 @@
 # Notes
 
 ## Open questions
-- **Do steps count if their nearest point is across a street, but the walk would skip over them?**
-  That can happen under a flyover or round a dead end. The rule for nearer steps leaves them out, and
-  rule 4 below forbids the walk. We keep rule 4, so the answer is `no_footpath`.
-- **May the map's first node be on a stray path?** The globe is flattened around that node, whatever
-  it's on. So listing a stray's node first, like any other change of the first node, shifts lengths
-  slightly and could tip a close choice. We don't count that against rule 5.
-- **Should a footbridge's flight count as steps on the ground?** A flight at level 1 doesn't, so a
-  pin at its top is told to start on the sidewalk below, even with `avoid_steps`. Counting it would
-  refuse some pins that are beside or under it. Until then, draw such flights at level 0.
-- **May a car turn back in the street?** It doesn't, so a curb just across a two-way street can mean
-  a long way round, or `no_spot`. It does take any turn at a junction, even one that signs forbid,
-  since the map can't say so.
+There are none.
 
 ## Rules that must always hold
 1. I'm never sent to a curb where stopping is forbidden when either of us gets there, or in between.
@@ -21,7 +10,8 @@
 3. If I ask to avoid steps, my walk has none.
 4. If I ask to avoid steps, I'm never given a walk that skips over mapped steps on the ground
    between my pin and its start.
-5. A path without steps that leads to no curb never changes my answer.
+5. A path without steps that leads to no curb never changes my answer, so long as the map's first
+   node stays the same.
 6. My driver is never sent against a one-way street.
 7. No other permitted curb nearby would let us meet sooner, and if there's one, I'm given one. That
    leaves out the curbs that rule 9 keeps me from.
@@ -45,14 +35,15 @@
   We don't guess its side.
 - A walk's start is rounded to a centimeter. A path is passed over if that would put the start on or
   over a street from it, which takes a path within a centimeter of the center line.
+- The globe is flattened around the map's first node, which may be on a stray path. Changing that
+  node shifts lengths slightly, and could tip a close choice.
 - Whether steps are nearer than a walk's start is judged to the centimeter, and for each straight
   part of a flight by itself. A crossing with steps counts as steps, and a flyover can put steps
   across a street.
 - Steps at exactly 45° to the line from a curb to the car count. A flight that runs through the
   curb's node leaves it both ways, even if the two share no id. A curb that's passed over for steps
   or restrictions still keeps its paths and streets from being stray.
-- Cars lose no time at junctions, and may take any turn, except that they turn back only where
-  there's no other way on. The map has no turn restrictions.
+- Cars lose no time at junctions.
 - On a two-way street, a car stops only at a curb on its own side. On a one-way street it may stop
   on either side. A curb that's outside a corner is on the outer side of both streets. One that's
   dead in line with the end of a two-way street is served by the lane that leaves that end.

@@ -75,11 +75,12 @@ With `avoid_steps`, the answer is `no_footpath` if steps on the ground are neare
 the walk's start, since a pin can't say whether someone is above or below a flight. Stray steps
 count too. Steps that are exactly as near don't, so a ramp that begins at the top of a flight is
 still used. Nor do steps whose nearest point is across a street from the pin, unless the straight
-line to the start meets them.
+line to the start meets them, which gives `no_footpath` too.
 
 **The way from the pin to the first path is unmapped, and the pin is taken to be on the ground.** So
 that stretch may have a wall or steps that the map doesn't show, and steps at another level don't
-count, even for a passenger who is really on a bridge.
+count, even for a passenger who is really on a bridge. A flight at level 1 isn't on the ground, so
+a pin at its top is told to start on the sidewalk below. To have it count, draw it at level 0.
 
 ## Where a drive begins
 
@@ -90,6 +91,10 @@ A street that's joined is never passed over, even if it's one-way and leads only
 answer there may be `no_spot`.
 
 **The lane may be at any level,** so a joined flyover or tunnel can be mistaken for the street.
+
+Cars don't turn back in the street, but only where there's no other way on. So a curb just across a
+two-way street can mean a long way round, or `no_spot`. The map has no banned turns, so a route may
+take one that signs forbid.
 
 ## From the curb to the car
 
