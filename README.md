@@ -40,7 +40,7 @@ reply has just the `id` and one of these as its `status`:
 |-|-|
 | `no_footpath` | No usable footpath that leads to a curb is within 100 m of the pin without crossing a road, or steps that are to be avoided may be in the way. Move the pin. |
 | `no_street` | No street within 50 m of the driver may be driven within 60° of the heading, apart from stray ones. |
-| `no_spot` | There's no curb nearby that both can reach while stopping is permitted. |
+| `no_spot` | There's no curb nearby that both can reach while stopping is permitted, or each has steps to the car that are to be avoided. |
 | `too_short` | The request wasn't padded. |
 | `bad_request` | A field is wrong, and `detail` says which. |
 | `busy` | The search wasn't done within a second, or your address has too many waiting. Ask again later. |
@@ -165,7 +165,7 @@ proof that routes have no gaps relies on that. A reply's size is checked too, be
   not to be the nearest, and `no_footpath` and `no_street` aren't proved to be deserved. Nor is the
   car proved to stop on the curb's own street and side. "Soonest" takes all three places as given.
   Random corners check the side, and redrawn towns check that a tie at a node doesn't go by the
-  map's order. That a driver is never on a stray street is among these.
+  map's order. Random streets check that a driver is never placed on a stray one.
 - Which steps at a curb's node are within 45° of the line to the car. The proofs take that as given.
 - Turning latitudes and longitudes into points and back, reading the map's JSON, and that a good map
   or request is accepted.
