@@ -6,26 +6,33 @@ There are none.
 ## Rules that must always hold
 1. I'm never sent to a curb where stopping is forbidden when either of us gets there, or in between.
 2. My walk never crosses a road except at a mapped crossing, even on the way from my pin, which
-   may pass over a tunnel.
+   may pass over a tunnel. If I'm at our agreed spot, there's no way from my pin.
 3. If I ask to avoid steps, my walk has none.
 4. If I ask to avoid steps, I'm never given a walk that skips over mapped steps on the ground
-   between my pin and its start.
+   between my pin and its start, unless I'm at our agreed spot, where the walk then begins.
 5. A path without steps that leads to no curb never changes my answer, so long as the map's first
    node stays the same.
 6. My driver is never sent against a one-way street.
 7. No other permitted curb nearby would let us meet sooner, and if there's one, I'm given one. That
-   leaves out the curbs that rule 9 keeps me from.
+   leaves out the curbs that rule 9 keeps me from. If our agreed spot is kept, none would be sooner
+   by more than our patience.
 8. No datagram stops the server, and nobody can use it to flood someone else.
 9. If I avoid steps, I'm never sent to a curb that has mapped steps between it and my car, as
    README.md defines them.
 10. My driver is never placed on a stray street.
 11. One address, within its rate, can't turn my short request's answer into `busy`.
+12. Our agreed spot is never replaced without the reply saying so, and the reason that it gives is
+    true.
+13. Keeping a spot, or being there, never gets round a restriction, a crossing, avoided steps or a
+    one-way street.
 
 ## Other rules
 - No time is added for boarding, and nobody is told to wait for a restriction to end.
-- "Nearby" is the operator's longest walk. The soonest meeting wins, however small the gain.
-- The pin's side of the road is trusted. If it's across a divided road from the driver, then either
-  the passenger crosses or the driver comes round, whichever is sooner.
+- "Nearby" is the operator's longest walk. Unless a spot is kept, the soonest meeting wins, however
+  small the gain.
+- The pin's side of the road is trusted, unless the passenger is there. If it's across a divided
+  road from the driver, then either the passenger crosses or the driver comes round, whichever is
+  sooner.
 - Both are taken to set off at the next whole second, and travel times are rounded up to a second.
 - A tie goes to the shorter walk, then to the shorter drive, and then to the map's first curb.
 - People walk at 4.5 km/h, and at half of that on steps. A path's wait is shared among its links.
@@ -61,5 +68,17 @@ There are none.
 - A description has at most 12 instructions for the passenger and 6 for the driver, or fewer if the
   reply wouldn't fit. "..." marks a gap. A walk's start, crossings and steps are the last to be left
   out, and so are a drive's start and its last two turns.
+- A `null` for `keep`, or for anything in it, is `bad_request`. A `name` that no curb could have,
+  such as an empty one, is just `unknown`.
+- The 1 m and 50 m around a kept curb's node are measured on the flat map, to the centimeter, and
+  include their edges. A position beyond the map's 200 km is near no curb.
+- Patience is compared with the whole seconds that a reply would give.
+- Someone who's there gets there at the next whole second, as far as restrictions go.
+- A passenger who's there may leave by any path that has the curb's node, whatever its level. If
+  they avoid steps and all of those are steps, they can still be picked up where they are.
+- A driver who's there, at a curb by a junction, is already in the lane that serves it. If that lane
+  leaves the junction, they can't take another turn there.
+- A new spot that's at the very place where someone is waiting is still "New spot.", with a walk or
+  a drive of 0 m.
 - The server holds 8,192 requests at once, and reads no more until one ends. An address that already
   has half of those is told `busy` at once, which takes a `--rate` far above the default.
