@@ -2,18 +2,28 @@
 import tzdata
 import zone { Zone }
 import ./footpaths { Footpaths, is_barred_by_steps }
-import ./geometry { Point, Segment }
+import ./geometry { Centimeters, Point, Segment }
 import ./map_file { Curb, MapError, MapFile, Nodes, Side }
 import ./network { Network, Place }
-import ./position { Heading, Projection }
+import ./position { Heading, Position, Projection }
 import ./streets { Streets }
 
 // How far a curb's node may be from the center of its street, in centimeters.
 const max_curb_distance = 3_000
 
-// The passenger walks to the node, and the car stops at the place on a lane, with the curb on this
-// side of it.
-pub data Spot { curb: Curb, node: Size, stop: Place, side: Side, has_steps_to_car: Bool }
+// How far a curb's node may be from the position that an app gives for it, in centimeters.
+const max_spot_error = 100
+
+// The passenger walks to the node, which is at the point. The car stops at the place on a lane,
+// with the curb on this side of it.
+pub data Spot {
+  curb: Curb,
+  node: Size,
+  point: Point,
+  stop: Place,
+  side: Side,
+  has_steps_to_car: Bool,
+}
 
 // Whether the map has steps in the way of the straight line from the curb's node to the car.
 pub spec fn Spot.is_cut_off_by_steps(self, map: MapFile, nodes: Nodes) -> Bool {
@@ -33,6 +43,7 @@ pub type City {
   pub readonly footpaths: Footpaths,
   pub readonly spots: List<Spot>,
   spots_by_node: Map<Size, List<Size>>,
+  spots_by_name: Map<Text, List<Size>>,
   is_joined_to_a_stop: List<Bool>,  // for each node, by any streets and whichever way they run
   pub readonly map: ProofOnly<MapFile>,
   pub readonly nodes: ProofOnly<Nodes>,
@@ -146,15 +157,17 @@ pub fn City.new(map: MapFile) -> City fails MapError {
   streets = Streets(nodes, map.streets)
   footpaths = Footpaths(nodes, map.paths, streets, map.curbs)
 
-  var spots = List<Spot>(), spots_by_node = Map<Size, List<Size>>()
+  var spots = List<Spot>()
+  var spots_by_node = Map<Size, List<Size>>(), spots_by_name = Map<Text, List<Size>>()
   for number, curb in map.curbs {
     node = nodes.find(curb.node, curb.name)
     if not is_on_footpath(footpaths, node.number, curb.level) { fail :curb_off_path(curb.name) }
     (stop, side) = stop_for(streets, curb, node.point, map.drives_on)
     to_car = Segment { from: node.point, to: stop.point }
     has_steps_to_car = footpaths.has_steps_to_car(to_car, curb.level)
-    spots.push(Spot { curb, node: node.number, stop, side, has_steps_to_car })
+    spots.push(Spot { curb, node: node.number, point: node.point, stop, side, has_steps_to_car })
     spots_by_node.get_or_insert(node.number, []).push(number)
+    spots_by_name.get_or_insert(curb.name, []).push(number)
   }
 
   stop_nodes = spots.map(spot => streets.lanes.edges[spot.stop.edge].link.from)
@@ -166,6 +179,7 @@ pub fn City.new(map: MapFile) -> City fails MapError {
     footpaths,
     spots,
     spots_by_node,
+    spots_by_name,
     is_joined_to_a_stop,
     map: proof_only(map),
     nodes: proof_only(nodes),
@@ -184,4 +198,16 @@ pub fn City.spots_at(self, node: Size) -> [Size] {
   }
 
   @spots_by_node.get(node) else []
+}
+
+// Whether the position is within this distance of the node of the spot with this number.
+pub fn City.is_near(self, number: Size, position: Position, radius: Centimeters) -> Bool {
+  @projection.point(position) is some(point) and @spots[number].point.distance(point) <= radius
+}
+
+// Returns the number of the spot with this name at this position, or none if there are several.
+pub fn City.identify(self, name: Str, position: Position) -> Size? {
+  named = try @spots_by_name.get(name)
+  [number] = named.filter(number => @is_near(number, position, max_spot_error))[..] else return none
+  number
 }

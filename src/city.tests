@@ -1,6 +1,6 @@
 import ./geometry { round }
 import ./map_file { Footpath, Street }
-import ./sketch { crossing, curb, map_of, one_way, path, point, two_way }
+import ./sketch { at, crossing, curb, map_of, one_way, path, point, two_way }
 
 // Returns where the car stops for the map's first curb, and its bearing there.
 fn stop(map: MapFile) -> (Point, Int) {
@@ -86,3 +86,23 @@ test "a curb that can't be used safely is refused" {
 }
 
 expect City(MapFile { ..map_of([], [], []), time_zone: "Mars" }) fails :unknown_time_zone("Mars")
+
+fn city_with(curbs: [Curb]) -> City {
+  City(map_of([two_way("Elm", "0,0 100,0")], sidewalks(), curbs))
+}
+
+test "a spot is identified by its exact name, and a position within a meter of its node" {
+  city = city_with([curb("Cafe", "40,8", "Elm"), curb("Cafe", "40,-8", "Elm")])
+  expect city.identify("Cafe", at(40, 8)) == 0
+  expect city.identify("Cafe", each(at(40, -8), at(41, -8), at(40, -9))) == 1
+  expect city.identify(each("cafe", "Cafe ", ""), at(40, -8)) is none
+
+  just_too_far = city.projection.position(Point { x: 4000, y: -901 })
+  expect city.identify("Cafe", each(just_too_far, at(41, -9), at(0, 900_000))) is none
+}
+
+test "curbs that share a place can only be identified if their names differ" {
+  cafe = curb("Cafe", "40,-8", "Elm")
+  expect city_with([cafe, cafe]).identify("Cafe", at(40, -8)) is none
+  expect city_with([cafe, Curb { ..cafe, name: "Gate" }]).identify("Gate", at(40, -8)) == 1
+}
