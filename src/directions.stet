@@ -80,6 +80,10 @@ fn distance_and_time(length: Int, seconds: Int) -> Text {
   "{distance} ({seconds.ceil_div(60)} min)"
 }
 
+fn opening(found: Pickup) -> Str {
+  if found.verdict is :replaced(_) { "New spot. " } else { "" }
+}
+
 fn walking_instruction(footpaths: Footpaths, leg: Leg) -> Instruction {
   path = footpaths.paths[leg.first.way]
   toward = compass(leg.first.link.line)
@@ -130,8 +134,8 @@ pub fn for_passenger(city: City, found: Pickup, now: Moment) -> Directions {
 
   seconds = (found.choice.passenger_at - now).seconds()
   length = to_start.length() + found.walk.length()
-  summary =
-    "Walk {distance_and_time(length, seconds)} to {city.spots[found.choice.spot].curb.name}."
+  curb = city.spots[found.choice.spot].curb
+  summary = "{opening(found)}Walk {distance_and_time(length, seconds)} to {curb.name}."
   Directions { seconds, meters: meters(length), summary, instructions }
 }
 
@@ -171,7 +175,8 @@ pub fn for_driver(city: City, found: Pickup, now: Moment) -> Directions {
   Spot { curb, side, .. } = city.spots[found.choice.spot]
   seconds = (found.choice.driver_at - now).seconds()
   length = found.drive.length()
-  summary = "Drive {distance_and_time(length, seconds)} to {curb.name}, on the {side.name} of {curb.street}."
+  place = "{curb.name}, on the {side.name} of {curb.street}"
+  summary = "{opening(found)}Drive {distance_and_time(length, seconds)} to {place}."
   Directions { seconds, meters: meters(length), summary, instructions }
 }
 

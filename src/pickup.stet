@@ -1,7 +1,9 @@
-// Chooses the spot where a passenger and a driver can meet soonest.
+// Chooses the spot where a passenger and a driver can meet soonest, or keeps the one they agreed
+// on.
 import ./city { City }
 import ./driving { Drives }
 import ./geometry { Point }
+import ./keep { Keep, Verdict, Why }
 import ./network { Place, Route }
 import ./position { Heading, Position }
 import ./promises {
@@ -18,6 +20,7 @@ pub data Query {
   avoid_steps: Bool,
   max_walk: Duration,
   now: Moment,
+  keep: Keep? = none,
 }
 
 // A spot that both can reach, by its number, and when each is expected there.
@@ -25,12 +28,13 @@ pub data Candidate { spot: Size, passenger_at: Moment, driver_at: Moment }
 
 pub fn Candidate.meet_at(self) -> Moment { max(@passenger_at, @driver_at) }
 
-// Where the pin is, where the walk begins, and where the car is.
-pub data Origins { pin: Point, start: Place, driver: Place }
+// Where the pin is, where the walk begins, and where the car is. `agreed` is the number of the spot
+// that they ask to keep, if it's known.
+pub data Origins { pin: Point, start: Place, driver: Place, agreed: Size? }
 
-pub data Pickup { choice: Candidate, pin: Point, walk: Route, drive: Route }
+pub data Pickup { choice: Candidate, pin: Point, walk: Route, drive: Route, verdict: Verdict }
 
-pub type NoPickup = no_footpath | no_street | no_spot
+pub type NoPickup = no_footpath | no_street | no_spot(Verdict)
 
 fn is_open(city: City, candidate: Candidate) -> Bool {
   claim result == is_permitted(city, candidate)
@@ -157,31 +161,77 @@ pub fn locate(city: City, query: Query) -> Origins fails NoPickup {
       and city.footpaths.is_safe_start(city.streets, result.pin, query.avoid_steps, result.start)
   }
 
-  claim never fails :no_spot
+  claim never fails :no_spot(_)
+
+  agreed = if query.keep is some(keep) {
+    city.identify(keep.spot.name, keep.spot.position())
+  } else {
+    none
+  }
 
   pin = city.projection.point(query.passenger) else fail :no_footpath
   start = city.footpaths.locate(city.streets, pin, query.avoid_steps) else fail :no_footpath
   car = city.projection.point(query.driver) else fail :no_street
   driver = city.locate_driver(car, query.heading) else fail :no_street
-  Origins { pin, start, driver }
+  Origins { pin, start, driver, agreed }
 }
 
-// Returns none if there's no permitted spot that both can reach.
-fn choose(city: City, query: Query, origins: Origins) -> Pickup? {
+// Returns the agreed spot with its new times, or fails with the first reason to give it up. `best`
+// is the soonest of the options.
+fn try_to_keep(
+  city: City,
+  query: Query,
+  origins: Origins,
+  keep: Keep,
+  nearby: [Nearby],
+  options: [Candidate],
+  best: Candidate?,
+) -> Candidate fails Why {
+  number = origins.agreed else fail :unknown
+  if query.avoid_steps and city.spots[number].has_steps_to_car { fail :steps }
+  if not nearby.any(near => near.spot == number) { fail :no_walk }
+  own = options.first_where(option => option.spot == number) else fail :no_drive
+  if not is_open(city, own) { fail :forbidden }
+
+  patience = Duration.from_seconds(keep.patience_seconds)
+  if best is some(other) and own.meet_at() - other.meet_at() > patience { fail :sooner }
+  own
+}
+
+// There's no choice if no option is permitted.
+fn decide(
+  city: City,
+  query: Query,
+  origins: Origins,
+  nearby: [Nearby],
+  options: [Candidate],
+) -> (Candidate?, Verdict) {
+  best = soonest(city, options)
+  keep = query.keep else return (best, :not_asked)
+  kept = try_to_keep(city, query, origins, keep, nearby, options, best) catch why {
+    return (best, :replaced(why))
+  }
+
+  (kept, :kept)
+}
+
+fn choose(city: City, query: Query, origins: Origins) -> Pickup fails NoPickup {
   proved require city.footpaths.is_safe_start(
     city.streets, origins.pin, query.avoid_steps, origins.start,
   )
-  claim if result is some(found) {
-    keeps_promises(city, query, origins, found)
+  claim if succeeds {
+    keeps_promises(city, query, origins, result)
   } else {
-    has_no_option(city, query, origins)
+    fails :no_spot(_) and has_no_option(city, query, origins)
   }
 
   network = city.footpaths.network(query.avoid_steps)
   walks = Walks(network, origins.pin, origins.start, query.max_walk)
   nearby = nearby_spots(city, walks.reached, query.avoid_steps)
   drives = Drives(city.streets, origins.driver, nearby.map(near => city.spots[near.spot].stop))
-  choice = try soonest(city, candidates(city, query, origins, walks, nearby, drives))
+  options = candidates(city, query, origins, walks, nearby, drives)
+  (chosen, verdict) = decide(city, query, origins, nearby, options)
+  choice = chosen else fail :no_spot(verdict)
   spot = city.spots[choice.spot]
   prove is_option(city, query, origins, choice)
   prove any near in nearby { near.spot == choice.spot }
@@ -190,6 +240,7 @@ fn choose(city: City, query: Query, origins: Origins) -> Pickup? {
     pin: origins.pin,
     walk: walks.route_to(network, spot.node),
     drive: drives.route_to(city.streets, spot.stop),
+    verdict,
   }
 
   proof promises_are_kept(city, query, origins, found)
@@ -201,11 +252,11 @@ pub fn find(city: City, query: Query) -> Pickup fails NoPickup {
     if succeeds {
       keeps_promises(city, query, origins, result)
     } else {
-      fails :no_spot and has_no_option(city, query, origins)
+      fails :no_spot(_) and has_no_option(city, query, origins)
     }
   }
 
   claim if succeeds { locate(city, query) succeeds }
 
-  choose(city, query, locate(city, query)) else fail :no_spot
+  choose(city, query, locate(city, query))
 }

@@ -73,9 +73,9 @@ test "each way of having no pickup is told apart" {
   }) fails :no_footpath
 
   expect choice(map, Query { ..query(), driver: each(at(0, 500), at(0, 900_000)) }) fails :no_street
-  expect choice(map, Query { ..query(), max_walk: 15s }) fails :no_spot
+  expect choice(map, Query { ..query(), max_walk: 15s }) fails :no_spot(:not_asked)
   for edit each in map.curbs { each.no_stopping = [no_stopping(0, 0)] }
-  expect choice(map) fails :no_spot
+  expect choice(map) fails :no_spot(:not_asked)
 }
 
 fn point_of(place: Xy) -> Point { Point { x: place.x, y: place.y } }
@@ -128,8 +128,8 @@ fn compare_with_model(map: MapFile, town: City, trip: Trip) -> NoPickup? {
   }
 
   answer = model.best_answer(map, trip, start, driver) else {
-    expect find(town, asked) fails :no_spot
-    return :no_spot
+    expect find(town, asked) fails :no_spot(:not_asked)
+    return :no_spot(:not_asked)
   }
 
   expect choice(map, asked) == (answer.curb, answer.walk_seconds, answer.drive_seconds)
@@ -161,7 +161,7 @@ test "the choice and its routes agree with a slow model, in random towns" {
   }
 
   expect refusals.count(each => each is none) > 500
-  expect refusals.count(each => each == :no_spot) > 50
+  expect refusals.count(each => each == :no_spot(:not_asked)) > 50
 }
 
 test "they agree for a pin that's anywhere, among scraps of paths and steps" {
@@ -179,7 +179,7 @@ test "they agree for a pin that's anywhere, among scraps of paths and steps" {
     }
   }
 
-  for kind in [none, NoPickup.no_footpath, NoPickup.no_spot] {
+  for kind in [none, NoPickup.no_footpath, NoPickup.no_spot(:not_asked)] {
     expect refusals.count(each => each == kind) > 150
   }
 }
@@ -213,7 +213,7 @@ test "they agree among slanting streets and bends, with curbs at corners" {
     }
   }
 
-  for kind in [none, NoPickup.no_footpath, NoPickup.no_street, NoPickup.no_spot] {
+  for kind in [none, NoPickup.no_footpath, NoPickup.no_street, NoPickup.no_spot(:not_asked)] {
     expect refusals.count(each => each == kind) > 120
   }
 

@@ -2,6 +2,7 @@
 import json { Json }
 import ./city { City }
 import ./directions { Directions }
+import ./keep { Keep, NamedSpot, Verdict, Why }
 import ./pickup { Pickup, Query }
 import ./position { Heading, Latitude, Longitude, Position }
 import ./promises { has_no_option, keeps_promises }
@@ -21,29 +22,47 @@ const max_instructions = 12
 
 pub data Approach is Json { lat: Latitude, lon: Longitude, heading: Heading }
 
-pub data Request is Json {
+pub data Request {
   id: Int,
   passenger: Position,
   driver: Approach,
   // This has no default, so that an app's slip can't send a wheelchair to steps.
   avoid_steps: Bool,
+  keep: Keep? = none,
 }
+
+pub Request is Json { null_is_none = false }
 
 pub type Refusal = too_short | bad_request | no_footpath | no_street | no_spot | busy
 
 pub type Incoming = request(Request) | refused(reply: Text) | ignored
 
-data RefusalReply is Json { id: Int, status: Text, detail: Text? }
+// A verdict is sent as `kept` and `why`, each of which is left out if it's none.
+fn verdict_fields(verdict: Verdict) -> (Bool?, Why?) {
+  match verdict {
+    :not_asked => (none, none)
+    :kept => (true, none)
+    :replaced(why) => (false, why)
+  }
+}
+
+data RefusalReply is Json { id: Int, status: Text, detail: Text?, kept: Bool?, why: Why? }
 
 pub spec fn is_refusal(bytes: [u8], refusal: Refusal) -> Bool {
   opaque
   any reply: RefusalReply { json.spells(bytes, reply) and reply.status == refusal.name }
 }
 
-pub fn refusal_reply(id: Int, refusal: Refusal, detail: Text? = none) -> Text {
+pub fn refusal_reply(
+  id: Int,
+  refusal: Refusal,
+  detail: Text? = none,
+  verdict: Verdict = :not_asked,
+) -> Text {
   claim is_refusal(result, refusal)
 
-  json.encode(RefusalReply { id, status: refusal.name, detail })
+  (kept, why) = verdict_fields(verdict)
+  json.encode(RefusalReply { id, status: refusal.name, detail, kept, why })
 }
 
 // Returns none for stray traffic. That includes a reply, which has a status, since two servers that
@@ -74,13 +93,14 @@ pub fn read(datagram: [u8]) -> Incoming {
   :request(request)
 }
 
-data SpotReply is Json { name: Text, lat: Latitude, lon: Longitude }
 data TripReply is Json { seconds: Int, meters: Int, description: Text }
 
 data PickupReply is Json {
   id: Int,
   status: Text,
-  spot: SpotReply,
+  kept: Bool?,
+  why: Why?,
+  spot: NamedSpot,
   meet_at: Moment,
   passenger: TripReply,
   driver: TripReply,
@@ -129,6 +149,7 @@ pub spec fn is_answer(
     avoid_steps: request.avoid_steps,
     max_walk,
     now: received_at.round_up(1s),
+    keep: request.keep,
   }
 
   origins = pickup.locate(city, query) catch _ {
@@ -153,14 +174,15 @@ pub fn answer(city: City, request: Request, max_walk: Duration, received_at: Mom
     avoid_steps: request.avoid_steps,
     max_walk,
     now,
+    keep: request.keep,
   }
 
   found = pickup.find(city, query) catch reason {
-    return refusal_reply(request.id, match reason {
-      :no_footpath => :no_footpath
-      :no_street => :no_street
-      :no_spot => :no_spot
-    })
+    return match reason {
+      :no_footpath => refusal_reply(request.id, :no_footpath)
+      :no_street => refusal_reply(request.id, :no_street)
+      :no_spot(verdict) => refusal_reply(request.id, :no_spot, verdict: verdict)
+    }
   }
 
   pickup_reply(request.id, city, found, now)
@@ -170,13 +192,16 @@ fn pickup_reply(id: Int, city: City, found: Pickup, now: Moment) -> Text {
   claim reports(result, id, city, found, now) and result.size <= 1200
 
   Position { lat, lon } = city.projection.position(found.walk.to)
+  (kept, why) = verdict_fields(found.verdict)
   walk = directions.for_passenger(city, found, now)
   drive = directions.for_driver(city, found, now)
   for instruction_count in reverse 0..=max_instructions {
     reply = json.encode(PickupReply {
       id,
       status: "ok",
-      spot: SpotReply { name: city.spots[found.choice.spot].curb.name, lat, lon },
+      kept,
+      why,
+      spot: NamedSpot { name: city.spots[found.choice.spot].curb.name, lat, lon },
       meet_at: found.choice.meet_at(),
       passenger: trip_reply(walk, instruction_count),
       driver: trip_reply(drive, instruction_count / 2),

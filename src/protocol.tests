@@ -58,7 +58,7 @@ test "a reply has the spot, the time and both trips" {
     answer(City(divided_road()), request_from(at(10, 20)), 10m, noon - 300ms)
   )
   expect reply.id == Int.min_value() and reply.status == "ok" and reply.meet_at == noon + 256s
-  expect reply.spot == SpotReply { name: "Bakery", lat: -0.0000899, lon: 0.0 }
+  expect reply.spot == NamedSpot { name: "Bakery", lat: -0.0000899, lon: 0.0 }
   expect (reply.passenger.seconds, reply.passenger.meters) == (256, 320)
   expect (reply.driver.seconds, reply.driver.meters) == (60, 600)
   expect reply.passenger.description.contains("cross south at the lights")
@@ -85,7 +85,9 @@ test "a reply fits in a datagram, even with the longest names that need the most
     curb.street = name
   }
 
-  reply = answer(City(map), request_from(at(10, 20)), 10m, noon)
+  // A spot that's replaced makes the reply longer.
+  keep = each(none, Keep { spot: NamedSpot { name, lat: 0.0, lon: 0.0 } })
+  reply = answer(City(map), Request { ..request_from(at(10, 20)), keep }, 10m, noon)
   expect may_send(reply.size, 400) and json.decode<PickupReply>(reply).spot.name == name
 }
 

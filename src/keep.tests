@@ -1,0 +1,172 @@
+// Keeping an agreed spot, from a request's JSON to its reply's.
+import ./city { City }
+import ./map_file { Curb, MapFile, Street }
+import ./protocol
+import ./sketch { at, crossing, curb, map_of, no_stopping, noon, path, steps, two_way }
+
+// The cafe and the gate are 41 m apart on the south side, and the only crossing is far to the east.
+fn town() -> MapFile {
+  map_of(
+    [Street { ..two_way("Main Street", "-500,0 0,0 500,0"), speed_kmh: 30 }],
+    [
+      path("the sidewalk", "-200,-8 0,-8 41,-8 200,-8"),
+      path("the north side", "-200,8 200,8"),
+      crossing("the crossing", "200,8 200,-8"),
+    ],
+    [curb("the cafe", "0,-8", "Main Street"), curb("the gate", "41,-8", "Main Street")],
+  )
+}
+
+// The terrace has steps down to the cafe, and a ramp to the gate.
+fn terrace_town() -> MapFile {
+  usual = town()
+  map_of(
+    usual.streets,
+    usual.paths + [steps("the flight", "0,-25 0,-8"), path("the ramp", "0,-25 41,-25 41,-8")],
+    usual.curbs + [curb("the terrace", "0,-25", "Main Street")],
+  )
+}
+
+fn lat_lon(place: Position) -> Text { "\"lat\":{place.lat},\"lon\":{place.lon}" }
+
+// Returns the JSON of a `keep`. `more` is any fields that follow its spot.
+fn keeping(name: Str, place: Position, more: Str = "") -> Text {
+  "\{\"spot\":\{\"name\":\"{name}\",{lat_lon(place)}}{more}}"
+}
+
+fn keeping_cafe(more: Str = "") -> Text { keeping("the cafe", at(0, -8), more) }
+
+data Asking {
+  map: MapFile = town(),
+  pin: Position = at(31, -8),
+  car: Position = at(-99, 0),
+  heading: Int = 90,
+  avoid_steps: Bool = false,
+  max_walk: Duration = 10m,
+  keep: Text? = keeping_cafe(),
+}
+
+fn Asking.reply(self) -> Text {
+  keep = if @keep is some(text) { ",\"keep\":{text}" } else { "" }
+  datagram = "\{\"id\":1,\"avoid_steps\":{@avoid_steps},\"passenger\":\{{lat_lon(@pin)}},"
+    + "\"driver\":\{{lat_lon(@car)},\"heading\":{@heading}}{keep}}"
+  match protocol.read(datagram.pad_end(400)) {
+    :request(request) => protocol.answer(City(@map), request, @max_walk, noon)
+    :refused(reply) => reply
+    :ignored => panic("it has an id")
+  }
+}
+
+// Returns the curb, the passenger's and the driver's seconds, and any `kept` and `why`.
+fn Asking.outcome(self) -> Text {
+  reply = json.parse(@reply())
+  var parts = [reply.at("spot").at("name").text()]
+    + ["passenger", "driver"].map(who => "{reply.at(who).at("seconds").int()} s")
+  if reply.at("kept").opt_bool() is some(kept) { parts.push("kept:{kept}") }
+  if reply.at("why").opt_text() is some(why) { parts.push(why) }
+  parts.join(", ")
+}
+
+fn Asking.told(self, who: Str) -> Text { json.parse(@reply()).at(who).at("description").text() }
+
+test "a spot is kept unless another is sooner by more than the patience" {
+  first = Asking { car: at(-301, 0), keep: none }
+  expect first.outcome() == "the cafe, 25 s, 37 s"
+  expect Asking { keep: none }.outcome() == "the gate, 8 s, 17 s"
+
+  spot = json.parse(first.reply()).at("spot").json()
+  (patience, expected) = each(
+    ("", "the cafe, 25 s, 12 s, kept:true"),
+    (`,"patience_seconds":8`, "the cafe, 25 s, 12 s, kept:true"),
+    (`,"patience_seconds":7`, "the gate, 8 s, 17 s, kept:false, sooner"),
+  )
+  expect Asking { keep: "\{\"spot\":{spot}{patience}}" }.outcome() == expected
+}
+
+test "both are told if the spot is new, and only then" {
+  expect Asking {}.told("passenger")
+    == "Walk 31 m (1 min) to the cafe. Start on the sidewalk; go 31 m west on the sidewalk."
+  expect Asking {}.told("driver").starts_with("Drive 99 m")
+
+  impatient = Asking { keep: keeping_cafe(`,"patience_seconds":0`) }
+  who = each("passenger", "driver")
+  expect impatient.told(who) == "New spot. " + Asking { keep: none }.told(who)
+}
+
+test "a car that's just past the curb only comes round if they're patient" {
+  past = Asking { pin: at(0, -10), car: at(10, 0) }
+  expect past.outcome() == "the gate, 35 s, 4 s, kept:false, sooner"
+  expect Asking { ..past, keep: keeping_cafe(`,"patience_seconds":300`) }.outcome()
+    == "the cafe, 2 s, 239 s, kept:true"
+}
+
+test "a spot is given up if it closes before both are there" {
+  var map = town()
+  map.curbs[0].no_stopping = [no_stopping(60, 3660)]
+  expect Asking { map }.outcome() == "the cafe, 25 s, 12 s, kept:true"
+  expect Asking { map, heading: 270 }.outcome() == "the gate, 8 s, 114 s, kept:false, forbidden"
+
+  map.curbs[1].no_stopping = [no_stopping(0, 0)]
+  expect Asking { map, heading: 270 }.reply()
+    == `{"id":1,"status":"no_spot","kept":false,"why":"forbidden"}`
+}
+
+test "a spot is given up if either has no way there" {
+  expect Asking { max_walk: 20s }.outcome() == "the gate, 8 s, 17 s, kept:false, no_walk"
+
+  var map = town()
+  map.streets[0].one_way = true
+  expect Asking { map, car: at(10, 0) }.outcome() == "the gate, 8 s, 4 s, kept:false, no_drive"
+}
+
+test "the reason is the first that applies" {
+  var map = terrace_town()
+  map.streets[0].one_way = true
+  map.curbs[2].no_stopping = [no_stopping(0, 0)]
+  keep = keeping("the terrace", at(0, -25), `,"patience_seconds":0`)
+  var asking = Asking { map, car: at(10, 0), avoid_steps: true, max_walk: 20s, keep }
+  expect asking.outcome().ends_with("steps")
+  asking.avoid_steps = false
+  expect asking.outcome().ends_with("no_walk")
+  asking.max_walk = 10m
+  expect asking.outcome().ends_with("no_drive")
+  asking.car = at(-99, 0)
+  expect asking.outcome().ends_with("forbidden")
+  asking.map.curbs[2].no_stopping = []
+  expect asking.outcome().ends_with("sooner")
+}
+
+test "a spot is unknown unless just one curb has its name and place" {
+  unknown = "the gate, 8 s, 17 s, kept:false, unknown"
+  expect Asking { keep: keeping("the cafe", at(0, -10)) }.outcome() == unknown
+
+  [cafe, gate] = town().curbs[..] else panic("there are two")
+  expect Asking { map: MapFile { ..town(), curbs: [cafe, gate, cafe] } }.outcome() == unknown
+
+  namesakes = MapFile { ..town(), curbs: [Curb { ..gate, name: "the cafe" }, cafe] }
+  expect Asking { map: namesakes }.outcome() == "the cafe, 25 s, 12 s, kept:true"
+}
+
+test "a keep that's wrong is a bad request" {
+  keep = each(
+    "\{}",
+    "null",
+    `{"spot":null}`,
+    `{"spot":{"name":"the cafe"}}`,
+    `{"spot":{"name":"the cafe","lat":91,"lon":0}}`,
+    `{"spot":{"name":"the cafe","lat":0,"lon":0,"level":0}}`,
+    keeping_cafe(`,"patience_seconds":-1`),
+    keeping_cafe(`,"patience_seconds":3601`),
+    keeping_cafe(`,"patience_seconds":1.5`),
+    keeping_cafe(`,"patience_seconds":null`),
+    keeping_cafe(`,"there":true`),
+  )
+  expect Asking { keep }.reply().starts_with(`{"id":1,"status":"bad_request","detail":`)
+}
+
+expect Asking { keep: keeping_cafe(`,"patience_seconds":3600`) }.outcome().ends_with("kept:true")
+
+test "other refusals say nothing of the spot" {
+  expect Asking { heading: 0 }.reply() == `{"id":1,"status":"no_street"}`
+  expect Asking { pin: at(0, 0) }.reply() == `{"id":1,"status":"no_footpath"}`
+}
