@@ -56,6 +56,7 @@ test "the side of the car where the curb is said to be is never across a center 
       walk: Route { edges: [town.footpaths.all.edges[0]], from: waiting, to: waiting },
       drive: Route { edges: [lane], from: lane.link.line.from, to: stop.point },
       verdict: :not_asked,
+      is_driver_there: false,
     }
 
     is_said_left = directions.for_driver(town, found, noon).description(0).contains("on the left")

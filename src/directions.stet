@@ -84,6 +84,11 @@ fn opening(found: Pickup) -> Str {
   if found.verdict is :replaced(_) { "New spot. " } else { "" }
 }
 
+// For someone who's already at the spot that's kept.
+fn wait_at(place: Str, seconds: Int) -> Directions {
+  Directions { seconds, meters: 0, summary: "Wait at {place}.", instructions: [] }
+}
+
 fn walking_instruction(footpaths: Footpaths, leg: Leg) -> Instruction {
   path = footpaths.paths[leg.first.way]
   toward = compass(leg.first.link.line)
@@ -154,6 +159,11 @@ fn turn_words(turn: F64) -> Str {
 pub fn for_driver(city: City, found: Pickup, now: Moment) -> Directions {
   claim result.seconds == (found.choice.driver_at - now).seconds()
 
+  Spot { curb, side, .. } = city.spots[found.choice.spot]
+  place = "{curb.name}, on the {side.name} of {curb.street}"
+  seconds = (found.choice.driver_at - now).seconds()
+  if found.is_driver_there and found.verdict is :kept { return wait_at(place, seconds) }
+
   roads = city.streets.roads
   parts =
     legs(found.drive, city.streets.lanes, (a, b) => roads[a].street.name == roads[b].street.name)
@@ -172,17 +182,14 @@ pub fn for_driver(city: City, found: Pickup, now: Moment) -> Directions {
     }
   })
 
-  Spot { curb, side, .. } = city.spots[found.choice.spot]
-  seconds = (found.choice.driver_at - now).seconds()
   length = found.drive.length()
-  place = "{curb.name}, on the {side.name} of {curb.street}"
   summary = "{opening(found)}Drive {distance_and_time(length, seconds)} to {place}."
   Directions { seconds, meters: meters(length), summary, instructions }
 }
 
 // Gives the summary and at most this many instructions, with "..." wherever some are left out.
 pub fn Directions.description(self, max_instructions: Size) -> Text {
-  if max_instructions == 0 { return @summary }
+  if max_instructions == 0 or @instructions.is_empty() { return @summary }
   by_importance =
     List.filled_by(@instructions.size, i => i).sorted_by(i => not @instructions[i].is_essential)
   kept = by_importance.first_items(max_instructions)

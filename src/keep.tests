@@ -69,6 +69,8 @@ fn Asking.outcome(self) -> Text {
 
 fn Asking.told(self, who: Str) -> Text { json.parse(@reply()).at(who).at("description").text() }
 
+fn Asking.meters(self, who: Str) -> Int { json.parse(@reply()).at(who).at("meters").int() }
+
 test "a spot is kept unless another is sooner by more than the patience" {
   first = Asking { car: at(-301, 0), keep: none }
   expect first.outcome() == "the cafe, 25 s, 37 s"
@@ -160,6 +162,7 @@ test "a keep that's wrong is a bad request" {
     keeping_cafe(`,"patience_seconds":1.5`),
     keeping_cafe(`,"patience_seconds":null`),
     keeping_cafe(`,"there":true`),
+    keeping_cafe(`,"driver_there":1`),
   )
   expect Asking { keep }.reply().starts_with(`{"id":1,"status":"bad_request","detail":`)
 }
@@ -169,4 +172,46 @@ expect Asking { keep: keeping_cafe(`,"patience_seconds":3600`) }.outcome().ends_
 test "other refusals say nothing of the spot" {
   expect Asking { heading: 0 }.reply() == `{"id":1,"status":"no_street"}`
   expect Asking { pin: at(0, 0) }.reply() == `{"id":1,"status":"no_footpath"}`
+}
+
+const driver_there = `,"driver_there":true`
+
+test "a driver who's there waits, whatever their heading" {
+  asking = Asking {
+    pin: at(0, -10),
+    car: at(10, 0),
+    heading: each(90, 0, 270),
+    keep: keeping_cafe(driver_there),
+  }
+
+  expect asking.outcome() == "the cafe, 2 s, 0 s, kept:true" and asking.meters("driver") == 0
+  expect asking.told("driver") == "Wait at the cafe, on the right of Main Street."
+  expect asking.told("passenger").starts_with("Walk 2 m")
+}
+
+test "a driver is only believed within 50 m of the curb's node" {
+  (car, seconds) = each((at(50, -8), 0), (at(0, -58), 0), (at(50, 0), 234), (at(60, 0), 233))
+  asking = Asking { pin: at(0, -10), car, keep: keeping_cafe(driver_there) }
+  expect asking.outcome() == "the cafe, 2 s, {seconds} s, kept:true"
+  expect asking.told("driver").starts_with("Wait") == (seconds == 0)
+}
+
+test "a driver who's there leaves from the curb's stop, along its lane" {
+  var map = town()
+  map.curbs[0].no_stopping = [no_stopping(0, 1)]
+  asking = Asking { map, car: at(10, 0), heading: 270, keep: keeping_cafe(driver_there) }
+  expect asking.outcome() == "the gate, 8 s, 5 s, kept:false, forbidden"
+  expect asking.told("driver")
+    == "New spot. Drive 41 m (1 min) to the gate, on the right of Main Street. "
+      + "Head east on Main Street."
+}
+
+test "a driver who's there isn't sent back up a one-way street" {
+  var map = town()
+  map.streets[0].one_way = true
+  map.curbs[1].no_stopping = [no_stopping(0, 0)]
+
+  // The position is short of the cafe, but the gate's stop is past it.
+  expect Asking { map, car: at(-5, 0), keep: keeping("the gate", at(41, -8), driver_there) }.reply()
+    == `{"id":1,"status":"no_spot","kept":false,"why":"forbidden"}`
 }

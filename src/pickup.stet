@@ -13,6 +13,9 @@ import ./promises {
 import ./restrictions { permits_stopping }
 import ./walking { Reached, Walks }
 
+// Someone who says that they're at the agreed spot is believed within this many centimeters of it.
+const max_there_distance = 5_000
+
 pub data Query {
   passenger: Position,
   driver: Position,
@@ -30,9 +33,16 @@ pub fn Candidate.meet_at(self) -> Moment { max(@passenger_at, @driver_at) }
 
 // Where the pin is, where the walk begins, and where the car is. `agreed` is the number of the spot
 // that they ask to keep, if it's known.
-pub data Origins { pin: Point, start: Place, driver: Place, agreed: Size? }
+pub data Origins { pin: Point, start: Place, driver: Place, agreed: Size?, is_driver_there: Bool }
 
-pub data Pickup { choice: Candidate, pin: Point, walk: Route, drive: Route, verdict: Verdict }
+pub data Pickup {
+  choice: Candidate,
+  pin: Point,
+  walk: Route,
+  drive: Route,
+  verdict: Verdict,
+  is_driver_there: Bool,
+}
 
 pub type NoPickup = no_footpath | no_street | no_spot(Verdict)
 
@@ -155,6 +165,17 @@ fn candidates(
   found
 }
 
+// Returns the agreed spot, if someone at this position says that they're there and is believed.
+fn spot_reached(city: City, agreed: Size?, says_so: Bool, position: Position) -> Size? {
+  number = try agreed
+  if says_so and city.is_near(number, position, max_there_distance) { number } else { none }
+}
+
+fn locate_driver(city: City, query: Query, there: Size?) -> Place? {
+  if there is some(number) { return city.spots[number].stop }
+  city.locate_driver(try city.projection.point(query.driver), query.heading)
+}
+
 pub fn locate(city: City, query: Query) -> Origins fails NoPickup {
   claim if succeeds {
     city.projection.point(query.passenger) == result.pin
@@ -171,9 +192,9 @@ pub fn locate(city: City, query: Query) -> Origins fails NoPickup {
 
   pin = city.projection.point(query.passenger) else fail :no_footpath
   start = city.footpaths.locate(city.streets, pin, query.avoid_steps) else fail :no_footpath
-  car = city.projection.point(query.driver) else fail :no_street
-  driver = city.locate_driver(car, query.heading) else fail :no_street
-  Origins { pin, start, driver, agreed }
+  driver_at = spot_reached(city, agreed, query.keep?.driver_there == true, query.driver)
+  driver = locate_driver(city, query, driver_at) else fail :no_street
+  Origins { pin, start, driver, agreed, is_driver_there: driver_at is not none }
 }
 
 // Returns the agreed spot with its new times, or fails with the first reason to give it up. `best`
@@ -241,6 +262,7 @@ fn choose(city: City, query: Query, origins: Origins) -> Pickup fails NoPickup {
     walk: walks.route_to(network, spot.node),
     drive: drives.route_to(city.streets, spot.stop),
     verdict,
+    is_driver_there: origins.is_driver_there,
   }
 
   proof promises_are_kept(city, query, origins, found)
