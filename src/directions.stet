@@ -108,7 +108,7 @@ pub fn for_passenger(city: City, found: Pickup, now: Moment) -> Directions {
   claim result.seconds == (found.choice.passenger_at - now).seconds()
 
   paths = city.footpaths.paths
-  to_start = Segment { from: found.pin, to: found.walk.from }
+  to_start = Segment { from: found.pin else found.walk.from, to: found.walk.from }
   start = paths[found.walk.edges[0].way].name
   gap = meters(to_start.length())
   var instructions: List<Instruction> = [

@@ -167,7 +167,8 @@ pub fn Drives.ms_to(self, streets: Streets, stop: Place) -> Int? {
 
 // Whether the route goes from the driver to the stop by lanes, and never backs along one.
 pub spec fn drives_to(route: Route, lanes: Network, driver: Place, stop: Place) -> Bool {
-  route.from == driver.point
+  route.edges.size > 0
+    and route.from == driver.point
     and route.to == stop.point
     and lanes.edges.get(driver.edge) == route.edges[0]
     and lanes.edges.get(stop.edge) == route.edges[route.edges.size - 1]
@@ -177,7 +178,7 @@ pub spec fn drives_to(route: Route, lanes: Network, driver: Place, stop: Place) 
 
 // How long such a route takes.
 pub spec fn driving_time(route: Route, lanes: Network, driver: Place, stop: Place) -> Int {
-  route.edges[..route.edges.size - 1].sum(lane => lane.ms)
+  route.edges[..max(route.edges.size - 1, 0)].sum(lane => lane.ms)
     - lanes.time_before(driver)
     + lanes.time_before(stop)
 }

@@ -123,9 +123,11 @@ pub fn Network.ms_after(self, place: Place) -> u32 {
   @edges[place.edge].ms - @ms_before(place)
 }
 
-// A way from a point on the first edge to a point on the last.
+// A way from a point on the first edge to a point on the last. One that goes nowhere needs no
+// edges.
 pub data Route { edges: List<Edge>, from: Point, to: Point }
-  where edges.size > 0 and every i in 1..edges.size { edges[i - 1].link.to == edges[i].link.from }
+  where (edges.size > 0 or from == to)
+    and every i in 1..edges.size { edges[i - 1].link.to == edges[i].link.from }
 
 // The part of one of the edges that's traveled.
 pub fn Route.line(self, index: Size) -> Segment {

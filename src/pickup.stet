@@ -7,11 +7,11 @@ import ./keep { Keep, Verdict, Why }
 import ./network { Place, Route }
 import ./position { Heading, Position }
 import ./promises {
-  are_quickest_times, can_board, has_no_option, is_option, is_permitted, keeps_promises,
-  promises_are_kept,
+  are_quickest_times, can_board, has_no_option, is_fair_start, is_option, is_permitted,
+  keeps_promises, promises_are_kept,
 }
 import ./restrictions { permits_stopping }
-import ./walking { Reached, Walks }
+import ./walking { Reached, Start, Walks }
 
 // Someone who says that they're at the agreed spot is believed within this many centimeters of it.
 const max_there_distance = 5_000
@@ -31,13 +31,13 @@ pub data Candidate { spot: Size, passenger_at: Moment, driver_at: Moment }
 
 pub fn Candidate.meet_at(self) -> Moment { max(@passenger_at, @driver_at) }
 
-// Where the pin is, where the walk begins, and where the car is. `agreed` is the number of the spot
+// Where the walk begins, and where the car is. `agreed` is the number of the spot
 // that they ask to keep, if it's known.
-pub data Origins { pin: Point, start: Place, driver: Place, agreed: Size?, is_driver_there: Bool }
+pub data Origins { start: Start, driver: Place, agreed: Size?, is_driver_there: Bool }
 
 pub data Pickup {
   choice: Candidate,
-  pin: Point,
+  pin: Point?,
   walk: Route,
   drive: Route,
   verdict: Verdict,
@@ -133,9 +133,7 @@ fn candidates(
   nearby: [Nearby],
   drives: Drives,
 ) -> List<Candidate> {
-  proved require walks.pin == origins.pin
-    and walks.start == origins.start
-    and drives.driver == origins.driver
+  proved require walks.start == origins.start and drives.driver == origins.driver
   proved require walks.are_quickest(city.footpaths.network(query.avoid_steps), query.max_walk)
   proved require are_nearby(city, walks.reached, query.avoid_steps, nearby)
   proved require every near in nearby {
@@ -177,10 +175,7 @@ fn locate_driver(city: City, query: Query, there: Size?) -> Place? {
 }
 
 pub fn locate(city: City, query: Query) -> Origins fails NoPickup {
-  claim if succeeds {
-    city.projection.point(query.passenger) == result.pin
-      and city.footpaths.is_safe_start(city.streets, result.pin, query.avoid_steps, result.start)
-  }
+  claim if succeeds { is_fair_start(city, query, result.start) }
 
   claim never fails :no_spot(_)
 
@@ -194,7 +189,7 @@ pub fn locate(city: City, query: Query) -> Origins fails NoPickup {
   start = city.footpaths.locate(city.streets, pin, query.avoid_steps) else fail :no_footpath
   driver_at = spot_reached(city, agreed, query.keep?.driver_there == true, query.driver)
   driver = locate_driver(city, query, driver_at) else fail :no_street
-  Origins { pin, start, driver, agreed, is_driver_there: driver_at is not none }
+  Origins { start: :from_pin(pin, start), driver, agreed, is_driver_there: driver_at is not none }
 }
 
 // Returns the agreed spot with its new times, or fails with the first reason to give it up. `best`
@@ -237,9 +232,7 @@ fn decide(
 }
 
 fn choose(city: City, query: Query, origins: Origins) -> Pickup fails NoPickup {
-  proved require city.footpaths.is_safe_start(
-    city.streets, origins.pin, query.avoid_steps, origins.start,
-  )
+  proved require is_fair_start(city, query, origins.start)
   claim if succeeds {
     keeps_promises(city, query, origins, result)
   } else {
@@ -247,7 +240,7 @@ fn choose(city: City, query: Query, origins: Origins) -> Pickup fails NoPickup {
   }
 
   network = city.footpaths.network(query.avoid_steps)
-  walks = Walks(network, origins.pin, origins.start, query.max_walk)
+  walks = Walks(network, origins.start, query.max_walk)
   nearby = nearby_spots(city, walks.reached, query.avoid_steps)
   drives = Drives(city.streets, origins.driver, nearby.map(near => city.spots[near.spot].stop))
   options = candidates(city, query, origins, walks, nearby, drives)
@@ -258,7 +251,7 @@ fn choose(city: City, query: Query, origins: Origins) -> Pickup fails NoPickup {
   prove any near in nearby { near.spot == choice.spot }
   found = Pickup {
     choice,
-    pin: origins.pin,
+    pin: origins.start.pin(),
     walk: walks.route_to(network, spot.node),
     drive: drives.route_to(city.streets, spot.stop),
     verdict,

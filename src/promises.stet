@@ -10,13 +10,13 @@ import ./pickup { Candidate, Origins, Pickup, Query, arrivals }
 import ./restrictions { is_forbidden }
 import ./search { is_quickest }
 import ./streets { is_legal, meets_a_street }
-import ./walking { follows, walking_graph, walking_time }
+import ./walking { Start, follows_from_place, walking_graph, walking_time, walks_to }
 
 part proofs/promises
 
 pub spec fn keeps_promises(city: City, query: Query, origins: Origins, found: Pickup) -> Bool {
   opaque
-  found.pin == origins.pin
+  found.pin == origins.start.pin()
     and is_permitted(city, found.choice)
     and crosses_only_at_crossings(city, found.pin, found.walk)
     and (not query.avoid_steps or avoids_steps(city, found.pin, found.walk))
@@ -25,6 +25,14 @@ pub spec fn keeps_promises(city: City, query: Query, origins: Origins, found: Pi
     and routes_lead_to_the_curb(city, origins, found)
     and routes_take_the_times(city, query, origins, found)
     and is_soonest(city, query, origins, found.choice)
+}
+
+pub spec fn is_fair_start(city: City, query: Query, start: Start) -> Bool {
+  match start {
+    :from_pin(pin, place) => city.projection.point(query.passenger) == pin
+      and city.footpaths.is_safe_start(city.streets, pin, query.avoid_steps, place)
+    :at_node(node) => any id: Text { city.nodes.by_id.get(id) == node }
+  }
 }
 
 // Stopping isn't forbidden when either of them arrives, or at any time between.
@@ -37,16 +45,17 @@ pub spec fn is_permitted(city: City, candidate: Candidate) -> Bool {
   }
 }
 
-// The way from the pin meets no street but a tunnel. From there the walk keeps to mapped paths, and
+// Any way from a pin meets no street but a tunnel. From there the walk keeps to mapped paths, and
 // only a crossing meets a street at its own level.
-spec fn crosses_only_at_crossings(city: City, pin: Point, walk: Route) -> Bool {
+spec fn crosses_only_at_crossings(city: City, pin: Point?, walk: Route) -> Bool {
   opaque
-  not meets_a_street(
-    Segment { from: pin, to: walk.from },
-    :ground_and_above,
-    city.map.streets,
-    city.nodes,
-  )
+  not (pin is some(from)
+      and meets_a_street(
+        Segment { from, to: walk.from },
+        :ground_and_above,
+        city.map.streets,
+        city.nodes,
+      ))
     and every i, edge in walk.edges {
       is_on_path(edge, city.map.paths, city.nodes) and {
         path = city.map.paths[edge.way]
@@ -56,19 +65,20 @@ spec fn crosses_only_at_crossings(city: City, pin: Point, walk: Route) -> Bool {
     }
 }
 
-// No path of the walk has steps. Nor does the way from the pin meet any that are on the ground,
+// No path of the walk has steps. Nor does any way from a pin meet any that are on the ground,
 // except in its last 2 cm, since a ramp may begin at the top of a flight.
-spec fn avoids_steps(city: City, pin: Point, walk: Route) -> Bool {
+spec fn avoids_steps(city: City, pin: Point?, walk: Route) -> Bool {
   opaque
   (every edge in walk.edges {
     city.map.paths.get(edge.way) is some(path) and not path.steps
   })
     and every path in city.map.paths {
       every link: Link {
-        if path.steps
+        if pin is some(from)
+            and path.steps
             and path.level == 0
             and city.nodes.is_along(link, path.nodes, may_go_back: false) {
-          Segment { from: pin, to: walk.from }.meets_only_at_its_end(link.line)
+          Segment { from, to: walk.from }.meets_only_at_its_end(link.line)
         }
       }
     }
@@ -83,7 +93,7 @@ pub spec fn can_board(city: City, avoid_steps: Bool, number: Size) -> Bool {
 // Each lane goes a way that its street allows. Nor does a drive that stays on one lane back up it.
 spec fn keeps_to_one_way_streets(city: City, drive: Route) -> Bool {
   opaque
-  start = drive.edges[0].link.line.from
+  start = drive.edges.first()?.link.line.from else return false
   (every lane in drive.edges { is_legal(lane, city.map.streets, city.nodes) })
     and (drive.edges.size > 1 or start.distance(drive.from) <= start.distance(drive.to))
 }
@@ -95,7 +105,10 @@ spec fn routes_lead_to_the_curb(city: City, origins: Origins, found: Pickup) -> 
     and is_unbroken(found.drive)
     and city.map.curbs.get(found.choice.spot) is some(curb)
     and city.nodes.by_id.get(curb.node)?.point == found.walk.to
-    and found.walk.from == origins.start.point
+    and found.walk.from == match origins.start {
+      :from_pin(_, place) => place.point
+      :at_node(node) => node.point
+    }
     and drives_to(
       found.drive,
       city.streets.lanes,
@@ -118,12 +131,7 @@ spec fn routes_take_the_times(city: City, query: Query, origins: Origins, found:
     any drive_ms: Int {
       are_quickest_times(city, query, origins, choice.spot, walk_ms, drive_ms)
         and choice == arrivals(choice.spot, query.now, walk_ms, drive_ms)
-        and walk_ms == walking_time(
-          walk,
-          city.footpaths.network(query.avoid_steps),
-          origins.pin,
-          origins.start,
-        )
+        and walk_ms == walking_time(walk, city.footpaths.network(query.avoid_steps), origins.start)
         and drive_ms
           == driving_time(drive, city.streets.lanes, origins.driver, city.spots[choice.spot].stop)
     }
@@ -140,7 +148,7 @@ pub spec fn are_quickest_times(
   walk_ms: Int,
   drive_ms: Int,
 ) -> Bool {
-  walks = walking_graph(city.footpaths.network(query.avoid_steps), origins.pin, origins.start)
+  walks = walking_graph(city.footpaths.network(query.avoid_steps), origins.start)
   city.spots.get(number) is some(spot)
     and can_board(city, query.avoid_steps, number)
     and is_quickest(walks, spot.node, walk_ms)

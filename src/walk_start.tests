@@ -136,7 +136,7 @@ test "the way from the pin meets no street but a tunnel, and no steps that are t
       }
 
       found = pickup.find(city, query) catch _ { continue }
-      stretch = Segment { from: found.pin, to: found.walk.from }
+      stretch = Segment { from: found.pin else panic("nobody is at a spot"), to: found.walk.from }
       for lane in city.streets.lanes.edges {
         if city.streets.street_of(lane).level >= 0 { expect not lane.link.line.touches(stretch) }
       }

@@ -1,21 +1,25 @@
-// The quickest walks from a pin to every node that's near enough.
+// The quickest walks from a start to every node that's near enough.
 import ./footpaths { ms_per_centimeter }
 import ./geometry { Point }
+import ./map_file { Node }
 import ./network { Edge, Network, Place, Route }
 import ./search { Search, Step, is_quickest, near_node_is_visited, time_of }
 
 pub data Reached { node: Size, ms: Int }
 
-pub type Walks {
-  pub readonly pin: Point,
-  pub readonly start: Place,
-  pub readonly reached: List<Reached>,
-  search: Search,
+// A walk joins a path at a place near the pin, unless the passenger is known to be at a node. That
+// node may have no path that they can use.
+pub type Start = from_pin(pin: Point, place: Place) | at_node(Node)
+
+pub fn Start.pin(self) -> Point? {
+  if self is :from_pin(pin, _) { pin } else { none }
 }
+
+pub type Walks { pub readonly start: Start, pub readonly reached: List<Reached>, search: Search }
   claim every each in @reached { @search.visited().has(each.node) }
 
 // From the pin to the start, and on to either end of its edge: first backward, and then forward.
-fn first_steps(network: Network, pin: Point, start: Place) -> [Step; 2] {
+fn steps_from_pin(network: Network, pin: Point, start: Place) -> [Step; 2] {
   claim result[0] == first_step(network, pin, start, is_forward: false)
   claim result[1] == first_step(network, pin, start, is_forward: true)
 
@@ -25,6 +29,25 @@ fn first_steps(network: Network, pin: Point, start: Place) -> [Step; 2] {
     Step { from: none, to: link.from, ms: ms_to_start + network.ms_before(start) },
     Step { from: none, to: link.to, ms: ms_to_start + network.ms_after(start) },
   ]
+}
+
+fn first_steps(network: Network, start: Start) -> List<Step> {
+  claim result == ways_to_begin(network, start)
+
+  match start {
+    :from_pin(pin, place) => copy steps_from_pin(network, pin, place)[..]
+    :at_node(node) => [Step { from: none, to: node.number, ms: 0 }]
+  }
+}
+
+spec fn ways_to_begin(network: Network, start: Start) -> [Step] {
+  match start {
+    :from_pin(pin, place) => [
+      first_step(network, pin, place, false),
+      first_step(network, pin, place, true),
+    ]
+    :at_node(node) => [Step { from: none, to: node.number, ms: 0 }]
+  }
 }
 
 // People walk a centimeter in 8 ms. The defaults are for starts that the code would refuse.
@@ -42,35 +65,30 @@ spec fn step_along(edge: Edge, number: Size) -> Step {
   Step { from: edge.link.from, to: edge.link.to, ms: edge.ms, edge: number }
 }
 
-// A walk goes either way from its start, and then along any of the network's edges.
-pub spec fn walking_graph(network: Network, pin: Point, start: Place) -> [Step] {
-  graph_from(
-    [first_step(network, pin, start, false), first_step(network, pin, start, true)],
-    network,
-  )
+// A walk goes from its start to a node, and then along any of the network's edges.
+pub spec fn walking_graph(network: Network, start: Start) -> [Step] {
+  graph_from(ways_to_begin(network, start), network)
 }
 
-spec fn graph_from(first: [Step; 2], network: Network) -> [Step] {
+spec fn graph_from(first: [Step], network: Network) -> [Step] {
   opaque
 
-  claim result.has(first[0]) and result.has(first[1])
+  claim every step in first { result.has(step) }
   claim every number, edge in network.edges { result.has(step_along(edge, number)) } by {
-    prove result[2 + number] == step_along(edge, number)
+    prove result[first.size + number] == step_along(edge, number)
   }
 
   claim every step in result {
-    step == first[0]
-      or step == first[1]
+    first.has(step)
       or (network.edges.get(step.edge) is some(edge) and step == step_along(edge, step.edge))
   }
 
-  [first[0], first[1]]
-    + range_list(0, network.edges.size).map(number => step_along(network.edges[number], number))
+  first + range_list(0, network.edges.size).map(number => step_along(network.edges[number], number))
 }
 
 // Whether these are all the nodes that can be walked to in the time, each by its quickest walk.
 pub spec fn Walks.are_quickest(self, network: Network, max_walk: Duration) -> Bool {
-  graph = walking_graph(network, @pin, @start)
+  graph = walking_graph(network, @start)
   @search.graph == graph
     and (every each in @reached {
       is_quickest(graph, each.node, each.ms) and each.ms <= max_walk.ms()
@@ -97,12 +115,12 @@ fn steps_from(network: Network, node: Size) -> List<Step> {
   })
 }
 
-// The times include getting to the start from the pin.
-pub fn Walks.new(network: Network, pin: Point, start: Place, max_walk: Duration) -> Walks {
-  claim result.pin == pin and result.start == start and result.are_quickest(network, max_walk)
+// The times include any stretch from a pin.
+pub fn Walks.new(network: Network, start: Start, max_walk: Duration) -> Walks {
+  claim result.start == start and result.are_quickest(network, max_walk)
 
-  first = first_steps(network, pin, start)
-  spec graph = walking_graph(network, pin, start)
+  first = first_steps(network, start)
+  spec graph = walking_graph(network, start)
   var search = Search.new(proof_only(graph), first, :local), reached = List<Reached>()
   loop {
     invariant every each in reached {
@@ -128,43 +146,71 @@ pub fn Walks.new(network: Network, pin: Point, start: Place, max_walk: Duration)
       near_node_is_visited(search, next?.1, each.node, each.ms)
     }
 
-    return Walks { pin, start, reached, search }
+    return Walks { start, reached, search }
   }
 }
 
-// Whether the route goes from the start to either end of its edge, and then along whole edges.
-pub spec fn follows(route: Route, network: Network, start: Place) -> Bool {
-  network.edges.get(start.edge) is some(first)
+// Whether the route goes from the place to either end of its edge, and then along whole edges.
+pub spec fn follows_from_place(route: Route, network: Network, start: Place) -> Bool {
+  route.edges.size > 0
+    and network.edges.get(start.edge) is some(first)
     and route.from == start.point
     and (route.edges[0] == first or route.edges[0] == first.reversed())
     and (every i in 1..route.edges.size { network.edges.has(route.edges[i]) })
     and route.to == route.edges[route.edges.size - 1].link.line.to
 }
 
-// How long such a route takes, from the pin.
-pub spec fn walking_time(route: Route, network: Network, pin: Point, start: Place) -> Int {
-  is_forward = network.edges.get(start.edge) == route.edges[0]
-  first_step(network, pin, start, is_forward).ms + route.edges[1..].sum(edge => edge.ms)
+// Whether the route goes from the node along whole edges, if it goes anywhere.
+pub spec fn follows_from_node(route: Route, network: Network, start: Node) -> Bool {
+  route.from == start.point
+    and (every edge in route.edges { network.edges.has(edge) })
+    and (route.edges.size == 0
+      or (route.edges[0].link.from == start.number
+        and route.to == route.edges[route.edges.size - 1].link.line.to))
 }
 
-// The route to a node that was reached. It begins on the footpath, and not at the pin.
-pub fn Walks.route_to(self, network: Network, node: Size) -> Route {
-  spec graph = walking_graph(network, @pin, @start)
-  proved require @search.graph == graph and any each in @reached { each.node == node }
-  claim follows(result, network, @start) and result.edges[result.edges.size - 1].link.to == node
-  claim is_quickest(graph, node, walking_time(result, network, @pin, @start))
-
-  steps = @search.path_to(node)
-  edge = network.edges[@start.edge]
-  first = if steps[0] == first_steps(network, @pin, @start)[1] { edge } else { edge.reversed() }
-  last = if steps.size > 1 { network.edges[steps[steps.size - 1].edge] } else { first }
-  route = network.route(first, steps[1..], @start.point, last.link.line.to)
-
-  prove every i in 1..steps.size {
-    route.edges[i].ms == steps[i].ms and route.edges[i].link.to == steps[i].to
+// Whether the route leads from the start to the node with this number.
+pub spec fn walks_to(route: Route, network: Network, start: Start, goal: Size) -> Bool {
+  match start {
+    :from_pin(_, place) =>
+      follows_from_place(route, network, place) and route.edges.last()?.link.to == goal
+    :at_node(node) => follows_from_node(route, network, node)
+      and (route.edges.last()?.link.to else node.number) == goal
   }
+}
 
-  prove route.edges[1..].sum(each => each.ms) == time_of(steps[1..])
-  prove walking_time(route, network, @pin, @start) == time_of(steps)
-  route
+// How long such a route takes, including any stretch from a pin.
+pub spec fn walking_time(route: Route, network: Network, start: Start) -> Int {
+  :from_pin(pin, place) = start else return route.edges.sum(edge => edge.ms)
+  first = route.edges.first() else return 0
+  first_step(network, pin, place, is_forward: network.edges.get(place.edge) == first).ms
+    + route.edges[1..].sum(edge => edge.ms)
+}
+
+// The route begins on the footpath, and not at the pin.
+fn route_from_pin(network: Network, pin: Point, place: Place, steps: [Step]) -> Route {
+  edge = network.edges[place.edge]
+  first = if steps[0] == steps_from_pin(network, pin, place)[1] { edge } else { edge.reversed() }
+  last = if steps.size > 1 { network.edges[steps[steps.size - 1].edge] } else { first }
+  network.route(first, steps[1..], place.point, last.link.line.to)
+}
+
+fn route_from_node(network: Network, node: Node, steps: [Step]) -> Route {
+  edges = steps[1..].map(step => network.edges[step.edge])
+  to = edges.last()?.link.line.to else node.point
+  Route { edges, from: node.point, to }
+}
+
+// The route to a node that was reached.
+pub fn Walks.route_to(self, network: Network, goal: Size) -> Route {
+  spec graph = walking_graph(network, @start)
+  proved require @search.graph == graph and any each in @reached { each.node == goal }
+  claim walks_to(result, network, @start, goal)
+  claim is_quickest(graph, goal, walking_time(result, network, @start))
+
+  steps = @search.path_to(goal)
+  match @start {
+    :from_pin(pin, place) => route_from_pin(network, pin, place, steps)
+    :at_node(node) => route_from_node(network, node, steps)
+  }
 }

@@ -22,7 +22,7 @@ fn walk(
   (streets, footpaths) = networks_of([two_way("Elm", "-200,0 200,0")], map)
   node = (try footpaths.all.edges.first_where(edge => edge.link.line.to == goal)).link.to
   network = footpaths.network(avoid_steps)
-  walks = Walks(network, pin, try footpaths.locate(streets, pin, avoid_steps), max_walk)
+  walks = Walks(network, :from_pin(pin, try footpaths.locate(streets, pin, avoid_steps)), max_walk)
   ms = (try walks.reached.first_where(each => each.node == node)).ms
   route = walks.route_to(network, node)
   expect route.to == goal
@@ -49,4 +49,23 @@ test "with no way over, the other side isn't reached" {
 test "a walk may take the whole limit, and no more" {
   expect walk(paths(), point(10, -10), point(0, 10), max_walk: 40s) is not none
   expect walk(paths(), point(10, -10), point(0, 10), max_walk: 39_999ms) is none
+}
+
+// Returns the seconds and the meters of the walk to each node that's reached, nearest first.
+fn walks_from_node(map: [Footpath], point: Point, avoid_steps: Bool) -> List<(Int, Int)> {
+  (_, footpaths) = networks_of([two_way("Elm", "-200,0 200,0")], map)
+  edge =
+    footpaths.all.edges.first_where(each => each.link.line.from == point) else panic("it's a node")
+  network = footpaths.network(avoid_steps)
+  walks = Walks(network, :at_node(Node { number: edge.link.from, point }), 45s)
+  walks.reached.map(each => (each.ms / 1000, walks.route_to(network, each.node).length() / 100))
+}
+
+test "a walk from a node takes no time to begin, and may leave by any path" {
+  expect walks_from_node(paths(), point(0, -10), false) == [(0, 0), (32, 20), (40, 50)]
+  expect walks_from_node(paths(), point(0, -10), true) == [(0, 0), (40, 50)]
+}
+
+test "a node with no usable path is still reached from itself" {
+  expect walks_from_node(paths()[1..], point(0, -10), true) == [(0, 0)]
 }

@@ -5,20 +5,19 @@ pub proof fn promises_are_kept(city: City, query: Query, origins: Origins, found
   spec (choice, walk, drive) = (found.choice, found.walk, found.drive)
   spec (network, lanes) = (city.footpaths.network(query.avoid_steps), city.streets.lanes)
 
-  require found.pin == origins.pin and choice.spot < city.spots.size
+  require found.pin == origins.start.pin() and choice.spot < city.spots.size
 
   spec spot = city.spots[choice.spot]
 
-  require city.footpaths.is_safe_start(city.streets, origins.pin, query.avoid_steps, origins.start)
+  require is_fair_start(city, query, origins.start)
   require is_option(city, query, origins, choice),
     is_permitted(city, choice),
     is_soonest(city, query, origins, choice)
-  require follows(walk, network, origins.start),
-    walk.edges[walk.edges.size - 1].link.to == spot.node
+  require walks_to(walk, network, origins.start, spot.node)
   require is_quickest(
-    walking_graph(network, origins.pin, origins.start),
+    walking_graph(network, origins.start),
     spot.node,
-    walking_time(walk, network, origins.pin, origins.start),
+    walking_time(walk, network, origins.start),
   )
   require drives_to(drive, lanes, origins.driver, spot.stop)
   require is_quickest_drive(
@@ -30,7 +29,10 @@ pub proof fn promises_are_kept(city: City, query: Query, origins: Origins, found
 
   claim keeps_promises(city, query, origins, found)
 
-  walk_is_safe(city, query.avoid_steps, origins.pin, origins.start, walk)
+  if origins.start is :from_pin(pin, place) {
+    walk_is_safe(city, query.avoid_steps, pin, place, walk)
+  }
+
   prove keeps_to_one_way_streets(city, drive)
   prove every edge in walk.edges { is_on_path(edge, city.map.paths, city.nodes) }
 
@@ -47,7 +49,7 @@ pub proof fn promises_are_kept(city: City, query: Query, origins: Origins, found
   prove every walk_ms: Int {
     every drive_ms: Int {
       if are_quickest_times(city, query, origins, choice.spot, walk_ms, drive_ms) {
-        walk_ms == walking_time(walk, network, origins.pin, origins.start)
+        walk_ms == walking_time(walk, network, origins.start)
           and drive_ms == driving_time(drive, lanes, origins.driver, spot.stop)
       }
     }
@@ -78,7 +80,7 @@ proof fn route_is_unbroken(nodes: Nodes, route: Route) {
 proof fn walk_is_safe(city: City, avoid_steps: Bool, pin: Point, start: Place, walk: Route) {
   spec network = city.footpaths.network(avoid_steps)
 
-  require follows(walk, network, start)
+  require follows_from_place(walk, network, start)
   require city.footpaths.is_safe_start(city.streets, pin, avoid_steps, start)
 
   claim crosses_only_at_crossings(city, pin, walk)
