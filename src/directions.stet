@@ -104,12 +104,11 @@ fn walking_instruction(footpaths: Footpaths, leg: Leg) -> Instruction {
   Instruction { text, is_essential: path.crossing or path.steps or path.level != 0 }
 }
 
-pub fn for_passenger(city: City, found: Pickup, now: Moment) -> Directions {
-  claim result.seconds == (found.choice.passenger_at - now).seconds()
-
-  paths = city.footpaths.paths
-  to_start = Segment { from: found.pin else found.walk.from, to: found.walk.from }
-  start = paths[found.walk.edges[0].way].name
+// `to_start` is the way from the pin. A walk that goes nowhere has no instructions.
+fn walking_instructions(footpaths: Footpaths, to_start: Segment, walk: Route) -> List<Instruction> {
+  paths = footpaths.paths
+  first = walk.edges.first() else return []
+  start = paths[first.way].name
   gap = meters(to_start.length())
   var instructions: List<Instruction> = [
     Instruction {
@@ -122,7 +121,7 @@ pub fn for_passenger(city: City, found: Pickup, now: Moment) -> Directions {
     },
   ]
 
-  parts = legs(found.walk, city.footpaths.all, (a, b) => {
+  parts = legs(walk, footpaths.all, (a, b) => {
     (paths[a].name, paths[a].steps, paths[a].level)
         == (paths[b].name, paths[b].steps, paths[b].level)
       and not paths[a].crossing
@@ -133,13 +132,23 @@ pub fn for_passenger(city: City, found: Pickup, now: Moment) -> Directions {
     // Even a single step matters, though it may be too short to count as a meter.
     path = paths[leg.first.way]
     if meters(leg.length) > 0 or (leg.length > 0 and (path.steps or path.crossing)) {
-      instructions.push(walking_instruction(city.footpaths, leg))
+      instructions.push(walking_instruction(footpaths, leg))
     }
   }
 
-  seconds = (found.choice.passenger_at - now).seconds()
-  length = to_start.length() + found.walk.length()
+  instructions
+}
+
+pub fn for_passenger(city: City, found: Pickup, now: Moment) -> Directions {
+  claim result.seconds == (found.choice.passenger_at - now).seconds()
+
   curb = city.spots[found.choice.spot].curb
+  seconds = (found.choice.passenger_at - now).seconds()
+  if found.pin is none and found.verdict is :kept { return wait_at(curb.name, seconds) }
+
+  to_start = Segment { from: found.pin else found.walk.from, to: found.walk.from }
+  instructions = walking_instructions(city.footpaths, to_start, found.walk)
+  length = to_start.length() + found.walk.length()
   summary = "{opening(found)}Walk {distance_and_time(length, seconds)} to {curb.name}."
   Directions { seconds, meters: meters(length), summary, instructions }
 }

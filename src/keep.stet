@@ -12,6 +12,7 @@ pub type PatienceSeconds = Int where 0 <= it <= 3600, "must be 0 to 3600"
 pub data Keep is Json {
   spot: NamedSpot,
   patience_seconds: PatienceSeconds = 120,  // how much sooner another curb may be
+  passenger_there: Bool = false,
   driver_there: Bool = false,
 }
 

@@ -1,6 +1,6 @@
 // Keeping an agreed spot, from a request's JSON to its reply's.
 import ./city { City }
-import ./map_file { Curb, MapFile, Street }
+import ./map_file { Curb, Footpath, MapFile, Street }
 import ./protocol
 import ./sketch { at, crossing, curb, map_of, no_stopping, noon, path, steps, two_way }
 
@@ -163,6 +163,7 @@ test "a keep that's wrong is a bad request" {
     keeping_cafe(`,"patience_seconds":null`),
     keeping_cafe(`,"there":true`),
     keeping_cafe(`,"driver_there":1`),
+    keeping_cafe(`,"passenger_there":null`),
   )
   expect Asking { keep }.reply().starts_with(`{"id":1,"status":"bad_request","detail":`)
 }
@@ -214,4 +215,98 @@ test "a driver who's there isn't sent back up a one-way street" {
   // The position is short of the cafe, but the gate's stop is past it.
   expect Asking { map, car: at(-5, 0), keep: keeping("the gate", at(41, -8), driver_there) }.reply()
     == `{"id":1,"status":"no_spot","kept":false,"why":"forbidden"}`
+}
+
+const passenger_there = `,"passenger_there":true`
+
+test "a passenger who's there waits, whichever side of the road the pin is on" {
+  expect Asking { pin: at(0, 6) }.outcome() == "the cafe, 335 s, 12 s, kept:true"
+
+  asking = Asking { pin: each(at(0, 6), at(0, 0), at(0, 42)), keep: keeping_cafe(passenger_there) }
+  expect asking.outcome() == "the cafe, 0 s, 12 s, kept:true" and asking.meters("passenger") == 0
+  expect asking.told("passenger") == "Wait at the cafe."
+  expect asking.told("driver").starts_with("Drive 99 m")
+}
+
+test "a passenger is only believed within 50 m of the curb's node" {
+  (pin, seconds) = each((at(0, 43), 361), (at(0, 60), 375))
+  asking = Asking { pin, keep: keeping_cafe(passenger_there) }
+  expect asking.outcome() == "the cafe, {seconds} s, 12 s, kept:true"
+  expect asking.told("passenger").contains("cross south at the crossing")
+}
+
+test "nobody is believed to be at a spot that's unknown" {
+  keep = keeping("the cafe", at(0, -10), each(passenger_there, driver_there))
+  expect Asking { keep }.outcome() == "the gate, 8 s, 17 s, kept:false, unknown"
+  expect Asking { keep, car: at(10, 0), heading: 0 }.reply() == `{"id":1,"status":"no_street"}`
+}
+
+test "if the spot closes when both are there, they go on from it" {
+  var map = town()
+  map.curbs[0].no_stopping = [no_stopping(0, 0)]
+  map.curbs.reverse()
+  var asking = Asking {
+    map,
+    pin: at(0, 6),
+    car: at(10, 0),
+    keep: keeping_cafe(passenger_there + driver_there),
+  }
+
+  expect asking.outcome() == "the gate, 33 s, 5 s, kept:false, forbidden"
+  expect (asking.meters("passenger"), asking.meters("driver")) == (41, 41)
+  expect asking.told("passenger")
+    == "New spot. Walk 41 m (1 min) to the gate. Start on the sidewalk; go 41 m east on the sidewalk."
+  expect asking.told("driver").starts_with("New spot. Drive 41 m")
+
+  asking.map.curbs[0].no_stopping = [no_stopping(0, 0)]
+  expect asking.reply() == `{"id":1,"status":"no_spot","kept":false,"why":"forbidden"}`
+}
+
+test "a passenger who's there isn't left above steps that they avoid" {
+  asking = Asking {
+    map: terrace_town(),
+    pin: at(0, -27),
+    keep: keeping("the terrace", at(0, -25), passenger_there),
+  }
+
+  expect asking.outcome() == "the terrace, 0 s, 12 s, kept:true"
+  expect Asking { ..asking, avoid_steps: true }.outcome()
+    == "the gate, 47 s, 17 s, kept:false, steps"
+}
+
+test "a passenger who's there can be picked up where the only path is steps, but can't leave by it" {
+  usual = town()
+  var map = map_of(
+    usual.streets,
+    usual.paths + [steps("the stoop", "-20,-4 -41,-4 0,-8")],
+    usual.curbs + [curb("the door", "-20,-4", "Main Street")],
+  )
+  keep = keeping("the door", at(-20, -4), passenger_there)
+  asking = Asking { map, pin: at(-20, -4), avoid_steps: true, max_walk: 0s, keep }
+  expect asking.outcome() == "the door, 0 s, 10 s, kept:true"
+
+  map.curbs[2].no_stopping = [no_stopping(0, 0)]
+  expect Asking { ..asking, map, max_walk: 10m }.reply()
+    == `{"id":1,"status":"no_spot","kept":false,"why":"forbidden"}`
+}
+
+test "a passenger who's at a curb on a bridge isn't put on the sidewalk below it" {
+  usual = town()
+  top = Curb { ..curb("the top", "0,-8,up", "the flyover"), level: 1 }
+  map = map_of(
+    usual.streets + [Street { ..two_way("the flyover", "-500,0 -100,-4 100,-4"), level: 1 }],
+    usual.paths + [Footpath { ..path("the ramp", "0,-8,up 0,-30 41,-30 41,-8"), level: 1 }],
+    usual.curbs + [Curb { ..top, no_stopping: [no_stopping(0, 0)] }],
+  )
+  asking = Asking { map, pin: at(0, -8), keep: keeping("the top", at(0, -8), passenger_there) }
+  expect asking.outcome() == "the gate, 68 s, 17 s, kept:false, forbidden"
+  expect asking.told("passenger").contains("Start on the ramp;")
+}
+
+test "a new spot at the same node is no walk at all" {
+  var map = town()
+  map.curbs[0].no_stopping = [no_stopping(0, 0)]
+  map.curbs.push(curb("the taxi bay", "0,-8", "Main Street"))
+  asking = Asking { map, pin: at(0, 6), keep: keeping_cafe(passenger_there) }
+  expect asking.told("passenger") == "New spot. Walk 0 m (0 min) to the taxi bay."
 }

@@ -4,6 +4,7 @@ import ./city { City }
 import ./driving { Drives }
 import ./geometry { Point }
 import ./keep { Keep, Verdict, Why }
+import ./map_file { Node }
 import ./network { Place, Route }
 import ./position { Heading, Position }
 import ./promises {
@@ -37,7 +38,7 @@ pub data Origins { start: Start, driver: Place, agreed: Size?, is_driver_there: 
 
 pub data Pickup {
   choice: Candidate,
-  pin: Point?,
+  pin: Point?,  // none for a passenger who's at the agreed spot
   walk: Route,
   drive: Route,
   verdict: Verdict,
@@ -169,6 +170,16 @@ fn spot_reached(city: City, agreed: Size?, says_so: Bool, position: Position) ->
   if says_so and city.is_near(number, position, max_there_distance) { number } else { none }
 }
 
+fn locate_passenger(city: City, query: Query, there: Size?) -> Start? {
+  if there is some(number) {
+    spot = city.spots[number]
+    return :at_node(Node { number: spot.node, point: spot.point })
+  }
+
+  pin = try city.projection.point(query.passenger)
+  :from_pin(pin, try city.footpaths.locate(city.streets, pin, query.avoid_steps))
+}
+
 fn locate_driver(city: City, query: Query, there: Size?) -> Place? {
   if there is some(number) { return city.spots[number].stop }
   city.locate_driver(try city.projection.point(query.driver), query.heading)
@@ -185,11 +196,11 @@ pub fn locate(city: City, query: Query) -> Origins fails NoPickup {
     none
   }
 
-  pin = city.projection.point(query.passenger) else fail :no_footpath
-  start = city.footpaths.locate(city.streets, pin, query.avoid_steps) else fail :no_footpath
+  passenger_at = spot_reached(city, agreed, query.keep?.passenger_there == true, query.passenger)
+  start = locate_passenger(city, query, passenger_at) else fail :no_footpath
   driver_at = spot_reached(city, agreed, query.keep?.driver_there == true, query.driver)
   driver = locate_driver(city, query, driver_at) else fail :no_street
-  Origins { start: :from_pin(pin, start), driver, agreed, is_driver_there: driver_at is not none }
+  Origins { start, driver, agreed, is_driver_there: driver_at is not none }
 }
 
 // Returns the agreed spot with its new times, or fails with the first reason to give it up. `best`
