@@ -7,12 +7,26 @@ pub data Xy { x: Int, y: Int }
 // One direction of one straight part of the street or path with this number.
 pub data Arc { way: Int, from: Xy, to: Xy, ms: Int }
 
-pub data Trip { passenger: Xy, driver: Xy, heading: F64, avoid_steps: Bool, max_walk_ms: Int }
+pub data Keeping { name: Text, at: Xy, patience: Int, passenger_there: Bool, driver_there: Bool }
+
+pub data Trip {
+  passenger: Xy,
+  driver: Xy,
+  heading: F64,
+  avoid_steps: Bool,
+  max_walk_ms: Int,
+  keep: Keeping? = none,
+}
 
 // Where a walk or a drive begins, or where a car stops.
 pub data OnArc { arc: Arc, at: Xy }
 
-pub data Answer { curb: Text, stop: OnArc, walk_seconds: Int, drive_seconds: Int }
+pub type Walker = near_pin(OnArc) | at_curb(Xy)
+
+// `curb` is a number in the map's list.
+pub data Answer { curb: Int, stop: OnArc, walk_seconds: Int, drive_seconds: Int }
+
+fn Answer.seconds(self) -> Int { max(@walk_seconds, @drive_seconds) }
 
 pub fn place(id: Str) -> Xy {
   [x, y] = id.split(',').filter_map(part => part.to_int())[..] else panic("{id} isn't a place")
@@ -282,54 +296,118 @@ fn is_closed(at: Curb, seconds_after_noon: Int) -> Bool {
   at.no_stopping.any(sign => sign.from.ms_since_midnight() <= ms < sign.to.ms_since_midnight())
 }
 
-pub fn best_answer(map: MapFile, trip: Trip, start: OnArc, driver: OnArc) -> Answer? {
-  ways = walking_arcs(map, trip.avoid_steps)
-  lanes = driving_arcs(map.streets)
-  var first_ways = Map<Int, Int>(), first_lanes = Map<Int, Int>()
-  ms_to_start = 8 * distance(trip.passenger, start.at)
+// The time at which each arc can be entered without walking the whole of another.
+fn first_ways(ways: [Arc], pin: Xy, walker: Walker) -> Map<Int, Int> {
+  var times = Map<Int, Int>()
   for i, way in ways {
-    if way.from == start.arc.from { first_ways[i] = ms_to_start + start.ms_along() }
-    if way.from == start.arc.to {
-      first_ways[i] = ms_to_start + start.arc.ms - start.ms_along()
+    match walker {
+      :at_curb(node) => if way.from == node { times[i] = 0 }
+      :near_pin(start) => {
+        ms_to_start = 8 * distance(pin, start.at)
+        if way.from == start.arc.from { times[i] = ms_to_start + start.ms_along() }
+        if way.from == start.arc.to { times[i] = ms_to_start + start.arc.ms - start.ms_along() }
+      }
     }
   }
 
+  times
+}
+
+type Prospect = open(Answer) | ruled_out(why: Text)
+
+// What becomes of each of the map's curbs.
+fn prospects(map: MapFile, trip: Trip, walker: Walker, driver: OnArc) -> List<Prospect> {
+  ways = walking_arcs(map, trip.avoid_steps)
+  lanes = driving_arcs(map.streets)
+  var first_lanes = Map<Int, Int>()
   for i, lane in lanes {
     if lane.from == driver.arc.to and may_turn(lanes, driver.arc, lane) {
       first_lanes[i] = driver.arc.ms - driver.ms_along()
     }
   }
 
-  walk_times = entry_times(ways, first_ways, (_, _) => true)
+  walk_times = entry_times(ways, first_ways(ways, trip.passenger, walker), (_, _) => true)
   drive_times = entry_times(lanes, first_lanes, (before, after) => may_turn(lanes, before, after))
 
-  answers = map.curbs.filter_map(each => {
-    at = place(each.node)
-    walk_ms = try walk_times.get(try ways.find_where(way => way.from == at))
-    if walk_ms > trip.max_walk_ms { return none }
+  List.filled_by(map.curbs.size, number => {
+    each = map.curbs[number]
+    (at, stop) = (place(each.node), stop_for(map, lanes, each))
+    if trip.avoid_steps and has_steps_to_the_car(map, each, stop.at) { return :ruled_out("steps") }
 
-    stop = stop_for(map, lanes, each)
-    if trip.avoid_steps and has_steps_to_the_car(map, each, stop.at) { return none }
+    walk_ms = if walker == :at_curb(at) {
+      0
+    } else {
+      way = ways.find_where(arc => arc.from == at) else return :ruled_out("no_walk")
+      walk_times.get(way) else return :ruled_out("no_walk")
+    }
+
+    if walk_ms > trip.max_walk_ms { return :ruled_out("no_walk") }
+
     is_ahead = stop.arc == driver.arc
       and distance(stop.arc.from, driver.at) <= distance(stop.arc.from, stop.at)
     entered = if is_ahead {
       -driver.ms_along()
     } else {
-      try drive_times.get(try lanes.find(stop.arc))
+      lane = lanes.find(stop.arc) else panic("a stop is on a lane")
+      drive_times.get(lane) else return :ruled_out("no_drive")
     }
 
     (walk_seconds, drive_seconds) =
       (walk_ms.ceil_div(1000), (entered + stop.ms_along()).ceil_div(1000))
     for second in min(walk_seconds, drive_seconds)..=max(walk_seconds, drive_seconds) {
-      if is_closed(each, second) { return none }
+      if is_closed(each, second) { return :ruled_out("forbidden") }
     }
 
-    Answer { curb: each.name, stop, walk_seconds, drive_seconds }
+    :open(Answer { curb: number, stop, walk_seconds, drive_seconds })
   })
+}
 
-  answers
-    .sorted_by(
-      each => (max(each.walk_seconds, each.drive_seconds), each.walk_seconds, each.drive_seconds)
-    )
-    .first()
+// The number of the only curb that the trip's spot can mean.
+fn kept_curb(map: MapFile, trip: Trip) -> Int? {
+  keep = try trip.keep
+  var matches = List<Int>()
+  for number, each in map.curbs {
+    if each.name == keep.name and distance(place(each.node), keep.at) <= 100 {
+      matches.push(number)
+    }
+  }
+
+  if matches.size == 1 { matches[0] } else { none }
+}
+
+// Returns the node, if the passenger is believed to be at the kept curb.
+pub fn passenger_there(map: MapFile, trip: Trip) -> Xy? {
+  node = place(map.curbs[try kept_curb(map, trip)].node)
+  if (try trip.keep).passenger_there and distance(node, trip.passenger) <= 5_000 {
+    node
+  } else {
+    none
+  }
+}
+
+// Returns the stop, if the driver is believed to be at the kept curb.
+pub fn driver_there(map: MapFile, trip: Trip) -> OnArc? {
+  curb = map.curbs[try kept_curb(map, trip)]
+  if not (try trip.keep).driver_there or distance(place(curb.node), trip.driver) > 5_000 {
+    return none
+  }
+
+  stop_for(map, driving_arcs(map.streets), curb)
+}
+
+// Returns any answer, and any reason why the trip's spot isn't kept.
+pub fn best_answer(map: MapFile, trip: Trip, walker: Walker, driver: OnArc) -> (Answer?, Text?) {
+  all = prospects(map, trip, walker, driver)
+  answers = all.filter_map(each => if each is :open(answer) { answer } else { none })
+  soonest =
+    answers.sorted_by(each => (each.seconds(), each.walk_seconds, each.drive_seconds)).first()
+
+  keep = trip.keep else return (soonest, none)
+  number = kept_curb(map, trip) else return (soonest, "unknown")
+  match all[number] {
+    :ruled_out(why) => (soonest, why)
+    :open(own) if answers.any(other => other.seconds() + keep.patience < own.seconds()) =>
+      (soonest, "sooner")
+    :open(own) => (own, none)
+  }
 }

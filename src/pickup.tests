@@ -1,7 +1,8 @@
 import random
 import ./map_file { MapFile }
 import ./network { Edge }
-import ./model { Arc, Trip, Xy }
+import ./keep { NamedSpot }
+import ./model { Arc, Keeping, Trip, Walker, Xy }
 import ./towns
 import ./sketch { at, curb, divided_road, no_stopping, noon }
 
@@ -89,6 +90,16 @@ fn follows(route: Route, arcs: [Arc]) -> Bool {
   route.edges.all(edge => arcs.any(arc => is_same(edge, arc)))
 }
 
+fn keep_for(keeping: Keeping) -> Keep {
+  Position { lat, lon } = at(keeping.at.x / 100, keeping.at.y / 100)
+  Keep {
+    spot: NamedSpot { name: keeping.name, lat, lon },
+    patience_seconds: keeping.patience,
+    passenger_there: keeping.passenger_there,
+    driver_there: keeping.driver_there,
+  }
+}
+
 fn query_for(trip: Trip) -> Query {
   Query {
     passenger: at(trip.passenger.x / 100, trip.passenger.y / 100),
@@ -97,6 +108,7 @@ fn query_for(trip: Trip) -> Query {
     avoid_steps: trip.avoid_steps,
     max_walk: Duration.from_ms(trip.max_walk_ms),
     now: noon,
+    keep: trip.keep.map(keeping => keep_for(keeping)),
   }
 }
 
@@ -117,26 +129,50 @@ fn random_trip(edit rng: random.Rng, passenger: Xy, lanes: [Arc]) -> Trip {
 // Expects the model's answer, and returns the refusal if it's one.
 fn compare_with_model(map: MapFile, town: City, trip: Trip) -> NoPickup? {
   asked = query_for(trip)
-  start = model.start_of(map, trip) else {
-    expect find(town, asked) fails :no_footpath
-    return :no_footpath
+  walker: Walker = if model.passenger_there(map, trip) is some(node) {
+    :at_curb(node)
+  } else {
+    start = model.start_of(map, trip) else {
+      expect find(town, asked) fails :no_footpath
+      return :no_footpath
+    }
+
+    :near_pin(start)
   }
 
-  driver = model.driver_of(map, trip) else {
+  driver = model.driver_there(map, trip) else model.driver_of(map, trip) else {
     expect find(town, asked) fails :no_street
     return :no_street
   }
 
-  answer = model.best_answer(map, trip, start, driver) else {
-    expect find(town, asked) fails :no_spot(:not_asked)
-    return :no_spot(:not_asked)
+  (best, why) = model.best_answer(map, trip, walker, driver)
+  verdict: Verdict = if why is some(name) {
+    :replaced(Why.from_name(name) else panic("{name} isn't a reason"))
+  } else if trip.keep is none {
+    :not_asked
+  } else {
+    :kept
   }
 
-  expect choice(map, asked) == (answer.curb, answer.walk_seconds, answer.drive_seconds)
-  Pickup { choice: chosen, walk, drive, .. } = find(town, asked)
+  answer = best else {
+    expect find(town, asked) fails :no_spot(given) and given == verdict
+    return :no_spot(verdict)
+  }
+
+  expect choice(map, asked)
+    == (map.curbs[answer.curb].name, answer.walk_seconds, answer.drive_seconds)
+  found = find(town, asked)
+  Pickup { choice: chosen, walk, drive, .. } = found
+  expect chosen.spot == answer.curb and found.verdict == verdict
+  expect (found.pin is none) == (walker is :at_curb(_))
+  expect found.is_driver_there == (model.driver_there(map, trip) is not none)
   expect follows(walk, model.walking_arcs(map, trip.avoid_steps))
   expect follows(drive, model.driving_arcs(map.streets))
-  expect walk.from == point_of(start.at)
+  expect walk.from == point_of(match walker {
+    :near_pin(start) => start.at
+    :at_curb(node) => node
+  })
+
   expect walk.to == point_of(model.place(map.curbs[chosen.spot].node))
   expect drive.from == point_of(driver.at) and is_same(drive.edges[0], driver.arc)
   expect drive.to == point_of(answer.stop.at)
@@ -218,6 +254,59 @@ test "they agree among slanting streets and bends, with curbs at corners" {
   }
 
   expect at_corners > 100
+}
+
+fn around(edit rng: random.Rng, place: Xy, meters: Int) -> Xy {
+  Xy {
+    x: place.x + 100 * (rng.below(2 * meters + 1) - meters),
+    y: place.y + 100 * (rng.below(2 * meters + 1) - meters),
+  }
+}
+
+// The spot is sometimes a meter or so out, and either of them may be near it or say that they are.
+fn trip_that_keeps(edit rng: random.Rng, map: MapFile) -> Trip {
+  agreed = rng.choice(map.curbs) else panic("a town has curbs")
+  node = model.place(agreed.node)
+  Trip {
+    passenger: around(edit rng, node, 50),
+    driver: if rng.below(3) == 0 { anywhere(edit rng) } else { around(edit rng, node, 50) },
+    heading: F64(rng.below(360)) + 0.5,
+    avoid_steps: rng.below(2) == 0,
+    max_walk_ms: [40_000, 120_000, 600_000][rng.below(3)],
+    keep: Keeping {
+      name: agreed.name,
+      at: around(edit rng, node, Int(rng.below(4) == 0)),
+      patience: [0, rng.below(30), 120][rng.below(3)],
+      passenger_there: rng.below(2) == 0,
+      driver_there: rng.below(2) == 0,
+    },
+  }
+}
+
+test "they agree on whether a spot is kept, and why not, whoever is there" {
+  set_time_limit(120s)
+  var verdicts = List<Verdict>()
+  for seed in 0..120 {
+    var rng = random.new(seed)
+    var map = if seed % 2 == 0 { towns.winding_town(edit rng) } else { towns.random_town(edit rng) }
+    if seed % 4 == 1 { towns.make_untidy(edit rng, edit map) }
+
+    // Many curbs share a name, and one is listed twice.
+    for edit each in map.curbs { each.name = "Curb {rng.below(5)}" }
+    map.curbs.push(map.curbs[0])
+    town = City(map)
+    for _ in 0..20 {
+      trip = trip_that_keeps(edit rng, map)
+      match compare_with_model(map, town, trip) {
+        none => verdicts.push(find(town, query_for(trip)).verdict)
+        some(:no_spot(verdict)) => verdicts.push(verdict)
+        some(:no_footpath | :no_street) => {}
+      }
+    }
+  }
+
+  expect verdicts.count(each => each is :kept) > 300
+  for why in Why.all { expect verdicts.count(each => each == :replaced(why)) > 10 }
 }
 
 test "a winding town is refused if any one crossing isn't marked" {
