@@ -310,3 +310,28 @@ test "a new spot at the same node is no walk at all" {
   asking = Asking { map, pin: at(0, 6), keep: keeping_cafe(passenger_there) }
   expect asking.told("passenger") == "New spot. Walk 0 m (0 min) to the taxi bay."
 }
+
+// Moves a place from near 0°, 0° to near the origin.
+fn moved(place: Position, origin: Position) -> Position {
+  lon = origin.lon + place.lon / origin.lat.to_radians().cos()
+  Position { lat: origin.lat + place.lat, lon: if lon > 180.0 { lon - 360.0 } else { lon } }
+}
+
+test "a reply's spot can be kept anywhere on the globe, even if the map gets a new first node" {
+  (lat, lon) = each((40.1234567, -75.7654321), (-54.8, 179.9999), (78.2, 15.6))
+  origin = Position { lat, lon }
+  usual = town()
+  nodes = usual.nodes.map((id, place) => (Text(id), moved(place, origin)))
+  first = Asking {
+    map: MapFile { ..usual, nodes: Map.of_pairs(nodes) },
+    pin: moved(at(31, -8), origin),
+    car: moved(at(-99, 0), origin),
+    keep: none,
+  }
+
+  keep = "\{\"spot\":{json.parse(first.reply()).at("spot").json()}}"
+  far_node = (Text("far"), moved(at(20_000, 5_000), origin))
+  edited = MapFile { ..usual, nodes: Map.of_pairs([far_node] + nodes) }
+  outcome = Asking { ..first, map: each(first.map, edited), keep }.outcome()
+  expect outcome.starts_with("the gate") and outcome.ends_with("kept:true")
+}

@@ -72,6 +72,46 @@ test "apps that ask at once each get their own answer" {
   })
 }
 
+// The passenger's pin is at the library's curb, and the driver is heading east at this longitude.
+fn keeping(spot: Str, driver_lon: Str, more: Str = "") -> Text {
+  datagram = request().replace("40.00027", "40.00012").replace("-75.00646", driver_lon)
+  "{datagram.trim_suffix("}")},\"keep\":\{\"spot\":{spot}{more}}}".pad_end(400)
+}
+
+fn descriptions(reply: Str) -> List<Text> {
+  document = json.parse(reply)
+  expect document.at("kept").bool()
+  ["passenger", "driver"].map(who => document.at(who).at("description").text())
+}
+
+test "a spot is kept from the first request until both are there, even across a restart" {
+  with_server(() => {
+    spot = json.parse(send(request().pad_end(400))).at("spot").json()
+    expect descriptions(send(keeping(spot, "-75.0025")))[1].starts_with("Drive 213 m")
+
+    send_sigterm()
+    scenarios.start([])
+    both_there = `,"passenger_there":true,"driver_there":true`
+    expect descriptions(send(keeping(spot, "-74.9999", both_there)))
+      == ["Wait at the bakery.", "Wait at the bakery, on the right of Harbor Avenue."]
+  })
+}
+
+test "apps that ask at once each keep their own spot" {
+  spots = [
+    `{"name":"the bakery","lat":39.999874,"lon":-75}`,
+    `{"name":"the library","lat":40.000126,"lon":-75}`,
+  ]
+
+  with_server(() => {
+    replies = simulate(only: [], () => tasks.map_index(4, i => {
+      send(keeping(spots[i % 2], "-75.0025", `,"patience_seconds":300`), "app-{i}")
+    }))
+
+    for i, reply in replies { expect json.parse(reply).at("spot").json() == spots[i % 2] }
+  })
+}
+
 test "a map that's wrong stops the server from starting, and the log says why" {
   (from, to, reason) = each(
     (`"crossing": true, `, "", "isn't a crossing"),

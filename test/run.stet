@@ -56,10 +56,10 @@ fn city_json() -> Text {
     + "\"paths\":[{city.paths.join(",")}],\"curbs\":[{city.curbs.join(",")}]}"
 }
 
-// The driver is heading east. The request is of the largest size.
-fn send_request(socket: net.Socket, passenger: (Int, Int), driver: (Int, Int)) {
+// The driver is heading east. The request is of the largest size, and `more` is any other fields.
+fn send_request(socket: net.Socket, passenger: (Int, Int), driver: (Int, Int), more: Str = "") {
   request = "\{\"id\":1,\"avoid_steps\":true,\"passenger\":\{{lat_lon(passenger.0, passenger.1)}},"
-    + "\"driver\":\{{lat_lon(driver.0, driver.1)},\"heading\":90}}"
+    + "\"driver\":\{{lat_lon(driver.0, driver.1)},\"heading\":90}{more}}"
   if Udp.write(socket, request.pad_end(1200)) is not :sent { panic("the request wasn't sent") }
 }
 
@@ -140,6 +140,14 @@ fn main() {
 
   send_slow_request(socket)
   expect_reply(socket, `"status":"ok"`)
+
+  // The passenger waits at that curb, while the driver crosses the city and then overshoots it.
+  keep = ",\"keep\":\{\"spot\":\{\"name\":\"Curb 30150\",{lat_lon(15_050, 15_010)}},"
+    + `"patience_seconds":3600,"passenger_there":true,"driver_there":true}`
+  send_request(socket, (15_050, 14_995), (20, 0), keep)
+  expect_reply(socket, "Wait at Curb 30150.")
+  send_request(socket, (15_050, 14_995), (15_060, 15_000), keep)
+  expect_reply(socket, "Wait at Curb 30150, on the left of Street 150.")
 
   expect_busy_after_a_pause(server, socket)
   expect_busy_in_a_flood(socket)
