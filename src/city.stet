@@ -2,7 +2,7 @@
 import tzdata
 import zone { Zone }
 import ./footpaths { Footpaths, is_barred_by_steps }
-import ./geometry { Centimeters, Point, Segment }
+import ./geometry { Point, Segment }
 import ./map_file { Curb, MapError, MapFile, Nodes, Side }
 import ./network { Network, Place }
 import ./position { Heading, Position, Projection }
@@ -200,14 +200,10 @@ pub fn City.spots_at(self, node: Size) -> [Size] {
   @spots_by_node.get(node) else []
 }
 
-// Whether the position is within this distance of the node of the spot with this number.
-pub fn City.is_near(self, number: Size, position: Position, radius: Centimeters) -> Bool {
-  @projection.point(position) is some(point) and @spots[number].point.distance(point) <= radius
-}
-
 // Returns the number of the spot with this name at this position, or none if there are several.
 pub fn City.identify(self, name: Str, position: Position) -> Size? {
+  point = try @projection.point(position)
   named = try @spots_by_name.get(name)
-  [number] = named.filter(number => @is_near(number, position, max_spot_error))[..] else return none
-  number
+  near = named.filter(number => @spots[number].point.distance(point) <= max_spot_error)
+  if near.size == 1 { near[0] } else { none }
 }

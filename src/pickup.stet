@@ -167,7 +167,12 @@ fn candidates(
 // Returns the agreed spot, if someone at this position says that they're there and is believed.
 fn spot_reached(city: City, agreed: Size?, says_so: Bool, position: Position) -> Size? {
   number = try agreed
-  if says_so and city.is_near(number, position, max_there_distance) { number } else { none }
+  point = try city.projection.point(position)
+  if says_so and city.spots[number].point.distance(point) <= max_there_distance {
+    number
+  } else {
+    none
+  }
 }
 
 fn locate_passenger(city: City, query: Query, there: Size?) -> Start? {
