@@ -3,7 +3,7 @@ import tzdata
 import zone { Zone }
 import ./footpaths { Footpaths, is_barred_by_steps }
 import ./geometry { Point, Segment }
-import ./map_file { Curb, MapError, MapFile, Nodes, Side }
+import ./map_file { Curb, MapError, MapFile, Node, Nodes, Side }
 import ./network { Network, Place }
 import ./position { Heading, Position, Projection }
 import ./streets { Streets }
@@ -55,7 +55,8 @@ pub type City {
   claim @footpaths.are_from(@map.paths, @nodes, @streets)
   claim tzdata.load(@map.time_zone) is some(clocks) and identical(clocks, @clocks)
   claim @spots.size == @map.curbs.size and every number, spot in @spots {
-    spot.curb == @map.curbs[number] and @nodes.by_id.get(spot.curb.node)?.number == spot.node
+    spot.curb == @map.curbs[number]
+      and @nodes.by_id.get(spot.curb.node) == Node { number: spot.node, point: spot.point }
   }
   claim every spot in @spots {
     spot.has_steps_to_car == spot.is_cut_off_by_steps(@map, @nodes)
@@ -65,6 +66,12 @@ pub type City {
   }
   claim every number, spot in @spots {
     @spots_by_node.get(spot.node) is some(numbers) and numbers.has(number)
+  }
+  claim every name, numbers in @spots_by_name {
+    every number in numbers { @spots.get(number) is some(spot) and spot.curb.name == name }
+  }
+  claim every number, spot in @spots {
+    @spots_by_name.get(spot.curb.name) is some(numbers) and numbers.has(number)
   }
 
 // The curb's street has to be the nearest, so that no other lies between the passenger and the car.
@@ -200,10 +207,34 @@ pub fn City.spots_at(self, node: Size) -> [Size] {
   @spots_by_node.get(node) else []
 }
 
+// Whether the node of the map's curb with this number is that near to the position.
+pub spec fn City.is_within(self, number: Size, position: Position, centimeters: Int) -> Bool {
+  @map.curbs.get(number) is some(curb)
+    and @nodes.by_id.get(curb.node) is some(node)
+    and @projection.point(position) is some(point)
+    and node.point.distance(point) <= centimeters
+}
+
+spec fn City.matches(self, number: Size, name: Str, position: Position) -> Bool {
+  @map.curbs.get(number) is some(curb) and curb.name == name and @is_within(number, position, 100)
+}
+
+pub spec fn City.is_only_match(self, number: Size, name: Str, position: Position) -> Bool {
+  opaque
+  @matches(number, name, position) and every other: Size {
+    if @matches(other, name, position) { other == number }
+  }
+}
+
 // Returns the number of the spot with this name at this position, or none if there are several.
 pub fn City.identify(self, name: Str, position: Position) -> Size? {
+  claim every number: Size { (result == number) == @is_only_match(number, name, position) }
+  claim if result is some(number) { number < @spots.size }
+
   point = try @projection.point(position)
   named = try @spots_by_name.get(name)
   near = named.filter(number => @spots[number].point.distance(point) <= max_spot_error)
-  if near.size == 1 { near[0] } else { none }
+  prove every number: Size { near.has(number) == @matches(number, name, position) }
+  first = try near.first()
+  if near.all(number => number == first) { first } else { none }
 }

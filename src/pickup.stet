@@ -8,6 +8,8 @@ import ./map_file { Node }
 import ./network { Place, Route }
 import ./position { Heading, Position }
 import ./promises {
+  are_placed_as_asked, option_needs_both, curb_has_one_option, can_drive_to, can_walk_to, explains,
+  is_driver_there, is_first_reason, is_passenger_there, is_right_choice, is_soon_enough, is_soonest,
   are_quickest_times, can_board, has_no_option, is_fair_start, is_option, is_permitted,
   keeps_promises, promises_are_kept,
 }
@@ -191,7 +193,14 @@ fn locate_driver(city: City, query: Query, there: Size?) -> Place? {
 }
 
 pub fn locate(city: City, query: Query) -> Origins fails NoPickup {
-  claim if succeeds { is_fair_start(city, query, result.start) }
+  claim if succeeds {
+    is_fair_start(city, query, result.start) and are_placed_as_asked(city, query, result)
+  }
+
+  claim every number: Size {
+    not (fails :no_footpath and is_passenger_there(city, query, number))
+      and not (fails :no_street and is_driver_there(city, query, number))
+  }
 
   claim never fails :no_spot(_)
 
@@ -208,6 +217,24 @@ pub fn locate(city: City, query: Query) -> Origins fails NoPickup {
   Origins { start, driver, agreed, is_driver_there: driver_at is not none }
 }
 
+// Whether these are the curbs where the passenger can walk and board, and the ones of those that
+// the driver can reach.
+spec fn are_all_found(
+  city: City,
+  query: Query,
+  origins: Origins,
+  nearby: [Nearby],
+  options: [Candidate],
+) -> Bool {
+  (every number: Size {
+    (any near in nearby { near.spot == number })
+      == (can_board(city, query.avoid_steps, number) and can_walk_to(city, query, origins, number))
+  })
+    and every candidate: Candidate {
+      options.has(candidate) == is_option(city, query, origins, candidate)
+    }
+}
+
 // Returns the agreed spot with its new times, or fails with the first reason to give it up. `best`
 // is the soonest of the options.
 fn try_to_keep(
@@ -219,10 +246,34 @@ fn try_to_keep(
   options: [Candidate],
   best: Candidate?,
 ) -> Candidate fails Why {
+  proved require are_placed_as_asked(city, query, origins)
+  proved require query.keep is some(asked) and asked.patience_seconds == keep.patience_seconds
+  proved require are_all_found(city, query, origins, nearby, options)
+  proved require if best is some(choice) {
+    options.has(choice) and is_permitted(city, choice) and is_soonest(city, query, origins, choice)
+  } else {
+    has_no_option(city, query, origins)
+  }
+
+  claim if succeeds {
+    origins.agreed == result.spot
+      and is_option(city, query, origins, result)
+      and is_permitted(city, result)
+      and is_soon_enough(city, query, origins, result)
+  }
+
+  claim if fails why { is_first_reason(city, query, origins, why) }
+  claim if fails { best is none or origins.agreed != best?.spot }
+
   number = origins.agreed else fail :unknown
+  proof option_needs_both(city, query, origins, number)
   if query.avoid_steps and city.spots[number].has_steps_to_car { fail :steps }
   if not nearby.any(near => near.spot == number) { fail :no_walk }
   own = options.first_where(option => option.spot == number) else fail :no_drive
+  proof if best is some(other) and other.spot == number {
+    curb_has_one_option(city, query, origins, own, other)
+  }
+
   if not is_open(city, own) { fail :forbidden }
 
   patience = Duration.from_seconds(keep.patience_seconds)
@@ -238,6 +289,16 @@ fn decide(
   nearby: [Nearby],
   options: [Candidate],
 ) -> (Candidate?, Verdict) {
+  proved require are_all_found(city, query, origins, nearby, options)
+  proved require are_placed_as_asked(city, query, origins)
+  claim if result.0 is some(choice) {
+    is_option(city, query, origins, choice)
+      and is_permitted(city, choice)
+      and is_right_choice(city, query, origins, choice, result.1)
+  } else {
+    has_no_option(city, query, origins) and explains(city, query, origins, result.1)
+  }
+
   best = soonest(city, options)
   keep = query.keep else return (best, :not_asked)
   kept = try_to_keep(city, query, origins, keep, nearby, options, best) catch why {
@@ -249,10 +310,13 @@ fn decide(
 
 fn choose(city: City, query: Query, origins: Origins) -> Pickup fails NoPickup {
   proved require is_fair_start(city, query, origins.start)
+    and are_placed_as_asked(city, query, origins)
   claim if succeeds {
     keeps_promises(city, query, origins, result)
   } else {
-    fails :no_spot(_) and has_no_option(city, query, origins)
+    fails :no_spot(verdict)
+      and has_no_option(city, query, origins)
+      and explains(city, query, origins, verdict)
   }
 
   network = city.footpaths.network(query.avoid_steps)
@@ -283,7 +347,9 @@ pub fn find(city: City, query: Query) -> Pickup fails NoPickup {
     if succeeds {
       keeps_promises(city, query, origins, result)
     } else {
-      fails :no_spot(_) and has_no_option(city, query, origins)
+      fails :no_spot(verdict)
+        and has_no_option(city, query, origins)
+        and explains(city, query, origins, verdict)
     }
   }
 

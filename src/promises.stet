@@ -4,15 +4,20 @@ import ./city { City }
 import ./driving { drives_to, driving_time, is_quickest_drive }
 import ./footpaths { is_on_path }
 import ./geometry { Point, Segment }
+import ./keep { Verdict, Why }
 import ./map_file { Link, Node, Nodes }
 import ./network { Place, Route }
 import ./pickup { Candidate, Origins, Pickup, Query, arrivals }
+import ./position { Position }
 import ./restrictions { is_forbidden }
 import ./search { is_quickest }
 import ./streets { is_legal, meets_a_street }
-import ./walking { Start, follows_from_place, walking_graph, walking_time, walks_to }
+import ./walking {
+  Start, follows_from_node, follows_from_place, start_is_reached_at_once, walking_graph,
+  walking_time, walks_to,
+}
 
-part proofs/promises
+part keep_promises, proofs/promises
 
 pub spec fn keeps_promises(city: City, query: Query, origins: Origins, found: Pickup) -> Bool {
   opaque
@@ -24,14 +29,16 @@ pub spec fn keeps_promises(city: City, query: Query, origins: Origins, found: Pi
     and keeps_to_one_way_streets(city, found.drive)
     and routes_lead_to_the_curb(city, origins, found)
     and routes_take_the_times(city, query, origins, found)
-    and is_soonest(city, query, origins, found.choice)
+    and is_right_choice(city, query, origins, found.choice, found.verdict)
+    and waits_if_there(query, origins, found)
 }
 
+// A pin is the passenger's own, and the way from it is safe. Any other start is a curb's node.
 pub spec fn is_fair_start(city: City, query: Query, start: Start) -> Bool {
   match start {
     :from_pin(pin, place) => city.projection.point(query.passenger) == pin
       and city.footpaths.is_safe_start(city.streets, pin, query.avoid_steps, place)
-    :at_node(node) => any id: Text { city.nodes.by_id.get(id) == node }
+    :at_node(node) => any curb in city.map.curbs { city.nodes.by_id.get(curb.node) == node }
   }
 }
 

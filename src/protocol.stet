@@ -5,7 +5,7 @@ import ./directions { Directions }
 import ./keep { Keep, NamedSpot, Verdict, Why }
 import ./pickup { Pickup, Query }
 import ./position { Heading, Latitude, Longitude, Position }
-import ./promises { has_no_option, keeps_promises }
+import ./promises { explains, has_no_option, keeps_promises }
 
 // This fits in one packet on any path.
 pub const max_datagram_size = 1200
@@ -37,8 +37,18 @@ pub type Refusal = too_short | bad_request | no_footpath | no_street | no_spot |
 
 pub type Incoming = request(Request) | refused(reply: Text) | ignored
 
+spec fn tells(kept: Bool?, why: Why?, verdict: Verdict) -> Bool {
+  if why is some(reason) {
+    kept == false and verdict == :replaced(reason)
+  } else {
+    (kept == true and verdict is :kept) or (kept is none and verdict is :not_asked)
+  }
+}
+
 // A verdict is sent as `kept` and `why`, each of which is left out if it's none.
 fn verdict_fields(verdict: Verdict) -> (Bool?, Why?) {
+  claim tells(result.0, result.1, verdict)
+
   match verdict {
     :not_asked => (none, none)
     :kept => (true, none)
@@ -48,9 +58,18 @@ fn verdict_fields(verdict: Verdict) -> (Bool?, Why?) {
 
 data RefusalReply is Json { id: Int, status: Text, detail: Text?, kept: Bool?, why: Why? }
 
+// It says nothing of an agreed spot.
 pub spec fn is_refusal(bytes: [u8], refusal: Refusal) -> Bool {
+  refuses(bytes, refusal, :not_asked)
+}
+
+pub spec fn refuses(bytes: [u8], refusal: Refusal, verdict: Verdict) -> Bool {
   opaque
-  any reply: RefusalReply { json.spells(bytes, reply) and reply.status == refusal.name }
+  any reply: RefusalReply {
+    json.spells(bytes, reply)
+      and reply.status == refusal.name
+      and tells(reply.kept, reply.why, verdict)
+  }
 }
 
 pub fn refusal_reply(
@@ -59,7 +78,7 @@ pub fn refusal_reply(
   detail: Text? = none,
   verdict: Verdict = :not_asked,
 ) -> Text {
-  claim is_refusal(result, refusal)
+  claim refuses(result, refusal, verdict)
 
   (kept, why) = verdict_fields(verdict)
   json.encode(RefusalReply { id, status: refusal.name, detail, kept, why })
@@ -114,13 +133,15 @@ fn trip_reply(trip: Directions, instruction_count: Size) -> TripReply {
   }
 }
 
-// Whether the reply gives the pickup's curb, the place where its walk ends, and its times.
+// Whether the reply gives the pickup's curb, the place where its walk ends, its times and its
+// verdict.
 spec fn reports(bytes: [u8], id: Int, city: City, found: Pickup, now: Moment) -> Bool {
   opaque
   any reply: PickupReply {
     json.spells(bytes, reply)
       and reply.id == id
       and reply.status == "ok"
+      and tells(reply.kept, reply.why, found.verdict)
       and city.map.curbs.get(found.choice.spot)?.name == reply.spot.name
       and identical(
         Position { lat: reply.spot.lat, lon: reply.spot.lon },
@@ -156,10 +177,13 @@ pub spec fn is_answer(
     return is_refusal(bytes, :no_footpath) or is_refusal(bytes, :no_street)
   }
 
-  (is_refusal(bytes, :no_spot) and has_no_option(city, query, origins)) or any found: Pickup {
-    keeps_promises(city, query, origins, found)
-      and reports(bytes, request.id, city, found, query.now)
-  }
+  (has_no_option(city, query, origins) and any verdict: Verdict {
+    refuses(bytes, :no_spot, verdict) and explains(city, query, origins, verdict)
+  })
+    or any found: Pickup {
+      keeps_promises(city, query, origins, found)
+        and reports(bytes, request.id, city, found, query.now)
+    }
 }
 
 // Both are taken to set off at the next whole second.

@@ -3,7 +3,7 @@ import ./footpaths { ms_per_centimeter }
 import ./geometry { Point }
 import ./map_file { Node }
 import ./network { Edge, Network, Place, Route }
-import ./search { Search, Step, is_quickest, near_node_is_visited, time_of }
+import ./search { Search, Step, Trail, is_path, is_quickest, near_node_is_visited, time_of }
 
 pub data Reached { node: Size, ms: Int }
 
@@ -189,14 +189,35 @@ pub spec fn walking_time(route: Route, network: Network, start: Start) -> Int {
 
 // The route begins on the footpath, and not at the pin.
 fn route_from_pin(network: Network, pin: Point, place: Place, steps: [Step]) -> Route {
+  spec start = Start.from_pin(pin, place)
+  proved require steps.size > 0
+    and is_path(walking_graph(network, start), steps, steps[steps.size - 1].to)
+  claim walks_to(result, network, start, steps[steps.size - 1].to)
+  claim walking_time(result, network, start) == time_of(steps)
+
   edge = network.edges[place.edge]
   first = if steps[0] == steps_from_pin(network, pin, place)[1] { edge } else { edge.reversed() }
   last = if steps.size > 1 { network.edges[steps[steps.size - 1].edge] } else { first }
-  network.route(first, steps[1..], place.point, last.link.line.to)
+  route = network.route(first, steps[1..], place.point, last.link.line.to)
+
+  prove every i in 1..steps.size {
+    route.edges[i].ms == steps[i].ms and route.edges[i].link.to == steps[i].to
+  }
+
+  prove route.edges[1..].sum(each => each.ms) == time_of(steps[1..])
+  route
 }
 
 fn route_from_node(network: Network, node: Node, steps: [Step]) -> Route {
+  spec start = Start.at_node(node)
+  proved require steps.size > 0
+    and is_path(walking_graph(network, start), steps, steps[steps.size - 1].to)
+  claim walks_to(result, network, start, steps[steps.size - 1].to)
+  claim walking_time(result, network, start) == time_of(steps)
+
   edges = steps[1..].map(step => network.edges[step.edge])
+  prove every i in 1..steps.size { step_along(edges[i - 1], steps[i].edge) == steps[i] }
+  prove edges.sum(each => each.ms) == time_of(steps[1..])
   to = edges.last()?.link.line.to else node.point
   Route { edges, from: node.point, to }
 }
@@ -213,4 +234,13 @@ pub fn Walks.route_to(self, network: Network, goal: Size) -> Route {
     :from_pin(pin, place) => route_from_pin(network, pin, place, steps)
     :at_node(node) => route_from_node(network, node, steps)
   }
+}
+
+pub proof fn start_is_reached_at_once(network: Network, node: Node, ms: Int) {
+  require is_quickest(walking_graph(network, :at_node(node)), node.number, ms)
+  claim ms == 0
+
+  spec trail = Trail { steps: [Step { from: none, to: node.number, ms: 0 }] }
+  prove is_path(walking_graph(network, :at_node(node)), trail.steps, node.number)
+  prove time_of(trail.steps) == 0
 }

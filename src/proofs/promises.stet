@@ -10,9 +10,11 @@ pub proof fn promises_are_kept(city: City, query: Query, origins: Origins, found
   spec spot = city.spots[choice.spot]
 
   require is_fair_start(city, query, origins.start)
+  require are_placed_as_asked(city, query, origins),
+    found.is_driver_there == origins.is_driver_there
   require is_option(city, query, origins, choice),
     is_permitted(city, choice),
-    is_soonest(city, query, origins, choice)
+    is_right_choice(city, query, origins, choice, found.verdict)
   require walks_to(walk, network, origins.start, spot.node)
   require is_quickest(
     walking_graph(network, origins.start),
@@ -29,8 +31,9 @@ pub proof fn promises_are_kept(city: City, query: Query, origins: Origins, found
 
   claim keeps_promises(city, query, origins, found)
 
-  if origins.start is :from_pin(pin, place) {
-    walk_is_safe(city, query.avoid_steps, pin, place, walk)
+  match origins.start {
+    :from_pin(pin, place) => walk_is_safe(city, query.avoid_steps, pin, place, walk)
+    :at_node(node) => walk_from_node_is_safe(city, query.avoid_steps, node, walk)
   }
 
   prove keeps_to_one_way_streets(city, drive)
@@ -54,6 +57,12 @@ pub proof fn promises_are_kept(city: City, query: Query, origins: Origins, found
       }
     }
   }
+
+  if found.verdict is :kept and origins.start is :at_node(node) {
+    start_is_reached_at_once(network, node, walking_time(walk, network, origins.start))
+  }
+
+  prove waits_if_there(query, origins, found)
 }
 
 spec fn has_node(nodes: Nodes, node: Node) -> Bool {
@@ -114,4 +123,64 @@ proof fn walk_is_safe(city: City, avoid_steps: Bool, pin: Point, start: Place, w
       :only(city.map.paths[edge.way].level),
     )
   }
+}
+
+proof fn walk_from_node_is_safe(city: City, avoid_steps: Bool, start: Node, walk: Route) {
+  require follows_from_node(walk, city.footpaths.network(avoid_steps), start)
+  require has_node(city.nodes, start)
+
+  claim crosses_only_at_crossings(city, none, walk)
+  claim if avoid_steps { avoids_steps(city, none, walk) }
+
+  prove every i, edge in walk.edges {
+    is_on_path(edge, city.map.paths, city.nodes) and {
+      path = city.map.paths[edge.way]
+      path.crossing
+        or not meets_a_street(walk.line(i), :only(path.level), city.map.streets, city.nodes)
+    }
+  } by {
+    prove is_on_path(edge, city.map.paths, city.nodes)
+    if i == 0 {
+      number_has_one_point(city.nodes, start, Node {
+        number: edge.link.from,
+        point: edge.link.line.from,
+      })
+    }
+
+    prove walk.line(i) == edge.link.line
+    city.streets.have_every_link(
+      city.map.streets,
+      city.nodes,
+      walk.line(i),
+      :only(city.map.paths[edge.way].level),
+    )
+  }
+}
+
+// A curb is an option just when the passenger can walk there and board, and the driver can get
+// there.
+pub proof fn option_needs_both(city: City, query: Query, origins: Origins, number: Size) {
+  claim (any own: Candidate { own.spot == number and is_option(city, query, origins, own) })
+    == (can_board(city, query.avoid_steps, number)
+      and can_walk_to(city, query, origins, number)
+      and can_drive_to(city, origins, number))
+
+  prove every walk_ms: Int {
+    every drive_ms: Int {
+      if are_quickest_times(city, query, origins, number, walk_ms, drive_ms) {
+        is_option(city, query, origins, arrivals(number, query.now, walk_ms, drive_ms))
+      }
+    }
+  }
+}
+
+pub proof fn curb_has_one_option(
+  city: City,
+  query: Query,
+  origins: Origins,
+  a: Candidate,
+  b: Candidate,
+) {
+  require is_option(city, query, origins, a), is_option(city, query, origins, b), a.spot == b.spot
+  claim a == b
 }
