@@ -159,7 +159,6 @@ fn candidates(
     }
 
     drive_ms = drives.ms_to(city.streets, city.spots[near.spot].stop) else continue
-    prove are_quickest_times(city, query, origins, near.spot, near.walk_ms, drive_ms)
     found.push(arrivals(near.spot, query.now, near.walk_ms, drive_ms))
   }
 
@@ -327,7 +326,6 @@ fn choose(city: City, query: Query, origins: Origins) -> Pickup fails NoPickup {
   (chosen, verdict) = decide(city, query, origins, nearby, options)
   choice = chosen else fail :no_spot(verdict)
   spot = city.spots[choice.spot]
-  prove is_option(city, query, origins, choice)
   prove any near in nearby { near.spot == choice.spot }
   found = Pickup {
     choice,

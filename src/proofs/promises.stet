@@ -61,8 +61,6 @@ pub proof fn promises_are_kept(city: City, query: Query, origins: Origins, found
   if found.verdict is :kept and origins.start is :at_node(node) {
     start_is_reached_at_once(network, node, walking_time(walk, network, origins.start))
   }
-
-  prove waits_if_there(query, origins, found)
 }
 
 spec fn has_node(nodes: Nodes, node: Node) -> Bool {
@@ -95,6 +93,7 @@ proof fn walk_is_safe(city: City, avoid_steps: Bool, pin: Point, start: Place, w
   claim crosses_only_at_crossings(city, pin, walk)
   claim if avoid_steps { avoids_steps(city, pin, walk) }
 
+  // The way from the pin meets no lane, and every street has lanes, so it meets no street.
   city.streets.have_every_link(
     city.map.streets,
     city.nodes,
@@ -112,9 +111,7 @@ proof fn walk_is_safe(city: City, avoid_steps: Bool, pin: Point, start: Place, w
     prove i == 0 or walk.line(i) == edge.link.line
     prove walk.line(i).to == edge.link.line.to
     prove city.map.paths[edge.way].crossing
-        or not city.streets.meets(walk.line(i), :only(city.map.paths[edge.way].level)) by {
-      cases i == 0
-    }
+      or not city.streets.meets(walk.line(i), :only(city.map.paths[edge.way].level))
 
     city.streets.have_every_link(
       city.map.streets,
