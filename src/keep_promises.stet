@@ -3,7 +3,10 @@ part of promises
 
 // Whether this is the one curb that the request's spot can mean.
 pub spec fn is_agreed(city: City, query: Query, number: Size) -> Bool {
-  query.keep is some(keep) and city.is_only_match(number, keep.spot.name, keep.spot.position())
+  query.keep is some(keep) and city.is_only_match(number, keep.spot.name, Position {
+    lat: keep.spot.lat,
+    lon: keep.spot.lon,
+  })
 }
 
 pub spec fn is_passenger_there(city: City, query: Query, number: Size) -> Bool {

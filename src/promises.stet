@@ -21,7 +21,7 @@ part keep_promises, proofs/promises
 
 pub spec fn keeps_promises(city: City, query: Query, origins: Origins, found: Pickup) -> Bool {
   opaque
-  found.pin == origins.start.pin()
+  (if origins.start is :from_pin(pin, _) { found.pin == pin } else { found.pin is none })
     and is_permitted(city, found.choice)
     and crosses_only_at_crossings(city, found.pin, found.walk)
     and (not query.avoid_steps or avoids_steps(city, found.pin, found.walk))
