@@ -2,7 +2,8 @@
 
 A UDP server that turns a passenger's rough position into a permitted curb where they can meet
 their driver. It compares walking and driving times to the curbs near the pin, and returns the one
-where they can meet soonest, with short directions for both.
+where they can meet soonest, with short directions for both. Once they've agreed on a spot, it
+keeps that one for as long as it's good enough.
 
 ## Running it
 
@@ -23,9 +24,9 @@ a reply within three times the size of its request, in case the sender's address
     printf '%-400s' '{"id":1,"passenger":{"lat":40.00027,"lon":-74.99988},"driver":{"lat":39.99995,"lon":-75.00646,"heading":90},"avoid_steps":false}' >&3
     dd bs=1200 count=1 status=none <&3
 
-Every field is needed, and no others are allowed. `id` is any 64-bit integer, which comes back in
-the reply. `heading` is the car's direction in degrees clockwise from north. The reply is one
-datagram of at most 1,200 bytes, shown here on several lines:
+Every field is needed, and the only other that's allowed is `keep`, below. `id` is any 64-bit
+integer, which comes back in the reply. `heading` is the car's direction in degrees clockwise from
+north. The reply is one datagram of at most 1,200 bytes, shown here on several lines:
 
     {"id":1,"status":"ok",
      "spot":{"name":"the bakery","lat":39.999874,"lon":-75},
@@ -34,7 +35,7 @@ datagram of at most 1,200 bytes, shown here on several lines:
      "driver":{"seconds":50,"meters":550,"description":"Drive 550 m (1 min) to the bakery, on the right of Harbor Avenue. Head east on Harbor Avenue."}}
 
 With `"avoid_steps":true`, the passenger stays at the library and the driver comes round. Any other
-reply has just the `id` and one of these as its `status`:
+reply has the `id` and one of these as its `status`:
 
 | Status | Meaning |
 |-|-|
@@ -49,6 +50,68 @@ Datagrams get lost, so ask again if there's no reply in two seconds. There's non
 that's too long, over the rate, or not a JSON object with an integer `id`. Nor is there to one that
 repeats a name, or that has a string for a `status`, as a reply does.
 
+## Keeping a spot
+
+A pickup takes minutes, so an app keeps asking, for fresh times and to see that stopping is still
+permitted. Without `keep`, each answer starts from scratch, and may be another curb. Here is one
+pickup, with only part of each request and reply shown.
+
+1. The first request is the one above, and its reply has the bakery as its `spot`.
+2. Each later request has their new positions, and a copy of that `spot`. The reply is the bakery
+   again, with fresh times and directions.
+
+       "keep":{"spot":{"name":"the bakery","lat":39.999874,"lon":-75}}
+
+       {"id":1,"status":"ok","kept":true,"spot":{"name":"the bakery","lat":39.999874,"lon":-75},...
+
+3. The passenger gets there, and says so. Their pin may drift across the road, but their trip is now
+   0 seconds and 0 meters, and they're told "Wait at the bakery."
+
+       "keep":{"spot":{...},"passenger_there":true}
+
+4. The driver pulls up, and says so too. The car's position may be just past the curb, but they're
+   told "Wait at the bakery, on the right of Harbor Avenue." Both trips are now 0 seconds.
+
+       "keep":{"spot":{...},"passenger_there":true,"driver_there":true}
+
+`keep` may also have `patience_seconds`, a whole number from 0 to 3600, which is 120 if it's left
+out. Anything else in it is `bad_request`. `spot` means the curb of exactly that name whose node is
+within 1 m of that position. The server remembers nothing, so this works after a restart or an edit
+of the map.
+
+### When it isn't kept
+
+The reply has `"kept":false`, and the first of these that applies as its `why`:
+
+| `why` | Meaning |
+|-|-|
+| `unknown` | No curb matches, or several do. |
+| `steps` | It's passed over for steps between it and the car. |
+| `no_walk` | The passenger has no allowed way there within the longest walk. |
+| `no_drive` | The driver has no way there. |
+| `forbidden` | Stopping is forbidden at either new arrival, or in between. |
+| `sooner` | Another permitted curb gives a meeting that's sooner by more than the patience. |
+
+The answer is then the soonest curb, and both descriptions begin "New spot. ". **Tell both people,
+send the new `spot` from then on, and stop sending `passenger_there` and `driver_there`** until each
+says so again. Otherwise they'd be believed to be at the new curb, if it's within 50 m of them, even
+across a road.
+
+If there's no other curb, the status is `no_spot`, with `kept` and `why` too. Tell both that the
+spot won't do for now, and ask again. Other refusals have neither field, and say nothing about the
+spot, so go on sending it.
+
+### Being there
+
+Positions are too rough to show that someone has arrived, so send `passenger_there` or
+`driver_there` only once that person says so. It's believed if their position is within 50 m of the
+kept curb's node. Otherwise, or if the curb is `unknown`, it's ignored.
+
+- A passenger who's there is at that node, at its level, whichever side of the road the pin is on.
+  They never get `no_footpath`, and a walk to another curb begins at that node.
+- A driver who's there is where a car stops for that curb, facing along its lane, whatever their
+  heading. They never get `no_street`, and a drive to another curb begins there.
+
 ## How the server is shared
 
 One address may have as many searches running as the server has cores, so it can use all of an idle
@@ -61,6 +124,8 @@ An address is what the rate limit counts as one: all the ports of an IPv4 addres
 **Many addresses together can still overload the server,** and so can one sender who forges them.
 
 ## Where a walk begins
+
+This is for a passenger who isn't at the agreed spot.
 
 A walk begins at the nearest point of a path that's on the ground, within 100 m of the pin and not
 across a street from it. It doesn't begin on a crossing, or on steps that are to be avoided. Here,
@@ -83,6 +148,8 @@ count, even for a passenger who is really on a bridge. A flight at level 1 isn't
 a pin at its top is told to start on the sidewalk below. To have it count, draw it at level 0.
 
 ## Where a drive begins
+
+This is for a driver who isn't at the agreed spot.
 
 A driver is placed on the nearest lane that's within 50 m of them and 60° of their heading, but
 never on a stray street. That's one which no chain of streets, whichever way they run, joins to the
@@ -118,12 +185,15 @@ else the answer is `no_spot`. **Other steps near the curb go unnoticed.**
   `street`, which has to be the nearest at their level, and within 30 m. Each entry in `no_stopping`
   begins at `from` on each of its `days`, and lasts until the clock next shows `to`. So 22:00 to
   06:00 is overnight, and 00:00 to 00:00 is all day.
+- **Give curbs that share a place different names,** such as one on a bridge and one below it. If
+  two of one name are within 1 m of each other, neither can be kept. Renaming a curb, or moving it
+  by over 1 m, gives `unknown` to those who had agreed on it.
 - A street, path or curb may have a `level`, which is 0 on the ground, 1 on a bridge or -1 in a
   tunnel. A name has at most 80 bytes.
 - **Put open cuttings and a tunnel's open ramps at level 0.** A street below that is taken to be
   covered, so a passenger may be sent straight over it from their pin.
 
-A city of 90,000 blocks and 180,000 curbs (80 MB) loads in 3 s and takes 650 MB. On four cores, it
+A city of 90,000 blocks and 180,000 curbs (80 MB) loads in 3 s and takes 670 MB. On four cores, it
 answers about 1,000 requests a second for a driver 3 km away, and 50 for one 60 km away.
 
 ## How sure it is
@@ -135,9 +205,10 @@ which would lose that one reply.
 **Proved,** of every `ok` reply that a search writes
 - The curb's restrictions permit stopping at both expected arrivals and all the time between, by the
   map's local clock, even if the clocks change.
-- The line from the pin to the walk's start meets no street at level 0 or above. From there the walk
-  keeps to mapped paths, and only a crossing meets a street at its own level.
-- With `avoid_steps`, no path of the walk has steps. The line from the pin meets no mapped steps on
+- The line from the pin to the walk's start meets no street at level 0 or above. A passenger who's
+  there has no such line. From its start the walk keeps to mapped paths, and only a crossing meets a
+  street at its own level.
+- With `avoid_steps`, no path of the walk has steps. Any line from the pin meets no mapped steps on
   the ground, except in its last 2 cm, where a ramp may begin at the top of a flight.
 - With `avoid_steps`, no mapped steps at the curb's level meet the line from its node to the car,
   except at the node itself.
@@ -148,12 +219,17 @@ which would lose that one reply.
   given that a car turns back only where there's no other way on.
 - No other curb on the map gives a sooner meeting, if it's within the longest walk and is permitted
   when their quickest routes would get them there. With `avoid_steps` that leaves out curbs with
-  steps in the way, but never one whose line to the car meets no steps at its level.
+  steps in the way, but never one whose line to the car meets no steps at its level. If the
+  spot is kept, none is sooner by more than the patience.
+- With `keep`, the reply has `"kept":true` just when its curb is the only one with that name within
+  1 m of that position. Otherwise it has `"kept":false`, and its `why` is the first that's true.
+- Someone is taken to be there just when they say so within 50 m of that curb's node. Their route
+  then begins at the node or the stop, and takes 0 seconds if the spot is kept.
 - The reply's `id`, `spot`, `meet_at` and both `seconds` are those of that pickup.
 
 **Also proved**
 - Once the passenger and the driver are placed, the search's reply is `ok` if there's any such curb,
-  and `no_spot` if there's none.
+  and `no_spot` if there's none. With `keep`, `no_spot` has the first true `why` too.
 - The search is for just what the datagram asks, by the server's map, longest walk and clock.
 - A datagram gets one reply at most, which goes to its sender and is at most three times its size.
 
@@ -167,14 +243,15 @@ proof that routes have no gaps relies on that. A reply's size is checked too, be
   Random corners check the side, and redrawn towns check that a tie at a node doesn't go by the
   map's order. Random streets check that a driver is never placed on a stray one.
 - Which steps at a curb's node are within 45° of the line to the car. The proofs take that as given.
-- Turning latitudes and longitudes into points and back, reading the map's JSON, and that a good map
-  or request is accepted.
+- Turning latitudes and longitudes into points and back, and so that a reply's `spot` is recognized
+  when it's sent back. Reading the map's JSON, and that a good map or request is accepted.
 - That the search's reply comes back unchanged from the core that made it, and is sent.
 - A path without steps that leads to no curb doesn't change a reply, and nor does an unused tunnel.
 - Ties, `meters` and the descriptions, which are checked against random routes for their compass
-  directions, turns, steps and crossings.
+  directions, turns, steps and crossings. "New spot." and "Wait at" are checked by examples.
 - The rate limit, junk datagrams, and `busy`, which is forced by pausing and by flooding the server.
 - How the server is shared: a second address is answered while one overloads the built program.
 
 All three places, the choice and both routes agree with a slow model on 3,900 trips in random towns.
-Of those, 1,500 are among slanting streets and bends, with curbs at corners.
+Of those, 1,500 are among slanting streets and bends, with curbs at corners. On 2,400 more, which
+ask to keep a spot, so do `kept`, `why` and who's there.
