@@ -1,7 +1,9 @@
 # Notes
 
 ## Open questions
-There are none.
+- May a driver back up on a one-way street? The ticket for `may_back_up` makes no exception for
+  one, but that would send them against it, which rules 6 and 13 forbid. So for now nobody does, and
+  there the reply is the same as without `may_back_up`.
 
 ## Rules that must always hold
 1. I'm never sent to a curb where stopping is forbidden when either of us gets there, or in between.
@@ -25,6 +27,9 @@ There are none.
     true.
 13. Keeping a spot, or being there, never gets round a restriction, a crossing, avoided steps or a
     one-way street.
+14. My driver is never told to back up more than 20 m, or to any curb but our agreed one.
+15. A valid request without `may_back_up`, or with it false, gets the reply that it would if no car
+    could back up.
 
 ## Other rules
 - No time is added for boarding, and nobody is told to wait for a restriction to end.
@@ -78,6 +83,12 @@ There are none.
   they avoid steps and all of those are steps, they can still be picked up where they are.
 - A driver who's there, at a curb by a junction, is already in the lane that serves it. If that lane
   leaves the junction, they can't take another turn there.
+- Backing up is compared with driving round in the whole seconds that a reply would give, so nobody
+  backs up to save part of a second. The quicker is the arrival even if the curb is closed then, and
+  would be open after the slower.
+- The distance backed is the straight line from the driver's place on the lane to the stop. A driver
+  who's level with the node at the lane's end hasn't passed it, and may back up.
+- Nobody backs up to another curb, even one whose cars stop at the same place as the agreed one's.
 - A new spot that's at the very place where someone is waiting is still "New spot.", with a walk or
   a drive of 0 m.
 - The server holds 8,192 requests at once, and reads no more until one ends. An address that already
