@@ -57,6 +57,7 @@ test "the side of the car where the curb is said to be is never across a center 
       drive: Route { edges: [lane], from: lane.link.line.from, to: stop.point },
       verdict: :not_asked,
       is_driver_there: false,
+      is_backing_up: false,
     }
 
     is_said_left = directions.for_driver(town, found, noon).description(0).contains("on the left")

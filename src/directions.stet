@@ -165,6 +165,16 @@ fn turn_words(turn: F64) -> Str {
   }
 }
 
+fn back_up_to(place: Str, drive: Route, seconds: Int) -> Directions {
+  backed = drive.from.distance(drive.to).ceil_div(100)
+  Directions {
+    seconds,
+    meters: backed,
+    summary: "Back up {backed} m to {place}.",
+    instructions: [],
+  }
+}
+
 pub fn for_driver(city: City, found: Pickup, now: Moment) -> Directions {
   claim result.seconds == (found.choice.driver_at - now).seconds()
 
@@ -172,6 +182,7 @@ pub fn for_driver(city: City, found: Pickup, now: Moment) -> Directions {
   place = "{curb.name}, on the {side.name} of {curb.street}"
   seconds = (found.choice.driver_at - now).seconds()
   if found.is_driver_there and found.verdict is :kept { return wait_at(place, seconds) }
+  if found.is_backing_up { return back_up_to(place, found.drive, seconds) }
 
   roads = city.streets.roads
   parts =

@@ -3,6 +3,9 @@ import ./network { Network, Place, Route }
 import ./search { Search, Step, is_quickest, time_of }
 import ./streets { Streets }
 
+// The furthest that a car may back up, in centimeters.
+const max_backing_distance = 2_000
+
 // The search is over lanes and not junctions, so that it knows which way a car is facing. A lane's
 // cost is the time at which the car enters it, so the driver's own lane only has one if the car
 // can come round to it again.
@@ -208,4 +211,24 @@ pub fn Drives.route_to(self, streets: Streets, stop: Place) -> Route {
   prove steps.size == 0
     or route.edges[..steps.size].sum(lane => lane.ms) - lanes.time_before(@driver) == time_of(steps)
   route
+}
+
+// The time to back up to one of the stops, at a second for each meter or part of one. It's none
+// unless the driver has overshot the stop, may back up that far, and would get there sooner.
+pub fn Drives.ms_back_to(self, streets: Streets, stop: Place) -> Int? {
+  // A lane ends at each node of its street, so a car that stays in one passes no node.
+  lanes = streets.lanes
+  if stop.edge != @driver.edge or is_straight_ahead(lanes, @driver, stop) { return none }
+
+  // Backing up a one-way street would be going against it.
+  if streets.street_of(lanes.edges[stop.edge]).one_way { return none }
+
+  distance = @driver.point.distance(stop.point)
+  if distance > max_backing_distance { return none }
+  ms = 1000 * distance.ceil_div(100)
+  if @ms_to(streets, stop) is some(ms_round) and ms_round <= ms { none } else { ms }
+}
+
+pub fn Drives.route_back_to(self, streets: Streets, stop: Place) -> Route {
+  Route { edges: [streets.lanes.edges[@driver.edge]], from: @driver.point, to: stop.point }
 }

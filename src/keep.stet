@@ -14,6 +14,7 @@ pub data Keep is Json {
   patience_seconds: PatienceSeconds = 120,  // how much sooner another curb may be
   passenger_there: Bool = false,
   driver_there: Bool = false,
+  may_back_up: Bool = false,
 }
 
 // The reasons to give up an agreed spot. A reply has the first that applies.

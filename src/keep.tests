@@ -2,7 +2,8 @@
 import ./city { City }
 import ./map_file { Curb, Footpath, MapFile, Street }
 import ./protocol
-import ./sketch { at, crossing, curb, map_of, no_stopping, noon, path, steps, two_way }
+import ./restrictions { Restriction }
+import ./sketch { at, crossing, curb, map_of, no_stopping, noon, one_way, path, steps, two_way }
 
 // The cafe and the gate are 41 m apart on the south side, and the only crossing is far to the east.
 fn town() -> MapFile {
@@ -164,6 +165,9 @@ test "a keep that's wrong is a bad request" {
     keeping_cafe(`,"there":true`),
     keeping_cafe(`,"driver_there":1`),
     keeping_cafe(`,"passenger_there":null`),
+    keeping_cafe(`,"may_back_up":1`),
+    keeping_cafe(`,"may_back_up":null`),
+    keeping_cafe() + may_back_up,  // outside the keep
   )
   expect Asking { keep }.reply().starts_with(`{"id":1,"status":"bad_request","detail":`)
 }
@@ -334,4 +338,147 @@ test "a reply's spot can be kept anywhere on the globe, even if the map gets a n
   edited = MapFile { ..usual, nodes: Map.of_pairs([far_node] + nodes) }
   outcome = Asking { ..first, map: each(first.map, edited), keep }.outcome()
   expect outcome.starts_with("the gate") and outcome.ends_with("kept:true")
+}
+
+const may_back_up = `,"may_back_up":true`
+
+// The position that's this many centimeters east of the cafe, and this many meters north.
+fn past_cafe(centimeters: Int, north: Int = 0) -> Position {
+  Position { ..at(0, north), lon: F64(centimeters) / 11_119_500.0 }
+}
+
+// The town with Main Street through these nodes, and with only its south sidewalk.
+fn town_along(nodes: Str) -> MapFile {
+  usual = town()
+  map_of([Street { ..two_way("Main Street", nodes), speed_kmh: 30 }], usual.paths[..1], usual.curbs)
+}
+
+// The passenger is by the cafe, and the driver has rolled 9.6 m past it.
+fn overshot(more: Str = "") -> Asking {
+  Asking {
+    map: town_along("-500,0 0,0 500,0"),
+    pin: at(0, -10),
+    car: past_cafe(960),
+    keep: keeping_cafe(may_back_up + more),
+  }
+}
+
+test "a driver who has overshot backs up, if the app says that they may" {
+  asking = Asking { ..overshot(), car: past_cafe(960, north: each(0, -19)) }
+  expect asking.outcome() == "the cafe, 2 s, 10 s, kept:true" and asking.meters("driver") == 10
+  expect asking.told("driver") == "Back up 10 m to the cafe, on the right of Main Street."
+
+  expect Asking { ..asking, keep: keeping_cafe(each("", `,"may_back_up":false`)) }.outcome()
+    == "the gate, 35 s, 4 s, kept:false, sooner"
+}
+
+test "the distance backed is rounded up" {
+  (centimeters, meters) = each((1, 1), (100, 1), (101, 2), (1960, 20), (2000, 20))
+  asking = Asking { ..overshot(), car: past_cafe(centimeters) }
+  expect asking.outcome() == "the cafe, 2 s, {meters} s, kept:true"
+  expect asking.meters("driver") == meters
+  expect asking.told("driver").starts_with("Back up {meters} m to")
+}
+
+test "nobody backs up more than 20 m" {
+  expect Asking { ..overshot(), car: past_cafe(each(2001, 2040)) }.outcome()
+    == "the gate, 35 s, 3 s, kept:false, sooner"
+}
+
+test "nobody backs past a node, but they may back from one, or to a stop that's between two" {
+  (nodes, car, expected) = each(
+    ("-500,0 0,0 5,0 500,0", past_cafe(960), "the gate, 35 s, 4 s, kept:false, sooner"),
+    ("-500,0 0,0 5,0 500,0", past_cafe(500), "the cafe, 2 s, 5 s, kept:true"),
+    ("-500,0 500,0", past_cafe(960), "the cafe, 2 s, 10 s, kept:true"),
+  )
+  expect Asking { ..overshot(), map: town_along(nodes), car }.outcome() == expected
+}
+
+test "a driver who's in the other lane, or isn't past the stop, goes forward" {
+  oncoming = Asking { ..overshot(), heading: 270 }
+  expect oncoming.outcome() == "the cafe, 2 s, 122 s, kept:true"
+  expect oncoming.told("driver").starts_with("Drive 1.0 km")
+
+  map = town_along(each("-500,0 0,0 500,0", "-500,0 500,0"))
+  meters = each(0, 10)
+  expect Asking { ..overshot(), map, car: at(-meters, 0) }.told("driver")
+    .starts_with("Drive {meters} m")
+}
+
+test "a driver who's there waits, though they could back up" {
+  expect overshot(driver_there).outcome() == "the cafe, 2 s, 0 s, kept:true"
+  expect overshot(driver_there).told("driver") == "Wait at the cafe, on the right of Main Street."
+}
+
+test "a drive to any other curb goes forward" {
+  impatient = `,"patience_seconds":0`
+  at_gate = Asking { ..overshot(impatient), pin: at(41, -10) }
+  expect at_gate.outcome() == "the gate, 2 s, 4 s, kept:false, sooner"
+  expect at_gate.told("driver").starts_with("New spot. Drive 31 m")
+
+  keep = keeping("the gate", at(41, -8), may_back_up + impatient)
+  expect Asking { ..overshot(), keep }.outcome() == "the gate, 35 s, 4 s, kept:true"
+
+  expect Asking { ..overshot(), keep: keeping("the café", at(0, -8), may_back_up) }.outcome()
+    == "the gate, 35 s, 4 s, kept:false, unknown"
+}
+
+test "nobody backs up to another curb that has the agreed one's stop" {
+  var asking = overshot()
+  asking.map.curbs[0].no_stopping = [no_stopping(0, 0)]
+  asking.map.curbs[1] = curb("the taxi bay", "0,-8", "Main Street")
+  expect asking.outcome() == "the taxi bay, 2 s, 239 s, kept:false, forbidden"
+}
+
+test "the restrictions are read for the time that backing up takes" {
+  (sign, expected) = each(
+    (no_stopping(60, 3660), "the cafe, 2 s, 10 s, kept:true"),
+    (no_stopping(11, 3660), "the cafe, 2 s, 10 s, kept:true"),
+    (no_stopping(10, 3660), "the gate, 35 s, 4 s, kept:false, forbidden"),
+    (
+      Restriction {
+        ..no_stopping(-43_200, -43_200),
+        days: [:mon, :tue, :wed, :thu, :fri, :sat, :sun],
+      },
+      "the gate, 35 s, 4 s, kept:false, forbidden",
+    ),
+  )
+  var asking = overshot()
+  asking.map.curbs[0].no_stopping = [sign]
+  expect asking.outcome() == expected
+}
+
+test "a driver goes round if that's as quick, in whole seconds" {
+  var asking = overshot()
+  asking.map = town_along("-12,0 0,0 25,0")
+  asking.map.curbs.truncate(1)
+
+  // The way round takes 7.98 s from 7.5 m past the cafe, and 8.02 s from 7.2 m.
+  (centimeters, seconds, words) = each(
+    (1960, 7, "Drive 54 m"),
+    (801, 8, "Drive 66 m"),
+    (750, 8, "Drive 67 m"),
+    (720, 8, "Back up 8 m"),
+  )
+  asking.car = past_cafe(centimeters)
+  expect asking.outcome() == "the cafe, 2 s, {seconds} s, kept:true"
+  expect asking.told("driver").starts_with(words)
+}
+
+test "a driver backs up where there's no way round" {
+  var asking = overshot()
+  asking.map = map_of(
+    [two_way("Main Street", "-500,0 0,0 500,0"), one_way("the exit", "500,0 900,0")],
+    asking.map.paths,
+    asking.map.curbs,
+  )
+  expect asking.outcome() == "the cafe, 2 s, 10 s, kept:true"
+  expect Asking { ..asking, keep: keeping_cafe() }.outcome().ends_with("no_drive")
+}
+
+test "nobody backs up a one-way street" {
+  var asking = overshot()
+  asking.map.streets[0].one_way = true
+  expect asking.outcome() == "the gate, 35 s, 4 s, kept:false, no_drive"
+  expect asking.reply() == Asking { ..asking, keep: keeping_cafe() }.reply()
 }

@@ -45,6 +45,7 @@ pub data Pickup {
   drive: Route,
   verdict: Verdict,
   is_driver_there: Bool,
+  is_backing_up: Bool,
 }
 
 pub type NoPickup = no_footpath | no_street | no_spot(Verdict)
@@ -127,6 +128,12 @@ fn nearby_spots(city: City, reached: [Reached], avoid_steps: Bool) -> List<Nearb
     .filter(near => not (avoid_steps and city.spots[near.spot].has_steps_to_car))
 }
 
+// Returns the time that it takes, if the driver would get to this spot by backing up.
+fn backing_ms(city: City, query: Query, origins: Origins, drives: Drives, number: Size) -> Int? {
+  if query.keep?.may_back_up != true or origins.agreed != number { return none }
+  drives.ms_back_to(city.streets, city.spots[number].stop)
+}
+
 // Returns each spot that both can reach, with the times of their quickest ways there.
 fn candidates(
   city: City,
@@ -158,7 +165,9 @@ fn candidates(
       }
     }
 
-    drive_ms = drives.ms_to(city.streets, city.spots[near.spot].stop) else continue
+    drive_ms = backing_ms(city, query, origins, drives, near.spot)
+      else drives.ms_to(city.streets, city.spots[near.spot].stop)
+      else continue
     found.push(arrivals(near.spot, query.now, near.walk_ms, drive_ms))
   }
 
@@ -327,13 +336,19 @@ fn choose(city: City, query: Query, origins: Origins) -> Pickup fails NoPickup {
   choice = chosen else fail :no_spot(verdict)
   spot = city.spots[choice.spot]
   prove any near in nearby { near.spot == choice.spot }
+  is_backing_up = backing_ms(city, query, origins, drives, choice.spot) is not none
   found = Pickup {
     choice,
     pin: origins.start.pin(),
     walk: walks.route_to(network, spot.node),
-    drive: drives.route_to(city.streets, spot.stop),
+    drive: if is_backing_up {
+      drives.route_back_to(city.streets, spot.stop)
+    } else {
+      drives.route_to(city.streets, spot.stop)
+    },
     verdict,
     is_driver_there: origins.is_driver_there,
+    is_backing_up,
   }
 
   proof promises_are_kept(city, query, origins, found)
