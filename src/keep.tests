@@ -448,6 +448,12 @@ test "the restrictions are read for the time that backing up takes" {
   expect asking.outcome() == expected
 }
 
+test "a driver isn't sent round to let a restriction end" {
+  var asking = Asking { ..overshot(`,"patience_seconds":300`), pin: at(-50, -8) }
+  asking.map.curbs[0].no_stopping = [no_stopping(0, 30)]
+  expect asking.outcome() == "the gate, 73 s, 4 s, kept:false, forbidden"
+}
+
 test "a driver goes round if that's as quick, in whole seconds" {
   var asking = overshot()
   asking.map = town_along("-12,0 0,0 25,0")

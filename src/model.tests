@@ -7,7 +7,14 @@ pub data Xy { x: Int, y: Int }
 // One direction of one straight part of the street or path with this number.
 pub data Arc { way: Int, from: Xy, to: Xy, ms: Int }
 
-pub data Keeping { name: Text, at: Xy, patience: Int, passenger_there: Bool, driver_there: Bool }
+pub data Keeping {
+  name: Text,
+  at: Xy,
+  patience: Int,
+  passenger_there: Bool,
+  driver_there: Bool,
+  may_back_up: Bool = false,
+}
 
 pub data Trip {
   passenger: Xy,
@@ -24,7 +31,7 @@ pub data OnArc { arc: Arc, at: Xy }
 pub type Walker = near_pin(OnArc) | at_curb(Xy)
 
 // `curb` is a number in the map's list.
-pub data Answer { curb: Int, stop: OnArc, walk_seconds: Int, drive_seconds: Int }
+pub data Answer { curb: Int, stop: OnArc, walk_seconds: Int, drive_seconds: Int, backs_up: Bool }
 
 fn Answer.seconds(self) -> Int { max(@walk_seconds, @drive_seconds) }
 
@@ -313,6 +320,17 @@ fn first_ways(ways: [Arc], pin: Xy, walker: Walker) -> Map<Int, Int> {
   times
 }
 
+// The time to back up to a stop, if the driver is a little past it and the street runs both ways.
+fn seconds_back(map: MapFile, driver: OnArc, stop: OnArc) -> Int? {
+  is_past = stop.arc == driver.arc and dot(stop.arc.span(), driver.at.minus(stop.at)) > 0
+  if not is_past or map.streets[stop.arc.way].one_way { return none }
+  for meters in 1..=20 {
+    if distance(stop.at, driver.at) <= 100 * meters { return meters }
+  }
+
+  none
+}
+
 type Prospect = open(Answer) | ruled_out(why: Text)
 
 // What becomes of each of the map's curbs.
@@ -345,20 +363,30 @@ fn prospects(map: MapFile, trip: Trip, walker: Walker, driver: OnArc) -> List<Pr
 
     is_ahead = stop.arc == driver.arc
       and distance(stop.arc.from, driver.at) <= distance(stop.arc.from, stop.at)
-    entered = if is_ahead {
+    entered: Int? = if is_ahead {
       -driver.ms_along()
     } else {
       lane = lanes.find(stop.arc) else panic("a stop is on a lane")
-      drive_times.get(lane) else return :ruled_out("no_drive")
+      drive_times.get(lane)
     }
 
-    (walk_seconds, drive_seconds) =
-      (walk_ms.ceil_div(1000), (entered + stop.ms_along()).ceil_div(1000))
+    forward = entered.map(ms => (ms + stop.ms_along()).ceil_div(1000))
+    may_back_up = trip.keep?.may_back_up == true and kept_curb(map, trip) == number
+    backward = if may_back_up { seconds_back(map, driver, stop) } else { none }
+    drive_seconds =
+      [forward, backward].filter_map(seconds => seconds).min() else return :ruled_out("no_drive")
+    walk_seconds = walk_ms.ceil_div(1000)
     for second in min(walk_seconds, drive_seconds)..=max(walk_seconds, drive_seconds) {
       if is_closed(each, second) { return :ruled_out("forbidden") }
     }
 
-    :open(Answer { curb: number, stop, walk_seconds, drive_seconds })
+    :open(Answer {
+      curb: number,
+      stop,
+      walk_seconds,
+      drive_seconds,
+      backs_up: forward != drive_seconds,
+    })
   })
 }
 

@@ -97,6 +97,7 @@ fn keep_for(keeping: Keeping) -> Keep {
     patience_seconds: keeping.patience,
     passenger_there: keeping.passenger_there,
     driver_there: keeping.driver_there,
+    may_back_up: keeping.may_back_up,
   }
 }
 
@@ -166,6 +167,7 @@ fn compare_with_model(map: MapFile, town: City, trip: Trip) -> NoPickup? {
   expect chosen.spot == answer.curb and found.verdict == verdict
   expect (found.pin is none) == (walker is :at_curb(_))
   expect found.is_driver_there == (model.driver_there(map, trip) is not none)
+  expect found.is_backing_up == answer.backs_up
   expect follows(walk, model.walking_arcs(map, trip.avoid_steps))
   expect follows(drive, model.driving_arcs(map.streets))
   expect walk.from == point_of(match walker {
@@ -307,6 +309,51 @@ test "they agree on whether a spot is kept, and why not, whoever is there" {
 
   expect verdicts.count(each => each is :kept) > 300
   for why in Why.all { expect verdicts.count(each => each == :replaced(why)) > 10 }
+}
+
+// The driver is near the agreed curb's stop, and mostly faces along its lane.
+fn trip_that_may_back_up(edit rng: random.Rng, town: City) -> Trip {
+  agreed = rng.choice(town.spots) else panic("a town has curbs")
+  (node, stop) = (model.place(agreed.curb.node), agreed.stop.point)
+  bearing = town.streets.lanes.edges[agreed.stop.edge].link.line.bearing()
+  Trip {
+    passenger: around(edit rng, node, 20),
+    driver: around(edit rng, Xy { x: stop.x / 100 * 100, y: stop.y / 100 * 100 }, 25),
+    heading: (bearing.round() + if rng.below(8) == 0 { 180.5 } else { 0.5 }).floor_mod(360.0),
+    avoid_steps: rng.below(4) == 0,
+    max_walk_ms: [40_000, 120_000, 600_000][rng.below(3)],
+    keep: Keeping {
+      name: agreed.curb.name,
+      at: node,
+      patience: [0, rng.below(30), 120][rng.below(3)],
+      passenger_there: rng.below(2) == 0,
+      driver_there: rng.below(8) == 0,
+      may_back_up: rng.below(8) != 0,
+    },
+  }
+}
+
+test "they agree on whether a driver backs up" {
+  set_time_limit(120s)
+  var backed = 0, went_forward = 0
+  for seed in 0..100 {
+    var rng = random.new(seed)
+    var map = if seed % 2 == 0 { towns.winding_town(edit rng) } else { towns.random_town(edit rng) }
+
+    // Some streets are so fast that driving round can be the quicker.
+    for edit street in map.streets {
+      if seed % 4 < 2 { street.speed_kmh = 200 }
+    }
+
+    town = City(map)
+    for _ in 0..20 {
+      trip = trip_that_may_back_up(edit rng, town)
+      if compare_with_model(map, town, trip) is not none { continue }
+      if find(town, query_for(trip)).is_backing_up { backed += 1 } else { went_forward += 1 }
+    }
+  }
+
+  expect backed > 100 and went_forward > 100
 }
 
 test "a winding town is refused if any one crossing isn't marked" {
