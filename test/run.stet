@@ -56,16 +56,28 @@ fn city_json() -> Text {
     + "\"paths\":[{city.paths.join(",")}],\"curbs\":[{city.curbs.join(",")}]}"
 }
 
-// The driver is heading east. The request is of the largest size, and `more` is any other fields.
-fn send_request(socket: net.Socket, passenger: (Int, Int), driver: (Int, Int), more: Str = "") {
+// The request is of the largest size, and `more` is any other fields.
+fn send_request(
+  socket: net.Socket,
+  passenger: (Int, Int),
+  driver: (Int, Int),
+  more: Str = "",
+  heading: Int = 90,
+) {
   request = "\{\"id\":1,\"avoid_steps\":true,\"passenger\":\{{lat_lon(passenger.0, passenger.1)}},"
-    + "\"driver\":\{{lat_lon(driver.0, driver.1)},\"heading\":90}{more}}"
+    + "\"driver\":\{{lat_lon(driver.0, driver.1)},\"heading\":{heading}}{more}}"
   if Udp.write(socket, request.pad_end(1200)) is not :sent { panic("the request wasn't sent") }
 }
 
 // A drive from corner to corner is the longest search.
 fn send_slow_request(socket: net.Socket) {
   send_request(socket, (100 * blocks - 50, 100 * blocks - 50), (20, 0))
+}
+
+// The fields with which a waiting passenger keeps this curb, and their driver may back up.
+fn backing_to(name: Str, x: Int, y: Int) -> Text {
+  ",\"keep\":\{\"spot\":\{\"name\":\"{name}\",{lat_lon(x, y)}},"
+    + `"passenger_there":true,"may_back_up":true}`
 }
 
 fn receive(socket: net.Socket, limit: Duration) -> Text? {
@@ -148,6 +160,13 @@ fn main() {
   expect_reply(socket, "Wait at Curb 30150.")
   send_request(socket, (15_050, 14_995), (15_060, 15_000), keep)
   expect_reply(socket, "Wait at Curb 30150, on the left of Street 150.")
+
+  // A driver who's 10 m past that curb goes round the block, but backs up on a two-way street.
+  send_request(socket, (15_050, 15_010), (15_060, 15_000), backing_to("Curb 30150", 15_050, 15_010))
+  expect_reply(socket, "Drive 390 m (1 min) to Curb 30150")
+  on_two_way = backing_to("Curb 29950", 15_050, 14_910)
+  send_request(socket, (15_050, 14_910), (15_040, 14_900), on_two_way, heading: 270)
+  expect_reply(socket, "Back up 10 m to Curb 29950, on the right of Street 149.")
 
   expect_busy_after_a_pause(server, socket)
   expect_busy_in_a_flood(socket)
