@@ -1,4 +1,5 @@
 // The quickest drives from a driver to some stops.
+import ./geometry { Point }
 import ./network { Network, Place, Route }
 import ./search { Search, Step, is_quickest, time_of }
 import ./streets { Streets }
@@ -213,9 +214,32 @@ pub fn Drives.route_to(self, streets: Streets, stop: Place) -> Route {
   route
 }
 
-// The time to back up to one of the stops, at a second for each meter or part of one. It's none
-// unless the driver has overshot the stop, may back up that far, and would get there sooner.
+// A second for each meter or part of one.
+pub spec fn backing_time(from: Point, to: Point) -> Int { (from.distance(to) + 99) / 100 * 1000 }
+
+// Whether the driver is at most 20 m past the stop, in its lane of a two-way street, and every way
+// round takes longer than backing up.
+pub spec fn should_back_up(streets: Streets, driver: Place, stop: Place) -> Bool {
+  opaque
+  stop.edge == driver.edge
+    and streets.lanes.edges.get(stop.edge) is some(lane)
+    and lane.link.line.from.distance(stop.point) < lane.link.line.from.distance(driver.point)
+    and driver.point.distance(stop.point) <= 2_000
+    and streets.roads.get(lane.way)?.street.one_way == false
+    and every ms: Int {
+      if is_quickest_drive(streets.lanes, driver, stop, ms) {
+        backing_time(driver.point, stop.point) < ms
+      }
+    }
+}
+
+// The time to back up to one of the stops that were searched for. It's none unless the driver has
+// overshot the stop, may back up to it, and would get there sooner than by driving round.
 pub fn Drives.ms_back_to(self, streets: Streets, stop: Place) -> Int? {
+  proved require @have_settled(streets.lanes, stop)
+  claim (result is not none) == should_back_up(streets, @driver, stop)
+  claim if result is some(ms) { ms == backing_time(@driver.point, stop.point) }
+
   // A lane ends at each node of its street, so a car that stays in one passes no node.
   lanes = streets.lanes
   if stop.edge != @driver.edge or is_straight_ahead(lanes, @driver, stop) { return none }
@@ -229,6 +253,16 @@ pub fn Drives.ms_back_to(self, streets: Streets, stop: Place) -> Int? {
   if @ms_to(streets, stop) is some(ms_round) and ms_round <= ms { none } else { ms }
 }
 
+// Whether the route goes from the driver to the stop without leaving the driver's lane.
+pub spec fn backs_to(route: Route, lanes: Network, driver: Place, stop: Place) -> Bool {
+  route.edges.size == 1
+    and route.from == driver.point
+    and route.to == stop.point
+    and lanes.edges.get(driver.edge) == route.edges[0]
+}
+
 pub fn Drives.route_back_to(self, streets: Streets, stop: Place) -> Route {
+  claim backs_to(result, streets.lanes, @driver, stop)
+
   Route { edges: [streets.lanes.edges[@driver.edge]], from: @driver.point, to: stop.point }
 }

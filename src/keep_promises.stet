@@ -43,10 +43,16 @@ pub spec fn can_walk_to(city: City, query: Query, origins: Origins, number: Size
   }
 }
 
-pub spec fn can_drive_to(city: City, origins: Origins, number: Size) -> Bool {
-  city.spots.get(number) is some(spot) and any ms: Int {
-    is_quickest_drive(city.streets.lanes, origins.driver, spot.stop, ms)
-  }
+// Whether the driver's way to this curb is to back up.
+pub spec fn backs_up_to(city: City, query: Query, origins: Origins, number: Size) -> Bool {
+  query.keep?.may_back_up == true
+    and origins.agreed == number
+    and city.spots.get(number) is some(spot)
+    and should_back_up(city.streets, origins.driver, spot.stop)
+}
+
+pub spec fn can_drive_to(city: City, query: Query, origins: Origins, number: Size) -> Bool {
+  any ms: Int { is_drive_time(city, query, origins, number, ms) }
 }
 
 // Whether no permitted curb gives a meeting that's sooner than this one by more than the patience.
@@ -65,7 +71,7 @@ pub spec fn is_first_reason(city: City, query: Query, origins: Origins, why: Why
   number = origins.agreed else return why is :unknown
   if not can_board(city, query.avoid_steps, number) { return why is :steps }
   if not can_walk_to(city, query, origins, number) { return why is :no_walk }
-  if not can_drive_to(city, origins, number) { return why is :no_drive }
+  if not can_drive_to(city, query, origins, number) { return why is :no_drive }
   any own: Candidate {
     own.spot == number
       and is_option(city, query, origins, own)
@@ -108,4 +114,17 @@ spec fn waits_if_there(query: Query, origins: Origins, found: Pickup) -> Bool {
     and (found.verdict is not :kept
       or ((origins.start is :from_pin(_, _) or found.choice.passenger_at == query.now)
         and (not origins.is_driver_there or found.choice.driver_at == query.now)))
+}
+
+// A driver is told to back up just when their route goes backward. That takes `may_back_up`,
+// and is never to any curb but the agreed one, or for more than 20 m.
+spec fn backs_up_safely(city: City, query: Query, found: Pickup) -> Bool {
+  opaque
+  found.is_backing_up == goes_backward(found.drive)
+    and (not found.is_backing_up
+      or (query.keep?.may_back_up == true
+        and is_agreed(city, query, found.choice.spot)
+        and found.verdict is :kept
+        and not found.is_driver_there
+        and found.drive.from.distance(found.drive.to) <= 2_000))
 }

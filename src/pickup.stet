@@ -1,7 +1,7 @@
 // Chooses the spot where a passenger and a driver can meet soonest, or keeps the one they agreed
 // on.
 import ./city { City }
-import ./driving { Drives }
+import ./driving { Drives, backing_time }
 import ./geometry { Point }
 import ./keep { Keep, Verdict, Why }
 import ./map_file { Node }
@@ -10,7 +10,7 @@ import ./position { Heading, Position }
 import ./promises {
   are_placed_as_asked, option_needs_both, curb_has_one_option, can_drive_to, can_walk_to, explains,
   is_driver_there, is_first_reason, is_passenger_there, is_right_choice, is_soon_enough, is_soonest,
-  are_quickest_times, can_board, has_no_option, is_fair_start, is_option, is_permitted,
+  are_quickest_times, can_board, has_no_option, is_fair_start, is_option, is_permitted, backs_up_to,
   keeps_promises, promises_are_kept,
 }
 import ./restrictions { permits_stopping }
@@ -130,6 +130,13 @@ fn nearby_spots(city: City, reached: [Reached], avoid_steps: Bool) -> List<Nearb
 
 // Returns the time that it takes, if the driver would get to this spot by backing up.
 fn backing_ms(city: City, query: Query, origins: Origins, drives: Drives, number: Size) -> Int? {
+  proved require drives.driver == origins.driver and number < city.spots.size
+  proved require drives.have_settled(city.streets.lanes, city.spots[number].stop)
+  claim (result is not none) == backs_up_to(city, query, origins, number)
+  claim if result is some(ms) {
+    ms == backing_time(origins.driver.point, city.spots[number].stop.point)
+  }
+
   if query.keep?.may_back_up != true or origins.agreed != number { return none }
   drives.ms_back_to(city.streets, city.spots[number].stop)
 }

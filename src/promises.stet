@@ -1,7 +1,9 @@
 // What's proved of every pickup. It's in terms of the map's file, and a node's point is where its
 // position falls on the flat map. City's claims tie the edges that are searched to that file.
 import ./city { City }
-import ./driving { drives_to, driving_time, is_quickest_drive }
+import ./driving {
+  backing_time, backs_to, drives_to, driving_time, is_quickest_drive, should_back_up,
+}
 import ./footpaths { is_on_path }
 import ./geometry { Point, Segment }
 import ./keep { Verdict, Why }
@@ -27,6 +29,7 @@ pub spec fn keeps_promises(city: City, query: Query, origins: Origins, found: Pi
     and (not query.avoid_steps or avoids_steps(city, found.pin, found.walk))
     and can_board(city, query.avoid_steps, found.choice.spot)
     and keeps_to_one_way_streets(city, found.drive)
+    and backs_up_safely(city, query, found)
     and routes_lead_to_the_curb(city, origins, found)
     and routes_take_the_times(city, query, origins, found)
     and is_right_choice(city, query, origins, found.choice, found.verdict)
@@ -97,12 +100,20 @@ pub spec fn can_board(city: City, avoid_steps: Bool, number: Size) -> Bool {
     and not (avoid_steps and spot.is_cut_off_by_steps(city.map, city.nodes))
 }
 
-// Each lane goes a way that its street allows. Nor does a drive that stays on one lane back up it.
+// Whether the drive stays on one lane, and ends nearer to the lane's start than it began.
+spec fn goes_backward(drive: Route) -> Bool {
+  drive.edges.size == 1 and {
+    start = drive.edges[0].link.line.from
+    start.distance(drive.to) < start.distance(drive.from)
+  }
+}
+
+// Each lane goes a way that its street allows, and only a two-way street is backed along.
 spec fn keeps_to_one_way_streets(city: City, drive: Route) -> Bool {
   opaque
-  start = drive.edges.first()?.link.line.from else return false
+  first = drive.edges.first() else return false
   (every lane in drive.edges { is_legal(lane, city.map.streets, city.nodes) })
-    and (drive.edges.size > 1 or start.distance(drive.from) <= start.distance(drive.to))
+    and (not goes_backward(drive) or city.map.streets.get(first.way)?.one_way == false)
 }
 
 // Neither route has a gap. The walk ends at the curb's node, and the drive at the curb's stop.
@@ -116,12 +127,14 @@ spec fn routes_lead_to_the_curb(city: City, origins: Origins, found: Pickup) -> 
       :from_pin(_, place) => place.point
       :at_node(node) => node.point
     }
-    and drives_to(
-      found.drive,
-      city.streets.lanes,
-      origins.driver,
-      city.spots[found.choice.spot].stop,
-    )
+    and {
+      (lanes, stop) = (city.streets.lanes, city.spots[found.choice.spot].stop)
+      if found.is_backing_up {
+        backs_to(found.drive, lanes, origins.driver, stop) and stop.edge == origins.driver.edge
+      } else {
+        drives_to(found.drive, lanes, origins.driver, stop)
+      }
+    }
 }
 
 spec fn is_unbroken(route: Route) -> Bool {
@@ -134,15 +147,36 @@ spec fn is_unbroken(route: Route) -> Bool {
 spec fn routes_take_the_times(city: City, query: Query, origins: Origins, found: Pickup) -> Bool {
   opaque
   Pickup { choice, walk, drive, .. } = found
-  any walk_ms: Int {
+  found.is_backing_up == backs_up_to(city, query, origins, choice.spot) and any walk_ms: Int {
     any drive_ms: Int {
       are_quickest_times(city, query, origins, choice.spot, walk_ms, drive_ms)
         and choice == arrivals(choice.spot, query.now, walk_ms, drive_ms)
         and walk_ms == walking_time(walk, city.footpaths.network(query.avoid_steps), origins.start)
         and drive_ms
-          == driving_time(drive, city.streets.lanes, origins.driver, city.spots[choice.spot].stop)
+          == if found.is_backing_up {
+            backing_time(drive.from, drive.to)
+          } else {
+            driving_time(drive, city.streets.lanes, origins.driver, city.spots[choice.spot].stop)
+          }
     }
   }
+}
+
+// Whether it's the time of the driver's quickest way to this curb.
+pub spec fn is_drive_time(
+  city: City,
+  query: Query,
+  origins: Origins,
+  number: Size,
+  ms: Int,
+) -> Bool {
+  opaque
+  city.spots.get(number) is some(spot)
+    and if backs_up_to(city, query, origins, number) {
+      ms == backing_time(origins.driver.point, spot.stop.point)
+    } else {
+      is_quickest_drive(city.streets.lanes, origins.driver, spot.stop, ms)
+    }
 }
 
 // Whether these are the times of the quickest walk and drive to a curb where the passenger can
@@ -160,7 +194,7 @@ pub spec fn are_quickest_times(
     and can_board(city, query.avoid_steps, number)
     and is_quickest(walks, spot.node, walk_ms)
     and walk_ms <= query.max_walk.ms()
-    and is_quickest_drive(city.streets.lanes, origins.driver, spot.stop, drive_ms)
+    and is_drive_time(city, query, origins, number, drive_ms)
 }
 
 // Whether it's any curb on the map, with the times at which they'd get there by their quickest

@@ -2,6 +2,7 @@
 import json { Json }
 import ./city { City }
 import ./directions { Directions }
+import ./driving { backing_time }
 import ./keep { Keep, NamedSpot, Verdict, Why }
 import ./pickup { Pickup, Query }
 import ./position { Heading, Latitude, Longitude, Position }
@@ -133,8 +134,8 @@ fn trip_reply(trip: Directions, instruction_count: Size) -> TripReply {
   }
 }
 
-// Whether the reply gives the pickup's curb, the place where its walk ends, its times and its
-// verdict.
+// Whether the reply gives the pickup's curb, the place where its walk ends, its times, its
+// verdict and any distance to back up.
 spec fn reports(bytes: [u8], id: Int, city: City, found: Pickup, now: Moment) -> Bool {
   opaque
   any reply: PickupReply {
@@ -150,6 +151,8 @@ spec fn reports(bytes: [u8], id: Int, city: City, found: Pickup, now: Moment) ->
       and reply.meet_at == max(found.choice.passenger_at, found.choice.driver_at)
       and reply.passenger.seconds == (found.choice.passenger_at - now).seconds()
       and reply.driver.seconds == (found.choice.driver_at - now).seconds()
+      and (not found.is_backing_up
+        or 1000 * reply.driver.meters == backing_time(found.drive.from, found.drive.to))
   }
 }
 

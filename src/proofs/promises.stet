@@ -21,13 +21,16 @@ pub proof fn promises_are_kept(city: City, query: Query, origins: Origins, found
     spot.node,
     walking_time(walk, network, origins.start),
   )
-  require drives_to(drive, lanes, origins.driver, spot.stop)
-  require is_quickest_drive(
-    lanes,
-    origins.driver,
-    spot.stop,
-    driving_time(drive, lanes, origins.driver, spot.stop),
-  )
+  require found.is_backing_up == backs_up_to(city, query, origins, choice.spot)
+
+  spec time_forward = driving_time(drive, lanes, origins.driver, spot.stop)
+
+  require if found.is_backing_up {
+    backs_to(drive, lanes, origins.driver, spot.stop)
+  } else {
+    drives_to(drive, lanes, origins.driver, spot.stop)
+      and is_quickest_drive(lanes, origins.driver, spot.stop, time_forward)
+  }
 
   claim keeps_promises(city, query, origins, found)
 
@@ -53,7 +56,8 @@ pub proof fn promises_are_kept(city: City, query: Query, origins: Origins, found
     every drive_ms: Int {
       if are_quickest_times(city, query, origins, choice.spot, walk_ms, drive_ms) {
         walk_ms == walking_time(walk, network, origins.start)
-          and drive_ms == driving_time(drive, lanes, origins.driver, spot.stop)
+          and drive_ms
+            == if found.is_backing_up { backing_time(drive.from, drive.to) } else { time_forward }
       }
     }
   }
@@ -160,7 +164,7 @@ pub proof fn option_needs_both(city: City, query: Query, origins: Origins, numbe
   claim (any own: Candidate { own.spot == number and is_option(city, query, origins, own) })
     == (can_board(city, query.avoid_steps, number)
       and can_walk_to(city, query, origins, number)
-      and can_drive_to(city, origins, number))
+      and can_drive_to(city, query, origins, number))
 
   prove every walk_ms: Int {
     every drive_ms: Int {
