@@ -75,9 +75,9 @@ pickup, with only part of each request and reply shown.
        "keep":{"spot":{...},"passenger_there":true,"driver_there":true}
 
 `keep` may also have `patience_seconds`, a whole number from 0 to 3600, which is 120 if it's left
-out. Anything else in it is `bad_request`. `spot` means the curb of exactly that name whose node is
-within 1 m of that position. The server remembers nothing, so this works after a restart or an edit
-of the map.
+out, and `may_back_up`, below. Anything else in it is `bad_request`. `spot` means the curb of
+exactly that name whose node is within 1 m of that position. The server remembers nothing, so this
+works after a restart or an edit of the map.
 
 ### When it isn't kept
 
@@ -111,6 +111,25 @@ kept curb's node. Otherwise, or if the curb is `unknown`, it's ignored.
   They never get `no_footpath`, and a walk to another curb begins at that node.
 - A driver who's there is where a car stops for that curb, facing along its lane, whatever their
   heading. They never get `no_street`, and a drive to another curb begins there.
+
+### Backing up
+
+If the vehicle can back up, add `"may_back_up":true` to `keep`. It's false if it's left out, and
+anything but true or false is `bad_request`. A driver who has overshot the agreed curb may then back
+up to where a car stops for it. This is their whole description:
+
+    "driver":{"seconds":10,"meters":10,"description":"Back up 10 m to the cafe, on the right of Main Street."}
+
+- The driver is placed as usual. They've overshot if that puts them in the lane that serves the
+  curb, past the stop by at most 20 m, measured along the lane to the centimeter.
+- Nobody backs past a node of the street, since it may be a bend or a junction. A stop that's at the
+  node itself is fine.
+- **Nobody backs up on a one-way street,** since that's going against it. There the reply is the
+  same as without `may_back_up`.
+- It takes a second for each meter, so `meters` and `seconds` are both the distance, rounded up. If
+  driving round is as quick in whole seconds, they drive round.
+- That time is the driver's arrival at the agreed curb, and `kept` and `why` follow from it. A drive
+  to any other curb goes forward, and a driver who's believed to be there is still told to wait.
 
 ## How the server is shared
 
@@ -212,11 +231,16 @@ which would lose that one reply.
   the ground, except in its last 2 cm, where a ramp may begin at the top of a flight.
 - With `avoid_steps`, no mapped steps at the curb's level meet the line from its node to the car,
   except at the node itself.
-- The drive follows each one-way street in the order of its nodes. If it stays on one straight part,
-  it doesn't back up it, as measured to the centimeter.
+- The drive follows each one-way street in the order of its nodes, and never backs up one, as
+  measured to the centimeter.
+- A drive goes backward only with `may_back_up`, to the agreed curb when it's kept, within one
+  straight part of a two-way street, and for at most 20 m. The driver's `meters` is then that
+  distance, rounded up. A driver who may back up to the kept curb does so just when it's quicker
+  than every way round.
 - The walk ends at the curb's node, and the drive at the stop that was worked out for that curb.
   Each takes the time that's reported, rounded up to a second, and no other route there is quicker,
-  given that a car turns back only where there's no other way on.
+  given that a car turns back only where there's no other way on, and backs up only as above, at a
+  second for each meter or part of one.
 - No other curb on the map gives a sooner meeting, if it's within the longest walk and is permitted
   when their quickest routes would get them there. With `avoid_steps` that leaves out curbs with
   steps in the way, but never one whose line to the car meets no steps at its level. If the
@@ -247,11 +271,13 @@ proof that routes have no gaps relies on that. A reply's size is checked too, be
   when it's sent back. Reading the map's JSON, and that a good map or request is accepted.
 - That the search's reply comes back unchanged from the core that made it, and is sent.
 - A path without steps that leads to no curb doesn't change a reply, and nor does an unused tunnel.
-- Ties, `meters` and the descriptions, which are checked against random routes for their compass
-  directions, turns, steps and crossings. "New spot." and "Wait at" are checked by examples.
+- Ties, other `meters` and the descriptions, which are checked against random routes for their
+  compass directions, turns, steps and crossings. "New spot.", "Wait at" and "Back up" are checked
+  by examples.
 - The rate limit, junk datagrams, and `busy`, which is forced by pausing and by flooding the server.
 - How the server is shared: a second address is answered while one overloads the built program.
 
 All three places, the choice and both routes agree with a slow model on 3,900 trips in random towns.
 Of those, 1,500 are among slanting streets and bends, with curbs at corners. On 2,400 more, which
-ask to keep a spot, so do `kept`, `why` and who's there.
+ask to keep a spot, so do `kept`, `why` and who's there. On another 2,000, with the driver near that
+spot, so does whether they back up.
