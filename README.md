@@ -221,6 +221,12 @@ answers about 1,000 requests a second for a driver 3 km away, and 50 for one 60 
 about the flat map, in whole centimeters, and about requests that finish: none rules out a panic,
 which would lose that one reply.
 
+**The proofs take three places as given:** where the walk begins, where the driver is placed, and
+where a car stops for each curb. Choosing those is only tested. So "soonest", a reply's `why`, the
+street that a driver is on and the distance that they back up are proved from those places, and a
+driver may really be up to 50 m from theirs. The proofs are also about the routes, and not the words
+that describe them.
+
 **Proved,** of every `ok` reply that a search writes
 - The curb's restrictions permit stopping at both expected arrivals and all the time between, by the
   map's local clock, even if the clocks change.
@@ -231,44 +237,44 @@ which would lose that one reply.
   the ground, except in its last 2 cm, where a ramp may begin at the top of a flight.
 - With `avoid_steps`, no mapped steps at the curb's level meet the line from its node to the car,
   except at the node itself.
-- The drive follows each one-way street in the order of its nodes, and never backs up one, as
-  measured to the centimeter.
-- A drive goes backward only with `may_back_up`, to the agreed curb when it's kept, within one
-  straight part of a two-way street, and for at most 20 m. The driver's `meters` is then that
-  distance, rounded up. A driver who may back up to the kept curb does so just when it's quicker
-  than every way round.
-- The walk ends at the curb's node, and the drive at the stop that was worked out for that curb.
-  Each takes the time that's reported, rounded up to a second, and no other route there is quicker,
-  given that a car turns back only where there's no other way on, and backs up only as above, at a
-  second for each meter or part of one.
-- No other curb on the map gives a sooner meeting, if it's within the longest walk and is permitted
-  when their quickest routes would get them there. With `avoid_steps` that leaves out curbs with
-  steps in the way, but never one whose line to the car meets no steps at its level. If the
-  spot is kept, none is sooner by more than the patience.
-- With `keep`, the reply has `"kept":true` just when its curb is the only one with that name within
-  1 m of that position. Otherwise it has `"kept":false`, and its `why` is the first that's true.
+- The drive never goes against a one-way street, forward or in reverse.
+- A driver backs up only with `may_back_up`, only to the kept curb, and for at most 20 m, within one
+  straight part of a two-way street. Within those limits they do so whenever it's quicker than
+  every way round, and only then. Their `meters` and `seconds` are the distance, rounded up.
+- The walk ends at the curb's node, and the drive at the curb's stop. Each takes the time that's
+  reported, rounded up to a second. No other allowed route there is quicker, given that a car turns
+  back only where there's no other way on.
+- No usable curb gives a sooner meeting or, if the spot is kept, one that's sooner by more than the
+  patience. A usable curb is within the longest walk, and is permitted when their quickest routes
+  would get them there. With `avoid_steps`, it also has no steps in the way to the car, and only
+  steps at its level that meet that line can count.
+- With `keep`, the reply has `"kept":true` just when it gives the agreed curb, which is the only one
+  with that name within 1 m of that position. Otherwise it has `"kept":false`, and its `why` is the
+  first that's true.
 - Someone is taken to be there just when they say so within 50 m of that curb's node. Their route
   then begins at the node or the stop, and takes 0 seconds if the spot is kept.
 - The reply's `id`, `spot`, `meet_at` and both `seconds` are those of that pickup.
 
 **Also proved**
-- Once the passenger and the driver are placed, the search's reply is `ok` if there's any such curb,
+- Once the passenger and the driver are placed, the search's reply is `ok` if there's a usable curb,
   and `no_spot` if there's none. With `keep`, `no_spot` has the first true `why` too.
 - The search is for just what the datagram asks, by the server's map, longest walk and clock.
 - A datagram gets one reply at most, which goes to its sender and is at most three times its size.
 
 **Checked on every request:** each part of a route begins at the node where the one before ends. The
-proof that routes have no gaps relies on that. A reply's size is checked too, before it's sent.
+proof that routes have no gaps relies on that. A reply's size is checked too, and one that's too
+large isn't sent.
 
 **Only tested,** which is where the proofs stop
-- Placing the passenger, the driver and each curb's stop. The walk's start is proved to be safe, but
-  not to be the nearest, and `no_footpath` and `no_street` aren't proved to be deserved. Nor is the
-  car proved to stop on the curb's own street and side. "Soonest" takes all three places as given.
-  Random corners check the side, and redrawn towns check that a tie at a node doesn't go by the
-  map's order. Random streets check that a driver is never placed on a stray one.
+- Choosing the three places. The walk's start is proved to be safe, but not to be the nearest, and
+  `no_footpath` and `no_street` aren't proved to be deserved. Nor is the car proved to stop on the
+  curb's own street and side. Random corners check the side, and redrawn towns check that a tie at a
+  node doesn't go by the map's order. Random streets check that a driver is never placed on a stray
+  one.
 - Which steps at a curb's node are within 45° of the line to the car. The proofs take that as given.
 - Turning latitudes and longitudes into points and back, and so that a reply's `spot` is recognized
   when it's sent back. Reading the map's JSON, and that a good map or request is accepted.
+- That `may_back_up` is false if it's left out.
 - That the search's reply comes back unchanged from the core that made it, and is sent.
 - A path without steps that leads to no curb doesn't change a reply, and nor does an unused tunnel.
 - Ties, other `meters` and the descriptions, which are checked against random routes for their
