@@ -1,9 +1,7 @@
 # Notes
 
 ## Open questions
-- May a driver back up on a one-way street? The ticket for `may_back_up` makes no exception for
-  one, but that would send them against it, which rules 6 and 13 forbid. So for now nobody does, and
-  there the reply is the same as without `may_back_up`.
+None.
 
 ## Rules that must always hold
 1. I'm never sent to a curb where stopping is forbidden when either of us gets there, or in between.
