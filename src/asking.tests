@@ -49,9 +49,10 @@ pub fn Asking.reply(self) -> Text {
   }
 }
 
-// Returns the curb, the passenger's and the driver's seconds, and any `kept` and `why`.
+// Returns the refusal, or else the curb, both of their seconds, and any `kept` and `why`.
 pub fn Asking.outcome(self) -> Text {
   reply = json.parse(@reply())
+  if reply.at("status").text() != "ok" { return reply.at("status").text() }
   var parts = [reply.at("spot").at("name").text()]
     + ["passenger", "driver"].map(who => "{reply.at(who).at("seconds").int()} s")
   if reply.at("kept").opt_bool() is some(kept) { parts.push("kept:{kept}") }

@@ -36,6 +36,10 @@ pub fn two_way(name: Str, nodes: Str) -> Street {
 
 pub fn one_way(name: Str, nodes: Str) -> Street { Street { ..two_way(name, nodes), one_way: true } }
 
+pub fn at_30_kmh(streets: [Street]) -> List<Street> {
+  streets.map(street => Street { ..street, speed_kmh: 30 })
+}
+
 pub fn path(name: Str, nodes: Str) -> Footpath { Footpath { name, nodes: ids(nodes) } }
 
 pub fn crossing(name: Str, nodes: Str) -> Footpath {
