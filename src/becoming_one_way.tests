@@ -1,7 +1,9 @@
 // Curbs at the node where a street changes between two-way and one-way.
+import random
 import ./asking { Asking, keeping }
-import ./map_file { Curb, MapFile }
-import ./sketch { at, at_30_kmh, curb, map_of, one_way, path, two_way }
+import ./geometry { Segment, round }
+import ./map_file { Curb, MapFile, Side }
+import ./sketch { at, at_30_kmh, curb, map_of, one_way, path, point, two_way }
 
 // Main Street is two-way from the west as far as 0,0. The test runs with either part listed first.
 fn main_street(one_way_nodes: Str, sidewalk: Str, curbs: [Curb]) -> MapFile {
@@ -35,4 +37,49 @@ test "a car that drives straight on into the one-way part stops on either side" 
 test "short of that node, a car still stops only on its own side" {
   map = main_street("0,0 500,0", "-200,8 -20,8 200,8", [cafe("-20,8")])
   expect Asking { map, pin: at(-20, 10), car: at(-100, 0), keep: none }.outcome() == "no_spot"
+}
+
+fn random_place(edit rng: random.Rng, step: Int) -> (Int, Int) {
+  (step * (rng.below(9) - 4), step * (rng.below(9) - 4))
+}
+
+// Elm's two parts meet at 0,0 at any angle, and either may be one-way toward that node or away from
+// it. This asks only what a driver would see, and not which lane serves the curb.
+test "a car that comes to where its street becomes one-way, or stops being, meets at the curb there" {
+  set_time_limit(120s)
+  var meetings = 0
+  for seed in 0..1500 {
+    var rng = random.new(seed)
+    ends = [random_place(edit rng, 40), random_place(edit rng, 40)]
+    (x, y) = random_place(edit rng, 3)
+    [(ax, ay), (bx, by)] = ends
+    is_overlapping = ax * by == ay * bx and ax * bx + ay * by >= 0
+    is_nearest_to_node = ends.all(((east, north)) => east * x + north * y <= 0)
+    if (x, y) == (0, 0) or is_overlapping or not is_nearest_to_node { continue }
+
+    is_inward = rng.below(2) == 0
+    parts = [
+      two_way("Elm", if rng.below(2) == 0 { "0,0 {ax},{ay}" } else { "{ax},{ay} 0,0" }),
+      one_way("Elm", if is_inward { "{bx},{by} 0,0" } else { "0,0 {bx},{by}" }),
+    ]
+
+    gate = path("the gate", "{x},{y} {2 * x},{2 * y}")
+    map = MapFile {
+      ..map_of(parts[..], [gate], [curb("the cafe", "{x},{y}", "Elm")]),
+      drives_on: Side.all[rng.below(2)],
+    }
+
+    // The car is halfway along a part, and goes 10 m a second.
+    for (east, north) in ends[..1 + Int(is_inward)] {
+      to_node = Segment { from: point(east / 2, north / 2), to: point(0, 0) }
+      heading = round(to_node.bearing()).floor_mod(360)
+      asking = Asking { map, pin: at(x, y), car: at(east / 2, north / 2), heading, keep: none }
+      expect asking.outcome() == "the cafe, 0 s, {to_node.length().ceil_div(1000)} s"
+      expect Asking { ..asking, map: MapFile { ..map, streets: map.streets.reversed() } }.reply()
+        == asking.reply()
+      meetings += 1
+    }
+  }
+
+  expect meetings > 500
 }
