@@ -1,7 +1,9 @@
 # Notes
 
 ## Open questions
-None.
+- Where a street becomes one-way at a junction, and another street runs on between the one-way part
+  and the curb, may a car in that part stop for it? The ticket makes no exception, but the passenger
+  would cross the other street to get in, which rule 2 forbids. So for now it may not.
 
 ## Rules that must always hold
 1. I'm never sent to a curb where stopping is forbidden when either of us gets there, or in between.
@@ -28,6 +30,7 @@ None.
 14. My driver is never told to back up more than 20 m, or to any curb but our agreed one.
 15. A valid request without `may_back_up`, or with it false, gets the reply that it would if no car
     could back up.
+16. The order of the map's streets never costs me a curb where a street becomes one-way.
 
 ## Other rules
 - No time is added for boarding, and nobody is told to wait for a restriction to end.
@@ -60,6 +63,10 @@ None.
 - A curb that's nearest to a bend or a junction is served by a lane of its own street that leaves
   the node, if there's one on the curb's side, so a car from a side street can stop there too. If
   there's none, the car has to come along the curb's street.
+- A curb that's as near to a two-way part of its street as to a one-way part has a stop on each,
+  whichever way the one-way part runs. If both are as quick, or the driver is there, it's the one-way
+  part's, unless that part ends at the curb and the other leads on.
+- Steps on the way to either of those stops count against the curb.
 - A driver who's level with a junction is taken to be arriving at it, and may still turn.
 - If two lanes are equally good for a driver or a stop in every other way, the map's first is used.
 - Restrictions repeat every week. There are none for single dates, and holidays aren't special.

@@ -182,6 +182,11 @@ Cars don't turn back in the street, but only where there's no other way on. So a
 two-way street can mean a long way round, or `no_spot`. The map has no banned turns, so a route may
 take one that signs forbid.
 
+Where a street turns from two-way into one-way at a node, and a curb is nearest to that node, a car
+that drives on into the one-way part may stop there, on either side. So may one that comes out of
+a one-way part. Both parts need the curb's street's name. Elsewhere on a two-way street, a car stops
+only on its own side.
+
 ## From the curb to the car
 
 With `avoid_steps`, a curb is passed over if steps at its own level meet the straight line from its

@@ -39,6 +39,37 @@ test "short of that node, a car still stops only on its own side" {
   expect Asking { map, pin: at(-20, 10), car: at(-100, 0), keep: none }.outcome() == "no_spot"
 }
 
+test "a curb that's a hair along the one-way part is served by it" {
+  var map = main_street("0,0 500,0", "-200,8 0,8 200,8", [cafe("0,8")])
+  map.nodes["0,8"].lon = 0.2 / 111_195.0
+  expect Asking { map, pin: at(0, 10), car: at(-99, 0), keep: none }.outcome()
+    == "the cafe, 2 s, 12 s"
+}
+
+test "a curb inside the corner is served by both parts, if it's as near to each" {
+  map = main_street("0,-500 0,0", "-200,-8 -8,-8", [cafe("-8,-8")])
+  (car, heading, side) = each((at(-100, 0), 90, "right"), (at(0, -100), 0, "left"))
+  asking = Asking { map, pin: at(-8, -8), car, heading, keep: none }
+  expect asking.outcome() == "the cafe, 0 s, 12 s"
+  expect asking.told("driver").contains("on the {side}")
+}
+
+test "a driver who's there is in the one-way part, and one on the two-way part may back up" {
+  map = main_street("0,0 500,0", "-200,8 0,8 200,8", [cafe("0,8")])
+  (more, words) = each(
+    (`,"driver_there":true`, "Wait at the cafe, on the left of Main Street."),
+    (`,"may_back_up":true`, "Back up 10 m to the cafe, on the right of Main Street."),
+  )
+  keep = keeping("the cafe", at(0, 8), more)
+  expect Asking { map, pin: at(0, 10), car: at(-10, 0), heading: 270, keep }.told("driver") == words
+}
+
+test "a one-way part doesn't serve a curb that's across another street from it" {
+  usual = main_street("0,0 0,-500", "-200,8 0,8 200,8", [cafe("0,8")])
+  map = map_of(usual.streets + [one_way("Oak", "0,0 500,0")], usual.paths, usual.curbs)
+  expect Asking { map, pin: at(0, 10), car: at(-100, 0), keep: none }.outcome() == "no_spot"
+}
+
 fn random_place(edit rng: random.Rng, step: Int) -> (Int, Int) {
   (step * (rng.below(9) - 4), step * (rng.below(9) - 4))
 }

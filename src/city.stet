@@ -1,6 +1,7 @@
 // A map that has been checked and made ready to search. Its curbs join the footpaths to the lanes.
 import tzdata
 import zone { Zone }
+import ./driving { Stop }
 import ./footpaths { Footpaths, is_barred_by_steps }
 import ./geometry { Point, Segment }
 import ./map_file { Curb, MapError, MapFile, Node, Nodes, Side }
@@ -14,26 +15,21 @@ const max_curb_distance = 3_000
 // How far a curb's node may be from the position that an app gives for it, in centimeters.
 const max_spot_error = 100
 
-// The passenger walks to the node, which is at the point. The car stops at the place on a lane,
-// with the curb on this side of it.
-pub data Spot {
-  curb: Curb,
-  node: Size,
-  point: Point,
-  stop: Place,
-  side: Side,
-  has_steps_to_car: Bool,
-}
+// The passenger walks to the node, which is at the point. The car goes to whichever of the stops it
+// can reach sooner, and one that's said to be there already is at the first.
+pub data Spot { curb: Curb, node: Size, point: Point, stops: List<Stop>, has_steps_to_car: Bool }
+  where stops.size > 0
 
-// Whether the map has steps in the way of the straight line from the curb's node to the car.
+// Whether the map has steps in the way of a straight line from the curb's node to the car.
 pub spec fn Spot.is_cut_off_by_steps(self, map: MapFile, nodes: Nodes) -> Bool {
-  nodes.by_id.get(@curb.node) is some(node)
-    and is_barred_by_steps(
-      Segment { from: node.point, to: @stop.point },
+  nodes.by_id.get(@curb.node) is some(node) and any stop in @stops {
+    is_barred_by_steps(
+      Segment { from: node.point, to: stop.place.point },
       @curb.level,
       map.paths,
       nodes,
     )
+  }
 }
 
 pub type City {
@@ -117,36 +113,61 @@ fn side_of(streets: Streets, place: Place, point: Point) -> Side {
 
 // On a two-way street, only the lane beside the curb serves it, or the passenger would have to step
 // across the other. A one-way street may have curbs on both sides.
-fn stop_at(streets: Streets, place: Place, point: Point, drives_on: Side) -> (Place, Side) {
+fn stop_at(streets: Streets, place: Place, point: Point, drives_on: Side) -> Stop {
   lane = streets.lanes.edges[place.edge]
   side = side_of(streets, place, point)
-  if streets.street_of(lane).one_way or side == drives_on { return (place, side) }
+  if streets.is_one_way(place) or side == drives_on { return Stop { place, side } }
 
   oncoming = streets.lanes.edges_from(lane.link.to).first_where(number => {
     other = streets.lanes.edges[number]
     other.way == lane.way and other.link.to == lane.link.from
   }) else panic("a two-way street has a lane each way")
 
-  (Place { edge: oncoming, point: place.point }, drives_on)
+  Stop { place: Place { edge: oncoming, point: place.point }, side: drives_on }
 }
 
-// At a node, several lanes are equally near. One that has other streets on both sides comes last.
-// Of the rest, one that leaves the node is best, since a car from any street can turn into it. Then
-// it's the one that passes the curb most squarely.
-fn stop_for(streets: Streets, curb: Curb, point: Point, drives_on: Side) -> (Place, Side)
-    fails MapError {
-  stops =
-    nearest_places(streets, curb, point).map(place => stop_at(streets, place, point, drives_on))
-  stops.min_by(((stop, _)) => {
-    line = streets.lanes.edges[stop.edge].link.line
-    barred = barred_sides(streets.lanes, stop, point)
+// Whether other streets are in the way round the lane's node to the point, on both of its sides.
+fn is_hemmed_in(lanes: Network, place: Place, point: Point) -> Bool {
+  barred = barred_sides(lanes, place, point)
+  barred.has(:left) and barred.has(:right)
+}
+
+// At a node, several lanes are equally near. One that's hemmed in comes last. Of the rest, one that
+// leaves the node is best, since a car from any street can turn into it. Then it's the one that
+// passes the curb most squarely.
+fn best_of(stops: [Stop], lanes: Network, point: Point) -> Stop? {
+  stops.min_by(stop => {
+    line = lanes.edges[stop.place.edge].link.line
     (
-      barred.has(:left) and barred.has(:right),
-      stop.point != line.from,
-      stop.point == line.to,
+      is_hemmed_in(lanes, stop.place, point),
+      stop.place.point != line.from,
+      stop.place.point == line.to,
       -line.side_of(point).abs() / line.length(),
     )
-  }) else panic("a curb has a nearest place")
+  })
+}
+
+// Where a street changes between two-way and one-way, some cars can use only the one part, and some
+// only the other. So a curb that's as near to both has a stop on each. The one-way part's is first,
+// unless only the other leads on from there.
+fn stops_for(streets: Streets, curb: Curb, point: Point, drives_on: Side) -> List<Stop>
+    fails MapError {
+  lanes = streets.lanes
+  stops =
+    nearest_places(streets, curb, point).map(place => stop_at(streets, place, point, drives_on))
+  best = best_of(stops, lanes, point) else panic("a curb has a nearest place")
+  others = stops.filter(stop => {
+    streets.is_one_way(stop.place) != streets.is_one_way(best.place)
+      and not is_hemmed_in(lanes, stop.place, point)
+  })
+
+  other = best_of(others, lanes, point) else return [best]
+  [best, other].sorted_by(stop => {
+    (
+      stop.place.point == lanes.edges[stop.place.edge].link.line.to,
+      not streets.is_one_way(stop.place),
+    )
+  })
 }
 
 fn is_on_footpath(footpaths: Footpaths, node: Size, level: Int) -> Bool {
@@ -169,15 +190,18 @@ pub fn City.new(map: MapFile) -> City fails MapError {
   for number, curb in map.curbs {
     node = nodes.find(curb.node, curb.name)
     if not is_on_footpath(footpaths, node.number, curb.level) { fail :curb_off_path(curb.name) }
-    (stop, side) = stop_for(streets, curb, node.point, map.drives_on)
-    to_car = Segment { from: node.point, to: stop.point }
-    has_steps_to_car = footpaths.has_steps_to_car(to_car, curb.level)
-    spots.push(Spot { curb, node: node.number, point: node.point, stop, side, has_steps_to_car })
+    stops = stops_for(streets, curb, node.point, map.drives_on)
+    has_steps_to_car = stops.any(stop => {
+      footpaths.has_steps_to_car(Segment { from: node.point, to: stop.place.point }, curb.level)
+    })
+
+    spots.push(Spot { curb, node: node.number, point: node.point, stops, has_steps_to_car })
     spots_by_node.get_or_insert(node.number, []).push(number)
     spots_by_name.get_or_insert(curb.name, []).push(number)
   }
 
-  stop_nodes = spots.map(spot => streets.lanes.edges[spot.stop.edge].link.from)
+  stop_nodes =
+    spots.flat_map(spot => spot.stops.map(stop => streets.lanes.edges[stop.place.edge].link.from))
   is_joined_to_a_stop = streets.lanes.joined_to(stop_nodes)
   City {
     projection: nodes.projection,

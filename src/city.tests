@@ -5,7 +5,7 @@ import ./sketch { at, crossing, curb, map_of, one_way, path, point, two_way }
 // Returns where the car stops for the map's first curb, and its bearing there.
 fn stop(map: MapFile) -> (Point, Int) {
   city = City(map)
-  place = city.spots[0].stop
+  place = city.spots[0].stops[0].place
   (place.point, round(city.streets.lanes.edges[place.edge].link.line.bearing()))
 }
 

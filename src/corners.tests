@@ -48,26 +48,29 @@ test "the side of the car where the curb is said to be is never across a center 
 
     // The curb may be on a street, or nearer to Oak.
     town = City(map) catch _ { continue }
-    stop = town.spots[0].stop
-    lane = town.streets.lanes.edges[stop.edge]
-    found = Pickup {
-      choice: Candidate { spot: 0, passenger_at: noon, driver_at: noon },
-      pin: waiting,
-      walk: Route { edges: [town.footpaths.all.edges[0]], from: waiting, to: waiting },
-      drive: Route { edges: [lane], from: lane.link.line.from, to: stop.point },
-      verdict: :not_asked,
-      is_driver_there: false,
-      is_backing_up: false,
+    for stop in town.spots[0].stops {
+      lane = town.streets.lanes.edges[stop.place.edge]
+      found = Pickup {
+        choice: Candidate { spot: 0, passenger_at: noon, driver_at: noon },
+        pin: waiting,
+        walk: Route { edges: [town.footpaths.all.edges[0]], from: waiting, to: waiting },
+        drive: Route { edges: [lane], from: lane.link.line.from, to: stop.place.point },
+        stop,
+        verdict: :not_asked,
+        is_driver_there: false,
+        is_backing_up: false,
+      }
+
+      is_said_left = directions.for_driver(town, found, noon).description(0).contains("on the left")
+      if not map.streets[lane.way].one_way { expect is_said_left == (map.drives_on == :left) }
+
+      // The inside is on the left going out to a, and coming in from b.
+      has_inside_on_left = lane.link.line.to == a or lane.link.line.from == b
+      is_inside = is_left_of(a, waiting) and is_left_of(waiting, b)
+      expect (is_said_left == has_inside_on_left) == is_inside
     }
 
-    is_said_left = directions.for_driver(town, found, noon).description(0).contains("on the left")
-    if not map.streets[lane.way].one_way { expect is_said_left == (map.drives_on == :left) }
-
-    // The inside is on the left going out to a, and coming in from b.
-    has_inside_on_left = lane.link.line.to == a or lane.link.line.from == b
-    is_inside = is_left_of(a, waiting) and is_left_of(waiting, b)
-    expect (is_said_left == has_inside_on_left) == is_inside
-    if stop.point == point(0, 0) { at_corners += 1 }
+    if town.spots[0].stops[0].place.point == point(0, 0) { at_corners += 1 }
   }
 
   expect at_corners > 200

@@ -1,5 +1,5 @@
 // Puts a pickup into a few words for the passenger and for the driver.
-import ./city { City, Spot }
+import ./city { City }
 import ./driving { backing_time }
 import ./footpaths { Footpaths }
 import ./geometry { Segment, round, turn_angle }
@@ -182,8 +182,8 @@ pub fn for_driver(city: City, found: Pickup, now: Moment) -> Directions {
     1000 * result.meters == backing_time(found.drive.from, found.drive.to)
   }
 
-  Spot { curb, side, .. } = city.spots[found.choice.spot]
-  place = "{curb.name}, on the {side.name} of {curb.street}"
+  curb = city.spots[found.choice.spot].curb
+  place = "{curb.name}, on the {found.stop.side.name} of {curb.street}"
   seconds = (found.choice.driver_at - now).seconds()
   if found.is_backing_up { return back_up_to(place, found.drive, seconds) }
   if found.is_driver_there and found.verdict is :kept { return wait_at(place, seconds) }

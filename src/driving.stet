@@ -1,11 +1,18 @@
 // The quickest drives from a driver to some stops.
 import ./geometry { Point }
+import ./map_file { Side }
 import ./network { Network, Place, Route }
 import ./search { Search, Step, is_quickest, time_of }
 import ./streets { Streets }
 
 // The furthest that a car may back up, in centimeters.
 const max_backing_distance = 2_000
+
+// Where a car may stop for a curb, and the side of the car that the curb is then on.
+pub data Stop { place: Place, side: Side }
+
+// The way that a driver would take to a curb: the stop that it ends at, and how long it takes.
+pub data Drive { stop: Stop, ms: Int, is_backing_up: Bool = false }
 
 // The search is over lanes and not junctions, so that it knows which way a car is facing. A lane's
 // cost is the time at which the car enters it, so the driver's own lane only has one if the car
@@ -152,7 +159,7 @@ pub fn Drives.new(streets: Streets, driver: Place, stops: [Place]) -> Drives {
 }
 
 // The time to one of the stops that were searched for, or none if it can't be reached.
-pub fn Drives.ms_to(self, streets: Streets, stop: Place) -> Int? {
+fn Drives.ms_to(self, streets: Streets, stop: Place) -> Int? {
   claim if @have_settled(streets.lanes, stop) and result is some(ms) {
     is_quickest_drive(streets.lanes, @driver, stop, ms)
   }
@@ -167,6 +174,39 @@ pub fn Drives.ms_to(self, streets: Streets, stop: Place) -> Int? {
   ms_along = lanes.ms_before(stop)
   if is_straight_ahead(lanes, @driver, stop) { return ms_along - lanes.ms_before(@driver) }
   (try @search.ms_to(stop.edge)) + ms_along
+}
+
+// Whether some drive to one of a curb's stops takes this long, and none to any of them takes less.
+pub spec fn is_quickest_to_any(lanes: Network, driver: Place, stops: [Stop], ms: Int) -> Bool {
+  opaque
+  (any stop in stops { is_quickest_drive(lanes, driver, stop.place, ms) }) and every stop in stops {
+    every other: Int {
+      if is_quickest_drive(lanes, driver, stop.place, other) { ms <= other }
+    }
+  }
+}
+
+// The quickest way forward to any of a curb's stops. A tie goes to the first of them.
+pub fn Drives.forward_to(self, streets: Streets, stops: [Stop]) -> Drive? {
+  proved require every stop in stops { @have_settled(streets.lanes, stop.place) }
+  claim every ms: Int {
+    (result?.ms == ms) == is_quickest_to_any(streets.lanes, @driver, stops, ms)
+  }
+
+  claim if result is some(drive) {
+    stops.has(drive.stop)
+      and not drive.is_backing_up
+      and is_quickest_drive(streets.lanes, @driver, drive.stop.place, drive.ms)
+  }
+
+  var best: Drive? = none
+  for stop in stops {
+    ms = @ms_to(streets, stop.place) else continue
+    if best is some(so_far) and so_far.ms <= ms { continue }
+    best = Drive { stop, ms }
+  }
+
+  best
 }
 
 // Whether the route goes from the driver to the stop by lanes, and never backs along one.
@@ -217,40 +257,53 @@ pub fn Drives.route_to(self, streets: Streets, stop: Place) -> Route {
 // A second for each meter or part of one.
 pub spec fn backing_time(from: Point, to: Point) -> Int { (from.distance(to) + 99) / 100 * 1000 }
 
-// Whether the driver is at most 20 m past the stop, in its lane of a two-way street, and every way
-// round takes longer than backing up.
-pub spec fn should_back_up(streets: Streets, driver: Place, stop: Place) -> Bool {
+// Whether the driver is at most 20 m past the stop, in its lane of a two-way street.
+pub spec fn is_just_behind(streets: Streets, driver: Place, stop: Place) -> Bool {
   opaque
   stop.edge == driver.edge
     and streets.lanes.edges.get(stop.edge) is some(lane)
     and lane.link.line.from.distance(stop.point) < lane.link.line.from.distance(driver.point)
     and driver.point.distance(stop.point) <= 2_000
     and streets.roads.get(lane.way)?.street.one_way == false
-    and every ms: Int {
-      if is_quickest_drive(streets.lanes, driver, stop, ms) {
-        backing_time(driver.point, stop.point) < ms
-      }
-    }
 }
 
-// The time to back up to one of the stops that were searched for. It's none unless the driver has
-// overshot the stop, may back up to it, and would get there sooner than by driving round.
-pub fn Drives.ms_back_to(self, streets: Streets, stop: Place) -> Int? {
-  proved require @have_settled(streets.lanes, stop)
-  claim (result is not none) == should_back_up(streets, @driver, stop)
-  claim if result is some(ms) { ms == backing_time(@driver.point, stop.point) }
+fn may_back_up(streets: Streets, driver: Place, stop: Place) -> Bool {
+  claim result == is_just_behind(streets, driver, stop)
 
   // A lane ends at each node of its street, so a car that stays in one passes no node.
-  lanes = streets.lanes
-  if stop.edge != @driver.edge or is_straight_ahead(lanes, @driver, stop) { return none }
+  if stop.edge != driver.edge or is_straight_ahead(streets.lanes, driver, stop) { return false }
 
   // Backing up a one-way street would be going against it.
-  if streets.street_of(lanes.edges[stop.edge]).one_way { return none }
+  not streets.is_one_way(stop) and driver.point.distance(stop.point) <= max_backing_distance
+}
 
-  distance = @driver.point.distance(stop.point)
-  if distance > max_backing_distance { return none }
-  ms = 1000 * distance.ceil_div(100)
-  if @ms_to(streets, stop) is some(ms_round) and ms_round <= ms { none } else { ms }
+// The stop that's just behind the driver, if every way forward to the curb takes longer than
+// backing up to it.
+pub spec fn stop_to_back_up_to(streets: Streets, driver: Place, stops: [Stop]) -> Stop? {
+  opaque
+  stop = try stops.first_where(each => is_just_behind(streets, driver, each.place))
+  is_quicker = every ms: Int {
+    if is_quickest_to_any(streets.lanes, driver, stops, ms) {
+      backing_time(driver.point, stop.place.point) < ms
+    }
+  }
+
+  if is_quicker { stop } else { none }
+}
+
+// The way back to a curb. It's none unless the driver has overshot one of its stops, may back up to
+// it, and would get there sooner than by driving round.
+pub fn Drives.back_to(self, streets: Streets, stops: [Stop]) -> Drive? {
+  proved require every stop in stops { @have_settled(streets.lanes, stop.place) }
+  claim result?.stop == stop_to_back_up_to(streets, @driver, stops)
+  claim if result is some(drive) {
+    drive.is_backing_up and drive.ms == backing_time(@driver.point, drive.stop.place.point)
+  }
+
+  stop = try stops.first_where(each => may_back_up(streets, @driver, each.place))
+  ms = 1000 * @driver.point.distance(stop.place.point).ceil_div(100)
+  if @forward_to(streets, stops) is some(round) and round.ms <= ms { return none }
+  Drive { stop, ms, is_backing_up: true }
 }
 
 // Whether the route goes from the driver to the stop without leaving the driver's lane.

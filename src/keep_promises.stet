@@ -30,7 +30,7 @@ pub spec fn are_placed_as_asked(city: City, query: Query, origins: Origins) -> B
         and (origins.start is :from_pin(_, _)
           or origins.start == :at_node(Node { number: spot.node, point: spot.point }))
         and origins.is_driver_there == is_driver_there(city, query, number)
-        and (not origins.is_driver_there or origins.driver == spot.stop)
+        and (not origins.is_driver_there or origins.driver == spot.stops[0].place)
     } else {
       origins.start is :from_pin(_, _) and not origins.is_driver_there
     }
@@ -43,12 +43,10 @@ pub spec fn can_walk_to(city: City, query: Query, origins: Origins, number: Size
   }
 }
 
-// Whether the driver's way to this curb is to back up.
-pub spec fn backs_up_to(city: City, query: Query, origins: Origins, number: Size) -> Bool {
-  query.keep?.may_back_up == true
-    and origins.agreed == number
-    and city.spots.get(number) is some(spot)
-    and should_back_up(city.streets, origins.driver, spot.stop)
+// The stop that the driver backs up to, if that's their way to this curb.
+pub spec fn stop_behind(city: City, query: Query, origins: Origins, number: Size) -> Stop? {
+  if query.keep?.may_back_up != true or origins.agreed != number { return none }
+  stop_to_back_up_to(city.streets, origins.driver, (try city.spots.get(number)).stops)
 }
 
 pub spec fn can_drive_to(city: City, query: Query, origins: Origins, number: Size) -> Bool {

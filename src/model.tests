@@ -176,7 +176,8 @@ fn Arc.alignment(self, heading: F64) -> F64 {
 // Spreads out from the streets where cars stop to those that share a node with them, and so on.
 fn joined_streets(map: MapFile) -> Set<Int> {
   lanes = driving_arcs(map.streets)
-  var joined = Set.of(map.curbs.map(each => stop_for(map, lanes, each).arc.way))
+  var joined =
+    Set.of(map.curbs.flat_map(each => stops_for(map, lanes, each).map(stop => stop.arc.way)))
   for _ in map.streets {
     ids = Set.of(joined.keys().flat_map(way => map.streets[way].nodes))
     for way, street in map.streets {
@@ -241,24 +242,32 @@ fn is_on_side(place: OnArc, lanes: [Arc], curb: Xy, side: Side) -> Bool {
 }
 
 // At a node, the car stops on an outer part of the street, as early on it as it can, and then on
-// the one that passes the curb more squarely.
-fn stop_for(map: MapFile, lanes: [Arc], curb: Curb) -> OnArc {
+// the one that passes the curb more squarely. If there are both one-way and two-way outer parts,
+// a car on either may stop.
+fn stops_for(map: MapFile, lanes: [Arc], curb: Curb) -> List<OnArc> {
   at = place(curb.node)
-  nearest_lanes(map.streets, at)
-      .filter(each => {
-        street = map.streets[each.arc.way]
-        street.name == curb.street
-          and (street.one_way or is_on_side(each, lanes, at, map.drives_on))
-      })
-      .max_by(each => {
-        (
-          curb_in_order(each, lanes, at) != (false, false),
-          -each.progress(),
-          cross(each.arc.span(), at.minus(each.arc.from)).abs()
-            / distance(each.arc.from, each.arc.to),
-        )
-      })
-    else panic("a curb has a lane")
+  ranked = nearest_lanes(map.streets, at)
+    .filter(each => {
+      street = map.streets[each.arc.way]
+      street.name == curb.street and (street.one_way or is_on_side(each, lanes, at, map.drives_on))
+    })
+    .sorted_by(each => {
+      (
+        curb_in_order(each, lanes, at) == (false, false),
+        each.progress(),
+        -cross(each.arc.span(), at.minus(each.arc.from)).abs()
+          / distance(each.arc.from, each.arc.to),
+      )
+    })
+
+  outer = ranked.filter(each => curb_in_order(each, lanes, at) != (false, false))
+  one_way = outer.first_where(each => map.streets[each.arc.way].one_way) else return [ranked[0]]
+  two_way = outer.first_where(each => not map.streets[each.arc.way].one_way) else return [one_way]
+  if one_way.progress() == 2 and two_way.progress() < 2 {
+    [two_way, one_way]
+  } else {
+    [one_way, two_way]
+  }
 }
 
 // Steps that touch the curb's node count by the way that they go from there, and any others count
@@ -349,8 +358,10 @@ fn prospects(map: MapFile, trip: Trip, walker: Walker, driver: OnArc) -> List<Pr
 
   List.filled_by(map.curbs.size, number => {
     each = map.curbs[number]
-    (at, stop) = (place(each.node), stop_for(map, lanes, each))
-    if trip.avoid_steps and has_steps_to_the_car(map, each, stop.at) { return :ruled_out("steps") }
+    (at, stops) = (place(each.node), stops_for(map, lanes, each))
+    if trip.avoid_steps and stops.any(stop => has_steps_to_the_car(map, each, stop.at)) {
+      return :ruled_out("steps")
+    }
 
     walk_ms = if walker == :at_curb(at) {
       0
@@ -361,32 +372,34 @@ fn prospects(map: MapFile, trip: Trip, walker: Walker, driver: OnArc) -> List<Pr
 
     if walk_ms > trip.max_walk_ms { return :ruled_out("no_walk") }
 
-    is_ahead = stop.arc == driver.arc
-      and distance(stop.arc.from, driver.at) <= distance(stop.arc.from, stop.at)
-    entered: Int? = if is_ahead {
-      -driver.ms_along()
-    } else {
-      lane = lanes.find(stop.arc) else panic("a stop is on a lane")
-      drive_times.get(lane)
+    // Each way to the curb has its time, whether it's backward, and its stop.
+    var drives = List<(Int, Bool, OnArc)>()
+    for stop in stops {
+      is_ahead = stop.arc == driver.arc
+        and distance(stop.arc.from, driver.at) <= distance(stop.arc.from, stop.at)
+      entered: Int? = if is_ahead {
+        -driver.ms_along()
+      } else {
+        lane = lanes.find(stop.arc) else panic("a stop is on a lane")
+        drive_times.get(lane)
+      }
+
+      if entered is some(ms) { drives.push((ms + stop.ms_along(), false, stop)) }
+      may_back_up = trip.keep?.may_back_up == true and kept_curb(map, trip) == number
+      if may_back_up and seconds_back(map, driver, stop) is some(seconds) {
+        drives.push((1000 * seconds, true, stop))
+      }
     }
 
-    forward = entered.map(ms => (ms + stop.ms_along()).ceil_div(1000))
-    may_back_up = trip.keep?.may_back_up == true and kept_curb(map, trip) == number
-    backward = if may_back_up { seconds_back(map, driver, stop) } else { none }
-    drive_seconds =
-      [forward, backward].filter_map(seconds => seconds).min() else return :ruled_out("no_drive")
+    (drive_ms, backs_up, stop) =
+      drives.min_by(drive => (drive.0, drive.1)) else return :ruled_out("no_drive")
+    drive_seconds = drive_ms.ceil_div(1000)
     walk_seconds = walk_ms.ceil_div(1000)
     for second in min(walk_seconds, drive_seconds)..=max(walk_seconds, drive_seconds) {
       if is_closed(each, second) { return :ruled_out("forbidden") }
     }
 
-    :open(Answer {
-      curb: number,
-      stop,
-      walk_seconds,
-      drive_seconds,
-      backs_up: forward != drive_seconds,
-    })
+    :open(Answer { curb: number, stop, walk_seconds, drive_seconds, backs_up })
   })
 }
 
@@ -420,7 +433,7 @@ pub fn driver_there(map: MapFile, trip: Trip) -> OnArc? {
     return none
   }
 
-  stop_for(map, driving_arcs(map.streets), curb)
+  stops_for(map, driving_arcs(map.streets), curb)[0]
 }
 
 // Returns any answer, and any reason why the trip's spot isn't kept.

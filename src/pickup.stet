@@ -1,7 +1,7 @@
 // Chooses the spot where a passenger and a driver can meet soonest, or keeps the one they agreed
 // on.
 import ./city { City }
-import ./driving { Drives, backing_time }
+import ./driving { Drive, Drives, Stop }
 import ./geometry { Point }
 import ./keep { Keep, Verdict, Why }
 import ./map_file { Node }
@@ -10,8 +10,8 @@ import ./position { Heading, Position }
 import ./promises {
   are_placed_as_asked, option_needs_both, curb_has_one_option, can_drive_to, can_walk_to, explains,
   is_driver_there, is_first_reason, is_passenger_there, is_right_choice, is_soon_enough, is_soonest,
-  are_quickest_times, can_board, has_no_option, is_fair_start, is_option, is_permitted, backs_up_to,
-  keeps_promises, promises_are_kept,
+  are_quickest_times, can_board, has_no_option, is_fair_start, is_option, is_permitted,
+  is_drive_time, is_right_drive, keeps_promises, promises_are_kept,
 }
 import ./restrictions { permits_stopping }
 import ./walking { Reached, Start, Walks }
@@ -43,6 +43,7 @@ pub data Pickup {
   pin: Point?,  // none for a passenger who's at the agreed spot
   walk: Route,
   drive: Route,
+  stop: Stop,
   verdict: Verdict,
   is_driver_there: Bool,
   is_backing_up: Bool,
@@ -128,17 +129,23 @@ fn nearby_spots(city: City, reached: [Reached], avoid_steps: Bool) -> List<Nearb
     .filter(near => not (avoid_steps and city.spots[near.spot].has_steps_to_car))
 }
 
-// Returns the time that it takes, if the driver would get to this spot by backing up.
-fn backing_ms(city: City, query: Query, origins: Origins, drives: Drives, number: Size) -> Int? {
+// Returns the driver's quickest way to this spot, which is forward unless they may back up to it.
+fn drive_to(city: City, query: Query, origins: Origins, drives: Drives, number: Size) -> Drive? {
   proved require drives.driver == origins.driver and number < city.spots.size
-  proved require drives.have_settled(city.streets.lanes, city.spots[number].stop)
-  claim (result is not none) == backs_up_to(city, query, origins, number)
-  claim if result is some(ms) {
-    ms == backing_time(origins.driver.point, city.spots[number].stop.point)
+  proved require every stop in city.spots[number].stops {
+    drives.have_settled(city.streets.lanes, stop.place)
   }
 
-  if query.keep?.may_back_up != true or origins.agreed != number { return none }
-  drives.ms_back_to(city.streets, city.spots[number].stop)
+  claim every ms: Int {
+    (result?.ms == ms) == is_drive_time(city, query, origins, number, ms)
+  }
+
+  claim if result is some(drive) { is_right_drive(city, query, origins, number, drive) }
+
+  stops = city.spots[number].stops
+  may_back_up = query.keep?.may_back_up == true and origins.agreed == number
+  if may_back_up and drives.back_to(city.streets, stops) is some(drive) { return drive }
+  drives.forward_to(city.streets, stops)
 }
 
 // Returns each spot that both can reach, with the times of their quickest ways there.
@@ -154,7 +161,9 @@ fn candidates(
   proved require walks.are_quickest(city.footpaths.network(query.avoid_steps), query.max_walk)
   proved require are_nearby(city, walks.reached, query.avoid_steps, nearby)
   proved require every near in nearby {
-    drives.have_settled(city.streets.lanes, city.spots[near.spot].stop)
+    every stop in city.spots[near.spot].stops {
+      drives.have_settled(city.streets.lanes, stop.place)
+    }
   }
 
   claim every candidate: Candidate {
@@ -172,10 +181,8 @@ fn candidates(
       }
     }
 
-    drive_ms = backing_ms(city, query, origins, drives, near.spot)
-      else drives.ms_to(city.streets, city.spots[near.spot].stop)
-      else continue
-    found.push(arrivals(near.spot, query.now, near.walk_ms, drive_ms))
+    drive = drive_to(city, query, origins, drives, near.spot) else continue
+    found.push(arrivals(near.spot, query.now, near.walk_ms, drive.ms))
   }
 
   found
@@ -203,7 +210,7 @@ fn locate_passenger(city: City, query: Query, there: Size?) -> Start? {
 }
 
 fn locate_driver(city: City, query: Query, there: Size?) -> Place? {
-  if there is some(number) { return city.spots[number].stop }
+  if there is some(number) { return city.spots[number].stops[0].place }
   city.locate_driver(try city.projection.point(query.driver), query.heading)
 }
 
@@ -337,22 +344,25 @@ fn choose(city: City, query: Query, origins: Origins) -> Pickup fails NoPickup {
   network = city.footpaths.network(query.avoid_steps)
   walks = Walks(network, origins.start, query.max_walk)
   nearby = nearby_spots(city, walks.reached, query.avoid_steps)
-  drives = Drives(city.streets, origins.driver, nearby.map(near => city.spots[near.spot].stop))
+  stops = nearby.flat_map(near => city.spots[near.spot].stops.map(stop => stop.place))
+  drives = Drives(city.streets, origins.driver, stops)
   options = candidates(city, query, origins, walks, nearby, drives)
   (chosen, verdict) = decide(city, query, origins, nearby, options)
   choice = chosen else fail :no_spot(verdict)
   spot = city.spots[choice.spot]
   prove any near in nearby { near.spot == choice.spot }
-  is_backing_up = backing_ms(city, query, origins, drives, choice.spot) is not none
+  Drive { stop, is_backing_up, .. } = drive_to(city, query, origins, drives, choice.spot)
+    else panic("the driver has a way to the choice")
   found = Pickup {
     choice,
     pin: origins.start.pin(),
     walk: walks.route_to(network, spot.node),
     drive: if is_backing_up {
-      drives.route_back_to(city.streets, spot.stop)
+      drives.route_back_to(city.streets, stop.place)
     } else {
-      drives.route_to(city.streets, spot.stop)
+      drives.route_to(city.streets, stop.place)
     },
+    stop,
     verdict,
     is_driver_there: origins.is_driver_there,
     is_backing_up,

@@ -1,4 +1,5 @@
 import random
+import ./city { Spot }
 import ./map_file { MapFile }
 import ./network { Edge }
 import ./keep { NamedSpot }
@@ -311,11 +312,11 @@ test "they agree on whether a spot is kept, and why not, whoever is there" {
   for why in Why.all { expect verdicts.count(each => each == :replaced(why)) > 10 }
 }
 
-// The driver is near the agreed curb's stop, and mostly faces along its lane.
-fn trip_that_may_back_up(edit rng: random.Rng, town: City) -> Trip {
-  agreed = rng.choice(town.spots) else panic("a town has curbs")
-  (node, stop) = (model.place(agreed.curb.node), agreed.stop.point)
-  bearing = town.streets.lanes.edges[agreed.stop.edge].link.line.bearing()
+// The driver is near the agreed curb's last stop, and mostly faces along its lane.
+fn trip_that_may_back_up(edit rng: random.Rng, town: City, agreed: Spot) -> Trip {
+  Place { edge, point: stop } = agreed.stops[agreed.stops.size - 1].place
+  node = model.place(agreed.curb.node)
+  bearing = town.streets.lanes.edges[edge].link.line.bearing()
   Trip {
     passenger: around(edit rng, node, 20),
     driver: around(edit rng, Xy { x: stop.x / 100 * 100, y: stop.y / 100 * 100 }, 25),
@@ -347,13 +348,35 @@ test "they agree on whether a driver backs up" {
 
     town = City(map)
     for _ in 0..20 {
-      trip = trip_that_may_back_up(edit rng, town)
+      agreed = rng.choice(town.spots) else panic("a town has curbs")
+      trip = trip_that_may_back_up(edit rng, town, agreed)
       if compare_with_model(map, town, trip) is not none { continue }
       if find(town, query_for(trip)).is_backing_up { backed += 1 } else { went_forward += 1 }
     }
   }
 
   expect backed > 100 and went_forward > 100
+}
+
+test "they agree where streets change between two-way and one-way" {
+  set_time_limit(120s)
+  var at_second_stops = 0
+  for seed in 0..60 {
+    var rng = random.new(seed)
+    var map = towns.winding_town(edit rng)
+    for edit street in map.streets { street.name = "Elm" }
+    for edit each in map.curbs { each.street = "Elm" }
+    town = City(map)
+    for spot in town.spots.filter(each => each.stops.size > 1) {
+      for _ in 0..6 {
+        trip = trip_that_may_back_up(edit rng, town, spot)
+        if compare_with_model(map, town, trip) is not none { continue }
+        if find(town, query_for(trip)).stop == spot.stops[1] { at_second_stops += 1 }
+      }
+    }
+  }
+
+  expect at_second_stops > 20
 }
 
 test "a winding town is refused if any one crossing isn't marked" {

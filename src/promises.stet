@@ -2,7 +2,8 @@
 // position falls on the flat map. City's claims tie the edges that are searched to that file.
 import ./city { City }
 import ./driving {
-  backing_time, backs_to, drives_to, driving_time, is_quickest_drive, should_back_up,
+  Drive, Stop, backing_time, backs_to, drives_to, driving_time, is_quickest_drive,
+  is_quickest_to_any, stop_to_back_up_to,
 }
 import ./footpaths { is_on_path }
 import ./geometry { Point, Segment }
@@ -116,7 +117,7 @@ spec fn keeps_to_one_way_streets(city: City, drive: Route) -> Bool {
     and (not goes_backward(drive) or city.map.streets.get(first.way)?.one_way == false)
 }
 
-// Neither route has a gap. The walk ends at the curb's node, and the drive at the curb's stop.
+// Neither route has a gap. The walk ends at the curb's node, and the drive at a stop of its own.
 spec fn routes_lead_to_the_curb(city: City, origins: Origins, found: Pickup) -> Bool {
   opaque
   is_unbroken(found.walk)
@@ -127,8 +128,9 @@ spec fn routes_lead_to_the_curb(city: City, origins: Origins, found: Pickup) -> 
       :from_pin(_, place) => place.point
       :at_node(node) => node.point
     }
+    and city.spots[found.choice.spot].stops.has(found.stop)
     and {
-      (lanes, stop) = (city.streets.lanes, city.spots[found.choice.spot].stop)
+      (lanes, stop) = (city.streets.lanes, found.stop.place)
       if found.is_backing_up {
         backs_to(found.drive, lanes, origins.driver, stop) and stop.edge == origins.driver.edge
       } else {
@@ -147,19 +149,21 @@ spec fn is_unbroken(route: Route) -> Bool {
 spec fn routes_take_the_times(city: City, query: Query, origins: Origins, found: Pickup) -> Bool {
   opaque
   Pickup { choice, walk, drive, .. } = found
-  found.is_backing_up == backs_up_to(city, query, origins, choice.spot) and any walk_ms: Int {
-    any drive_ms: Int {
-      are_quickest_times(city, query, origins, choice.spot, walk_ms, drive_ms)
-        and choice == arrivals(choice.spot, query.now, walk_ms, drive_ms)
-        and walk_ms == walking_time(walk, city.footpaths.network(query.avoid_steps), origins.start)
-        and drive_ms
-          == if found.is_backing_up {
-            backing_time(drive.from, drive.to)
-          } else {
-            driving_time(drive, city.streets.lanes, origins.driver, city.spots[choice.spot].stop)
-          }
+  found.is_backing_up == (stop_behind(city, query, origins, choice.spot) is not none)
+    and any walk_ms: Int {
+      any drive_ms: Int {
+        are_quickest_times(city, query, origins, choice.spot, walk_ms, drive_ms)
+          and choice == arrivals(choice.spot, query.now, walk_ms, drive_ms)
+          and walk_ms
+            == walking_time(walk, city.footpaths.network(query.avoid_steps), origins.start)
+          and drive_ms
+            == if found.is_backing_up {
+              backing_time(drive.from, drive.to)
+            } else {
+              driving_time(drive, city.streets.lanes, origins.driver, found.stop.place)
+            }
+      }
     }
-  }
 }
 
 // Whether it's the time of the driver's quickest way to this curb.
@@ -172,10 +176,29 @@ pub spec fn is_drive_time(
 ) -> Bool {
   opaque
   city.spots.get(number) is some(spot)
-    and if backs_up_to(city, query, origins, number) {
-      ms == backing_time(origins.driver.point, spot.stop.point)
+    and if stop_behind(city, query, origins, number) is some(stop) {
+      ms == backing_time(origins.driver.point, stop.place.point)
     } else {
-      is_quickest_drive(city.streets.lanes, origins.driver, spot.stop, ms)
+      is_quickest_to_any(city.streets.lanes, origins.driver, spot.stops, ms)
+    }
+}
+
+// Whether it's the driver's quickest way to this curb, and ends at the stop that takes that time.
+pub spec fn is_right_drive(
+  city: City,
+  query: Query,
+  origins: Origins,
+  number: Size,
+  drive: Drive,
+) -> Bool {
+  is_drive_time(city, query, origins, number, drive.ms)
+    and city.spots.get(number) is some(spot)
+    and spot.stops.has(drive.stop)
+    and if stop_behind(city, query, origins, number) is some(stop) {
+      drive.is_backing_up and drive.stop == stop
+    } else {
+      not drive.is_backing_up
+        and is_quickest_drive(city.streets.lanes, origins.driver, drive.stop.place, drive.ms)
     }
 }
 

@@ -127,6 +127,10 @@ pub fn Streets.new(nodes: Nodes, streets: [Street]) -> Streets fails MapError {
 
 pub fn Streets.street_of(self, lane: Edge) -> read Street { @roads[lane.way].street }
 
+pub fn Streets.is_one_way(self, place: Place) -> Bool {
+  @street_of(@lanes.edges[place.edge]).one_way
+}
+
 // Returns a street that the line touches at these levels.
 pub fn Streets.touching(self, line: Segment, levels: Levels) -> read Street? {
   claim if @meets(line, levels) { result is not none }

@@ -21,15 +21,26 @@ pub proof fn promises_are_kept(city: City, query: Query, origins: Origins, found
     spot.node,
     walking_time(walk, network, origins.start),
   )
-  require found.is_backing_up == backs_up_to(city, query, origins, choice.spot)
 
-  spec time_forward = driving_time(drive, lanes, origins.driver, spot.stop)
+  spec stop = found.stop.place
+  spec time = if found.is_backing_up {
+    backing_time(drive.from, drive.to)
+  } else {
+    driving_time(drive, lanes, origins.driver, stop)
+  }
+
+  require any ms: Int {
+    ms == time and is_right_drive(city, query, origins, choice.spot, Drive {
+      stop: found.stop,
+      ms,
+      is_backing_up: found.is_backing_up,
+    })
+  }
 
   require if found.is_backing_up {
-    backs_to(drive, lanes, origins.driver, spot.stop)
+    backs_to(drive, lanes, origins.driver, stop)
   } else {
-    drives_to(drive, lanes, origins.driver, spot.stop)
-      and is_quickest_drive(lanes, origins.driver, spot.stop, time_forward)
+    drives_to(drive, lanes, origins.driver, stop)
   }
 
   claim keeps_promises(city, query, origins, found)
@@ -55,9 +66,7 @@ pub proof fn promises_are_kept(city: City, query: Query, origins: Origins, found
   prove every walk_ms: Int {
     every drive_ms: Int {
       if are_quickest_times(city, query, origins, choice.spot, walk_ms, drive_ms) {
-        walk_ms == walking_time(walk, network, origins.start)
-          and drive_ms
-            == if found.is_backing_up { backing_time(drive.from, drive.to) } else { time_forward }
+        walk_ms == walking_time(walk, network, origins.start) and drive_ms == time
       }
     }
   }
