@@ -31,6 +31,8 @@
 15. A valid request without `may_back_up`, or with it false, gets the reply that it would if no car
     could back up.
 16. The order of the map's streets never costs me a curb where a street becomes one-way.
+17. I'm never told `no_footpath` for want of a path while half a meter of a usable one is in sight
+    within 100 m.
 
 ## Other rules
 - No time is added for boarding, and nobody is told to wait for a restriction to end.
@@ -46,8 +48,8 @@
   level 0 or above.
 - So a pin between the halves of a divided road, or exactly on a center line, is usually refused.
   We don't guess its side.
-- A walk's start is rounded to a centimeter. A path is passed over if that would put the start on or
-  over a street from it, which takes a path within a centimeter of the center line.
+- A walk's start is rounded to a centimeter, and never so that it's on or over a street from the pin
+  or from its path. So a gap between streets that's under about a centimeter wide shows nothing.
 - The globe is flattened around the map's first node, which may be on a stray path. Changing that
   node shifts lengths slightly, and could tip a close choice.
 - Whether steps are nearer than a walk's start is judged to the centimeter, and for each straight

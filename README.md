@@ -147,8 +147,10 @@ An address is what the rate limit counts as one: all the ports of an IPv4 addres
 This is for a passenger who isn't at the agreed spot.
 
 A walk begins at the nearest point of a path that's on the ground, within 100 m of the pin and not
-across a street from it. It doesn't begin on a crossing, or on steps that are to be avoided. Here,
-"across a street" counts streets at level 0 and above, and not tunnels.
+across a street from it. That may be anywhere along the path: if a street hides the nearer part, the
+walk begins within half a meter of where the path comes into sight. It doesn't begin on a crossing,
+or on steps that are to be avoided. Here, "across a street" counts streets at level 0 and above, and
+not tunnels.
 
 It never begins on a stray path, from which no curb can be reached by mapped paths at all, whatever
 the distance, the hour or the steps. The nearest other path is used, and if there's none the answer
@@ -158,8 +160,9 @@ by too long a walk, isn't passed over, so the answer there may be `no_spot`.
 With `avoid_steps`, the answer is `no_footpath` if steps on the ground are nearer to the pin than
 the walk's start, since a pin can't say whether someone is above or below a flight. Stray steps
 count too. Steps that are exactly as near don't, so a ramp that begins at the top of a flight is
-still used. Nor do steps whose nearest point is across a street from the pin, unless the straight
-line to the start meets them, which gives `no_footpath` too.
+still used. Steps are measured to their nearest point that isn't across a street from the pin, as
+paths are. But if a hidden part is nearer than the start, and the straight line to the start meets
+that flight, the answer is `no_footpath` too.
 
 **The way from the pin to the first path is unmapped, and the pin is taken to be on the ground.** So
 that stretch may have a wall or steps that the map doesn't show, and steps at another level don't

@@ -78,12 +78,14 @@ test "nearer steps count only if they're on the ground, and on the pin's side of
   expect start(elm(), paths, point(50, -4), avoid_steps: true) == expected
 }
 
-test "steps whose nearest point is across a street still count if the walk would skip over them" {
+test "steps whose nearest point is across a street still count if they come into sight" {
   dead_end = [two_way("Close", "-50,5 2,5")]
   alley = path("Alley", "40,-20 40,20")
+  hidden = steps("Stairs", "0,10 4,9")
   short = steps("Stairs", "0,10 20,4")
   long = steps("Stairs", "0,10 37,-1")
-  expect start(dead_end, [alley, short], point(-2, 0), avoid_steps: true) == point(40, 0)
+  expect start(dead_end, [alley, hidden], point(-2, 0), avoid_steps: true) == point(40, 0)
+  expect start(dead_end, [alley, short], point(-2, 0), avoid_steps: true) is none
   expect start(dead_end, [alley, long], point(-2, 0), avoid_steps: true) is none
 }
 
@@ -102,4 +104,18 @@ test "rounding never brings a start over a street from the rest of its path" {
   for x in 500..520 { expect start(map, verge, point(x, 20)) is none }
 
   expect start(map, verge, point(503, -20)) == Point { x: 50_298, y: 50 }
+}
+
+test "a path that slants slowly out of a street's shadow is joined as soon as it's in sight" {
+  // It begins on the shadow's edge, and takes over a meter to get a centimeter from it.
+  flyover = Street { ..two_way("Flyover", "5,5 -20,5"), level: 1 }
+  found =
+    start([flyover], [path("Verge", "10,10 1010,1000")], point(0, 0)) else panic("it's in sight")
+  expect found.distance(point(10, 10)) <= 2
+}
+
+test "a path that comes into sight counts only within 100 m" {
+  flyover = Street { ..two_way("Flyover", "-200,40 30,40"), level: 1 }
+  expect start([flyover], [path("Near", "0,79 200,79")], point(0, 0)) == Point { x: 5926, y: 7900 }
+  expect start([flyover], [path("Far", "0,80 200,80")], point(0, -1)) is none
 }

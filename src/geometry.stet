@@ -64,6 +64,47 @@ fn share(amount: Int, part: Int, whole: Int) -> Int {
   amount.mul_div(part, whole, :half_up) else panic("a share is no more than the whole")
 }
 
+// Whether some point of the segment is less than a centimeter from this one, both east and north.
+pub spec fn Segment.passes_by(self, point: Point) -> Bool {
+  opaque
+  any along in 0..=@length() {
+    is_rounded(point.x, @from.x, @to.x, along, @length())
+      and is_rounded(point.y, @from.y, @to.y, along, @length())
+  }
+}
+
+spec fn is_rounded(value: Int, from: Int, to: Int, part: Int, whole: Int) -> Bool {
+  (value * whole - from * (whole - part) - to * part).abs() < whole
+}
+
+// The point that's this many centimeters along, with each coordinate rounded both down and up.
+pub fn Segment.points_around(self, along: Int) -> [Point; 4] {
+  require 0 <= along <= @length(), @length() > 0
+  claim every point in result { @passes_by(point) }
+
+  (west, east) = round_both_ways(@from.x, @to.x, along, @length())
+  (south, north) = round_both_ways(@from.y, @to.y, along, @length())
+  [
+    Point { x: west, y: south },
+    Point { x: west, y: north },
+    Point { x: east, y: south },
+    Point { x: east, y: north },
+  ]
+}
+
+fn round_both_ways(
+  from: Coordinate,
+  to: Coordinate,
+  part: Centimeters,
+  whole: Centimeters,
+) -> (Int, Int) {
+  require part <= whole, whole > 0
+  claim is_rounded(result.0, from, to, part, whole) and is_rounded(result.1, from, to, part, whole)
+
+  scaled = from * (whole - part) + to * part
+  (scaled.floor_div(whole), scaled.ceil_div(whole))
+}
+
 // The segment's length times how far along its line the point is.
 fn Segment.along(self, point: Point) -> Int {
   (point.x - @from.x) * (@to.x - @from.x) + (point.y - @from.y) * (@to.y - @from.y)

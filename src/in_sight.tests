@@ -96,7 +96,7 @@ fn nearest_in_sight(way: Footpath, streets: [Street], run: Size) -> Int? {
 test "a walk begins within half a meter of the nearest path in sight, unless steps in sight are nearer" {
   set_time_limit(120s)
   var partly_hidden = 0, refused = 0
-  for seed in 0..600 {
+  for seed in 0..1000 {
     var rng = random.new(seed)
     spread = [10, 40, 120][seed % 3]
     flyovers = List.filled_by(2, _ => Street {

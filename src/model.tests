@@ -139,6 +139,48 @@ fn places_with_a_curb_in_reach(map: MapFile) -> Set<Xy> {
   places
 }
 
+fn Xy.times(self, factor: Int) -> Xy { Xy { x: @x * factor, y: @y * factor } }
+
+fn is_in_sight(streets: [Arc], pin: Xy, at: Xy) -> Bool {
+  not streets.any(street => street.is_between(pin, at))
+}
+
+// For an arc whose nearest point is hidden, the nearest point that's in sight and within reach.
+// It can only come into sight where it crosses a street, or a line from the pin past a street's
+// end, so this tries the whole centimeters around each of those.
+fn Arc.coming_into_sight(self, streets: [Arc], pin: Xy, reach: Int) -> Xy? {
+  length = distance(@from, @to)
+  var tries: List<Int> = [distance(@from, @nearest(pin))]
+  for street in streets {
+    for (a, b) in [(pin, street.from), (pin, street.to), (street.from, street.to)] {
+      slope = cross(b.minus(a), @span())
+      if slope == 0 { continue }
+      crossing = cross(b.minus(a), a.minus(@from)) * length / slope
+      for along in max(crossing - 1, 0)..=min(crossing + 1, length) { tries.push(along) }
+    }
+  }
+
+  // The map is enlarged, so that the point needn't be rounded yet.
+  large = streets.map(street => Arc {
+    ..street,
+    from: street.from.times(length),
+    to: street.to.times(length),
+  })
+
+  for along in Set.of(tries).keys().sorted_by(each => ((each - tries[0]).abs(), each)) {
+    exact = @from.times(length).minus(@span().times(-along))
+    if not is_in_sight(large, pin.times(length), exact) { continue }
+    xs = [exact.x.floor_div(length), exact.x.ceil_div(length)]
+    ys = [exact.y.floor_div(length), exact.y.ceil_div(length)]
+    rounded = xs
+      .flat_map(x => ys.map(y => Xy { x, y }))
+      .filter(at => distance(pin, at) <= reach and is_in_sight(streets, pin, at))
+    if rounded.min_by(at => distance(pin, at)) is some(at) { return at }
+  }
+
+  none
+}
+
 // Returns none if the answer is no_footpath.
 pub fn start_of(map: MapFile, trip: Trip) -> OnArc? {
   pin = trip.passenger
@@ -148,17 +190,33 @@ pub fn start_of(map: MapFile, trip: Trip) -> OnArc? {
     way => way.level == 0 and not way.crossing and not (trip.avoid_steps and way.steps),
   )
   joined = places_with_a_curb_in_reach(map)
-  start = try usable
+  near = usable
     .filter(arc => joined.has(arc.from))
     .map(arc => OnArc { arc, at: arc.nearest(pin) })
     .filter(each => distance(pin, each.at) <= 10_000)
-    .filter(each => not streets.any(street => street.is_between(pin, each.at)))
-    .min_by(each => distance(pin, each.at))
+    .sorted_by(each => distance(pin, each.at))
+
+  var best: OnArc? = near.first_where(each => is_in_sight(streets, pin, each.at))
+  for each in near {
+    if is_in_sight(streets, pin, each.at) { break }
+    reach = if best is some(so_far) { distance(pin, so_far.at) - 1 } else { 10_000 }
+    if each.arc.coming_into_sight(streets, pin, reach) is some(at) { best = OnArc { ..each, at } }
+  }
+
+  start = try best
+  reach = if start.at == start.arc.nearest(pin) {
+    start.arc.distance_to(pin)
+  } else {
+    distance(pin, start.at)
+  }
 
   for flight in arcs_of(map, way => trip.avoid_steps and way.steps and way.level == 0) {
-    if flight.distance_to(pin) >= start.arc.distance_to(pin) { continue }
-    if flight.is_between(pin, start.at) { return none }
-    if not streets.any(street => street.is_between(pin, flight.nearest(pin))) { return none }
+    if flight.distance_to(pin) >= reach { continue }
+    if flight.is_between(pin, start.at) or is_in_sight(streets, pin, flight.nearest(pin)) {
+      return none
+    }
+
+    if flight.coming_into_sight(streets, pin, reach - 1) is not none { return none }
   }
 
   start
