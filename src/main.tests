@@ -117,6 +117,11 @@ test "a map that's wrong stops the server from starting, and the log says why" {
     (`"crossing": true, `, "", "isn't a crossing"),
     (`"steps"`, `"stairs"`, "line 30"),
     (`"07:00"`, `"7am"`, "no_stopping"),
+    (
+      `"streets": [`,
+      `"streets": [{"name": "Route 9", "nodes": ["west_s", "mid_s"], "one_way": false},`,
+      "Route 9",
+    ),
   )
   broken = town.replace(from, to)
   scenarios.run(main, autostart: false, files: [("town.json", broken)], () => {
