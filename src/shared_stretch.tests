@@ -1,8 +1,13 @@
 // Streets that directly join the same two nodes.
+import random
 import ./asking { Asking, keeping_cafe }
 import ./city { City }
+import ./geometry { Point }
+import ./keep { Keep, NamedSpot }
 import ./map_file { MapFile, Street }
-import ./sketch { at, at_30_kmh, curb, map_of, one_way, path, two_way }
+import ./pickup { Candidate, Query }
+import ./sketch { at, at_30_kmh, curb, map_of, noon, one_way, path, streets_of, two_way }
+import ./towns
 
 fn route_9() -> Street {
   at_30_kmh([two_way("Route 9", "-300,400 -300,0 300,0 300,400")])[0]
@@ -66,4 +71,96 @@ test "a two-way street can't be drawn as two one-way streets on the same nodes" 
 
 test "streets at different levels may differ between the same nodes" {
   expect complaint([Street { ..route_9(), one_way: true, level: -1 }, main_street()]) is none
+}
+
+// Returns the choice, and whether the driver backs up to it.
+fn choice_in(city: City, query: Query) -> (Candidate, Bool)? {
+  found = pickup.find(city, query) catch _ { return none }
+  (found.choice, found.is_backing_up)
+}
+
+test "giving a stretch of road a second name never changes a meeting" {
+  set_time_limit(120s)
+  var forward = 0, backward = 0
+  for seed in 0..40 {
+    var rng = random.new(seed)
+    var map = if seed % 2 == 0 { towns.winding_town(edit rng) } else { towns.random_town(edit rng) }
+    plain = City(map)
+    towns.share_stretches(edit rng, edit map)
+    shared = City(map)
+    for spot in plain.spots {
+      // The driver is up to 25 m from a stop, and faces along its lane.
+      stop = spot.stops[0].place
+      car = Point {
+        x: stop.point.x + rng.below(5001) - 2500,
+        y: stop.point.y + rng.below(5001) - 2500,
+      }
+
+      pin = plain.projection.position(spot.point)
+      query = Query {
+        passenger: pin,
+        driver: plain.projection.position(car),
+        heading: plain.streets.lanes.edges[stop.edge].link.line.bearing().floor_mod(360.0),
+        avoid_steps: false,
+        max_walk: 1m,
+        now: noon,
+        keep: Keep {
+          spot: NamedSpot { name: spot.curb.name, lat: pin.lat, lon: pin.lon },
+          may_back_up: rng.below(4) != 0,
+        },
+      }
+
+      choice = choice_in(plain, query)
+      expect choice_in(shared, query) == choice
+      if choice is some((_, is_backing_up)) {
+        if is_backing_up { backward += 1 } else { forward += 1 }
+      }
+    }
+  }
+
+  expect forward > 200 and backward > 50
+}
+
+// The speed at which the street lets a car go straight from one node to the other, if it does.
+fn speed_between(street: Street, from: Str, to: Str) -> Int? {
+  ids = " {street.nodes.join(" ")} "
+  if ids.contains(" {from} {to} ") or (not street.one_way and ids.contains(" {to} {from} ")) {
+    street.speed_kmh
+  } else {
+    none
+  }
+}
+
+test "a map is refused just when two streets at one level tell different stories of a stretch" {
+  corners = ["0,0", "100,0", "100,100", "0,100"]
+  var refused = 0
+  for seed in 0..1000 {
+    var rng = random.new(seed)
+    streets = List.filled_by(3, n => {
+      var ids = copy corners
+      rng.shuffle(edit ids)
+      Street {
+        ..two_way("Street {n}", ids[..2 + rng.below(2)].join(" ")),
+        one_way: rng.below(2) == 0,
+        speed_kmh: [30, 30, 30, 50][rng.below(4)],
+        level: rng.below(3) / 2,
+      }
+    })
+
+    is_unclear = streets.any(a => streets.any(b => corners.any(from => corners.any(to => {
+      (speed_between(b, from, to) is not none or speed_between(b, to, from) is not none)
+        and a.level == b.level
+        and speed_between(a, from, to) is some(speed)
+        and speed_between(b, from, to) != speed
+    }))))
+
+    if is_unclear {
+      expect streets_of(streets) fails _
+      refused += 1
+    } else {
+      expect streets_of(streets) succeeds
+    }
+  }
+
+  expect 200 < refused < 800
 }

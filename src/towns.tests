@@ -120,6 +120,19 @@ fn winding_streets(edit rng: random.Rng) -> List<Street> {
   streets
 }
 
+// Has a route run along about half of the streets' straight parts. Each is listed anywhere in the
+// map, and a two-way one is drawn from either end. No road is changed.
+pub fn share_stretches(edit rng: random.Rng, edit map: MapFile) {
+  for street in copy map.streets {
+    for i in 1..street.nodes.size {
+      if rng.below(2) == 0 { continue }
+      var nodes = copy street.nodes[i - 1..i + 1]
+      if not street.one_way and rng.below(2) == 0 { nodes.reverse() }
+      map.streets.insert(rng.below(map.streets.size + 1), Street { ..street, name: "Route 9", nodes })
+    }
+  }
+}
+
 // Whether any part of the path meets a street at its level.
 fn meets_a_street(way: Footpath, streets: [Street]) -> Bool {
   model.driving_arcs(streets).any(lane => {
