@@ -30,7 +30,8 @@
 14. My driver is never told to back up more than 20 m, or to any curb but our agreed one.
 15. A valid request without `may_back_up`, or with it false, gets the reply that it would if no car
     could back up.
-16. The order of the map's streets never costs me a curb where a street becomes one-way.
+16. The order of the map's streets never costs me a curb where a street becomes one-way, or where
+    two share a stretch.
 17. I'm never told `no_footpath` for want of a path while half a meter of a usable one is in sight
     within 100 m.
 
@@ -70,6 +71,8 @@
   part's, unless that part ends at the curb and the other leads on.
 - Steps on the way to either of those stops count against the curb.
 - A driver who's level with a junction is taken to be arriving at it, and may still turn.
+- A drive that stays on a shared stretch is described by the curb's street. Otherwise either street
+  may be named. A one-way street that doubles back on its own nodes isn't refused.
 - If two lanes are equally good for a driver or a stop in every other way, the map's first is used.
 - Restrictions repeat every week. There are none for single dates, and holidays aren't special.
 - A turn of 35° or more gets an instruction, unless it's a bend in one street or path with no other

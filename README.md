@@ -206,6 +206,10 @@ else the answer is `no_spot`. **Other steps near the curb go unnoticed.**
   Streets join streets, and paths join paths, only where they share a node.
 - `streets` are center lines, with a `name`, `nodes` and `one_way`, which runs in the nodes' order.
   `speed_kmh` is the usual speed, and is 30 if it's left out. A divided road is two one-way streets.
+- Streets that directly join the same two nodes, at the same level, are one road there. A car on it
+  can stop at a curb of either, and back up to it. If they differ in speed, or in which ways may be
+  driven, the map is refused. **Streets that are drawn over one another through different nodes stay
+  separate roads,** so a driver who's placed on one may be sent round to a curb of the other.
 - `paths` have a `name` and `nodes`, and may have `"crossing": true`, `"steps": true` and
   `wait_seconds`. A path that touches a street at its own level has to be a crossing.
 - `curbs` have a `name`, the `node` on a path where the passenger waits, and the name of their

@@ -47,6 +47,8 @@ pub type City {
   claim @nodes.are_at(@map.nodes) and identical(@projection, @nodes.projection)
   // No lane goes against a one-way street, so no search can.
   claim @streets.are_from(@map.streets, @nodes)
+  // Streets that share a stretch agree about it.
+  claim @streets.have_no_clash()
   // No path meets a street at its own level, unless it's a crossing.
   claim @footpaths.are_from(@map.paths, @nodes, @streets)
   claim tzdata.load(@map.time_zone) is some(clocks) and identical(clocks, @clocks)

@@ -37,13 +37,15 @@ fn random_streets(edit rng: random.Rng) -> List<Street> {
 
 test "a driver is placed on the nearest lane that's joined to any curb's stop" {
   var placed = 0
-  for seed in 0..200 {
+  for seed in 0..240 {
     var rng = random.new(seed)
     island = one_way("Island Road", "-400,60 -400,300")
     var map =
       cafe_town([path("the quay", "-390,200 -390,210")], random_streets(edit rng) + [island])
     if rng.below(2) == 0 { map.curbs.push(curb("the ferry", "-390,200", "Island Road")) }
-    town = City(map)
+
+    // Two of the streets may join the same ends, and disagree.
+    town = City(map) catch :streets_clash(_, _, _, _) { continue }
     for _ in 0..10 {
       (x, y, heading) = (rng.below(140) - 500, rng.below(141) - 70, F64(rng.below(360)) + 0.5)
       (pin, car) = (Xy { x: 0, y: -2000 }, Xy { x: 100 * x, y: 100 * y })

@@ -95,24 +95,26 @@ spec fn driving_graph(lanes: Network, driver: Place) -> [Step] {
   if u32.of(lanes.time_after(driver)) is some(ms) { graph_from(lanes, driver.edge, ms) } else { [] }
 }
 
-spec fn is_ahead(lanes: Network, driver: Place, stop: Place) -> Bool {
+spec fn is_ahead(streets: Streets, driver: Place, stop: Place) -> Bool {
   opaque
-  stop.edge == driver.edge
-    and lanes.edges.get(driver.edge) is some(lane)
+  streets.share_a_lane(driver, stop)
+    and streets.lanes.edges.get(driver.edge) is some(lane)
     and lane.link.line.from.distance(driver.point) <= lane.link.line.from.distance(stop.point)
 }
 
-fn is_straight_ahead(lanes: Network, driver: Place, stop: Place) -> Bool {
-  claim result == is_ahead(lanes, driver, stop)
+fn is_straight_ahead(streets: Streets, driver: Place, stop: Place) -> Bool {
+  claim result == is_ahead(streets, driver, stop)
 
-  start = lanes.edges[driver.edge].link.line.from
-  stop.edge == driver.edge and start.distance(driver.point) <= start.distance(stop.point)
+  start = streets.lanes.edges[driver.edge].link.line.from
+  streets.are_in_one_lane(driver, stop)
+    and start.distance(driver.point) <= start.distance(stop.point)
 }
 
 // Whether some drive to the stop takes this long, and none takes less.
-pub spec fn is_quickest_drive(lanes: Network, driver: Place, stop: Place, ms: Int) -> Bool {
+pub spec fn is_quickest_drive(streets: Streets, driver: Place, stop: Place, ms: Int) -> Bool {
   opaque
-  if is_ahead(lanes, driver, stop) {
+  lanes = streets.lanes
+  if is_ahead(streets, driver, stop) {
     ms == lanes.time_before(stop) - lanes.time_before(driver)
   } else {
     is_quickest(driving_graph(lanes, driver), stop.edge, ms - lanes.time_before(stop))
@@ -120,23 +122,23 @@ pub spec fn is_quickest_drive(lanes: Network, driver: Place, stop: Place, ms: In
 }
 
 // Whether the search has found the stop, or has shown that there's no way to it.
-pub spec fn Drives.have_settled(self, lanes: Network, stop: Place) -> Bool {
-  @search.graph == driving_graph(lanes, @driver)
-    and (is_ahead(lanes, @driver, stop)
+pub spec fn Drives.have_settled(self, streets: Streets, stop: Place) -> Bool {
+  @search.graph == driving_graph(streets.lanes, @driver)
+    and (is_ahead(streets, @driver, stop)
       or @search.visited().has(stop.edge)
       or @search.has_visited_all(none))
 }
 
 // Searches until it has found all of the stops, or can go no further.
 pub fn Drives.new(streets: Streets, driver: Place, stops: [Place]) -> Drives {
-  claim result.driver == driver and every stop in stops { result.have_settled(streets.lanes, stop) }
+  claim result.driver == driver and every stop in stops { result.have_settled(streets, stop) }
 
   lanes = streets.lanes
   var wanted = Set<Size>()
   for at, stop in stops {
-    invariant every done in stops[..at] { is_ahead(lanes, driver, done) or wanted.has(done.edge) }
+    invariant every done in stops[..at] { is_ahead(streets, driver, done) or wanted.has(done.edge) }
 
-    if not is_straight_ahead(lanes, driver, stop) { wanted.add(stop.edge) }
+    if not is_straight_ahead(streets, driver, stop) { wanted.add(stop.edge) }
   }
 
   var steps = List<Step>()
@@ -146,7 +148,7 @@ pub fn Drives.new(streets: Streets, driver: Place, stops: [Place]) -> Drives {
   while not wanted.is_empty() {
     invariant search.graph == graph and search.current is none
     invariant every stop in stops {
-      is_ahead(lanes, driver, stop) or wanted.has(stop.edge) or search.visited().has(stop.edge)
+      is_ahead(streets, driver, stop) or wanted.has(stop.edge) or search.visited().has(stop.edge)
     }
 
     (lane, _) = search.next() else return Drives { driver, search }
@@ -160,43 +162,44 @@ pub fn Drives.new(streets: Streets, driver: Place, stops: [Place]) -> Drives {
 
 // The time to one of the stops that were searched for, or none if it can't be reached.
 fn Drives.ms_to(self, streets: Streets, stop: Place) -> Int? {
-  claim if @have_settled(streets.lanes, stop) and result is some(ms) {
-    is_quickest_drive(streets.lanes, @driver, stop, ms)
+  claim if @have_settled(streets, stop) and result is some(ms) {
+    is_quickest_drive(streets, @driver, stop, ms)
   }
 
-  claim if @have_settled(streets.lanes, stop) {
+  claim if @have_settled(streets, stop) {
     every ms: Int {
-      (result == ms) == is_quickest_drive(streets.lanes, @driver, stop, ms)
+      (result == ms) == is_quickest_drive(streets, @driver, stop, ms)
     }
   }
 
   lanes = streets.lanes
   ms_along = lanes.ms_before(stop)
-  if is_straight_ahead(lanes, @driver, stop) { return ms_along - lanes.ms_before(@driver) }
+  if is_straight_ahead(streets, @driver, stop) { return ms_along - lanes.ms_before(@driver) }
   (try @search.ms_to(stop.edge)) + ms_along
 }
 
 // Whether some drive to one of a curb's stops takes this long, and none to any of them takes less.
-pub spec fn is_quickest_to_any(lanes: Network, driver: Place, stops: [Stop], ms: Int) -> Bool {
+pub spec fn is_quickest_to_any(streets: Streets, driver: Place, stops: [Stop], ms: Int) -> Bool {
   opaque
-  (any stop in stops { is_quickest_drive(lanes, driver, stop.place, ms) }) and every stop in stops {
-    every other: Int {
-      if is_quickest_drive(lanes, driver, stop.place, other) { ms <= other }
+  (any stop in stops { is_quickest_drive(streets, driver, stop.place, ms) })
+    and every stop in stops {
+      every other: Int {
+        if is_quickest_drive(streets, driver, stop.place, other) { ms <= other }
+      }
     }
-  }
 }
 
 // The quickest way forward to any of a curb's stops. A tie goes to the first of them.
 pub fn Drives.forward_to(self, streets: Streets, stops: [Stop]) -> Drive? {
-  proved require every stop in stops { @have_settled(streets.lanes, stop.place) }
+  proved require every stop in stops { @have_settled(streets, stop.place) }
   claim every ms: Int {
-    (result?.ms == ms) == is_quickest_to_any(streets.lanes, @driver, stops, ms)
+    (result?.ms == ms) == is_quickest_to_any(streets, @driver, stops, ms)
   }
 
   claim if result is some(drive) {
     stops.has(drive.stop)
       and not drive.is_backing_up
-      and is_quickest_drive(streets.lanes, @driver, drive.stop.place, drive.ms)
+      and is_quickest_drive(streets, @driver, drive.stop.place, drive.ms)
   }
 
   var best: Drive? = none
@@ -209,15 +212,19 @@ pub fn Drives.forward_to(self, streets: Streets, stops: [Stop]) -> Drive? {
   best
 }
 
-// Whether the route goes from the driver to the stop by lanes, and never backs along one.
-pub spec fn drives_to(route: Route, lanes: Network, driver: Place, stop: Place) -> Bool {
+// Whether the route goes from the driver to the stop by lanes, and never backs along one. If it
+// stays on one shared stretch, it's by the stop's own street.
+pub spec fn drives_to(route: Route, streets: Streets, driver: Place, stop: Place) -> Bool {
   route.edges.size > 0
     and route.from == driver.point
     and route.to == stop.point
-    and lanes.edges.get(driver.edge) == route.edges[0]
-    and lanes.edges.get(stop.edge) == route.edges[route.edges.size - 1]
-    and (every lane in route.edges { lanes.edges.has(lane) })
-    and (route.edges.size > 1 or is_ahead(lanes, driver, stop))
+    and streets.lanes.edges.get(stop.edge) == route.edges[route.edges.size - 1]
+    and (every lane in route.edges { streets.lanes.edges.has(lane) })
+    and if route.edges.size > 1 {
+      streets.lanes.edges.get(driver.edge) == route.edges[0]
+    } else {
+      is_ahead(streets, driver, stop)
+    }
 }
 
 // How long such a route takes.
@@ -227,30 +234,31 @@ pub spec fn driving_time(route: Route, lanes: Network, driver: Place, stop: Plac
     + lanes.time_before(stop)
 }
 
+fn within_lane(streets: Streets, driver: Place, stop: Place) -> Route {
+  Route { edges: [streets.lanes.edges[stop.edge]], from: driver.point, to: stop.point }
+}
+
 pub fn Drives.route_to(self, streets: Streets, stop: Place) -> Route {
-  proved require @have_settled(streets.lanes, stop)
-    and any ms: Int { is_quickest_drive(streets.lanes, @driver, stop, ms) }
-  claim drives_to(result, streets.lanes, @driver, stop)
+  proved require @have_settled(streets, stop)
+    and any ms: Int { is_quickest_drive(streets, @driver, stop, ms) }
+  claim drives_to(result, streets, @driver, stop)
   claim is_quickest_drive(
-    streets.lanes,
+    streets,
     @driver,
     stop,
     driving_time(result, streets.lanes, @driver, stop),
   )
 
   lanes = streets.lanes
-  steps: List<Step> = if is_straight_ahead(lanes, @driver, stop) {
-    []
-  } else {
-    @search.path_to(stop.edge)
-  }
+  if is_straight_ahead(streets, @driver, stop) { return within_lane(streets, @driver, stop) }
 
+  steps = @search.path_to(stop.edge)
   route = lanes.route(lanes.edges[@driver.edge], steps, @driver.point, stop.point)
   prove every step in steps { step.edge == step.to }
   prove every i in 1..steps.size { steps[i].ms == route.edges[i].ms }
-  prove steps.size == 0 or steps[0].ms == route.edges[0].ms - lanes.time_before(@driver)
-  prove steps.size == 0
-    or route.edges[..steps.size].sum(lane => lane.ms) - lanes.time_before(@driver) == time_of(steps)
+  prove steps[0].ms == route.edges[0].ms - lanes.time_before(@driver)
+  prove route.edges[..steps.size].sum(lane => lane.ms) - lanes.time_before(@driver)
+    == time_of(steps)
   route
 }
 
@@ -260,7 +268,7 @@ pub spec fn backing_time(from: Point, to: Point) -> Int { (from.distance(to) + 9
 // Whether the driver is at most 20 m past the stop, in its lane of a two-way street.
 pub spec fn is_just_behind(streets: Streets, driver: Place, stop: Place) -> Bool {
   opaque
-  stop.edge == driver.edge
+  streets.share_a_lane(driver, stop)
     and streets.lanes.edges.get(stop.edge) is some(lane)
     and lane.link.line.from.distance(stop.point) < lane.link.line.from.distance(driver.point)
     and driver.point.distance(stop.point) <= 2_000
@@ -271,7 +279,9 @@ fn may_back_up(streets: Streets, driver: Place, stop: Place) -> Bool {
   claim result == is_just_behind(streets, driver, stop)
 
   // A lane ends at each node of its street, so a car that stays in one passes no node.
-  if stop.edge != driver.edge or is_straight_ahead(streets.lanes, driver, stop) { return false }
+  if not streets.are_in_one_lane(driver, stop) or is_straight_ahead(streets, driver, stop) {
+    return false
+  }
 
   // Backing up a one-way street would be going against it.
   not streets.is_one_way(stop) and driver.point.distance(stop.point) <= max_backing_distance
@@ -283,7 +293,7 @@ pub spec fn stop_to_back_up_to(streets: Streets, driver: Place, stops: [Stop]) -
   opaque
   stop = try stops.first_where(each => is_just_behind(streets, driver, each.place))
   is_quicker = every ms: Int {
-    if is_quickest_to_any(streets.lanes, driver, stops, ms) {
+    if is_quickest_to_any(streets, driver, stops, ms) {
       backing_time(driver.point, stop.place.point) < ms
     }
   }
@@ -294,7 +304,7 @@ pub spec fn stop_to_back_up_to(streets: Streets, driver: Place, stops: [Stop]) -
 // The way back to a curb. It's none unless the driver has overshot one of its stops, may back up to
 // it, and would get there sooner than by driving round.
 pub fn Drives.back_to(self, streets: Streets, stops: [Stop]) -> Drive? {
-  proved require every stop in stops { @have_settled(streets.lanes, stop.place) }
+  proved require every stop in stops { @have_settled(streets, stop.place) }
   claim result?.stop == stop_to_back_up_to(streets, @driver, stops)
   claim if result is some(drive) {
     drive.is_backing_up and drive.ms == backing_time(@driver.point, drive.stop.place.point)
@@ -306,16 +316,16 @@ pub fn Drives.back_to(self, streets: Streets, stops: [Stop]) -> Drive? {
   Drive { stop, ms, is_backing_up: true }
 }
 
-// Whether the route goes from the driver to the stop without leaving the driver's lane.
-pub spec fn backs_to(route: Route, lanes: Network, driver: Place, stop: Place) -> Bool {
+// Whether the route goes from the driver to the stop without leaving the stop's lane.
+pub spec fn backs_to(route: Route, streets: Streets, driver: Place, stop: Place) -> Bool {
   route.edges.size == 1
     and route.from == driver.point
     and route.to == stop.point
-    and lanes.edges.get(driver.edge) == route.edges[0]
+    and streets.lanes.edges.get(stop.edge) == route.edges[0]
 }
 
 pub fn Drives.route_back_to(self, streets: Streets, stop: Place) -> Route {
-  claim backs_to(result, streets.lanes, @driver, stop)
+  claim backs_to(result, streets, @driver, stop)
 
-  Route { edges: [streets.lanes.edges[@driver.edge]], from: @driver.point, to: stop.point }
+  within_lane(streets, @driver, stop)
 }

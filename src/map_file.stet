@@ -62,6 +62,7 @@ pub type MapError =
   | too_far(node: Text)
   | unknown_node(user: Text, node: Text)
   | no_length(way: Text, node: Text)
+  | streets_clash(street: Text, other: Text, from: Text, to: Text)
   | unmarked_crossing(path: Text, street: Text)
   | curb_off_path(curb: Text)
   | curb_off_street(curb: Text)
@@ -75,6 +76,8 @@ MapError is Shown {
       :too_far(node) => "the node {node} is over 200 km from the first one"
       :unknown_node(user, node) => "there's no node {node}, which {user} uses"
       :no_length(way, node) => "in {way}, the node {node} is at the same place as the one before"
+      :streets_clash(street, other, from, to) =>
+        "{street} and {other} both join the nodes {from} and {to}, but differ in speed or direction"
       :unmarked_crossing(path, street) => "the path {path} touches {street}, but isn't a crossing"
       :curb_off_path(curb) => "the curb {curb} isn't on a path at its level, apart from a crossing"
       :curb_off_street(curb) => "the curb {curb} is over 30 m from any street at its level"
@@ -138,6 +141,9 @@ pub fn Nodes.new(positions: Map<Text, Position>) -> Nodes fails MapError {
 }
 
 pub fn Nodes.count(self) -> Size { @by_id.size }
+
+// This is slow, and is only for saying what's wrong with a map.
+pub fn Nodes.id_of(self, number: Size) -> Text { @by_id.keys()[number] }
 
 // `user` is the name of the street, path or curb that asks.
 pub fn Nodes.find(self, id: Str, user: Str) -> Node fails MapError {

@@ -387,9 +387,16 @@ fn first_ways(ways: [Arc], pin: Xy, walker: Walker) -> Map<Int, Int> {
   times
 }
 
+// Whether both go from the same node to the same node at one level, whatever their streets.
+fn is_on_same_road(map: MapFile, a: OnArc, b: OnArc) -> Bool {
+  (a.arc.from, a.arc.to, map.streets[a.arc.way].level)
+    == (b.arc.from, b.arc.to, map.streets[b.arc.way].level)
+}
+
 // The time to back up to a stop, if the driver is a little past it and the street runs both ways.
 fn seconds_back(map: MapFile, driver: OnArc, stop: OnArc) -> Int? {
-  is_past = stop.arc == driver.arc and dot(stop.arc.span(), driver.at.minus(stop.at)) > 0
+  is_past =
+    is_on_same_road(map, driver, stop) and dot(stop.arc.span(), driver.at.minus(stop.at)) > 0
   if not is_past or map.streets[stop.arc.way].one_way { return none }
   for meters in 1..=20 {
     if distance(stop.at, driver.at) <= 100 * meters { return meters }
@@ -433,7 +440,7 @@ fn prospects(map: MapFile, trip: Trip, walker: Walker, driver: OnArc) -> List<Pr
     // Each way to the curb has its time, whether it's backward, and its stop.
     var drives = List<(Int, Bool, OnArc)>()
     for stop in stops {
-      is_ahead = stop.arc == driver.arc
+      is_ahead = is_on_same_road(map, driver, stop)
         and distance(stop.arc.from, driver.at) <= distance(stop.arc.from, stop.at)
       entered: Int? = if is_ahead {
         -driver.ms_along()

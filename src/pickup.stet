@@ -133,7 +133,7 @@ fn nearby_spots(city: City, reached: [Reached], avoid_steps: Bool) -> List<Nearb
 fn drive_to(city: City, query: Query, origins: Origins, drives: Drives, number: Size) -> Drive? {
   proved require drives.driver == origins.driver and number < city.spots.size
   proved require every stop in city.spots[number].stops {
-    drives.have_settled(city.streets.lanes, stop.place)
+    drives.have_settled(city.streets, stop.place)
   }
 
   claim every ms: Int {
@@ -161,9 +161,7 @@ fn candidates(
   proved require walks.are_quickest(city.footpaths.network(query.avoid_steps), query.max_walk)
   proved require are_nearby(city, walks.reached, query.avoid_steps, nearby)
   proved require every near in nearby {
-    every stop in city.spots[near.spot].stops {
-      drives.have_settled(city.streets.lanes, stop.place)
-    }
+    every stop in city.spots[near.spot].stops { drives.have_settled(city.streets, stop.place) }
   }
 
   claim every candidate: Candidate {

@@ -177,7 +177,10 @@ fn compare_with_model(map: MapFile, town: City, trip: Trip) -> NoPickup? {
   })
 
   expect walk.to == point_of(model.place(map.curbs[chosen.spot].node))
-  expect drive.from == point_of(driver.at) and is_same(drive.edges[0], driver.arc)
+
+  // A drive that stays on a shared stretch is by the curb's street.
+  way = if drive.edges.size == 1 { answer.stop.arc.way } else { driver.arc.way }
+  expect drive.from == point_of(driver.at) and is_same(drive.edges[0], Arc { ..driver.arc, way })
   expect drive.to == point_of(answer.stop.at)
   expect is_same(drive.edges[drive.edges.size - 1], answer.stop.arc)
   none
@@ -358,7 +361,7 @@ test "they agree on whether a driver backs up" {
   expect backed > 100 and went_forward > 100
 }
 
-test "they agree where streets change between two-way and one-way" {
+test "they agree where streets change between two-way and one-way, or share a stretch" {
   set_time_limit(120s)
   var at_second_stops = 0
   for seed in 0..60 {
@@ -366,6 +369,7 @@ test "they agree where streets change between two-way and one-way" {
     var map = towns.winding_town(edit rng)
     for edit street in map.streets { street.name = "Elm" }
     for edit each in map.curbs { each.street = "Elm" }
+    if seed % 2 == 0 { towns.share_stretches(edit rng, edit map) }
     town = City(map)
     for spot in town.spots.filter(each => each.stops.size > 1) {
       for _ in 0..6 {

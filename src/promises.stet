@@ -130,11 +130,12 @@ spec fn routes_lead_to_the_curb(city: City, origins: Origins, found: Pickup) -> 
     }
     and city.spots[found.choice.spot].stops.has(found.stop)
     and {
-      (lanes, stop) = (city.streets.lanes, found.stop.place)
+      stop = found.stop.place
       if found.is_backing_up {
-        backs_to(found.drive, lanes, origins.driver, stop) and stop.edge == origins.driver.edge
+        backs_to(found.drive, city.streets, origins.driver, stop)
+          and city.streets.share_a_lane(origins.driver, stop)
       } else {
-        drives_to(found.drive, lanes, origins.driver, stop)
+        drives_to(found.drive, city.streets, origins.driver, stop)
       }
     }
 }
@@ -179,7 +180,7 @@ pub spec fn is_drive_time(
     and if stop_behind(city, query, origins, number) is some(stop) {
       ms == backing_time(origins.driver.point, stop.place.point)
     } else {
-      is_quickest_to_any(city.streets.lanes, origins.driver, spot.stops, ms)
+      is_quickest_to_any(city.streets, origins.driver, spot.stops, ms)
     }
 }
 
@@ -198,7 +199,7 @@ pub spec fn is_right_drive(
       drive.is_backing_up and drive.stop == stop
     } else {
       not drive.is_backing_up
-        and is_quickest_drive(city.streets.lanes, origins.driver, drive.stop.place, drive.ms)
+        and is_quickest_drive(city.streets, origins.driver, drive.stop.place, drive.ms)
     }
 }
 

@@ -155,7 +155,7 @@ test "a map is refused just when two streets at one level tell different stories
     }))))
 
     if is_unclear {
-      expect streets_of(streets) fails _
+      expect streets_of(streets) fails :streets_clash(_, _, _, _)
       refused += 1
     } else {
       expect streets_of(streets) succeeds

@@ -117,15 +117,82 @@ fn lanes_of(roads: [Road]) -> List<Edge> {
   lanes
 }
 
+// Whether the lanes are of different streets, which join the same two nodes at one level, but
+// differ in speed or in which ways may be driven.
+spec fn clash(a: Edge, b: Edge, roads: [Road]) -> Bool {
+  is_same_way = a.link.from == b.link.from and a.link.to == b.link.to
+  is_opposite = a.link.from == b.link.to and a.link.to == b.link.from
+  roads.get(a.way)?.street is some(first)
+    and roads.get(b.way)?.street is some(second)
+    and a.way != b.way
+    and first.level == second.level
+    and (((is_same_way or is_opposite) and first.speed_kmh != second.speed_kmh)
+      or (is_opposite and first.one_way))
+}
+
+pub spec fn Streets.have_no_clash(self) -> Bool {
+  opaque
+  every a in @lanes.edges {
+    every b in @lanes.edges { not clash(a, b, @roads) }
+  }
+}
+
+// Returns another street that joins the lane's nodes at its level, and disagrees about that
+// stretch.
+fn Streets.clashing_with(self, lane: Edge) -> read Street? {
+  claim if result is none {
+    every other in @lanes.edges { not clash(lane, other, @roads) }
+  }
+
+  own = @street_of(lane)
+  for (from, to) in [(lane.link.from, lane.link.to), (lane.link.to, lane.link.from)] {
+    for number in @lanes.edges_from(from) {
+      other = @lanes.edges[number]
+      if other.link.to != to or other.way == lane.way { continue }
+      street = @street_of(other)
+      is_against = own.one_way and from == lane.link.to
+      if street.level == own.level and (is_against or street.speed_kmh != own.speed_kmh) {
+        return street
+      }
+    }
+  }
+
+  none
+}
+
 pub fn Streets.new(nodes: Nodes, streets: [Street]) -> Streets fails MapError {
-  claim if succeeds { result.are_from(streets, nodes) }
+  claim if succeeds { result.are_from(streets, nodes) and result.have_no_clash() }
 
   roads = streets.map(street => Road { street, links: nodes.links(street.nodes, street.name) })
   lanes = Network(nodes.count(), lanes_of(roads))
-  Streets { roads, lanes }
+  built = Streets { roads, lanes }
+  for lane in built.lanes.edges {
+    if built.clashing_with(lane) is some(other) {
+      (from, to) = (nodes.id_of(lane.link.from), nodes.id_of(lane.link.to))
+      fail :streets_clash(built.street_of(lane).name, other.name, from, to)
+    }
+  }
+
+  built
 }
 
 pub fn Streets.street_of(self, lane: Edge) -> read Street { @roads[lane.way].street }
+
+pub spec fn Streets.share_a_lane(self, a: Place, b: Place) -> Bool {
+  @lanes.edges.get(a.edge) is some(first)
+    and @lanes.edges.get(b.edge) is some(second)
+    and first.link == second.link
+    and @roads.get(first.way)?.street.level == @roads.get(second.way)?.street.level
+}
+
+// Streets that directly join the same two nodes, at the same level, are one road there. Each has
+// edges of its own, so two places in one lane may be on different edges.
+pub fn Streets.are_in_one_lane(self, a: Place, b: Place) -> Bool {
+  claim result == @share_a_lane(a, b)
+
+  (first, second) = (@lanes.edges[a.edge], @lanes.edges[b.edge])
+  first.link == second.link and @street_of(first).level == @street_of(second).level
+}
 
 pub fn Streets.is_one_way(self, place: Place) -> Bool {
   @street_of(@lanes.edges[place.edge]).one_way

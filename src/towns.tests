@@ -128,7 +128,11 @@ pub fn share_stretches(edit rng: random.Rng, edit map: MapFile) {
       if rng.below(2) == 0 { continue }
       var nodes = copy street.nodes[i - 1..i + 1]
       if not street.one_way and rng.below(2) == 0 { nodes.reverse() }
-      map.streets.insert(rng.below(map.streets.size + 1), Street { ..street, name: "Route 9", nodes })
+      map.streets.insert(rng.below(map.streets.size + 1), Street {
+        ..street,
+        name: "Route 9",
+        nodes,
+      })
     }
   }
 }

@@ -38,9 +38,9 @@ pub proof fn promises_are_kept(city: City, query: Query, origins: Origins, found
   }
 
   require if found.is_backing_up {
-    backs_to(drive, lanes, origins.driver, stop)
+    backs_to(drive, city.streets, origins.driver, stop)
   } else {
-    drives_to(drive, lanes, origins.driver, stop)
+    drives_to(drive, city.streets, origins.driver, stop)
   }
 
   claim keeps_promises(city, query, origins, found)
