@@ -1,8 +1,9 @@
 import random
+import ./asking { Asking }
 import ./map_file { Footpath, MapFile }
 import ./model
 import ./pickup { Query }
-import ./sketch { at, curb, divided_road, map_of, noon, path, steps, two_way }
+import ./sketch { at, at_30_kmh, crossing, curb, divided_road, map_of, noon, path, steps, two_way }
 import ./towns
 
 fn query() -> Query {
@@ -218,4 +219,25 @@ test "all the steps and crossings of a walk are named, however short they are" {
       expect words.contains("at {each.name}") == (each.steps or each.crossing)
     }
   }
+}
+
+test "a long way through halls doesn't crowd out the steps and the crossing" {
+  level = each(-1, 0, 1)
+  corners = List.filled_by(13, i => "{10 * ((i + 1) / 2)},{-108 + 10 * (i / 2)}")
+  halls =
+    List.filled_by(12, i => Footpath { ..path("Hall {i + 1}", corners[i..i + 2].join(" ")), level })
+  map = map_of(
+    at_30_kmh([two_way("Main Street", "-500,0 500,0")]),
+    [path("the forecourt", "0,-118 0,-108")] + halls + [
+      steps("the stairs", "60,-48 60,-8"),
+      crossing("the lights", "60,-8 60,8"),
+      path("the sidewalk", "60,8 80,8"),
+    ],
+    [curb("the cafe", "80,8", "Main Street")],
+  )
+  asking = Asking { map, pin: at(0, -118), car: at(200, 0), heading: 270, keep: none }
+  expect asking.outcome() == "the cafe, 197 s, 15 s"
+  words = asking.told("passenger")
+  expect words.contains("Start on the forecourt")
+  expect words.contains("take the steps north at the stairs; cross north at the lights")
 }
