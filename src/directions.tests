@@ -241,3 +241,27 @@ test "a long way through halls doesn't crowd out the steps and the crossing" {
   expect words.contains("Start on the forecourt")
   expect words.contains("take the steps north at the stairs; cross north at the lights")
 }
+
+test "no other part of a walk is told while its start, a crossing or steps are left out" {
+  for seed in 0..200 {
+    var rng = random.new(seed)
+    count = 1 + rng.below(20)
+    parts = List.filled_by(count, i => Footpath {
+      ..path("Part {i}!", "0,{-10 - 5 * i} 0,{-15 - 5 * i}"),
+      steps: rng.below(6) == 0,
+      crossing: rng.below(6) == 0,
+      level: rng.below(3) - 1,
+    })
+
+    end = -10 - 5 * count
+    paths = parts + [path("Lane", "0,-8 0,-10"), path("Yard", "0,{end} 0,{end - 5}")]
+    map = map_of([two_way("Main", "-1000,0 500,0")], paths, [curb("Cafe", "0,-8", "Main")])
+    (passenger, _) = both(map, Query { ..query(), passenger: at(0, end - 5) })
+    vital = parts.filter(part => part.steps or part.crossing)
+    for room in 1..=12 {
+      words = passenger.description(room)
+      expect words.contains("Start on Yard")
+      expect vital.count(part => words.contains(part.name)) == min(vital.size, room - 1)
+    }
+  }
+}
