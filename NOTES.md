@@ -82,7 +82,8 @@
 - A part of a walk that's under half a meter isn't mentioned, unless it's steps or a crossing.
 - A description has at most 12 instructions for the passenger and 6 for the driver, or fewer if the
   reply wouldn't fit. "..." marks a gap. A walk's start, crossings and steps are the last to be left
-  out, and so are a drive's start and its last two turns.
+  out, and so are a drive's start and its last two turns. A walk's other parts are left out sooner
+  if they're on the ground than if they're off it.
 - A `null` for `keep`, or for anything in it, is `bad_request`. A `name` that no curb could have,
   such as an empty one, is just `unknown`.
 - The 1 m and 50 m around a kept curb's node are measured on the flat map, to the centimeter, and

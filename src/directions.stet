@@ -10,8 +10,10 @@ import ./pickup { Pickup }
 const min_turn = 35.0
 const min_u_turn = 160.0
 
-// The essential ones are the last to be left out of a description that's too long.
-data Instruction { text: Text, is_essential: Bool }
+// A description that's too long leaves out the minor instructions first, and the essential last.
+type Importance = essential | useful | minor
+
+data Instruction { text: Text, importance: Importance }
 
 pub type Directions {
   pub readonly seconds: Int,
@@ -102,7 +104,15 @@ fn walking_instruction(footpaths: Footpaths, leg: Leg) -> Instruction {
   }
 
   // A path that's off the ground may be a bridge or an underpass, and so a way over a road.
-  Instruction { text, is_essential: path.crossing or path.steps or path.level != 0 }
+  importance: Importance = if path.crossing or path.steps {
+    :essential
+  } else if path.level != 0 {
+    :useful
+  } else {
+    :minor
+  }
+
+  Instruction { text, importance }
 }
 
 // `to_start` is the way from the pin. A walk that goes nowhere has no instructions.
@@ -118,7 +128,7 @@ fn walking_instructions(footpaths: Footpaths, to_start: Segment, walk: Route) ->
       } else {
         "Start on {start}, {gap} m {compass(to_start)} of your pin"
       },
-      is_essential: true,
+      importance: :essential,
     },
   ]
 
@@ -202,7 +212,7 @@ pub fn for_driver(city: City, found: Pickup, now: Moment) -> Directions {
     // The last turns matter most, since they decide which side the curb is on.
     Instruction {
       text: "{verb} {roads[leg.first.way].street.name}",
-      is_essential: i == 0 or i >= parts.size - 2,
+      importance: if i == 0 or i >= parts.size - 2 { :essential } else { :minor },
     }
   })
 
@@ -215,7 +225,7 @@ pub fn for_driver(city: City, found: Pickup, now: Moment) -> Directions {
 pub fn Directions.description(self, max_instructions: Size) -> Text {
   if max_instructions == 0 or @instructions.is_empty() { return @summary }
   by_importance =
-    List.filled_by(@instructions.size, i => i).sorted_by(i => not @instructions[i].is_essential)
+    List.filled_by(@instructions.size, i => i).sorted_by(i => Int(@instructions[i].importance))
   kept = by_importance.first_items(max_instructions)
 
   var parts = List<Str>()
