@@ -43,13 +43,19 @@ fn Label.from(self) -> Size? {
   if @from_plus_one == 0 { none } else { @from_plus_one - 1 }
 }
 
-// A list takes memory for every node up to the highest that's met, so a search that covers little
-// of a city is quicker with a map.
-type Labels = dense(List<Label>) | sparse(Map<Size, Label>)
+const page_size = 256
+
+// A page has the labels of that many nodes in a row, and is empty until one of them is met. So a
+// short search costs little, whatever its nodes' numbers. One that's always short is quicker still
+// with a map.
+type Labels = dense(pages: List<List<Label>>) | sparse(Map<Size, Label>)
 
 fn Labels.get(self, node: Size) -> Label? {
   match self {
-    :dense(list) => if node < list.size and list[node].ms >= 0 { list[node] } else { none }
+    :dense(pages) => {
+      label = try (try pages.get(node / page_size)).get(node % page_size)
+      if label.ms >= 0 { label } else { none }
+    }
     :sparse(map) => map.get(node)
   }
 }
@@ -62,9 +68,11 @@ fn Labels.put(edit self, node: Size, label: Label) -> Size {
   }
 
   match edit self {
-    :dense(list) => {
-      list.grow_to(node + 1, Label { ms: -1, from_plus_one: 0, edge: 0, trail: proof_only([]) })
-      list[node] = label
+    :dense(pages) => {
+      pages.grow_to(node / page_size + 1, [])
+      edit page = pages[node / page_size]
+      page.grow_to(page_size, Label { ms: -1, from_plus_one: 0, edge: 0, trail: proof_only([]) })
+      page[node % page_size] = label
       node
     }
     :sparse(map) => {
