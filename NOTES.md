@@ -34,6 +34,8 @@
     two share a stretch.
 17. I'm never told `no_footpath` for want of a path while half a meter of a usable one is in sight
     within 100 m.
+18. While there's a usable curb that we can both reach soon, one that can't be driven to doesn't
+    make my answer take longer as the map grows, unless it's our agreed one.
 
 ## Other rules
 - No time is added for boarding, and nobody is told to wait for a restriction to end.

@@ -139,6 +139,12 @@ Another address's search begins without joining that line, and the cores take tu
 have begun. So an address that asks for too much gets the `busy` replies itself, and others are
 still answered. There's no longest drive.
 
+A search stops once no curb that it hasn't reached could be sooner, so a curb that can't be driven to
+doesn't slow a pickup at another. But showing that there's no way to a curb takes a search of the
+whole map. **So if the agreed curb can't be driven to, or no nearby curb is usable, a very large map
+may give `busy` every time,** even on an idle server. An app that keeps getting `busy` can try
+without `keep`, or with another pin.
+
 An address is what the rate limit counts as one: all the ports of an IPv4 address or an IPv6 /64.
 **Many addresses together can still overload the server,** and so can one sender who forges them.
 

@@ -8,6 +8,9 @@ import ./streets { Streets }
 // The furthest that a car may back up, in centimeters.
 const max_backing_distance = 2_000
 
+// How long that takes.
+const max_backing_ms = 10 * max_backing_distance
+
 // Where a car may stop for a curb, and the side of the car that the curb is then on.
 pub data Stop { place: Place, side: Side }
 
@@ -17,7 +20,22 @@ pub data Drive { stop: Stop, ms: Int, is_backing_up: Bool = false }
 // The search is over lanes and not junctions, so that it knows which way a car is facing. A lane's
 // cost is the time at which the car enters it, so the driver's own lane only has one if the car
 // can come round to it again.
-pub type Drives { pub readonly driver: Place, search: Search }
+//
+// It has found the drives that take less than `horizon` ms, or all of them if that's none. `wanted`
+// has the lanes of the stops that it hasn't come to yet.
+pub type Drives {
+  pub readonly driver: Place,
+  pub readonly horizon: Int?,
+  search: Search,
+  wanted: Set<Size>,
+}
+  claim @search.current is none
+  // So backing up can always be compared with driving round.
+  claim is_before(max_backing_ms, @horizon)
+
+pub spec fn is_before(ms: Int, horizon: Int?) -> Bool {
+  if horizon is some(limit) { ms < limit } else { true }
+}
 
 // A car may take any lane from the end of its own, but only turns back where there's no other.
 spec fn may_follow(lanes: Network, lane: Int, next: Int) -> Bool {
@@ -121,17 +139,63 @@ pub spec fn is_quickest_drive(streets: Streets, driver: Place, stop: Place, ms: 
   }
 }
 
-// Whether the search has found the stop, or has shown that there's no way to it.
-pub spec fn Drives.have_settled(self, streets: Streets, stop: Place) -> Bool {
-  @search.graph == driving_graph(streets.lanes, @driver)
-    and (is_ahead(streets, @driver, stop)
-      or @search.visited().has(stop.edge)
-      or @search.has_visited_all(none))
+// Whether the search has come to the lane, or has shown that it's no nearer than the horizon.
+spec fn accounts_for(search: Search, wanted: Set<Size>, horizon: Int?, lane: Size) -> Bool {
+  search.visited().has(lane) or (wanted.has(lane) and search.has_visited_all(horizon))
 }
 
-// Searches until it has found all of the stops, or can go no further.
+pub spec fn Drives.is_on(self, streets: Streets) -> Bool {
+  @search.graph == driving_graph(streets.lanes, @driver)
+}
+
+// Whether the stop is one of those that are searched for.
+pub spec fn Drives.cover(self, streets: Streets, stop: Place) -> Bool {
+  @is_on(streets)
+    and (is_ahead(streets, @driver, stop) or accounts_for(@search, @wanted, @horizon, stop.edge))
+}
+
+// Searches until it's past this time, and returns the new horizon. That's none if it has come to
+// all of the wanted lanes, or can go no further.
+fn search_past(
+  ms: Int,
+  edit search: Search,
+  edit wanted: Set<Size>,
+  lanes: Network,
+  driver: Place,
+) -> Int? {
+  proved require search.current is none and search.graph == driving_graph(lanes, driver)
+  claim search.current is none and search.graph == old search.graph and is_before(ms, result)
+  claim every lane: Size {
+    if (old search).visited().has(lane) or (old wanted).has(lane) {
+      accounts_for(search, wanted, result, lane)
+    }
+  }
+
+  // The caller looks at every stop after each call, so a call does enough to be worth that.
+  var steps = List<Step>(), visits_owed = 2 * wanted.size
+  while not wanted.is_empty() {
+    invariant search.current is none and search.graph == old search.graph
+    invariant every lane: Size {
+      if (old search).visited().has(lane) or (old wanted).has(lane) {
+        search.visited().has(lane) or wanted.has(lane)
+      }
+    }
+
+    (lane, radius) = try search.next()
+    wanted.swap_remove(lane)
+    list_turns(edit steps, lanes, lane, lane, lanes.edges[lane].ms)
+    search.follow(steps)
+    visits_owed -= 1
+    if radius > ms and visits_owed <= 0 { return radius }
+  }
+
+  none
+}
+
+// Begins a search for the stops, which covers only the nearest streets.
 pub fn Drives.new(streets: Streets, driver: Place, stops: [Place]) -> Drives {
-  claim result.driver == driver and every stop in stops { result.have_settled(streets, stop) }
+  claim result.driver == driver and result.is_on(streets)
+  claim every stop in stops { result.cover(streets, stop) }
 
   lanes = streets.lanes
   var wanted = Set<Size>()
@@ -143,39 +207,39 @@ pub fn Drives.new(streets: Streets, driver: Place, stops: [Place]) -> Drives {
 
   var steps = List<Step>()
   list_turns(edit steps, lanes, driver.edge, none, lanes.ms_after(driver))
-  spec graph = driving_graph(lanes, driver)
-  var search = Search.new(proof_only(graph), steps, :wide)
-  while not wanted.is_empty() {
-    invariant search.graph == graph and search.current is none
-    invariant every stop in stops {
-      is_ahead(streets, driver, stop) or wanted.has(stop.edge) or search.visited().has(stop.edge)
-    }
-
-    (lane, _) = search.next() else return Drives { driver, search }
-    wanted.swap_remove(lane)
-    list_turns(edit steps, lanes, lane, lane, lanes.edges[lane].ms)
-    search.follow(steps)
-  }
-
-  Drives { driver, search }
+  var search = Search.new(proof_only(driving_graph(lanes, driver)), steps, :wide)
+  horizon = search_past(max_backing_ms, edit search, edit wanted, lanes, driver)
+  Drives { driver, horizon, search, wanted }
 }
 
-// The time to one of the stops that were searched for, or none if it can't be reached.
-fn Drives.ms_to(self, streets: Streets, stop: Place) -> Int? {
-  claim if @have_settled(streets, stop) and result is some(ms) {
-    is_quickest_drive(streets, @driver, stop, ms)
+// Moves the horizon out by at least a quarter, so that even a long drive takes few calls.
+pub fn Drives.search_further(edit self, streets: Streets) {
+  proved require @is_on(streets)
+  claim @driver == old @driver and @is_on(streets)
+  claim every stop: Place {
+    if (old self).cover(streets, stop) { @cover(streets, stop) }
   }
 
-  claim if @have_settled(streets, stop) {
-    every ms: Int {
-      (result == ms) == is_quickest_drive(streets, @driver, stop, ms)
-    }
+  ms = @horizon else return
+  @horizon = search_past(ms + ms / 4, edit @search, edit @wanted, streets.lanes, @driver)
+}
+
+// The time to one of the stops that are searched for, or none if there's no way within the horizon.
+fn Drives.ms_to(self, streets: Streets, stop: Place) -> Int? {
+  proved require @cover(streets, stop)
+  claim every ms: Int {
+    (result == ms) == (is_quickest_drive(streets, @driver, stop, ms) and is_before(ms, @horizon))
   }
 
   lanes = streets.lanes
-  ms_along = lanes.ms_before(stop)
-  if is_straight_ahead(streets, @driver, stop) { return ms_along - lanes.ms_before(@driver) }
-  (try @search.ms_to(stop.edge)) + ms_along
+  ms_to_lane = if is_straight_ahead(streets, @driver, stop) {
+    -Int(lanes.ms_before(@driver))
+  } else {
+    try @search.ms_to(stop.edge)
+  }
+
+  ms = ms_to_lane + lanes.ms_before(stop)
+  if @horizon is some(limit) and ms >= limit { none } else { ms }
 }
 
 // Whether some drive to one of a curb's stops takes this long, and none to any of them takes less.
@@ -189,11 +253,13 @@ pub spec fn is_quickest_to_any(streets: Streets, driver: Place, stops: [Stop], m
     }
 }
 
-// The quickest way forward to any of a curb's stops. A tie goes to the first of them.
+// The quickest way forward to any of a curb's stops, if it's within the horizon. A tie goes to the
+// first of them.
 pub fn Drives.forward_to(self, streets: Streets, stops: [Stop]) -> Drive? {
-  proved require every stop in stops { @have_settled(streets, stop.place) }
+  proved require every stop in stops { @cover(streets, stop.place) }
   claim every ms: Int {
-    (result?.ms == ms) == is_quickest_to_any(streets, @driver, stops, ms)
+    (result?.ms == ms)
+      == (is_quickest_to_any(streets, @driver, stops, ms) and is_before(ms, @horizon))
   }
 
   claim if result is some(drive) {
@@ -239,8 +305,10 @@ fn within_lane(streets: Streets, driver: Place, stop: Place) -> Route {
 }
 
 pub fn Drives.route_to(self, streets: Streets, stop: Place) -> Route {
-  proved require @have_settled(streets, stop)
-    and any ms: Int { is_quickest_drive(streets, @driver, stop, ms) }
+  proved require @cover(streets, stop) and any ms: Int {
+    is_quickest_drive(streets, @driver, stop, ms) and is_before(ms, @horizon)
+  }
+
   claim drives_to(result, streets, @driver, stop)
   claim is_quickest_drive(
     streets,
@@ -304,7 +372,7 @@ pub spec fn stop_to_back_up_to(streets: Streets, driver: Place, stops: [Stop]) -
 // The way back to a curb. It's none unless the driver has overshot one of its stops, may back up to
 // it, and would get there sooner than by driving round.
 pub fn Drives.back_to(self, streets: Streets, stops: [Stop]) -> Drive? {
-  proved require every stop in stops { @have_settled(streets, stop.place) }
+  proved require every stop in stops { @cover(streets, stop.place) }
   claim result?.stop == stop_to_back_up_to(streets, @driver, stops)
   claim if result is some(drive) {
     drive.is_backing_up and drive.ms == backing_time(@driver.point, drive.stop.place.point)

@@ -8,7 +8,9 @@ fn drive(map: [Street], from: (Int, Int, Heading), to: (Int, Int, Heading)) -> (
   driver =
     streets.locate(point(from.0, from.1), from.2, _ => true) else panic("the driver is on a street")
   stop = streets.locate(point(to.0, to.1), to.2, _ => true) else panic("the stop is on a street")
-  drives = Drives(streets, driver, [stop])
+  var drives = Drives(streets, driver, [stop])
+  while drives.horizon is not none { drives.search_further(streets) }
+
   ms = try drives.ms_to(streets, stop)
   route = drives.route_to(streets, stop)
   (ms / 1000, route.edges.map(lane => streets.street_of(lane).name).join(" "))

@@ -1,7 +1,7 @@
 // Chooses the spot where a passenger and a driver can meet soonest, or keeps the one they agreed
 // on.
 import ./city { City }
-import ./driving { Drive, Drives, Stop }
+import ./driving { Drive, Drives, Stop, is_before }
 import ./geometry { Point }
 import ./keep { Keep, Verdict, Why }
 import ./map_file { Node }
@@ -130,14 +130,14 @@ fn nearby_spots(city: City, reached: [Reached], avoid_steps: Bool) -> List<Nearb
 }
 
 // Returns the driver's quickest way to this spot, which is forward unless they may back up to it.
+// It's none if there's no way within the search's horizon.
 fn drive_to(city: City, query: Query, origins: Origins, drives: Drives, number: Size) -> Drive? {
   proved require drives.driver == origins.driver and number < city.spots.size
-  proved require every stop in city.spots[number].stops {
-    drives.have_settled(city.streets, stop.place)
-  }
+  proved require every stop in city.spots[number].stops { drives.cover(city.streets, stop.place) }
 
   claim every ms: Int {
-    (result?.ms == ms) == is_drive_time(city, query, origins, number, ms)
+    (result?.ms == ms)
+      == (is_drive_time(city, query, origins, number, ms) and is_before(ms, drives.horizon))
   }
 
   claim if result is some(drive) { is_right_drive(city, query, origins, number, drive) }
@@ -148,7 +148,43 @@ fn drive_to(city: City, query: Query, origins: Origins, drives: Drives, number: 
   drives.forward_to(city.streets, stops)
 }
 
-// Returns each spot that both can reach, with the times of their quickest ways there.
+// Whether these are the curbs where the passenger can walk and board.
+spec fn are_all_nearby(city: City, query: Query, origins: Origins, nearby: [Nearby]) -> Bool {
+  every number: Size {
+    (any near in nearby { near.spot == number })
+      == (can_board(city, query.avoid_steps, number) and can_walk_to(city, query, origins, number))
+  }
+}
+
+spec fn are_searched_for(city: City, nearby: [Nearby], drives: Drives) -> Bool {
+  every near in nearby {
+    city.spots.get(near.spot) is some(spot)
+      and every stop in spot.stops { drives.cover(city.streets, stop.place) }
+  }
+}
+
+// Whether these are options, and include each one whose drive is within the horizon.
+spec fn are_found_within(
+  city: City,
+  query: Query,
+  origins: Origins,
+  horizon: Int?,
+  found: [Candidate],
+) -> Bool {
+  (every candidate in found { is_option(city, query, origins, candidate) }) and every number: Size {
+    every walk_ms: Int {
+      every drive_ms: Int {
+        if are_quickest_times(city, query, origins, number, walk_ms, drive_ms)
+            and is_before(drive_ms, horizon) {
+          found.has(arrivals(number, query.now, walk_ms, drive_ms))
+        }
+      }
+    }
+  }
+}
+
+// Returns each spot that both can reach within the search's horizon, with the times of their
+// quickest ways there.
 fn candidates(
   city: City,
   query: Query,
@@ -160,20 +196,18 @@ fn candidates(
   proved require walks.start == origins.start and drives.driver == origins.driver
   proved require walks.are_quickest(city.footpaths.network(query.avoid_steps), query.max_walk)
   proved require are_nearby(city, walks.reached, query.avoid_steps, nearby)
-  proved require every near in nearby {
-    every stop in city.spots[near.spot].stops { drives.have_settled(city.streets, stop.place) }
-  }
-
-  claim every candidate: Candidate {
-    result.has(candidate) == is_option(city, query, origins, candidate)
-  }
+  proved require are_searched_for(city, nearby, drives)
+  claim are_found_within(city, query, origins, drives.horizon, result)
+  claim if result.size == nearby.size { are_found_within(city, query, origins, none, result) }
 
   var found = List<Candidate>()
   for at, near in nearby {
+    invariant found.size <= at
     invariant every candidate in found { is_option(city, query, origins, candidate) }
     invariant every done in nearby[..at] {
       every drive_ms: Int {
-        if are_quickest_times(city, query, origins, done.spot, done.walk_ms, drive_ms) {
+        if are_quickest_times(city, query, origins, done.spot, done.walk_ms, drive_ms)
+            and (found.size == at or is_before(drive_ms, drives.horizon)) {
           found.has(arrivals(done.spot, query.now, done.walk_ms, drive_ms))
         }
       }
@@ -184,6 +218,74 @@ fn candidates(
   }
 
   found
+}
+
+// Whether these are options, and any other can't change the answer: it isn't the agreed spot, and a
+// permitted one of these is as soon.
+spec fn are_enough(city: City, query: Query, origins: Origins, options: [Candidate]) -> Bool {
+  (every candidate in options { is_option(city, query, origins, candidate) })
+    and every other: Candidate {
+      if is_option(city, query, origins, other) and not options.has(other) {
+        origins.agreed != other.spot and any best in options {
+          is_permitted(city, best)
+            and max(best.passenger_at, best.driver_at) <= max(other.passenger_at, other.driver_at)
+        }
+      }
+    }
+}
+
+// Showing that a curb can't be driven to takes a search of the whole map. So the search stops once
+// any drive that it hasn't found would be too late to matter.
+fn may_stop_searching(
+  city: City,
+  query: Query,
+  origins: Origins,
+  nearby: [Nearby],
+  options: [Candidate],
+  horizon: Int,
+) -> Bool {
+  proved require are_all_nearby(city, query, origins, nearby)
+  proved require are_found_within(city, query, origins, horizon, options)
+  claim if result { are_enough(city, query, origins, options) }
+
+  // However late the agreed spot is, its times decide which reason a reply gives.
+  if nearby.any(near => origins.agreed == near.spot)
+      and not options.any(option => origins.agreed == option.spot) {
+    return false
+  }
+
+  soonest(city, options) is some(best) and best.meet_at() < arrival(query.now, horizon)
+}
+
+// Searches the streets as far as the answer needs, and returns the options that it found.
+fn find_options(
+  city: City,
+  query: Query,
+  origins: Origins,
+  walks: Walks,
+  nearby: [Nearby],
+  edit drives: Drives,
+) -> List<Candidate> {
+  proved require walks.start == origins.start and drives.driver == origins.driver
+  proved require walks.are_quickest(city.footpaths.network(query.avoid_steps), query.max_walk)
+  proved require are_nearby(city, walks.reached, query.avoid_steps, nearby)
+  proved require drives.is_on(city.streets) and are_searched_for(city, nearby, drives)
+  claim drives.driver == origins.driver and are_searched_for(city, nearby, drives)
+  claim are_enough(city, query, origins, result)
+
+  loop {
+    invariant drives.driver == origins.driver
+    invariant drives.is_on(city.streets) and are_searched_for(city, nearby, drives)
+
+    options = candidates(city, query, origins, walks, nearby, drives)
+    horizon = drives.horizon else return options
+    if options.size == nearby.size
+        or may_stop_searching(city, query, origins, nearby, options, horizon) {
+      return options
+    }
+
+    drives.search_further(city.streets)
+  }
 }
 
 // Returns the agreed spot, if someone at this position says that they're there and is believed.
@@ -237,24 +339,6 @@ pub fn locate(city: City, query: Query) -> Origins fails NoPickup {
   Origins { start, driver, agreed, is_driver_there: driver_at is not none }
 }
 
-// Whether these are the curbs where the passenger can walk and board, and the ones of those that
-// the driver can reach.
-spec fn are_all_found(
-  city: City,
-  query: Query,
-  origins: Origins,
-  nearby: [Nearby],
-  options: [Candidate],
-) -> Bool {
-  (every number: Size {
-    (any near in nearby { near.spot == number })
-      == (can_board(city, query.avoid_steps, number) and can_walk_to(city, query, origins, number))
-  })
-    and every candidate: Candidate {
-      options.has(candidate) == is_option(city, query, origins, candidate)
-    }
-}
-
 // Returns the agreed spot with its new times, or fails with the first reason to give it up. `best`
 // is the soonest of the options.
 fn try_to_keep(
@@ -268,7 +352,8 @@ fn try_to_keep(
 ) -> Candidate fails Why {
   proved require are_placed_as_asked(city, query, origins)
   proved require query.keep is some(asked) and asked.patience_seconds == keep.patience_seconds
-  proved require are_all_found(city, query, origins, nearby, options)
+  proved require are_all_nearby(city, query, origins, nearby)
+    and are_enough(city, query, origins, options)
   proved require if best is some(choice) {
     options.has(choice) and is_permitted(city, choice) and is_soonest(city, query, origins, choice)
   } else {
@@ -309,7 +394,8 @@ fn decide(
   nearby: [Nearby],
   options: [Candidate],
 ) -> (Candidate?, Verdict) {
-  proved require are_all_found(city, query, origins, nearby, options)
+  proved require are_all_nearby(city, query, origins, nearby)
+    and are_enough(city, query, origins, options)
   proved require are_placed_as_asked(city, query, origins)
   claim if result.0 is some(choice) {
     is_option(city, query, origins, choice)
@@ -343,8 +429,8 @@ fn choose(city: City, query: Query, origins: Origins) -> Pickup fails NoPickup {
   walks = Walks(network, origins.start, query.max_walk)
   nearby = nearby_spots(city, walks.reached, query.avoid_steps)
   stops = nearby.flat_map(near => city.spots[near.spot].stops.map(stop => stop.place))
-  drives = Drives(city.streets, origins.driver, stops)
-  options = candidates(city, query, origins, walks, nearby, drives)
+  var drives = Drives(city.streets, origins.driver, stops)
+  options = find_options(city, query, origins, walks, nearby, edit drives)
   (chosen, verdict) = decide(city, query, origins, nearby, options)
   choice = chosen else fail :no_spot(verdict)
   spot = city.spots[choice.spot]

@@ -209,7 +209,7 @@ pub fn Search.next(edit self) -> (Size, Int)? {
       and is_quickest(@graph, node, ms)
       and @has_visited_all(ms)
   } else {
-    @visited() == (old self).visited() and @has_visited_all(none)
+    @current is none and @visited() == (old self).visited() and @has_visited_all(none)
   }
 
   node = @frontier.visit_nearest(@graph) else {
@@ -235,7 +235,13 @@ pub fn Search.ms_to(self, node: Size) -> Int? {
     visited_label_is_quickest(self, node)
   }
 
-  claim if @has_visited_all(none) and result is not none { @visited().has(node) }
+  claim every before_ms: Int? {
+    if @has_visited_all(before_ms)
+        and result is some(ms)
+        and (before_ms is none or (before_ms is some(limit) and ms < limit)) {
+      @visited().has(node)
+    }
+  }
 
   @frontier.labels.get(node)?.ms
 }
