@@ -242,34 +242,47 @@ fn Drives.ms_to(self, streets: Streets, stop: Place) -> Int? {
   if @horizon is some(limit) and ms >= limit { none } else { ms }
 }
 
-// Whether some drive to one of a curb's stops takes this long, and none to any of them takes less.
+// Whether no drive to any of a curb's stops takes less than this.
+pub spec fn none_is_quicker(streets: Streets, driver: Place, stops: [Stop], ms: Int) -> Bool {
+  every stop in stops {
+    every other: Int {
+      if is_quickest_drive(streets, driver, stop.place, other) { ms <= other }
+    }
+  }
+}
+
+// Whether some drive to one of them takes this long, and none takes less.
 pub spec fn is_quickest_to_any(streets: Streets, driver: Place, stops: [Stop], ms: Int) -> Bool {
-  opaque
   (any stop in stops { is_quickest_drive(streets, driver, stop.place, ms) })
-    and every stop in stops {
-      every other: Int {
-        if is_quickest_drive(streets, driver, stop.place, other) { ms <= other }
+    and none_is_quicker(streets, driver, stops, ms)
+}
+
+pub spec fn Drives.is_best_forward(self, streets: Streets, stops: [Stop], best: Drive?) -> Bool {
+  if best is some(drive) {
+    stops.has(drive.stop)
+      and not drive.is_backing_up
+      and is_before(drive.ms, @horizon)
+      and is_quickest_drive(streets, @driver, drive.stop.place, drive.ms)
+      and none_is_quicker(streets, @driver, stops, drive.ms)
+  } else {
+    every stop in stops {
+      every ms: Int {
+        if is_quickest_drive(streets, @driver, stop.place, ms) { not is_before(ms, @horizon) }
       }
     }
+  }
 }
 
 // The quickest way forward to any of a curb's stops, if it's within the horizon. A tie goes to the
 // first of them.
 pub fn Drives.forward_to(self, streets: Streets, stops: [Stop]) -> Drive? {
   proved require every stop in stops { @cover(streets, stop.place) }
-  claim every ms: Int {
-    (result?.ms == ms)
-      == (is_quickest_to_any(streets, @driver, stops, ms) and is_before(ms, @horizon))
-  }
-
-  claim if result is some(drive) {
-    stops.has(drive.stop)
-      and not drive.is_backing_up
-      and is_quickest_drive(streets, @driver, drive.stop.place, drive.ms)
-  }
+  claim @is_best_forward(streets, stops, result)
 
   var best: Drive? = none
-  for stop in stops {
+  for at, stop in stops {
+    invariant @is_best_forward(streets, stops[..at], best)
+
     ms = @ms_to(streets, stop.place) else continue
     if best is some(so_far) and so_far.ms <= ms { continue }
     best = Drive { stop, ms }
@@ -360,13 +373,36 @@ fn may_back_up(streets: Streets, driver: Place, stop: Place) -> Bool {
 pub spec fn stop_to_back_up_to(streets: Streets, driver: Place, stops: [Stop]) -> Stop? {
   opaque
   stop = try stops.first_where(each => is_just_behind(streets, driver, each.place))
-  is_quicker = every ms: Int {
-    if is_quickest_to_any(streets, driver, stops, ms) {
-      backing_time(driver.point, stop.place.point) < ms
-    }
+  ms = backing_time(driver.point, stop.place.point)
+  if none_is_quicker(streets, driver, stops, ms + 1) { stop } else { none }
+}
+
+pub proof fn drive_takes_time(streets: Streets, driver: Place, stop: Place, ms: Int) {
+  require is_quickest_drive(streets, driver, stop, ms)
+  require if streets.share_a_lane(driver, stop) {
+    streets.lanes.edges[driver.edge].ms == streets.lanes.edges[stop.edge].ms
   }
 
-  if is_quicker { stop } else { none }
+  claim ms >= 0
+
+  if is_ahead(streets, driver, stop) {
+    lane = streets.lanes.edges[driver.edge]
+    (near, far) =
+      (lane.link.line.from.distance(driver.point), lane.link.line.from.distance(stop.point))
+    prove lane.ms * near <= lane.ms * far
+    prove streets.lanes.time_before(driver) <= streets.lanes.time_before(stop)
+  } else {
+    prove streets.lanes.time_before(stop) >= 0
+  }
+}
+
+// A driver who's at one of a curb's stops has no quicker way there than staying put.
+pub proof fn staying_is_quickest(streets: Streets, stops: [Stop], here: Stop, ms: Int) {
+  require stops.has(here), here.place.edge < streets.lanes.edges.size
+  claim stop_to_back_up_to(streets, here.place, stops) is none
+  claim if is_quickest_to_any(streets, here.place, stops, ms) { ms <= 0 }
+
+  prove is_quickest_drive(streets, here.place, here.place, 0)
 }
 
 // The way back to a curb. It's none unless the driver has overshot one of its stops, may back up to
@@ -380,6 +416,8 @@ pub fn Drives.back_to(self, streets: Streets, stops: [Stop]) -> Drive? {
 
   stop = try stops.first_where(each => may_back_up(streets, @driver, each.place))
   ms = 1000 * @driver.point.distance(stop.place.point).ceil_div(100)
+  prove stops.first_where(each => is_just_behind(streets, @driver, each.place)) == stop
+  prove ms == backing_time(@driver.point, stop.place.point) and ms <= max_backing_ms
   if @forward_to(streets, stops) is some(round) and round.ms <= ms { return none }
   Drive { stop, ms, is_backing_up: true }
 }

@@ -435,8 +435,9 @@ fn choose(city: City, query: Query, origins: Origins) -> Pickup fails NoPickup {
   choice = chosen else fail :no_spot(verdict)
   spot = city.spots[choice.spot]
   prove any near in nearby { near.spot == choice.spot }
-  Drive { stop, is_backing_up, .. } = drive_to(city, query, origins, drives, choice.spot)
+  way = drive_to(city, query, origins, drives, choice.spot)
     else panic("the driver has a way to the choice")
+  Drive { stop, is_backing_up, .. } = way
   found = Pickup {
     choice,
     pin: origins.start.pin(),
@@ -452,7 +453,7 @@ fn choose(city: City, query: Query, origins: Origins) -> Pickup fails NoPickup {
     is_backing_up,
   }
 
-  proof promises_are_kept(city, query, origins, found)
+  proof promises_are_kept(city, query, origins, found, way)
   found
 }
 

@@ -1,9 +1,28 @@
 // From what each module claims of its own edges to the promises about the map.
 part of promises
 
-pub proof fn promises_are_kept(city: City, query: Query, origins: Origins, found: Pickup) {
+// Whether the pickup's route for the driver is this way to its curb.
+pub spec fn takes(found: Pickup, way: Drive, city: City, origins: Origins) -> Bool {
+  (drive, stop) = (found.drive, way.stop.place)
+  found.stop == way.stop
+    and found.is_backing_up == way.is_backing_up
+    and if way.is_backing_up {
+      backs_to(drive, city.streets, origins.driver, stop)
+    } else {
+      drives_to(drive, city.streets, origins.driver, stop)
+        and way.ms == driving_time(drive, city.streets.lanes, origins.driver, stop)
+    }
+}
+
+pub proof fn promises_are_kept(
+  city: City,
+  query: Query,
+  origins: Origins,
+  found: Pickup,
+  way: Drive,
+) {
   spec (choice, walk, drive) = (found.choice, found.walk, found.drive)
-  spec (network, lanes) = (city.footpaths.network(query.avoid_steps), city.streets.lanes)
+  spec network = city.footpaths.network(query.avoid_steps)
 
   require found.pin == origins.start.pin() and choice.spot < city.spots.size
 
@@ -22,26 +41,8 @@ pub proof fn promises_are_kept(city: City, query: Query, origins: Origins, found
     walking_time(walk, network, origins.start),
   )
 
-  spec stop = found.stop.place
-  spec time = if found.is_backing_up {
-    backing_time(drive.from, drive.to)
-  } else {
-    driving_time(drive, lanes, origins.driver, stop)
-  }
-
-  require any ms: Int {
-    ms == time and is_right_drive(city, query, origins, choice.spot, Drive {
-      stop: found.stop,
-      ms,
-      is_backing_up: found.is_backing_up,
-    })
-  }
-
-  require if found.is_backing_up {
-    backs_to(drive, city.streets, origins.driver, stop)
-  } else {
-    drives_to(drive, city.streets, origins.driver, stop)
-  }
+  require is_right_drive(city, query, origins, choice.spot, way)
+  require takes(found, way, city, origins)
 
   claim keeps_promises(city, query, origins, found)
 
@@ -50,7 +51,7 @@ pub proof fn promises_are_kept(city: City, query: Query, origins: Origins, found
     :at_node(node) => walk_from_node_is_safe(city, query.avoid_steps, node, walk)
   }
 
-  prove keeps_to_one_way_streets(city, drive)
+  drive_is_safe(city, query, origins, found, way)
   prove every edge in walk.edges { is_on_path(edge, city.map.paths, city.nodes) }
 
   prove every lane in drive.edges { is_legal(lane, city.map.streets, city.nodes) }
@@ -66,13 +67,35 @@ pub proof fn promises_are_kept(city: City, query: Query, origins: Origins, found
   prove every walk_ms: Int {
     every drive_ms: Int {
       if are_quickest_times(city, query, origins, choice.spot, walk_ms, drive_ms) {
-        walk_ms == walking_time(walk, network, origins.start) and drive_ms == time
+        walk_ms == walking_time(walk, network, origins.start) and drive_ms == way.ms
       }
     }
   }
 
   if found.verdict is :kept and origins.start is :at_node(node) {
     start_is_reached_at_once(network, node, walking_time(walk, network, origins.start))
+  }
+}
+
+proof fn drive_is_safe(city: City, query: Query, origins: Origins, found: Pickup, way: Drive) {
+  require are_placed_as_asked(city, query, origins),
+    found.is_driver_there == origins.is_driver_there
+  require is_right_drive(city, query, origins, found.choice.spot, way),
+    takes(found, way, city, origins)
+  require if origins.agreed == found.choice.spot { found.verdict is :kept }
+
+  claim keeps_to_one_way_streets(city, found.drive) and backs_up_safely(city, query, found)
+  claim if way.is_backing_up { city.streets.share_a_lane(origins.driver, way.stop.place) }
+  claim if origins.agreed == found.choice.spot and origins.is_driver_there { way.ms == 0 }
+
+  stops = city.spots[found.choice.spot].stops
+  prove if way.is_backing_up { is_just_behind(city.streets, origins.driver, way.stop.place) }
+  prove way.is_backing_up == goes_backward(found.drive)
+  prove every lane in found.drive.edges { is_legal(lane, city.map.streets, city.nodes) }
+  if origins.agreed == found.choice.spot and origins.is_driver_there {
+    staying_is_quickest(city.streets, stops, stops[0], way.ms)
+    city.streets.time_a_lane_alike(city.map.streets, city.nodes, origins.driver, way.stop.place)
+    drive_takes_time(city.streets, origins.driver, way.stop.place, way.ms)
   }
 }
 
