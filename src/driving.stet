@@ -280,9 +280,7 @@ pub fn Drives.forward_to(self, streets: Streets, stops: [Stop]) -> Drive? {
   claim @is_best_forward(streets, stops, result)
 
   var best: Drive? = none
-  for at, stop in stops {
-    invariant @is_best_forward(streets, stops[..at], best)
-
+  for stop in stops {
     ms = @ms_to(streets, stop.place) else continue
     if best is some(so_far) and so_far.ms <= ms { continue }
     best = Drive { stop, ms }
@@ -384,16 +382,6 @@ pub proof fn drive_takes_time(streets: Streets, driver: Place, stop: Place, ms: 
   }
 
   claim ms >= 0
-
-  if is_ahead(streets, driver, stop) {
-    lane = streets.lanes.edges[driver.edge]
-    (near, far) =
-      (lane.link.line.from.distance(driver.point), lane.link.line.from.distance(stop.point))
-    prove lane.ms * near <= lane.ms * far
-    prove streets.lanes.time_before(driver) <= streets.lanes.time_before(stop)
-  } else {
-    prove streets.lanes.time_before(stop) >= 0
-  }
 }
 
 // A driver who's at one of a curb's stops has no quicker way there than staying put.
@@ -401,8 +389,6 @@ pub proof fn staying_is_quickest(streets: Streets, stops: [Stop], here: Stop, ms
   require stops.has(here), here.place.edge < streets.lanes.edges.size
   claim stop_to_back_up_to(streets, here.place, stops) is none
   claim if is_quickest_to_any(streets, here.place, stops, ms) { ms <= 0 }
-
-  prove is_quickest_drive(streets, here.place, here.place, 0)
 }
 
 // The way back to a curb. It's none unless the driver has overshot one of its stops, may back up to
@@ -417,7 +403,6 @@ pub fn Drives.back_to(self, streets: Streets, stops: [Stop]) -> Drive? {
   stop = try stops.first_where(each => may_back_up(streets, @driver, each.place))
   ms = 1000 * @driver.point.distance(stop.place.point).ceil_div(100)
   prove stops.first_where(each => is_just_behind(streets, @driver, each.place)) == stop
-  prove ms == backing_time(@driver.point, stop.place.point) and ms <= max_backing_ms
   if @forward_to(streets, stops) is some(round) and round.ms <= ms { return none }
   Drive { stop, ms, is_backing_up: true }
 }

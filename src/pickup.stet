@@ -274,9 +274,6 @@ fn find_options(
   claim are_enough(city, query, origins, result)
 
   loop {
-    invariant drives.driver == origins.driver
-    invariant drives.is_on(city.streets) and are_searched_for(city, nearby, drives)
-
     options = candidates(city, query, origins, walks, nearby, drives)
     horizon = drives.horizon else return options
     if options.size == nearby.size

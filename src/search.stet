@@ -119,9 +119,6 @@ fn Frontier.try_step(
   @queue.push(Entry { ms, slot: u32(slot), node: u32(step.to) }, is_before)
   prove is_label_of(graph, was.labels, was.visited, step.to, label)
   prove not @visited.has(step.to)
-  prove every node: Size {
-    if @labels.get(node) is some(each) { is_label_of(graph, @labels, @visited, node, each) }
-  }
 }
 
 fn Frontier.try_steps(

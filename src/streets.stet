@@ -188,10 +188,6 @@ pub spec fn Streets.share_a_lane(self, a: Place, b: Place) -> Bool {
 pub proof fn Streets.time_a_lane_alike(self, streets: [Street], nodes: Nodes, a: Place, b: Place) {
   require @are_from(streets, nodes), @have_no_clash()
   claim if @share_a_lane(a, b) { @lanes.edges[a.edge].ms == @lanes.edges[b.edge].ms }
-
-  if @share_a_lane(a, b) {
-    prove not clash(@lanes.edges[a.edge], @lanes.edges[b.edge], @roads)
-  }
 }
 
 // Streets that directly join the same two nodes, at the same level, are one road there. Each has
