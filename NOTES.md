@@ -3,7 +3,8 @@
 ## Open questions
 - Where a street becomes one-way at a junction, and another street runs on between the one-way part
   and the curb, may a car in that part stop for it? The ticket makes no exception, but the passenger
-  would cross the other street to get in, which rule 2 forbids. So for now it may not.
+  would cross the other street to get in, which rule 2 forbids. So for now it may not, unless
+  the two-way part is just as cut off.
 
 ## Rules that must always hold
 1. I'm never sent to a curb where stopping is forbidden when either of us gets there, or in between.

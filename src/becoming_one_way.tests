@@ -70,6 +70,18 @@ test "a one-way part doesn't serve a curb that's across another street from it" 
   expect Asking { map, pin: at(0, 10), car: at(-100, 0), keep: none }.outcome() == "no_spot"
 }
 
+test "the map's order doesn't choose between two parts that are both across another street" {
+  parts = [two_way("Elm", "0,0 -300,-400"), one_way("Elm", "0,0 300,-400")]
+  map = map_of(
+    (if each(false, true) { parts.reversed() } else { copy parts[..] })
+      + [two_way("Oak", "-500,0 0,0 500,0")],
+    [path("the sidewalk", "0,8 200,8")],
+    [curb("the cafe", "0,8", "Elm")],
+  )
+  expect Asking { map, pin: at(0, 8), car: at(-60, -80), heading: 37, keep: none }.outcome()
+    == "the cafe, 0 s, 10 s"
+}
+
 fn random_place(edit rng: random.Rng, step: Int) -> (Int, Int) {
   (step * (rng.below(9) - 4), step * (rng.below(9) - 4))
 }

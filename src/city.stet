@@ -150,8 +150,8 @@ fn best_of(stops: [Stop], lanes: Network, point: Point) -> Stop? {
 }
 
 // Where a street changes between two-way and one-way, some cars can use only the one part, and some
-// only the other. So a curb that's as near to both has a stop on each. The one-way part's is first,
-// unless only the other leads on from there.
+// only the other. So a curb that's as near to both has a stop on each, unless just one is hemmed
+// in. The one-way part's is first, unless only the other leads on from there.
 fn stops_for(streets: Streets, curb: Curb, point: Point, drives_on: Side) -> List<Stop>
     fails MapError {
   lanes = streets.lanes
@@ -160,7 +160,7 @@ fn stops_for(streets: Streets, curb: Curb, point: Point, drives_on: Side) -> Lis
   best = best_of(stops, lanes, point) else panic("a curb has a nearest place")
   others = stops.filter(stop => {
     streets.is_one_way(stop.place) != streets.is_one_way(best.place)
-      and not is_hemmed_in(lanes, stop.place, point)
+      and is_hemmed_in(lanes, stop.place, point) == is_hemmed_in(lanes, best.place, point)
   })
 
   other = best_of(others, lanes, point) else return [best]

@@ -318,8 +318,9 @@ fn stops_for(map: MapFile, lanes: [Arc], curb: Curb) -> List<OnArc> {
       )
     })
 
-  outer = ranked.filter(each => curb_in_order(each, lanes, at) != (false, false))
-  one_way = outer.first_where(each => map.streets[each.arc.way].one_way) else return [ranked[0]]
+  var outer = ranked.filter(each => curb_in_order(each, lanes, at) != (false, false))
+  if outer.is_empty() { outer = ranked }
+  one_way = outer.first_where(each => map.streets[each.arc.way].one_way) else return [outer[0]]
   two_way = outer.first_where(each => not map.streets[each.arc.way].one_way) else return [one_way]
   if one_way.progress() == 2 and two_way.progress() < 2 {
     [two_way, one_way]
