@@ -5,6 +5,8 @@ import ./network { Network, Place, Route }
 import ./search { Search, Step, is_quickest, time_of }
 import ./streets { Streets }
 
+part proofs/driving
+
 // The furthest that a car may back up, in centimeters.
 const max_backing_distance = 2_000
 
@@ -31,9 +33,9 @@ pub type Drives {
 }
   claim @search.current is none
   // So backing up can always be compared with driving round.
-  claim is_before(max_backing_ms, @horizon)
+  claim is_within(max_backing_ms, @horizon)
 
-pub spec fn is_before(ms: Int, horizon: Int?) -> Bool {
+pub spec fn is_within(ms: Int, horizon: Int?) -> Bool {
   if horizon is some(limit) { ms < limit } else { true }
 }
 
@@ -164,7 +166,7 @@ fn search_past(
   driver: Place,
 ) -> Int? {
   proved require search.current is none and search.graph == driving_graph(lanes, driver)
-  claim search.current is none and search.graph == old search.graph and is_before(ms, result)
+  claim search.current is none and search.graph == old search.graph and is_within(ms, result)
   claim every lane: Size {
     if (old search).visited().has(lane) or (old wanted).has(lane) {
       accounts_for(search, wanted, result, lane)
@@ -228,7 +230,7 @@ pub fn Drives.search_further(edit self, streets: Streets) {
 fn Drives.ms_to(self, streets: Streets, stop: Place) -> Int? {
   proved require @cover(streets, stop)
   claim every ms: Int {
-    (result == ms) == (is_quickest_drive(streets, @driver, stop, ms) and is_before(ms, @horizon))
+    (result == ms) == (is_quickest_drive(streets, @driver, stop, ms) and is_within(ms, @horizon))
   }
 
   lanes = streets.lanes
@@ -261,13 +263,13 @@ pub spec fn Drives.is_best_forward(self, streets: Streets, stops: [Stop], best: 
   if best is some(drive) {
     stops.has(drive.stop)
       and not drive.is_backing_up
-      and is_before(drive.ms, @horizon)
+      and is_within(drive.ms, @horizon)
       and is_quickest_drive(streets, @driver, drive.stop.place, drive.ms)
       and none_is_quicker(streets, @driver, stops, drive.ms)
   } else {
     every stop in stops {
       every ms: Int {
-        if is_quickest_drive(streets, @driver, stop.place, ms) { not is_before(ms, @horizon) }
+        if is_quickest_drive(streets, @driver, stop.place, ms) { not is_within(ms, @horizon) }
       }
     }
   }
@@ -317,7 +319,7 @@ fn within_lane(streets: Streets, driver: Place, stop: Place) -> Route {
 
 pub fn Drives.route_to(self, streets: Streets, stop: Place) -> Route {
   proved require @cover(streets, stop) and any ms: Int {
-    is_quickest_drive(streets, @driver, stop, ms) and is_before(ms, @horizon)
+    is_quickest_drive(streets, @driver, stop, ms) and is_within(ms, @horizon)
   }
 
   claim drives_to(result, streets, @driver, stop)
@@ -373,22 +375,6 @@ pub spec fn stop_to_back_up_to(streets: Streets, driver: Place, stops: [Stop]) -
   stop = try stops.first_where(each => is_just_behind(streets, driver, each.place))
   ms = backing_time(driver.point, stop.place.point)
   if none_is_quicker(streets, driver, stops, ms + 1) { stop } else { none }
-}
-
-pub proof fn drive_takes_time(streets: Streets, driver: Place, stop: Place, ms: Int) {
-  require is_quickest_drive(streets, driver, stop, ms)
-  require if streets.share_a_lane(driver, stop) {
-    streets.lanes.edges[driver.edge].ms == streets.lanes.edges[stop.edge].ms
-  }
-
-  claim ms >= 0
-}
-
-// A driver who's at one of a curb's stops has no quicker way there than staying put.
-pub proof fn staying_is_quickest(streets: Streets, stops: [Stop], here: Stop, ms: Int) {
-  require stops.has(here), here.place.edge < streets.lanes.edges.size
-  claim stop_to_back_up_to(streets, here.place, stops) is none
-  claim if is_quickest_to_any(streets, here.place, stops, ms) { ms <= 0 }
 }
 
 // The way back to a curb. It's none unless the driver has overshot one of its stops, may back up to

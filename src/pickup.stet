@@ -1,7 +1,7 @@
 // Chooses the spot where a passenger and a driver can meet soonest, or keeps the one they agreed
 // on.
 import ./city { City }
-import ./driving { Drive, Drives, Stop, is_before }
+import ./driving { Drive, Drives, Stop, is_within }
 import ./geometry { Point }
 import ./keep { Keep, Verdict, Why }
 import ./map_file { Node }
@@ -137,7 +137,7 @@ fn drive_to(city: City, query: Query, origins: Origins, drives: Drives, number: 
 
   claim every ms: Int {
     (result?.ms == ms)
-      == (is_drive_time(city, query, origins, number, ms) and is_before(ms, drives.horizon))
+      == (is_drive_time(city, query, origins, number, ms) and is_within(ms, drives.horizon))
   }
 
   claim if result is some(drive) { is_right_drive(city, query, origins, number, drive) }
@@ -175,7 +175,7 @@ spec fn are_found_within(
     every walk_ms: Int {
       every drive_ms: Int {
         if are_quickest_times(city, query, origins, number, walk_ms, drive_ms)
-            and is_before(drive_ms, horizon) {
+            and is_within(drive_ms, horizon) {
           found.has(arrivals(number, query.now, walk_ms, drive_ms))
         }
       }
@@ -207,7 +207,7 @@ fn candidates(
     invariant every done in nearby[..at] {
       every drive_ms: Int {
         if are_quickest_times(city, query, origins, done.spot, done.walk_ms, drive_ms)
-            and (found.size == at or is_before(drive_ms, drives.horizon)) {
+            and (found.size == at or is_within(drive_ms, drives.horizon)) {
           found.has(arrivals(done.spot, query.now, done.walk_ms, drive_ms))
         }
       }

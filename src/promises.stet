@@ -3,7 +3,8 @@
 import ./city { City }
 import ./driving {
   Drive, Stop, backing_time, backs_to, drives_to, driving_time, is_quickest_drive,
-  is_quickest_to_any, stop_to_back_up_to, is_just_behind, staying_is_quickest, drive_takes_time,
+  is_quickest_to_any, stop_to_back_up_to, is_just_behind, staying_is_quickest,
+  time_is_never_negative,
 }
 import ./footpaths { is_on_path }
 import ./geometry { Point, Segment }

@@ -95,7 +95,7 @@ proof fn drive_is_safe(city: City, query: Query, origins: Origins, found: Pickup
   if origins.agreed == found.choice.spot and origins.is_driver_there {
     staying_is_quickest(city.streets, stops, stops[0], way.ms)
     city.streets.time_a_lane_alike(city.map.streets, city.nodes, origins.driver, way.stop.place)
-    drive_takes_time(city.streets, origins.driver, way.stop.place, way.ms)
+    time_is_never_negative(city.streets, origins.driver, way.stop.place, way.ms)
   }
 }
 
