@@ -70,8 +70,8 @@
   the node, if there's one on the curb's side, so a car from a side street can stop there too. If
   there's none, the car has to come along the curb's street.
 - A curb that's as near to a two-way part of its street as to a one-way part has a stop on each,
-  whichever way the one-way part runs. If both are as quick, or the driver is there, it's the one-way
-  part's, unless that part ends at the curb and the other leads on.
+  whichever way the one-way part runs. If both are as quick, or the driver is there, it's the
+  one-way part's, unless that part ends at the curb and the other leads on.
 - Steps on the way to either of those stops count against the curb.
 - A driver who's level with a junction is taken to be arriving at it, and may still turn.
 - A drive that stays on a shared stretch is described by the curb's street. Otherwise either street

@@ -139,8 +139,8 @@ Another address's search begins without joining that line, and the cores take tu
 have begun. So an address that asks for too much gets the `busy` replies itself, and others are
 still answered. There's no longest drive.
 
-A search stops once no curb that it hasn't reached could be sooner, so a curb that can't be driven to
-doesn't slow a pickup at another. But showing that there's no way to a curb takes a search of the
+A search stops once no curb that it hasn't reached could be sooner, so a curb that can't be driven
+to doesn't slow a pickup at another. But showing that there's no way to a curb takes a search of the
 whole map. **So if the agreed curb can't be driven to, or no nearby curb is usable, a very large map
 may give `busy` every time,** even on an idle server. An app that keeps getting `busy` can try
 without `keep`, or with another pin.
@@ -193,13 +193,14 @@ take one that signs forbid.
 
 Where a street turns from two-way into one-way at a node, and a curb is nearest to that node, a car
 that drives on into the one-way part may stop there, on either side. So may one that comes out of
-a one-way part. Both parts need the curb's street's name. Elsewhere on a two-way street, a car stops
-only on its own side.
+a one-way part. Both parts need to have the name that the curb gives, and one that's across another
+street from the curb is a last resort. Elsewhere on a two-way street, a car stops only on its own
+side.
 
 ## From the curb to the car
 
 With `avoid_steps`, a curb is passed over if steps at its own level meet the straight line from its
-node to where the car stops, or leave its node within 45° of that line. Steps that only touch the
+node to where any car stops, or leave its node within 45° of that line. Steps that only touch the
 node, and lead elsewhere, don't count. Stray steps do. The soonest of the other curbs is chosen, or
 else the answer is `no_spot`. **Other steps near the curb go unnoticed.**
 
@@ -230,7 +231,7 @@ else the answer is `no_spot`. **Other steps near the curb go unnoticed.**
 - **Put open cuttings and a tunnel's open ramps at level 0.** A street below that is taken to be
   covered, so a passenger may be sent straight over it from their pin.
 
-A city of 90,000 blocks and 180,000 curbs (80 MB) loads in 3 s and takes 670 MB. On four cores, it
+A city of 90,000 blocks and 180,000 curbs (80 MB) loads in 3 s and takes 680 MB. On four cores, it
 answers about 1,000 requests a second for a driver 3 km away, and 50 for one 60 km away.
 
 ## How sure it is
@@ -249,23 +250,24 @@ that describe them.
 - The curb's restrictions permit stopping at both expected arrivals and all the time between, by the
   map's local clock, even if the clocks change.
 - The line from the pin to the walk's start meets no street at level 0 or above. A passenger who's
-  there has no such line. From its start the walk keeps to mapped paths, and only a crossing meets a
-  street at its own level.
+  there has no such line. The start is on a mapped path, to the centimeter. From there the walk
+  keeps to mapped paths, and only a crossing meets a street at its own level.
 - With `avoid_steps`, no path of the walk has steps. Any line from the pin meets no mapped steps on
   the ground, except in its last 2 cm, where a ramp may begin at the top of a flight.
-- With `avoid_steps`, no mapped steps at the curb's level meet the line from its node to the car,
-  except at the node itself.
+- With `avoid_steps`, no mapped steps at the curb's level meet the line from its node to any of
+  its stops, except at the node itself.
 - The drive never goes against a one-way street, forward or in reverse.
 - A driver backs up only with `may_back_up`, only to the kept curb, and for at most 20 m, within one
   straight part of a two-way street. Within those limits they do so whenever it's quicker than
   every way round, and only then. Their `meters` and `seconds` are the distance, rounded up.
-- The walk ends at the curb's node, and the drive at the curb's stop. Each takes the time that's
-  reported, rounded up to a second. No other allowed route there is quicker, given that a car turns
-  back only where there's no other way on.
+- The walk ends at the curb's node, and the drive at one of the curb's stops. Each takes the time
+  that's reported, rounded up to a second. No other allowed route to the node, or to any of those
+  stops, is quicker, given that a car turns back only where there's no other way on. A stop that's
+  ahead on a shared stretch is driven straight to, whichever street it's on.
 - No usable curb gives a sooner meeting or, if the spot is kept, one that's sooner by more than the
   patience. A usable curb is within the longest walk, and is permitted when their quickest routes
   would get them there. With `avoid_steps`, it also has no steps in the way to the car, and only
-  steps at its level that meet that line can count.
+  steps at its level that meet the line to one of its stops can count.
 - With `keep`, the reply has `"kept":true` just when it gives the agreed curb, which is the only one
   with that name within 1 m of that position. Otherwise it has `"kept":false`, and its `why` is the
   first that's true.
@@ -276,6 +278,7 @@ that describe them.
 **Also proved**
 - Once the passenger and the driver are placed, the search's reply is `ok` if there's a usable curb,
   and `no_spot` if there's none. With `keep`, `no_spot` has the first true `why` too.
+- In a map that loads, streets that share a stretch agree on its speed and its directions.
 - The search is for just what the datagram asks, by the server's map, longest walk and clock.
 - A datagram gets one reply at most, which goes to its sender and is at most three times its size.
 
@@ -286,9 +289,12 @@ large isn't sent.
 **Only tested,** which is where the proofs stop
 - Choosing the three places. The walk's start is proved to be safe, but not to be the nearest, and
   `no_footpath` and `no_street` aren't proved to be deserved. Nor is the car proved to stop on the
-  curb's own street and side. Random corners check the side, and redrawn towns check that a tie at a
-  node doesn't go by the map's order. Random streets check that a driver is never placed on a stray
-  one.
+  curb's own street and side. Random corners check the side, and that every car can stop where its
+  street becomes one-way. Redrawn towns check that a tie at a node doesn't go by the map's order.
+  Random streets check that a driver is never placed on a stray one, and random flyovers that a walk
+  begins within half a meter of the nearest path in sight, unless steps in sight are nearer.
+- That a curb which can't be driven to doesn't slow a pickup, which is checked by time and by
+  memory.
 - Which steps at a curb's node are within 45° of the line to the car. The proofs take that as given.
 - Turning latitudes and longitudes into points and back, and so that a reply's `spot` is recognized
   when it's sent back. Reading the map's JSON, and that a good map or request is accepted.
@@ -296,12 +302,13 @@ large isn't sent.
 - That the search's reply comes back unchanged from the core that made it, and is sent.
 - A path without steps that leads to no curb doesn't change a reply, and nor does an unused tunnel.
 - Ties, other `meters` and the descriptions, which are checked against random routes for their
-  compass directions, turns, steps and crossings. "New spot.", "Wait at" and "Back up" are checked
-  by examples.
+  compass directions, turns, steps and crossings, and for what's left out last. "New spot.", "Wait
+  at" and "Back up" are checked by examples.
 - The rate limit, junk datagrams, and `busy`, which is forced by pausing and by flooding the server.
 - How the server is shared: a second address is answered while one overloads the built program.
 
 All three places, the choice and both routes agree with a slow model on 3,900 trips in random towns.
 Of those, 1,500 are among slanting streets and bends, with curbs at corners. On 2,400 more, which
 ask to keep a spot, so do `kept`, `why` and who's there. On another 2,000, with the driver near that
-spot, so does whether they back up.
+spot, so does whether they back up. They also agree in 60 towns whose streets change between two-way
+and one-way under one name, half of which have shared stretches.

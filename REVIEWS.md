@@ -1,5 +1,8 @@
 # Reviews
 
+The five bugs below have been fixed since, and a map like that of the second review's gap 2 is now
+refused. The other gaps stand.
+
 ## 2027-01-07, of commit 0aa1bfd
 
 One bug was found. Places are in meters east and north of the map's first node, and times are the
