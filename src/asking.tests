@@ -1,23 +1,10 @@
 // Helpers for asking for a pickup as an app does, from a request's JSON to its reply's.
 import json
 import ./city { City }
-import ./map_file { MapFile, Street }
+import ./map_file { MapFile }
 import ./position { Position }
 import ./protocol
-import ./sketch { at, crossing, curb, map_of, noon, path, two_way }
-
-// The cafe and the gate are 41 m apart on the south side, and the only crossing is far to the east.
-pub fn town() -> MapFile {
-  map_of(
-    [Street { ..two_way("Main Street", "-500,0 0,0 500,0"), speed_kmh: 30 }],
-    [
-      path("the sidewalk", "-200,-8 0,-8 41,-8 200,-8"),
-      path("the north side", "-200,8 200,8"),
-      crossing("the crossing", "200,8 200,-8"),
-    ],
-    [curb("the cafe", "0,-8", "Main Street"), curb("the gate", "41,-8", "Main Street")],
-  )
-}
+import ./sketch { at, cafe_town, noon }
 
 fn lat_lon(place: Position) -> Text { "\"lat\":{place.lat},\"lon\":{place.lon}" }
 
@@ -28,14 +15,15 @@ pub fn keeping(name: Str, place: Position, more: Str = "") -> Text {
 
 pub fn keeping_cafe(more: Str = "") -> Text { keeping("the cafe", at(0, -8), more) }
 
+// Unless a test says otherwise, the passenger is by the cafe and the driver is 100 m short of it.
 pub data Asking {
-  map: MapFile = town(),
-  pin: Position = at(31, -8),
-  car: Position = at(-99, 0),
+  map: MapFile = cafe_town(),
+  pin: Position = at(0, -10),
+  car: Position = at(-100, 0),
   heading: Int = 90,
   avoid_steps: Bool = false,
   max_walk: Duration = 10m,
-  keep: Text? = keeping_cafe(),
+  keep: Text? = none,
 }
 
 pub fn Asking.reply(self) -> Text {

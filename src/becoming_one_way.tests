@@ -20,7 +20,7 @@ fn cafe(node: Str) -> Curb { curb("the cafe", node, "Main Street") }
 test "a car that turns into the one-way part stops at the curb outside the corner" {
   curbs = [cafe("4,7"), curb("the depot", "8,-200", "Main Street")]
   map = main_street("0,0 0,-500", "-200,8 4,7 7,4 8,-200", curbs[..each(1, 2)])
-  asking = Asking { map, pin: at(6, 9), car: at(-100, 0), keep: none }
+  asking = Asking { map, pin: at(6, 9) }
   expect asking.outcome() == "the cafe, 3 s, 12 s"
   expect asking.told("driver").contains("on the left")
   expect Asking { ..asking, keep: keeping("the cafe", at(4, 7)) }.outcome()
@@ -29,27 +29,26 @@ test "a car that turns into the one-way part stops at the curb outside the corne
 
 test "a car that drives straight on into the one-way part stops on either side" {
   map = main_street("0,0 500,0", "-200,8 0,8 200,8", [cafe("0,8")])
-  asking = Asking { map, pin: at(0, 10), car: at(-100, 0), keep: none }
+  asking = Asking { map, pin: at(0, 10) }
   expect asking.outcome() == "the cafe, 2 s, 12 s"
   expect asking.told("driver").contains("on the left")
 }
 
 test "short of that node, a car still stops only on its own side" {
   map = main_street("0,0 500,0", "-200,8 -20,8 200,8", [cafe("-20,8")])
-  expect Asking { map, pin: at(-20, 10), car: at(-100, 0), keep: none }.outcome() == "no_spot"
+  expect Asking { map, pin: at(-20, 10) }.outcome() == "no_spot"
 }
 
 test "a curb that's a hair along the one-way part is served by it" {
   var map = main_street("0,0 500,0", "-200,8 0,8 200,8", [cafe("0,8")])
   map.nodes["0,8"].lon = 0.2 / 111_195.0
-  expect Asking { map, pin: at(0, 10), car: at(-99, 0), keep: none }.outcome()
-    == "the cafe, 2 s, 12 s"
+  expect Asking { map, pin: at(0, 10), car: at(-99, 0) }.outcome() == "the cafe, 2 s, 12 s"
 }
 
 test "a curb inside the corner is served by both parts, if it's as near to each" {
   map = main_street("0,-500 0,0", "-200,-8 -8,-8", [cafe("-8,-8")])
   (car, heading, side) = each((at(-100, 0), 90, "right"), (at(0, -100), 0, "left"))
-  asking = Asking { map, pin: at(-8, -8), car, heading, keep: none }
+  asking = Asking { map, pin: at(-8, -8), car, heading }
   expect asking.outcome() == "the cafe, 0 s, 12 s"
   expect asking.told("driver").contains("on the {side}")
 }
@@ -67,7 +66,7 @@ test "a driver who's there is in the one-way part, and one on the two-way part m
 test "a one-way part doesn't serve a curb that's across another street from it" {
   usual = main_street("0,0 0,-500", "-200,8 0,8 200,8", [cafe("0,8")])
   map = map_of(usual.streets + [one_way("Oak", "0,0 500,0")], usual.paths, usual.curbs)
-  expect Asking { map, pin: at(0, 10), car: at(-100, 0), keep: none }.outcome() == "no_spot"
+  expect Asking { map, pin: at(0, 10) }.outcome() == "no_spot"
 }
 
 test "the map's order doesn't choose between two parts that are both across another street" {
@@ -78,7 +77,7 @@ test "the map's order doesn't choose between two parts that are both across anot
     [path("the sidewalk", "0,8 200,8")],
     [curb("the cafe", "0,8", "Elm")],
   )
-  expect Asking { map, pin: at(0, 8), car: at(-60, -80), heading: 37, keep: none }.outcome()
+  expect Asking { map, pin: at(0, 8), car: at(-60, -80), heading: 37 }.outcome()
     == "the cafe, 0 s, 10 s"
 }
 
@@ -116,7 +115,7 @@ test "a car that comes to where its street becomes one-way, or stops being, meet
     for (east, north) in ends[..1 + Int(is_inward)] {
       to_node = Segment { from: point(east / 2, north / 2), to: point(0, 0) }
       heading = round(to_node.bearing()).floor_mod(360)
-      asking = Asking { map, pin: at(x, y), car: at(east / 2, north / 2), heading, keep: none }
+      asking = Asking { map, pin: at(x, y), car: at(east / 2, north / 2), heading }
       expect asking.outcome() == "the cafe, 0 s, {to_node.length().ceil_div(1000)} s"
       expect Asking { ..asking, map: MapFile { ..map, streets: map.streets.reversed() } }.reply()
         == asking.reply()

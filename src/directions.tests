@@ -235,7 +235,7 @@ test "a long way through halls doesn't crowd out the steps and the crossing" {
     ],
     [curb("the cafe", "80,8", "Main Street")],
   )
-  asking = Asking { map, pin: at(0, -118), car: at(200, 0), heading: 270, keep: none }
+  asking = Asking { map, pin: at(0, -118), car: at(200, 0), heading: 270 }
   expect asking.outcome() == "the cafe, 197 s, 15 s"
   words = asking.told("passenger")
   expect words.contains("Start on the forecourt")

@@ -40,8 +40,11 @@ test "a driver is placed on the nearest lane that's joined to any curb's stop" {
   for seed in 0..240 {
     var rng = random.new(seed)
     island = one_way("Island Road", "-400,60 -400,300")
-    var map =
-      cafe_town([path("the quay", "-390,200 -390,210")], random_streets(edit rng) + [island])
+    var map = cafe_town(
+      [path("the quay", "-390,200 -390,210")],
+      random_streets(edit rng) + [island],
+      main_street: "-500,0 0,0 500,0",
+    )
     if rng.below(2) == 0 { map.curbs.push(curb("the ferry", "-390,200", "Island Road")) }
 
     // Two of the streets may join the same ends, and disagree.

@@ -3,11 +3,11 @@ import random
 import ./asking { Asking, keeping_cafe }
 import ./map_file { Footpath, MapFile, Street }
 import ./model { Arc, Xy }
-import ./sketch { at, at_30_kmh, curb, map_of, networks_of, one_way, path, point, steps, two_way }
-
-fn asking(map: MapFile) -> Asking {
-  Asking { map, pin: at(0, -28), car: at(-100, 0), keep: none }
+import ./sketch {
+  at, at_30_kmh, cafe_town, curb, map_of, networks_of, one_way, path, point, steps, two_way,
 }
+
+fn asking(map: MapFile) -> Asking { Asking { map, pin: at(0, -28) } }
 
 // Hotel Drive hides the sidewalk from 20 m west of the cafe to its east end.
 fn hotel_town() -> MapFile {
@@ -38,11 +38,7 @@ test "a walk begins where the sidewalk comes into sight, past the end of a stree
 // The flyover hides the sidewalk as far as 10 m east of the cafe.
 fn flyover_town(paths: [Footpath]) -> MapFile {
   flyover = Street { ..two_way("the flyover", "-200,-218 200,182"), level: 1 }
-  map_of(
-    at_30_kmh([two_way("Main Street", "-500,0 500,0"), flyover]),
-    [path("the sidewalk", "-200,-8 0,-8 200,-8")] + paths,
-    [curb("the cafe", "0,-8", "Main Street")],
-  )
+  cafe_town(paths, at_30_kmh([flyover]))
 }
 
 test "a walk begins where the sidewalk comes out from under a flyover" {

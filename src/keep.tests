@@ -1,8 +1,23 @@
 // Keeping an agreed spot, from a request's JSON to its reply's.
-import ./asking { Asking, keeping, keeping_cafe, town }
+import ./asking { Asking, keeping, keeping_cafe }
 import ./map_file { Curb, Footpath, MapFile, Street }
 import ./restrictions { Restriction }
-import ./sketch { at, curb, map_of, no_stopping, one_way, path, steps, two_way }
+import ./sketch {
+  at, cafe_town, crossing, curb, map_of, no_stopping, one_way, path, steps, two_way,
+}
+
+fn gate() -> Curb { curb("the gate", "41,-8", "Main Street") }
+
+// The cafe and the gate are 41 m apart on the south side, and the only crossing is far to the east.
+fn town() -> MapFile {
+  paths = [path("the north side", "-200,8 200,8"), crossing("the crossing", "200,8 200,-8")]
+  cafe_town(paths, curbs: [gate()], main_street: "-500,0 0,0 500,0")
+}
+
+// They've agreed on the cafe, though the passenger is now nearer to the gate.
+fn agreed() -> Asking {
+  Asking { map: town(), pin: at(31, -8), car: at(-99, 0), keep: keeping_cafe() }
+}
 
 // The terrace has steps down to the cafe, and a ramp to the gate.
 fn terrace_town() -> MapFile {
@@ -15,9 +30,9 @@ fn terrace_town() -> MapFile {
 }
 
 test "a spot is kept unless another is sooner by more than the patience" {
-  first = Asking { car: at(-301, 0), keep: none }
+  first = Asking { ..agreed(), car: at(-301, 0), keep: none }
   expect first.outcome() == "the cafe, 25 s, 37 s"
-  expect Asking { keep: none }.outcome() == "the gate, 8 s, 17 s"
+  expect Asking { ..agreed(), keep: none }.outcome() == "the gate, 8 s, 17 s"
 
   spot = json.parse(first.reply()).at("spot").json()
   (patience, expected) = each(
@@ -25,21 +40,21 @@ test "a spot is kept unless another is sooner by more than the patience" {
     (`,"patience_seconds":8`, "the cafe, 25 s, 12 s, kept:true"),
     (`,"patience_seconds":7`, "the gate, 8 s, 17 s, kept:false, sooner"),
   )
-  expect Asking { keep: "\{\"spot\":{spot}{patience}}" }.outcome() == expected
+  expect Asking { ..agreed(), keep: "\{\"spot\":{spot}{patience}}" }.outcome() == expected
 }
 
 test "both are told if the spot is new, and only then" {
-  expect Asking {}.told("passenger")
+  expect agreed().told("passenger")
     == "Walk 31 m (1 min) to the cafe. Start on the sidewalk; go 31 m west on the sidewalk."
-  expect Asking {}.told("driver").starts_with("Drive 99 m")
+  expect agreed().told("driver").starts_with("Drive 99 m")
 
-  impatient = Asking { keep: keeping_cafe(`,"patience_seconds":0`) }
+  impatient = Asking { ..agreed(), keep: keeping_cafe(`,"patience_seconds":0`) }
   who = each("passenger", "driver")
-  expect impatient.told(who) == "New spot. " + Asking { keep: none }.told(who)
+  expect impatient.told(who) == "New spot. " + Asking { ..agreed(), keep: none }.told(who)
 }
 
 test "a car that's just past the curb only comes round if they're patient" {
-  past = Asking { pin: at(0, -10), car: at(10, 0) }
+  past = Asking { ..agreed(), pin: at(0, -10), car: at(10, 0) }
   expect past.outcome() == "the gate, 35 s, 4 s, kept:false, sooner"
   expect Asking { ..past, keep: keeping_cafe(`,"patience_seconds":300`) }.outcome()
     == "the cafe, 2 s, 239 s, kept:true"
@@ -48,20 +63,23 @@ test "a car that's just past the curb only comes round if they're patient" {
 test "a spot is given up if it closes before both are there" {
   var map = town()
   map.curbs[0].no_stopping = [no_stopping(60, 3660)]
-  expect Asking { map }.outcome() == "the cafe, 25 s, 12 s, kept:true"
-  expect Asking { map, heading: 270 }.outcome() == "the gate, 8 s, 114 s, kept:false, forbidden"
+  expect Asking { ..agreed(), map }.outcome() == "the cafe, 25 s, 12 s, kept:true"
+  expect Asking { ..agreed(), map, heading: 270 }.outcome()
+    == "the gate, 8 s, 114 s, kept:false, forbidden"
 
   map.curbs[1].no_stopping = [no_stopping(0, 0)]
-  expect Asking { map, heading: 270 }.reply()
+  expect Asking { ..agreed(), map, heading: 270 }.reply()
     == `{"id":1,"status":"no_spot","kept":false,"why":"forbidden"}`
 }
 
 test "a spot is given up if either has no way there" {
-  expect Asking { max_walk: 20s }.outcome() == "the gate, 8 s, 17 s, kept:false, no_walk"
+  expect Asking { ..agreed(), max_walk: 20s }.outcome()
+    == "the gate, 8 s, 17 s, kept:false, no_walk"
 
   var map = town()
   map.streets[0].one_way = true
-  expect Asking { map, car: at(10, 0) }.outcome() == "the gate, 8 s, 4 s, kept:false, no_drive"
+  expect Asking { ..agreed(), map, car: at(10, 0) }.outcome()
+    == "the gate, 8 s, 4 s, kept:false, no_drive"
 }
 
 test "the reason is the first that applies" {
@@ -69,7 +87,7 @@ test "the reason is the first that applies" {
   map.streets[0].one_way = true
   map.curbs[2].no_stopping = [no_stopping(0, 0)]
   keep = keeping("the terrace", at(0, -25), `,"patience_seconds":0`)
-  var asking = Asking { map, car: at(10, 0), avoid_steps: true, max_walk: 20s, keep }
+  var asking = Asking { ..agreed(), map, car: at(10, 0), avoid_steps: true, max_walk: 20s, keep }
   expect asking.outcome().ends_with("steps")
   asking.avoid_steps = false
   expect asking.outcome().ends_with("no_walk")
@@ -83,13 +101,14 @@ test "the reason is the first that applies" {
 
 test "a spot is unknown unless just one curb has its name and place" {
   unknown = "the gate, 8 s, 17 s, kept:false, unknown"
-  expect Asking { keep: keeping("the cafe", at(0, -10)) }.outcome() == unknown
+  expect Asking { ..agreed(), keep: keeping("the cafe", at(0, -10)) }.outcome() == unknown
 
-  [cafe, gate] = town().curbs[..] else panic("there are two")
-  expect Asking { map: MapFile { ..town(), curbs: [cafe, gate, cafe] } }.outcome() == unknown
+  cafe = town().curbs[0]
+  expect Asking { ..agreed(), map: MapFile { ..town(), curbs: [cafe, gate(), cafe] } }.outcome()
+    == unknown
 
-  namesakes = MapFile { ..town(), curbs: [Curb { ..gate, name: "the cafe" }, cafe] }
-  expect Asking { map: namesakes }.outcome() == "the cafe, 25 s, 12 s, kept:true"
+  namesakes = MapFile { ..town(), curbs: [Curb { ..gate(), name: "the cafe" }, cafe] }
+  expect Asking { ..agreed(), map: namesakes }.outcome() == "the cafe, 25 s, 12 s, kept:true"
 }
 
 test "a keep that's wrong is a bad request" {
@@ -111,20 +130,22 @@ test "a keep that's wrong is a bad request" {
     keeping_cafe(`,"may_back_up":null`),
     keeping_cafe() + may_back_up,  // outside the keep
   )
-  expect Asking { keep }.reply().starts_with(`{"id":1,"status":"bad_request","detail":`)
+  expect Asking { ..agreed(), keep }.reply().starts_with(`{"id":1,"status":"bad_request","detail":`)
 }
 
-expect Asking { keep: keeping_cafe(`,"patience_seconds":3600`) }.outcome().ends_with("kept:true")
+expect Asking { ..agreed(), keep: keeping_cafe(`,"patience_seconds":3600`) }.outcome()
+  .ends_with("kept:true")
 
 test "other refusals say nothing of the spot" {
-  expect Asking { heading: 0 }.reply() == `{"id":1,"status":"no_street"}`
-  expect Asking { pin: at(0, 0) }.reply() == `{"id":1,"status":"no_footpath"}`
+  expect Asking { ..agreed(), heading: 0 }.reply() == `{"id":1,"status":"no_street"}`
+  expect Asking { ..agreed(), pin: at(0, 0) }.reply() == `{"id":1,"status":"no_footpath"}`
 }
 
 const driver_there = `,"driver_there":true`
 
 test "a driver who's there waits, whatever their heading" {
   asking = Asking {
+    ..agreed(),
     pin: at(0, -10),
     car: at(10, 0),
     heading: each(90, 0, 270),
@@ -138,7 +159,7 @@ test "a driver who's there waits, whatever their heading" {
 
 test "a driver is only believed within 50 m of the curb's node" {
   (car, seconds) = each((at(50, -8), 0), (at(0, -58), 0), (at(50, 0), 234), (at(60, 0), 233))
-  asking = Asking { pin: at(0, -10), car, keep: keeping_cafe(driver_there) }
+  asking = Asking { ..agreed(), pin: at(0, -10), car, keep: keeping_cafe(driver_there) }
   expect asking.outcome() == "the cafe, 2 s, {seconds} s, kept:true"
   expect asking.told("driver").starts_with("Wait") == (seconds == 0)
 }
@@ -146,7 +167,14 @@ test "a driver is only believed within 50 m of the curb's node" {
 test "a driver who's there leaves from the curb's stop, along its lane" {
   var map = town()
   map.curbs[0].no_stopping = [no_stopping(0, 1)]
-  asking = Asking { map, car: at(10, 0), heading: 270, keep: keeping_cafe(driver_there) }
+  asking = Asking {
+    ..agreed(),
+    map,
+    car: at(10, 0),
+    heading: 270,
+    keep: keeping_cafe(driver_there),
+  }
+
   expect asking.outcome() == "the gate, 8 s, 5 s, kept:false, forbidden"
   expect asking.told("driver")
     == "New spot. Drive 41 m (1 min) to the gate, on the right of Main Street. "
@@ -159,16 +187,25 @@ test "a driver who's there isn't sent back up a one-way street" {
   map.curbs[1].no_stopping = [no_stopping(0, 0)]
 
   // The position is short of the cafe, but the gate's stop is past it.
-  expect Asking { map, car: at(-5, 0), keep: keeping("the gate", at(41, -8), driver_there) }.reply()
-    == `{"id":1,"status":"no_spot","kept":false,"why":"forbidden"}`
+  expect Asking {
+    ..agreed(),
+    map,
+    car: at(-5, 0),
+    keep: keeping("the gate", at(41, -8), driver_there),
+  }.reply() == `{"id":1,"status":"no_spot","kept":false,"why":"forbidden"}`
 }
 
 const passenger_there = `,"passenger_there":true`
 
 test "a passenger who's there waits, whichever side of the road the pin is on" {
-  expect Asking { pin: at(0, 6) }.outcome() == "the cafe, 335 s, 12 s, kept:true"
+  expect Asking { ..agreed(), pin: at(0, 6) }.outcome() == "the cafe, 335 s, 12 s, kept:true"
 
-  asking = Asking { pin: each(at(0, 6), at(0, 0), at(0, 42)), keep: keeping_cafe(passenger_there) }
+  asking = Asking {
+    ..agreed(),
+    pin: each(at(0, 6), at(0, 0), at(0, 42)),
+    keep: keeping_cafe(passenger_there),
+  }
+
   expect asking.outcome() == "the cafe, 0 s, 12 s, kept:true" and asking.meters("passenger") == 0
   expect asking.told("passenger") == "Wait at the cafe."
   expect asking.told("driver").starts_with("Drive 99 m")
@@ -176,15 +213,16 @@ test "a passenger who's there waits, whichever side of the road the pin is on" {
 
 test "a passenger is only believed within 50 m of the curb's node" {
   (pin, seconds) = each((at(0, 43), 361), (at(0, 60), 375))
-  asking = Asking { pin, keep: keeping_cafe(passenger_there) }
+  asking = Asking { ..agreed(), pin, keep: keeping_cafe(passenger_there) }
   expect asking.outcome() == "the cafe, {seconds} s, 12 s, kept:true"
   expect asking.told("passenger").contains("cross south at the crossing")
 }
 
 test "nobody is believed to be at a spot that's unknown" {
   keep = keeping("the cafe", at(0, -10), each(passenger_there, driver_there))
-  expect Asking { keep }.outcome() == "the gate, 8 s, 17 s, kept:false, unknown"
-  expect Asking { keep, car: at(10, 0), heading: 0 }.reply() == `{"id":1,"status":"no_street"}`
+  expect Asking { ..agreed(), keep }.outcome() == "the gate, 8 s, 17 s, kept:false, unknown"
+  expect Asking { ..agreed(), keep, car: at(10, 0), heading: 0 }.reply()
+    == `{"id":1,"status":"no_street"}`
 }
 
 test "if the spot closes when both are there, they go on from it" {
@@ -192,6 +230,7 @@ test "if the spot closes when both are there, they go on from it" {
   map.curbs[0].no_stopping = [no_stopping(0, 0)]
   map.curbs.reverse()
   var asking = Asking {
+    ..agreed(),
     map,
     pin: at(0, 6),
     car: at(10, 0),
@@ -210,6 +249,7 @@ test "if the spot closes when both are there, they go on from it" {
 
 test "a passenger who's there isn't left above steps that they avoid" {
   asking = Asking {
+    ..agreed(),
     map: terrace_town(),
     pin: at(0, -27),
     keep: keeping("the terrace", at(0, -25), passenger_there),
@@ -228,7 +268,7 @@ test "a passenger who's there can be picked up where the only path is steps, but
     usual.curbs + [curb("the door", "-20,-4", "Main Street")],
   )
   keep = keeping("the door", at(-20, -4), passenger_there)
-  asking = Asking { map, pin: at(-20, -4), avoid_steps: true, max_walk: 0s, keep }
+  asking = Asking { ..agreed(), map, pin: at(-20, -4), avoid_steps: true, max_walk: 0s, keep }
   expect asking.outcome() == "the door, 0 s, 10 s, kept:true"
 
   map.curbs[2].no_stopping = [no_stopping(0, 0)]
@@ -244,7 +284,13 @@ test "a passenger who's at a curb on a bridge isn't put on the sidewalk below it
     usual.paths + [Footpath { ..path("the ramp", "0,-8,up 0,-30 41,-30 41,-8"), level: 1 }],
     usual.curbs + [Curb { ..top, no_stopping: [no_stopping(0, 0)] }],
   )
-  asking = Asking { map, pin: at(0, -8), keep: keeping("the top", at(0, -8), passenger_there) }
+  asking = Asking {
+    ..agreed(),
+    map,
+    pin: at(0, -8),
+    keep: keeping("the top", at(0, -8), passenger_there),
+  }
+
   expect asking.outcome() == "the gate, 68 s, 17 s, kept:false, forbidden"
   expect asking.told("passenger").contains("Start on the ramp;")
 }
@@ -253,7 +299,7 @@ test "a new spot at the same node is no walk at all" {
   var map = town()
   map.curbs[0].no_stopping = [no_stopping(0, 0)]
   map.curbs.push(curb("the taxi bay", "0,-8", "Main Street"))
-  asking = Asking { map, pin: at(0, 6), keep: keeping_cafe(passenger_there) }
+  asking = Asking { ..agreed(), map, pin: at(0, 6), keep: keeping_cafe(passenger_there) }
   expect asking.told("passenger") == "New spot. Walk 0 m (0 min) to the taxi bay."
 }
 
@@ -269,6 +315,7 @@ test "a reply's spot can be kept anywhere on the globe, even if the map gets a n
   usual = town()
   nodes = usual.nodes.map((id, place) => (Text(id), moved(place, origin)))
   first = Asking {
+    ..agreed(),
     map: MapFile { ..usual, nodes: Map.of_pairs(nodes) },
     pin: moved(at(31, -8), origin),
     car: moved(at(-99, 0), origin),
@@ -290,16 +337,12 @@ fn past_cafe(centimeters: Int, north: Int = 0) -> Position {
 }
 
 // The town with Main Street through these nodes, and with only its south sidewalk.
-fn town_along(nodes: Str) -> MapFile {
-  usual = town()
-  map_of([Street { ..two_way("Main Street", nodes), speed_kmh: 30 }], usual.paths[..1], usual.curbs)
-}
+fn town_along(nodes: Str) -> MapFile { cafe_town(curbs: [gate()], main_street: nodes) }
 
 // The passenger is by the cafe, and the driver has rolled 9.6 m past it.
 fn overshot(more: Str = "") -> Asking {
   Asking {
     map: town_along("-500,0 0,0 500,0"),
-    pin: at(0, -10),
     car: past_cafe(960),
     keep: keeping_cafe(may_back_up + more),
   }

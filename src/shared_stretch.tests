@@ -32,7 +32,7 @@ test "a car on a shared stretch stops at a curb of either street" {
     [route_9(), main_street()].map(street => Street { ..street, one_way: is_one_way }),
     name,
   )
-  asking = Asking { map, pin: at(0, -10), car: at(-100, 0), keep: none }
+  asking = Asking { map }
   expect asking.outcome() == "the cafe, 2 s, 12 s"
   expect asking.told("driver")
     == "Drive 100 m (1 min) to the cafe, on the right of {name}. Head east on {name}."
@@ -42,7 +42,6 @@ test "a car on a shared stretch backs up to a curb of either street" {
   name = each("Main Street", "Route 9")
   var asking = Asking {
     map: town([route_9(), main_street()], name),
-    pin: at(0, -10),
     keep: keeping_cafe(`,"may_back_up":true`),
   }
 

@@ -106,11 +106,21 @@ pub fn divided_road() -> MapFile {
   )
 }
 
-// Main Street, with a cafe on its south sidewalk as the only curb, and these paths and streets.
-pub fn cafe_town(paths: [Footpath], streets: [Street] = []) -> MapFile {
-  main_street = Street { ..two_way("Main Street", "-500,0 0,0 500,0"), speed_kmh: 30 }
-  sidewalk = path("the sidewalk", "-200,-8 0,-8 5,-8 40,-8 200,-8")
-  map_of([main_street] + streets, [sidewalk] + paths, [curb("the cafe", "0,-8", "Main Street")])
+// Main Street, its south sidewalk and a cafe at 0,-8, followed by any more that are given. The
+// sidewalk has a node wherever one of those paths or curbs has one on it.
+pub fn cafe_town(
+  paths: [Footpath] = [],
+  streets: [Street] = [],
+  curbs: [Curb] = [],
+  main_street: Str = "-500,0 500,0",
+) -> MapFile {
+  joints = paths.flat_map(each => each.nodes) + curbs.map(each => each.node)
+  xs = Set.of([-200, 0, 200] + joints.filter_map(id => id.strip_suffix(",-8")?.to_int()))
+  map_of(
+    at_30_kmh([two_way("Main Street", main_street)]) + streets,
+    [path("the sidewalk", xs.keys().sorted().map(x => "{x},-8").join(" "))] + paths,
+    [curb("the cafe", "0,-8", "Main Street")] + curbs,
+  )
 }
 
 // Returns the reply's refusal, or else its curb and the lengths of both routes. The car heads east.

@@ -3,29 +3,21 @@ import json
 import random
 import ./city { City }
 import ./geometry { Segment }
-import ./map_file { Footpath, Street }
+import ./map_file { Footpath, MapFile, Street }
 import ./pickup { Query }
 import ./position { Position }
 import ./protocol { Approach, Request }
 import ./sketch { at, cafe_town, curb, map_of, meeting, noon, path, steps, two_way }
 
-// The only curb is the cafe, on Main Street's south sidewalk.
-fn town(paths: [Footpath], streets: [Street] = []) -> City {
-  main_street = Street { ..two_way("Main Street", "-500,0 500,0"), speed_kmh: 30 }
-  sidewalk = path("the sidewalk", "-200,-8 0,-8 40,-8 200,-8")
-  cafe = curb("the cafe", "0,-8", "Main Street")
-  City(map_of([main_street] + streets, [sidewalk] + paths, [cafe]))
-}
-
-fn reply(city: City, pin: Position, avoid_steps: Bool) -> Text {
+fn reply(map: MapFile, pin: Position, avoid_steps: Bool) -> Text {
   car = at(-300, 0)
   driver = Approach { lat: car.lat, lon: car.lon, heading: 90.0 }
-  protocol.answer(city, Request { id: 1, passenger: pin, driver, avoid_steps }, 10m, noon)
+  protocol.answer(City(map), Request { id: 1, passenger: pin, driver, avoid_steps }, 10m, noon)
 }
 
 // Returns the refusal, or else the walk's length and whether it takes steps.
-fn outcome(city: City, pin: Position, avoid_steps: Bool) -> Text {
-  text = reply(city, pin, avoid_steps)
+fn outcome(map: MapFile, pin: Position, avoid_steps: Bool) -> Text {
+  text = reply(map, pin, avoid_steps)
   document = json.parse(text)
   meters = document.at("passenger").at("meters").as_int()
     else return document.at("status").as_text() else panic("a reply has a status")
@@ -33,8 +25,8 @@ fn outcome(city: City, pin: Position, avoid_steps: Bool) -> Text {
 }
 
 // The outcome when avoiding steps, and then when not.
-fn outcomes(city: City, pin: Position) -> (Text, Text) {
-  (outcome(city, pin, true), outcome(city, pin, false))
+fn outcomes(map: MapFile, pin: Position) -> (Text, Text) {
+  (outcome(map, pin, true), outcome(map, pin, false))
 }
 
 fn flight() -> Footpath { steps("the flight", "0,-60 0,-8") }
@@ -42,31 +34,31 @@ fn flight() -> Footpath { steps("the flight", "0,-60 0,-8") }
 fn ramp() -> Footpath { path("the ramp", "0,-60 40,-60 40,-8") }
 
 test "a passenger who avoids steps isn't sent down them from the pin" {
-  expect outcomes(town([flight()]), at(0, -61)) == ("no_footpath", "53 m by steps")
-  expect outcomes(town([flight(), ramp()]), at(1, -40)) == ("no_footpath", "33 m by steps")
+  expect outcomes(cafe_town([flight()]), at(0, -61)) == ("no_footpath", "53 m by steps")
+  expect outcomes(cafe_town([flight(), ramp()]), at(1, -40)) == ("no_footpath", "33 m by steps")
 }
 
 test "steps that are no nearer than the walk's start don't count" {
-  expect outcomes(town([flight()]), at(20, -15)) == ("27 m", "27 m")
-  expect outcomes(town([flight(), ramp()]), at(0, -61)) == ("133 m", "53 m by steps")
+  expect outcomes(cafe_town([flight()]), at(20, -15)) == ("27 m", "27 m")
+  expect outcomes(cafe_town([flight(), ramp()]), at(0, -61)) == ("133 m", "53 m by steps")
 }
 
 fn courtyard() -> Footpath { path("the courtyard", "-5,-30 0,-30 5,-30") }
 
 test "a path that leads to no curb doesn't hide the curb" {
-  expect outcomes(town([courtyard()]), at(0, -20)) == ("12 m", "12 m")
+  expect outcomes(cafe_town([courtyard()]), at(0, -20)) == ("12 m", "12 m")
 }
 
 test "a path that leads to a curb isn't passed over, even if that's by steps or too far" {
-  expect outcomes(town([courtyard(), steps("the flight", "0,-30 0,-8")]), at(0, -31))
+  expect outcomes(cafe_town([courtyard(), steps("the flight", "0,-30 0,-8")]), at(0, -31))
     == ("no_spot", "23 m by steps")
 
   long_way = path("the long way", "5,-30 5,-500 200,-500 200,-8")
-  expect outcomes(town([courtyard(), long_way]), at(0, -20)) == ("no_spot", "no_spot")
+  expect outcomes(cafe_town([courtyard(), long_way]), at(0, -20)) == ("no_spot", "no_spot")
 }
 
 test "there's no footpath if the only one on the pin's side leads to no curb" {
-  expect outcomes(town([path("the verge", "-5,30 5,30")]), at(0, 20))
+  expect outcomes(cafe_town([path("the verge", "-5,30 5,30")]), at(0, 20))
     == ("no_footpath", "no_footpath")
 }
 
@@ -82,14 +74,16 @@ test "a street keeps a pin from a path, unless it's underground" {
 
 test "nearer steps aren't across a street if it's underground" {
   flight = steps("the flight", "0,-19 0,-40")
-  expect outcomes(town([flight], [street_in_the_park(-1)]), at(0, -15)) == ("no_footpath", "7 m")
-  expect outcomes(town([flight], [street_in_the_park(each(0, 1))]), at(0, -15)) == ("7 m", "7 m")
+  expect outcomes(cafe_town([flight], [street_in_the_park(-1)]), at(0, -15))
+    == ("no_footpath", "7 m")
+  expect outcomes(cafe_town([flight], [street_in_the_park(each(0, 1))]), at(0, -15))
+    == ("7 m", "7 m")
 }
 
 test "stray steps aren't started on, but they're still in the way" {
-  city = town([steps("the flight", "0,-60 0,-10")])
-  expect outcomes(city, at(0, -61)) == ("no_footpath", "53 m")
-  expect reply(city, at(0, -61), false).contains("Start on the sidewalk, 53 m north of your pin.")
+  map = cafe_town([steps("the flight", "0,-60 0,-10")])
+  expect outcomes(map, at(0, -61)) == ("no_footpath", "53 m")
+  expect reply(map, at(0, -61), false).contains("Start on the sidewalk, 53 m north of your pin.")
 }
 
 // The ids of this many places south of the sidewalk, each further south than the last.
@@ -124,7 +118,7 @@ test "the way from the pin meets no street but a tunnel, and no steps that are t
   for seed in 0..300 {
     var rng = random.new(seed)
     (paths, bypass) = random_ways(edit rng, level)
-    city = town(paths, [bypass])
+    city = City(cafe_town(paths, [bypass]))
     for _ in 0..40 {
       query = Query {
         passenger: random_pin(edit rng),
@@ -165,7 +159,7 @@ test "a tunnel that no car uses never changes a reply" {
   for seed in 0..150 {
     var rng = random.new(seed)
     (paths, tunnel) = random_ways(edit rng, -1 - seed % 3)
-    (solid, hollow) = (town(paths), town(paths, [tunnel]))
+    (solid, hollow) = (cafe_town(paths), cafe_town(paths, [tunnel]))
     for _ in 0..20 {
       (pin, avoid_steps) = (random_pin(edit rng), rng.below(2) == 0)
       expected = reply(solid, pin, avoid_steps)
@@ -195,9 +189,9 @@ test "paths without steps that lead to no curb never change a reply" {
   for seed in 0..150 {
     var rng = random.new(seed)
     (paths, bypass) = random_ways(edit rng, level)
-    tidy = town(paths, [bypass])
+    tidy = cafe_town(paths, [bypass])
     strays = random_strays(edit rng)
-    untidy = town(if rng.below(2) == 0 { strays + paths } else { paths + strays }, [bypass])
+    untidy = cafe_town(if rng.below(2) == 0 { strays + paths } else { paths + strays }, [bypass])
     for _ in 0..20 {
       (pin, avoid_steps) = (random_pin(edit rng), rng.below(2) == 0)
       expected = reply(tidy, pin, avoid_steps)
