@@ -1,8 +1,11 @@
-// Helpers for asking for a pickup as an app does, from a request's JSON to its reply's.
+// Helpers for asking for a pickup. An `Asking` goes from a request's JSON to its reply's, as an app
+// does. `query` is for tests that need the search's own result, or ask a large city many times.
 import json
 import ./city { City }
+import ./keep { Keep }
 import ./map_file { MapFile }
-import ./position { Position }
+import ./pickup { Candidate, Query }
+import ./position { Heading, Position }
 import ./protocol
 import ./sketch { at, cafe_town, noon }
 
@@ -48,6 +51,35 @@ pub fn Asking.outcome(self) -> Text {
   parts.join(", ")
 }
 
+// Returns the refusal, or else the curb and both of their meters, and whether the walk takes steps.
+pub fn Asking.lengths(self) -> Text {
+  reply = json.parse(@reply())
+  if reply.at("status").text() != "ok" { return reply.at("status").text() }
+  (walk, drive) = (reply.at("passenger"), reply.at("driver"))
+  by_steps = if walk.at("description").text().contains("take the steps") { " by steps" } else { "" }
+  name = reply.at("spot").at("name").text()
+  "{name}, {walk.at("meters").int()} m{by_steps}, {drive.at("meters").int()} m"
+}
+
 pub fn Asking.told(self, who: Str) -> Text { json.parse(@reply()).at(who).at("description").text() }
 
 pub fn Asking.meters(self, who: Str) -> Int { json.parse(@reply()).at(who).at("meters").int() }
+
+// Unless a test says otherwise, it's for `divided_road`. The passenger is in a building on the
+// north side, and the driver is coming east on the south side.
+pub fn query(
+  pin: Position = at(10, 20),
+  car: Position = at(-600, -5),
+  heading: Heading = 90.0,
+  avoid_steps: Bool = false,
+  max_walk: Duration = 10m,
+  take keep: Keep? = none,
+) -> Query {
+  Query { passenger: pin, driver: car, heading, avoid_steps, max_walk, now: noon, keep }
+}
+
+// Returns any choice, and whether the driver backs up to it.
+pub fn choice_in(city: City, asked: Query) -> (Candidate, Bool)? {
+  found = pickup.find(city, asked) catch _ { return none }
+  (found.choice, found.is_backing_up)
+}

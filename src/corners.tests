@@ -1,12 +1,13 @@
 // Curbs at bends and junctions, where several straight parts of streets are equally near.
 import random
+import ./asking { choice_in, query }
 import ./city { City }
 import ./directions
 import ./geometry { Point, Segment }
 import ./map_file { MapFile, Side, Street }
 import ./model
 import ./network { Route }
-import ./pickup { Candidate, Pickup, Query }
+import ./pickup { Candidate, Pickup }
 import ./position { Heading }
 import ./sketch { at, curb, map_of, noon, path, point, two_way }
 import ./towns
@@ -80,17 +81,9 @@ test "the side of the car where the curb is said to be is never across a center 
 fn drive_meters(streets: [Street], cafe: (Int, Int), driver: (Int, Int, Heading)) -> Int {
   (x, y) = cafe
   paths = [path("Gate", "{x},{y} {x},{y - 10}")]
-  query = Query {
-    passenger: at(x, y),
-    driver: at(driver.0, driver.1),
-    heading: driver.2,
-    avoid_steps: false,
-    max_walk: 10m,
-    now: noon,
-  }
-
+  asked = query(pin: at(x, y), car: at(driver.0, driver.1), heading: driver.2)
   town = City(map_of(streets, paths, [curb("Cafe", "{x},{y}", "Elm")]))
-  pickup.find(town, query).drive.length() / 100
+  pickup.find(town, asked).drive.length() / 100
 }
 
 test "a car from a side street stops at the curb that faces it" {
@@ -120,11 +113,6 @@ fn redrawn(map: MapFile) -> MapFile {
   MapFile { ..map, streets }
 }
 
-fn choice_in(town: City, query: Query) -> Candidate? {
-  found = pickup.find(town, query) catch _ { return none }
-  found.choice
-}
-
 // Two places that aren't at a node may be just as good, and then the map's first is used. None of
 // these towns has such a tie where it matters.
 test "the order in which a map lists its streets and their nodes doesn't change a meeting" {
@@ -137,17 +125,15 @@ test "the order in which a map lists its streets and their nodes doesn't change 
     nodes = map.streets.flat_map(street => street.nodes)
     for each in map.curbs {
       (pin, car) = (model.place(each.node), model.place(nodes[rng.below(nodes.size)]))
-      query = Query {
-        passenger: at(pin.x / 100, pin.y / 100),
-        driver: at(car.x / 100, car.y / 100),
+      asked = query(
+        pin: at(pin.x / 100, pin.y / 100),
+        car: at(car.x / 100, car.y / 100),
         heading: F64(rng.below(360)) + 0.5,
-        avoid_steps: false,
         max_walk: 0s,
-        now: noon,
-      }
+      )
 
-      choice = choice_in(town, query)
-      expect choice_in(other, query) == choice
+      choice = choice_in(town, asked)
+      expect choice_in(other, asked) == choice
       if choice is not none { meetings += 1 }
     }
   }

@@ -1,8 +1,9 @@
 // Steps between a curb's node and the car.
 import random
+import ./asking { Asking }
 import ./map_file { Curb, Footpath, MapFile, Street }
 import ./model
-import ./sketch { at, cafe_town, curb, map_of, meeting, path, steps, two_way }
+import ./sketch { at, cafe_town, curb, map_of, path, steps, two_way }
 
 // A ramp leads from the terrace, which is 25 m from Main Street, to the gate on the sidewalk.
 fn terrace_town(flight: Footpath) -> MapFile {
@@ -12,21 +13,21 @@ fn terrace_town(flight: Footpath) -> MapFile {
   }
 }
 
-const at_terrace = "the terrace: walk 2 m, drive 300 m"
-const at_gate = "the gate: walk 59 m, drive 340 m"
+const at_terrace = "the terrace, 2 m, 100 m"
+const at_gate = "the gate, 59 m, 140 m"
 
 test "a passenger who avoids steps isn't sent to a curb with steps down to the car" {
   var map = terrace_town(steps("the flight", each("0,-25 0,-8", "0,-25 5,-8")))
-  expect meeting(map, at(0, -27), avoid_steps: true) == at_gate
-  expect meeting(map, at(0, -27)) == at_terrace
+  expect Asking { map, pin: at(0, -27), avoid_steps: true }.lengths() == at_gate
+  expect Asking { map, pin: at(0, -27) }.lengths() == at_terrace
 
   map.curbs.truncate(1)
-  expect meeting(map, at(0, -27), avoid_steps: true) == "no_spot"
+  expect Asking { map, pin: at(0, -27), avoid_steps: true }.lengths() == "no_spot"
 }
 
 test "steps that lead from a curb away from the street don't count" {
   map = cafe_town([steps("the flight", "0,-8 0,-60")])
-  expect meeting(map, at(20, -15), avoid_steps: true) == "the cafe: walk 27 m, drive 300 m"
+  expect Asking { map, pin: at(20, -15), avoid_steps: true }.lengths() == "the cafe, 27 m, 100 m"
 }
 
 // Its places are 5 m apart around 0,-20, so it often begins at that node, runs through it, or is at
@@ -58,10 +59,11 @@ test "a curb at any level is passed over just when steps are to be avoided and a
       [Curb { ..curb("the terrace", "0,-20", "Main Street"), level }],
     )
 
-    met = "the terrace: walk 70 m, drive 300 m"
+    met = "the terrace, 70 m, 100 m"
     has_steps = model.has_steps_to_the_car(map, map.curbs[0], model.place("0,0"))
-    expect meeting(map, at(0, -90), avoid_steps: true) == if has_steps { "no_spot" } else { met }
-    expect meeting(map, at(0, -90)) == met
+    expect Asking { map, pin: at(0, -90), avoid_steps: true }.lengths()
+      == if has_steps { "no_spot" } else { met }
+    expect Asking { map, pin: at(0, -90) }.lengths() == met
     if has_steps { passed_over += 1 }
   }
 

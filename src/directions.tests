@@ -1,21 +1,10 @@
 import random
-import ./asking { Asking }
+import ./asking { Asking, query }
 import ./map_file { Footpath, MapFile }
 import ./model
 import ./pickup { Query }
 import ./sketch { at, at_30_kmh, crossing, curb, divided_road, map_of, noon, path, steps, two_way }
 import ./towns
-
-fn query() -> Query {
-  Query {
-    passenger: at(10, 20),
-    driver: at(-600, -5),
-    heading: 90.0,
-    avoid_steps: false,
-    max_walk: 10m,
-    now: noon,
-  }
-}
 
 fn both(map: MapFile, asked: Query) -> (Directions, Directions) {
   town = City(map)
@@ -34,8 +23,7 @@ test "each is told how far, how long and which way" {
 }
 
 test "a walk that's cut short keeps its start and its crossings" {
-  (passenger, _) =
-    both(divided_road(), Query { ..query(), passenger: at(10, 10), avoid_steps: true })
+  (passenger, _) = both(divided_road(), query(pin: at(10, 10), avoid_steps: true))
   summary = "Walk 310 m (5 min) to Bakery."
   expect passenger.description(4)
     == "{summary} Start on North sidewalk; go 140 m east on North sidewalk; "
@@ -46,7 +34,7 @@ test "a walk that's cut short keeps its start and its crossings" {
 }
 
 test "a driver is told each turn, and the side to stop on" {
-  (_, driver) = both(divided_road(), Query { ..query(), driver: at(1400, -5) })
+  (_, driver) = both(divided_road(), query(car: at(1400, -5)))
   expect driver.description(9)
     == "Drive 1.6 km (3 min) to Library, on the right of Westbound. "
       + "Head east on Eastbound; turn left onto East Gap; turn left onto Westbound."
@@ -64,7 +52,7 @@ test "bends and straight joins aren't turns, but turning back is" {
     drives_on: :left,
   }
 
-  (passenger, driver) = both(map, Query { ..query(), passenger: at(150, 290), driver: at(0, 0) })
+  (passenger, driver) = both(map, query(pin: at(150, 290), car: at(0, 0)))
   expect passenger.description(9) == "Walk 0 m (0 min) to Gate. Start on Verge."
   summary = "Drive 550 m (1 min) to Gate, on the left of Ash."
   expect driver.description(9)
@@ -83,7 +71,7 @@ test "a walk isn't said to go one way when it goes another" {
     [path("the sidewalk", "100,-100 0,-100 0,-8")],
     [curb("Cafe", "0,-8", "Main")],
   )
-  (passenger, _) = both(map, Query { ..query(), passenger: pin })
+  (passenger, _) = both(map, query(pin))
   expect passenger.description(9).cut_text("; ").1 == words
 }
 
@@ -114,8 +102,7 @@ test "a passenger who does just as they're told keeps to the path, and ends at t
     var rng = random.new(seed)
     (paths, ways_back) = random_zigzag(edit rng)
     town = City(map_of([two_way("Main", "-1000,0 500,0")], paths, [curb("Cafe", "0,-8", "Main")]))
-    found =
-      pickup.find(town, Query { ..query(), passenger: at(rng.below(61) - 30, -1 - rng.below(90)) })
+    found = pickup.find(town, query(pin: at(rng.below(61) - 30, -1 - rng.below(90))))
     var x = found.walk.from.x / 100, y = found.walk.from.y / 100
     for instruction in for_passenger(town, found, noon).instructions[1..] {
       (count, toward, is_straight) = match instruction.text.words().list()[..] {
@@ -141,7 +128,7 @@ test "a driver is told to turn where a street meets itself" {
     [path("Verge", "108,50 108,60")],
     [curb("Gate", "108,50", "Elm")],
   )
-  (_, driver) = both(map, Query { ..query(), passenger: at(108, 50), driver: at(20, 0) })
+  (_, driver) = both(map, query(pin: at(108, 50), car: at(20, 0)))
   expect driver.description(9)
     == "Drive 130 m (1 min) to Gate, on the right of Elm. Head east on Elm; turn left onto Elm."
 }
@@ -167,12 +154,11 @@ test "a driver is told of every turn that's a choice, in winding towns" {
     map = towns.winding_town(edit rng)
     town = City(map)
     for _ in 0..30 {
-      asked = Query {
-        ..query(),
-        passenger: at(rng.below(300), rng.below(300)),
-        driver: at(rng.below(300), rng.below(300)),
+      asked = query(
+        pin: at(rng.below(300), rng.below(300)),
+        car: at(rng.below(300), rng.below(300)),
         heading: F64(rng.below(360)),
-      }
+      )
 
       found = pickup.find(town, asked) catch _ { continue }
       needed = turns_by_choice(found.drive, model.driving_arcs(map.streets))
@@ -192,7 +178,7 @@ test "a single step is mentioned" {
     [curb("Cafe", "0,-8", "Main")],
   )
   map.nodes["0,-21"].lat = -20.3 / 111_195.0
-  (passenger, _) = both(map, Query { ..query(), passenger: at(0, -50) })
+  (passenger, _) = both(map, query(pin: at(0, -50)))
   expect passenger.description(9).contains("; take the steps north at the gate; ")
 }
 
@@ -214,7 +200,7 @@ test "all the steps and crossings of a walk are named, however short they are" {
       map.nodes["0,{-y}"].lat = F64(-centimeters) / 11_119_500.0
     }
 
-    words = both(map, Query { ..query(), passenger: at(0, -50) }).0.description(12)
+    words = both(map, query(pin: at(0, -50))).0.description(12)
     for each in paths {
       expect words.contains("at {each.name}") == (each.steps or each.crossing)
     }
@@ -256,7 +242,7 @@ test "no other part of a walk is told while its start, a crossing or steps are l
     end = -10 - 5 * count
     paths = parts + [path("Lane", "0,-8 0,-10"), path("Yard", "0,{end} 0,{end - 5}")]
     map = map_of([two_way("Main", "-1000,0 500,0")], paths, [curb("Cafe", "0,-8", "Main")])
-    (passenger, _) = both(map, Query { ..query(), passenger: at(0, end - 5) })
+    (passenger, _) = both(map, query(pin: at(0, end - 5)))
     vital = parts.filter(part => part.steps or part.crossing)
     for room in 1..=12 {
       words = passenger.description(room)

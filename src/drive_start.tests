@@ -1,27 +1,29 @@
 // Where a drive begins, as the passenger sees it in the reply.
 import random
+import ./asking { Asking, query }
 import ./city { City }
 import ./map_file { Street }
 import ./model { Trip, Xy }
-import ./pickup { Query }
-import ./sketch { at, cafe_town, curb, meeting, noon, one_way, path, two_way }
+import ./pickup
+import ./sketch { at, cafe_town, curb, one_way, path, two_way }
 
-fn outcome(street: Street, car_y: Int) -> Text {
-  meeting(cafe_town([], [street]), at(0, -20), car: at(-300, car_y))
+fn with_street(street: Street, car_y: Int) -> Asking {
+  Asking { map: cafe_town(streets: [street]), pin: at(0, -20), car: at(-300, car_y) }
 }
 
 test "a driver isn't placed on a street that's joined to nothing" {
-  expect outcome(two_way("the aisle", "-350,-12 -250,-12"), -7)
-    == "the cafe: walk 12 m, drive 300 m"
-  expect outcome(two_way("the aisle", "-350,-70 -250,-70"), -70) == "no_street"
+  expect with_street(two_way("the aisle", "-350,-12 -250,-12"), -7).lengths()
+    == "the cafe, 12 m, 300 m"
+  expect with_street(two_way("the aisle", "-350,-70 -250,-70"), -70).lengths() == "no_street"
 }
 
 test "a street that's joined isn't passed over, even if it leads only off the map" {
-  expect outcome(one_way("the slip road", "-500,0 -350,-12 -250,-12"), -7) == "no_spot"
+  expect with_street(one_way("the slip road", "-500,0 -350,-12 -250,-12"), -7).lengths()
+    == "no_spot"
 }
 
 test "a stray street is still a road to people on foot" {
-  expect outcome(two_way("the aisle", "-50,-18 50,-18"), 0) == "no_footpath"
+  expect with_street(two_way("the aisle", "-50,-18 50,-18"), 0).lengths() == "no_footpath"
 }
 
 // Short streets at any level, between a few places around Main Street's west end. So some are
@@ -53,21 +55,13 @@ test "a driver is placed on the nearest lane that's joined to any curb's stop" {
       (x, y, heading) = (rng.below(140) - 500, rng.below(141) - 70, F64(rng.below(360)) + 0.5)
       (pin, car) = (Xy { x: 0, y: -2000 }, Xy { x: 100 * x, y: 100 * y })
       trip = Trip { passenger: pin, driver: car, heading, avoid_steps: false, max_walk_ms: 0 }
-      query = Query {
-        passenger: at(0, -20),
-        driver: at(x, y),
-        heading,
-        avoid_steps: false,
-        max_walk: 0s,
-        now: noon,
-      }
-
+      asked = query(pin: at(0, -20), car: at(x, y), heading, max_walk: 0s)
       expected = model.driver_of(map, trip) else {
-        expect pickup.locate(town, query) fails :no_street
+        expect pickup.locate(town, asked) fails :no_street
         continue
       }
 
-      driver = pickup.locate(town, query).driver
+      driver = pickup.locate(town, asked).driver
       expect town.streets.lanes.edges[driver.edge].way == expected.arc.way
       expect (driver.point.x, driver.point.y) == (expected.at.x, expected.at.y)
       placed += 1

@@ -1,11 +1,12 @@
 // A short pickup has to look at only a small part of a large map.
 import random
 import tasks
+import ./asking { query }
 import ./city { City }
 import ./keep { Keep, NamedSpot }
 import ./map_file { Curb, Footpath, MapFile, Street }
 import ./pickup { Query }
-import ./sketch { at, curb, map_of, no_stopping, noon, one_way, path, two_way }
+import ./sketch { at, curb, map_of, no_stopping, one_way, path, two_way }
 
 const blocks = 80
 
@@ -56,9 +57,9 @@ fn Site.keeping(self, name: Str, x: Int, y: Int) -> Keep {
 
 // A search keeps a note for each lane that it meets, so its memory shows how far it went, whatever
 // the machine's speed. Notes for all of this map would take 800 KB.
-fn curb_found_cheaply(town: City, query: Query) -> Text {
+fn curb_found_cheaply(town: City, asked: Query) -> Text {
   tasks.isolated(limits: tasks.Limits { memory: 200_000 }, () => {
-    town.spots[pickup.find(town, query).choice.spot].curb.name
+    town.spots[pickup.find(town, asked).choice.spot].curb.name
   })
 }
 
@@ -75,23 +76,20 @@ test "a curb that can't be driven to doesn't make a short pickup search the whol
   rng.shuffle(edit streets)
   town = City(map_of(streets, sites.map(site => site.path()), sites.flat_map(site => site.curbs())))
   for site in sites {
-    query = Query {
-      passenger: at(site.x + 50 + rng.below(40), site.y + 10 + rng.below(50)),
-      driver: at(site.x + 150 + rng.below(200), site.y),
+    asked = query(
+      pin: at(site.x + 50 + rng.below(40), site.y + 10 + rng.below(50)),
+      car: at(site.x + 150 + rng.below(200), site.y),
       heading: 270.0,
-      avoid_steps: false,
-      max_walk: 10m,
-      now: noon,
-    }
+    )
 
     for keep in [none, site.keeping("the cafe", 50, 8), site.keeping("the bay", 92, 8)] {
-      expect curb_found_cheaply(town, Query { ..query, keep }) == "the cafe"
+      expect curb_found_cheaply(town, Query { ..asked, keep }) == "the cafe"
     }
 
     // This driver has overshot the garage, and has no way round to it.
     if site.exit is not :becomes_one_way { continue }
     keep = site.keeping("the garage", 92, 60)
-    overshot = Query { ..query, driver: at(site.x + 100, site.y + 50), heading: 180.0, keep }
+    overshot = Query { ..asked, driver: at(site.x + 100, site.y + 50), heading: 180.0, keep }
     expect curb_found_cheaply(town, overshot) == "the garage"
   }
 }

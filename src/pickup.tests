@@ -1,4 +1,5 @@
 import random
+import ./asking { query }
 import ./city { Spot }
 import ./map_file { MapFile }
 import ./network { Edge }
@@ -6,19 +7,6 @@ import ./keep { NamedSpot }
 import ./model { Arc, Keeping, Trip, Walker, Xy }
 import ./towns
 import ./sketch { at, curb, divided_road, no_stopping, noon }
-
-// The passenger is in a building on the north side, and the driver is coming east on the south
-// side.
-fn query() -> Query {
-  Query {
-    passenger: at(10, 20),
-    driver: at(-600, -5),
-    heading: 90.0,
-    avoid_steps: false,
-    max_walk: 10m,
-    now: noon,
-  }
-}
 
 // Returns the curb, and the seconds that the passenger and the driver take.
 fn choice(map: MapFile, asked: Query = query()) -> (Text, Int, Int) {
@@ -32,13 +20,12 @@ fn choice(map: MapFile, asked: Query = query()) -> (Text, Int, Int) {
 
 test "the passenger crosses a divided road, unless it's sooner for the driver to come round" {
   expect choice(divided_road()) == ("Bakery", 48, 60)
-  expect choice(divided_road(), Query { ..query(), driver: at(1400, -5) }) == ("Library", 16, 161)
+  expect choice(divided_road(), query(car: at(1400, -5))) == ("Library", 16, 161)
 }
 
 test "avoiding steps takes the long way, or changes the spot" {
-  expect choice(divided_road(), Query { ..query(), avoid_steps: true }) == ("Bakery", 256, 60)
-  expect choice(divided_road(), Query { ..query(), avoid_steps: true, max_walk: 4m })
-    == ("Library", 16, 361)
+  expect choice(divided_road(), query(avoid_steps: true)) == ("Bakery", 256, 60)
+  expect choice(divided_road(), query(avoid_steps: true, max_walk: 4m)) == ("Library", 16, 361)
 }
 
 test "a curb is passed over if it's closed when either arrives, or in between" {
@@ -64,18 +51,14 @@ test "a tie goes to the shorter walk, and then to the first curb" {
 
   // With just the one street, the car stops at the same place for all three.
   map.streets.truncate(1)
-  expect choice(map, Query { ..query(), passenger: at(140, 20) }) == ("Near", 16, 75)
+  expect choice(map, query(pin: at(140, 20))) == ("Near", 16, 75)
 }
 
 test "each way of having no pickup is told apart" {
   var map = divided_road()
-  expect choice(map, Query {
-    ..query(),
-    passenger: each(at(0, 500), at(0, 900_000)),
-  }) fails :no_footpath
-
-  expect choice(map, Query { ..query(), driver: each(at(0, 500), at(0, 900_000)) }) fails :no_street
-  expect choice(map, Query { ..query(), max_walk: 15s }) fails :no_spot(:not_asked)
+  expect choice(map, query(pin: each(at(0, 500), at(0, 900_000)))) fails :no_footpath
+  expect choice(map, query(car: each(at(0, 500), at(0, 900_000)))) fails :no_street
+  expect choice(map, query(max_walk: 15s)) fails :no_spot(:not_asked)
   for edit each in map.curbs { each.no_stopping = [no_stopping(0, 0)] }
   expect choice(map) fails :no_spot(:not_asked)
 }
@@ -103,15 +86,14 @@ fn keep_for(keeping: Keeping) -> Keep {
 }
 
 fn query_for(trip: Trip) -> Query {
-  Query {
-    passenger: at(trip.passenger.x / 100, trip.passenger.y / 100),
-    driver: at(trip.driver.x / 100, trip.driver.y / 100),
+  query(
+    pin: at(trip.passenger.x / 100, trip.passenger.y / 100),
+    car: at(trip.driver.x / 100, trip.driver.y / 100),
     heading: trip.heading,
     avoid_steps: trip.avoid_steps,
     max_walk: Duration.from_ms(trip.max_walk_ms),
-    now: noon,
     keep: trip.keep.map(keeping => keep_for(keeping)),
-  }
+  )
 }
 
 // The driver is on one of the lanes, which run along the axes.

@@ -1,12 +1,11 @@
 // Streets that directly join the same two nodes.
 import random
-import ./asking { Asking, keeping_cafe }
+import ./asking { Asking, choice_in, keeping_cafe, query }
 import ./city { City }
 import ./geometry { Point }
 import ./keep { Keep, NamedSpot }
 import ./map_file { MapFile, Street }
-import ./pickup { Candidate, Query }
-import ./sketch { at, at_30_kmh, curb, map_of, noon, one_way, path, streets_of, two_way }
+import ./sketch { at, at_30_kmh, curb, map_of, one_way, path, streets_of, two_way }
 import ./towns
 
 fn route_9() -> Street {
@@ -72,12 +71,6 @@ test "streets at different levels may differ between the same nodes" {
   expect complaint([Street { ..route_9(), one_way: true, level: -1 }, main_street()]) is none
 }
 
-// Returns the choice, and whether the driver backs up to it.
-fn choice_in(city: City, query: Query) -> (Candidate, Bool)? {
-  found = pickup.find(city, query) catch _ { return none }
-  (found.choice, found.is_backing_up)
-}
-
 test "giving a stretch of road a second name never changes a meeting" {
   set_time_limit(120s)
   var forward = 0, backward = 0
@@ -96,21 +89,19 @@ test "giving a stretch of road a second name never changes a meeting" {
       }
 
       pin = plain.projection.position(spot.point)
-      query = Query {
-        passenger: pin,
-        driver: plain.projection.position(car),
+      asked = query(
+        pin,
+        car: plain.projection.position(car),
         heading: plain.streets.lanes.edges[stop.edge].link.line.bearing().floor_mod(360.0),
-        avoid_steps: false,
         max_walk: 1m,
-        now: noon,
         keep: Keep {
           spot: NamedSpot { name: spot.curb.name, lat: pin.lat, lon: pin.lon },
           may_back_up: rng.below(4) != 0,
         },
-      }
+      )
 
-      choice = choice_in(plain, query)
-      expect choice_in(shared, query) == choice
+      choice = choice_in(plain, asked)
+      expect choice_in(shared, asked) == choice
       if choice is some((_, is_backing_up)) {
         if is_backing_up { backward += 1 } else { forward += 1 }
       }

@@ -1,12 +1,9 @@
 // Helpers for drawing small maps in tests, in meters east and north of 0°, 0°.
-import json
 import time
-import ./city { City }
 import ./footpaths { Footpaths }
 import ./geometry { Point }
 import ./map_file { Curb, Footpath, MapFile, Nodes, Street }
 import ./position { Position }
-import ./protocol { Approach, Request }
 import ./restrictions { Restriction }
 import ./streets { Streets }
 
@@ -121,19 +118,4 @@ pub fn cafe_town(
     [path("the sidewalk", xs.keys().sorted().map(x => "{x},-8").join(" "))] + paths,
     [curb("the cafe", "0,-8", "Main Street")] + curbs,
   )
-}
-
-// Returns the reply's refusal, or else its curb and the lengths of both routes. The car heads east.
-pub fn meeting(
-  map: MapFile,
-  pin: Position,
-  avoid_steps: Bool = false,
-  car: Position = at(-300, 0),
-) -> Text {
-  driver = Approach { lat: car.lat, lon: car.lon, heading: 90.0 }
-  request = Request { id: 1, passenger: pin, driver, avoid_steps }
-  reply = json.parse(protocol.answer(City(map), request, 10m, noon))
-  name = reply.at("spot").at("name").as_text() else return reply.at("status").text()
-  (walk, drive) = (reply.at("passenger").at("meters").int(), reply.at("driver").at("meters").int())
-  "{name}: walk {walk} m, drive {drive} m"
 }

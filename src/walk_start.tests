@@ -1,32 +1,16 @@
 // Where a walk begins, as the passenger sees it in the reply.
-import json
 import random
+import ./asking { Asking, query }
 import ./city { City }
 import ./geometry { Segment }
 import ./map_file { Footpath, MapFile, Street }
-import ./pickup { Query }
+import ./pickup
 import ./position { Position }
-import ./protocol { Approach, Request }
-import ./sketch { at, cafe_town, curb, map_of, meeting, noon, path, steps, two_way }
+import ./sketch { at, cafe_town, path, steps, two_way }
 
-fn reply(map: MapFile, pin: Position, avoid_steps: Bool) -> Text {
-  car = at(-300, 0)
-  driver = Approach { lat: car.lat, lon: car.lon, heading: 90.0 }
-  protocol.answer(City(map), Request { id: 1, passenger: pin, driver, avoid_steps }, 10m, noon)
-}
-
-// Returns the refusal, or else the walk's length and whether it takes steps.
-fn outcome(map: MapFile, pin: Position, avoid_steps: Bool) -> Text {
-  text = reply(map, pin, avoid_steps)
-  document = json.parse(text)
-  meters = document.at("passenger").at("meters").as_int()
-    else return document.at("status").as_text() else panic("a reply has a status")
-  if text.contains("take the steps") { "{meters} m by steps" } else { "{meters} m" }
-}
-
-// The outcome when avoiding steps, and then when not.
-fn outcomes(map: MapFile, pin: Position) -> (Text, Text) {
-  (outcome(map, pin, true), outcome(map, pin, false))
+// The lengths when avoiding steps, and then when not.
+fn both_ways(map: MapFile, pin: Position) -> (Text, Text) {
+  (Asking { map, pin, avoid_steps: true }.lengths(), Asking { map, pin }.lengths())
 }
 
 fn flight() -> Footpath { steps("the flight", "0,-60 0,-8") }
@@ -34,31 +18,36 @@ fn flight() -> Footpath { steps("the flight", "0,-60 0,-8") }
 fn ramp() -> Footpath { path("the ramp", "0,-60 40,-60 40,-8") }
 
 test "a passenger who avoids steps isn't sent down them from the pin" {
-  expect outcomes(cafe_town([flight()]), at(0, -61)) == ("no_footpath", "53 m by steps")
-  expect outcomes(cafe_town([flight(), ramp()]), at(1, -40)) == ("no_footpath", "33 m by steps")
+  expect both_ways(cafe_town([flight()]), at(0, -61))
+    == ("no_footpath", "the cafe, 53 m by steps, 100 m")
+  expect both_ways(cafe_town([flight(), ramp()]), at(1, -40))
+    == ("no_footpath", "the cafe, 33 m by steps, 100 m")
 }
 
 test "steps that are no nearer than the walk's start don't count" {
-  expect outcomes(cafe_town([flight()]), at(20, -15)) == ("27 m", "27 m")
-  expect outcomes(cafe_town([flight(), ramp()]), at(0, -61)) == ("133 m", "53 m by steps")
+  expect both_ways(cafe_town([flight()]), at(20, -15))
+    == ("the cafe, 27 m, 100 m", "the cafe, 27 m, 100 m")
+  expect both_ways(cafe_town([flight(), ramp()]), at(0, -61))
+    == ("the cafe, 133 m, 100 m", "the cafe, 53 m by steps, 100 m")
 }
 
 fn courtyard() -> Footpath { path("the courtyard", "-5,-30 0,-30 5,-30") }
 
 test "a path that leads to no curb doesn't hide the curb" {
-  expect outcomes(cafe_town([courtyard()]), at(0, -20)) == ("12 m", "12 m")
+  expect both_ways(cafe_town([courtyard()]), at(0, -20))
+    == ("the cafe, 12 m, 100 m", "the cafe, 12 m, 100 m")
 }
 
 test "a path that leads to a curb isn't passed over, even if that's by steps or too far" {
-  expect outcomes(cafe_town([courtyard(), steps("the flight", "0,-30 0,-8")]), at(0, -31))
-    == ("no_spot", "23 m by steps")
+  expect both_ways(cafe_town([courtyard(), steps("the flight", "0,-30 0,-8")]), at(0, -31))
+    == ("no_spot", "the cafe, 23 m by steps, 100 m")
 
   long_way = path("the long way", "5,-30 5,-500 200,-500 200,-8")
-  expect outcomes(cafe_town([courtyard(), long_way]), at(0, -20)) == ("no_spot", "no_spot")
+  expect both_ways(cafe_town([courtyard(), long_way]), at(0, -20)) == ("no_spot", "no_spot")
 }
 
 test "there's no footpath if the only one on the pin's side leads to no curb" {
-  expect outcomes(cafe_town([path("the verge", "-5,30 5,30")]), at(0, 20))
+  expect both_ways(cafe_town([path("the verge", "-5,30 5,30")]), at(0, 20))
     == ("no_footpath", "no_footpath")
 }
 
@@ -67,23 +56,25 @@ fn street_in_the_park(level: Int) -> Street {
 }
 
 test "a street keeps a pin from a path, unless it's underground" {
-  expect meeting(cafe_town([], [street_in_the_park(each(-1, -2))]), at(0, -25))
-    == "the cafe: walk 17 m, drive 300 m"
-  expect meeting(cafe_town([], [street_in_the_park(each(0, 1))]), at(0, -25)) == "no_footpath"
+  (underground, in_the_way) = (street_in_the_park(each(-1, -2)), street_in_the_park(each(0, 1)))
+  pin = at(0, -25)
+  expect Asking { map: cafe_town(streets: [underground]), pin }.lengths() == "the cafe, 17 m, 100 m"
+  expect Asking { map: cafe_town(streets: [in_the_way]), pin }.lengths() == "no_footpath"
 }
 
 test "nearer steps aren't across a street if it's underground" {
   flight = steps("the flight", "0,-19 0,-40")
-  expect outcomes(cafe_town([flight], [street_in_the_park(-1)]), at(0, -15))
-    == ("no_footpath", "7 m")
-  expect outcomes(cafe_town([flight], [street_in_the_park(each(0, 1))]), at(0, -15))
-    == ("7 m", "7 m")
+  expect both_ways(cafe_town([flight], [street_in_the_park(-1)]), at(0, -15))
+    == ("no_footpath", "the cafe, 7 m, 100 m")
+  expect both_ways(cafe_town([flight], [street_in_the_park(each(0, 1))]), at(0, -15))
+    == ("the cafe, 7 m, 100 m", "the cafe, 7 m, 100 m")
 }
 
 test "stray steps aren't started on, but they're still in the way" {
   map = cafe_town([steps("the flight", "0,-60 0,-10")])
-  expect outcomes(map, at(0, -61)) == ("no_footpath", "53 m")
-  expect reply(map, at(0, -61), false).contains("Start on the sidewalk, 53 m north of your pin.")
+  expect both_ways(map, at(0, -61)) == ("no_footpath", "the cafe, 53 m, 100 m")
+  expect Asking { map, pin: at(0, -61) }.told("passenger")
+    .contains("Start on the sidewalk, 53 m north of your pin.")
 }
 
 // The ids of this many places south of the sidewalk, each further south than the last.
@@ -120,22 +111,14 @@ test "the way from the pin meets no street but a tunnel, and no steps that are t
     (paths, bypass) = random_ways(edit rng, level)
     city = City(cafe_town(paths, [bypass]))
     for _ in 0..40 {
-      query = Query {
-        passenger: random_pin(edit rng),
-        driver: at(-300, 0),
-        heading: 90.0,
-        avoid_steps: rng.below(4) != 0,
-        max_walk: 10m,
-        now: noon,
-      }
-
-      found = pickup.find(city, query) catch _ { continue }
+      asked = query(pin: random_pin(edit rng), car: at(-300, 0), avoid_steps: rng.below(4) != 0)
+      found = pickup.find(city, asked) catch _ { continue }
       stretch = Segment { from: found.pin else panic("nobody is at a spot"), to: found.walk.from }
       for lane in city.streets.lanes.edges {
         if city.streets.street_of(lane).level >= 0 { expect not lane.link.line.touches(stretch) }
       }
 
-      if not query.avoid_steps or stretch.length() <= 2 { continue }
+      if not asked.avoid_steps or stretch.length() <= 2 { continue }
 
       // A walk may begin at the very end of a flight, and places are rounded to a centimeter.
       before_start = Segment {
@@ -162,8 +145,8 @@ test "a tunnel that no car uses never changes a reply" {
     (solid, hollow) = (cafe_town(paths), cafe_town(paths, [tunnel]))
     for _ in 0..20 {
       (pin, avoid_steps) = (random_pin(edit rng), rng.below(2) == 0)
-      expected = reply(solid, pin, avoid_steps)
-      expect reply(hollow, pin, avoid_steps) == expected
+      expected = Asking { map: solid, pin, avoid_steps }.reply()
+      expect Asking { map: hollow, pin, avoid_steps }.reply() == expected
       if expected.contains(`"status":"ok"`) { walks += 1 }
     }
   }
@@ -194,8 +177,8 @@ test "paths without steps that lead to no curb never change a reply" {
     untidy = cafe_town(if rng.below(2) == 0 { strays + paths } else { paths + strays }, [bypass])
     for _ in 0..20 {
       (pin, avoid_steps) = (random_pin(edit rng), rng.below(2) == 0)
-      expected = reply(tidy, pin, avoid_steps)
-      expect reply(untidy, pin, avoid_steps) == expected
+      expected = Asking { map: tidy, pin, avoid_steps }.reply()
+      expect Asking { map: untidy, pin, avoid_steps }.reply() == expected
       if expected.contains(`"status":"ok"`) { walks += 1 }
     }
   }
