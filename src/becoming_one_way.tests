@@ -5,9 +5,14 @@ import ./geometry { Segment, round }
 import ./map_file { Curb, MapFile, Side }
 import ./sketch { at, at_30_kmh, curb, map_of, one_way, path, point, two_way }
 
-// Main Street is two-way from the west as far as 0,0. The test runs with either part listed first.
-fn main_street(one_way_nodes: Str, sidewalk: Str, curbs: [Curb]) -> MapFile {
-  parts = at_30_kmh([two_way("Main Street", "-500,0 0,0"), one_way("Main Street", one_way_nodes)])
+// Main Street has a one-way part and a two-way part. The test runs with either listed first.
+fn main_street(
+  one_way_nodes: Str,
+  sidewalk: Str,
+  curbs: [Curb],
+  two_way_nodes: Str = "-500,0 0,0",
+) -> MapFile {
+  parts = at_30_kmh([two_way("Main Street", two_way_nodes), one_way("Main Street", one_way_nodes)])
   map_of(
     if each(false, true) { parts.reversed() } else { parts },
     [path("the sidewalk", sidewalk)],
@@ -32,6 +37,14 @@ test "a car that drives straight on into the one-way part stops on either side" 
   asking = Asking { map, pin: at(0, 10) }
   expect asking.outcome() == "the cafe, 2 s, 12 s"
   expect asking.told("driver").contains("on the left")
+}
+
+test "where a street stops being one-way, a car from either part stops at the curb" {
+  map = main_street("-500,0 0,0", "-200,8 0,8 200,8", [cafe("0,8")], two_way_nodes: "0,0 500,0")
+  (car, heading, side) = each((at(-100, 0), 90, "left"), (at(100, 0), 270, "right"))
+  asking = Asking { map, pin: at(0, 10), car, heading }
+  expect asking.outcome() == "the cafe, 2 s, 12 s"
+  expect asking.told("driver").contains("on the {side}")
 }
 
 test "short of that node, a car still stops only on its own side" {

@@ -3,7 +3,7 @@ import random
 import ./asking { Asking }
 import ./map_file { Curb, Footpath, MapFile, Street }
 import ./model
-import ./sketch { at, cafe_town, curb, map_of, path, steps, two_way }
+import ./sketch { at, at_30_kmh, cafe_town, curb, map_of, one_way, path, steps, two_way }
 
 // A ramp leads from the terrace, which is 25 m from Main Street, to the gate on the sidewalk.
 fn terrace_town(flight: Footpath) -> MapFile {
@@ -28,6 +28,18 @@ test "a passenger who avoids steps isn't sent to a curb with steps down to the c
 test "steps that lead from a curb away from the street don't count" {
   map = cafe_town([steps("the flight", "0,-8 0,-60")])
   expect Asking { map, pin: at(20, -15), avoid_steps: true }.lengths() == "the cafe, 27 m, 100 m"
+}
+
+test "steps toward either of a curb's two stops count, even the one that the driver doesn't use" {
+  streets = at_30_kmh([two_way("Main Street", "-500,0 0,0"), one_way("Main Street", "0,-500 0,0")])
+  (sidewalk, cafe) =
+    (path("the sidewalk", "-200,-8 -8,-8"), curb("the cafe", "-8,-8", "Main Street"))
+  asking = Asking { map: map_of(streets, [sidewalk], [cafe]), pin: at(-20, -8), avoid_steps: true }
+  expect asking.outcome() == "the cafe, 10 s, 12 s"
+
+  map = map_of(streets, [sidewalk, steps("the flight", "-8,-8 -3,-8")], [cafe])
+  expect Asking { ..asking, map }.outcome() == "no_spot"
+  expect Asking { ..asking, map, avoid_steps: false }.outcome() == "the cafe, 10 s, 12 s"
 }
 
 // Its places are 5 m apart around 0,-20, so it often begins at that node, runs through it, or is at

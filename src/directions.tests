@@ -182,6 +182,19 @@ test "a single step is mentioned" {
   expect passenger.description(9).contains("; take the steps north at the gate; ")
 }
 
+test "a crossing that has steps is told as both, and is avoided as steps" {
+  gate = Footpath { ..crossing("the gate", "0,-8 0,8"), steps: true }
+  map = map_of(
+    at_30_kmh([two_way("Main Street", "-500,0 500,0")]),
+    [path("the south side", "-50,-8 0,-8"), gate, path("the north side", "0,8 50,8")],
+    [curb("the cafe", "50,8", "Main Street")],
+  )
+  asking = Asking { map, pin: at(-10, -8), car: at(150, 0), heading: 270 }
+  expect asking.outcome() == "the cafe, 74 s, 12 s"
+  expect asking.told("passenger").contains("cross north by the steps at the gate")
+  expect Asking { ..asking, avoid_steps: true }.outcome() == "no_spot"
+}
+
 test "all the steps and crossings of a walk are named, however short they are" {
   for seed in 0..200 {
     var rng = random.new(seed)
@@ -207,11 +220,14 @@ test "all the steps and crossings of a walk are named, however short they are" {
   }
 }
 
-test "a long way through halls doesn't crowd out the steps and the crossing" {
-  level = each(-1, 0, 1)
+// Twelve numbered paths of 10 m, which go east and north by turns from 0,-108 to 60,-48.
+fn dozen_paths(name: Str, level: Int) -> List<Footpath> {
   corners = List.filled_by(13, i => "{10 * ((i + 1) / 2)},{-108 + 10 * (i / 2)}")
-  halls =
-    List.filled_by(12, i => Footpath { ..path("Hall {i + 1}", corners[i..i + 2].join(" ")), level })
+  List.filled_by(12, i => Footpath { ..path("{name} {i + 1}", corners[i..i + 2].join(" ")), level })
+}
+
+test "a long way through halls doesn't crowd out the steps and the crossing" {
+  halls = dozen_paths("Hall", each(-1, 0, 1))
   map = map_of(
     at_30_kmh([two_way("Main Street", "-500,0 500,0")]),
     [path("the forecourt", "0,-118 0,-108")] + halls + [
@@ -226,6 +242,19 @@ test "a long way through halls doesn't crowd out the steps and the crossing" {
   words = asking.told("passenger")
   expect words.contains("Start on the forecourt")
   expect words.contains("take the steps north at the stairs; cross north at the lights")
+}
+
+test "a part of a walk that's off the ground is told before the parts that are on it" {
+  link = Footpath { ..path("the link", "60,-48 60,8"), level: each(-1, 1) }
+  map = map_of(
+    at_30_kmh([two_way("Main Street", "-500,0 500,0")]),
+    dozen_paths("Lane", 0) + [link, path("the sidewalk", "60,8 100,8")],
+    [curb("the cafe", "100,8", "Main Street")],
+  )
+  asking = Asking { map, pin: at(0, -108), car: at(280, 0), heading: 270 }
+  expect asking.outcome() == "the cafe, 173 s, 22 s"
+  expect asking.told("passenger")
+    .ends_with("go 10 m north on Lane 10; ...; go 56 m north on the link; ...")
 }
 
 test "no other part of a walk is told while its start, a crossing or steps are left out" {

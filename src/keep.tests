@@ -379,6 +379,17 @@ test "nobody backs past a node, but they may back from one, or to a stop that's 
   expect Asking { ..overshot(), map: town_along(nodes), car }.outcome() == expected
 }
 
+test "backing up takes no notice of a crossing, or of the street's speed" {
+  map = map_of(
+    [Street { ..two_way("Main Street", "-500,0 500,0"), speed_kmh: 110 }],
+    [path("the sidewalk", "-200,-8 0,-8 5,-8"), crossing("the crossing", "5,-8 5,8")],
+    [curb("the cafe", "0,-8", "Main Street")],
+  )
+  asking = Asking { map, car: at(15, 0), keep: keeping_cafe(may_back_up) }
+  expect asking.outcome() == "the cafe, 2 s, 15 s, kept:true"
+  expect asking.told("driver") == "Back up 15 m to the cafe, on the right of Main Street."
+}
+
 test "a driver who's in the other lane, or isn't past the stop, goes forward" {
   oncoming = Asking { ..overshot(), heading: 270 }
   expect oncoming.outcome() == "the cafe, 2 s, 122 s, kept:true"

@@ -137,6 +137,16 @@ test "a short request gets a short reply, or none" {
   })
 }
 
+test "an id is signed, and a request with a larger one or a repeated name gets no reply" {
+  largest = request(Int.max_value())
+  with_server(() => {
+    expect send(largest.pad_end(400)).starts_with(`{"id":9223372036854775807,"status":"ok",`)
+    expect send(largest.replace("9223372036854775807", "9223372036854775808").pad_end(400)) == ""
+    expect send(request().replace(`"passenger"`, `"avoid_steps":false,"passenger"`).pad_end(400))
+      == ""
+  })
+}
+
 test "the server carries on after junk and after a datagram that's too long" {
   with_server(() => {
     expect send("hello") == ""

@@ -1,5 +1,5 @@
 import random
-import ./asking { query }
+import ./asking { Asking, query }
 import ./city { Spot }
 import ./map_file { MapFile }
 import ./network { Edge }
@@ -26,6 +26,11 @@ test "the passenger crosses a divided road, unless it's sooner for the driver to
 test "avoiding steps takes the long way, or changes the spot" {
   expect choice(divided_road(), query(avoid_steps: true)) == ("Bakery", 256, 60)
   expect choice(divided_road(), query(avoid_steps: true, max_walk: 4m)) == ("Library", 16, 361)
+}
+
+test "the longest walk is a time, and a walk may take all of it" {
+  expect Asking { pin: at(75, -8), max_walk: 1m }.outcome() == "the cafe, 60 s, 12 s"
+  expect Asking { pin: at(76, -8), max_walk: 1m }.outcome() == "no_spot"
 }
 
 test "a curb is passed over if it's closed when either arrives, or in between" {
