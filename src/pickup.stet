@@ -14,6 +14,7 @@ import ./promises {
   is_drive_time, is_right_drive, keeps_promises, promises_are_kept,
 }
 import ./restrictions { permits_stopping }
+import ./walk_start
 import ./walking { Reached, Start, Walks }
 
 // Someone who says that they're at the agreed spot is believed within this many centimeters of it.
@@ -303,7 +304,7 @@ fn locate_passenger(city: City, query: Query, there: Size?) -> Start? {
   }
 
   pin = try city.projection.point(query.passenger)
-  :from_pin(pin, try city.footpaths.locate(city.streets, pin, query.avoid_steps))
+  :from_pin(pin, try walk_start.locate(city.footpaths, city.streets, pin, query.avoid_steps))
 }
 
 fn locate_driver(city: City, query: Query, there: Size?) -> Place? {

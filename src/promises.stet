@@ -16,6 +16,7 @@ import ./position { Position }
 import ./restrictions { is_forbidden }
 import ./search { is_quickest }
 import ./streets { is_legal, meets_a_street }
+import ./walk_start { is_safe_start }
 import ./walking {
   Start, follows_from_node, follows_from_place, start_is_reached_at_once, walking_graph,
   walking_time, walks_to,
@@ -42,7 +43,7 @@ pub spec fn keeps_promises(city: City, query: Query, origins: Origins, found: Pi
 pub spec fn is_fair_start(city: City, query: Query, start: Start) -> Bool {
   match start {
     :from_pin(pin, place) => city.projection.point(query.passenger) == pin
-      and city.footpaths.is_safe_start(city.streets, pin, query.avoid_steps, place)
+      and is_safe_start(city.footpaths, city.streets, pin, query.avoid_steps, place)
     :at_node(node) => any curb in city.map.curbs { city.nodes.by_id.get(curb.node) == node }
   }
 }

@@ -1,12 +1,113 @@
-// Where a walk begins, as the passenger sees it in the reply.
+// Where a walk begins: first on bare paths and streets, then as the passenger sees it in the reply,
+// and then where a path's or a flight's nearest part is across a street from the pin.
 import random
-import ./asking { Asking, query }
+import ./asking { Asking, keeping_cafe, query }
 import ./city { City }
-import ./geometry { Segment }
 import ./map_file { Footpath, MapFile, Street }
+import ./model { Arc, Xy }
 import ./pickup
 import ./position { Position }
-import ./sketch { at, cafe_town, path, steps, two_way }
+import ./sketch {
+  at, at_30_kmh, cafe_town, crossing, curb, map_of, networks_of, one_way, path, point, steps,
+  two_way,
+}
+
+fn elm() -> List<Street> { [two_way("Elm", "-200,0 0,0 200,0")] }
+
+fn start(map: [Street], paths: [Footpath], pin: Point, avoid_steps: Bool = false) -> Point? {
+  (streets, footpaths) = networks_of(map, paths)
+  locate(footpaths, streets, pin, avoid_steps)?.point
+}
+
+test "a pin in a building goes to the nearest footpath, if that's within 100 m" {
+  paths = [path("Far", "0,8 100,8"), path("Near", "60,8 60,100")]
+  expect start(elm(), paths, point(40, 50)) == point(60, 50)
+  expect start(elm(), paths, point(160, 100)) == point(60, 100)
+  expect start(elm(), paths, point(161, 100)) is none
+}
+
+test "a pin never jumps a road to a nearer footpath" {
+  paths = [
+    path("South", "0,-8 100,-8"),
+    path("Park", "0,60 100,60"),
+    crossing("Zebra", "52,-8 52,8"),
+  ]
+  map = [Street { ..elm()[0], level: each(0, 1) }]
+  expect start(map, paths, point(50, 2)) == point(50, 60)
+  expect start(map, paths, point(50, -2)) == point(50, -8)
+  expect start(map, paths, point(50, 0)) is none
+}
+
+test "a pin in the middle of a divided road has no start" {
+  divided = [one_way("East", "0,0 200,0"), one_way("West", "200,14 0,14")]
+  expect start(divided, [path("S", "0,-8 200,-8"), path("N", "0,22 200,22")], point(50, 7)) is none
+}
+
+test "a walk doesn't start on a bridge, or on steps that are to be avoided" {
+  paths = [
+    Footpath { ..path("Bridge", "51,-8 51,60"), level: 1 },
+    steps("Stairs", "45,8 45,60"),
+    path("North", "0,8 100,8"),
+  ]
+  expect start(elm(), paths, point(50, 30)) == point(45, 30)
+  expect start(elm(), paths, point(50, 30), avoid_steps: true) is none
+  expect start(elm(), paths, point(70, 30), avoid_steps: true) == point(70, 8)
+}
+
+test "nearer steps count only if they're on the ground, and on the pin's side of the street" {
+  (flight, expected) = each<(Footpath, Point?)>(
+    (steps("Behind", "50,-9 50,-20"), none),
+    (Footpath { ..steps("Over", "55,-8 55,8"), crossing: true }, none),
+    (Footpath { ..steps("Bridge", "50,-9 50,-20"), level: 1 }, point(80, -4)),
+    (Footpath { ..steps("Subway", "50,-9 50,-20"), level: -1 }, point(80, -4)),
+    (steps("Opposite", "50,4 50,20"), point(80, -4)),
+    (steps("As near", "20,-2 20,-20"), point(80, -4)),
+  )
+  paths = [path("Alley", "80,-2 80,-60"), flight]
+  expect start(elm(), paths, point(50, -4), avoid_steps: true) == expected
+}
+
+test "steps whose nearest point is across a street still count if they come into sight" {
+  dead_end = [two_way("Close", "-50,5 2,5")]
+  alley = path("Alley", "40,-20 40,20")
+  hidden = steps("Stairs", "0,10 4,9")
+  short = steps("Stairs", "0,10 20,4")
+  long = steps("Stairs", "0,10 37,-1")
+  expect start(dead_end, [alley, hidden], point(-2, 0), avoid_steps: true) == point(40, 0)
+  expect start(dead_end, [alley, short], point(-2, 0), avoid_steps: true) is none
+  expect start(dead_end, [alley, long], point(-2, 0), avoid_steps: true) is none
+}
+
+test "rounding never puts a flight nearer than a slanting ramp that begins at its top" {
+  (streets, footpaths) = networks_of([], [path("Ramp", "0,0 30,20"), steps("Stairs", "0,0 20,-30")])
+  for x in -700..-600 {
+    for y in 950..1000 {
+      expect locate(footpaths, streets, Point { x, y }, true) is not none
+    }
+  }
+}
+
+test "rounding never brings a start over a street from the rest of its path" {
+  // The path is a millimeter south of the center line.
+  (map, verge) = ([two_way("Elm", "0,0 1000,1")], [path("Verge", "1,0 1001,1")])
+  for x in 500..520 { expect start(map, verge, point(x, 20)) is none }
+
+  expect start(map, verge, point(503, -20)) == Point { x: 50_298, y: 50 }
+}
+
+test "a path that slants slowly out of a street's shadow is joined as soon as it's in sight" {
+  // It begins on the shadow's edge, and takes over a meter to get a centimeter from it.
+  flyover = Street { ..two_way("Flyover", "5,5 -20,5"), level: 1 }
+  found =
+    start([flyover], [path("Verge", "10,10 1010,1000")], point(0, 0)) else panic("it's in sight")
+  expect found.distance(point(10, 10)) <= 2
+}
+
+test "a path that comes into sight counts only within 100 m" {
+  flyover = Street { ..two_way("Flyover", "-200,40 30,40"), level: 1 }
+  expect start([flyover], [path("Near", "0,79 200,79")], point(0, 0)) == Point { x: 5926, y: 7900 }
+  expect start([flyover], [path("Far", "0,80 200,80")], point(0, -1)) is none
+}
 
 // The lengths when avoiding steps, and then when not.
 fn both_ways(map: MapFile, pin: Position) -> (Text, Text) {
@@ -184,4 +285,130 @@ test "paths without steps that lead to no curb never change a reply" {
   }
 
   expect walks > 1000
+}
+
+fn south_of_cafe(map: MapFile) -> Asking { Asking { map, pin: at(0, -28) } }
+
+// Hotel Drive hides the sidewalk from 20 m west of the cafe to its east end.
+fn hotel_town() -> MapFile {
+  map_of(
+    at_30_kmh([
+      two_way("Main Street", "-500,0 30,0 500,0"),
+      two_way("Hotel Drive", "30,0 30,-18 -10,-18"),
+    ]),
+    [path("the sidewalk", "-200,-8 0,-8 27,-8")],
+    [curb("the cafe", "0,-8", "Main Street")],
+  )
+}
+
+test "a walk begins where the sidewalk comes into sight, past the end of a street" {
+  usual = hotel_town()
+  expect south_of_cafe(usual).outcome() == "the cafe, 39 s, 12 s"
+
+  map = map_of(
+    usual.streets + at_30_kmh([two_way("Back Lane", "500,0 500,-128 -500,-128 -500,0")]),
+    usual.paths + [path("the back way", "-200,-120 0,-120 200,-120")],
+    usual.curbs + [curb("the depot", "0,-120", "Back Lane")],
+  )
+  expect south_of_cafe(map).outcome() == "the cafe, 39 s, 12 s"
+  expect Asking { ..south_of_cafe(map), keep: keeping_cafe() }.outcome()
+    == "the cafe, 39 s, 12 s, kept:true"
+}
+
+// The flyover hides the sidewalk as far as 10 m east of the cafe.
+fn flyover_town(paths: [Footpath]) -> MapFile {
+  flyover = Street { ..two_way("the flyover", "-200,-218 200,182"), level: 1 }
+  cafe_town(paths, at_30_kmh([flyover]))
+}
+
+test "a walk begins where the sidewalk comes out from under a flyover" {
+  expect Asking { ..south_of_cafe(flyover_town([])), avoid_steps: each(false, true) }.outcome()
+    == "the cafe, 26 s, 12 s"
+}
+
+test "nearer steps count if any of that part of them is in sight" {
+  (nodes, expected) =
+    each(("-30,-28 -8,-20", "the cafe, 26 s, 12 s"), ("-12,-20 -12,-45", "no_footpath"))
+  map = flyover_town([steps("the flight", nodes)])
+  expect Asking { ..south_of_cafe(map), avoid_steps: true }.outcome() == expected
+}
+
+// The ids of this many places within `spread` meters east, west, north or south of 0,0.
+fn nodes_around_pin(edit rng: random.Rng, count: Size, spread: Int) -> Text {
+  var ids = Set<Text>()
+  while ids.size < count {
+    ids.add("{rng.below(2 * spread + 1) - spread},{rng.below(2 * spread + 1) - spread}")
+  }
+
+  ids.keys().join(" ")
+}
+
+fn times(place: Xy, factor: Int) -> Xy { Xy { x: place.x * factor, y: place.y * factor } }
+
+// Looks from 0,0 at a point every 10 cm or less along the way. Returns the distance to the nearest
+// one that begins or ends a run of this many in sight. The map is enlarged so that none is rounded.
+fn nearest_in_sight(way: Footpath, streets: [Street], run: Size) -> Int? {
+  [from, to] = way.nodes.map(id => model.place(id))[..] else panic("the way is straight")
+  count = (F64(to.x - from.x).hypot(F64(to.y - from.y)) / 10.0).to_int_clamped(0, 10_000) + 1
+  walls = model.driving_arcs(streets)
+    .map(arc => Arc { ..arc, from: times(arc.from, count), to: times(arc.to, count) })
+
+  var in_sight = List<Int>(), found = List<Int>()
+  for i in 0..=count {
+    place = Xy { x: from.x * (count - i) + to.x * i, y: from.y * (count - i) + to.y * i }
+    distance = (place.x * place.x + place.y * place.y).isqrt() / count
+    if distance >= 10_000 or walls.any(wall => wall.is_between(Xy { x: 0, y: 0 }, place)) {
+      in_sight.clear()
+    } else {
+      in_sight.push(distance)
+      if in_sight.size >= run { found.extend(in_sight.last_items(run)) }
+    }
+  }
+
+  found.min()
+}
+
+// Two bent flyovers pass near the pin, which is at 0,0, and hide any part of a path and a flight.
+test "a walk begins within half a meter of the nearest path in sight, unless steps in sight are nearer" {
+  set_time_limit(120s)
+  var partly_hidden = 0, refused = 0
+  for seed in 0..1000 {
+    var rng = random.new(seed)
+    spread = [10, 40, 120][seed % 3]
+    flyovers = List.filled_by(2, _ => Street {
+      ..one_way("a flyover", nodes_around_pin(edit rng, 2 + rng.below(2), spread / 2)),
+      level: 1,
+    })
+
+    way = path("the path", nodes_around_pin(edit rng, 2, spread))
+    (streets, footpaths) = networks_of(flyovers, [way])
+    start = locate(footpaths, streets, point(0, 0), false) else {
+      expect nearest_in_sight(way, flyovers, run: 6) is none
+      continue
+    }
+
+    reach = start.point.distance(point(0, 0))
+    line = footpaths.all.edges[start.edge].link.line
+    expect reach <= 10_000 and line.distance(start.point) <= 1
+    expect not model.driving_arcs(flyovers).any(wall => {
+      wall.is_between(Xy { x: 0, y: 0 }, Xy { x: start.point.x, y: start.point.y })
+    })
+
+    if nearest_in_sight(way, flyovers, run: 6) is some(nearest) { expect reach <= nearest + 50 }
+    if reach > line.distance(point(0, 0)) + 50 { partly_hidden += 1 }
+
+    flight = steps("the flight", nodes_around_pin(edit rng, 2, spread))
+    (_, with_flight) = networks_of(flyovers, [way, flight])
+    if locate(with_flight, streets, point(0, 0), true) is some(step_free) {
+      expect step_free.point == start.point
+      if nearest_in_sight(flight, flyovers, run: 6) is some(nearest) {
+        expect reach <= nearest + 50
+      }
+    } else {
+      expect nearest_in_sight(flight, flyovers, run: 1) is some(nearest) and nearest <= reach + 50
+      refused += 1
+    }
+  }
+
+  expect partly_hidden > 100 and refused > 100
 }

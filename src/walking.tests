@@ -1,5 +1,6 @@
 import ./map_file { Footpath }
 import ./sketch { crossing, networks_of, path, point, steps, two_way }
+import ./walk_start
 
 // Elm Street has a crossing at x = 100, and a footbridge with steps at x = 0.
 fn paths() -> List<Footpath> {
@@ -22,7 +23,11 @@ fn walk(
   (streets, footpaths) = networks_of([two_way("Elm", "-200,0 200,0")], map)
   node = (try footpaths.all.edges.first_where(edge => edge.link.line.to == goal)).link.to
   network = footpaths.network(avoid_steps)
-  walks = Walks(network, :from_pin(pin, try footpaths.locate(streets, pin, avoid_steps)), max_walk)
+  walks = Walks(
+    network,
+    :from_pin(pin, try walk_start.locate(footpaths, streets, pin, avoid_steps)),
+    max_walk,
+  )
   ms = (try walks.reached.first_where(each => each.node == node)).ms
   route = walks.route_to(network, node)
   expect route.to == goal

@@ -124,7 +124,7 @@ proof fn walk_is_safe(city: City, avoid_steps: Bool, pin: Point, start: Place, w
   spec network = city.footpaths.network(avoid_steps)
 
   require follows_from_place(walk, network, start)
-  require city.footpaths.is_safe_start(city.streets, pin, avoid_steps, start)
+  require is_safe_start(city.footpaths, city.streets, pin, avoid_steps, start)
 
   claim crosses_only_at_crossings(city, pin, walk)
   claim if avoid_steps { avoids_steps(city, pin, walk) }
