@@ -127,17 +127,27 @@ pub fn Segment.distance(self, point: Point) -> Centimeters {
   root_of_quarter(Int(4 * side * side / whole))
 }
 
-// If it isn't nearer, then it isn't in the way of a straight line from the point to the other.
-pub fn Segment.is_nearer_than(self, other: Segment, point: Point) -> Bool {
-  claim result
-    or Segment { from: point, to: other.nearest_point(point) }.meets_only_at_its_end(self)
+// How far the point is from `end`, which is a rounded point of the segment. Where that's the
+// nearest, it's measured to the segment itself, which has no rounding.
+pub fn Segment.distance_at(self, end: Point, point: Point) -> Centimeters {
+  claim Segment { from: point, to: end }.is_about_as_short_as(result)
 
-  (own, others) = (@distance(point), other.distance(point))
-  proof if own >= others {
-    only_nearer_lines_are_passed(point, other, others, self, own)
+  if end != @nearest_point(point) { return point.distance(end) }
+  proof nearest_point_is_near(self, point, @distance(point))
+  @distance(point)
+}
+
+// If it isn't nearer, then it isn't in the way of a straight line of that length from the point.
+pub fn Segment.is_nearer_than(self, length: Centimeters, point: Point) -> Bool {
+  claim every end: Point {
+    if not result and Segment { from: point, to: end }.is_about_as_short_as(length) {
+      Segment { from: point, to: end }.meets_only_at_its_end(self)
+    }
+  } by {
+    only_nearer_lines_are_passed(Segment { from: point, to: end }, length, self, @distance(point))
   }
 
-  own < others
+  @distance(point) < length
 }
 
 // The segment's length times how far the point is to the left of its line, so it's negative for a
@@ -212,6 +222,11 @@ pub spec fn Segment.meets(self, other: Segment) -> Bool {
 
 pub spec fn Segment.squared_length(self) -> Int {
   (@to.x - @from.x) * (@to.x - @from.x) + (@to.y - @from.y) * (@to.y - @from.y)
+}
+
+// Whether it's at most 1.5 cm longer than that, which allows for its end being rounded.
+pub spec fn Segment.is_about_as_short_as(self, length: Int) -> Bool {
+  4 * @squared_length() <= (2 * length + 3) * (2 * length + 3)
 }
 
 // Whether the two meet nowhere but in the last 2 cm of this one, if at all.

@@ -149,20 +149,20 @@ fn nearest_start(network: Network, streets: Streets, pin: Point, places: [Place]
   best
 }
 
-// A pin can't say whether someone is above or below a flight, so any steps on the ground that are
-// nearer than the start may be in the way. A part that's across a street isn't, unless the flight
-// runs on and meets the line from the pin to the start. `start` is a line whose nearest point is
-// the start.
-fn has_steps_in_the_way(
+fn is_flight_on_ground(footpaths: Footpaths, edge: Edge) -> Bool {
+  footpaths.paths[edge.way].steps and footpaths.paths[edge.way].level == 0
+}
+
+// Whether any part of a flight on the ground is in sight, and is nearer to the pin than `reach`.
+fn has_nearer_steps_in_sight(
   footpaths: Footpaths,
   streets: Streets,
   pin: Point,
-  start: Segment,
+  reach: Centimeters,
 ) -> Bool {
-  reach = start.distance(pin)
-  would_skip_steps(footpaths, pin, start) or footpaths.all.places_near(pin, reach).any(place => {
+  footpaths.all.places_near(pin, reach).any(place => {
     edge = footpaths.all.edges[place.edge]
-    if not is_flight_on_ground(footpaths, edge) or not edge.link.line.is_nearer_than(start, pin) {
+    if not is_flight_on_ground(footpaths, edge) or not edge.link.line.is_nearer_than(reach, pin) {
       return false
     }
 
@@ -173,10 +173,19 @@ fn has_steps_in_the_way(
   })
 }
 
-fn would_skip_steps(footpaths: Footpaths, pin: Point, start: Segment) -> Bool {
-  claim result or skips_no_steps(footpaths, Segment { from: pin, to: start.nearest_point(pin) })
+spec fn skips_no_steps(footpaths: Footpaths, line: Segment) -> Bool {
+  every edge in footpaths.all.edges {
+    if footpaths.paths.get(edge.way) is some(path) and path.steps and path.level == 0 {
+      line.meets_only_at_its_end(edge.link.line)
+    }
+  }
+}
 
-  stretch = Segment { from: pin, to: start.nearest_point(pin) }
+// Whether the stretch from a pin, whose length is `reach`, meets a nearer flight on the ground.
+fn would_skip_steps(footpaths: Footpaths, stretch: Segment, reach: Centimeters) -> Bool {
+  proved require stretch.is_about_as_short_as(reach)
+  claim result or skips_no_steps(footpaths, stretch)
+
   touched = footpaths.all.edges_touching(stretch)
   for at, edge in touched {
     invariant every done in touched[..at] {
@@ -185,7 +194,7 @@ fn would_skip_steps(footpaths: Footpaths, pin: Point, start: Segment) -> Bool {
       }
     }
 
-    if is_flight_on_ground(footpaths, edge) and edge.link.line.is_nearer_than(start, pin) {
+    if is_flight_on_ground(footpaths, edge) and edge.link.line.is_nearer_than(reach, stretch.from) {
       return true
     }
   }
@@ -199,16 +208,23 @@ fn would_skip_steps(footpaths: Footpaths, pin: Point, start: Segment) -> Bool {
   false
 }
 
-fn is_flight_on_ground(footpaths: Footpaths, edge: Edge) -> Bool {
-  footpaths.paths[edge.way].steps and footpaths.paths[edge.way].level == 0
-}
+// A pin can't say whether someone is above or below a flight, so any steps on the ground that are
+// nearer than the start may be in the way, unless they're across a street. `start` is on `line`.
+fn has_steps_in_the_way(
+  footpaths: Footpaths,
+  streets: Streets,
+  pin: Point,
+  start: Point,
+  line: Segment,
+) -> Bool {
+  claim result or skips_no_steps(footpaths, Segment { from: pin, to: start })
 
-pub spec fn skips_no_steps(footpaths: Footpaths, line: Segment) -> Bool {
-  every edge in footpaths.all.edges {
-    if footpaths.paths.get(edge.way) is some(path) and path.steps and path.level == 0 {
-      line.meets_only_at_its_end(edge.link.line)
-    }
-  }
+  // Looking for steps in sight isn't enough, since it tries only whole centimeters that are nearer
+  // than the start. It can miss a flight that a street hides, and that comes out to meet the walk
+  // through a narrow gap or right by the start. `would_skip_steps` is exact, so it catches those.
+  reach = line.distance_at(start, pin)
+  would_skip_steps(footpaths, Segment { from: pin, to: start }, reach)
+    or has_nearer_steps_in_sight(footpaths, streets, pin, reach)
 }
 
 // Whether the start is on the ground, and no street is in its way to the pin or its link's ends.
@@ -243,15 +259,10 @@ pub fn locate(footpaths: Footpaths, streets: Streets, pin: Point, avoid_steps: B
   })
 
   start = try nearest_start(network, streets, pin, usable)
-  if not avoid_steps { return start }
-
-  // Where it can be, the start's distance is measured to its link, which has no rounding.
   line = network.edges[start.edge].link.line
-  measured = if start.point == line.nearest_point(pin) {
-    line
-  } else {
-    Segment { from: start.point, to: start.point }
+  if avoid_steps and has_steps_in_the_way(footpaths, streets, pin, start.point, line) {
+    return none
   }
 
-  if has_steps_in_the_way(footpaths, streets, pin, measured) { none } else { start }
+  start
 }

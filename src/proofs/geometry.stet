@@ -140,21 +140,13 @@ spec fn Segment.is_at_distance(self, point: Point, d: Int) -> Bool {
   }
 }
 
-// A line to the nearest point of one segment can't meet another that's no nearer, except at its
+// A line of length d can't meet a segment that's no nearer than that to its start, except at its
 // very end, where rounding decides.
-proof fn only_nearer_lines_are_passed(
-  pin: Point,
-  goal: Segment,
-  d: Int,
-  other: Segment,
-  further: Int,
-) {
-  require goal.is_at_distance(pin, d), other.is_at_distance(pin, further), d <= further
-
-  spec stretch = Segment { from: pin, to: goal.nearest_point(pin) }
+proof fn only_nearer_lines_are_passed(stretch: Segment, d: Int, other: Segment, further: Int) {
+  require stretch.is_about_as_short_as(d), other.is_at_distance(stretch.from, further)
+  require 0 <= d <= further
   claim stretch.meets_only_at_its_end(other)
 
-  nearest_point_is_near(goal, pin, d)
   prove every at: Meeting {
     if stretch.meets_at(other, at) {
       (at.n - at.i) * (at.n - at.i) * stretch.squared_length() <= 4 * at.n * at.n
@@ -168,9 +160,7 @@ proof fn only_nearer_lines_are_passed(
 // The nearest point is at most 1.5 cm further away than the segment is.
 proof fn nearest_point_is_near(line: Segment, pin: Point, d: Int) {
   require line.is_at_distance(pin, d)
-
-  spec bound = 2 * d + 3
-  claim 4 * Segment { from: pin, to: line.nearest_point(pin) }.squared_length() <= bound * bound
+  claim Segment { from: pin, to: line.nearest_point(pin) }.is_about_as_short_as(d)
 
   (along, whole, side) = (line.along(pin), line.along(line.to), line.side_of(pin))
   if 0 < along < whole {
