@@ -45,6 +45,9 @@ pub fn crossing(name: Str, nodes: Str) -> Footpath {
 
 pub fn steps(name: Str, nodes: Str) -> Footpath { Footpath { ..path(name, nodes), steps: true } }
 
+// Short sidewalks on both sides of a street along y = 0.
+pub fn sidewalks() -> List<Footpath> { [path("South", "0,-8 40,-8"), path("North", "0,8 40,8")] }
+
 // Each path begins at a curb, so that none is passed over as a stray.
 pub fn networks_of(map_streets: [Street], paths: [Footpath]) -> (Streets, Footpaths) {
   nodes = Nodes(map_of(map_streets, paths, []).nodes)
