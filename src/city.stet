@@ -14,9 +14,12 @@ import ./streets { Streets }
 const max_spot_error = 100
 
 // The passenger walks to the node, which is at the point. The car goes to whichever of the stops it
-// can reach sooner, and one that's said to be there already is at the first.
+// can reach sooner.
 pub data Spot { curb: Curb, node: Size, point: Point, stops: List<Stop>, has_steps_to_car: Bool }
   where stops.size > 0
+
+// Where a driver who says that they're there is taken to be, whichever stop they came to.
+pub fn Spot.waiting_place(self) -> Place { @stops[0].place }
 
 // Whether the map has steps in the way of a straight line from the curb's node to the car.
 pub spec fn Spot.is_cut_off_by_steps(self, map: MapFile, nodes: Nodes) -> Bool {

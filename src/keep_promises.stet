@@ -21,6 +21,9 @@ pub spec fn is_driver_there(city: City, query: Query, number: Size) -> Bool {
     and city.is_within(number, query.driver, 5_000)
 }
 
+// A driver who's there is at the first of the curb's stops.
+spec fn waiting_place_spec(spot: Spot) -> Place { spot.stops[0].place }
+
 // Whoever is there starts from the agreed curb, and nobody else is taken to be there.
 pub spec fn are_placed_as_asked(city: City, query: Query, origins: Origins) -> Bool {
   (every number: Size { (origins.agreed == number) == is_agreed(city, query, number) })
@@ -30,7 +33,7 @@ pub spec fn are_placed_as_asked(city: City, query: Query, origins: Origins) -> B
         and (origins.start is :from_pin(_, _)
           or origins.start == :at_node(Node { number: spot.node, point: spot.point }))
         and origins.is_driver_there == is_driver_there(city, query, number)
-        and (not origins.is_driver_there or origins.driver == spot.stops[0].place)
+        and (not origins.is_driver_there or origins.driver == waiting_place_spec(spot))
     } else {
       origins.start is :from_pin(_, _) and not origins.is_driver_there
     }

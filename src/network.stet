@@ -95,6 +95,14 @@ pub fn Network.places_near(self, point: Point, radius: Centimeters) -> List<Plac
     .sorted_by(place => place.point.distance(point))
 }
 
+pub fn Network.is_at_start(self, place: Place) -> Bool {
+  place.point == @edges[place.edge].link.line.from
+}
+
+pub fn Network.is_at_end(self, place: Place) -> Bool {
+  place.point == @edges[place.edge].link.line.to
+}
+
 // An edge's time is spread evenly along it.
 pub spec fn Network.time_before(self, place: Place) -> Int {
   opaque

@@ -308,7 +308,7 @@ fn locate_passenger(city: City, query: Query, there: Size?) -> Start? {
 }
 
 fn locate_driver(city: City, query: Query, there: Size?) -> Place? {
-  if there is some(number) { return city.spots[number].stops[0].place }
+  if there is some(number) { return city.spots[number].waiting_place() }
   city.locate_driver(try city.projection.point(query.driver), query.heading)
 }
 

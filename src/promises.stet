@@ -1,6 +1,6 @@
 // What's proved of every pickup. It's in terms of the map's file, and a node's point is where its
 // position falls on the flat map. City's claims tie the edges that are searched to that file.
-import ./city { City }
+import ./city { City, Spot }
 import ./driving {
   Drive, Stop, backing_time, backs_to, drives_to, driving_time, is_quickest_drive,
   is_quickest_to_any, stop_to_back_up_to, is_just_behind, staying_is_quickest,

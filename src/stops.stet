@@ -30,8 +30,8 @@ fn nearest_places(streets: Streets, curb: Curb, point: Point) -> List<Place> fai
 // There are none if the place isn't at a node.
 fn barred_sides(lanes: Network, place: Place, point: Point) -> List<Side> {
   link = lanes.edges[place.edge].link
-  is_leaving = place.point == link.line.from
-  if not is_leaving and place.point != link.line.to { return [] }
+  is_leaving = lanes.is_at_start(place)
+  if not is_leaving and not lanes.is_at_end(place) { return [] }
   own = if is_leaving { link } else { link.reversed() }
   lanes.links_at(own).filter_map(other => {
     spin = own.line.from.spin(own.line.to, other.line.to, point)
@@ -70,24 +70,38 @@ fn is_hemmed_in(lanes: Network, place: Place, point: Point) -> Bool {
   barred.has(:left) and barred.has(:right)
 }
 
-// At a node, several lanes are equally near. One that's hemmed in comes last. Of the rest, one that
-// leaves the node is best, since a car from any street can turn into it. Then it's the one that
-// passes the curb most squarely.
+// At a node, several lanes are equally near. These are a stop's drawbacks, with the worst first.
+data Drawbacks is Ordered {
+  is_hemmed_in: Bool,
+  is_past_lane_start: Bool,  // A car from any street can turn into a lane that leaves the node.
+  is_at_lane_end: Bool,
+  slant: Int,  // This is least for the lane that passes the curb most squarely.
+}
+
 fn best_of(stops: [Stop], lanes: Network, point: Point) -> Stop? {
   stops.min_by(stop => {
     line = lanes.edges[stop.place.edge].link.line
-    (
-      is_hemmed_in(lanes, stop.place, point),
-      stop.place.point != line.from,
-      stop.place.point == line.to,
-      -line.side_of(point).abs() / line.length(),
-    )
+    Drawbacks {
+      is_hemmed_in: is_hemmed_in(lanes, stop.place, point),
+      is_past_lane_start: not lanes.is_at_start(stop.place),
+      is_at_lane_end: lanes.is_at_end(stop.place),
+      slant: -line.side_of(point).abs() / line.length(),
+    }
   })
+}
+
+// The one-way part's stop is first, unless that part ends there and the two-way part leads on.
+fn in_order(lanes: Network, one_way: Stop, two_way: Stop) -> List<Stop> {
+  if lanes.is_at_end(one_way.place) and not lanes.is_at_end(two_way.place) {
+    [two_way, one_way]
+  } else {
+    [one_way, two_way]
+  }
 }
 
 // Where a street changes between two-way and one-way, some cars can use only the one part, and some
 // only the other. So a curb that's as near to both has a stop on each, unless just one is hemmed
-// in. The one-way part's is first, unless only the other leads on from there.
+// in.
 pub fn stops_for(streets: Streets, curb: Curb, point: Point, drives_on: Side) -> List<Stop>
     fails MapError {
   lanes = streets.lanes
@@ -100,10 +114,9 @@ pub fn stops_for(streets: Streets, curb: Curb, point: Point, drives_on: Side) ->
   })
 
   other = best_of(others, lanes, point) else return [best]
-  [best, other].sorted_by(stop => {
-    (
-      stop.place.point == lanes.edges[stop.place.edge].link.line.to,
-      not streets.is_one_way(stop.place),
-    )
-  })
+  if streets.is_one_way(best.place) {
+    in_order(lanes, one_way: best, two_way: other)
+  } else {
+    in_order(lanes, one_way: other, two_way: best)
+  }
 }

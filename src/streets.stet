@@ -1,5 +1,5 @@
 // Where cars may go. A lane is an edge: one direction of one link of a street.
-import ./geometry { Point, Segment, direction_is_ignored, turn_angle }
+import ./geometry { Centimeters, Point, Segment, direction_is_ignored, turn_angle }
 import ./map_file { Link, MapError, Nodes, Street }
 import ./network { Edge, Network, Place, has_edge }
 import ./position { Heading }
@@ -215,9 +215,17 @@ pub fn Streets.touching(self, line: Segment, levels: Levels) -> read Street? {
   @roads[lane.way].street
 }
 
+// How badly a place fits a driver, with what matters most first. At a node, a lane that arrives is
+// the best, since the car may still take any turn, and one that leaves is the worst.
+data Misfit is Ordered {
+  distance: Centimeters,
+  is_short_of_lane_end: Bool,
+  is_at_lane_start: Bool,
+  heading_error: F64,
+}
+
 // Finds the nearest usable lane that goes the driver's way. The heading is what tells the two sides
-// of a divided road apart. At a node it's a lane that arrives, so that the car may still take any
-// turn.
+// of a divided road apart.
 pub fn Streets.locate(
   self,
   driver: Point,
@@ -227,14 +235,11 @@ pub fn Streets.locate(
   @lanes.places_near(driver, max_driver_distance)
     .filter(place => is_usable(@lanes.edges[place.edge]))
     .filter(place => @heading_error(place, heading) <= max_heading_error)
-    .min_by(place => {
-      line = @lanes.edges[place.edge].link.line
-      (
-        place.point.distance(driver),
-        place.point != line.to,
-        place.point == line.from,
-        @heading_error(place, heading),
-      )
+    .min_by(place => Misfit {
+      distance: place.point.distance(driver),
+      is_short_of_lane_end: not @lanes.is_at_end(place),
+      is_at_lane_start: @lanes.is_at_start(place),
+      heading_error: @heading_error(place, heading),
     })
 }
 
