@@ -135,7 +135,7 @@ pub fn City.spots_at(self, node: Size) -> [Size] {
 }
 
 // Whether the node of the map's curb with this number is that near to the position.
-pub spec fn City.is_within(self, number: Size, position: Position, centimeters: Int) -> Bool {
+pub spec fn City.is_curb_near(self, number: Size, position: Position, centimeters: Int) -> Bool {
   @map.curbs.get(number) is some(curb)
     and @nodes.by_id.get(curb.node) is some(node)
     and @projection.point(position) is some(point)
@@ -143,7 +143,9 @@ pub spec fn City.is_within(self, number: Size, position: Position, centimeters: 
 }
 
 spec fn City.matches(self, number: Size, name: Str, position: Position) -> Bool {
-  @map.curbs.get(number) is some(curb) and curb.name == name and @is_within(number, position, 100)
+  @map.curbs.get(number) is some(curb)
+    and curb.name == name
+    and @is_curb_near(number, position, 100)
 }
 
 pub spec fn City.is_only_match(self, number: Size, name: Str, position: Position) -> Bool {

@@ -1,5 +1,5 @@
 // The quickest drives from a driver to some stops.
-import ./geometry { Point }
+import ./geometry { Centimeters, Point }
 import ./map_file { Side }
 import ./network { Network, Place, Route }
 import ./search { Search, Step, is_quickest, time_of }
@@ -10,8 +10,10 @@ part proofs/driving
 // The furthest that a car may back up, in centimeters.
 const max_backing_distance = 2_000
 
-// How long that takes.
-const max_backing_ms = 10 * max_backing_distance
+// Backing up takes a second for each meter, or part of one.
+fn backing_ms(distance: Centimeters) -> Int { 1000 * distance.ceil_div(100) }
+
+const max_backing_ms = backing_ms(max_backing_distance)
 
 // Where a car may stop for a curb, and the side of the car that the curb is then on.
 pub data Stop { place: Place, side: Side }
@@ -33,9 +35,10 @@ pub type Drives {
 }
   claim @search.current is none
   // So backing up can always be compared with driving round.
-  claim is_within(max_backing_ms, @horizon)
+  claim is_inside_horizon(max_backing_ms, @horizon)
 
-pub spec fn is_within(ms: Int, horizon: Int?) -> Bool {
+// Whether a search with this horizon has found any drive that takes this long.
+pub spec fn is_inside_horizon(ms: Int, horizon: Int?) -> Bool {
   if horizon is some(limit) { ms < limit } else { true }
 }
 
@@ -115,26 +118,25 @@ spec fn driving_graph(lanes: Network, driver: Place) -> [Step] {
   if u32.of(lanes.time_after(driver)) is some(ms) { graph_from(lanes, driver.edge, ms) } else { [] }
 }
 
-spec fn is_ahead(streets: Streets, driver: Place, stop: Place) -> Bool {
+spec fn is_ahead_spec(streets: Streets, driver: Place, stop: Place) -> Bool {
   opaque
-  streets.share_a_lane(driver, stop)
+  streets.share_a_lane_spec(driver, stop)
     and streets.lanes.edges.get(driver.edge) is some(lane)
     and lane.link.line.from.distance(driver.point) <= lane.link.line.from.distance(stop.point)
 }
 
-fn is_straight_ahead(streets: Streets, driver: Place, stop: Place) -> Bool {
-  claim result == is_ahead(streets, driver, stop)
+fn is_ahead(streets: Streets, driver: Place, stop: Place) -> Bool {
+  claim result == is_ahead_spec(streets, driver, stop)
 
   start = streets.lanes.edges[driver.edge].link.line.from
-  streets.are_in_one_lane(driver, stop)
-    and start.distance(driver.point) <= start.distance(stop.point)
+  streets.share_a_lane(driver, stop) and start.distance(driver.point) <= start.distance(stop.point)
 }
 
 // Whether some drive to the stop takes this long, and none takes less.
 pub spec fn is_quickest_drive(streets: Streets, driver: Place, stop: Place, ms: Int) -> Bool {
   opaque
   lanes = streets.lanes
-  if is_ahead(streets, driver, stop) {
+  if is_ahead_spec(streets, driver, stop) {
     ms == lanes.time_before(stop) - lanes.time_before(driver)
   } else {
     is_quickest(driving_graph(lanes, driver), stop.edge, ms - lanes.time_before(stop))
@@ -153,7 +155,8 @@ pub spec fn Drives.is_on(self, streets: Streets) -> Bool {
 // Whether the stop is one of those that are searched for.
 pub spec fn Drives.cover(self, streets: Streets, stop: Place) -> Bool {
   @is_on(streets)
-    and (is_ahead(streets, @driver, stop) or accounts_for(@search, @wanted, @horizon, stop.edge))
+    and (is_ahead_spec(streets, @driver, stop)
+      or accounts_for(@search, @wanted, @horizon, stop.edge))
 }
 
 // Searches until it's past this time, and returns the new horizon. That's none if it has come to
@@ -166,7 +169,9 @@ fn search_past(
   driver: Place,
 ) -> Int? {
   proved require search.current is none and search.graph == driving_graph(lanes, driver)
-  claim search.current is none and search.graph == old search.graph and is_within(ms, result)
+  claim search.current is none
+    and search.graph == old search.graph
+    and is_inside_horizon(ms, result)
   claim every lane: Size {
     if (old search).visited().has(lane) or (old wanted).has(lane) {
       accounts_for(search, wanted, result, lane)
@@ -202,9 +207,11 @@ pub fn Drives.new(streets: Streets, driver: Place, stops: [Place]) -> Drives {
   lanes = streets.lanes
   var wanted = Set<Size>()
   for at, stop in stops {
-    invariant every done in stops[..at] { is_ahead(streets, driver, done) or wanted.has(done.edge) }
+    invariant every done in stops[..at] {
+      is_ahead_spec(streets, driver, done) or wanted.has(done.edge)
+    }
 
-    if not is_straight_ahead(streets, driver, stop) { wanted.add(stop.edge) }
+    if not is_ahead(streets, driver, stop) { wanted.add(stop.edge) }
   }
 
   var steps = List<Step>()
@@ -230,11 +237,12 @@ pub fn Drives.search_further(edit self, streets: Streets) {
 fn Drives.ms_to(self, streets: Streets, stop: Place) -> Int? {
   proved require @cover(streets, stop)
   claim every ms: Int {
-    (result == ms) == (is_quickest_drive(streets, @driver, stop, ms) and is_within(ms, @horizon))
+    (result == ms)
+      == (is_quickest_drive(streets, @driver, stop, ms) and is_inside_horizon(ms, @horizon))
   }
 
   lanes = streets.lanes
-  ms_to_lane = if is_straight_ahead(streets, @driver, stop) {
+  ms_to_lane = if is_ahead(streets, @driver, stop) {
     -Int(lanes.ms_before(@driver))
   } else {
     try @search.ms_to(stop.edge)
@@ -263,13 +271,15 @@ pub spec fn Drives.is_best_forward(self, streets: Streets, stops: [Stop], best: 
   if best is some(drive) {
     stops.has(drive.stop)
       and not drive.is_backing_up
-      and is_within(drive.ms, @horizon)
+      and is_inside_horizon(drive.ms, @horizon)
       and is_quickest_drive(streets, @driver, drive.stop.place, drive.ms)
       and none_is_quicker(streets, @driver, stops, drive.ms)
   } else {
     every stop in stops {
       every ms: Int {
-        if is_quickest_drive(streets, @driver, stop.place, ms) { not is_within(ms, @horizon) }
+        if is_quickest_drive(streets, @driver, stop.place, ms) {
+          not is_inside_horizon(ms, @horizon)
+        }
       }
     }
   }
@@ -302,7 +312,7 @@ pub spec fn drives_to(route: Route, streets: Streets, driver: Place, stop: Place
     and if route.edges.size > 1 {
       streets.lanes.edges.get(driver.edge) == route.edges[0]
     } else {
-      is_ahead(streets, driver, stop)
+      is_ahead_spec(streets, driver, stop)
     }
 }
 
@@ -319,7 +329,7 @@ fn within_lane(streets: Streets, driver: Place, stop: Place) -> Route {
 
 pub fn Drives.route_to(self, streets: Streets, stop: Place) -> Route {
   proved require @cover(streets, stop) and any ms: Int {
-    is_quickest_drive(streets, @driver, stop, ms) and is_within(ms, @horizon)
+    is_quickest_drive(streets, @driver, stop, ms) and is_inside_horizon(ms, @horizon)
   }
 
   claim drives_to(result, streets, @driver, stop)
@@ -331,7 +341,7 @@ pub fn Drives.route_to(self, streets: Streets, stop: Place) -> Route {
   )
 
   lanes = streets.lanes
-  if is_straight_ahead(streets, @driver, stop) { return within_lane(streets, @driver, stop) }
+  if is_ahead(streets, @driver, stop) { return within_lane(streets, @driver, stop) }
 
   steps = @search.path_to(stop.edge)
   route = lanes.route(lanes.edges[@driver.edge], steps, @driver.point, stop.point)
@@ -347,22 +357,20 @@ pub fn Drives.route_to(self, streets: Streets, stop: Place) -> Route {
 pub spec fn backing_time(from: Point, to: Point) -> Int { (from.distance(to) + 99) / 100 * 1000 }
 
 // Whether the driver is at most 20 m past the stop, in its lane of a two-way street.
-pub spec fn is_just_behind(streets: Streets, driver: Place, stop: Place) -> Bool {
+pub spec fn can_back_up_to_spec(streets: Streets, driver: Place, stop: Place) -> Bool {
   opaque
-  streets.share_a_lane(driver, stop)
+  streets.share_a_lane_spec(driver, stop)
     and streets.lanes.edges.get(stop.edge) is some(lane)
     and lane.link.line.from.distance(stop.point) < lane.link.line.from.distance(driver.point)
     and driver.point.distance(stop.point) <= 2_000
     and streets.roads.get(lane.way)?.street.one_way == false
 }
 
-fn may_back_up(streets: Streets, driver: Place, stop: Place) -> Bool {
-  claim result == is_just_behind(streets, driver, stop)
+fn can_back_up_to(streets: Streets, driver: Place, stop: Place) -> Bool {
+  claim result == can_back_up_to_spec(streets, driver, stop)
 
   // A lane ends at each node of its street, so a car that stays in one passes no node.
-  if not streets.are_in_one_lane(driver, stop) or is_straight_ahead(streets, driver, stop) {
-    return false
-  }
+  if not streets.share_a_lane(driver, stop) or is_ahead(streets, driver, stop) { return false }
 
   // Backing up a one-way street would be going against it.
   not streets.is_one_way(stop) and driver.point.distance(stop.point) <= max_backing_distance
@@ -372,7 +380,7 @@ fn may_back_up(streets: Streets, driver: Place, stop: Place) -> Bool {
 // backing up to it.
 pub spec fn stop_to_back_up_to(streets: Streets, driver: Place, stops: [Stop]) -> Stop? {
   opaque
-  stop = try stops.first_where(each => is_just_behind(streets, driver, each.place))
+  stop = try stops.first_where(each => can_back_up_to_spec(streets, driver, each.place))
   ms = backing_time(driver.point, stop.place.point)
   if none_is_quicker(streets, driver, stops, ms + 1) { stop } else { none }
 }
@@ -386,9 +394,9 @@ pub fn Drives.back_to(self, streets: Streets, stops: [Stop]) -> Drive? {
     drive.is_backing_up and drive.ms == backing_time(@driver.point, drive.stop.place.point)
   }
 
-  stop = try stops.first_where(each => may_back_up(streets, @driver, each.place))
-  ms = 1000 * @driver.point.distance(stop.place.point).ceil_div(100)
-  prove stops.first_where(each => is_just_behind(streets, @driver, each.place)) == stop
+  stop = try stops.first_where(each => can_back_up_to(streets, @driver, each.place))
+  ms = backing_ms(@driver.point.distance(stop.place.point))
+  prove stops.first_where(each => can_back_up_to_spec(streets, @driver, each.place)) == stop
   if @forward_to(streets, stops) is some(round) and round.ms <= ms { return none }
   Drive { stop, ms, is_backing_up: true }
 }

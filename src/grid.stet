@@ -74,7 +74,7 @@ fn cells_near(line: Segment, margin: Centimeters) -> List<Cell> {
 fn add_cells(edit cells: List<Cell>, columns: (Int, Int), rows: (Int, Int)) {
   claim every cell in old cells { cells.has(cell) }
   claim every cell: Cell {
-    if is_within(cell, columns, rows) { cells.has(cell) }
+    if is_in_spans(cell, columns, rows) { cells.has(cell) }
   }
 
   for column in columns.0..=columns.1 {

@@ -1,7 +1,7 @@
 // Chooses the spot where a passenger and a driver can meet soonest, or keeps the one they agreed
 // on.
 import ./city { City }
-import ./driving { Drive, Drives, Stop, is_within }
+import ./driving { Drive, Drives, Stop, is_inside_horizon }
 import ./geometry { Point }
 import ./keep { Keep, Verdict, Why }
 import ./map_file { Node }
@@ -11,7 +11,7 @@ import ./promises {
   are_placed_as_asked, option_needs_both, curb_has_one_option, can_drive_to, can_walk_to, explains,
   is_driver_there, is_first_reason, is_passenger_there, is_right_choice, is_soon_enough, is_soonest,
   are_quickest_times, can_board, has_no_option, is_fair_start, is_option, is_permitted,
-  is_drive_time, is_right_drive, keeps_promises, promises_are_kept,
+  is_drive_time, is_right_drive, is_right_pickup, pickup_is_right,
 }
 import ./restrictions { permits_stopping }
 import ./walk_start
@@ -138,7 +138,7 @@ fn drive_to(city: City, query: Query, origins: Origins, drives: Drives, number: 
 
   claim every ms: Int {
     (result?.ms == ms)
-      == (is_drive_time(city, query, origins, number, ms) and is_within(ms, drives.horizon))
+      == (is_drive_time(city, query, origins, number, ms) and is_inside_horizon(ms, drives.horizon))
   }
 
   claim if result is some(drive) { is_right_drive(city, query, origins, number, drive) }
@@ -176,7 +176,7 @@ spec fn are_found_within(
     every walk_ms: Int {
       every drive_ms: Int {
         if are_quickest_times(city, query, origins, number, walk_ms, drive_ms)
-            and is_within(drive_ms, horizon) {
+            and is_inside_horizon(drive_ms, horizon) {
           found.has(arrivals(number, query.now, walk_ms, drive_ms))
         }
       }
@@ -208,7 +208,7 @@ fn candidates(
     invariant every done in nearby[..at] {
       every drive_ms: Int {
         if are_quickest_times(city, query, origins, done.spot, done.walk_ms, drive_ms)
-            and (found.size == at or is_within(drive_ms, drives.horizon)) {
+            and (found.size == at or is_inside_horizon(drive_ms, drives.horizon)) {
           found.has(arrivals(done.spot, query.now, done.walk_ms, drive_ms))
         }
       }
@@ -416,7 +416,7 @@ fn choose(city: City, query: Query, origins: Origins) -> Pickup fails NoPickup {
   proved require is_fair_start(city, query, origins.start)
     and are_placed_as_asked(city, query, origins)
   claim if succeeds {
-    keeps_promises(city, query, origins, result)
+    is_right_pickup(city, query, origins, result)
   } else {
     fails :no_spot(verdict)
       and has_no_option(city, query, origins)
@@ -451,14 +451,14 @@ fn choose(city: City, query: Query, origins: Origins) -> Pickup fails NoPickup {
     is_backing_up,
   }
 
-  proof promises_are_kept(city, query, origins, found, way)
+  proof pickup_is_right(city, query, origins, found, way)
   found
 }
 
 pub fn find(city: City, query: Query) -> Pickup fails NoPickup {
   claim if locate(city, query) returns origins {
     if succeeds {
-      keeps_promises(city, query, origins, result)
+      is_right_pickup(city, query, origins, result)
     } else {
       fails :no_spot(verdict)
         and has_no_option(city, query, origins)

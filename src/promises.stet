@@ -3,7 +3,7 @@
 import ./city { City, Spot }
 import ./driving {
   Drive, Stop, backing_time, backs_to, drives_to, driving_time, is_quickest_drive,
-  is_quickest_to_any, stop_to_back_up_to, is_just_behind, staying_is_quickest,
+  is_quickest_to_any, stop_to_back_up_to, can_back_up_to_spec, staying_is_quickest,
   time_is_never_negative,
 }
 import ./footpaths { is_on_path }
@@ -22,9 +22,10 @@ import ./walking {
   walking_time, walks_to,
 }
 
-part keep_promises, proofs/promises
+part promises_about_keep, proofs/promises
 
-pub spec fn keeps_promises(city: City, query: Query, origins: Origins, found: Pickup) -> Bool {
+// Every promise, together.
+pub spec fn is_right_pickup(city: City, query: Query, origins: Origins, found: Pickup) -> Bool {
   opaque
   (if origins.start is :from_pin(pin, _) { found.pin == pin } else { found.pin is none })
     and is_permitted(city, found.choice)
@@ -135,7 +136,7 @@ spec fn routes_lead_to_the_curb(city: City, origins: Origins, found: Pickup) -> 
       stop = found.stop.place
       if found.is_backing_up {
         backs_to(found.drive, city.streets, origins.driver, stop)
-          and city.streets.share_a_lane(origins.driver, stop)
+          and city.streets.share_a_lane_spec(origins.driver, stop)
       } else {
         drives_to(found.drive, city.streets, origins.driver, stop)
       }

@@ -6,7 +6,7 @@ import ./driving { backing_time }
 import ./keep { Keep, NamedSpot, Verdict, Why }
 import ./pickup { Pickup, Query }
 import ./position { Heading, Latitude, Longitude, Position }
-import ./promises { explains, has_no_option, keeps_promises }
+import ./promises { explains, has_no_option, is_right_pickup }
 
 // This fits in one packet on any path.
 pub const max_datagram_size = 1200
@@ -184,7 +184,7 @@ pub spec fn is_answer(
     refuses(bytes, :no_spot, verdict) and explains(city, query, origins, verdict)
   })
     or any found: Pickup {
-      keeps_promises(city, query, origins, found)
+      is_right_pickup(city, query, origins, found)
         and reports(bytes, request.id, city, found, query.now)
     }
 }

@@ -178,7 +178,7 @@ pub fn Streets.new(nodes: Nodes, streets: [Street]) -> Streets fails MapError {
 
 pub fn Streets.street_of(self, lane: Edge) -> read Street { @roads[lane.way].street }
 
-pub spec fn Streets.share_a_lane(self, a: Place, b: Place) -> Bool {
+pub spec fn Streets.share_a_lane_spec(self, a: Place, b: Place) -> Bool {
   @lanes.edges.get(a.edge) is some(first)
     and @lanes.edges.get(b.edge) is some(second)
     and first.link == second.link
@@ -187,13 +187,13 @@ pub spec fn Streets.share_a_lane(self, a: Place, b: Place) -> Bool {
 
 pub proof fn Streets.time_a_lane_alike(self, streets: [Street], nodes: Nodes, a: Place, b: Place) {
   require @are_from(streets, nodes), @have_no_clash()
-  claim if @share_a_lane(a, b) { @lanes.edges[a.edge].ms == @lanes.edges[b.edge].ms }
+  claim if @share_a_lane_spec(a, b) { @lanes.edges[a.edge].ms == @lanes.edges[b.edge].ms }
 }
 
 // Streets that directly join the same two nodes, at the same level, are one road there. Each has
 // edges of its own, so two places in one lane may be on different edges.
-pub fn Streets.are_in_one_lane(self, a: Place, b: Place) -> Bool {
-  claim result == @share_a_lane(a, b)
+pub fn Streets.share_a_lane(self, a: Place, b: Place) -> Bool {
+  claim result == @share_a_lane_spec(a, b)
 
   (first, second) = (@lanes.edges[a.edge], @lanes.edges[b.edge])
   first.link == second.link and @street_of(first).level == @street_of(second).level

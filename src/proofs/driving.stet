@@ -3,7 +3,7 @@ part of driving
 
 pub proof fn time_is_never_negative(streets: Streets, driver: Place, stop: Place, ms: Int) {
   require is_quickest_drive(streets, driver, stop, ms)
-  require if streets.share_a_lane(driver, stop) {
+  require if streets.share_a_lane_spec(driver, stop) {
     streets.lanes.edges[driver.edge].ms == streets.lanes.edges[stop.edge].ms
   }
 

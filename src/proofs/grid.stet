@@ -21,7 +21,7 @@ spec fn passes_through(line: Segment, cell: Cell) -> Bool {
   any at: Along { is_in_cell(line, at, cell) }
 }
 
-spec fn is_within(cell: Cell, columns: (Int, Int), rows: (Int, Int)) -> Bool {
+spec fn is_in_spans(cell: Cell, columns: (Int, Int), rows: (Int, Int)) -> Bool {
   columns.0 <= cell.column <= columns.1 and rows.0 <= cell.row <= rows.1
 }
 
@@ -33,7 +33,7 @@ spec fn is_near_piece(
   cell: Cell,
 ) -> Bool {
   0 <= piece < piece_count <= 10_000
-    and is_within(
+    and is_in_spans(
       cell,
       spans_near(line.from.x, line.to.x, piece, piece_count, margin),
       spans_near(line.from.y, line.to.y, piece, piece_count, margin),

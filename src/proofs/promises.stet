@@ -14,7 +14,7 @@ pub spec fn takes(found: Pickup, way: Drive, city: City, origins: Origins) -> Bo
     }
 }
 
-pub proof fn promises_are_kept(
+pub proof fn pickup_is_right(
   city: City,
   query: Query,
   origins: Origins,
@@ -44,7 +44,7 @@ pub proof fn promises_are_kept(
   require is_right_drive(city, query, origins, choice.spot, way)
   require takes(found, way, city, origins)
 
-  claim keeps_promises(city, query, origins, found)
+  claim is_right_pickup(city, query, origins, found)
 
   match origins.start {
     :from_pin(pin, place) => walk_is_safe(city, query.avoid_steps, pin, place, walk)
@@ -85,11 +85,17 @@ proof fn drive_is_safe(city: City, query: Query, origins: Origins, found: Pickup
   require if origins.agreed == found.choice.spot { found.verdict is :kept }
 
   claim keeps_to_one_way_streets(city, found.drive) and backs_up_safely(city, query, found)
-  claim if way.is_backing_up { city.streets.share_a_lane(origins.driver, way.stop.place) }
+  claim if way.is_backing_up {
+    city.streets.share_a_lane_spec(origins.driver, way.stop.place)
+  }
+
   claim if origins.agreed == found.choice.spot and origins.is_driver_there { way.ms == 0 }
 
   stops = city.spots[found.choice.spot].stops
-  prove if way.is_backing_up { is_just_behind(city.streets, origins.driver, way.stop.place) }
+  prove if way.is_backing_up {
+    can_back_up_to_spec(city.streets, origins.driver, way.stop.place)
+  }
+
   prove way.is_backing_up == goes_backward(found.drive)
   prove every lane in found.drive.edges { is_legal(lane, city.map.streets, city.nodes) }
   if origins.agreed == found.choice.spot and origins.is_driver_there {

@@ -12,13 +12,13 @@ pub spec fn is_agreed(city: City, query: Query, number: Size) -> Bool {
 pub spec fn is_passenger_there(city: City, query: Query, number: Size) -> Bool {
   is_agreed(city, query, number)
     and query.keep?.passenger_there == true
-    and city.is_within(number, query.passenger, 5_000)
+    and city.is_curb_near(number, query.passenger, 5_000)
 }
 
 pub spec fn is_driver_there(city: City, query: Query, number: Size) -> Bool {
   is_agreed(city, query, number)
     and query.keep?.driver_there == true
-    and city.is_within(number, query.driver, 5_000)
+    and city.is_curb_near(number, query.driver, 5_000)
 }
 
 // A driver who's there is at the first of the curb's stops.
