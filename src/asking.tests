@@ -1,10 +1,11 @@
 // Helpers for asking for a pickup. An `Asking` goes from a request's JSON to its reply's, as an app
 // does. `query` is for tests that need the search's own result, or ask a large city many times.
 import json
+import ./candidates { Candidate }
 import ./city { City }
 import ./keep { Keep }
 import ./map_file { MapFile }
-import ./pickup { Candidate, Query }
+import ./pickup { Query }
 import ./position { Heading, Position }
 import ./protocol
 import ./sketch { at, cafe_town, noon }

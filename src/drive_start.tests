@@ -4,7 +4,7 @@ import ./asking { Asking, query }
 import ./city { City }
 import ./map_file { Street }
 import ./model { Trip, Xy }
-import ./pickup
+import ./origins
 import ./sketch { at, cafe_town, curb, one_way, path, two_way }
 
 fn with_street(street: Street, car_y: Int) -> Asking {
@@ -57,11 +57,11 @@ test "a driver is placed on the nearest lane that's joined to any curb's stop" {
       trip = Trip { passenger: pin, driver: car, heading, avoid_steps: false, max_walk_ms: 0 }
       asked = query(pin: at(0, -20), car: at(x, y), heading, max_walk: 0s)
       expected = model.driver_of(map, trip) else {
-        expect pickup.locate(town, asked) fails :no_street
+        expect origins.locate(town, asked) fails :no_street
         continue
       }
 
-      driver = pickup.locate(town, asked).driver
+      driver = origins.locate(town, asked).driver
       expect town.streets.lanes.edges[driver.edge].way == expected.arc.way
       expect (driver.point.x, driver.point.y) == (expected.at.x, expected.at.y)
       placed += 1

@@ -2,8 +2,8 @@ import random
 import ./asking { Asking, query }
 import ./city { Spot }
 import ./map_file { MapFile }
-import ./network { Edge }
-import ./keep { NamedSpot }
+import ./network { Edge, Place }
+import ./keep { NamedSpot, Why }
 import ./model { Arc, Keeping, Trip, Walker, Xy }
 import ./towns
 import ./sketch { at, curb, divided_road, no_stopping, noon }

@@ -1,5 +1,6 @@
 // What's proved of every pickup. It's in terms of the map's file, and a node's point is where its
 // position falls on the flat map. City's claims tie the edges that are searched to that file.
+import ./candidates { Candidate, arrivals }
 import ./city { City, Spot }
 import ./driving {
   Drive, Stop, backing_time, backs_to, drives_to, driving_time, is_quickest_drive,
@@ -11,7 +12,8 @@ import ./geometry { Point, Segment }
 import ./keep { Verdict, Why }
 import ./map_file { Link, Node, Nodes }
 import ./network { Place, Route }
-import ./pickup { Candidate, Origins, Pickup, Query, arrivals }
+import ./origins { Origins }
+import ./pickup { Pickup, Query }
 import ./position { Position }
 import ./restrictions { is_forbidden }
 import ./search { is_quickest }

@@ -4,6 +4,7 @@ import ./city { City }
 import ./directions { Directions }
 import ./driving { backing_time }
 import ./keep { Keep, NamedSpot, Verdict, Why }
+import ./origins { locate }
 import ./pickup { Pickup, Query }
 import ./position { Heading, Latitude, Longitude, Position }
 import ./promises { explains, has_no_option, is_right_pickup }
@@ -176,7 +177,7 @@ pub spec fn is_answer(
     keep: request.keep,
   }
 
-  origins = pickup.locate(city, query) catch _ {
+  origins = locate(city, query) catch _ {
     return is_refusal(bytes, :no_footpath) or is_refusal(bytes, :no_street)
   }
 

@@ -2,13 +2,14 @@
 // streets are equally near, and then where a street changes between two-way and one-way.
 import random
 import ./asking { Asking, choice_in, keeping, query }
+import ./candidates { Candidate }
 import ./city { City }
 import ./directions
 import ./geometry { Segment, round }
 import ./map_file { MapFile, Street }
 import ./model
 import ./network { Route }
-import ./pickup { Candidate, Pickup }
+import ./pickup { Pickup }
 import ./position { Heading }
 import ./sketch { at, at_30_kmh, curb, map_of, noon, one_way, path, point, sidewalks, two_way }
 import ./towns

@@ -1,0 +1,85 @@
+// Decides among the candidates: the agreed spot if it's still good enough, or else the soonest.
+import ./candidates { Candidate, Nearby, are_all_nearby, are_enough, is_open, soonest }
+import ./city { City }
+import ./keep { Keep, Verdict, Why }
+import ./origins { Origins }
+import ./pickup { Query }
+import ./promises {
+  are_placed_as_asked, curb_has_one_option, explains, has_no_option, is_first_reason, is_option,
+  is_permitted, is_right_choice, is_soon_enough, is_soonest, option_needs_both,
+}
+
+// Returns the agreed spot with its new times, or fails with the first reason to give it up. `best`
+// is the soonest of the options.
+fn try_to_keep(
+  city: City,
+  query: Query,
+  origins: Origins,
+  keep: Keep,
+  nearby: [Nearby],
+  options: [Candidate],
+  best: Candidate?,
+) -> Candidate fails Why {
+  proved require are_placed_as_asked(city, query, origins)
+  proved require query.keep is some(asked) and asked.patience_seconds == keep.patience_seconds
+  proved require are_all_nearby(city, query, origins, nearby)
+    and are_enough(city, query, origins, options)
+  proved require if best is some(choice) {
+    options.has(choice) and is_permitted(city, choice) and is_soonest(city, query, origins, choice)
+  } else {
+    has_no_option(city, query, origins)
+  }
+
+  claim if succeeds {
+    origins.agreed == result.spot
+      and is_option(city, query, origins, result)
+      and is_permitted(city, result)
+      and is_soon_enough(city, query, origins, result)
+  }
+
+  claim if fails why { is_first_reason(city, query, origins, why) }
+  claim if fails { best is none or origins.agreed != best?.spot }
+
+  number = origins.agreed else fail :unknown
+  proof option_needs_both(city, query, origins, number)
+  if query.avoid_steps and city.spots[number].has_steps_to_car { fail :steps }
+  if not nearby.any(near => near.spot == number) { fail :no_walk }
+  own = options.first_where(option => option.spot == number) else fail :no_drive
+  proof if best is some(other) and other.spot == number {
+    curb_has_one_option(city, query, origins, own, other)
+  }
+
+  if not is_open(city, own) { fail :forbidden }
+
+  patience = Duration.from_seconds(keep.patience_seconds)
+  if best is some(other) and own.meet_at() - other.meet_at() > patience { fail :sooner }
+  own
+}
+
+// There's no choice if no option is permitted.
+pub fn decide(
+  city: City,
+  query: Query,
+  origins: Origins,
+  nearby: [Nearby],
+  options: [Candidate],
+) -> (Candidate?, Verdict) {
+  proved require are_all_nearby(city, query, origins, nearby)
+    and are_enough(city, query, origins, options)
+  proved require are_placed_as_asked(city, query, origins)
+  claim if result.0 is some(choice) {
+    is_option(city, query, origins, choice)
+      and is_permitted(city, choice)
+      and is_right_choice(city, query, origins, choice, result.1)
+  } else {
+    has_no_option(city, query, origins) and explains(city, query, origins, result.1)
+  }
+
+  best = soonest(city, options)
+  keep = query.keep else return (best, :not_asked)
+  kept = try_to_keep(city, query, origins, keep, nearby, options, best) catch why {
+    return (best, :replaced(why))
+  }
+
+  (kept, :kept)
+}
