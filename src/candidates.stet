@@ -5,7 +5,7 @@ import ./driving { Drive, Drives, is_inside_horizon }
 import ./origins { Origins }
 import ./pickup { Query }
 import ./promises {
-  are_quickest_times, can_board, can_walk_to, is_drive_time, is_option, is_permitted,
+  are_quickest_times, can_board, can_walk_to, is_candidate, is_drive_time, is_permitted,
   is_right_drive,
 }
 import ./restrictions { permits_stopping }
@@ -134,7 +134,7 @@ spec fn are_searched_for(city: City, nearby: [Nearby], drives: Drives) -> Bool {
   }
 }
 
-// Whether these are options, and include each one whose drive is within the horizon.
+// Whether these are candidates, and include each one whose drive is within the horizon.
 spec fn are_found_within(
   city: City,
   query: Query,
@@ -142,21 +142,22 @@ spec fn are_found_within(
   horizon: Int?,
   found: [Candidate],
 ) -> Bool {
-  (every candidate in found { is_option(city, query, origins, candidate) }) and every number: Size {
-    every walk_ms: Int {
-      every drive_ms: Int {
-        if are_quickest_times(city, query, origins, number, walk_ms, drive_ms)
-            and is_inside_horizon(drive_ms, horizon) {
-          found.has(arrivals(number, query.now, walk_ms, drive_ms))
+  (every candidate in found { is_candidate(city, query, origins, candidate) })
+    and every number: Size {
+      every walk_ms: Int {
+        every drive_ms: Int {
+          if are_quickest_times(city, query, origins, number, walk_ms, drive_ms)
+              and is_inside_horizon(drive_ms, horizon) {
+            found.has(arrivals(number, query.now, walk_ms, drive_ms))
+          }
         }
       }
     }
-  }
 }
 
 // Returns each spot that both can reach within the search's horizon, with the times of their
 // quickest ways there.
-fn candidates(
+fn candidates_so_far(
   city: City,
   query: Query,
   origins: Origins,
@@ -174,7 +175,7 @@ fn candidates(
   var found = List<Candidate>()
   for at, near in nearby {
     invariant found.size <= at
-    invariant every candidate in found { is_option(city, query, origins, candidate) }
+    invariant every candidate in found { is_candidate(city, query, origins, candidate) }
     invariant every done in nearby[..at] {
       every drive_ms: Int {
         if are_quickest_times(city, query, origins, done.spot, done.walk_ms, drive_ms)
@@ -191,13 +192,18 @@ fn candidates(
   found
 }
 
-// Whether these are options, and any other can't change the answer: it isn't the agreed spot, and a
-// permitted one of these is as soon.
-pub spec fn are_enough(city: City, query: Query, origins: Origins, options: [Candidate]) -> Bool {
-  (every candidate in options { is_option(city, query, origins, candidate) })
+// Whether these are candidates, and any other can't change the answer: it isn't the agreed spot,
+// and a permitted one of these is as soon.
+pub spec fn are_enough(
+  city: City,
+  query: Query,
+  origins: Origins,
+  candidates: [Candidate],
+) -> Bool {
+  (every candidate in candidates { is_candidate(city, query, origins, candidate) })
     and every other: Candidate {
-      if is_option(city, query, origins, other) and not options.has(other) {
-        origins.agreed != other.spot and any best in options {
+      if is_candidate(city, query, origins, other) and not candidates.has(other) {
+        origins.agreed != other.spot and any best in candidates {
           is_permitted(city, best)
             and max(best.passenger_at, best.driver_at) <= max(other.passenger_at, other.driver_at)
         }
@@ -212,24 +218,24 @@ fn may_stop_searching(
   query: Query,
   origins: Origins,
   nearby: [Nearby],
-  options: [Candidate],
+  candidates: [Candidate],
   horizon: Int,
 ) -> Bool {
   proved require are_all_nearby(city, query, origins, nearby)
-  proved require are_found_within(city, query, origins, horizon, options)
-  claim if result { are_enough(city, query, origins, options) }
+  proved require are_found_within(city, query, origins, horizon, candidates)
+  claim if result { are_enough(city, query, origins, candidates) }
 
   // However late the agreed spot is, its times decide which reason a reply gives.
   if nearby.any(near => origins.agreed == near.spot)
-      and not options.any(option => origins.agreed == option.spot) {
+      and not candidates.any(each => origins.agreed == each.spot) {
     return false
   }
 
-  soonest(city, options) is some(best) and best.meet_at() < arrival(query.now, horizon)
+  soonest(city, candidates) is some(best) and best.meet_at() < arrival(query.now, horizon)
 }
 
-// Searches the streets as far as the answer needs, and returns the options that it found.
-pub fn find_options(
+// Searches the streets as far as the answer needs, and returns the candidates that it found.
+pub fn find_candidates(
   city: City,
   query: Query,
   origins: Origins,
@@ -245,11 +251,11 @@ pub fn find_options(
   claim are_enough(city, query, origins, result)
 
   loop {
-    options = candidates(city, query, origins, walks, nearby, drives)
-    horizon = drives.horizon else return options
-    if options.size == nearby.size
-        or may_stop_searching(city, query, origins, nearby, options, horizon) {
-      return options
+    candidates = candidates_so_far(city, query, origins, walks, nearby, drives)
+    horizon = drives.horizon else return candidates
+    if candidates.size == nearby.size
+        or may_stop_searching(city, query, origins, nearby, candidates, horizon) {
+      return candidates
     }
 
     drives.search_further(city.streets)

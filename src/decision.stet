@@ -5,34 +5,36 @@ import ./keep { Keep, Verdict, Why }
 import ./origins { Origins }
 import ./pickup { Query }
 import ./promises {
-  are_placed_as_asked, curb_has_one_option, explains, has_no_option, is_first_reason, is_option,
-  is_permitted, is_right_choice, is_soon_enough, is_soonest, option_needs_both,
+  are_placed_as_asked, candidate_needs_both, curb_has_one_candidate, explains, has_no_usable_curb,
+  is_candidate, is_first_reason, is_permitted, is_right_choice, is_soon_enough, is_soonest,
 }
 
 // Returns the agreed spot with its new times, or fails with the first reason to give it up. `best`
-// is the soonest of the options.
+// is the soonest of the candidates.
 fn try_to_keep(
   city: City,
   query: Query,
   origins: Origins,
   keep: Keep,
   nearby: [Nearby],
-  options: [Candidate],
+  candidates: [Candidate],
   best: Candidate?,
 ) -> Candidate fails Why {
   proved require are_placed_as_asked(city, query, origins)
   proved require query.keep is some(asked) and asked.patience_seconds == keep.patience_seconds
   proved require are_all_nearby(city, query, origins, nearby)
-    and are_enough(city, query, origins, options)
+    and are_enough(city, query, origins, candidates)
   proved require if best is some(choice) {
-    options.has(choice) and is_permitted(city, choice) and is_soonest(city, query, origins, choice)
+    candidates.has(choice)
+      and is_permitted(city, choice)
+      and is_soonest(city, query, origins, choice)
   } else {
-    has_no_option(city, query, origins)
+    has_no_usable_curb(city, query, origins)
   }
 
   claim if succeeds {
     origins.agreed == result.spot
-      and is_option(city, query, origins, result)
+      and is_candidate(city, query, origins, result)
       and is_permitted(city, result)
       and is_soon_enough(city, query, origins, result)
   }
@@ -41,12 +43,12 @@ fn try_to_keep(
   claim if fails { best is none or origins.agreed != best?.spot }
 
   number = origins.agreed else fail :unknown
-  proof option_needs_both(city, query, origins, number)
+  proof candidate_needs_both(city, query, origins, number)
   if query.avoid_steps and city.spots[number].has_steps_to_car { fail :steps }
   if not nearby.any(near => near.spot == number) { fail :no_walk }
-  own = options.first_where(option => option.spot == number) else fail :no_drive
+  own = candidates.first_where(each => each.spot == number) else fail :no_drive
   proof if best is some(other) and other.spot == number {
-    curb_has_one_option(city, query, origins, own, other)
+    curb_has_one_candidate(city, query, origins, own, other)
   }
 
   if not is_open(city, own) { fail :forbidden }
@@ -56,28 +58,28 @@ fn try_to_keep(
   own
 }
 
-// There's no choice if no option is permitted.
+// There's no choice if no candidate is permitted.
 pub fn decide(
   city: City,
   query: Query,
   origins: Origins,
   nearby: [Nearby],
-  options: [Candidate],
+  candidates: [Candidate],
 ) -> (Candidate?, Verdict) {
   proved require are_all_nearby(city, query, origins, nearby)
-    and are_enough(city, query, origins, options)
+    and are_enough(city, query, origins, candidates)
   proved require are_placed_as_asked(city, query, origins)
   claim if result.0 is some(choice) {
-    is_option(city, query, origins, choice)
+    is_candidate(city, query, origins, choice)
       and is_permitted(city, choice)
       and is_right_choice(city, query, origins, choice, result.1)
   } else {
-    has_no_option(city, query, origins) and explains(city, query, origins, result.1)
+    has_no_usable_curb(city, query, origins) and explains(city, query, origins, result.1)
   }
 
-  best = soonest(city, options)
+  best = soonest(city, candidates)
   keep = query.keep else return (best, :not_asked)
-  kept = try_to_keep(city, query, origins, keep, nearby, options, best) catch why {
+  kept = try_to_keep(city, query, origins, keep, nearby, candidates, best) catch why {
     return (best, :replaced(why))
   }
 

@@ -1,6 +1,6 @@
 // Answers a query in three steps: it places both people, finds the spots that both can reach, and
 // decides among them. The pickup then has their routes to that spot.
-import ./candidates { Candidate, drive_to, find_options, nearby_spots }
+import ./candidates { Candidate, drive_to, find_candidates, nearby_spots }
 import ./city { City }
 import ./decision { decide }
 import ./driving { Drive, Drives, Stop }
@@ -10,7 +10,8 @@ import ./network { Route }
 import ./origins { Origins, locate }
 import ./position { Heading, Position }
 import ./promises {
-  are_placed_as_asked, explains, has_no_option, is_fair_start, is_right_pickup, pickup_is_right,
+  are_placed_as_asked, explains, has_no_usable_curb, is_fair_start, is_right_pickup,
+  pickup_is_right,
 }
 import ./walking { Walks }
 
@@ -44,7 +45,7 @@ fn choose(city: City, query: Query, origins: Origins) -> Pickup fails NoPickup {
     is_right_pickup(city, query, origins, result)
   } else {
     fails :no_spot(verdict)
-      and has_no_option(city, query, origins)
+      and has_no_usable_curb(city, query, origins)
       and explains(city, query, origins, verdict)
   }
 
@@ -53,8 +54,8 @@ fn choose(city: City, query: Query, origins: Origins) -> Pickup fails NoPickup {
   nearby = nearby_spots(city, walks.reached, query.avoid_steps)
   stops = nearby.flat_map(near => city.spots[near.spot].stops.map(stop => stop.place))
   var drives = Drives(city.streets, origins.driver, stops)
-  options = find_options(city, query, origins, walks, nearby, edit drives)
-  (chosen, verdict) = decide(city, query, origins, nearby, options)
+  candidates = find_candidates(city, query, origins, walks, nearby, edit drives)
+  (chosen, verdict) = decide(city, query, origins, nearby, candidates)
   choice = chosen else fail :no_spot(verdict)
   spot = city.spots[choice.spot]
   prove any near in nearby { near.spot == choice.spot }
@@ -86,7 +87,7 @@ pub fn find(city: City, query: Query) -> Pickup fails NoPickup {
       is_right_pickup(city, query, origins, result)
     } else {
       fails :no_spot(verdict)
-        and has_no_option(city, query, origins)
+        and has_no_usable_curb(city, query, origins)
         and explains(city, query, origins, verdict)
     }
   }

@@ -228,7 +228,7 @@ pub spec fn are_quickest_times(
 
 // Whether it's any curb on the map, with the times at which they'd get there by their quickest
 // ways.
-pub spec fn is_option(city: City, query: Query, origins: Origins, candidate: Candidate) -> Bool {
+pub spec fn is_candidate(city: City, query: Query, origins: Origins, candidate: Candidate) -> Bool {
   opaque
   any walk_ms: Int {
     any drive_ms: Int {
@@ -240,14 +240,14 @@ pub spec fn is_option(city: City, query: Query, origins: Origins, candidate: Can
 
 pub spec fn is_soonest(city: City, query: Query, origins: Origins, choice: Candidate) -> Bool {
   every other: Candidate {
-    if is_option(city, query, origins, other) and is_permitted(city, other) {
+    if is_candidate(city, query, origins, other) and is_permitted(city, other) {
       max(choice.passenger_at, choice.driver_at) <= max(other.passenger_at, other.driver_at)
     }
   }
 }
 
-pub spec fn has_no_option(city: City, query: Query, origins: Origins) -> Bool {
+pub spec fn has_no_usable_curb(city: City, query: Query, origins: Origins) -> Bool {
   every other: Candidate {
-    not (is_option(city, query, origins, other) and is_permitted(city, other))
+    not (is_candidate(city, query, origins, other) and is_permitted(city, other))
   }
 }

@@ -59,7 +59,7 @@ pub spec fn can_drive_to(city: City, query: Query, origins: Origins, number: Siz
 // Whether no permitted curb gives a meeting that's sooner than this one by more than the patience.
 pub spec fn is_soon_enough(city: City, query: Query, origins: Origins, own: Candidate) -> Bool {
   query.keep is some(keep) and every other: Candidate {
-    if is_option(city, query, origins, other) and is_permitted(city, other) {
+    if is_candidate(city, query, origins, other) and is_permitted(city, other) {
       max(own.passenger_at, own.driver_at) - max(other.passenger_at, other.driver_at)
         <= Duration.from_seconds(keep.patience_seconds)
     }
@@ -75,7 +75,7 @@ pub spec fn is_first_reason(city: City, query: Query, origins: Origins, why: Why
   if not can_drive_to(city, query, origins, number) { return why is :no_drive }
   any own: Candidate {
     own.spot == number
-      and is_option(city, query, origins, own)
+      and is_candidate(city, query, origins, own)
       and if is_permitted(city, own) {
         why is :sooner and not is_soon_enough(city, query, origins, own)
       } else {

@@ -7,7 +7,7 @@ import ./keep { Keep, NamedSpot, Verdict, Why }
 import ./origins { locate }
 import ./pickup { Pickup, Query }
 import ./position { Heading, Latitude, Longitude, Position }
-import ./promises { explains, has_no_option, is_right_pickup }
+import ./promises { explains, has_no_usable_curb, is_right_pickup }
 
 // This fits in one packet on any path.
 pub const max_datagram_size = 1200
@@ -181,7 +181,7 @@ pub spec fn is_answer(
     return is_refusal(bytes, :no_footpath) or is_refusal(bytes, :no_street)
   }
 
-  (has_no_option(city, query, origins) and any verdict: Verdict {
+  (has_no_usable_curb(city, query, origins) and any verdict: Verdict {
     refuses(bytes, :no_spot, verdict) and explains(city, query, origins, verdict)
   })
     or any found: Pickup {

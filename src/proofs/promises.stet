@@ -31,7 +31,7 @@ pub proof fn pickup_is_right(
   require is_fair_start(city, query, origins.start)
   require are_placed_as_asked(city, query, origins),
     found.is_driver_there == origins.is_driver_there
-  require is_option(city, query, origins, choice),
+  require is_candidate(city, query, origins, choice),
     is_permitted(city, choice),
     is_right_choice(city, query, origins, choice, found.verdict)
   require walks_to(walk, network, origins.start, spot.node)
@@ -196,10 +196,12 @@ proof fn walk_from_node_is_safe(city: City, avoid_steps: Bool, start: Node, walk
   }
 }
 
-// A curb is an option just when the passenger can walk there and board, and the driver can get
+// A curb is a candidate just when the passenger can walk there and board, and the driver can get
 // there.
-pub proof fn option_needs_both(city: City, query: Query, origins: Origins, number: Size) {
-  claim (any own: Candidate { own.spot == number and is_option(city, query, origins, own) })
+pub proof fn candidate_needs_both(city: City, query: Query, origins: Origins, number: Size) {
+  claim (any own: Candidate {
+    own.spot == number and is_candidate(city, query, origins, own)
+  })
     == (can_board(city, query.avoid_steps, number)
       and can_walk_to(city, query, origins, number)
       and can_drive_to(city, query, origins, number))
@@ -207,19 +209,21 @@ pub proof fn option_needs_both(city: City, query: Query, origins: Origins, numbe
   prove every walk_ms: Int {
     every drive_ms: Int {
       if are_quickest_times(city, query, origins, number, walk_ms, drive_ms) {
-        is_option(city, query, origins, arrivals(number, query.now, walk_ms, drive_ms))
+        is_candidate(city, query, origins, arrivals(number, query.now, walk_ms, drive_ms))
       }
     }
   }
 }
 
-pub proof fn curb_has_one_option(
+pub proof fn curb_has_one_candidate(
   city: City,
   query: Query,
   origins: Origins,
   a: Candidate,
   b: Candidate,
 ) {
-  require is_option(city, query, origins, a), is_option(city, query, origins, b), a.spot == b.spot
+  require is_candidate(city, query, origins, a),
+    is_candidate(city, query, origins, b),
+    a.spot == b.spot
   claim a == b
 }
