@@ -1,7 +1,6 @@
 // Helpers for asking for a pickup. An `Asking` goes from a request's JSON to its reply's, as an app
 // does. `query` is for tests that need the search's own result, or ask a large city many times.
 import json
-import ./candidates { Candidate }
 import ./city { City }
 import ./keep { Keep }
 import ./map_file { MapFile }
@@ -79,8 +78,9 @@ pub fn query(
   Query { passenger: pin, driver: car, heading, avoid_steps, max_walk, now: noon, keep }
 }
 
-// Returns any choice, and whether the driver backs up to it.
-pub fn choice_in(city: City, asked: Query) -> (Candidate, Bool)? {
-  found = pickup.find(city, asked) catch _ { return none }
-  (found.choice, found.is_backing_up)
+// Returns any choice's curb, both arrivals, and whether the driver backs up. That leaves out the
+// lanes' numbers, so two drawings of one town can be compared.
+pub fn choice_in(city: City, asked: Query) -> (Size, Moment, Moment, Bool)? {
+  choice = (pickup.find(city, asked) catch _ { return none }).choice
+  (choice.spot, choice.passenger_at, choice.driver_at, choice.drive.is_backing_up)
 }

@@ -11,8 +11,8 @@ import ./promises {
 import ./restrictions { permits_stopping }
 import ./walking { Reached, Walks }
 
-// A spot that both can reach, by its number, and when each is expected there.
-pub data Candidate { spot: Size, passenger_at: Moment, driver_at: Moment }
+// A spot that both can reach, by its number, when each is expected there, and how the driver comes.
+pub data Candidate { spot: Size, passenger_at: Moment, driver_at: Moment, drive: Drive }
 
 pub fn Candidate.meet_at(self) -> Moment { max(@passenger_at, @driver_at) }
 
@@ -60,12 +60,13 @@ fn arrival(now: Moment, travel_ms: Int) -> Moment {
   now + Duration.from_seconds(travel_ms.ceil_div(1000))
 }
 
-pub fn arrivals(spot: Size, now: Moment, walk_ms: Int, drive_ms: Int) -> Candidate {
+pub fn Candidate.new(spot: Size, now: Moment, walk_ms: Int, drive: Drive) -> Candidate {
   claim result.spot == spot
+    and result.drive == drive
     and is_arrival(result.passenger_at, now, walk_ms)
-    and is_arrival(result.driver_at, now, drive_ms)
+    and is_arrival(result.driver_at, now, drive.ms)
 
-  Candidate { spot, passenger_at: arrival(now, walk_ms), driver_at: arrival(now, drive_ms) }
+  Candidate { spot, passenger_at: arrival(now, walk_ms), driver_at: arrival(now, drive.ms), drive }
 }
 
 // A spot that the passenger can walk to and get into the car from, and how long that takes.
@@ -96,13 +97,7 @@ pub fn nearby_spots(city: City, reached: [Reached], avoid_steps: Bool) -> List<N
 
 // Returns the driver's quickest way to this spot, which is forward unless they may back up to it.
 // It's none if there's no way within the search's horizon.
-pub fn drive_to(
-  city: City,
-  query: Query,
-  origins: Origins,
-  drives: Drives,
-  number: Size,
-) -> Drive? {
+fn drive_to(city: City, query: Query, origins: Origins, drives: Drives, number: Size) -> Drive? {
   proved require drives.driver == origins.driver and number < city.spots.size
   proved require every stop in city.spots[number].stops { drives.cover(city.streets, stop.place) }
 
@@ -134,7 +129,7 @@ spec fn are_searched_for(city: City, nearby: [Nearby], drives: Drives) -> Bool {
   }
 }
 
-// Whether these are candidates, and include each one whose drive is within the horizon.
+// Whether these are candidates, and have each spot whose drive is inside the horizon.
 spec fn are_found_within(
   city: City,
   query: Query,
@@ -142,15 +137,12 @@ spec fn are_found_within(
   horizon: Int?,
   found: [Candidate],
 ) -> Bool {
-  (every candidate in found { is_candidate(city, query, origins, candidate) })
-    and every number: Size {
-      every walk_ms: Int {
-        every drive_ms: Int {
-          if are_quickest_times(city, query, origins, number, walk_ms, drive_ms)
-              and is_inside_horizon(drive_ms, horizon) {
-            found.has(arrivals(number, query.now, walk_ms, drive_ms))
-          }
-        }
+  (every each in found {
+    is_candidate(city, query, origins, each) and is_inside_horizon(each.drive.ms, horizon)
+  })
+    and every other: Candidate {
+      if is_candidate(city, query, origins, other) and is_inside_horizon(other.drive.ms, horizon) {
+        any each in found { each.spot == other.spot }
       }
     }
 }
@@ -175,25 +167,28 @@ fn candidates_so_far(
   var found = List<Candidate>()
   for at, near in nearby {
     invariant found.size <= at
-    invariant every candidate in found { is_candidate(city, query, origins, candidate) }
+    invariant every each in found {
+      is_candidate(city, query, origins, each) and is_inside_horizon(each.drive.ms, drives.horizon)
+    }
+
     invariant every done in nearby[..at] {
       every drive_ms: Int {
         if are_quickest_times(city, query, origins, done.spot, done.walk_ms, drive_ms)
             and (found.size == at or is_inside_horizon(drive_ms, drives.horizon)) {
-          found.has(arrivals(done.spot, query.now, done.walk_ms, drive_ms))
+          any each in found { each.spot == done.spot }
         }
       }
     }
 
     drive = drive_to(city, query, origins, drives, near.spot) else continue
-    found.push(arrivals(near.spot, query.now, near.walk_ms, drive.ms))
+    found.push(Candidate(near.spot, query.now, near.walk_ms, drive))
   }
 
   found
 }
 
-// Whether these are candidates, and any other can't change the answer: it isn't the agreed spot,
-// and a permitted one of these is as soon.
+// Whether these are candidates, and any other spot can't change the answer: it isn't the agreed
+// spot, and a permitted one of these is as soon.
 pub spec fn are_enough(
   city: City,
   query: Query,
@@ -202,7 +197,8 @@ pub spec fn are_enough(
 ) -> Bool {
   (every candidate in candidates { is_candidate(city, query, origins, candidate) })
     and every other: Candidate {
-      if is_candidate(city, query, origins, other) and not candidates.has(other) {
+      if is_candidate(city, query, origins, other)
+          and not candidates.any(each => each.spot == other.spot) {
         origins.agreed != other.spot and any best in candidates {
           is_permitted(city, best)
             and max(best.passenger_at, best.driver_at) <= max(other.passenger_at, other.driver_at)
@@ -249,6 +245,7 @@ pub fn find_candidates(
   proved require drives.is_on(city.streets) and are_searched_for(city, nearby, drives)
   claim drives.driver == origins.driver and are_searched_for(city, nearby, drives)
   claim are_enough(city, query, origins, result)
+  claim every each in result { is_inside_horizon(each.drive.ms, drives.horizon) }
 
   loop {
     candidates = candidates_so_far(city, query, origins, walks, nearby, drives)

@@ -5,7 +5,7 @@ import ./keep { Keep, Verdict, Why }
 import ./origins { Origins }
 import ./pickup { Query }
 import ./promises {
-  are_placed_as_asked, candidate_needs_both, curb_has_one_candidate, explains, has_no_usable_curb,
+  are_placed_as_asked, candidate_needs_both, curb_has_one_timing, explains, has_no_usable_curb,
   is_candidate, is_first_reason, is_permitted, is_right_choice, is_soon_enough, is_soonest,
 }
 
@@ -34,7 +34,7 @@ fn try_to_keep(
 
   claim if succeeds {
     origins.agreed == result.spot
-      and is_candidate(city, query, origins, result)
+      and candidates.has(result)
       and is_permitted(city, result)
       and is_soon_enough(city, query, origins, result)
   }
@@ -48,7 +48,7 @@ fn try_to_keep(
   if not nearby.any(near => near.spot == number) { fail :no_walk }
   own = candidates.first_where(each => each.spot == number) else fail :no_drive
   proof if best is some(other) and other.spot == number {
-    curb_has_one_candidate(city, query, origins, own, other)
+    curb_has_one_timing(city, query, origins, own, other)
   }
 
   if not is_open(city, own) { fail :forbidden }
@@ -70,11 +70,22 @@ pub fn decide(
     and are_enough(city, query, origins, candidates)
   proved require are_placed_as_asked(city, query, origins)
   claim if result.0 is some(choice) {
-    is_candidate(city, query, origins, choice)
+    candidates.has(choice)
+      and is_candidate(city, query, origins, choice)
       and is_permitted(city, choice)
       and is_right_choice(city, query, origins, choice, result.1)
   } else {
     has_no_usable_curb(city, query, origins) and explains(city, query, origins, result.1)
+  }
+
+  prove every other: Candidate {
+    every each in candidates {
+      if is_candidate(city, query, origins, other) and each.spot == other.spot {
+        each.passenger_at == other.passenger_at and each.driver_at == other.driver_at
+      }
+    }
+  } by {
+    curb_has_one_timing(city, query, origins, each, other)
   }
 
   best = soonest(city, candidates)

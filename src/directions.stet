@@ -157,9 +157,9 @@ pub fn for_passenger(city: City, found: Pickup, now: Moment) -> Directions {
   seconds = (found.choice.passenger_at - now).seconds()
   if found.pin is none and found.verdict is :kept { return wait_at(curb.name, seconds) }
 
-  to_start = Segment { from: found.pin else found.walk.from, to: found.walk.from }
-  instructions = walking_instructions(city.footpaths, to_start, found.walk)
-  length = to_start.length() + found.walk.length()
+  to_start = Segment { from: found.pin else found.walking_route.from, to: found.walking_route.from }
+  instructions = walking_instructions(city.footpaths, to_start, found.walking_route)
+  length = to_start.length() + found.walking_route.length()
   summary = "{opening(found)}Walk {distance_and_time(length, seconds)} to {curb.name}."
   Directions { seconds, meters: meters(length), summary, instructions }
 }
@@ -176,8 +176,8 @@ fn turn_words(turn: F64) -> Str {
   }
 }
 
-fn back_up_to(place: Str, drive: Route, seconds: Int) -> Directions {
-  backed = drive.from.distance(drive.to).ceil_div(100)
+fn back_up_to(place: Str, route: Route, seconds: Int) -> Directions {
+  backed = route.from.distance(route.to).ceil_div(100)
   Directions {
     seconds,
     meters: backed,
@@ -188,19 +188,22 @@ fn back_up_to(place: Str, drive: Route, seconds: Int) -> Directions {
 
 pub fn for_driver(city: City, found: Pickup, now: Moment) -> Directions {
   claim result.seconds == (found.choice.driver_at - now).seconds()
-  claim if found.is_backing_up {
-    1000 * result.meters == backing_time(found.drive.from, found.drive.to)
+  claim if found.choice.drive.is_backing_up {
+    1000 * result.meters == backing_time(found.driving_route.from, found.driving_route.to)
   }
 
   curb = city.spots[found.choice.spot].curb
-  place = "{curb.name}, on the {found.stop.side.name} of {curb.street}"
+  place = "{curb.name}, on the {found.choice.drive.stop.side.name} of {curb.street}"
   seconds = (found.choice.driver_at - now).seconds()
-  if found.is_backing_up { return back_up_to(place, found.drive, seconds) }
+  if found.choice.drive.is_backing_up { return back_up_to(place, found.driving_route, seconds) }
   if found.is_driver_there and found.verdict is :kept { return wait_at(place, seconds) }
 
   roads = city.streets.roads
-  parts =
-    legs(found.drive, city.streets.lanes, (a, b) => roads[a].street.name == roads[b].street.name)
+  parts = legs(
+    found.driving_route,
+    city.streets.lanes,
+    (a, b) => roads[a].street.name == roads[b].street.name,
+  )
   instructions = List.filled_by(parts.size, i => {
     leg = parts[i]
     verb = if i == 0 {
@@ -216,7 +219,7 @@ pub fn for_driver(city: City, found: Pickup, now: Moment) -> Directions {
     }
   })
 
-  length = found.drive.length()
+  length = found.driving_route.length()
   summary = "{opening(found)}Drive {distance_and_time(length, seconds)} to {place}."
   Directions { seconds, meters: meters(length), summary, instructions }
 }

@@ -103,7 +103,7 @@ test "a passenger who does just as they're told keeps to the path, and ends at t
     (paths, ways_back) = random_zigzag(edit rng)
     town = City(map_of([two_way("Main", "-1000,0 500,0")], paths, [curb("Cafe", "0,-8", "Main")]))
     found = pickup.find(town, query(pin: at(rng.below(61) - 30, -1 - rng.below(90))))
-    var x = found.walk.from.x / 100, y = found.walk.from.y / 100
+    var x = found.walking_route.from.x / 100, y = found.walking_route.from.y / 100
     for instruction in for_passenger(town, found, noon).instructions[1..] {
       (count, toward, is_straight) = match instruction.text.words().list()[..] {
         ["go", count, "m", toward, "on", _] => (count, toward, true)
@@ -161,7 +161,7 @@ test "a driver is told of every turn that's a choice, in winding towns" {
       )
 
       found = pickup.find(town, asked) catch _ { continue }
-      needed = turns_by_choice(found.drive, model.driving_arcs(map.streets))
+      needed = turns_by_choice(found.driving_route, model.driving_arcs(map.streets))
       told = for_driver(town, found, noon).instructions.count(each => each.text.starts_with("turn"))
       expect told >= needed
       turns += needed

@@ -1,9 +1,9 @@
 // Answers a query in three steps: it places both people, finds the spots that both can reach, and
 // decides among them. The pickup then has their routes to that spot.
-import ./candidates { Candidate, drive_to, find_candidates, nearby_spots }
+import ./candidates { Candidate, find_candidates, nearby_spots }
 import ./city { City }
 import ./decision { decide }
-import ./driving { Drive, Drives, Stop }
+import ./driving { Drives }
 import ./geometry { Point }
 import ./keep { Keep, Verdict }
 import ./network { Route }
@@ -28,12 +28,10 @@ pub data Query {
 pub data Pickup {
   choice: Candidate,
   pin: Point?,  // none for a passenger who's at the agreed spot
-  walk: Route,
-  drive: Route,
-  stop: Stop,
+  walking_route: Route,
+  driving_route: Route,
   verdict: Verdict,
   is_driver_there: Bool,
-  is_backing_up: Bool,
 }
 
 pub type NoPickup = no_footpath | no_street | no_spot(Verdict)
@@ -57,27 +55,22 @@ fn choose(city: City, query: Query, origins: Origins) -> Pickup fails NoPickup {
   candidates = find_candidates(city, query, origins, walks, nearby, edit drives)
   (chosen, verdict) = decide(city, query, origins, nearby, candidates)
   choice = chosen else fail :no_spot(verdict)
-  spot = city.spots[choice.spot]
   prove any near in nearby { near.spot == choice.spot }
-  way = drive_to(city, query, origins, drives, choice.spot)
-    else panic("the driver has a way to the choice")
-  Drive { stop, is_backing_up, .. } = way
+  stop = choice.drive.stop.place
   found = Pickup {
     choice,
     pin: origins.start.pin(),
-    walk: walks.route_to(network, spot.node),
-    drive: if is_backing_up {
-      drives.route_back_to(city.streets, stop.place)
+    walking_route: walks.route_to(network, city.spots[choice.spot].node),
+    driving_route: if choice.drive.is_backing_up {
+      drives.route_back_to(city.streets, stop)
     } else {
-      drives.route_to(city.streets, stop.place)
+      drives.route_to(city.streets, stop)
     },
-    stop,
     verdict,
     is_driver_there: origins.is_driver_there,
-    is_backing_up,
   }
 
-  proof pickup_is_right(city, query, origins, found, way)
+  proof pickup_is_right(city, query, origins, found)
   found
 }
 

@@ -151,11 +151,11 @@ fn compare_with_model(map: MapFile, town: City, trip: Trip) -> NoPickup? {
   expect choice(map, asked)
     == (map.curbs[answer.curb].name, answer.walk_seconds, answer.drive_seconds)
   found = find(town, asked)
-  Pickup { choice: chosen, walk, drive, .. } = found
+  Pickup { choice: chosen, walking_route: walk, driving_route: drive, .. } = found
   expect chosen.spot == answer.curb and found.verdict == verdict
   expect (found.pin is none) == (walker is :at_curb(_))
   expect found.is_driver_there == (model.driver_there(map, trip) is not none)
-  expect found.is_backing_up == answer.backs_up
+  expect found.choice.drive.is_backing_up == answer.backs_up
   expect follows(walk, model.walking_arcs(map, trip.avoid_steps))
   expect follows(drive, model.driving_arcs(map.streets))
   expect walk.from == point_of(match walker {
@@ -236,7 +236,7 @@ test "they agree among slanting streets and bends, with curbs at corners" {
       refusal = compare_with_model(map, town, trip)
       refusals.push(refusal)
       if refusal is not none { continue }
-      drive = find(town, query_for(trip)).drive
+      drive = find(town, query_for(trip)).driving_route
       last = drive.edges[drive.edges.size - 1].link.line
       if drive.to == last.from or drive.to == last.to { at_corners += 1 }
     }
@@ -341,7 +341,11 @@ test "they agree on whether a driver backs up" {
       agreed = rng.choice(town.spots) else panic("a town has curbs")
       trip = trip_that_may_back_up(edit rng, town, agreed)
       if compare_with_model(map, town, trip) is not none { continue }
-      if find(town, query_for(trip)).is_backing_up { backed += 1 } else { went_forward += 1 }
+      if find(town, query_for(trip)).choice.drive.is_backing_up {
+        backed += 1
+      } else {
+        went_forward += 1
+      }
     }
   }
 
@@ -362,7 +366,7 @@ test "they agree where streets change between two-way and one-way, or share a st
       for _ in 0..6 {
         trip = trip_that_may_back_up(edit rng, town, spot)
         if compare_with_model(map, town, trip) is not none { continue }
-        if find(town, query_for(trip)).stop == spot.stops[1] { at_second_stops += 1 }
+        if find(town, query_for(trip)).choice.drive.stop == spot.stops[1] { at_second_stops += 1 }
       }
     }
   }

@@ -1,6 +1,6 @@
 // What's proved of every pickup. It's in terms of the map's file, and a node's point is where its
 // position falls on the flat map. City's claims tie the edges that are searched to that file.
-import ./candidates { Candidate, arrivals }
+import ./candidates { Candidate }
 import ./city { City, Spot }
 import ./driving {
   Drive, Stop, backing_time, backs_to, drives_to, driving_time, is_quickest_drive,
@@ -31,10 +31,10 @@ pub spec fn is_right_pickup(city: City, query: Query, origins: Origins, found: P
   opaque
   (if origins.start is :from_pin(pin, _) { found.pin == pin } else { found.pin is none })
     and is_permitted(city, found.choice)
-    and crosses_only_at_crossings(city, found.pin, found.walk)
-    and (not query.avoid_steps or avoids_steps(city, found.pin, found.walk))
+    and crosses_only_at_crossings(city, found.pin, found.walking_route)
+    and (not query.avoid_steps or avoids_steps(city, found.pin, found.walking_route))
     and can_board(city, query.avoid_steps, found.choice.spot)
-    and keeps_to_one_way_streets(city, found.drive)
+    and keeps_to_one_way_streets(city, found.driving_route)
     and backs_up_safely(city, query, found)
     and routes_lead_to_the_curb(city, origins, found)
     and routes_take_the_times(city, query, origins, found)
@@ -106,41 +106,41 @@ pub spec fn can_board(city: City, avoid_steps: Bool, number: Size) -> Bool {
     and not (avoid_steps and spot.is_cut_off_by_steps(city.map, city.nodes))
 }
 
-// Whether the drive stays on one lane, and ends nearer to the lane's start than it began.
-spec fn goes_backward(drive: Route) -> Bool {
-  drive.edges.size == 1 and {
-    start = drive.edges[0].link.line.from
-    start.distance(drive.to) < start.distance(drive.from)
+// Whether the route stays on one lane, and ends nearer to the lane's start than it began.
+spec fn goes_backward(route: Route) -> Bool {
+  route.edges.size == 1 and {
+    start = route.edges[0].link.line.from
+    start.distance(route.to) < start.distance(route.from)
   }
 }
 
 // Each lane goes a way that its street allows, and only a two-way street is backed along.
-spec fn keeps_to_one_way_streets(city: City, drive: Route) -> Bool {
+spec fn keeps_to_one_way_streets(city: City, route: Route) -> Bool {
   opaque
-  first = drive.edges.first() else return false
-  (every lane in drive.edges { is_legal(lane, city.map.streets, city.nodes) })
-    and (not goes_backward(drive) or city.map.streets.get(first.way)?.one_way == false)
+  first = route.edges.first() else return false
+  (every lane in route.edges { is_legal(lane, city.map.streets, city.nodes) })
+    and (not goes_backward(route) or city.map.streets.get(first.way)?.one_way == false)
 }
 
 // Neither route has a gap. The walk ends at the curb's node, and the drive at a stop of its own.
 spec fn routes_lead_to_the_curb(city: City, origins: Origins, found: Pickup) -> Bool {
   opaque
-  is_unbroken(found.walk)
-    and is_unbroken(found.drive)
+  is_unbroken(found.walking_route)
+    and is_unbroken(found.driving_route)
     and city.map.curbs.get(found.choice.spot) is some(curb)
-    and city.nodes.by_id.get(curb.node)?.point == found.walk.to
-    and found.walk.from == match origins.start {
+    and city.nodes.by_id.get(curb.node)?.point == found.walking_route.to
+    and found.walking_route.from == match origins.start {
       :from_pin(_, place) => place.point
       :at_node(node) => node.point
     }
-    and city.spots[found.choice.spot].stops.has(found.stop)
+    and city.spots[found.choice.spot].stops.has(found.choice.drive.stop)
     and {
-      stop = found.stop.place
-      if found.is_backing_up {
-        backs_to(found.drive, city.streets, origins.driver, stop)
+      stop = found.choice.drive.stop.place
+      if found.choice.drive.is_backing_up {
+        backs_to(found.driving_route, city.streets, origins.driver, stop)
           and city.streets.share_a_lane_spec(origins.driver, stop)
       } else {
-        drives_to(found.drive, city.streets, origins.driver, stop)
+        drives_to(found.driving_route, city.streets, origins.driver, stop)
       }
     }
 }
@@ -154,22 +154,19 @@ spec fn is_unbroken(route: Route) -> Bool {
 // Each arrives when the route that they're given would get them there, and no route is quicker.
 spec fn routes_take_the_times(city: City, query: Query, origins: Origins, found: Pickup) -> Bool {
   opaque
-  Pickup { choice, walk, drive, .. } = found
-  found.is_backing_up == (stop_behind(city, query, origins, choice.spot) is not none)
-    and any walk_ms: Int {
-      any drive_ms: Int {
-        are_quickest_times(city, query, origins, choice.spot, walk_ms, drive_ms)
-          and choice == arrivals(choice.spot, query.now, walk_ms, drive_ms)
-          and walk_ms
-            == walking_time(walk, city.footpaths.network(query.avoid_steps), origins.start)
-          and drive_ms
-            == if found.is_backing_up {
-              backing_time(drive.from, drive.to)
-            } else {
-              driving_time(drive, city.streets.lanes, origins.driver, found.stop.place)
-            }
-      }
-    }
+  Pickup { choice, walking_route, driving_route, .. } = found
+  drive = choice.drive
+  walk_ms = walking_time(walking_route, city.footpaths.network(query.avoid_steps), origins.start)
+  drive_ms = if drive.is_backing_up {
+    backing_time(driving_route.from, driving_route.to)
+  } else {
+    driving_time(driving_route, city.streets.lanes, origins.driver, drive.stop.place)
+  }
+
+  drive.is_backing_up == (stop_behind(city, query, origins, choice.spot) is not none)
+    and drive.ms == drive_ms
+    and are_quickest_times(city, query, origins, choice.spot, walk_ms, drive_ms)
+    and choice == Candidate(choice.spot, query.now, walk_ms, drive)
 }
 
 // Whether it's the time of the driver's quickest way to this curb.
@@ -226,15 +223,14 @@ pub spec fn are_quickest_times(
     and is_drive_time(city, query, origins, number, drive_ms)
 }
 
-// Whether it's any curb on the map, with the times at which they'd get there by their quickest
-// ways.
+// Whether it's any curb on the map, with the driver's quickest way there, and the times at which
+// they'd arrive. `candidate_needs_both` shows that every curb that both can reach has one.
 pub spec fn is_candidate(city: City, query: Query, origins: Origins, candidate: Candidate) -> Bool {
   opaque
-  any walk_ms: Int {
-    any drive_ms: Int {
-      are_quickest_times(city, query, origins, candidate.spot, walk_ms, drive_ms)
-        and candidate == arrivals(candidate.spot, query.now, walk_ms, drive_ms)
-    }
+  Candidate { spot, drive, .. } = candidate
+  is_right_drive(city, query, origins, spot, drive) and any walk_ms: Int {
+    are_quickest_times(city, query, origins, spot, walk_ms, drive.ms)
+      and candidate == Candidate(spot, query.now, walk_ms, drive)
   }
 }
 

@@ -121,11 +121,11 @@ spec fn waits_if_there(query: Query, origins: Origins, found: Pickup) -> Bool {
 // and is never to any curb but the agreed one, or for more than 20 m.
 spec fn backs_up_safely(city: City, query: Query, found: Pickup) -> Bool {
   opaque
-  found.is_backing_up == goes_backward(found.drive)
-    and (not found.is_backing_up
+  found.choice.drive.is_backing_up == goes_backward(found.driving_route)
+    and (not found.choice.drive.is_backing_up
       or (query.keep?.may_back_up == true
         and is_agreed(city, query, found.choice.spot)
         and found.verdict is :kept
         and not found.is_driver_there
-        and found.drive.from.distance(found.drive.to) <= 2_000))
+        and found.driving_route.from.distance(found.driving_route.to) <= 2_000))
 }

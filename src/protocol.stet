@@ -147,13 +147,14 @@ spec fn reports(bytes: [u8], id: Int, city: City, found: Pickup, now: Moment) ->
       and city.map.curbs.get(found.choice.spot)?.name == reply.spot.name
       and identical(
         Position { lat: reply.spot.lat, lon: reply.spot.lon },
-        city.projection.position(found.walk.to),
+        city.projection.position(found.walking_route.to),
       )
       and reply.meet_at == max(found.choice.passenger_at, found.choice.driver_at)
       and reply.passenger.seconds == (found.choice.passenger_at - now).seconds()
       and reply.driver.seconds == (found.choice.driver_at - now).seconds()
-      and (not found.is_backing_up
-        or 1000 * reply.driver.meters == backing_time(found.drive.from, found.drive.to))
+      and (not found.choice.drive.is_backing_up
+        or 1000 * reply.driver.meters
+          == backing_time(found.driving_route.from, found.driving_route.to))
   }
 }
 
@@ -219,7 +220,7 @@ pub fn answer(city: City, request: Request, max_walk: Duration, received_at: Mom
 fn pickup_reply(id: Int, city: City, found: Pickup, now: Moment) -> Text {
   claim reports(result, id, city, found, now) and result.size <= 1200
 
-  Position { lat, lon } = city.projection.position(found.walk.to)
+  Position { lat, lon } = city.projection.position(found.walking_route.to)
   (kept, why) = verdict_fields(found.verdict)
   walk = directions.for_passenger(city, found, now)
   drive = directions.for_driver(city, found, now)

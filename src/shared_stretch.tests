@@ -102,7 +102,7 @@ test "giving a stretch of road a second name never changes a meeting" {
 
       choice = choice_in(plain, asked)
       expect choice_in(shared, asked) == choice
-      if choice is some((_, is_backing_up)) {
+      if choice is some((_, _, _, is_backing_up)) {
         if is_backing_up { backward += 1 } else { forward += 1 }
       }
     }

@@ -5,6 +5,7 @@ import ./asking { Asking, choice_in, keeping, query }
 import ./candidates { Candidate }
 import ./city { City }
 import ./directions
+import ./driving { Drive }
 import ./geometry { Segment, round }
 import ./map_file { MapFile, Street }
 import ./model
@@ -125,14 +126,17 @@ test "the side of the car where the curb is said to be is never across a center 
     for stop in town.spots[0].stops {
       lane = town.streets.lanes.edges[stop.place.edge]
       found = Pickup {
-        choice: Candidate { spot: 0, passenger_at: noon, driver_at: noon },
+        choice: Candidate {
+          spot: 0,
+          passenger_at: noon,
+          driver_at: noon,
+          drive: Drive { stop, ms: 0 },
+        },
         pin: waiting,
-        walk: Route { edges: [town.footpaths.all.edges[0]], from: waiting, to: waiting },
-        drive: Route { edges: [lane], from: lane.link.line.from, to: stop.place.point },
-        stop,
+        walking_route: Route { edges: [town.footpaths.all.edges[0]], from: waiting, to: waiting },
+        driving_route: Route { edges: [lane], from: lane.link.line.from, to: stop.place.point },
         verdict: :not_asked,
         is_driver_there: false,
-        is_backing_up: false,
       }
 
       is_said_left = directions.for_driver(town, found, noon).description(0).contains("on the left")
@@ -156,7 +160,7 @@ fn drive_meters(streets: [Street], cafe: (Int, Int), driver: (Int, Int, Heading)
   paths = [path("Gate", "{x},{y} {x},{y - 10}")]
   asked = query(pin: at(x, y), car: at(driver.0, driver.1), heading: driver.2)
   town = City(map_of(streets, paths, [curb("Cafe", "{x},{y}", "Elm")]))
-  pickup.find(town, asked).drive.length() / 100
+  pickup.find(town, asked).driving_route.length() / 100
 }
 
 test "a car from a side street stops at the curb that faces it" {

@@ -214,7 +214,11 @@ test "the way from the pin meets no street but a tunnel, and no steps that are t
     for _ in 0..40 {
       asked = query(pin: random_pin(edit rng), car: at(-300, 0), avoid_steps: rng.below(4) != 0)
       found = pickup.find(city, asked) catch _ { continue }
-      stretch = Segment { from: found.pin else panic("nobody is at a spot"), to: found.walk.from }
+      stretch = Segment {
+        from: found.pin else panic("nobody is at a spot"),
+        to: found.walking_route.from,
+      }
+
       for lane in city.streets.lanes.edges {
         if city.streets.street_of(lane).level >= 0 { expect not lane.link.line.touches(stretch) }
       }

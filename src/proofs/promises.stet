@@ -1,27 +1,19 @@
 // From what each module claims of its own edges to the promises about the map.
 part of promises
 
-// Whether the pickup's route for the driver is this way to its curb.
-pub spec fn takes(found: Pickup, way: Drive, city: City, origins: Origins) -> Bool {
-  (drive, stop) = (found.drive, way.stop.place)
-  found.stop == way.stop
-    and found.is_backing_up == way.is_backing_up
-    and if way.is_backing_up {
-      backs_to(drive, city.streets, origins.driver, stop)
-    } else {
-      drives_to(drive, city.streets, origins.driver, stop)
-        and way.ms == driving_time(drive, city.streets.lanes, origins.driver, stop)
-    }
+// Whether the pickup's driving route is the drive that was chosen.
+spec fn route_is_the_drive(city: City, origins: Origins, found: Pickup) -> Bool {
+  (route, drive) = (found.driving_route, found.choice.drive)
+  if drive.is_backing_up {
+    backs_to(route, city.streets, origins.driver, drive.stop.place)
+  } else {
+    drives_to(route, city.streets, origins.driver, drive.stop.place)
+      and drive.ms == driving_time(route, city.streets.lanes, origins.driver, drive.stop.place)
+  }
 }
 
-pub proof fn pickup_is_right(
-  city: City,
-  query: Query,
-  origins: Origins,
-  found: Pickup,
-  way: Drive,
-) {
-  spec (choice, walk, drive) = (found.choice, found.walk, found.drive)
+pub proof fn pickup_is_right(city: City, query: Query, origins: Origins, found: Pickup) {
+  spec (choice, walk) = (found.choice, found.walking_route)
   spec network = city.footpaths.network(query.avoid_steps)
 
   require found.pin == origins.start.pin() and choice.spot < city.spots.size
@@ -41,8 +33,7 @@ pub proof fn pickup_is_right(
     walking_time(walk, network, origins.start),
   )
 
-  require is_right_drive(city, query, origins, choice.spot, way)
-  require takes(found, way, city, origins)
+  require route_is_the_drive(city, origins, found)
 
   claim is_right_pickup(city, query, origins, found)
 
@@ -51,13 +42,13 @@ pub proof fn pickup_is_right(
     :at_node(node) => walk_from_node_is_safe(city, query.avoid_steps, node, walk)
   }
 
-  drive_is_safe(city, query, origins, found, way)
+  drive_is_safe(city, query, origins, found)
   prove every edge in walk.edges { is_on_path(edge, city.map.paths, city.nodes) }
 
-  prove every lane in drive.edges { is_legal(lane, city.map.streets, city.nodes) }
+  prove every lane in found.driving_route.edges { is_legal(lane, city.map.streets, city.nodes) }
 
   route_is_unbroken(city.nodes, walk)
-  route_is_unbroken(city.nodes, drive)
+  route_is_unbroken(city.nodes, found.driving_route)
   prove city.nodes.by_id.get(spot.curb.node)?.point == walk.to by {
     if city.nodes.by_id.get(spot.curb.node) is some(node) {
       number_has_one_point(city.nodes, node, Node { number: spot.node, point: walk.to })
@@ -67,7 +58,7 @@ pub proof fn pickup_is_right(
   prove every walk_ms: Int {
     every drive_ms: Int {
       if are_quickest_times(city, query, origins, choice.spot, walk_ms, drive_ms) {
-        walk_ms == walking_time(walk, network, origins.start) and drive_ms == way.ms
+        walk_ms == walking_time(walk, network, origins.start) and drive_ms == choice.drive.ms
       }
     }
   }
@@ -77,31 +68,33 @@ pub proof fn pickup_is_right(
   }
 }
 
-proof fn drive_is_safe(city: City, query: Query, origins: Origins, found: Pickup, way: Drive) {
+proof fn drive_is_safe(city: City, query: Query, origins: Origins, found: Pickup) {
+  spec drive = found.choice.drive
+
   require are_placed_as_asked(city, query, origins),
     found.is_driver_there == origins.is_driver_there
-  require is_right_drive(city, query, origins, found.choice.spot, way),
-    takes(found, way, city, origins)
+  require is_right_drive(city, query, origins, found.choice.spot, drive),
+    route_is_the_drive(city, origins, found)
   require if origins.agreed == found.choice.spot { found.verdict is :kept }
 
-  claim keeps_to_one_way_streets(city, found.drive) and backs_up_safely(city, query, found)
-  claim if way.is_backing_up {
-    city.streets.share_a_lane_spec(origins.driver, way.stop.place)
+  claim keeps_to_one_way_streets(city, found.driving_route) and backs_up_safely(city, query, found)
+  claim if drive.is_backing_up {
+    city.streets.share_a_lane_spec(origins.driver, drive.stop.place)
   }
 
-  claim if origins.agreed == found.choice.spot and origins.is_driver_there { way.ms == 0 }
+  claim if origins.agreed == found.choice.spot and origins.is_driver_there { drive.ms == 0 }
 
   stops = city.spots[found.choice.spot].stops
-  prove if way.is_backing_up {
-    can_back_up_to_spec(city.streets, origins.driver, way.stop.place)
+  prove if drive.is_backing_up {
+    can_back_up_to_spec(city.streets, origins.driver, drive.stop.place)
   }
 
-  prove way.is_backing_up == goes_backward(found.drive)
-  prove every lane in found.drive.edges { is_legal(lane, city.map.streets, city.nodes) }
+  prove drive.is_backing_up == goes_backward(found.driving_route)
+  prove every lane in found.driving_route.edges { is_legal(lane, city.map.streets, city.nodes) }
   if origins.agreed == found.choice.spot and origins.is_driver_there {
-    staying_is_quickest(city.streets, stops, stops[0], way.ms)
-    city.streets.time_a_lane_alike(city.map.streets, city.nodes, origins.driver, way.stop.place)
-    time_is_never_negative(city.streets, origins.driver, way.stop.place, way.ms)
+    staying_is_quickest(city.streets, stops, stops[0], drive.ms)
+    city.streets.time_a_lane_alike(city.map.streets, city.nodes, origins.driver, drive.stop.place)
+    time_is_never_negative(city.streets, origins.driver, drive.stop.place, drive.ms)
   }
 }
 
@@ -196,6 +189,21 @@ proof fn walk_from_node_is_safe(city: City, avoid_steps: Bool, start: Node, walk
   }
 }
 
+proof fn drive_time_has_a_drive(city: City, query: Query, origins: Origins, number: Size, ms: Int) {
+  require is_drive_time(city, query, origins, number, ms)
+  claim any drive: Drive {
+    drive.ms == ms and is_right_drive(city, query, origins, number, drive)
+  }
+
+  if stop_behind(city, query, origins, number) is some(stop) {
+    prove is_right_drive(city, query, origins, number, Drive { stop, ms, is_backing_up: true })
+  } else {
+    prove any stop in city.spots[number].stops {
+      is_right_drive(city, query, origins, number, Drive { stop, ms })
+    }
+  }
+}
+
 // A curb is a candidate just when the passenger can walk there and board, and the driver can get
 // there.
 pub proof fn candidate_needs_both(city: City, query: Query, origins: Origins, number: Size) {
@@ -206,16 +214,28 @@ pub proof fn candidate_needs_both(city: City, query: Query, origins: Origins, nu
       and can_walk_to(city, query, origins, number)
       and can_drive_to(city, query, origins, number))
 
+  prove every ms: Int {
+    if is_drive_time(city, query, origins, number, ms) {
+      any drive: Drive {
+        drive.ms == ms and is_right_drive(city, query, origins, number, drive)
+      }
+    }
+  } by {
+    drive_time_has_a_drive(city, query, origins, number, ms)
+  }
+
   prove every walk_ms: Int {
-    every drive_ms: Int {
-      if are_quickest_times(city, query, origins, number, walk_ms, drive_ms) {
-        is_candidate(city, query, origins, arrivals(number, query.now, walk_ms, drive_ms))
+    every drive: Drive {
+      if are_quickest_times(city, query, origins, number, walk_ms, drive.ms)
+          and is_right_drive(city, query, origins, number, drive) {
+        is_candidate(city, query, origins, Candidate(number, query.now, walk_ms, drive))
       }
     }
   }
 }
 
-pub proof fn curb_has_one_candidate(
+// Two candidates for one curb can differ only in their stops, which are then as quick.
+pub proof fn curb_has_one_timing(
   city: City,
   query: Query,
   origins: Origins,
@@ -225,5 +245,5 @@ pub proof fn curb_has_one_candidate(
   require is_candidate(city, query, origins, a),
     is_candidate(city, query, origins, b),
     a.spot == b.spot
-  claim a == b
+  claim a.passenger_at == b.passenger_at and a.driver_at == b.driver_at
 }
